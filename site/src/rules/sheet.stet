@@ -1,0 +1,143 @@
+// The sheet and its shavings. Other modules can only change a Sheet through the five methods at the
+// end, so the rules here hold whatever the tools and the rollers do.
+import ./cell { Cell, Length, Microns, Volume, push }
+import ./metals { Metal, Stack, limit_of }
+
+// Cells start out short, because they stretch along with the sheet. A new billet is square.
+pub const column_count = 224
+pub const row_count = 112
+pub const cell_count = column_count * row_count
+pub const cell_width = 500
+pub const first_length = 250
+pub const first_thickness = 7000
+
+// The volume of a cubic millimeter, in the cells' units.
+pub const cubic_millimeter = 1_000_000_000 / cell_width
+
+pub type Index = Int where 0 <= it < cell_count
+
+// Cells are kept column by column, in the order that they meet the rollers.
+pub fn index_of(column: Int, row: Int) -> Index { column * row_count + row }
+
+// `shavings[k]` is all that has been cut from the stack's layer k.
+pub type Sheet {
+  pub readonly stack: Stack,
+  pub readonly cells: List<Cell>,
+  pub readonly shavings: List<Size>,
+}
+  claim @cells.size == cell_count and @shavings.size == @stack.size
+  // Every layer is accounted for, so no metal is made, lost or moved into another layer.
+  claim every k in 0..@stack.size {
+    @cells.sum(cell => cell.amount(k)) + @shavings[k] == cell_count * layer_volume(@stack)
+  }
+  // No cell has a layer that the stack doesn't, or cracks sooner than the stack's metals would.
+  claim every cell in @cells {
+    cell.layers.size <= @stack.size and cell.limit >= limit_of(@stack)
+  }
+
+// How much each cell of a new billet has of each layer.
+fn layer_volume(stack: Stack) -> Volume { first_length * first_thickness / stack.size }
+
+pub fn Sheet.new(stack: Stack) -> Sheet {
+  claim result.stack == stack and result.shavings.all(volume => volume == 0)
+  claim every cell in result.cells { cell.work == 0 and cell.crack == 0 }
+
+  (volume, limit) = (layer_volume(stack), limit_of(stack))
+  var billet = List<Cell>()
+  for at in 0..cell_count {
+    billet.push(Cell(stack.size, volume, first_length, limit + support(at % row_count)))
+  }
+
+  Sheet { stack, cells: billet, shavings: List.filled(stack.size, 0) }
+}
+
+// Metal that's held on both sides takes more work, so cracks start at the edges and spread inward.
+fn support(row: Int) -> Size { min(row, row_count - 1 - row) * 9000 }
+
+// In microns. A cell counts for as much as it covers.
+pub fn Sheet.mean_thickness(self) -> Int {
+  @cells.sum(cell => cell.volume) / @cells.sum(cell => cell.length)
+}
+
+// ## Where each metal is
+
+pub data Account { at_start: Int, in_sheet: Int, in_shavings: Int }
+
+// This has no need to look through the cells, since it's proved to match what they hold.
+pub fn Sheet.account(self, metal: Metal) -> Account {
+  spec layers = range_list(0, @stack.size).filter(k => @stack[k] == metal)
+
+  claim result.at_start == layers.size * cell_count * layer_volume(@stack)
+  claim result.in_sheet == layers.sum(k => @cells.sum(cell => cell.amount(k)))
+  claim result.in_shavings == layers.sum(k => @shavings[k])
+  claim result.in_sheet + result.in_shavings == result.at_start
+
+  var at_start = 0, in_shavings = 0
+  for layer in 0..@stack.size {
+    spec done = range_list(0, layer).filter(k => @stack[k] == metal)
+
+    invariant at_start == done.size * cell_count * layer_volume(@stack)
+    invariant in_shavings == done.sum(k => @shavings[k])
+    invariant at_start - in_shavings == done.sum(k => @cells.sum(cell => cell.amount(k)))
+
+    if @stack[layer] == metal {
+      at_start += cell_count * layer_volume(@stack)
+      in_shavings += @shavings[layer]
+    }
+  }
+
+  Account { at_start, in_sheet: at_start - in_shavings, in_shavings }
+}
+
+// ## Changing it
+
+// The rules that every change keeps. A cell never gains a layer, and it only gets a new or a deeper
+// crack if it has had more work since its last heating than one of the stack's metals can take.
+pub spec fn follows(after: Sheet, before: Sheet) -> Bool {
+  after.stack == before.stack and every at in 0..cell_count {
+    after.cells[at].layers.size <= before.cells[at].layers.size
+      and (after.cells[at].crack <= before.cells[at].crack
+        or after.cells[at].work > limit_of(after.stack))
+  }
+}
+
+pub fn Sheet.cut(edit self, at: Index, volume: Size) {
+  claim follows(self, old self)
+
+  @cells[at].cut(volume, edit @shavings)
+}
+
+pub fn Sheet.anneal(edit self, at: Index) {
+  claim follows(self, old self)
+  claim every other in 0..cell_count {
+    @cells[other].work == (if other == at { 0 } else { (old @cells)[other].work })
+  }
+
+  @cells[at].anneal()
+}
+
+pub fn Sheet.bend(edit self, at: Index, lift: Microns) {
+  claim follows(self, old self) and @shavings == old @shavings
+
+  @cells[at].bend_to(lift)
+}
+
+pub fn Sheet.squeeze(edit self, at: Index, thickness: Length) {
+  claim follows(self, old self) and @shavings == old @shavings
+
+  @cells[at].squeeze_to(thickness)
+}
+
+// Pushes metal from the thicker of two cells into the thinner.
+pub fn Sheet.level(edit self, a: Index, b: Index) {
+  require a != b
+  claim follows(self, old self) and @shavings == old @shavings
+
+  @cells.edit_two(a, b, (edit one, edit other) => {
+    if one.volume * other.length > other.volume * one.length {
+      push(edit one, edit other)
+    } else {
+      push(edit other, edit one)
+    }
+  })
+}

@@ -1,0 +1,32 @@
+const sandwich: Stack = [:copper, :silver, :copper, :gold]
+
+test "a new billet is 56 mm square and 7 mm thick, and all of it is in the sheet" {
+  sheet = Sheet(sandwich)
+  expect sheet.mean_thickness() == 7000
+  expect sheet.account(:copper).in_sheet == 56 * 56 * 7 / 2 * cubic_millimeter
+  expect sheet.account(:brass) == Account { at_start: 0, in_sheet: 0, in_shavings: 0 }
+}
+
+test "shavings are counted by their metal" {
+  var sheet = Sheet(sandwich)
+  sheet.cut(index_of(5, 9), 500_000)
+  expect sheet.account(:gold).in_shavings == 437_500
+  expect sheet.account(:copper).in_shavings == 62_500
+  expect sheet.account(:silver).in_shavings == 0
+}
+
+test "leveling works whichever cell is named first" {
+  var one_way = Sheet(sandwich)
+  one_way.cut(1, 500_000)
+  var other_way = copy one_way
+  one_way.level(0, 1)
+  other_way.level(1, 0)
+  expect one_way.cells[1].thickness() > 5900 and one_way == other_way
+}
+
+test "the edges crack before the middle does" {
+  var sheet = Sheet(sandwich)
+  for row in 0..row_count { sheet.squeeze(index_of(0, row), 3000) }
+  expect sheet.cells[0].crack > 0 and sheet.cells[row_count - 1].crack > 0
+  expect sheet.cells[row_count / 2].crack == 0
+}
