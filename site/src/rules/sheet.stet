@@ -1,6 +1,6 @@
 // The sheet and its shavings. Other modules can only change a Sheet through the five methods at the
 // end, so the rules here hold whatever the tools and the rollers do.
-import ./cell { Cell, Length, Microns, Volume, push }
+import ./cell { Cell, Length, Microns, Volume, is_worked_from, push }
 import ./metals { Metal, Stack, limit_of }
 
 // Cells start out short, because they stretch along with the sheet. A new billet is square.
@@ -101,6 +101,13 @@ pub spec fn follows(after: Sheet, before: Sheet) -> Bool {
   }
 }
 
+// A change of shape alone, which makes no shavings, and leaves every cell with the layers it had.
+pub spec fn is_reshaped_from(after: Sheet, before: Sheet) -> Bool {
+  after.stack == before.stack
+    and after.shavings == before.shavings
+    and every at in 0..cell_count { is_worked_from(after.cells[at], before.cells[at]) }
+}
+
 pub fn Sheet.cut(edit self, at: Index, volume: Size) {
   claim follows(self, old self)
 
@@ -117,13 +124,13 @@ pub fn Sheet.anneal(edit self, at: Index) {
 }
 
 pub fn Sheet.bend(edit self, at: Index, lift: Microns) {
-  claim follows(self, old self) and @shavings == old @shavings
+  claim follows(self, old self) and is_reshaped_from(self, old self)
 
   @cells[at].bend_to(lift)
 }
 
 pub fn Sheet.squeeze(edit self, at: Index, thickness: Length) {
-  claim follows(self, old self) and @shavings == old @shavings
+  claim follows(self, old self) and is_reshaped_from(self, old self)
 
   @cells[at].squeeze_to(thickness)
 }
@@ -131,7 +138,7 @@ pub fn Sheet.squeeze(edit self, at: Index, thickness: Length) {
 // Pushes metal from the thicker of two cells into the thinner.
 pub fn Sheet.level(edit self, a: Index, b: Index) {
   require a != b
-  claim follows(self, old self) and @shavings == old @shavings
+  claim follows(self, old self) and is_reshaped_from(self, old self)
 
   @cells.edit_two(a, b, (edit one, edit other) => {
     if one.volume * other.length > other.volume * one.length {

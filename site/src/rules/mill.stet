@@ -1,0 +1,88 @@
+// The rolling mill. A pass takes the sheet a column at a time. While a column is in the rollers'
+// bite, its high cells push metal into their lower neighbors, and as it leaves, it's stretched to
+// fit the gap.
+import ./cell { Length }
+import ./sheet { Sheet, column_count, follows, index_of, is_reshaped_from, row_count }
+
+// The rollers close no further than this many microns.
+pub const narrowest_gap = 1400
+
+// How many columns are between the rollers at once.
+pub const bite = 20
+
+// How many rows away a cell still feels the pull of one that's stretching.
+const reach = 16
+
+// `leaving` is the next column to come out, which is negative until the bite has filled.
+pub type Pass { pub readonly gap: Length, pub readonly leaving: Int = -bite }
+
+// Each pass takes a fifth off the sheet's thickness.
+pub fn Pass.new(sheet: Sheet) -> Pass {
+  Pass { gap: max(sheet.mean_thickness() * 4 / 5, narrowest_gap) }
+}
+
+pub fn Pass.is_done(self) -> Bool { @leaving >= column_count }
+
+pub fn Pass.step(edit self, edit sheet: Sheet) {
+  claim follows(sheet, old sheet) and is_reshaped_from(sheet, old sheet)
+
+  entering = @leaving + bite
+  if entering < column_count { flatten(edit sheet, entering) }
+  last = min(entering, column_count - 1)
+  for column in max(@leaving, 0)..=last {
+    // Sweeping in one direction alone would drive the metal toward one edge.
+    level_across(edit sheet, column, is_downward: (column + @leaving) % 2 == 0)
+    if column < last { level_along(edit sheet, column) }
+  }
+
+  if 0 <= @leaving < column_count { stretch(edit sheet, @leaving, @gap) }
+  @leaving += 1
+}
+
+// Presses down whatever a punch has raised.
+fn flatten(edit sheet: Sheet, column: Int) {
+  claim is_reshaped_from(sheet, old sheet)
+
+  for row in 0..row_count { sheet.bend(index_of(column, row), 0) }
+}
+
+fn level_across(edit sheet: Sheet, column: Int, is_downward: Bool) {
+  claim is_reshaped_from(sheet, old sheet)
+
+  for k in 1..row_count {
+    row = if is_downward { k } else { row_count - k }
+    sheet.level(index_of(column, row - 1), index_of(column, row))
+  }
+}
+
+fn level_along(edit sheet: Sheet, column: Int) {
+  claim is_reshaped_from(sheet, old sheet)
+
+  for row in 0..row_count {
+    sheet.level(index_of(column, row), index_of(column + 1, row))
+  }
+}
+
+// A cell stretches at least as much as its neighborhood does, since they're all one piece. One
+// that's thicker than the rest stretches more, and that's what makes straight grain wander.
+fn stretch(edit sheet: Sheet, column: Int, gap: Length) {
+  claim is_reshaped_from(sheet, old sheet)
+
+  thicknesses = List.filled_by(row_count, row => sheet.cells[index_of(column, row)].thickness())
+  for row, thickness in thicknesses {
+    dragged_to = thickness * gap / max(mean_near(thicknesses, row), gap)
+    sheet.squeeze(index_of(column, row), dragged_to.clamp(gap / 4 + 1, gap))
+  }
+}
+
+// Nearer rows count for more.
+fn mean_near(values: [Int], row: Int) -> Int {
+  var sum = 0, weights = 0
+  for other in max(row - reach, 0)..min(row + reach + 1, values.size) {
+    weight = reach + 1 - (other - row).abs()
+    sum += values[other] * weight
+    weights += weight
+  }
+
+  sum / weights
+}

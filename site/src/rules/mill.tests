@@ -1,0 +1,66 @@
+import ./metals { Metal }
+
+const stack: List<Metal> = [:copper, :silver, :copper, :silver, :copper, :silver, :copper, :gold]
+
+fn roll(edit sheet: Sheet) {
+  var pass = Pass(sheet)
+  while not pass.is_done() { pass.step(edit sheet) }
+}
+
+fn length_of_row(sheet: Sheet, row: Int) -> Int {
+  var length = 0
+  for column in 0..column_count { length += sheet.cells[index_of(column, row)].length }
+  length
+}
+
+// A billet with a pit that's 4 mm square and 3 mm deep.
+fn pitted() -> Sheet {
+  var sheet = Sheet(stack)
+  for column in 100..116 {
+    for row in 50..58 { sheet.cut(index_of(column, row), 3000 * 250) }
+  }
+
+  sheet
+}
+
+test "a pass makes a flat billet a fifth thinner and a quarter longer" {
+  var sheet = Sheet(stack)
+  roll(edit sheet)
+  expect sheet.cells.all(cell => cell.length == 313 and cell.thickness() == 5591)
+}
+
+test "a pass takes most of the depth out of a pit, and leaves the same layers showing" {
+  var sheet = pitted()
+  showing = sheet.cells.map(cell => cell.layers.size)
+  roll(edit sheet)
+  expect sheet.cells.all(cell => cell.top() <= 5600)
+  expect sheet.cells[index_of(108, 54)].top() > 5600 - 3000 / 4
+  expect sheet.cells.map(cell => cell.layers.size) == showing
+  expect length_of_row(sheet, 54) < length_of_row(sheet, 0)
+}
+
+test "a pass presses a punched bump flat" {
+  var sheet = Sheet(stack)
+  for at in [0, 5000, column_count * row_count - 1] { sheet.bend(at, 900) }
+  roll(edit sheet)
+  expect sheet.cells.all(cell => cell.lift == 0)
+}
+
+test "copper takes three passes, and cracks on the fourth unless it's heated first" {
+  var cold = Sheet(stack)
+  for _ in 0..3 { roll(edit cold) }
+  expect cold.cells.all(cell => cell.crack == 0)
+
+  var heated = copy cold
+  for at in 0..heated.cells.size { heated.anneal(at) }
+  roll(edit heated)
+  roll(edit cold)
+  expect heated.cells.all(cell => cell.crack == 0)
+  expect cold.cells.any(cell => cell.crack > 0)
+}
+
+test "the sheet stops getting thinner at the narrowest gap" {
+  var sheet = Sheet([:gold, :silver])
+  for _ in 0..10 { roll(edit sheet) }
+  expect narrowest_gap - 5 <= sheet.mean_thickness() <= narrowest_gap
+}
