@@ -1,0 +1,74 @@
+// The piece on the bench: the sheet, where it lies, and how its surface looks.
+import ../rules/metals { Stack }
+import ../rules/sheet { Index, Sheet, cell_count }
+import ./layout { Layout, millimeters }
+
+// No tool cuts a cell thinner than this many microns.
+const thinnest = 300
+
+// Metal is soft again once it's this hot.
+const annealing_heat: F32 = 0.7
+
+// Each of these runs from 0.0 to 1.0. Heat leaves tarnish, which cutting or polishing takes off.
+pub data Finish { heat: F32 = 0, tarnish: F32 = 0, polish: F32 = 0 }
+
+// `thickness` is the mean, in millimeters, as of the last `measure`.
+pub type Piece {
+  pub readonly sheet: Sheet,
+  pub readonly layout: Layout,
+  pub readonly thickness: F32,
+  pub readonly finishes: List<Finish> = List.filled(cell_count, Finish {}),
+  pub readonly is_warm: Bool = false,
+}
+
+pub fn Piece.new(stack: Stack) -> Piece {
+  sheet = Sheet(stack)
+  Piece { layout: Layout.of(sheet), thickness: millimeters(sheet.mean_thickness()), sheet }
+}
+
+// This goes through every cell, so it's called once after a frame's changes and not after each.
+pub fn Piece.measure(edit self) {
+  @layout = Layout.of(@sheet)
+  @thickness = millimeters(@sheet.mean_thickness())
+}
+
+// The height of a cell's surface above the bench, and its thickness, in millimeters.
+pub fn Piece.top_at(self, at: Index) -> F32 {
+  millimeters(@sheet.cells[at].lift) + @thickness_at(at)
+}
+
+pub fn Piece.thickness_at(self, at: Index) -> F32 {
+  F32(@sheet.cells[at].volume) / F32(@sheet.cells[at].length) / 1000
+}
+
+// Cuts `depth` millimeters off a cell, which leaves bare metal.
+pub fn Piece.carve(edit self, at: Index, depth: F32) {
+  (volume, length) = (@sheet.cells[at].volume, @sheet.cells[at].length)
+  taken = min((depth * 1000 * F32(length)).to_int_clamped(0, volume), volume - thinnest * length)
+  if taken <= 0 { return }
+  @sheet.cut(at, taken)
+  kept = max(1 - depth * 40, 0)
+  @finishes[at].tarnish *= kept
+  @finishes[at].polish *= kept
+}
+
+// Raises a cell from behind, unless it's already that far off the bench.
+pub fn Piece.raise(edit self, at: Index, height: F32) {
+  lift = (height * 1000).to_int_clamped(0, 10_000)
+  if lift > @sheet.cells[at].lift { @sheet.bend(at, lift) }
+}
+
+pub fn Piece.warm(edit self, at: Index, heat: F32) {
+  edit finish = @finishes[at]
+  finish.heat = min(finish.heat + heat, 1)
+  finish.tarnish = max(finish.tarnish, finish.heat)
+  finish.polish = min(finish.polish, 1 - finish.heat)
+  if finish.heat >= annealing_heat { @sheet.anneal(at) }
+  @is_warm = true
+}
+
+pub fn Piece.cool(edit self, seconds: F32) {
+  if not @is_warm { return }
+  for edit finish in @finishes { finish.heat = max(finish.heat - seconds * 0.4, 0) }
+  @is_warm = @finishes.any(finish => finish.heat > 0)
+}

@@ -1,0 +1,21 @@
+test "carving stops short of making a hole" {
+  var piece = Piece([:copper, :silver])
+  piece.carve(7, 2)
+  expect piece.top_at(7) == 5 and piece.top_at(8) == 7
+  piece.carve(7, 100)
+  expect piece.sheet.cells[7].thickness() == 300
+}
+
+test "a cell is only softened once it's red hot, and is left tarnished when it cools" {
+  var piece = Piece([:copper, :silver])
+  piece.raise(7, 3)
+  piece.warm(7, 0.5)
+  expect piece.sheet.cells[7].work > 0
+  piece.warm(7, 0.5)
+  expect piece.sheet.cells[7].work == 0
+
+  piece.cool(1)
+  expect piece.is_warm
+  piece.cool(2)
+  expect not piece.is_warm and piece.finishes[7] == Finish { tarnish: 1 }
+}
