@@ -1,0 +1,70 @@
+import shading { vec2 }
+import ../rules/sheet { index_of }
+
+fn billet() -> Piece {
+  Piece(List.filled_by(10, k => if k % 2 == 0 { :copper } else { :silver }))
+}
+
+// Presses a tool at `from`, and moves it to `to` in so many sixtieths of a second.
+fn press(edit piece: Piece, tool: Tool, from: Vec2, to: Vec2, steps: Int) {
+  var stroke = Stroke(tool, 5, from)
+  for k in 1..=steps {
+    stroke.step(edit piece, from.mix(to, F32(k) / F32(steps)), 1.0 / 60.0)
+  }
+}
+
+// The cell of a new billet that's at a place.
+fn cell_at(x: Int, y: Int) -> Index { index_of(112 + 4 * x, 56 + 2 * y) }
+
+fn layers_at(piece: Piece, x: Int, y: Int) -> Int { piece.sheet.cells[cell_at(x, y)].layers.size }
+
+const middle = vec2(0, 0)
+
+test "a drill bares a ring of each layer, and stops at its depth however long it's held" {
+  var piece = billet()
+  press(edit piece, :drill, middle, middle, each(40, 120))
+  expect [0, 1, 2, 3, 4, 5].map(x => layers_at(piece, x, 0)) == [5, 5, 6, 8, 9, 10]
+  expect layers_at(piece, 0, -4) == 9
+}
+
+test "dragging a drill makes a row of separate holes" {
+  var piece = billet()
+  press(edit piece, :drill, vec2(-20, 0), vec2(0, 0), 150)
+  expect [-20, -15, -10].map(x => layers_at(piece, x, 0)) == [5, 10, 5]
+}
+
+test "a gouge leaves no gaps, however fast it moves" {
+  var piece = billet()
+  press(edit piece, :gouge, vec2(-20, 0), vec2(20, 0), each(1, 60))
+  for x in -10..=20 {
+    expect layers_at(piece, x, 0) <= 6 and layers_at(piece, x, 5) == 10
+  }
+}
+
+test "a punch takes nothing away, and grinding off its bump bares the layers" {
+  var piece = billet()
+  press(edit piece, :punch, middle, middle, 10)
+  expect piece.top_at(cell_at(0, 0)) > 10 and piece.sheet.shavings.sum() == 0
+  press(edit piece, :wheel, middle, middle, 20)
+  expect layers_at(piece, 0, 0) <= 7 and layers_at(piece, 7, 0) == 10
+}
+
+test "a star has a point at the top, and a notch at the bottom" {
+  var piece = billet()
+  press(edit piece, :star, middle, middle, 10)
+  expect piece.top_at(cell_at(0, -4)) > 7.5 and piece.top_at(cell_at(0, 3)) == 7
+}
+
+test "a torch only softens the metal that's under it" {
+  var piece = billet()
+  press(edit piece, :punch, vec2(-15, 0), vec2(-15, 0), 10)
+  press(edit piece, :punch, vec2(15, 0), vec2(15, 0), 10)
+  press(edit piece, :torch, vec2(15, 0), vec2(15, 0), 30)
+  expect piece.sheet.cells[cell_at(15, 0)].work == 0 and piece.sheet.cells[cell_at(-15, 0)].work > 0
+}
+
+test "a tool that misses the sheet does nothing" {
+  var piece = billet()
+  press(edit piece, each(Tool.all), vec2(90, 0), vec2(90, 80), 10)
+  expect piece.sheet.cells == billet().sheet.cells
+}
