@@ -1,0 +1,144 @@
+// The top of the sheet. It's a mesh with a corner at each cell, colored by the layer that shows.
+import gpu
+import graphics { Fragment, RenderPass }
+import shading {
+  Rgb, Vec2, Vec3, abs, floor, mix, noise, rgb, round, saturate, smoothstep, srgb, vec2, vec3,
+}
+import ../rules/cell { whole }
+import ../rules/sheet { cell_count, column_count, row_count }
+import ../shop/layout { row_spacing, row_y }
+import ../shop/piece { Piece }
+import ./lens { Lens, lifted }
+import ./light { exposed, reflection, room }
+
+// What the GPU knows of a cell. `grain` is how many layers are left, with a fraction, so it changes
+// smoothly from cell to cell, and the pattern's lines are its contours.
+pub data Spot { x: F32, top: F32, grain: F32, heat: F32, tarnish: F32, polish: F32 }
+pub Spot is vector
+
+pub data Tint { bare: Rgb, patina: Rgb }
+
+pub type Surface { spots: gpu.Buffer<Spot>, pub readonly tints: gpu.Buffer<Tint> }
+
+pub fn Surface.of(piece: Piece) -> Surface {
+  spots = List.filled_by(cell_count, at => {
+    (cell, finish) = (piece.sheet.cells[at], piece.finishes[at])
+    Spot {
+      x: piece.layout.xs[at],
+      top: piece.top_at(at),
+      grain: F32(cell.layers.size - 1) + F32(cell.skin) / F32(whole),
+      heat: finish.heat,
+      tarnish: finish.tarnish,
+      polish: finish.polish,
+    }
+  })
+
+  tints =
+    piece.sheet.stack.map(metal => Tint { bare: srgb(metal.bare), patina: srgb(metal.patina) })
+  Surface { spots: gpu.Buffer.of(spots), tints: gpu.Buffer.of(tints) }
+}
+
+// Past an edge, this gives the nearest cell.
+pub fn Surface.at(self, column: Int, row: Int) -> Spot {
+  @spots.items()[column.clamp(0, column_count - 1) * row_count + row.clamp(0, row_count - 1)]
+}
+
+// `cell` is a column and a row. `hollow` is how far the surface is below its surroundings.
+data Corner { spot: Spot, cell: Vec2, place: Vec2, normal: Vec3, hollow: F32 }
+
+// Each row is a strip, and they're drawn from back to front.
+pub fn Surface.draw(self, edit pass: RenderPass, lens: Lens, time: F32) {
+  pass.draw(
+    :triangle_strip,
+    2 * column_count,
+    row_count - 1,
+    :replace,
+    (vertex, strip) => {
+      corner = @corner(vertex / 2, strip + vertex % 2)
+      (lens.camera.project(lifted(corner.place, corner.spot.top)), corner)
+    },
+    (pixel, corner, _) => exposed(@shade(pixel, corner, lens, time)).opaque(),
+  )
+}
+
+fn Surface.corner(self, column: Int, row: Int) -> Corner {
+  (spot, along) = (@at(column, row), @at(column + 1, row) - @at(column - 1, row))
+  across = @at(column, row + 1) - @at(column, row - 1)
+
+  // A column may run at a slant, so a step across the rows is partly a step along them.
+  slope_x = along.top / along.x
+  slope_y = (across.top - slope_x * across.x) / (2 * row_spacing)
+  reach = (6 / along.x).to_int_clamped(1, 12)
+  around = @at(column - reach, row)
+    + @at(column + reach, row)
+    + @at(column, row - 6)
+    + @at(column, row + 6)
+  Corner {
+    spot,
+    cell: vec2(F32(column), F32(row)),
+    place: vec2(spot.x, row_y(row)),
+    normal: vec3(-slope_x, -slope_y, 2),
+    hollow: around.top / 4 - spot.top,
+  }
+}
+
+fn Surface.shade(self, pixel: Fragment, corner: Corner, lens: Lens, time: F32) -> Rgb {
+  polish = corner.spot.polish
+  grain = @grain_at(corner.cell)
+  color = layer_color(@tints, grain, pixel.width_of(_ => grain), polish)
+
+  // Until it's polished, the metal has fine scratches along its length.
+  scratches =
+    (noise(corner.place * vec2(0.15, 5)) + noise(corner.place * vec2(0.5, 11)) - 1) * (1 - polish)
+  normal = (corner.normal + vec3(0, scratches * 0.09, 0)).normalize_or_zero()
+  light = room(reflection(normal, corner.place / lens.camera.size.x, time), polish)
+  shine = light * light * 0.03 * polish
+  tarnished(color, corner) * light * (1 - 0.35 * smoothstep(0, 3, corner.hollow))
+    + shine
+    + glow(corner.spot.heat)
+}
+
+// A quadratic B-spline of the nine nearest cells, which leaves no corners in the contours.
+fn Surface.grain_at(self, cell: Vec2) -> F32 {
+  nearest = cell.map(round)
+  (column, row) =
+    (nearest.x.to_int_clamped(0, column_count), nearest.y.to_int_clamped(0, row_count))
+  var sum: F32 = 0
+  for right in -1..=1 {
+    for down in -1..=1 {
+      weight = spline(cell.x - nearest.x, right) * spline(cell.y - nearest.y, down)
+      sum += @at(column + right, row + down).grain * weight
+    }
+  }
+
+  sum
+}
+
+fn spline(offset: F32, side: Int) -> F32 {
+  if side == 0 { return 0.75 - offset * offset }
+  toward = 0.5 + offset * F32(side)
+  toward * toward / 2
+}
+
+// The color at a height in the stack, which is counted in layers. `blur` is a pixel's size in
+// layers.
+pub fn layer_color(tints: gpu.Buffer<Tint>, grain: F32, blur: F32, polish: F32) -> Rgb {
+  last = tints.size - 1
+  seam = round(grain).to_int_clamped(0, 64)
+  (below, above) = (tints.items()[(seam - 1).clamp(0, last)], tints.items()[min(seam, last)])
+  share = saturate((grain - F32(seam)) / max(blur, 0.001) + 0.5)
+  below.bare.mix(above.bare, share).mix(below.patina.mix(above.patina, share), polish)
+}
+
+// Heat leaves blotches of straw, plum and blue.
+fn tarnished(color: Rgb, corner: Corner) -> Rgb {
+  blotch = 0.7 * noise(corner.cell * vec2(0.03, 0.06)) + 0.3 * noise(corner.cell * vec2(0.1, 0.2))
+  (straw, plum, blue) = (rgb(0.9, 0.72, 0.5), rgb(0.68, 0.48, 0.55), rgb(0.5, 0.56, 0.75))
+  film = straw.mix(plum, smoothstep(0.35, 0.6, blotch)).mix(blue, smoothstep(0.6, 0.8, blotch))
+  color.mix(color * film, 0.8 * corner.spot.tarnish) * (1 - 0.75 * corner.spot.heat)
+}
+
+pub fn glow(heat: F32) -> Rgb {
+  square = heat * heat
+  rgb(1.5 * square, 0.26 * square * square, 0.02 * square * square)
+}

@@ -1,0 +1,63 @@
+// The frame loop. It owns the workshop, which goes on even while the browser has no GPU to give.
+import browser
+import gpu
+import graphics
+import shading { vec2 }
+import ../draw/lens { Lens }
+import ../draw/scene { Scene }
+import ../rules/metals { Metal }
+import ../shop/workshop { Hand, Workshop }
+import ./controls
+
+// A hidden tab gets no frames, so the time between two is limited to this.
+const longest_step = 0.1
+
+pub var has_gpu: Bool? = none
+var gpus_found = 0
+var bench: HTMLCanvasElement? = none
+
+pub fn use_bench(canvas: HTMLCanvasElement) { @bench = canvas }
+
+// A browser may take its GPU away, as after a long sleep, and then have none for a while.
+task find_gpu {
+  loop {
+    @has_gpu = await gpu.start()
+    if @has_gpu == true {
+      @gpus_found += 1
+      await gpu.lost()
+      @has_gpu = none
+    }
+
+    await sleep(2s)
+  }
+}
+
+task play {
+  run while @bench is some(canvas)
+
+  var shop = Workshop(List.filled_by(15, k => [Metal.copper, :shakudo, :silver][k % 3]))
+  var lens = Lens(shop.piece), scene: Scene? = none, scene_gpu = 0
+  var last_frame = await Window.next_frame()
+  loop {
+    now = await Window.next_frame()
+    seconds = F32(min((now - last_frame) / 1000.0, longest_step))
+    last_frame = now
+    graphics.resize_to_display(canvas)
+    lens.follow(shop.piece, vec2(F32(canvas.width), F32(canvas.height)), seconds)
+    shop.step(persons_hand(shop, lens), seconds)
+
+    if @has_gpu != true { continue }
+    if scene_gpu != @gpus_found { (scene, scene_gpu) = (Scene.of(shop), @gpus_found) }
+    if edit scene is some(it) { it.draw(canvas, shop, lens) }
+  }
+}
+
+fn persons_hand(shop: Workshop, lens: Lens) -> Hand? {
+  pointer = try controls.take_pointer()
+  Hand {
+    tool: controls.tool,
+    radius: F32(controls.radius),
+    place: lens.place_at(pointer.uv, shop.piece),
+    is_pressed: pointer.is_pressed,
+  }
+}

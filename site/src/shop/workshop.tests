@@ -1,0 +1,14 @@
+import shading { vec2 }
+import ../rules/sheet { index_of }
+
+fn drill_at(x: F32, is_pressed: Bool) -> Hand {
+  Hand { tool: :drill, radius: 4, place: vec2(x, 0), is_pressed }
+}
+
+test "a tap drills a hole where it fell, even if the hand moves on" {
+  var shop = Workshop([:copper, :silver])
+  shop.step(drill_at(0, true), 0.02)
+  for _ in 0..30 { shop.step(drill_at(20, false), 0.02) }
+  expect shop.stroke is none
+  expect shop.piece.top_at(index_of(112, 56)) < 4.5 and shop.piece.top_at(index_of(192, 56)) == 7
+}

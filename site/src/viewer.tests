@@ -1,0 +1,76 @@
+// Helpers for tests that look at the page. Places are in millimeters from the middle of a new
+// billet's surface, and are worked out here without the page's own camera.
+import test_tabs { BrowserTab, TestColor, css, open_blank_tab, wait }
+
+pub const bench = css(".bench canvas")
+
+// The GPU is drawn in software, so it only draws when a test is about to look.
+pub fn open_page() -> BrowserTab {
+  tab = open_blank_tab()
+  tab.add_gpu()
+  tab.resize(900, 600)
+  tab.set_frame_rate(20)
+  tab.set_gpu_drawing(false)
+  tab.visit("/")
+  wait(200ms)
+  tab
+}
+
+pub fn redraw(tab: BrowserTab) {
+  tab.set_gpu_drawing(true)
+  wait(100ms)
+  tab.set_gpu_drawing(false)
+}
+
+fn pixel_of(tab: BrowserTab, x: F64, y: F64) -> (F64, F64) {
+  box = tab.bounding_box(bench)
+  scale = min(box.width / 66.5, box.height / 76.0)
+  (box.width / 2.0 + x * scale, box.height / 2.0 + (y - 1.5) * scale)
+}
+
+pub fn point(tab: BrowserTab, x: F64, y: F64) {
+  (left, top) = pixel_of(tab, x, y)
+  tab.point_at(bench, left, top)
+}
+
+pub fn hold(tab: BrowserTab, x: F64, y: F64, time: Duration) {
+  point(tab, x, y)
+  tab.pointer_down()
+  wait(time)
+  tab.pointer_up()
+  wait(500ms)
+}
+
+pub fn color_at(tab: BrowserTab, x: F64, y: F64) -> TestColor {
+  (left, top) = pixel_of(tab, x, y)
+  tab.color_at(bench, left, top)
+}
+
+pub type Look = mat | silver | copper | dark | other
+
+// This goes mostly by hue, since the wall of a hole is in shade.
+pub fn look_of(color: TestColor) -> Look {
+  TestColor { r, g, b, .. } = color
+  if r < 60 and g > r + 3 and b > r + 3 { return :mat }
+  if min(r, min(g, b)) > 95 and (r - b).abs() < 20 { return :silver }
+  if r > 80 and 2 * r > 3 * g and 5 * g > 6 * b and 4 * b > r { return :copper }
+  if max(r, max(g, b)) < 110 and r >= g and b >= g { return :dark }
+  :other
+}
+
+pub fn look_at(tab: BrowserTab, x: F64, y: F64) -> Look { look_of(color_at(tab, x, y)) }
+
+// The bands of color that a line of points crosses, leaving out the blends between them.
+pub fn bands(colors: [TestColor]) -> List<Look> {
+  var found = List<Look>()
+  for look in colors.map(look_of) {
+    if look != :other and look != found.last() { found.push(look) }
+  }
+
+  found
+}
+
+// The colors from one place down the screen to another.
+pub fn colors_down(tab: BrowserTab, x: F64, from: F64, to: F64, count: Int) -> List<TestColor> {
+  List.filled_by(count, k => color_at(tab, x, from + (to - from) * F64(k) / F64(count - 1)))
+}
