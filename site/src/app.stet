@@ -1,10 +1,21 @@
 import browser
+import widgets/shortcuts
+import widgets/tooltips
 import ./page/controls
+import ./page/keys
 import ./page/play
+import ./page/toolbar { Toolbar }
 
 view Page() {
-  <main>
+  var listener = shortcuts.Listener()
+
+  <main
+    class="dark"
+    on.keydown={if @listener.press(event, keys.commands()) is some(id) { keys.run(id) }}
+  >
     <Bench/>
+    <Toolbar/>
+    <tooltips.Tooltips/>
   </main>
 }
 

@@ -1,5 +1,5 @@
 import test_tabs { open_tab, wait }
-import ./viewer { bands, colors_down, hold, look_at, open_page, redraw }
+import ./viewer { bands, color_at, colors_down, hold, look_at, open_page, redraw }
 
 with test_tabs
 
@@ -28,4 +28,27 @@ test "a browser with no GPU is told what it lacks" {
   tab = open_tab("/")
   wait(100ms)
   expect tab.is_visible("This page needs WebGPU.")
+}
+
+test "rolling lengthens the sheet, heating makes it glow, and polishing brightens it again" {
+  set_time_limit(120s)
+  tab = open_page()
+  tab.click("Roll")
+  wait(4s)
+  redraw(tab)
+  expect look_at(tab, -33.0, 0.0) == :silver and look_at(tab, -38.0, 0.0) == :mat
+
+  tab.press("h")
+  wait(1s)
+  redraw(tab)
+  hot = color_at(tab, -8.0, 0.0)
+  expect hot.r > 210 and hot.b < 130 and look_at(tab, 30.0, 0.0) == :silver
+
+  wait(4s)
+  redraw(tab)
+  expect look_at(tab, -8.0, 0.0) != :silver
+  tab.click("Polish")
+  wait(3s)
+  redraw(tab)
+  expect look_at(tab, -8.0, 0.0) == :silver
 }

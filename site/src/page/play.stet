@@ -44,6 +44,7 @@ task play {
     last_frame = now
     graphics.resize_to_display(canvas)
     lens.follow(shop.piece, vec2(F32(canvas.width), F32(canvas.height)), seconds)
+    for chore in controls.take_orders() { shop.begin(chore) }
     shop.step(persons_hand(shop, lens), seconds)
 
     if @has_gpu != true { continue }

@@ -37,12 +37,31 @@ pub fn Layout.of(sheet: Sheet) -> Layout {
 
 pub fn Layout.place_of(self, at: Index) -> Vec2 { vec2(@xs[at], row_y(at % row_count)) }
 
+// Roughly where a column is. It may have a fraction, or be past either end of the sheet.
+pub fn Layout.x_of_column(self, column: F32) -> F32 {
+  before = floor(column).to_int_clamped(0, column_count - 2)
+  mix(@mean_x(before), @mean_x(before + 1), column - F32(before))
+}
+
+fn Layout.mean_x(self, column: Int) -> F32 {
+  @xs[column * row_count..(column + 1) * row_count].sum() / F32(row_count)
+}
+
 // The cells in a square around a place.
 pub fn Layout.cells_near(self, center: Vec2, reach: F32) -> List<Index> {
+  @cells_in(center - reach, center + reach)
+}
+
+// The cells in a band across the sheet.
+pub fn Layout.cells_between(self, left: F32, right: F32) -> List<Index> {
+  @cells_in(vec2(left, -half_width), vec2(right, half_width))
+}
+
+fn Layout.cells_in(self, least: Vec2, most: Vec2) -> List<Index> {
   var found = List<Index>()
   for row in 0..row_count {
-    if (row_y(row) - center.y).abs() > reach { continue }
-    for column in @columns_before(row, center.x - reach)..@columns_before(row, center.x + reach) {
+    if not (least.y <= row_y(row) <= most.y) { continue }
+    for column in @columns_before(row, least.x)..@columns_before(row, most.x) {
       found.push(index_of(column, row))
     }
   }

@@ -1,6 +1,7 @@
 // The piece on the bench: the sheet, where it lies, and how its surface looks.
 import ../rules/metals { Stack }
-import ../rules/sheet { Index, Sheet, cell_count }
+import ../rules/mill { Pass }
+import ../rules/sheet { Index, Sheet, cell_count, column_count, index_of, row_count }
 import ./layout { Layout, millimeters }
 
 // No tool cuts a cell thinner than this many microns.
@@ -57,6 +58,19 @@ pub fn Piece.raise(edit self, at: Index, height: F32) {
   lift = (height * 1000).to_int_clamped(0, 10_000)
   if lift > @sheet.cells[at].lift { @sheet.bend(at, lift) }
 }
+
+// Takes a pass on by one column, which comes out dull, and with some of its tarnish flaked off.
+pub fn Piece.roll(edit self, edit pass: Pass) {
+  column = pass.leaving
+  pass.step(edit @sheet)
+  if not (0 <= column < column_count) { return }
+  for row in 0..row_count {
+    edit finish = @finishes[index_of(column, row)]
+    (finish.tarnish, finish.polish) = (finish.tarnish * 0.4, 0)
+  }
+}
+
+pub fn Piece.polish(edit self, at: Index) { @finishes[at] = Finish { polish: 1 } }
 
 pub fn Piece.warm(edit self, at: Index, heat: F32) {
   edit finish = @finishes[at]

@@ -1,8 +1,12 @@
 // All that happens on the bench, from one moment to the next.
 import shading { Vec2 }
 import ../rules/metals { Stack }
+import ./jobs { Chore, Job }
 import ./piece { Piece }
 import ./tools { Stroke, Tool }
+
+// A key that's held down mustn't order minutes of work.
+const most_waiting = 5
 
 // The tool that someone is holding, and where.
 pub data Hand { tool: Tool, radius: F32, place: Vec2, is_pressed: Bool }
@@ -12,11 +16,18 @@ pub data Hand { tool: Tool, radius: F32, place: Vec2, is_pressed: Bool }
 pub type Workshop {
   pub readonly piece: Piece,
   pub readonly stroke: Stroke? = none,
+  pub readonly job: Job? = none,
+  waiting: List<Chore> = [],
   pub readonly time: F32 = 0,
   pub readonly version: Int = 0,
 }
 
 pub fn Workshop.new(stack: Stack) -> Workshop { Workshop { piece: Piece(stack) } }
+
+// Jobs are done one at a time, in the order that they were asked for.
+pub fn Workshop.begin(edit self, chore: Chore) {
+  if @waiting.size < most_waiting { @waiting.push(chore) }
+}
 
 pub fn Workshop.step(edit self, hand: Hand?, seconds: F32) {
   @time += seconds
@@ -26,6 +37,16 @@ pub fn Workshop.step(edit self, hand: Hand?, seconds: F32) {
   }
 
   @use_hand(hand, seconds)
+  @run_job(seconds)
+}
+
+fn Workshop.run_job(edit self, seconds: F32) {
+  if @job is none and not @waiting.is_empty() { @job = Job(@waiting.remove(0), @piece) }
+  if edit @job is some(job) {
+    job.step(edit @piece, seconds)
+    @version += 1
+    if job.is_done() { @job = none }
+  }
 }
 
 fn Workshop.use_hand(edit self, hand: Hand?, seconds: F32) {

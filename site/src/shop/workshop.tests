@@ -12,3 +12,13 @@ test "a tap drills a hole where it fell, even if the hand moves on" {
   expect shop.stroke is none
   expect shop.piece.top_at(index_of(112, 56)) < 4.5 and shop.piece.top_at(index_of(192, 56)) == 7
 }
+
+test "jobs wait their turn" {
+  var shop = Workshop([:copper, :silver])
+  shop.begin(:heat)
+  shop.begin(:polish)
+  shop.step(none, 1)
+  expect shop.job?.chore == :heat and shop.piece.finishes[0].polish == 0
+  for _ in 0..3 { shop.step(none, 1) }
+  expect shop.job is none and shop.piece.finishes[0].polish == 1
+}

@@ -1,0 +1,84 @@
+// The row of tools and jobs under the bench.
+import icons { Icon }
+import widgets/shortcuts { Keys }
+import ../shop/jobs { Chore }
+import ../shop/tools { Tool }
+import ./controls
+
+// How a button is shown, and the key that presses it.
+pub data Face { label: Text, keys: Keys, tip: Text }
+
+pub table face_of_tool(tool: Tool) -> Face {
+  :drill => Face { label: "Drill", keys: "1", tip: "Hold to drill an eye." }
+  :gouge => Face { label: "Gouge", keys: "2", tip: "Drag to cut a groove." }
+  :punch => Face { label: "Punch", keys: "3", tip: "Raise a bump from behind, to grind off." }
+  :star  => Face { label: "Star", keys: "4", tip: "Raise a star from behind, to grind off." }
+  :wheel => Face { label: "Wheel", keys: "5", tip: "Grind by hand. High spots go first." }
+  :torch => Face { label: "Torch", keys: "6", tip: "Soften just the metal that's under the flame." }
+}
+
+pub table face_of_chore(chore: Chore) -> Face {
+  :roll   => Face { label: "Roll", keys: "r", tip: "Roll it a fifth thinner, which hardens it." }
+  :heat   => Face { label: "Heat", keys: "h", tip: "Heat it until it's soft again." }
+  :grind  => Face { label: "Grind", keys: "g", tip: "Grind it flat." }
+  :polish => Face { label: "Polish", keys: "p", tip: "Polish it, and bring out each metal's color." }
+}
+
+pub view Toolbar() {
+  <div class="toolbar">
+    <div role="group" aria-label="Hand tools">
+      for tool in Tool.all {
+        <Button
+          face={face_of_tool(tool)}
+          aria-pressed={tool == controls.tool}
+          on.click={controls.pick(tool)}
+        >
+          <ToolIcon tool={tool}/>
+        </Button>
+      }
+    </div>
+    <label class="size">
+      "Size"
+      <input
+        type="range"
+        min="2"
+        max="9"
+        value={controls.radius}
+        on.input={controls.resize(value)}
+      />
+    </label>
+    <div role="group" aria-label="The whole sheet" class="chores">
+      for chore in Chore.all {
+        <Button face={face_of_chore(chore)} on.click={controls.order(chore)}>
+          <ChoreIcon chore={chore}/>
+        </Button>
+      }
+    </div>
+  </div>
+}
+
+view Button(face: Face, children: view(), ...button) {
+  <button class="ghost" data-tip={face.tip} data-tip-keys={face.keys} ...>
+    children() {face.label}
+  </button>
+}
+
+view ToolIcon(tool: Tool) {
+  match tool {
+    :drill => <Icon name={icons.drill}/>
+    :gouge => <Icon name={icons.pen_line}/>
+    :punch => <Icon name={icons.hammer}/>
+    :star => <Icon name={icons.star}/>
+    :wheel => <Icon name={icons.disc_3}/>
+    :torch => <Icon name={icons.flame}/>
+  }
+}
+
+view ChoreIcon(chore: Chore) {
+  match chore {
+    :roll => <Icon name={icons.fold_vertical}/>
+    :heat => <Icon name={icons.heater}/>
+    :grind => <Icon name={icons.arrow_down_to_line}/>
+    :polish => <Icon name={icons.sparkles}/>
+  }
+}

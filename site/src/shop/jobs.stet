@@ -1,0 +1,85 @@
+// The jobs that take the whole sheet. Each one sweeps along it from left to right.
+import shading { mix, saturate }
+import ../rules/mill { Pass, bite }
+import ../rules/sheet { cell_count, column_count }
+import ./piece { Piece }
+
+pub table Chore | seconds: F32 {
+  roll          | 2.2
+  heat          | 1.8
+  grind         | 2
+  polish        | 2
+}
+
+// A sweep starts and ends this many millimeters clear of the sheet.
+const run_up: F32 = 10
+
+type Plan = roll(Pass) | heat | grind(level: F32) | polish
+
+// `progress` runs from 0.0 to 1.0, and `x` is where the machine has got to.
+pub type Job {
+  pub readonly chore: Chore,
+  pub readonly progress: F32 = 0,
+  pub readonly x: F32,
+  plan: Plan,
+}
+
+pub fn Job.new(chore: Chore, piece: Piece) -> Job {
+  plan: Plan = match chore {
+    :roll => :roll(Pass(piece.sheet))
+    :heat => :heat
+    :grind => :grind(grinding_level(piece))
+    :polish => :polish
+  }
+
+  Job { chore, plan, x: piece.layout.left - run_up }
+}
+
+pub fn Job.is_done(self) -> Bool { @progress >= 1 }
+
+pub fn Job.step(edit self, edit piece: Piece, seconds: F32) {
+  from = @x
+  @progress = saturate(@progress + seconds / @chore.seconds)
+  @x = mix(piece.layout.left - run_up, piece.layout.right + run_up, @progress)
+  match edit @plan {
+    :roll(pass) => @x = roll(edit piece, edit pass, @progress)
+    :heat => heat(edit piece, from, @x)
+    :grind(level) => grind(edit piece, from, @x, level)
+    :polish => polish(edit piece, from, @x)
+  }
+
+  if @is_done() { piece.measure() }
+}
+
+// Returns where the rollers are, which is over the middle of their bite.
+fn roll(edit piece: Piece, edit pass: Pass, progress: F32) -> F32 {
+  due = mix(F32(-bite), F32(column_count), progress)
+  while F32(pass.leaving) < due { piece.roll(edit pass) }
+  piece.measure()
+  piece.layout.x_of_column(due + F32(bite) / 2)
+}
+
+fn heat(edit piece: Piece, from: F32, to: F32) {
+  for at in piece.layout.cells_between(from, to + run_up) {
+    wanted = saturate(1 - (piece.layout.xs[at] - to) / run_up)
+    piece.warm(at, max(wanted - piece.finishes[at].heat, 0))
+  }
+}
+
+fn grind(edit piece: Piece, from: F32, to: F32, level: F32) {
+  for at in piece.layout.cells_between(from, to) { piece.carve(at, piece.top_at(at) - level) }
+}
+
+fn polish(edit piece: Piece, from: F32, to: F32) {
+  for at in piece.layout.cells_between(from, to) { piece.polish(at) }
+}
+
+// The belt takes off every bump and a little more. It reaches into shallow dents, but doesn't chase
+// the bottom of a hole.
+fn grinding_level(piece: Piece) -> F32 {
+  tops = List
+    .filled_by(cell_count, at => piece.top_at(at))
+    .sorted_by(top => (top * 1000).to_int_clamped())
+  (low, usual) = (tops[cell_count / 20], tops[cell_count / 3])
+  max(low, usual - 0.12 * piece.thickness) - 0.015 * piece.thickness
+}

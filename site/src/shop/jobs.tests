@@ -1,0 +1,34 @@
+import ../rules/sheet { index_of }
+
+// The steps are long and uneven, as they would be on a slow machine.
+fn run(edit piece: Piece, chore: Chore) {
+  var job = Job(chore, piece)
+  while not job.is_done() { job.step(edit piece, 0.07 + job.progress) }
+}
+
+test "rolling makes the whole sheet a fifth thinner and a quarter longer" {
+  var piece = Piece([:copper, :silver])
+  run(edit piece, :roll)
+  expect piece.sheet.cells.all(cell => 5590 <= cell.thickness() <= 5600)
+  expect 69.5 < piece.layout.right - piece.layout.left < 70
+}
+
+test "heating softens every cell, and polishing takes off all the tarnish" {
+  var piece = Piece([:copper, :silver])
+  for at in 0..cell_count { piece.raise(at, 1) }
+  run(edit piece, :heat)
+  expect piece.sheet.cells.all(cell => cell.work == 0)
+  expect piece.finishes.all(finish => finish.tarnish == 1)
+  run(edit piece, :polish)
+  expect piece.finishes.all(finish => finish.tarnish == 0 and finish.polish == 1)
+}
+
+test "grinding levels a bump, and leaves a hole" {
+  var piece = Piece([:copper, :silver])
+  (bump, hole) = (index_of(0, 5), index_of(223, 5))
+  piece.raise(bump, 4)
+  piece.carve(hole, 3)
+  run(edit piece, :grind)
+  expect (piece.top_at(bump) - piece.top_at(900)).abs() < 0.001 and 6.8 < piece.top_at(bump) < 7
+  expect piece.sheet.cells[bump].layers.size == 1 and piece.top_at(hole) == 4
+}
