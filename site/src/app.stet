@@ -14,6 +14,7 @@ view Page() {
     on.keydown={if @listener.press(event, keys.commands()) is some(id) { keys.run(id) }}
   >
     <Bench/>
+    <CrossSection/>
     <Toolbar/>
     <tooltips.Tooltips/>
   </main>
@@ -33,4 +34,15 @@ view Bench() {
     ></canvas>
     if play.has_gpu == false { <p class="notice">"This page needs WebGPU."</p> }
   </div>
+}
+
+view CrossSection() {
+  <figure class="section">
+    <figcaption><span>"●"</span>"Cross-section, stretched in height"<span>"○"</span></figcaption>
+    <canvas
+      role="img"
+      aria-label="The sheet's layers along the chosen line"
+      on.mount={play.use_section(element)}
+    ></canvas>
+  </figure>
 }

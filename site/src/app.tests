@@ -1,5 +1,7 @@
 import test_tabs { open_tab, wait }
-import ./viewer { bands, color_at, colors_down, hold, look_at, open_page, redraw }
+import ./viewer {
+  bands, color_at, colors_down, hold, look_at, open_page, point, redraw, section_bands,
+}
 
 with test_tabs
 
@@ -51,4 +53,23 @@ test "rolling lengthens the sheet, heating makes it glow, and polishing brighten
   wait(3s)
   redraw(tab)
   expect look_at(tab, -8.0, 0.0) == :silver
+}
+
+test "the front edge shows the stack, and the cross-section follows the line that's drawn" {
+  set_time_limit(120s)
+  tab = open_page()
+  hold(tab, 10.0, 15.0, 1s)
+  tab.click("Section")
+  point(tab, 10.0, -25.0)
+  tab.pointer_down()
+  point(tab, 10.0, 25.0)
+  wait(200ms)
+  redraw(tab)
+  expect bands(colors_down(tab, -10.0, 28.0, 31.0, 16)).count(look => look == :copper) >= 3
+  expect color_at(tab, 10.0, -25.0).b > 240 and color_at(tab, 10.0, -25.0).r < 160
+
+  // The hole is four fifths of the way along the line, and has lost nine of the fifteen layers.
+  expect section_bands(tab, 0.2).size == 15
+    and section_bands(tab, 0.2)[..3] == [:silver, :dark, :copper]
+  expect section_bands(tab, 0.8).size == 6
 }

@@ -3,6 +3,7 @@
 import test_tabs { BrowserTab, TestColor, css, open_blank_tab, wait }
 
 pub const bench = css(".bench canvas")
+pub const section = css(".section canvas")
 
 // The GPU is drawn in software, so it only draws when a test is about to look.
 pub fn open_page() -> BrowserTab {
@@ -73,4 +74,12 @@ pub fn bands(colors: [TestColor]) -> List<Look> {
 // The colors from one place down the screen to another.
 pub fn colors_down(tab: BrowserTab, x: F64, from: F64, to: F64, count: Int) -> List<TestColor> {
   List.filled_by(count, k => color_at(tab, x, from + (to - from) * F64(k) / F64(count - 1)))
+}
+
+// The bands that the cross-section has from top to bottom, at a share of its width.
+pub fn section_bands(tab: BrowserTab, across: F64) -> List<Look> {
+  box = tab.bounding_box(section)
+  colors =
+    List.filled_by(45, k => tab.color_at(section, box.width * across, box.height * F64(k) / 45.0))
+  bands(colors).filter(look => look != :mat)
 }

@@ -1,22 +1,40 @@
 // Draws the workshop, and keeps what the GPU needs from one frame to the next.
 import browser
 import graphics { Frame }
-import ../shop/workshop { Workshop }
+import ../shop/section { Section }
+import ../shop/workshop { Hand, Workshop }
 import ./bench
 import ./lens { Lens }
+import ./marker
+import ./slice { Slice }
 import ./surface { Surface }
 
-pub type Scene { surface: Surface, version: Int }
+pub type Scene { surface: Surface, edge: Slice, section: Slice, version: Int }
 
 pub fn Scene.of(shop: Workshop) -> Scene {
-  Scene { surface: Surface.of(shop.piece), version: shop.version }
+  Scene {
+    surface: Surface.of(shop.piece),
+    edge: Slice.of(Section.of_front_edge(shop.piece)),
+    section: Slice.of(Section.along(shop.piece, shop.line)),
+    version: shop.version,
+  }
 }
 
-pub fn Scene.draw(edit self, canvas: HTMLCanvasElement, shop: Workshop, lens: Lens) {
+pub fn Scene.refresh(edit self, shop: Workshop) {
   if @version != shop.version { self = Scene.of(shop) }
+}
+
+pub fn Scene.draw_bench(self, canvas: HTMLCanvasElement, shop: Workshop, hand: Hand?, lens: Lens) {
   Frame.new(canvas).render_to_screen(bench.mat, (edit pass) => {
     pass.camera = lens.camera
     bench.draw(edit pass, @surface, lens)
     @surface.draw(edit pass, lens, shop.time)
+    @edge.draw_as_edge(edit pass, @surface, lens)
+    marker.draw(edit pass, shop.line, shop.piece, lens, is_in_use: hand?.tool == :section)
   })
+}
+
+pub fn Scene.draw_section(self, canvas: HTMLCanvasElement) {
+  Frame.new(canvas)
+    .render_to_screen(bench.mat, (edit pass) => @section.draw_as_section(edit pass, @surface))
 }

@@ -15,8 +15,11 @@ const longest_step = 0.1
 pub var has_gpu: Bool? = none
 var gpus_found = 0
 var bench: HTMLCanvasElement? = none
+var section: HTMLCanvasElement? = none
 
 pub fn use_bench(canvas: HTMLCanvasElement) { @bench = canvas }
+
+pub fn use_section(canvas: HTMLCanvasElement) { @section = canvas }
 
 // A browser may take its GPU away, as after a long sleep, and then have none for a while.
 task find_gpu {
@@ -33,7 +36,7 @@ task find_gpu {
 }
 
 task play {
-  run while @bench is some(canvas)
+  run while @bench is some(canvas) and @section is some(section_canvas)
 
   var shop = Workshop(List.filled_by(15, k => [Metal.copper, :shakudo, :silver][k % 3]))
   var lens = Lens(shop.piece), scene: Scene? = none, scene_gpu = 0
@@ -43,13 +46,19 @@ task play {
     seconds = F32(min((now - last_frame) / 1000.0, longest_step))
     last_frame = now
     graphics.resize_to_display(canvas)
+    graphics.resize_to_display(section_canvas)
     lens.follow(shop.piece, vec2(F32(canvas.width), F32(canvas.height)), seconds)
     for chore in controls.take_orders() { shop.begin(chore) }
-    shop.step(persons_hand(shop, lens), seconds)
+    hand = persons_hand(shop, lens)
+    shop.step(hand, seconds)
 
     if @has_gpu != true { continue }
     if scene_gpu != @gpus_found { (scene, scene_gpu) = (Scene.of(shop), @gpus_found) }
-    if edit scene is some(it) { it.draw(canvas, shop, lens) }
+    if edit scene is some(it) {
+      it.refresh(shop)
+      it.draw_bench(canvas, shop, hand, lens)
+      it.draw_section(section_canvas)
+    }
   }
 }
 

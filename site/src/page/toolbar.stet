@@ -9,12 +9,13 @@ import ./controls
 pub data Face { label: Text, keys: Keys, tip: Text }
 
 pub table face_of_tool(tool: Tool) -> Face {
-  :drill => Face { label: "Drill", keys: "1", tip: "Hold to drill an eye." }
-  :gouge => Face { label: "Gouge", keys: "2", tip: "Drag to cut a groove." }
-  :punch => Face { label: "Punch", keys: "3", tip: "Raise a bump from behind, to grind off." }
-  :star  => Face { label: "Star", keys: "4", tip: "Raise a star from behind, to grind off." }
-  :wheel => Face { label: "Wheel", keys: "5", tip: "Grind by hand. High spots go first." }
-  :torch => Face { label: "Torch", keys: "6", tip: "Soften just the metal that's under the flame." }
+  :drill   => Face { label: "Drill", keys: "1", tip: "Hold to drill an eye." }
+  :gouge   => Face { label: "Gouge", keys: "2", tip: "Drag to cut a groove." }
+  :punch   => Face { label: "Punch", keys: "3", tip: "Raise a bump from behind, to grind off." }
+  :star    => Face { label: "Star", keys: "4", tip: "Raise a star from behind, to grind off." }
+  :wheel   => Face { label: "Wheel", keys: "5", tip: "Grind by hand. High spots go first." }
+  :torch   => Face { label: "Torch", keys: "6", tip: "Soften just the metal that's under the flame." }
+  :section => Face { label: "Section", keys: "7", tip: "Drag a line to see inside. It cuts nothing." }
 }
 
 pub table face_of_chore(chore: Chore) -> Face {
@@ -71,6 +72,7 @@ view ToolIcon(tool: Tool) {
     :star => <Icon name={icons.star}/>
     :wheel => <Icon name={icons.disc_3}/>
     :torch => <Icon name={icons.flame}/>
+    :section => <Icon name={icons.slice}/>
   }
 }
 

@@ -37,6 +37,15 @@ pub fn Layout.of(sheet: Sheet) -> Layout {
 
 pub fn Layout.place_of(self, at: Index) -> Vec2 { vec2(@xs[at], row_y(at % row_count)) }
 
+// A relative place runs from (-1, -1) to (1, 1) over the sheet, however long that has grown.
+pub fn Layout.relative(self, place: Vec2) -> Vec2 { (place - @middle()) / @half_size() }
+
+pub fn Layout.absolute(self, relative: Vec2) -> Vec2 { @middle() + relative * @half_size() }
+
+fn Layout.middle(self) -> Vec2 { vec2((@left + @right) / 2, 0) }
+
+fn Layout.half_size(self) -> Vec2 { vec2((@right - @left) / 2, half_width) }
+
 // Roughly where a column is. It may have a fraction, or be past either end of the sheet.
 pub fn Layout.x_of_column(self, column: F32) -> F32 {
   before = floor(column).to_int_clamped(0, column_count - 2)

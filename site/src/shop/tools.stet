@@ -4,7 +4,7 @@ import shading { Vec2, cos, mix, noise, saturate, smoothstep, sqrt }
 import ../rules/sheet { Index, cell_count }
 import ./piece { Piece }
 
-pub type Tool = drill | gouge | punch | star | wheel | torch
+pub type Tool = drill | gouge | punch | star | wheel | torch | section
 
 // How far the drill goes in, and how long that takes.
 const drill_depth: F32 = 0.6
@@ -21,16 +21,23 @@ const shortest_press: F32 = 0.4
 pub type Stroke {
   pub readonly tool: Tool,
   pub readonly radius: F32,
+  pub readonly start: Vec2,
   pub readonly place: Vec2,
   age: F32 = 0,
   traveled: F32 = 0,
   reached: List<F32> = List.filled(cell_count, 0),
 }
 
-pub fn Stroke.new(tool: Tool, radius: F32, place: Vec2) -> Stroke { Stroke { tool, radius, place } }
+pub fn Stroke.new(tool: Tool, radius: F32, place: Vec2) -> Stroke {
+  Stroke { tool, radius, start: place, place }
+}
 
 pub fn Stroke.can_end(self) -> Bool {
-  @age >= if @tool is :punch | :star { punch_seconds } else { shortest_press }
+  match @tool {
+    :drill | :wheel | :torch => @age >= shortest_press
+    :punch | :star => @age >= punch_seconds
+    :gouge | :section => true
+  }
 }
 
 // Works the piece for a moment, in which the hand moves to `target`.
@@ -44,6 +51,7 @@ pub fn Stroke.step(edit self, edit piece: Piece, target: Vec2, seconds: F32) {
     :punch | :star => @punch(edit piece)
     :wheel => @grind(edit piece, seconds)
     :torch => @heat(edit piece, seconds)
+    :section => {}
   }
 }
 

@@ -1,8 +1,9 @@
 // All that happens on the bench, from one moment to the next.
-import shading { Vec2 }
+import shading { Vec2, vec2 }
 import ../rules/metals { Stack }
 import ./jobs { Chore, Job }
 import ./piece { Piece }
+import ./section { Line }
 import ./tools { Stroke, Tool }
 
 // A key that's held down mustn't order minutes of work.
@@ -15,6 +16,7 @@ pub data Hand { tool: Tool, radius: F32, place: Vec2, is_pressed: Bool }
 // again.
 pub type Workshop {
   pub readonly piece: Piece,
+  pub readonly line: Line = Line.lengthwise(vec2(0, 0)),
   pub readonly stroke: Stroke? = none,
   pub readonly job: Job? = none,
   waiting: List<Chore> = [],
@@ -54,10 +56,17 @@ fn Workshop.use_hand(edit self, hand: Hand?, seconds: F32) {
   if @stroke is none and pressing is some(it) { @stroke = Stroke(it.tool, it.radius, it.place) }
   if edit @stroke is some(stroke) {
     stroke.step(edit @piece, pressing?.place else stroke.place, seconds)
+    if stroke.tool is :section { @line = line_of(stroke, @piece) }
     @version += 1
     if pressing is none and stroke.can_end() {
       @stroke = none
       @piece.measure()
     }
   }
+}
+
+// A tap takes the section along the whole length of the sheet.
+fn line_of(stroke: Stroke, piece: Piece) -> Line {
+  (from, to) = (piece.layout.relative(stroke.start), piece.layout.relative(stroke.place))
+  if (stroke.place - stroke.start).length() < 3 { Line.lengthwise(from) } else { Line { from, to } }
 }

@@ -1,0 +1,79 @@
+// The layers as they're seen from the side: in the sheet's front edge, and in the cross-section.
+import gpu
+import graphics { Fragment, RenderPass }
+import shading { Rgb, Rgba, Vec2, floor, mix, saturate, smoothstep, transparent, vec2 }
+import ../rules/sheet { column_count, row_count }
+import ../shop/layout { half_width }
+import ../shop/section { Section }
+import ./bench { mat }
+import ./lens { Lens, lifted }
+import ./surface { Surface, glow, layer_color }
+
+// A Section, on the GPU.
+pub type Slice { heights: gpu.Buffer<F32>, stride: Int, count: Int, tallest: F32 }
+
+pub fn Slice.of(section: Section) -> Slice {
+  Slice {
+    heights: gpu.Buffer.of(section.heights),
+    stride: section.stride,
+    count: section.heights.size / section.stride,
+    tallest: section.heights.max() else 0,
+  }
+}
+
+// `point` is a sample's number, with a fraction, and a height above the bench.
+pub fn Slice.draw_as_edge(self, edit pass: RenderPass, surface: Surface, lens: Lens) {
+  pass.draw(
+    :triangle_strip,
+    2 * column_count,
+    1,
+    :alpha,
+    (vertex, _) => {
+      spot = surface.at(vertex / 2, row_count - 1)
+      point = vec2(F32(vertex / 2), if vertex % 2 == 0 { spot.top + 0.3 } else { -0.3 })
+      (lens.camera.project(lifted(vec2(spot.x, half_width), point.y)), (point, spot))
+    },
+    (pixel, (point, spot), _) => {
+      color = @color(pixel, surface, point, spot.polish)
+      shade = mix(0.25, 0.6, saturate(point.y / spot.top)) * (1 - 0.6 * spot.heat)
+      (color.rgb() * shade + glow(spot.heat) * 0.5).with_alpha(color.a)
+    },
+  )
+}
+
+// The heights are stretched to fill the picture.
+pub fn Slice.draw_as_section(self, edit pass: RenderPass, surface: Surface) {
+  pass.fill(pixel => {
+    point = vec2(pixel.uv.x * F32(@count - 1), mix(1.25, -0.15, pixel.uv.y) * max(@tallest, 1))
+    color = @color(pixel, surface, point, 0.7)
+    sheen = mix(0.95, 0.7, smoothstep(0, 0.7, (pixel.uv.x - 0.35 + 0.05 * pixel.uv.y).abs()))
+    ground = if point.y < 0 { mat * 1.6 } else { mat * 0.45 }
+    ground.mix(color.rgb() * sheen, color.a)
+  })
+}
+
+// It's clear outside the metal.
+fn Slice.color(self, pixel: Fragment, surface: Surface, point: Vec2, polish: F32) -> Rgba {
+  bottom = @height(point.x, 0)
+  var grain: F32 = 0, top = bottom, layers: F32 = 0
+  for k in 1..@stride {
+    next = @height(point.x, k)
+    grain += saturate((point.y - top) / max(next - top, 0.0001))
+    if next > top + 0.0001 { layers = F32(k) }
+    top = next
+  }
+
+  // Keeping clear of the last seam stops a layer that's gone from showing along the surface.
+  color =
+    layer_color(surface.tints, min(grain, layers - 0.5), min(pixel.width_of(_ => grain), 1), polish)
+  inside = min(point.y - bottom, top - point.y)
+  color.with_alpha(
+    saturate(inside / max(pixel.width_of(_ => inside), 0.0001) + 0.5) * saturate(layers)
+  )
+}
+
+fn Slice.height(self, sample: F32, k: Int) -> F32 {
+  before = floor(sample).to_int_clamped(0, @count - 2)
+  at = before * @stride + k
+  mix(@heights.items()[at], @heights.items()[at + @stride], sample - F32(before))
+}

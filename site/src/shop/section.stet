@@ -1,0 +1,62 @@
+// What the sheet would look like if it were sawn through.
+import shading { Vec2, floor, vec2 }
+import ../rules/sheet { Index, column_count, index_of, row_count }
+import ./layout { millimeters }
+import ./piece { Piece }
+
+const sample_count = 400
+
+// Its ends are relative to the sheet, as `Layout.relative` gives them, so it stretches as that
+// does.
+pub data Line { from: Vec2, to: Vec2 }
+
+// The line from one end of the sheet to the other, through a relative place.
+pub fn Line.lengthwise(through: Vec2) -> Line {
+  Line { from: vec2(-1.04, through.y), to: vec2(1.04, through.y) }
+}
+
+// Each sample has `stride` of the `heights`, which are its underside and then the top of each of
+// the stack's layers, in millimeters. A layer that's gone is 0.0 thick, and so is all that's off
+// the sheet.
+pub type Section { pub readonly heights: List<F32>, pub readonly stride: Int }
+
+fn Section.blank(piece: Piece, count: Int) -> Section {
+  stride = piece.sheet.stack.size + 1
+  Section { heights: List.filled(count * stride, 0), stride }
+}
+
+pub fn Section.along(piece: Piece, line: Line) -> Section {
+  var section = Section.blank(piece, sample_count)
+  for sample in 0..sample_count {
+    place = piece.layout.absolute(line.from.mix(line.to, F32(sample) / F32(sample_count - 1)))
+    cell = piece.layout.locate(place) else continue
+    column = floor(cell.x).to_int_clamped(0, column_count - 2)
+    row = floor(cell.y).to_int_clamped(0, row_count - 2)
+    (right, down) = (cell.x - F32(column), cell.y - F32(row))
+    section.add(sample, piece, index_of(column, row), (1 - right) * (1 - down))
+    section.add(sample, piece, index_of(column + 1, row), right * (1 - down))
+    section.add(sample, piece, index_of(column, row + 1), (1 - right) * down)
+    section.add(sample, piece, index_of(column + 1, row + 1), right * down)
+  }
+
+  section
+}
+
+// This has a sample for each column.
+pub fn Section.of_front_edge(piece: Piece) -> Section {
+  var section = Section.blank(piece, column_count)
+  for column in 0..column_count {
+    section.add(column, piece, index_of(column, row_count - 1), 1)
+  }
+
+  section
+}
+
+fn Section.add(edit self, sample: Int, piece: Piece, at: Index, weight: F32) {
+  cell = piece.sheet.cells[at]
+  var height = millimeters(cell.lift)
+  for k in 0..@stride {
+    @heights[sample * @stride + k] += height * weight
+    height += millimeters(cell.amount(k)) / F32(cell.length)
+  }
+}
