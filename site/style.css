@@ -4,21 +4,41 @@
 :root { color-scheme: dark; }
 html, body { height: 100%; margin: 0; }
 
-main { display: grid; grid-template-rows: minmax(0, 1fr) clamp(4rem, 15dvh, 9rem) auto; height: 100dvh; }
+main { display: grid; grid-template: "bench panel" minmax(0, 1fr) "section panel" clamp(4rem, 15dvh, 9rem) "toolbar panel" auto / minmax(0, 1fr) 19.5rem; height: 100dvh; }
 
-.bench { position: relative; min-height: 0; }
+.bench { grid-area: bench; position: relative; min-height: 0; }
 .bench canvas { position: absolute; inset: 0; width: 100%; height: 100%; touch-action: none; cursor: crosshair; }
 .notice { position: absolute; inset: 45% 0 auto; text-align: center; }
 
-.section { position: relative; margin: 0; border-top: 1px solid var(--border); }
+.section { grid-area: section; position: relative; margin: 0; border-top: 1px solid var(--border); }
 .section canvas { position: absolute; inset: 0; width: 100%; height: 100%; }
 .section figcaption { position: absolute; inset: 0.1rem 0.4rem auto; z-index: 1; display: flex; justify-content: space-between; margin: 0; font-size: 0.7rem; color: var(--muted-foreground); }
 .section figcaption span { color: #89edff; }
 
-.toolbar { display: flex; flex-wrap: wrap; justify-content: center; align-items: center; gap: 0.25rem 1.5rem; padding: 0.4rem; border-block: 1px solid var(--border); }
+.toolbar { grid-area: toolbar; display: flex; flex-wrap: wrap; justify-content: center; align-items: center; gap: 0.25rem 1rem; padding: 0.4rem; border-block: 1px solid var(--border); }
 .toolbar [role=group] { display: flex; gap: 2px; }
 .toolbar button { flex-direction: column; gap: 0.2rem; width: 3.4rem; min-width: 0; height: auto; padding: 0.45rem 0; font-size: 0.75rem; }
 .toolbar button svg { width: 1.25rem; height: 1.25rem; }
 .toolbar button[aria-pressed=true] { background: var(--primary); color: var(--primary-foreground); }
 .toolbar .chores svg { color: var(--primary-text); }
 .toolbar .size { width: 5.5rem; gap: 0; font-size: 0.75rem; text-align: center; }
+
+aside { grid-area: panel; display: flex; flex-direction: column; gap: 1.25rem; padding: 1.1rem; overflow-y: auto; border-left: 1px solid var(--border); }
+aside > * { flex: none; margin: 0; }
+h1 { font: 500 1.6rem/1.2 Georgia, "Times New Roman", serif; color: var(--primary-text); }
+hgroup p { margin-top: 0.4rem; font-size: 0.85rem; }
+
+.gauges { display: grid; grid-template-columns: repeat(3, 1fr); gap: 0; }
+.gauges dt, .hardness span { font-size: 0.75rem; color: var(--muted-foreground); }
+.gauges dd { margin: 0; font-size: 1.15rem; font-variant-numeric: tabular-nums; }
+
+.hardness { --tone: #6fc3a8; display: flex; flex-wrap: wrap; justify-content: space-between; gap: 0.3rem; }
+.hardness[data-temper=at_risk] { --tone: #f0b849; }
+.hardness[data-temper=overworked] { --tone: #ff7a6b; }
+.hardness strong { font-size: 0.75rem; color: var(--tone); }
+.hardness progress { width: 100%; }
+.hardness progress::-webkit-progress-value { background: var(--tone); }
+.hardness progress::-moz-progress-bar { background: var(--tone); }
+
+.ledger :is(th, td) { padding: 0.35rem 0.3rem; font-size: 0.8rem; white-space: nowrap; }
+.swatch { display: inline-block; flex: none; width: 0.8em; height: 0.8em; margin-right: 0.45em; border-radius: 50%; box-shadow: 0 0 0 1px #fff5; }

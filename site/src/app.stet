@@ -2,6 +2,7 @@ import browser
 import widgets/shortcuts
 import widgets/tooltips
 import ./page/controls
+import ./page/gauges { Gauges, Ledger }
 import ./page/keys
 import ./page/play
 import ./page/toolbar { Toolbar }
@@ -15,7 +16,8 @@ view Page() {
   >
     <Bench/>
     <CrossSection/>
-    <Toolbar/>
+    <Toolbar can_roll={play.readout?.can_roll == true}/>
+    <Panel/>
     <tooltips.Tooltips/>
   </main>
 }
@@ -38,11 +40,24 @@ view Bench() {
 
 view CrossSection() {
   <figure class="section">
-    <figcaption><span>"●"</span>"Cross-section, stretched in height"<span>"○"</span></figcaption>
+    <figcaption><span>"●"</span>"Cross-section, not to scale"<span>"○"</span></figcaption>
     <canvas
       role="img"
       aria-label="The sheet's layers along the chosen line"
       on.mount={play.use_section(element)}
     ></canvas>
   </figure>
+}
+
+view Panel() {
+  <aside>
+    <hgroup>
+      <h1>"Wood Grain in Metal"</h1>
+      <p>"Cut into a stack of metals and roll it flat, and the buried layers rise as grain."</p>
+    </hgroup>
+    if play.readout is some(readout) {
+      <Gauges readout={readout}/>
+      <Ledger accounts={readout.accounts}/>
+    }
+  </aside>
 }

@@ -1,4 +1,4 @@
-import test_tabs { open_tab, wait }
+import test_tabs { css, open_tab, wait }
 import ./viewer {
   bands, color_at, colors_down, hold, look_at, open_page, point, redraw, section_bands,
 }
@@ -68,8 +68,26 @@ test "the front edge shows the stack, and the cross-section follows the line tha
   expect bands(colors_down(tab, -10.0, 28.0, 31.0, 16)).count(look => look == :copper) >= 3
   expect color_at(tab, 10.0, -25.0).b > 240 and color_at(tab, 10.0, -25.0).r < 160
 
-  // The hole is four fifths of the way along the line, and has lost nine of the fifteen layers.
+  // The hole is four fifths of the way along the line. Its tip lands just on a seam, so this looks
+  // a millimeter further on, where eight and a half of the fifteen layers are gone.
   expect section_bands(tab, 0.2).size == 15
     and section_bands(tab, 0.2)[..3] == [:silver, :dark, :copper]
-  expect section_bands(tab, 0.8).size == 6
+  expect section_bands(tab, 0.82) == [:copper, :silver, :dark, :copper, :silver, :dark, :copper]
+}
+
+// A third of a 56 by 56 by 7 millimeter billet is 7,317 cubic millimeters. The belt takes 0.105 off
+// the top, which is 329 of silver.
+test "the panel gives the sheet's size, and says where each metal is" {
+  set_time_limit(120s)
+  tab = open_page()
+  expect tab.texts(css(".gauges dd")) == ["56 mm", "7.0 mm", "0%"] and tab.is_visible("Soft")
+  tab.click("Grind")
+  tab.click("Roll")
+  wait(5s)
+  expect tab.texts(css(".gauges dd")) == ["70 mm", "5.5 mm", "0%"] and tab.is_visible("Hardening")
+  expect tab.texts(css(".ledger td")) == [
+    "Copper", "7,317", "0", "7,317",
+    "Silver", "6,988", "329", "7,317",
+    "Shakudō", "7,317", "0", "7,317",
+  ]
 }

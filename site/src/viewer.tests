@@ -9,7 +9,7 @@ pub const section = css(".section canvas")
 pub fn open_page() -> BrowserTab {
   tab = open_blank_tab()
   tab.add_gpu()
-  tab.resize(900, 600)
+  tab.resize(1100, 640)
   tab.set_frame_rate(20)
   tab.set_gpu_drawing(false)
   tab.visit("/")
@@ -79,7 +79,7 @@ pub fn colors_down(tab: BrowserTab, x: F64, from: F64, to: F64, count: Int) -> L
 // The bands that the cross-section has from top to bottom, at a share of its width.
 pub fn section_bands(tab: BrowserTab, across: F64) -> List<Look> {
   box = tab.bounding_box(section)
-  colors =
-    List.filled_by(45, k => tab.color_at(section, box.width * across, box.height * F64(k) / 45.0))
+  rows = box.height.to_int_clamped(0, 200)
+  colors = List.filled_by(rows, row => tab.color_at(section, box.width * across, F64(row)))
   bands(colors).filter(look => look != :mat)
 }

@@ -45,7 +45,7 @@ pub fn Slice.draw_as_edge(self, edit pass: RenderPass, surface: Surface, lens: L
 pub fn Slice.draw_as_section(self, edit pass: RenderPass, surface: Surface) {
   pass.fill(pixel => {
     point = vec2(pixel.uv.x * F32(@count - 1), mix(1.25, -0.15, pixel.uv.y) * max(@tallest, 1))
-    color = @color(pixel, surface, point, 0.7)
+    color = @color(pixel, surface, point, 0.4)
     sheen = mix(0.95, 0.7, smoothstep(0, 0.7, (pixel.uv.x - 0.35 + 0.05 * pixel.uv.y).abs()))
     ground = if point.y < 0 { mat * 1.6 } else { mat * 0.45 }
     ground.mix(color.rgb() * sheen, color.a)
@@ -66,10 +66,12 @@ fn Slice.color(self, pixel: Fragment, surface: Surface, point: Vec2, polish: F32
   // Keeping clear of the last seam stops a layer that's gone from showing along the surface.
   color =
     layer_color(surface.tints, min(grain, layers - 0.5), min(pixel.width_of(_ => grain), 1), polish)
-  inside = min(point.y - bottom, top - point.y)
-  color.with_alpha(
-    saturate(inside / max(pixel.width_of(_ => inside), 0.0001) + 0.5) * saturate(layers)
-  )
+  inside = min(point.y - bottom, top - point.y) / (1.3 * pixel.width_of(_ => point.y))
+  color.with_alpha(if @is_on_sheet(point.x) { saturate(inside + 0.5) } else { 0 })
+}
+
+fn Slice.is_on_sheet(self, sample: F32) -> Bool {
+  min(@height(floor(sample), 1), @height(floor(sample) + 1, 1)) > 0
 }
 
 fn Slice.height(self, sample: F32, k: Int) -> F32 {

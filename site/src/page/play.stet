@@ -6,12 +6,14 @@ import shading { vec2 }
 import ../draw/lens { Lens }
 import ../draw/scene { Scene }
 import ../rules/metals { Metal }
+import ../shop/readout { Readout }
 import ../shop/workshop { Hand, Workshop }
 import ./controls
 
 // A hidden tab gets no frames, so the time between two is limited to this.
 const longest_step = 0.1
 
+pub var readout: Readout? = none
 pub var has_gpu: Bool? = none
 var gpus_found = 0
 var bench: HTMLCanvasElement? = none
@@ -40,6 +42,7 @@ task play {
 
   var shop = Workshop(List.filled_by(15, k => [Metal.copper, :shakudo, :silver][k % 3]))
   var lens = Lens(shop.piece), scene: Scene? = none, scene_gpu = 0
+  var version_read = -1
   var last_frame = await Window.next_frame()
   loop {
     now = await Window.next_frame()
@@ -51,6 +54,9 @@ task play {
     for chore in controls.take_orders() { shop.begin(chore) }
     hand = persons_hand(shop, lens)
     shop.step(hand, seconds)
+    if version_read != shop.version {
+      (@readout, version_read) = (Readout.of(shop.piece), shop.version)
+    }
 
     if @has_gpu != true { continue }
     if scene_gpu != @gpus_found { (scene, scene_gpu) = (Scene.of(shop), @gpus_found) }

@@ -25,7 +25,7 @@ pub table face_of_chore(chore: Chore) -> Face {
   :polish => Face { label: "Polish", keys: "p", tip: "Polish it, and bring out each metal's color." }
 }
 
-pub view Toolbar() {
+pub view Toolbar(can_roll: Bool) {
   <div class="toolbar">
     <div role="group" aria-label="Hand tools">
       for tool in Tool.all {
@@ -50,7 +50,11 @@ pub view Toolbar() {
     </label>
     <div role="group" aria-label="The whole sheet" class="chores">
       for chore in Chore.all {
-        <Button face={face_of_chore(chore)} on.click={controls.order(chore)}>
+        <Button
+          face={face_of_chore(chore)}
+          disabled={chore is :roll and not can_roll}
+          on.click={controls.order(chore)}
+        >
           <ChoreIcon chore={chore}/>
         </Button>
       }

@@ -1,0 +1,60 @@
+// The sheet's size and hardness, and the ledger of where each metal is.
+import fields
+import extra/data_table
+import ../rules/metals { Metal }
+import ../rules/sheet { Account, cubic_millimeter }
+import ../shop/readout { Readout }
+
+pub view Gauges(readout: Readout) {
+  <dl class="gauges">
+    <div><dt>"Length"</dt><dd>"{readout.length.to_fixed(0)} mm"</dd></div>
+    <div><dt>"Thickness"</dt><dd>"{readout.thickness.to_fixed(1)} mm"</dd></div>
+    <div><dt>"Cracked"</dt><dd class.danger={readout.cracked > 0}>"{readout.cracked}%"</dd></div>
+  </dl>
+  <div class="hardness" data-temper={readout.temper.name}>
+    <span>"Hardness"</span>
+    <strong>{readout.temper.advice}</strong>
+    <progress aria-label="Hardness" max="100" value={readout.hardness}></progress>
+  </div>
+}
+
+// The volumes are in cubic millimeters.
+pub data Entry { metal: Metal, stack: Int, sheet: Int, shavings: Int }
+pub Entry is fields.Fields
+
+// Rounding all three figures separately would make a row seem not to add up.
+fn entry_of(metal: Metal, account: Account) -> Entry {
+  (stack, sheet) = (account.at_start / cubic_millimeter, account.in_sheet / cubic_millimeter)
+  Entry { metal, stack, sheet, shavings: stack - sheet }
+}
+
+pub view Ledger(accounts: List<(Metal, Account)>) {
+  live columns = [
+    data_table.column("metal", "mm³", sortable: false, width: 92),
+    data_table.column("sheet", "Sheet", sortable: false, width: 56, numeric: true),
+    data_table.column("shavings", "Shavings", sortable: false, width: 72, numeric: true),
+    data_table.column("stack", "Total", sortable: false, width: 56, numeric: true),
+  ]
+  live entries = accounts.map(((metal, account)) => entry_of(metal, account))
+  live ledger = data_table.table(@entries, entry => entry.metal.name, @columns, is_paged: false)
+
+  <data_table.Table table={@ledger} label="Where each metal is" cards={false} class="ledger">
+    view cell(entry, field) {
+      match field {
+        "metal" => { <Swatch metal={entry.metal}/> {entry.metal.label} }
+        "sheet" => "{entry.sheet.with_commas()}"
+        "shavings" => "{entry.shavings.with_commas()}"
+        else => "{entry.stack.with_commas()}"
+      }
+    }
+  </data_table.Table>
+}
+
+pub view Swatch(metal: Metal) {
+  color = metal.patina
+
+  <span
+    class="swatch"
+    style.background-color="rgb({color >> 16} {(color >> 8) & 255} {color & 255})"
+  ></span>
+}
