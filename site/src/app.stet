@@ -1,11 +1,21 @@
 import browser
 import widgets/shortcuts
+import widgets/toasts
 import widgets/tooltips
 import ./page/controls
 import ./page/gauges { Gauges, Ledger }
 import ./page/keys
 import ./page/play
 import ./page/toolbar { Toolbar }
+
+task explain_cracks {
+  run while (play.readout?.cracked else 0) > 0
+
+  toasts.show(
+    "It cracked! Heat the sheet between passes. Grinding can take a crack out.",
+    kind: :warning,
+  )
+}
 
 view Page() {
   var listener = shortcuts.Listener()
@@ -19,6 +29,7 @@ view Page() {
     <Toolbar can_roll={play.readout?.can_roll == true}/>
     <Panel/>
     <tooltips.Tooltips/>
+    <toasts.ToastList/>
   </main>
 }
 

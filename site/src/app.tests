@@ -1,4 +1,4 @@
-import test_tabs { css, open_tab, wait }
+import test_tabs { BrowserTab, css, open_tab, wait }
 import ./viewer {
   bands, color_at, colors_down, hold, look_at, open_page, point, redraw, section_bands,
 }
@@ -90,4 +90,26 @@ test "the panel gives the sheet's size, and says where each metal is" {
     "Silver", "6,988", "329", "7,317",
     "Shakudō", "7,317", "0", "7,317",
   ]
+}
+
+// Shakudō takes two passes. After four the sheet is so long that it's drawn smaller than a billet
+// is.
+test "rolling on without heating cracks the edges, and leaves the middle whole" {
+  set_time_limit(120s)
+  tab = open_page()
+  for _ in 0..2 { tab.click("Roll") }
+  wait(5s)
+  redraw(tab)
+  expect tab.is_visible("Heat it before rolling") and tab.count(css(".toast")) == 0
+  expect cracks_along(tab, -20.0) == 0
+
+  for _ in 0..2 { tab.click("Roll") }
+  wait(5s)
+  redraw(tab)
+  expect tab.is_visible("Worked past its limit") and tab.has_text(css(".toast"), "It cracked!")
+  expect cracks_along(tab, -20.0) >= 3 and cracks_along(tab, 0.0) == 0
+}
+
+fn cracks_along(tab: BrowserTab, y: F64) -> Int {
+  List.filled_by(300, k => color_at(tab, F64(k) * 0.2 - 30.0, y)).count(color => color.r < 110)
 }

@@ -4,7 +4,7 @@ import shading { Rgb, Vec2, abs, fract, mix, noise, rgb, smoothstep, vec2 }
 import ../rules/sheet { column_count, row_count }
 import ../shop/layout { half_width, row_spacing }
 import ./lens { Lens }
-import ./surface { Surface, glow }
+import ./surface { Surface }
 
 pub const mat = rgb(0.012, 0.024, 0.028)
 const ruling = rgb(0.012, 0.022, 0.024)

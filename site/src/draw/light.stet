@@ -18,10 +18,10 @@ pub fn reflection(normal: Vec3, place: Vec2, time: F32) -> Vec2 {
 pub fn room(toward: Vec2, gloss: F32) -> Rgb {
   window = smoothstep(1.15, 0.1, (toward - vec2(-0.3, -0.35)).length())
   across = (toward.dot(vec2(0.85, 0.5)) + 0.1) / mix(0.3, 0.09, gloss)
-  bar = exp(-across * across) * mix(0.15, 0.55, gloss)
+  bar = exp(-across * across) * mix(0.15, 0.7, gloss)
   lamp = smoothstep(0.45, 0.05, (toward - vec2(0.75, 0.45)).length())
   room_light * smoothstep(1.5, 0, toward.y)
-    + window_light * (0.62 * window + bar)
+    + window_light * (mix(0.62 * window, 0.6 * window * window * window, gloss) + bar)
     + lamp_light * lamp
 }
 

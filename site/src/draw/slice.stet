@@ -6,8 +6,9 @@ import ../rules/sheet { column_count, row_count }
 import ../shop/layout { half_width }
 import ../shop/section { Section }
 import ./bench { mat }
+import ./finish { glow }
 import ./lens { Lens, lifted }
-import ./surface { Surface, glow, layer_color }
+import ./surface { Surface, layer_color }
 
 // A Section, on the GPU.
 pub type Slice { heights: gpu.Buffer<F32>, stride: Int, count: Int, tallest: F32 }

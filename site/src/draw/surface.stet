@@ -1,19 +1,18 @@
 // The top of the sheet. It's a mesh with a corner at each cell, colored by the layer that shows.
 import gpu
 import graphics { Fragment, RenderPass }
-import shading {
-  Rgb, Vec2, Vec3, abs, floor, mix, noise, rgb, round, saturate, smoothstep, srgb, vec2, vec3,
-}
+import shading { Rgb, Vec2, Vec3, mix, round, saturate, smoothstep, srgb, vec2, vec3 }
 import ../rules/cell { whole }
 import ../rules/sheet { cell_count, column_count, row_count }
-import ../shop/layout { row_spacing, row_y }
+import ../shop/layout { millimeters, row_spacing, row_y }
 import ../shop/piece { Piece }
+import ./finish { blotches, crack_cover, glow, tarnished, unevenness }
 import ./lens { Lens, lifted }
 import ./light { exposed, reflection, room }
 
 // What the GPU knows of a cell. `grain` is how many layers are left, with a fraction, so it changes
 // smoothly from cell to cell, and the pattern's lines are its contours.
-pub data Spot { x: F32, top: F32, grain: F32, heat: F32, tarnish: F32, polish: F32 }
+pub data Spot { x: F32, top: F32, grain: F32, heat: F32, tarnish: F32, polish: F32, crack: F32 }
 pub Spot is vector
 
 pub data Tint { bare: Rgb, patina: Rgb }
@@ -30,6 +29,7 @@ pub fn Surface.of(piece: Piece) -> Surface {
       heat: finish.heat,
       tarnish: finish.tarnish,
       polish: finish.polish,
+      crack: millimeters(cell.crack),
     }
   })
 
@@ -52,12 +52,14 @@ pub fn Surface.draw(self, edit pass: RenderPass, lens: Lens, time: F32) {
     :triangle_strip,
     2 * column_count,
     row_count - 1,
-    :replace,
+    :alpha,
     (vertex, strip) => {
       corner = @corner(vertex / 2, strip + vertex % 2)
       (lens.camera.project(lifted(corner.place, corner.spot.top)), corner)
     },
-    (pixel, corner, _) => exposed(@shade(pixel, corner, lens, time)).opaque(),
+    (pixel, corner, _) => {
+      exposed(@shade(pixel, corner, lens, time)).with_alpha(end_cover(pixel, corner.cell.x))
+    },
   )
 }
 
@@ -83,19 +85,22 @@ fn Surface.corner(self, column: Int, row: Int) -> Corner {
 }
 
 fn Surface.shade(self, pixel: Fragment, corner: Corner, lens: Lens, time: F32) -> Rgb {
-  polish = corner.spot.polish
-  grain = @grain_at(corner.cell)
-  color = layer_color(@tints, grain, pixel.width_of(_ => grain), polish)
+  Spot { heat, tarnish, polish, crack, .. } = corner.spot
+  (grain, blotch) = (@grain_at(corner.cell), blotches(corner.cell))
+  metal = layer_color(@tints, grain, pixel.width_of(_ => grain), polish)
+  color = tarnished(metal, blotch, tarnish) * mix(1, 0.04, smoothstep(0, 0.65, heat))
 
-  // Until it's polished, the metal has fine scratches along its length.
-  scratches =
-    (noise(corner.place * vec2(0.15, 5)) + noise(corner.place * vec2(0.5, 11)) - 1) * (1 - polish)
-  normal = (corner.normal + vec3(0, scratches * 0.09, 0)).normalize_or_zero()
+  normal = (corner.normal + unevenness(corner.place, polish)).normalize_or_zero()
   light = room(reflection(normal, corner.place / lens.camera.size.x, time), polish)
-  shine = light * light * 0.03 * polish
-  tarnished(color, corner) * light * (1 - 0.35 * smoothstep(0, 3, corner.hollow))
-    + shine
-    + glow(corner.spot.heat)
+  shine = light * light * light * 0.035 * polish
+  lit = (color * light + shine) * (1 - 0.35 * smoothstep(0, 3, corner.hollow))
+  hot = glow(heat * mix(0.8, 1.1, blotch)) * mix(0.6, 1.2, metal.r)
+  (lit + hot) * (1 - 0.97 * crack_cover(pixel, corner.cell, crack))
+}
+
+// The sheet's ends are curved, so they're faded out over their last pixel.
+fn end_cover(pixel: Fragment, column: F32) -> F32 {
+  saturate(min(column, F32(column_count - 1) - column) / pixel.width_of(_ => column))
 }
 
 // A quadratic B-spline of the nine nearest cells, which leaves no corners in the contours.
@@ -128,17 +133,4 @@ pub fn layer_color(tints: gpu.Buffer<Tint>, grain: F32, blur: F32, polish: F32) 
   (below, above) = (tints.items()[(seam - 1).clamp(0, last)], tints.items()[min(seam, last)])
   share = saturate((grain - F32(seam)) / max(blur, 0.001) + 0.5)
   below.bare.mix(above.bare, share).mix(below.patina.mix(above.patina, share), polish)
-}
-
-// Heat leaves blotches of straw, plum and blue.
-fn tarnished(color: Rgb, corner: Corner) -> Rgb {
-  blotch = 0.7 * noise(corner.cell * vec2(0.03, 0.06)) + 0.3 * noise(corner.cell * vec2(0.1, 0.2))
-  (straw, plum, blue) = (rgb(0.9, 0.72, 0.5), rgb(0.68, 0.48, 0.55), rgb(0.5, 0.56, 0.75))
-  film = straw.mix(plum, smoothstep(0.35, 0.6, blotch)).mix(blue, smoothstep(0.6, 0.8, blotch))
-  color.mix(color * film, 0.8 * corner.spot.tarnish) * (1 - 0.75 * corner.spot.heat)
-}
-
-pub fn glow(heat: F32) -> Rgb {
-  square = heat * heat
-  rgb(1.5 * square, 0.26 * square * square, 0.02 * square * square)
 }

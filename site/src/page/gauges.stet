@@ -30,10 +30,10 @@ fn entry_of(metal: Metal, account: Account) -> Entry {
 
 pub view Ledger(accounts: List<(Metal, Account)>) {
   live columns = [
-    data_table.column("metal", "mm³", sortable: false, width: 92),
-    data_table.column("sheet", "Sheet", sortable: false, width: 56, numeric: true),
-    data_table.column("shavings", "Shavings", sortable: false, width: 72, numeric: true),
-    data_table.column("stack", "Total", sortable: false, width: 56, numeric: true),
+    data_table.column("metal", "mm³", sortable: false, width: 88),
+    data_table.column("sheet", "Sheet", sortable: false, width: 52, numeric: true),
+    data_table.column("shavings", "Shavings", sortable: false, width: 70, numeric: true),
+    data_table.column("stack", "Total", sortable: false, width: 52, numeric: true),
   ]
   live entries = accounts.map(((metal, account)) => entry_of(metal, account))
   live ledger = data_table.table(@entries, entry => entry.metal.name, @columns, is_paged: false)
