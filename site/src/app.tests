@@ -113,3 +113,24 @@ test "rolling on without heating cracks the edges, and leaves the middle whole" 
 fn cracks_along(tab: BrowserTab, y: F64) -> Int {
   List.filled_by(300, k => color_at(tab, F64(k) * 0.2 - 30.0, y)).count(color => color.r < 110)
 }
+
+test "the tool is drawn in the hand, and the rollers and the flames cross the sheet" {
+  set_time_limit(120s)
+  tab = open_page()
+  tab.click("Gouge")
+  point(tab, -20.0, 10.0)
+  redraw(tab)
+  expect look_at(tab, -5.0, -10.0) == :copper and look_at(tab, -5.0, 10.0) == :silver
+
+  tab.click("Roll")
+  wait(1s)
+  redraw(tab)
+  steel = color_at(tab, 0.0, 20.0)
+  expect steel.b > steel.r + 15 and steel.r > 60 and look_at(tab, -15.0, 20.0) == :silver
+
+  wait(2s)
+  tab.click("Heat")
+  wait(800ms)
+  redraw(tab)
+  expect colors_down(tab, 3.0, 0.0, 4.0, 10).any(flame => flame.b > 220 and flame.b > flame.r + 20)
+}

@@ -39,7 +39,8 @@ pub fn hold(tab: BrowserTab, x: F64, y: F64, time: Duration) {
   tab.pointer_down()
   wait(time)
   tab.pointer_up()
-  wait(500ms)
+  tab.hover(css("h1"))
+  wait(2s)
 }
 
 pub fn color_at(tab: BrowserTab, x: F64, y: F64) -> TestColor {

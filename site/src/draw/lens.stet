@@ -3,7 +3,7 @@
 import shading { Camera2d, Vec2, exp, mix, vec2 }
 import ../shop/piece { Piece }
 
-const tilt: F32 = 0.5
+pub const tilt: F32 = 0.5
 
 // The least that's in view from top to bottom, in millimeters.
 const least_height: F32 = 76

@@ -4,7 +4,9 @@ import graphics { Frame }
 import ../shop/section { Section }
 import ../shop/workshop { Hand, Workshop }
 import ./bench
+import ./cursor
 import ./lens { Lens }
+import ./machines
 import ./marker
 import ./slice { Slice }
 import ./surface { Surface }
@@ -31,6 +33,10 @@ pub fn Scene.draw_bench(self, canvas: HTMLCanvasElement, shop: Workshop, hand: H
     @surface.draw(edit pass, lens, shop.time)
     @edge.draw_as_edge(edit pass, @surface, lens)
     marker.draw(edit pass, shop.line, shop.piece, lens, is_in_use: hand?.tool == :section)
+    if shop.job is some(job) { machines.draw(edit pass, job, shop.piece, lens, shop.time) }
+    if hand is some(held) {
+      cursor.draw(edit pass, shop.as_used(held), shop.piece, lens, shop.time)
+    }
   })
 }
 

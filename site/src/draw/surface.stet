@@ -94,7 +94,7 @@ fn Surface.shade(self, pixel: Fragment, corner: Corner, lens: Lens, time: F32) -
   light = room(reflection(normal, corner.place / lens.camera.size.x, time), polish)
   shine = light * light * light * 0.035 * polish
   lit = (color * light + shine) * (1 - 0.35 * smoothstep(0, 3, corner.hollow))
-  hot = glow(heat * mix(0.8, 1.1, blotch)) * mix(0.6, 1.2, metal.r)
+  hot = glow(heat * mix(0.8, 1.1, blotch)) * mix(0.4, 1.25, metal.g.sqrt())
   (lit + hot) * (1 - 0.97 * crack_cover(pixel, corner.cell, crack))
 }
 

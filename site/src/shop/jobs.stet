@@ -61,8 +61,7 @@ fn roll(edit piece: Piece, edit pass: Pass, progress: F32) -> F32 {
 
 fn heat(edit piece: Piece, from: F32, to: F32) {
   for at in piece.layout.cells_between(from, to + run_up) {
-    wanted = saturate(1 - (piece.layout.xs[at] - to) / run_up)
-    piece.warm(at, max(wanted - piece.finishes[at].heat, 0))
+    piece.warm(at, 1 - (piece.layout.xs[at] - to) / run_up)
   }
 }
 

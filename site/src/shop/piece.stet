@@ -72,9 +72,10 @@ pub fn Piece.roll(edit self, edit pass: Pass) {
 
 pub fn Piece.polish(edit self, at: Index) { @finishes[at] = Finish { polish: 1 } }
 
+// Heats a cell, unless it's already that hot.
 pub fn Piece.warm(edit self, at: Index, heat: F32) {
   edit finish = @finishes[at]
-  finish.heat = min(finish.heat + heat, 1)
+  finish.heat = heat.clamp(finish.heat, 1)
   finish.tarnish = max(finish.tarnish, finish.heat)
   finish.polish = min(finish.polish, 1 - finish.heat)
   if finish.heat >= annealing_heat { @sheet.anneal(at) }

@@ -11,7 +11,7 @@ test "a cell is only softened once it's red hot, and is left tarnished when it c
   piece.raise(7, 3)
   piece.warm(7, 0.5)
   expect piece.sheet.cells[7].work > 0
-  piece.warm(7, 0.5)
+  piece.warm(7, 1)
   expect piece.sheet.cells[7].work == 0
 
   piece.cool(1)

@@ -16,6 +16,15 @@ const punch_seconds: F32 = 0.12
 // A tap does as much as a press that lasts this long.
 const shortest_press: F32 = 0.4
 
+// How far from the hand a tool of a given size has any effect.
+pub fn reach_of(tool: Tool, radius: F32) -> F32 {
+  match tool {
+    :wheel => 2 * radius
+    :torch => 2 * radius + 6
+    else => radius
+  }
+}
+
 // One press of a tool. `reached[at]` is the share of that cell's thickness that this press has cut
 // away, so going over the same place again doesn't dig any deeper.
 pub type Stroke {
@@ -106,8 +115,9 @@ fn Stroke.punch(self, edit piece: Piece) {
 // The wheel is slightly domed. It takes off high spots quickly, and then sinks slowly.
 fn Stroke.grind(self, edit piece: Piece, seconds: F32) {
   var under = List<(Index, F32)>()
-  for at in piece.layout.cells_near(@place, 2 * @radius) {
-    out = (piece.layout.place_of(at) - @place).length() / (2 * @radius)
+  reach = reach_of(@tool, @radius)
+  for at in piece.layout.cells_near(@place, reach) {
+    out = (piece.layout.place_of(at) - @place).length() / reach
     if out < 1 {
       under.push((at, piece.top_at(at) - out * out * 0.25 * piece.thickness))
     }
@@ -123,10 +133,10 @@ fn Stroke.grind(self, edit piece: Piece, seconds: F32) {
 }
 
 fn Stroke.heat(self, edit piece: Piece, seconds: F32) {
-  reach = 2 * @radius + 6
+  reach = reach_of(@tool, @radius)
   for at in piece.layout.cells_near(@place, reach) {
     distance = (piece.layout.place_of(at) - @place).length()
-    piece.warm(at, 4 * seconds * smoothstep(reach, 0, distance))
+    piece.warm(at, min(piece.finishes[at].heat + 3 * seconds, smoothstep(reach, 0, distance) * 1.3))
   }
 }
 

@@ -42,6 +42,12 @@ pub fn Workshop.step(edit self, hand: Hand?, seconds: F32) {
   @run_job(seconds)
 }
 
+// While a tool is at work it stays with its mark, wherever the hand has got to.
+pub fn Workshop.as_used(self, hand: Hand) -> Hand {
+  stroke = @stroke else return hand
+  Hand { tool: stroke.tool, radius: stroke.radius, place: stroke.place, is_pressed: true }
+}
+
 fn Workshop.run_job(edit self, seconds: F32) {
   if @job is none and not @waiting.is_empty() { @job = Job(@waiting.remove(0), @piece) }
   if edit @job is some(job) {
