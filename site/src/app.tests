@@ -1,6 +1,6 @@
 import test_tabs { BrowserTab, css, open_tab, wait }
 import ./viewer {
-  bands, color_at, colors_down, hold, look_at, open_page, point, redraw, section_bands,
+  bands, color_at, colors_down, hold, look_at, look_of, open_page, point, redraw, section_bands,
 }
 
 with test_tabs
@@ -133,4 +133,15 @@ test "the tool is drawn in the hand, and the rollers and the flames cross the sh
   wait(800ms)
   redraw(tab)
   expect colors_down(tab, 3.0, 0.0, 4.0, 10).any(flame => flame.b > 220 and flame.b > flame.r + 20)
+}
+
+test "shavings land on the mat" {
+  set_time_limit(120s)
+  tab = open_page()
+  redraw(tab)
+  expect colors_down(tab, 40.0, -30.0, 30.0, 150).all(color => look_of(color) == :mat)
+  for _ in 0..4 { tab.click("Grind") }
+  wait(10s)
+  redraw(tab)
+  expect colors_down(tab, 40.0, -30.0, 30.0, 150).any(color => color.r > 120)
 }

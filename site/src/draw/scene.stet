@@ -4,6 +4,7 @@ import graphics { Frame }
 import ../shop/section { Section }
 import ../shop/workshop { Hand, Workshop }
 import ./bench
+import ./curls
 import ./cursor
 import ./lens { Lens }
 import ./machines
@@ -30,8 +31,10 @@ pub fn Scene.draw_bench(self, canvas: HTMLCanvasElement, shop: Workshop, hand: H
   Frame.new(canvas).render_to_screen(bench.mat, (edit pass) => {
     pass.camera = lens.camera
     bench.draw(edit pass, @surface, lens)
+    curls.draw(edit pass, shop.litter.curls.filter(curl => curl.height == 0), @surface, lens)
     @surface.draw(edit pass, lens, shop.time)
     @edge.draw_as_edge(edit pass, @surface, lens)
+    curls.draw(edit pass, shop.litter.curls.filter(curl => curl.height > 0), @surface, lens)
     marker.draw(edit pass, shop.line, shop.piece, lens, is_in_use: hand?.tool == :section)
     if shop.job is some(job) { machines.draw(edit pass, job, shop.piece, lens, shop.time) }
     if hand is some(held) {

@@ -2,6 +2,8 @@
 import shading { Vec2, vec2 }
 import ../rules/metals { Stack }
 import ./jobs { Chore, Job }
+import ./layout { half_width }
+import ./litter { Litter, Source }
 import ./piece { Piece }
 import ./section { Line }
 import ./tools { Stroke, Tool }
@@ -16,6 +18,7 @@ pub data Hand { tool: Tool, radius: F32, place: Vec2, is_pressed: Bool }
 // again.
 pub type Workshop {
   pub readonly piece: Piece,
+  pub readonly litter: Litter,
   pub readonly line: Line = Line.lengthwise(vec2(0, 0)),
   pub readonly stroke: Stroke? = none,
   pub readonly job: Job? = none,
@@ -24,7 +27,10 @@ pub type Workshop {
   pub readonly version: Int = 0,
 }
 
-pub fn Workshop.new(stack: Stack) -> Workshop { Workshop { piece: Piece(stack) } }
+pub fn Workshop.new(stack: Stack) -> Workshop {
+  piece = Piece(stack)
+  Workshop { litter: Litter(piece), piece }
+}
 
 // Jobs are done one at a time, in the order that they were asked for.
 pub fn Workshop.begin(edit self, chore: Chore) {
@@ -40,6 +46,7 @@ pub fn Workshop.step(edit self, hand: Hand?, seconds: F32) {
 
   @use_hand(hand, seconds)
   @run_job(seconds)
+  @litter.step(@piece, seconds)
 }
 
 // While a tool is at work it stays with its mark, wherever the hand has got to.
@@ -52,6 +59,7 @@ fn Workshop.run_job(edit self, seconds: F32) {
   if @job is none and not @waiting.is_empty() { @job = Job(@waiting.remove(0), @piece) }
   if edit @job is some(job) {
     job.step(edit @piece, seconds)
+    @litter.throw(@piece, Source { place: vec2(job.x, 0), spread: half_width, scatter: 1.4 })
     @version += 1
     if job.is_done() { @job = none }
   }
@@ -62,6 +70,7 @@ fn Workshop.use_hand(edit self, hand: Hand?, seconds: F32) {
   if @stroke is none and pressing is some(it) { @stroke = Stroke(it.tool, it.radius, it.place) }
   if edit @stroke is some(stroke) {
     stroke.step(edit @piece, pressing?.place else stroke.place, seconds)
+    @litter.throw(@piece, Source { place: stroke.place })
     if stroke.tool is :section { @line = line_of(stroke, @piece) }
     @version += 1
     if pressing is none and stroke.can_end() {

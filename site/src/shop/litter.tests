@@ -1,0 +1,27 @@
+// Each cell is an eighth of a square millimeter, so this takes 42 cubic millimeters of silver and
+// 12 of copper.
+fn cut_piece() -> (Piece, Litter) {
+  var piece = Piece([:copper, :silver])
+  var litter = Litter(piece)
+  for at in 0..96 { piece.carve(at, 4.5) }
+  litter.throw(piece, Source { place: vec2(0, 0) })
+  (piece, litter)
+}
+
+test "each layer throws curls for what it has lost, and only once" {
+  (piece, first) = cut_piece()
+  var litter = copy first
+  litter.throw(piece, Source { place: vec2(0, 0) })
+  expect [0, 1].map(layer => litter.curls.count(curl => curl.layer == layer)) == [3, 10]
+}
+
+test "curls come to rest on the bench, clear of the sheet" {
+  (piece, first) = cut_piece()
+  var litter = copy first
+  seconds: F32 = each(0.01, 0.1)
+  for _ in 0..300 { litter.step(piece, seconds) }
+  for curl in litter.curls {
+    expect curl.height == 0 and curl.velocity.length() < 0.01
+    expect curl.place.max_abs_component() > 27.75
+  }
+}
