@@ -17,7 +17,7 @@ main { display: grid; grid-template: "bench panel" minmax(0, 1fr) "section panel
 
 .toolbar { grid-area: toolbar; display: flex; flex-wrap: wrap; justify-content: center; align-items: center; gap: 0.25rem 1rem; padding: 0.4rem; border-block: 1px solid var(--border); }
 .toolbar [role=group] { display: flex; gap: 2px; }
-.toolbar button { flex-direction: column; gap: 0.2rem; width: 3.4rem; min-width: 0; height: auto; padding: 0.45rem 0; font-size: 0.75rem; }
+.toolbar button { flex-direction: column; gap: 0.2rem; width: 3.2rem; min-width: 0; height: auto; padding: 0.45rem 0; font-size: 0.75rem; }
 .toolbar button svg { width: 1.25rem; height: 1.25rem; }
 .toolbar button[aria-pressed=true] { background: var(--primary); color: var(--primary-foreground); }
 .toolbar .chores svg { color: var(--primary-text); }

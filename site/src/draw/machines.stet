@@ -15,6 +15,9 @@ const drum_radius: F32 = 5.5
 const half_length: F32 = half_width + 3
 
 pub fn draw(edit pass: RenderPass, job: Job, piece: Piece, lens: Lens, time: F32) {
+  // The hammer is behind the sheet.
+  if job.chore is :hammer { return }
+
   center =
     lifted(vec2(job.x, 0), piece.thickness + if job.chore is :heat { 0 } else { drum_radius })
   presence = smoothstep(0, 0.06, job.progress) * smoothstep(1, 0.94, job.progress)

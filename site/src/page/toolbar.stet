@@ -21,6 +21,7 @@ pub table face_of_tool(tool: Tool) -> Face {
 pub table face_of_chore(chore: Chore) -> Face {
   :roll   => Face { label: "Roll", keys: "r", tip: "Roll it a fifth thinner, which hardens it." }
   :heat   => Face { label: "Heat", keys: "h", tip: "Heat it until it's soft again." }
+  :hammer => Face { label: "Hammer", keys: "m", tip: "Dent it all over from behind, to grind off." }
   :grind  => Face { label: "Grind", keys: "g", tip: "Grind it flat." }
   :polish => Face { label: "Polish", keys: "p", tip: "Polish it, and bring out each metal's color." }
 }
@@ -72,7 +73,7 @@ view ToolIcon(tool: Tool) {
   match tool {
     :drill => <Icon name={icons.drill}/>
     :gouge => <Icon name={icons.pen_line}/>
-    :punch => <Icon name={icons.hammer}/>
+    :punch => <Icon name={icons.circle_dot}/>
     :star => <Icon name={icons.star}/>
     :wheel => <Icon name={icons.disc_3}/>
     :torch => <Icon name={icons.flame}/>
@@ -84,6 +85,7 @@ view ChoreIcon(chore: Chore) {
   match chore {
     :roll => <Icon name={icons.fold_vertical}/>
     :heat => <Icon name={icons.heater}/>
+    :hammer => <Icon name={icons.hammer}/>
     :grind => <Icon name={icons.arrow_down_to_line}/>
     :polish => <Icon name={icons.sparkles}/>
   }

@@ -1,5 +1,5 @@
 // The jobs that take the whole sheet. Each one sweeps along it from left to right.
-import shading { mix, saturate }
+import shading { mix, noise, saturate, sin, smoothstep, vec2 }
 import ../rules/mill { Pass, bite }
 import ../rules/sheet { cell_count, column_count }
 import ./piece { Piece }
@@ -7,6 +7,7 @@ import ./piece { Piece }
 pub table Chore | seconds: F32 {
   roll          | 2.2
   heat          | 1.8
+  hammer        | 1.6
   grind         | 2
   polish        | 2
 }
@@ -14,7 +15,7 @@ pub table Chore | seconds: F32 {
 // A sweep starts and ends this many millimeters clear of the sheet.
 const run_up: F32 = 10
 
-type Plan = roll(Pass) | heat | grind(level: F32) | polish
+type Plan = roll(Pass) | heat | hammer(seed: F32) | grind(level: F32) | polish
 
 // `progress` runs from 0.0 to 1.0, and `x` is where the machine has got to.
 pub type Job {
@@ -24,10 +25,12 @@ pub type Job {
   plan: Plan,
 }
 
-pub fn Job.new(chore: Chore, piece: Piece) -> Job {
+// `seed` decides where the hammer falls.
+pub fn Job.new(chore: Chore, piece: Piece, seed: F32 = 0) -> Job {
   plan: Plan = match chore {
     :roll => :roll(Pass(piece.sheet))
     :heat => :heat
+    :hammer => :hammer(seed)
     :grind => :grind(grinding_level(piece))
     :polish => :polish
   }
@@ -44,6 +47,7 @@ pub fn Job.step(edit self, edit piece: Piece, seconds: F32) {
   match edit @plan {
     :roll(pass) => @x = roll(edit piece, edit pass, @progress)
     :heat => heat(edit piece, from, @x)
+    :hammer(seed) => hammer(edit piece, from, @x, seed)
     :grind(level) => grind(edit piece, from, @x, level)
     :polish => polish(edit piece, from, @x)
   }
@@ -65,6 +69,18 @@ fn heat(edit piece: Piece, from: F32, to: F32) {
   }
 }
 
+// Raises winding ridges from behind. They follow the contours of some noise, which is warped so
+// that they curl like a burl.
+fn hammer(edit piece: Piece, from: F32, to: F32, seed: F32) {
+  for at in piece.layout.cells_between(from, to + run_up) {
+    place = piece.layout.place_of(at) * 0.05 + seed
+    warp = vec2(noise(place * 1.7 + 17), noise(place * 1.7 + 43))
+    ridge = sin(7 * noise(place + warp * 0.7) + place.y * 5) / 2 + 0.5
+    height = mix(0.2, 0.55, noise(place * 2.6 - warp)) * ridge * piece.thickness
+    piece.raise(at, height * smoothstep(to + run_up, to, piece.layout.xs[at]))
+  }
+}
+
 fn grind(edit piece: Piece, from: F32, to: F32, level: F32) {
   for at in piece.layout.cells_between(from, to) { piece.carve(at, piece.top_at(at) - level) }
 }
@@ -79,6 +95,6 @@ fn grinding_level(piece: Piece) -> F32 {
   tops = List
     .filled_by(cell_count, at => piece.top_at(at))
     .sorted_by(top => (top * 1000).to_int_clamped())
-  (low, usual) = (tops[cell_count / 20], tops[cell_count / 3])
-  max(low, usual - 0.12 * piece.thickness) - 0.015 * piece.thickness
+  (low, usual) = (tops[cell_count / 20], tops[cell_count / 5])
+  max(low, usual - 0.04 * piece.thickness) - 0.015 * piece.thickness
 }

@@ -32,3 +32,13 @@ test "grinding levels a bump, and leaves a hole" {
   expect (piece.top_at(bump) - piece.top_at(900)).abs() < 0.001 and 6.8 < piece.top_at(bump) < 7
   expect piece.sheet.cells[bump].layers.size == 1 and piece.top_at(hole) == 4
 }
+
+test "hammering and then grinding brings several layers to the surface" {
+  var piece = Piece(List.filled(20, :copper))
+  run(edit piece, :hammer)
+  expect piece.sheet.shavings.sum() == 0
+  run(edit piece, :grind)
+  for layers in 16..=20 {
+    expect piece.sheet.cells.count(cell => cell.layers.size == layers) > cell_count / 20
+  }
+}

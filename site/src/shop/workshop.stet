@@ -1,5 +1,5 @@
 // All that happens on the bench, from one moment to the next.
-import shading { Vec2, vec2 }
+import shading { Vec2, fract, vec2 }
 import ../rules/metals { Stack }
 import ./jobs { Chore, Job }
 import ./layout { half_width }
@@ -56,10 +56,13 @@ pub fn Workshop.as_used(self, hand: Hand) -> Hand {
 }
 
 fn Workshop.run_job(edit self, seconds: F32) {
-  if @job is none and not @waiting.is_empty() { @job = Job(@waiting.remove(0), @piece) }
+  if @job is none and not @waiting.is_empty() {
+    @job = Job(@waiting.remove(0), @piece, seed: fract(@time * 0.37) * 200)
+  }
+
   if edit @job is some(job) {
     job.step(edit @piece, seconds)
-    @litter.throw(@piece, Source { place: vec2(job.x, 0), spread: half_width, scatter: 1.4 })
+    @litter.throw(@piece, Source { place: vec2(job.x, 0), spread: half_width, scatter: 2.3 })
     @version += 1
     if job.is_done() { @job = none }
   }
