@@ -24,7 +24,7 @@ main { display: grid; grid-template: "bench panel" minmax(0, 1fr) "section panel
 .toolbar .size { width: 5.5rem; gap: 0; font-size: 0.75rem; text-align: center; }
 
 aside { grid-area: panel; display: flex; flex-direction: column; gap: 1.25rem; padding: 1.1rem; overflow-y: auto; border-left: 1px solid var(--border); }
-aside > * { flex: none; margin: 0; }
+aside > :not(dialog) { flex: none; margin: 0; }
 h1 { font: 500 1.6rem/1.2 Georgia, "Times New Roman", serif; color: var(--primary-text); }
 hgroup p { margin-top: 0.4rem; font-size: 0.85rem; }
 
@@ -42,3 +42,11 @@ hgroup p { margin-top: 0.4rem; font-size: 0.85rem; }
 
 .ledger :is(th, td) { padding: 0.35rem 0.3rem; font-size: 0.8rem; white-space: nowrap; }
 .swatch { display: inline-block; flex: none; width: 0.8em; height: 0.8em; margin-right: 0.45em; border-radius: 50%; box-shadow: 0 0 0 1px #fff5; }
+
+.editor { width: min(29rem, 94vw); }
+.editor .row { --gap: 0.3rem; }
+.editor .pattern { display: grid; grid-template-columns: 1fr 30%; gap: 1rem; min-height: 11rem; }
+.editor .metal { flex: 1; }
+.editor button .swatch { margin: 0; }
+.preview { display: flex; flex-direction: column-reverse; overflow: hidden; border: 1px solid var(--border); border-radius: 4px; }
+.preview .swatch { flex: 1; width: 100%; margin: 0; border-radius: 0; box-shadow: none; }

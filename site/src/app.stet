@@ -1,4 +1,5 @@
 import browser
+import icons { Icon }
 import widgets/shortcuts
 import widgets/toasts
 import widgets/tooltips
@@ -6,6 +7,7 @@ import ./page/controls
 import ./page/gauges { Gauges, Ledger }
 import ./page/keys
 import ./page/play
+import ./page/stack_editor { StackEditor }
 import ./page/toolbar { Toolbar }
 
 task explain_cracks {
@@ -66,9 +68,29 @@ view Panel() {
       <h1>"Wood Grain in Metal"</h1>
       <p>"Cut into a stack of metals and roll it flat, and the buried layers rise as grain."</p>
     </hgroup>
+    <Buttons/>
     if play.readout is some(readout) {
       <Gauges readout={readout}/>
       <Ledger accounts={readout.accounts}/>
     }
   </aside>
+}
+
+view Buttons() {
+  var is_choosing = false
+
+  <div class="row buttons">
+    <button class="primary" on.click={@is_choosing = true}>
+      <Icon name={icons.layers}/>"New stack"
+    </button>
+  </div>
+  if @is_choosing {
+    <StackEditor
+      on.choose={
+        controls.order(:bond(value))
+        @is_choosing = false
+      }
+      on.close={@is_choosing = false}
+    />
+  }
 }

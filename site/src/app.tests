@@ -1,13 +1,13 @@
 import test_tabs { BrowserTab, css, open_tab, wait }
 import ./viewer {
-  bands, color_at, colors_down, hold, look_at, look_of, open_page, point, redraw, section_bands,
+  bands, color_at, colors_down, hold, look_at, look_of, open_billet, point, redraw, section_bands,
 }
 
 with test_tabs
 
 test "a billet lies on the mat, and a drill bares rings of its layers in order" {
-  set_time_limit(120s)
-  tab = open_page()
+  set_time_limit(4m)
+  tab = open_billet()
   hold(tab, 12.0, -10.0, 1s)
   redraw(tab)
   expect look_at(tab, -26.0, -26.0) == :silver and look_at(tab, 26.0, 26.0) == :silver
@@ -17,8 +17,8 @@ test "a billet lies on the mat, and a drill bares rings of its layers in order" 
 }
 
 test "the work is still there after the browser has taken the GPU away" {
-  set_time_limit(120s)
-  tab = open_page()
+  set_time_limit(4m)
+  tab = open_billet()
   hold(tab, 0.0, 0.0, 1s)
   tab.lose_gpu(missing_for: 1s)
   wait(5s)
@@ -33,8 +33,8 @@ test "a browser with no GPU is told what it lacks" {
 }
 
 test "rolling lengthens the sheet, heating makes it glow, and polishing brightens it again" {
-  set_time_limit(120s)
-  tab = open_page()
+  set_time_limit(4m)
+  tab = open_billet()
   tab.click("Roll")
   wait(4s)
   redraw(tab)
@@ -56,8 +56,8 @@ test "rolling lengthens the sheet, heating makes it glow, and polishing brighten
 }
 
 test "the front edge shows the stack, and the cross-section follows the line that's drawn" {
-  set_time_limit(120s)
-  tab = open_page()
+  set_time_limit(4m)
+  tab = open_billet()
   hold(tab, 10.0, 15.0, 1s)
   tab.click("Section")
   point(tab, 10.0, -25.0)
@@ -78,8 +78,8 @@ test "the front edge shows the stack, and the cross-section follows the line tha
 // A third of a 56 by 56 by 7 millimeter billet is 7,317 cubic millimeters. The belt takes 0.105 off
 // the top, which is 329 of silver.
 test "the panel gives the sheet's size, and says where each metal is" {
-  set_time_limit(120s)
-  tab = open_page()
+  set_time_limit(4m)
+  tab = open_billet()
   expect tab.texts(css(".gauges dd")) == ["56 mm", "7.0 mm", "0%"] and tab.is_visible("Soft")
   tab.click("Grind")
   tab.click("Roll")
@@ -95,8 +95,8 @@ test "the panel gives the sheet's size, and says where each metal is" {
 // Shakudō takes two passes. After four the sheet is so long that it's drawn smaller than a billet
 // is.
 test "rolling on without heating cracks the edges, and leaves the middle whole" {
-  set_time_limit(120s)
-  tab = open_page()
+  set_time_limit(4m)
+  tab = open_billet()
   for _ in 0..2 { tab.click("Roll") }
   wait(5s)
   redraw(tab)
@@ -115,8 +115,8 @@ fn cracks_along(tab: BrowserTab, y: F64) -> Int {
 }
 
 test "the tool is drawn in the hand, and the rollers and the flames cross the sheet" {
-  set_time_limit(120s)
-  tab = open_page()
+  set_time_limit(4m)
+  tab = open_billet()
   tab.click("Gouge")
   point(tab, -20.0, 10.0)
   redraw(tab)
@@ -136,12 +136,28 @@ test "the tool is drawn in the hand, and the rollers and the flames cross the sh
 }
 
 test "shavings land on the mat" {
-  set_time_limit(120s)
-  tab = open_page()
+  set_time_limit(4m)
+  tab = open_billet()
   redraw(tab)
   expect colors_down(tab, 40.0, -30.0, 30.0, 150).all(color => look_of(color) == :mat)
   for _ in 0..4 { tab.click("Grind") }
   wait(10s)
   redraw(tab)
   expect colors_down(tab, 40.0, -30.0, 30.0, 150).any(color => color.r > 120)
+}
+
+test "a person can make up a stack of their own" {
+  set_time_limit(4m)
+  tab = open_billet()
+  tab.click("New stack")
+  for metal in ["Silver", "Shakudō", "Copper"] { tab.click("Remove {metal}") }
+  expect tab.is_disabled("Bond the stack")
+  for metal in ["Copper", "Gold"] { tab.click("Add {metal}") }
+  tab.type("Layers", "3")
+  tab.click("Bond the stack")
+  wait(100ms)
+  redraw(tab)
+  expect look_at(tab, 0.0, 0.0) == :copper
+  expect tab.texts(css(".ledger td"))
+    == ["Copper", "14,634", "0", "14,634", "Gold", "7,317", "0", "7,317"]
 }

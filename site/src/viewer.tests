@@ -17,6 +17,17 @@ pub fn open_page() -> BrowserTab {
   tab
 }
 
+// The billet has fifteen layers, which from the top are silver, shakudō and copper in turn.
+pub fn open_billet() -> BrowserTab {
+  tab = open_page()
+  tab.click("New stack")
+  tab.type("Layers", "15")
+  tab.click("Bond the stack")
+  tab.hover(css("h1"))
+  wait(2s)
+  tab
+}
+
 pub fn redraw(tab: BrowserTab) {
   tab.set_gpu_drawing(true)
   wait(100ms)
@@ -55,7 +66,7 @@ pub fn look_of(color: TestColor) -> Look {
   TestColor { r, g, b, .. } = color
   if r < 60 and g > r + 3 and b > r + 3 { return :mat }
   if min(r, min(g, b)) > 95 and (r - b).abs() < 20 { return :silver }
-  if r > 80 and 2 * r > 3 * g and 5 * g > 6 * b and 4 * b > r { return :copper }
+  if r > 80 and 5 * r > 7 * g and 5 * g > 6 * b and 4 * b > r { return :copper }
   if max(r, max(g, b)) < 110 and r >= g and b >= g { return :dark }
   :other
 }

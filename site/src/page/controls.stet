@@ -1,7 +1,7 @@
 // What the person is doing, for the frame loop to act on.
 import shading { Vec2, vec2 }
-import ../shop/jobs { Chore }
 import ../shop/tools { Tool }
+import ../shop/workshop { Order }
 
 // `uv` runs from (0, 0) to (1, 1) across the canvas.
 pub data Pointer { uv: Vec2, is_pressed: Bool }
@@ -11,15 +11,15 @@ pub var radius = 6
 
 var pointer: Pointer? = none
 var press: Pointer? = none
-var orders: List<Chore> = []
+var orders: List<Order> = []
 
 pub fn pick(chosen: Tool) { @tool = chosen }
 
 pub fn resize(millimeters: Int) { @radius = millimeters }
 
-pub fn order(chore: Chore) { @orders.push(chore) }
+pub fn order(wanted: Order) { @orders.push(wanted) }
 
-pub fn take_orders() -> List<Chore> { replace(edit @orders, []) }
+pub fn take_orders() -> List<Order> { replace(edit @orders, []) }
 
 pub fn point(event: PointerEvent, is_pressed: Bool) {
   uv = vec2(F32(event.x / max(event.width, 1.0)), F32(event.y / max(event.height, 1.0)))

@@ -19,6 +19,6 @@ fn command(id: Shortcut, face: Face) -> Command<Shortcut> {
 pub fn run(shortcut: Shortcut) {
   match shortcut {
     :pick(tool) => controls.pick(tool)
-    :begin(chore) => controls.order(chore)
+    :begin(chore) => controls.order(:begin(chore))
   }
 }

@@ -5,7 +5,7 @@ import graphics
 import shading { vec2 }
 import ../draw/lens { Lens }
 import ../draw/scene { Scene }
-import ../rules/metals { Metal }
+import ../shop/design { Preset }
 import ../shop/readout { Readout }
 import ../shop/workshop { Hand, Workshop }
 import ./controls
@@ -40,7 +40,7 @@ task find_gpu {
 task play {
   run while @bench is some(canvas) and @section is some(section_canvas)
 
-  var shop = Workshop(List.filled_by(15, k => [Metal.copper, :shakudo, :silver][k % 3]))
+  var shop = Workshop(Preset.classic.design.stack())
   var lens = Lens(shop.piece), scene: Scene? = none, scene_gpu = 0
   var version_read = -1
   var last_frame = await Window.next_frame()
@@ -51,7 +51,7 @@ task play {
     graphics.resize_to_display(canvas)
     graphics.resize_to_display(section_canvas)
     lens.follow(shop.piece, vec2(F32(canvas.width), F32(canvas.height)), seconds)
-    for chore in controls.take_orders() { shop.begin(chore) }
+    for order in controls.take_orders() { shop.obey(order) }
     hand = persons_hand(shop, lens)
     shop.step(hand, seconds)
     if version_read != shop.version {

@@ -54,7 +54,7 @@ pub view Toolbar(can_roll: Bool) {
         <Button
           face={face_of_chore(chore)}
           disabled={chore is :roll and not can_roll}
-          on.click={controls.order(chore)}
+          on.click={controls.order(:begin(chore))}
         >
           <ChoreIcon chore={chore}/>
         </Button>

@@ -14,6 +14,8 @@ const most_waiting = 5
 // The tool that someone is holding, and where.
 pub data Hand { tool: Tool, radius: F32, place: Vec2, is_pressed: Bool }
 
+pub type Order = begin(Chore) | bond(Stack)
+
 // `version` goes up whenever the piece changes, so that a still one needn't be sent to the GPU
 // again.
 pub type Workshop {
@@ -33,8 +35,19 @@ pub fn Workshop.new(stack: Stack) -> Workshop {
 }
 
 // Jobs are done one at a time, in the order that they were asked for.
-pub fn Workshop.begin(edit self, chore: Chore) {
-  if @waiting.size < most_waiting { @waiting.push(chore) }
+pub fn Workshop.obey(edit self, order: Order) {
+  match order {
+    :begin(chore) => if @waiting.size < most_waiting { @waiting.push(chore) }
+    :bond(stack) => {
+      @piece = Piece(stack)
+      @clear_bench()
+    }
+  }
+}
+
+fn Workshop.clear_bench(edit self) {
+  (@stroke, @job, @waiting, @litter) = (none, none, [], Litter(@piece))
+  @version += 1
 }
 
 pub fn Workshop.step(edit self, hand: Hand?, seconds: F32) {

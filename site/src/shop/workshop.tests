@@ -15,10 +15,19 @@ test "a tap drills a hole where it fell, even if the hand moves on" {
 
 test "jobs wait their turn" {
   var shop = Workshop([:copper, :silver])
-  shop.begin(:heat)
-  shop.begin(:polish)
+  shop.obey(:begin(:heat))
+  shop.obey(:begin(:polish))
   shop.step(none, 1)
   expect shop.job?.chore == :heat and shop.piece.finishes[0].polish == 0
   for _ in 0..3 { shop.step(none, 1) }
   expect shop.job is none and shop.piece.finishes[0].polish == 1
+}
+
+test "a new stack stops the jobs that were meant for the old one" {
+  var shop = Workshop([:copper, :silver])
+  for _ in 0..2 { shop.obey(:begin(:grind)) }
+  shop.step(none, 1)
+  shop.obey(:bond([:gold, :brass, :gold]))
+  shop.step(none, 1)
+  expect shop.piece.sheet.shavings == [0, 0, 0] and shop.litter.curls.is_empty()
 }
