@@ -83,6 +83,9 @@ view Buttons() {
     <button class="primary" on.click={@is_choosing = true}>
       <Icon name={icons.layers}/>"New stack"
     </button>
+    <button disabled={not play.can_undo} on.click={controls.order(:undo)}>
+      <Icon name={icons.undo_2}/>"Undo"
+    </button>
   </div>
   if @is_choosing {
     <StackEditor

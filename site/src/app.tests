@@ -90,6 +90,10 @@ test "the panel gives the sheet's size, and says where each metal is" {
     "Silver", "6,988", "329", "7,317",
     "Shakudō", "7,317", "0", "7,317",
   ]
+
+  tab.click("Undo")
+  wait(100ms)
+  expect tab.texts(css(".gauges dd")) == ["56 mm", "7.0 mm", "0%"]
 }
 
 // Shakudō takes two passes. After four the sheet is so long that it's drawn smaller than a billet

@@ -1,7 +1,7 @@
 // What the person is doing, for the frame loop to act on.
 import shading { Vec2, vec2 }
+import ../shop/session { Order }
 import ../shop/tools { Tool }
-import ../shop/workshop { Order }
 
 // `uv` runs from (0, 0) to (1, 1) across the canvas.
 pub data Pointer { uv: Vec2, is_pressed: Bool }

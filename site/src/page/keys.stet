@@ -5,11 +5,12 @@ import ../shop/tools { Tool }
 import ./controls
 import ./toolbar { Face, face_of_chore, face_of_tool }
 
-pub type Shortcut = pick(Tool) | begin(Chore)
+pub type Shortcut = pick(Tool) | begin(Chore) | undo
 
 pub fn commands() -> List<Command<Shortcut>> {
   Tool.all.map(tool => command(:pick(tool), face_of_tool(tool)))
     + Chore.all.map(chore => command(:begin(chore), face_of_chore(chore)))
+    + [Command { id: Shortcut.undo, label: "Undo", keys: "mod+z" }]
 }
 
 fn command(id: Shortcut, face: Face) -> Command<Shortcut> {
@@ -20,5 +21,6 @@ pub fn run(shortcut: Shortcut) {
   match shortcut {
     :pick(tool) => controls.pick(tool)
     :begin(chore) => controls.order(:begin(chore))
+    :undo => controls.order(:undo)
   }
 }

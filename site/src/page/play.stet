@@ -7,6 +7,7 @@ import ../draw/lens { Lens }
 import ../draw/scene { Scene }
 import ../shop/design { Preset }
 import ../shop/readout { Readout }
+import ../shop/session { Session }
 import ../shop/workshop { Hand, Workshop }
 import ./controls
 
@@ -14,6 +15,7 @@ import ./controls
 const longest_step = 0.1
 
 pub var readout: Readout? = none
+pub var can_undo = false
 pub var has_gpu: Bool? = none
 var gpus_found = 0
 var bench: HTMLCanvasElement? = none
@@ -38,22 +40,28 @@ task find_gpu {
 }
 
 task play {
-  run while @bench is some(canvas) and @section is some(section_canvas)
+  run while @bench is some(bench_canvas) and @section is some(section_canvas)
 
-  var shop = Workshop(Preset.classic.design.stack())
-  var lens = Lens(shop.piece), scene: Scene? = none, scene_gpu = 0
-  var version_read = -1
+  var session = Session(Preset.classic.design.stack())
+  var lens = Lens(session.shop.piece), scene: Scene? = none, scene_gpu = 0, version_read = -1
   var last_frame = await Window.next_frame()
   loop {
     now = await Window.next_frame()
     seconds = F32(min((now - last_frame) / 1000.0, longest_step))
     last_frame = now
-    graphics.resize_to_display(canvas)
+    graphics.resize_to_display(bench_canvas)
     graphics.resize_to_display(section_canvas)
-    lens.follow(shop.piece, vec2(F32(canvas.width), F32(canvas.height)), seconds)
-    for order in controls.take_orders() { shop.obey(order) }
-    hand = persons_hand(shop, lens)
-    shop.step(hand, seconds)
+    lens.follow(
+      session.shop.piece,
+      vec2(F32(bench_canvas.width), F32(bench_canvas.height)),
+      seconds,
+    )
+
+    for order in controls.take_orders() { session.obey(order) }
+    hand = persons_hand(session.shop, lens)
+    session.step(hand, seconds)
+    shop = session.shop
+    @can_undo = session.can_undo()
     if version_read != shop.version {
       (@readout, version_read) = (Readout.of(shop.piece), shop.version)
     }
@@ -62,7 +70,7 @@ task play {
     if scene_gpu != @gpus_found { (scene, scene_gpu) = (Scene.of(shop), @gpus_found) }
     if edit scene is some(it) {
       it.refresh(shop)
-      it.draw_bench(canvas, shop, hand, lens)
+      it.draw_bench(bench_canvas, shop, hand, lens)
       it.draw_section(section_canvas)
     }
   }

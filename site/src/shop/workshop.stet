@@ -14,8 +14,6 @@ const most_waiting = 5
 // The tool that someone is holding, and where.
 pub data Hand { tool: Tool, radius: F32, place: Vec2, is_pressed: Bool }
 
-pub type Order = begin(Chore) | bond(Stack)
-
 // `version` goes up whenever the piece changes, so that a still one needn't be sent to the GPU
 // again.
 pub type Workshop {
@@ -35,18 +33,16 @@ pub fn Workshop.new(stack: Stack) -> Workshop {
 }
 
 // Jobs are done one at a time, in the order that they were asked for.
-pub fn Workshop.obey(edit self, order: Order) {
-  match order {
-    :begin(chore) => if @waiting.size < most_waiting { @waiting.push(chore) }
-    :bond(stack) => {
-      @piece = Piece(stack)
-      @clear_bench()
-    }
-  }
+pub fn Workshop.begin(edit self, chore: Chore) {
+  if @waiting.size < most_waiting { @waiting.push(chore) }
 }
 
-fn Workshop.clear_bench(edit self) {
-  (@stroke, @job, @waiting, @litter) = (none, none, [], Litter(@piece))
+pub fn Workshop.is_idle(self) -> Bool { @stroke is none and @job is none and @waiting.is_empty() }
+
+// Whatever was being done to the last piece stops.
+pub fn Workshop.put_on_bench(edit self, take piece: Piece) {
+  (@stroke, @job, @waiting, @litter) = (none, none, [], Litter(piece))
+  @piece = piece
   @version += 1
 }
 

@@ -15,8 +15,8 @@ test "a tap drills a hole where it fell, even if the hand moves on" {
 
 test "jobs wait their turn" {
   var shop = Workshop([:copper, :silver])
-  shop.obey(:begin(:heat))
-  shop.obey(:begin(:polish))
+  shop.begin(:heat)
+  shop.begin(:polish)
   shop.step(none, 1)
   expect shop.job?.chore == :heat and shop.piece.finishes[0].polish == 0
   for _ in 0..3 { shop.step(none, 1) }
@@ -25,9 +25,9 @@ test "jobs wait their turn" {
 
 test "a new stack stops the jobs that were meant for the old one" {
   var shop = Workshop([:copper, :silver])
-  for _ in 0..2 { shop.obey(:begin(:grind)) }
+  for _ in 0..2 { shop.begin(:grind) }
   shop.step(none, 1)
-  shop.obey(:bond([:gold, :brass, :gold]))
+  shop.put_on_bench(Piece([:gold, :brass, :gold]))
   shop.step(none, 1)
   expect shop.piece.sheet.shavings == [0, 0, 0] and shop.litter.curls.is_empty()
 }
