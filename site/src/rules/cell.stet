@@ -130,10 +130,14 @@ pub fn Cell.bend_to(edit self, lift: Microns) {
   claim @lift == lift and @layers == old @layers and @length == old @length
   claim is_worked_from(self, old self)
 
-  // Bending a cell by its own thickness works it as much as stretching it by 30%.
-  strain = (lift - @lift).abs() * 300_000 / max(@thickness(), 1)
+  strain = @bending_work(lift)
   @lift = lift
   @harden(strain)
+}
+
+// Bending a cell by its own thickness works it as much as stretching it by 15%.
+pub fn Cell.bending_work(self, lift: Microns) -> Size {
+  (lift - @lift).abs() * 150_000 / max(@thickness(), 1)
 }
 
 // Lengthens the cell until it's no thicker than `thickness`.

@@ -55,8 +55,8 @@ test "heating leaves a crack, and cutting below it takes it out" {
 
 test "bending to and fro cracks a cell too" {
   var cell = fresh()
-  cell.bend_to(400)
-  expect cell.top() == 800 and cell.crack == 0
+  cell.bend_to(800)
+  expect cell.top() == 1200 and cell.crack == 0
   cell.bend_to(0)
   expect cell.top() == 400 and cell.crack > 0
 }

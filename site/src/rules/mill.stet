@@ -1,7 +1,7 @@
 // The rolling mill. A pass takes the sheet a column at a time. While a column is in the rollers'
 // bite, its high cells push metal into their lower neighbors, and as it leaves, it's stretched to
 // fit the gap.
-import ./cell { Length }
+import ./cell { Cell, Length }
 import ./sheet { Sheet, column_count, follows, index_of, is_reshaped_from, row_count }
 
 // The rollers close no further than this many microns.
@@ -16,9 +16,19 @@ const reach = 16
 // `leaving` is the next column to come out, which is negative until the bite has filled.
 pub type Pass { pub readonly gap: Length, pub readonly leaving: Int = -bite }
 
-// Each pass takes a fifth off the sheet's thickness.
+// A pass takes a fifth off the sheet's thickness. It takes less off one that's deeply carved, or
+// its ridges would crack even if they had just been heated.
 pub fn Pass.new(sheet: Sheet) -> Pass {
-  Pass { gap: max(sheet.mean_thickness() * 4 / 5, narrowest_gap) }
+  var thickest = 0
+  for cell in sheet.cells { thickest = max(thickest, cell.thickness()) }
+  Pass { gap: max(max(sheet.mean_thickness() * 4 / 5, thickest * 3 / 4), narrowest_gap) }
+}
+
+// A cautious guess at the work that this pass will add to a cell: pressing it flat, stretching it,
+// and pushing metal through it.
+pub fn Pass.likely_work(self, cell: Cell) -> Int {
+  stretched_from = max(cell.thickness(), @gap * 5 / 4)
+  cell.bending_work(0) + (stretched_from - @gap) * 2_000_000 / (stretched_from + @gap) + 40_000
 }
 
 pub fn Pass.is_done(self) -> Bool { @leaving >= column_count }

@@ -1,11 +1,9 @@
 // The figures that the page shows about a piece.
+import ../rules/cell { Cell }
 import ../rules/metals { Metal }
-import ../rules/mill { narrowest_gap }
+import ../rules/mill { Pass, narrowest_gap }
 import ../rules/sheet { Account, cell_count }
 import ./piece { Piece }
-
-// About how much work one pass through the rollers adds, with a little to spare.
-const work_of_a_pass = 240_000
 
 pub table Temper | advice: Str {
   soft           | "Soft"
@@ -27,10 +25,12 @@ pub data Readout {
 }
 
 pub fn Readout.of(piece: Piece) -> Readout {
-  var hardness = 0, to_spare = Int.max_value(), cracked = 0
+  next_pass = Pass(piece.sheet)
+  var hardness = 0, temper = Temper.soft, cracked = 0
   for cell in piece.sheet.cells {
     hardness = max(hardness, cell.work * 100 / max(cell.limit, 1))
-    to_spare = min(to_spare, cell.limit - cell.work)
+    own = temper_of(cell, next_pass)
+    if Int(own) > Int(temper) { temper = own }
     if cell.crack > 0 { cracked += 1 }
   }
 
@@ -40,14 +40,14 @@ pub fn Readout.of(piece: Piece) -> Readout {
     thickness: F64(piece.thickness),
     can_roll: piece.thickness * 1000 > F32(narrowest_gap),
     hardness,
-    temper: temper_of(hardness, to_spare),
+    temper,
     cracked: (cracked * 100).ceil_div(cell_count),
     accounts: metals.map(metal => (metal, piece.sheet.account(metal))),
   }
 }
 
-fn temper_of(hardness: Int, to_spare: Int) -> Temper {
-  if to_spare < 0 { return :overworked }
-  if to_spare < work_of_a_pass { return :at_risk }
-  if hardness == 0 { :soft } else { :hardening }
+fn temper_of(cell: Cell, next_pass: Pass) -> Temper {
+  if cell.work == 0 { return :soft }
+  if cell.work > cell.limit { return :overworked }
+  if cell.work + next_pass.likely_work(cell) > cell.limit { :at_risk } else { :hardening }
 }
