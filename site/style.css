@@ -8,6 +8,8 @@ main { display: grid; grid-template: "bench panel" minmax(0, 1fr) "section panel
 
 .bench { grid-area: bench; position: relative; min-height: 0; }
 .bench canvas { position: absolute; inset: 0; width: 100%; height: 100%; touch-action: none; cursor: crosshair; }
+.caption { position: absolute; inset: 0.4rem 0.5rem auto; width: fit-content; margin: 0 auto; padding: 0.2rem 1rem; border-radius: 1rem; text-align: center; font-size: 0.9rem; background: #0b1214d9; pointer-events: none; }
+.caption strong { margin-right: 0.4em; font: 500 1.15rem Georgia, "Times New Roman", serif; color: var(--primary-text); }
 .notice { position: absolute; inset: 45% 0 auto; text-align: center; }
 
 .section { grid-area: section; position: relative; margin: 0; border-top: 1px solid var(--border); }
@@ -27,6 +29,9 @@ aside { grid-area: panel; display: flex; flex-direction: column; gap: 1.25rem; p
 aside > :not(dialog) { flex: none; margin: 0; }
 h1 { font: 500 1.6rem/1.2 Georgia, "Times New Roman", serif; color: var(--primary-text); }
 hgroup p { margin-top: 0.4rem; font-size: 0.85rem; }
+
+.buttons { display: grid; grid-template-columns: 3fr 2fr; gap: 0.4rem; }
+.buttons > :last-child { grid-column: span 2; }
 
 .gauges { display: grid; grid-template-columns: repeat(3, 1fr); gap: 0; }
 .gauges dt, .hardness span { font-size: 0.75rem; color: var(--muted-foreground); }

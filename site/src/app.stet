@@ -8,10 +8,11 @@ import ./page/gauges { Gauges, Ledger }
 import ./page/keys
 import ./page/play
 import ./page/stack_editor { StackEditor }
-import ./page/toolbar { Toolbar }
+import ./page/status { Caption }
+import ./page/toolbar { Toolbar, face_of_tool }
 
 task explain_cracks {
-  run while (play.readout?.cracked else 0) > 0
+  run while (status.readout?.cracked else 0) > 0
 
   toasts.show(
     "It cracked! Heat the sheet between passes. Grinding can take a crack out.",
@@ -28,7 +29,7 @@ view Page() {
   >
     <Bench/>
     <CrossSection/>
-    <Toolbar can_roll={play.readout?.can_roll == true}/>
+    <Toolbar can_roll={status.readout?.can_roll == true}/>
     <Panel/>
     <tooltips.Tooltips/>
     <toasts.ToastList/>
@@ -36,6 +37,9 @@ view Page() {
 }
 
 view Bench() {
+  live face = face_of_tool(controls.tool)
+  live caption = status.caption else Caption { title: @face.label, remark: @face.tip }
+
   <div class="bench">
     <canvas
       role="img"
@@ -47,6 +51,7 @@ view Bench() {
       on.pointercancel={controls.leave()}
       on.pointerleave={controls.leave()}
     ></canvas>
+    <p class="caption"><strong>{@caption.title}</strong>" {@caption.remark}"</p>
     if play.has_gpu == false { <p class="notice">"This page needs WebGPU."</p> }
   </div>
 }
@@ -69,7 +74,7 @@ view Panel() {
       <p>"Cut into a stack of metals and roll it flat, and the buried layers rise as grain."</p>
     </hgroup>
     <Buttons/>
-    if play.readout is some(readout) {
+    if status.readout is some(readout) {
       <Gauges readout={readout}/>
       <Ledger accounts={readout.accounts}/>
     }
@@ -83,9 +88,16 @@ view Buttons() {
     <button class="primary" on.click={@is_choosing = true}>
       <Icon name={icons.layers}/>"New stack"
     </button>
-    <button disabled={not play.can_undo} on.click={controls.order(:undo)}>
+    <button disabled={not status.can_undo} on.click={controls.order(:undo)}>
       <Icon name={icons.undo_2}/>"Undo"
     </button>
+    if status.caption is none {
+      <button on.click={controls.order(:watch)}>
+        <Icon name={icons.play}/>"Watch the jeweler"
+      </button>
+    } else {
+      <button on.click={controls.order(:take_over)}><Icon name={icons.hand}/>"Take over"</button>
+    }
   </div>
   if @is_choosing {
     <StackEditor

@@ -1,6 +1,7 @@
 import test_tabs { BrowserTab, css, open_tab, wait }
 import ./viewer {
-  bands, color_at, colors_down, hold, look_at, look_of, open_billet, point, redraw, section_bands,
+  bands, color_at, colors_down, hold, look_at, look_of, open_billet, open_page, point, redraw,
+  section_bands,
 }
 
 with test_tabs
@@ -164,4 +165,25 @@ test "a person can make up a stack of their own" {
   expect look_at(tab, 0.0, 0.0) == :copper
   expect tab.texts(css(".ledger td"))
     == ["Copper", "14,634", "0", "14,634", "Gold", "7,317", "0", "7,317"]
+}
+
+test "the page opens on a finished piece, and the jeweler goes on until a person takes over" {
+  set_time_limit(4m)
+  tab = open_page()
+  redraw(tab)
+  expect tab.has_text(css(".caption"), "Burl Finished.")
+  grain = colors_down(tab, 0.0, -18.0, 18.0, 90)
+  expect bands(grain).size > 8 and grain.any(gold => gold.g > 170 and gold.b < 130)
+
+  wait(12s)
+  expect tab.has_text(css(".caption"), "Eyes") and tab.texts(css(".ledger td"))[2] != "0"
+  tab.click("Take over")
+  wait(100ms)
+  ledger = tab.texts(css(".ledger td"))
+  wait(3s)
+  expect tab.texts(css(".ledger td")) == ledger and tab.has_text(css(".caption"), "Hold to drill")
+
+  tab.click("Watch the jeweler")
+  wait(200ms)
+  expect tab.has_text(css(".caption"), "Ladder")
 }

@@ -13,7 +13,10 @@ var pointer: Pointer? = none
 var press: Pointer? = none
 var orders: List<Order> = []
 
-pub fn pick(chosen: Tool) { @tool = chosen }
+pub fn pick(chosen: Tool) {
+  @tool = chosen
+  order(:take_over)
+}
 
 pub fn resize(millimeters: Int) { @radius = millimeters }
 

@@ -5,17 +5,14 @@ import graphics
 import shading { vec2 }
 import ../draw/lens { Lens }
 import ../draw/scene { Scene }
-import ../shop/design { Preset }
-import ../shop/readout { Readout }
 import ../shop/session { Session }
 import ../shop/workshop { Hand, Workshop }
 import ./controls
+import ./status
 
 // A hidden tab gets no frames, so the time between two is limited to this.
 const longest_step = 0.1
 
-pub var readout: Readout? = none
-pub var can_undo = false
 pub var has_gpu: Bool? = none
 var gpus_found = 0
 var bench: HTMLCanvasElement? = none
@@ -42,35 +39,28 @@ task find_gpu {
 task play {
   run while @bench is some(bench_canvas) and @section is some(section_canvas)
 
-  var session = Session(Preset.classic.design.stack())
-  var lens = Lens(session.shop.piece), scene: Scene? = none, scene_gpu = 0, version_read = -1
+  var session = Session.opening(Random.below(1_000_000))
+  var lens = Lens(session.shop.piece), scene: Scene? = none, scene_gpu = 0
   var last_frame = await Window.next_frame()
   loop {
     now = await Window.next_frame()
     seconds = F32(min((now - last_frame) / 1000.0, longest_step))
     last_frame = now
-    graphics.resize_to_display(bench_canvas)
-    graphics.resize_to_display(section_canvas)
+    for canvas in [bench_canvas, section_canvas] { graphics.resize_to_display(canvas) }
     lens.follow(
       session.shop.piece,
       vec2(F32(bench_canvas.width), F32(bench_canvas.height)),
       seconds,
     )
-
     for order in controls.take_orders() { session.obey(order) }
-    hand = persons_hand(session.shop, lens)
-    session.step(hand, seconds)
-    shop = session.shop
-    @can_undo = session.can_undo()
-    if version_read != shop.version {
-      (@readout, version_read) = (Readout.of(shop.piece), shop.version)
-    }
+    session.step(persons_hand(session.shop, lens), seconds)
+    status.publish(session)
 
     if @has_gpu != true { continue }
-    if scene_gpu != @gpus_found { (scene, scene_gpu) = (Scene.of(shop), @gpus_found) }
+    if scene_gpu != @gpus_found { (scene, scene_gpu) = (Scene.of(session.shop), @gpus_found) }
     if edit scene is some(it) {
-      it.refresh(shop)
-      it.draw_bench(bench_canvas, shop, hand, lens)
+      it.refresh(session.shop)
+      it.draw_bench(bench_canvas, session.shop, session.hand, lens)
       it.draw_section(section_canvas)
     }
   }

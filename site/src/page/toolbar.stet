@@ -4,6 +4,7 @@ import widgets/shortcuts { Keys }
 import ../shop/jobs { Chore }
 import ../shop/tools { Tool }
 import ./controls
+import ./status
 
 // How a button is shown, and the key that presses it.
 pub data Face { label: Text, keys: Keys, tip: Text }
@@ -32,7 +33,7 @@ pub view Toolbar(can_roll: Bool) {
       for tool in Tool.all {
         <Button
           face={face_of_tool(tool)}
-          aria-pressed={tool == controls.tool}
+          aria-pressed={tool == controls.tool and status.caption is none}
           on.click={controls.pick(tool)}
         >
           <ToolIcon tool={tool}/>
@@ -44,7 +45,7 @@ pub view Toolbar(can_roll: Bool) {
       <input
         type="range"
         min="2"
-        max="9"
+        max="12"
         value={controls.radius}
         on.input={controls.resize(value)}
       />

@@ -23,5 +23,6 @@ pub table Preset | label: Str | design: Design {
   cedar          | "Cedar"    | Design { pattern: [:copper, :shakudo, :copper, :gold], layers: 32 }
   midnight       | "Midnight" | Design { pattern: [:shakudo, :gold], layers: 26 }
   frost          | "Frost"    | Design { pattern: [:shibuichi, :silver, :shakudo, :silver], layers: 28 }
+  ember          | "Ember"    | Design { pattern: [:copper, :silver, :copper, :shakudo], layers: 20 }
   sunrise        | "Sunrise"  | Design { pattern: [:gold, :copper, :silver, :copper], layers: 28 }
 }

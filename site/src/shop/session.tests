@@ -30,3 +30,23 @@ test "undo never brings back a sheet that's half rolled" {
   session.step(none, 0.5)
   expect session.shop.piece == Piece([:copper, :silver])
 }
+
+test "a press takes over from the jeweler, whose tool doesn't follow it" {
+  var session = Session([:copper, :silver])
+  for _ in 0..3 { session.obey(:watch) }
+  while session.shop.stroke?.tool != :gouge { session.step(none, 0.05) }
+  shavings = session.shop.piece.sheet.shavings.sum()
+  press(edit session, :punch, 20)
+  expect session.jeweler is none and session.shop.piece.sheet.shavings.sum() == shavings
+}
+
+test "a person's piece can be had back after watching the jeweler" {
+  var session = Session([:copper, :silver])
+  press(edit session, :drill, 0)
+  own = copy session.shop.piece
+  session.obey(:watch)
+  for _ in 0..400 { session.step(none, 0.1) }
+  expect session.jeweler?.recipe == :eyes
+  session.obey(:undo)
+  expect session.jeweler is none and session.shop.piece == own
+}

@@ -1,5 +1,5 @@
 // All that happens on the bench, from one moment to the next.
-import shading { Vec2, fract, vec2 }
+import shading { Vec2, random, vec2 }
 import ../rules/metals { Stack }
 import ./jobs { Chore, Job }
 import ./layout { half_width }
@@ -25,11 +25,12 @@ pub type Workshop {
   waiting: List<Chore> = [],
   pub readonly time: F32 = 0,
   pub readonly version: Int = 0,
+  seed: Int,
 }
 
-pub fn Workshop.new(stack: Stack) -> Workshop {
+pub fn Workshop.new(stack: Stack, seed: Int = 0) -> Workshop {
   piece = Piece(stack)
-  Workshop { litter: Litter(piece), piece }
+  Workshop { litter: Litter(piece), piece, seed }
 }
 
 // Jobs are done one at a time, in the order that they were asked for.
@@ -66,7 +67,7 @@ pub fn Workshop.as_used(self, hand: Hand) -> Hand {
 
 fn Workshop.run_job(edit self, seconds: F32) {
   if @job is none and not @waiting.is_empty() {
-    @job = Job(@waiting.remove(0), @piece, seed: fract(@time * 0.37) * 200)
+    @job = Job(@waiting.remove(0), @piece, seed: random(@seed + @version) * 200)
   }
 
   if edit @job is some(job) {
@@ -85,11 +86,14 @@ fn Workshop.use_hand(edit self, hand: Hand?, seconds: F32) {
     @litter.throw(@piece, Source { place: stroke.place })
     if stroke.tool is :section { @line = line_of(stroke, @piece) }
     @version += 1
-    if pressing is none and stroke.can_end() {
-      @stroke = none
-      @piece.measure()
-    }
+    if pressing is none and stroke.can_end() { @lift_tool() }
   }
+}
+
+pub fn Workshop.lift_tool(edit self) {
+  @stroke = none
+  @piece.measure()
+  @version += 1
 }
 
 // A tap takes the section along the whole length of the sheet.

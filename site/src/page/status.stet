@@ -1,0 +1,21 @@
+// What the frame loop has to tell the rest of the page.
+import ../shop/readout { Readout }
+import ../shop/session { Session }
+
+pub data Caption { title: Text, remark: Text }
+
+pub var readout: Readout? = none
+pub var can_undo = false
+
+// This is none unless the jeweler is at work.
+pub var caption: Caption? = none
+
+var version_read = -1
+
+pub fn publish(session: Session) {
+  @can_undo = session.can_undo()
+  @caption = session.jeweler.map(it => Caption { title: it.recipe.title, remark: it.remark })
+  if @version_read != session.shop.version {
+    (@readout, @version_read) = (Readout.of(session.shop.piece), session.shop.version)
+  }
+}
