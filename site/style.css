@@ -14,7 +14,7 @@ main { display: grid; grid-template: "bench panel" minmax(0, 1fr) "section panel
 
 .section { grid-area: section; position: relative; margin: 0; border-top: 1px solid var(--border); }
 .section canvas { position: absolute; inset: 0; width: 100%; height: 100%; }
-.section figcaption { position: absolute; inset: 0.1rem 0.4rem auto; z-index: 1; display: flex; justify-content: space-between; margin: 0; font-size: 0.7rem; color: var(--muted-foreground); }
+.section figcaption { position: absolute; inset: 0.1rem 0.4rem auto; z-index: 1; display: flex; justify-content: space-between; margin: 0; font-size: 0.7rem; line-height: 1.1; color: var(--muted-foreground); }
 .section figcaption span { color: #89edff; }
 
 .toolbar { grid-area: toolbar; display: flex; flex-wrap: wrap; justify-content: center; align-items: center; gap: 0.25rem 1rem; padding: 0.4rem; border-block: 1px solid var(--border); }
@@ -51,7 +51,17 @@ hgroup p { margin-top: 0.4rem; font-size: 0.85rem; }
 .editor { width: min(29rem, 94vw); }
 .editor .row { --gap: 0.3rem; }
 .editor .pattern { display: grid; grid-template-columns: 1fr 30%; gap: 1rem; min-height: 11rem; }
+.editor .pattern small { display: block; margin-bottom: 0.4rem; line-height: 1.3; }
 .editor .metal { flex: 1; }
 .editor button .swatch { margin: 0; }
 .preview { display: flex; flex-direction: column-reverse; overflow: hidden; border: 1px solid var(--border); border-radius: 4px; }
 .preview .swatch { flex: 1; width: 100%; margin: 0; border-radius: 0; box-shadow: none; }
+
+/* On a phone the panel goes below, and the page scrolls down to it. */
+@media (max-width: 50rem) {
+  main { grid-template: "bench" min(52dvh, 105vw) "section" 5.5rem "toolbar" auto "panel" auto / minmax(0, 1fr); height: auto; }
+  aside { border-left: none; }
+  .caption { font-size: 0.8rem; }
+  .toolbar { column-gap: 0.5rem; }
+  .toolbar button { width: 3.1rem; }
+}

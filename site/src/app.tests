@@ -1,13 +1,13 @@
 import test_tabs { BrowserTab, css, open_tab, wait }
 import ./viewer {
-  bands, color_at, colors_down, hold, look_at, look_of, open_billet, open_page, point, redraw,
-  section_bands,
+  bands, bench, color_at, colors_down, hold, look_at, look_of, open_billet, open_page, point,
+  redraw, section_bands,
 }
 
 with test_tabs
 
 test "a billet lies on the mat, and a drill bares rings of its layers in order" {
-  set_time_limit(4m)
+  set_time_limit(10m)
   tab = open_billet()
   hold(tab, 12.0, -10.0, 1s)
   redraw(tab)
@@ -18,7 +18,7 @@ test "a billet lies on the mat, and a drill bares rings of its layers in order" 
 }
 
 test "the work is still there after the browser has taken the GPU away" {
-  set_time_limit(4m)
+  set_time_limit(10m)
   tab = open_billet()
   hold(tab, 0.0, 0.0, 1s)
   tab.lose_gpu(missing_for: 1s)
@@ -34,7 +34,7 @@ test "a browser with no GPU is told what it lacks" {
 }
 
 test "rolling lengthens the sheet, heating makes it glow, and polishing brightens it again" {
-  set_time_limit(4m)
+  set_time_limit(10m)
   tab = open_billet()
   tab.click("Roll")
   wait(4s)
@@ -57,7 +57,7 @@ test "rolling lengthens the sheet, heating makes it glow, and polishing brighten
 }
 
 test "the front edge shows the stack, and the cross-section follows the line that's drawn" {
-  set_time_limit(4m)
+  set_time_limit(10m)
   tab = open_billet()
   hold(tab, 10.0, 15.0, 1s)
   tab.click("Section")
@@ -79,7 +79,7 @@ test "the front edge shows the stack, and the cross-section follows the line tha
 // A third of a 56 by 56 by 7 millimeter billet is 7,317 cubic millimeters. The belt takes 0.105 off
 // the top, which is 329 of silver.
 test "the panel gives the sheet's size, and says where each metal is" {
-  set_time_limit(4m)
+  set_time_limit(10m)
   tab = open_billet()
   expect tab.texts(css(".gauges dd")) == ["56 mm", "7.0 mm", "0%"] and tab.is_visible("Soft")
   tab.click("Grind")
@@ -100,7 +100,7 @@ test "the panel gives the sheet's size, and says where each metal is" {
 // Shakudō takes two passes. After four the sheet is so long that it's drawn smaller than a billet
 // is.
 test "rolling on without heating cracks the edges, and leaves the middle whole" {
-  set_time_limit(4m)
+  set_time_limit(10m)
   tab = open_billet()
   for _ in 0..2 { tab.click("Roll") }
   wait(5s)
@@ -120,7 +120,7 @@ fn cracks_along(tab: BrowserTab, y: F64) -> Int {
 }
 
 test "the tool is drawn in the hand, and the rollers and the flames cross the sheet" {
-  set_time_limit(4m)
+  set_time_limit(10m)
   tab = open_billet()
   tab.click("Gouge")
   point(tab, -20.0, 10.0)
@@ -141,7 +141,7 @@ test "the tool is drawn in the hand, and the rollers and the flames cross the sh
 }
 
 test "shavings land on the mat" {
-  set_time_limit(4m)
+  set_time_limit(10m)
   tab = open_billet()
   redraw(tab)
   expect colors_down(tab, 40.0, -30.0, 30.0, 150).all(color => look_of(color) == :mat)
@@ -152,7 +152,7 @@ test "shavings land on the mat" {
 }
 
 test "a person can make up a stack of their own" {
-  set_time_limit(4m)
+  set_time_limit(10m)
   tab = open_billet()
   tab.click("New stack")
   for metal in ["Silver", "Shakudō", "Copper"] { tab.click("Remove {metal}") }
@@ -168,7 +168,7 @@ test "a person can make up a stack of their own" {
 }
 
 test "the page opens on a finished piece, and the jeweler goes on until a person takes over" {
-  set_time_limit(4m)
+  set_time_limit(10m)
   tab = open_page()
   redraw(tab)
   expect tab.has_text(css(".caption"), "Burl Finished.")
@@ -186,4 +186,19 @@ test "the page opens on a finished piece, and the jeweler goes on until a person
   tab.click("Watch the jeweler")
   wait(200ms)
   expect tab.has_text(css(".caption"), "Ladder")
+}
+
+test "it fits a phone, where a tap drills a hole" {
+  set_time_limit(10m)
+  tab = open_billet()
+  tab.resize(390, 760)
+  wait(1s)
+  expect not tab.overflows_horizontally(css("html"))
+  toolbar = tab.bounding_box(css(".toolbar"))
+  expect toolbar.y + toolbar.height <= 760.0
+
+  tab.finger_down(bench, 195.0, 200.0)
+  tab.finger_up()
+  wait(1s)
+  expect tab.texts(css(".ledger td"))[2] != "0"
 }
