@@ -45,11 +45,11 @@ view Bench() {
       role="img"
       aria-label="A sheet of layered metal on a bench. Press or drag on it to use the chosen tool."
       on.mount={play.use_bench(element)}
-      on.pointerdown={controls.point(event, true)}
-      on.pointermove={controls.point(event, controls.is_held())}
-      on.pointerup={controls.point(event, false)}
-      on.pointercancel={controls.leave()}
-      on.pointerleave={controls.leave()}
+      on.pointerdown={controls.pointer_down(event)}
+      on.pointermove={controls.pointer_move(event)}
+      on.pointerup={controls.pointer_up(event)}
+      on.pointercancel={controls.pointer_leave(event)}
+      on.pointerleave={controls.pointer_leave(event)}
     ></canvas>
     <p class="caption"><strong>{@caption.title}</strong>" {@caption.remark}"</p>
     if play.has_gpu == false { <p class="notice">"This page needs WebGPU."</p> }

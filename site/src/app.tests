@@ -202,3 +202,18 @@ test "it fits a phone, where a tap drills a hole" {
   wait(1s)
   expect tab.texts(css(".ledger td"))[2] != "0"
 }
+
+test "a second finger doesn't drag the gouge across the sheet" {
+  set_time_limit(10m)
+  tab = open_billet()
+  tab.click("Gouge")
+  tab.finger_down(bench, 50.0, 240.0)
+  wait(100ms)
+  tab.finger_down(bench, 700.0, 240.0, finger: 2)
+  tab.finger_move(bench, 710.0, 240.0, finger: 2)
+  wait(200ms)
+  expect tab.texts(css(".ledger td"))[2] == "0"
+  tab.finger_move(bench, 500.0, 240.0)
+  wait(200ms)
+  expect tab.texts(css(".ledger td"))[2] != "0"
+}

@@ -25,6 +25,7 @@ pub type Workshop {
   waiting: List<Chore> = [],
   pub readonly time: F32 = 0,
   pub readonly version: Int = 0,
+  was_pressed: Bool = false,
   seed: Int,
 }
 
@@ -80,7 +81,13 @@ fn Workshop.run_job(edit self, seconds: F32) {
 
 fn Workshop.use_hand(edit self, hand: Hand?, seconds: F32) {
   pressing = if hand?.is_pressed == true { hand } else { none }
-  if @stroke is none and pressing is some(it) { @stroke = Stroke(it.tool, it.radius, it.place) }
+
+  // A tap's stroke outlasts it, but gives way to the next press.
+  if pressing is some(it) and (@stroke is none or not @was_pressed) {
+    @stroke = Stroke(it.tool, it.radius, it.place)
+  }
+
+  @was_pressed = pressing is not none
   if edit @stroke is some(stroke) {
     stroke.step(edit @piece, pressing?.place else stroke.place, seconds)
     @litter.throw(@piece, Source { place: stroke.place })

@@ -31,3 +31,12 @@ test "a new stack stops the jobs that were meant for the old one" {
   shop.step(none, 1)
   expect shop.piece.sheet.shavings == [0, 0, 0] and shop.litter.curls.is_empty()
 }
+
+test "a quick second tap isn't lost while the first is still drilling" {
+  var shop = Workshop([:copper, :silver])
+  shop.step(drill_at(0, true), 0.02)
+  shop.step(none, 0.02)
+  shop.step(drill_at(20, true), 0.02)
+  for _ in 0..30 { shop.step(none, 0.02) }
+  expect shop.piece.top_at(index_of(192, 56)) < 4.5
+}
