@@ -1,6 +1,7 @@
 // Draws the workshop, and keeps what the GPU needs from one frame to the next.
 import browser
 import graphics { Frame }
+import shading { exp, mix }
 import ../shop/section { Section }
 import ../shop/workshop { Hand, Workshop }
 import ./bench
@@ -12,19 +13,24 @@ import ./marker
 import ./slice { Slice }
 import ./surface { Surface }
 
-pub type Scene { surface: Surface, edge: Slice, section: Slice, version: Int }
+pub type Scene { surface: Surface, edge: Slice, section: Slice, section_height: F32, version: Int }
 
 pub fn Scene.of(shop: Workshop) -> Scene {
+  section = Slice.of(Section.along(shop.piece, shop.line))
   Scene {
     surface: Surface.of(shop.piece),
     edge: Slice.of(Section.of_front_edge(shop.piece)),
-    section: Slice.of(Section.along(shop.piece, shop.line)),
+    section_height: max(section.tallest, 1),
+    section,
     version: shop.version,
   }
 }
 
-pub fn Scene.refresh(edit self, shop: Workshop) {
+// The cross-section's scale eases to fit the sheet.
+pub fn Scene.refresh(edit self, shop: Workshop, seconds: F32) {
+  shown_height = @section_height
   if @version != shop.version { self = Scene.of(shop) }
+  @section_height = mix(max(@section.tallest, 1), shown_height, exp(-6 * seconds))
 }
 
 pub fn Scene.draw_bench(self, canvas: HTMLCanvasElement, shop: Workshop, hand: Hand?, lens: Lens) {
@@ -44,6 +50,8 @@ pub fn Scene.draw_bench(self, canvas: HTMLCanvasElement, shop: Workshop, hand: H
 }
 
 pub fn Scene.draw_section(self, canvas: HTMLCanvasElement) {
-  Frame.new(canvas)
-    .render_to_screen(bench.mat, (edit pass) => @section.draw_as_section(edit pass, @surface))
+  Frame.new(canvas).render_to_screen(
+    bench.mat,
+    (edit pass) => @section.draw_as_section(edit pass, @surface, @section_height),
+  )
 }

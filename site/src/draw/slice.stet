@@ -11,7 +11,7 @@ import ./lens { Lens, lifted }
 import ./surface { Surface, layer_color }
 
 // A Section, on the GPU.
-pub type Slice { heights: gpu.Buffer<F32>, stride: Int, count: Int, tallest: F32 }
+pub type Slice { heights: gpu.Buffer<F32>, stride: Int, count: Int, pub readonly tallest: F32 }
 
 pub fn Slice.of(section: Section) -> Slice {
   Slice {
@@ -22,7 +22,6 @@ pub fn Slice.of(section: Section) -> Slice {
   }
 }
 
-// `point` is a sample's number, with a fraction, and a height above the bench.
 pub fn Slice.draw_as_edge(self, edit pass: RenderPass, surface: Surface, lens: Lens) {
   pass.draw(
     :triangle_strip,
@@ -42,10 +41,10 @@ pub fn Slice.draw_as_edge(self, edit pass: RenderPass, surface: Surface, lens: L
   )
 }
 
-// The heights are stretched to fill the picture.
-pub fn Slice.draw_as_section(self, edit pass: RenderPass, surface: Surface) {
+// Metal that's `full_height` millimeters high fills the picture.
+pub fn Slice.draw_as_section(self, edit pass: RenderPass, surface: Surface, full_height: F32) {
   pass.fill(pixel => {
-    point = vec2(pixel.uv.x * F32(@count - 1), mix(1.25, -0.15, pixel.uv.y) * max(@tallest, 1))
+    point = vec2(pixel.uv.x * F32(@count - 1), mix(1.25, -0.15, pixel.uv.y) * full_height)
     color = @color(pixel, surface, point, 0.4)
     sheen = mix(0.95, 0.7, smoothstep(0, 0.7, (pixel.uv.x - 0.35 + 0.05 * pixel.uv.y).abs()))
     ground = if point.y < 0 { mat * 1.6 } else { mat * 0.45 }
@@ -53,7 +52,8 @@ pub fn Slice.draw_as_section(self, edit pass: RenderPass, surface: Surface) {
   })
 }
 
-// It's clear outside the metal.
+// `point` is a sample's number, with a fraction, and a height above the bench. The color is clear
+// outside the metal.
 fn Slice.color(self, pixel: Fragment, surface: Surface, point: Vec2, polish: F32) -> Rgba {
   bottom = @height(point.x, 0)
   var grain: F32 = 0, top = bottom, layers: F32 = 0

@@ -59,7 +59,7 @@ task play {
     if @has_gpu != true { continue }
     if scene_gpu != @gpus_found { (scene, scene_gpu) = (Scene.of(session.shop), @gpus_found) }
     if edit scene is some(it) {
-      it.refresh(session.shop)
+      it.refresh(session.shop, seconds)
       it.draw_bench(bench_canvas, session.shop, session.hand, lens)
       it.draw_section(section_canvas)
     }
