@@ -2,8 +2,8 @@
 import gpu
 import graphics { RenderPass }
 import shading {
-  Quad, Rgb, Rgba, Vec2, abs, exp, fract, gray, mix, noise, rgb, saturate, smoothstep, sqrt,
-  transparent, vec2, vec3,
+  Quad, Rgb, Rgba, Vec2, Vec3, abs, black, exp, fract, gray, mix, noise, rgb, saturate, smoothstep,
+  sqrt, transparent, vec2, vec3,
 }
 import ../shop/jobs { Chore, Job }
 import ../shop/layout { half_width }
@@ -13,6 +13,10 @@ import ./light { exposed, reflection, room }
 
 const drum_radius: F32 = 5.5
 const half_length: F32 = half_width + 3
+
+const grit = rgb(0.17, 0.07, 0.06)
+const felt = rgb(0.95, 0.85, 0.62)
+const steel = rgb(0.42, 0.5, 0.62)
 
 pub fn draw(edit pass: RenderPass, job: Job, piece: Piece, lens: Lens, time: F32) {
   // The hammer is behind the sheet.
@@ -41,34 +45,35 @@ pub fn draw(edit pass: RenderPass, job: Job, piece: Piece, lens: Lens, time: F32
 // The colors from here on are premultiplied.
 fn drum(chore: Chore, offset: Vec2, lens: Lens, time: F32) -> Rgba {
   across = offset.x / drum_radius
-  up = sqrt(max(1 - across * across, 0))
-  normal = vec3(across, 0, up)
+  normal = vec3(across, 0, sqrt(max(1 - across * across, 0)))
 
   // The drum's ends are circles, which the tilt flattens. Only the near one can be seen.
-  along = offset.y + up * drum_radius * tilt
-  hub = (vec2(offset.x, (offset.y - half_length) / tilt) / drum_radius).length()
-  face = gray(mix(0.03, 0.12, smoothstep(0.3, 0.36, hub)))
-  mirrored = room(reflection(normal, vec2(0, offset.y / 200), time), 1) * mix(0.2, 1, up)
-  light = if chore is :roll { mirrored } else { gray(0.15 + 0.7 * saturate(up - 0.5 * across)) }
-  side = coat(chore, vec2(across.atan2(up) * drum_radius, along), time) * light
-  color = exposed(side).mix(face, smoothstep(-lens.pixel, lens.pixel, along - half_length))
+  bulge = normal.z * drum_radius * tilt
+  along = offset.y + bulge
+  from_axle = vec2(offset.x, (offset.y - half_length) / tilt).length()
+  end = gray(mix(0.03, 0.12, smoothstep(1.7, 2, from_axle)))
+  side = exposed(coat(chore, normal, along, time))
+  color = side.mix(end, smoothstep(-lens.pixel, lens.pixel, along - half_length))
 
-  inside = min(drum_radius - abs(offset.x), half_length + up * drum_radius * tilt - abs(offset.y))
-  cover = saturate(inside / lens.pixel + 0.5)
-  shadow = smoothstep(9, 3, abs(offset.x - 2.5))
-    * smoothstep(half_length + 4, half_length - 2, abs(offset.y - 3))
-  gray(0).with_alpha(0.6 * shadow).mix(color.opaque(), cover)
+  inside = min(drum_radius - abs(offset.x), half_length + bulge - abs(offset.y))
+  drum_shadow(offset - vec2(2.5, 3)).mix(color.opaque(), saturate(inside / lens.pixel + 0.5))
 }
 
-// `place` is in millimeters round the drum and along it.
-fn coat(chore: Chore, place: Vec2, time: F32) -> Rgb {
+fn drum_shadow(offset: Vec2) -> Rgba {
+  fade_at_ends = smoothstep(half_length + 4, half_length - 2, abs(offset.y))
+  black.with_alpha(0.6 * smoothstep(9, 3, abs(offset.x)) * fade_at_ends)
+}
+
+// The belt is grit and the buff is felt, which spin too fast to follow. The roller is steel.
+fn coat(chore: Chore, normal: Vec3, along: F32, time: F32) -> Rgb {
+  around = normal.x.atan2(normal.z) * drum_radius
+  matte = 0.15 + 0.7 * saturate(normal.z - 0.5 * normal.x)
+  mirror = room(reflection(normal, vec2(0, along / 200), time), 1) * mix(0.2, 1, normal.z)
   match chore {
-    :grind => rgb(0.17, 0.07, 0.06)
-      * mix(0.5, 1.5, noise(vec2(place.x * 1.2 + fract(time) * 90, place.y * 5)))
-    :polish => rgb(0.95, 0.85, 0.62)
-      * mix(0.6, 1.1, noise(vec2(place.x * 0.2 + fract(time) * 20, place.y * 2.5)))
-    else =>
-      rgb(0.42, 0.5, 0.62) * mix(0.92, 1.08, noise(vec2(place.x * 0.3 - time * 9, place.y * 3)))
+    :grind => grit * matte * (0.5 + noise(vec2(around * 1.2 + fract(time) * 90, along * 5)))
+    :polish =>
+      felt * matte * mix(0.6, 1.1, noise(vec2(around * 0.2 + fract(time) * 20, along * 2.5)))
+    else => steel * mirror * mix(0.92, 1.08, noise(vec2(around * 0.3 - time * 9, along * 3)))
   }
 }
 

@@ -20,7 +20,7 @@ pub table face_of_tool(tool: Tool) -> Face {
 }
 
 pub table face_of_chore(chore: Chore) -> Face {
-  :roll   => Face { label: "Roll", keys: "r", tip: "Roll it a fifth thinner, which hardens it." }
+  :roll   => Face { label: "Roll", keys: "r", tip: "Roll it thinner and longer, which hardens it." }
   :heat   => Face { label: "Heat", keys: "h", tip: "Heat it until it's soft again." }
   :hammer => Face { label: "Hammer", keys: "m", tip: "Dent it all over from behind, to grind off." }
   :grind  => Face { label: "Grind", keys: "g", tip: "Grind it flat." }
