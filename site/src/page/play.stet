@@ -10,7 +10,8 @@ import ../shop/workshop { Hand, Workshop }
 import ./controls
 import ./status
 
-// A hidden tab gets no frames, so the time between two is limited to this.
+// A browser with a coarse clock may give two frames the same time, and a hidden tab gets none.
+const shortest_step = 0.001
 const longest_step = 0.1
 
 pub var has_gpu: Bool? = none
@@ -44,7 +45,7 @@ task play {
   var last_frame = await Window.next_frame()
   loop {
     now = await Window.next_frame()
-    seconds = F32(min((now - last_frame) / 1000.0, longest_step))
+    seconds = F32(((now - last_frame) / 1000.0).clamp(shortest_step, longest_step))
     last_frame = now
     for canvas in [bench_canvas, section_canvas] { graphics.resize_to_display(canvas) }
     lens.follow(
