@@ -1,4 +1,4 @@
-import test_tabs { BrowserTab, css, open_tab, wait }
+import test_tabs { BrowserTab, TestColor, css, open_tab, wait }
 import ./viewer {
   bands, bench, color_at, colors_down, hold, look_at, look_of, open_billet, open_page, point,
   redraw, section_bands,
@@ -216,4 +216,31 @@ test "a second finger doesn't drag the gouge across the sheet" {
   tab.finger_move(bench, 500.0, 240.0)
   wait(200ms)
   expect tab.texts(css(".ledger td"))[2] != "0"
+}
+
+test "a punched star stands out, grinds open, and darkens its shakudō when it's polished" {
+  set_time_limit(10m)
+  tab = open_billet()
+  tab.click("Star")
+  tab.type("Size", "12")
+  hold(tab, 0.0, 0.0, 200ms)
+  redraw(tab)
+  relief = colors_down(tab, 2.0, -6.0, 8.0, 20).map(color => color.r)
+  expect (relief.max() else 0) - (relief.min() else 0) > 50
+
+  tab.click("Grind")
+  wait(4s)
+  redraw(tab)
+  expect bands(colors_down(tab, 0.0, -13.0, -5.0, 25))[..4] == [:silver, :dark, :copper, :silver]
+  expect look_at(tab, 0.0, 8.0) == :silver
+  bare = darkest_in_star(tab)
+
+  tab.click("Polish")
+  wait(3s)
+  redraw(tab)
+  expect bare.r > bare.b and darkest_in_star(tab).b > darkest_in_star(tab).r
+}
+
+fn darkest_in_star(tab: BrowserTab) -> TestColor {
+  colors_down(tab, 0.0, -12.0, -9.0, 10).min_by(color => color.r) else panic("there are ten")
 }
