@@ -12,6 +12,9 @@ test "a billet lies on the mat, and a drill bares rings of its layers in order" 
   hold(tab, 12.0, -10.0, 1s)
   redraw(tab)
   expect look_at(tab, -26.0, -26.0) == :silver and look_at(tab, 26.0, 26.0) == :silver
+
+  // A blend with the shakudō beneath would have silver's hue, but wouldn't be this bright.
+  expect color_at(tab, -26.0, -26.0).g > 205
   expect look_at(tab, -30.0, 0.0) == :mat and look_at(tab, 0.0, -30.0) == :mat
   expect bands(colors_down(tab, 12.0, -17.0, -12.0, 20))[..4] == [:silver, :dark, :copper, :silver]
   expect look_at(tab, -12.0, -10.0) == :silver and look_at(tab, 12.0, 10.0) == :silver
