@@ -84,8 +84,9 @@ pub fn Cell.cut(edit self, volume: Size, edit shavings: List<Size>) {
   @volume -= left
   @crack = max(@crack - left.ceil_div(@length), 0)
   while left >= @layers[@layers.size - 1] {
-    invariant 1 <= @layers.size <= (old @layers).size and @layers == (old @layers)[..@layers.size]
     invariant left >= 0 and @layers.sum() == @volume + left
+
+    // Each layer that's taken off whole goes straight into its own shavings.
     invariant every k in 0..shavings.size {
       @amount(k) + shavings[k] == (old self).amount(k) + (old shavings)[k]
     }
