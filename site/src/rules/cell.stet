@@ -65,20 +65,34 @@ pub spec fn is_worked_from(after: Cell, before: Cell) -> Bool {
     and (after.crack == before.crack or after.crack > before.crack and after.work > after.limit)
 }
 
+// What cutting `volume` off a cell does to it. Every layer under the new surface is as it was, the
+// metal is just as hard, and a crack only loses the depth that was cut away.
+pub spec fn is_cut_from(after: Cell, before: Cell, volume: Size) -> Bool {
+  surface = after.layers.size - 1
+  depth = (before.volume - after.volume).ceil_div(before.length)
+  after.volume == max(before.volume - volume, 1)
+    and surface < before.layers.size
+    and (every k in 0..surface { after.layers[k] == before.layers[k] })
+    and after.layers[surface] <= before.layers[surface]
+    and (after.work, after.limit) == (before.work, before.limit)
+    and (after.length, after.lift) == (before.length, before.lift)
+    and after.crack == max(before.crack - depth, 0)
+}
+
+// Heating makes the metal soft again, and that's all. It doesn't close a crack.
+pub spec fn is_annealed_from(after: Cell, before: Cell) -> Bool {
+  identical(after, Cell { ..before, work: 0 })
+}
+
 // Cuts `volume` off the top, and adds it to each layer's shavings. It always leaves a speck of the
 // bottom layer, so the sheet never has a hole.
 pub fn Cell.cut(edit self, volume: Size, edit shavings: List<Size>) {
   require @layers.size <= shavings.size
-  claim @volume == max(old @volume - volume, 1)
+  claim is_cut_from(self, old self, volume)
   claim shavings.size == (old shavings).size
   claim every k in 0..shavings.size {
     @amount(k) + shavings[k] == (old self).amount(k) + (old shavings)[k]
   }
-
-  // Whatever is under the new surface hasn't been touched.
-  claim @layers.size <= (old @layers).size
-  claim every k in 0..@layers.size - 1 { @layers[k] == (old @layers)[k] }
-  claim @crack <= old @crack and @work == old @work and @limit == old @limit
 
   var left = min(volume, @volume - 1)
   @volume -= left
@@ -119,9 +133,8 @@ fn Cell.harden(edit self, strain: Size) {
 
 const deepest_crack = 3000
 
-// Heating makes the metal soft again. It doesn't close a crack.
 pub fn Cell.anneal(edit self) {
-  claim identical(self, Cell { ..old self, work: 0 })
+  claim is_annealed_from(self, old self)
 
   @work = 0
 }

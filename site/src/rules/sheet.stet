@@ -1,6 +1,6 @@
 // The sheet and its shavings. Other modules can only change a Sheet through the five methods at the
 // end, so the rules here hold whatever the tools and the rollers do.
-import ./cell { Cell, Length, Microns, Volume, is_worked_from, push }
+import ./cell { Cell, Length, Microns, Volume, is_annealed_from, is_cut_from, is_worked_from, push }
 import ./metals { Metal, Stack, limit_of }
 
 // Cells start out short, because they stretch along with the sheet. A new billet is square.
@@ -108,17 +108,22 @@ pub spec fn is_reshaped_from(after: Sheet, before: Sheet) -> Bool {
     and every at in 0..cell_count { is_worked_from(after.cells[at], before.cells[at]) }
 }
 
+pub spec fn differs_only_at(after: Sheet, before: Sheet, at: Index) -> Bool {
+  every other in 0..cell_count {
+    other == at or identical(after.cells[other], before.cells[other])
+  }
+}
+
 pub fn Sheet.cut(edit self, at: Index, volume: Size) {
-  claim follows(self, old self)
+  claim follows(self, old self) and differs_only_at(self, old self, at)
+  claim is_cut_from(@cells[at], (old @cells)[at], volume)
 
   @cells[at].cut(volume, edit @shavings)
 }
 
 pub fn Sheet.anneal(edit self, at: Index) {
-  claim follows(self, old self)
-  claim every other in 0..cell_count {
-    @cells[other].work == (if other == at { 0 } else { (old @cells)[other].work })
-  }
+  claim follows(self, old self) and differs_only_at(self, old self, at)
+  claim is_annealed_from(@cells[at], (old @cells)[at]) and @shavings == old @shavings
 
   @cells[at].anneal()
 }
