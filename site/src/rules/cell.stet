@@ -36,6 +36,7 @@ pub fn Cell.new(layer_count: Int, layer_volume: Volume, length: Length, limit: W
   require layer_count >= 1
   claim result.layers == List.filled(layer_count, layer_volume)
   claim result.limit == limit and result.work == 0 and result.crack == 0
+  claim result.length == length and result.lift == 0
 
   Cell {
     layers: List.filled(layer_count, layer_volume),
@@ -55,14 +56,37 @@ pub fn Cell.top(self) -> Int { @lift + @thickness() }
 
 pub spec fn is_thicker(a: Cell, b: Cell) -> Bool { a.volume * b.length > b.volume * a.length }
 
-// What working a cell may do to it. It keeps the same layers and gets no softer, and a crack only
-// begins or deepens if the work since the last heating is past the limit.
+// What working a cell may do to it. It keeps the same layers and gets no softer. A crack only
+// begins or deepens if the work since the last heating is past the limit, and any more work that
+// ends past the limit leaves one.
 pub spec fn is_worked_from(after: Cell, before: Cell) -> Bool {
   after.layers.size == before.layers.size
     and after.limit == before.limit
     and after.work >= before.work
     and after.length >= before.length
+    and after.skin == before.skin
     and (after.crack == before.crack or after.crack > before.crack and after.work > after.limit)
+    and (after.crack > 0 or after.work == before.work or after.work <= after.limit)
+}
+
+// Bending moves no metal in or out, and all of it counts as work.
+pub spec fn is_bent_from(after: Cell, before: Cell, lift: Microns) -> Bool {
+  after.lift == lift
+    and (after.layers, after.length) == (before.layers, before.length)
+    and after.work == min(before.work + before.bending_work(lift), most_work)
+}
+
+// A cell that already fits is left alone. Any other is drawn out just far enough, and gets harder.
+pub spec fn is_squeezed_from(after: Cell, before: Cell, thickness: Length) -> Bool {
+  if before.volume <= before.length * thickness { return identical(after, before) }
+  (after.length - 1) * thickness < after.volume <= after.length * thickness
+    and (after.layers, after.lift) == (before.layers, before.lift)
+    and after.work >= min(before.work + 1, most_work)
+}
+
+// The cell covers as much of the bench as it did, and is as far off it.
+pub spec fn lies_as(after: Cell, before: Cell) -> Bool {
+  (after.length, after.lift) == (before.length, before.lift)
 }
 
 // What cutting `volume` off a cell does to it. Every layer under the new surface is as it was, the
@@ -75,7 +99,7 @@ pub spec fn is_cut_from(after: Cell, before: Cell, volume: Size) -> Bool {
     and (every k in 0..surface { after.layers[k] == before.layers[k] })
     and after.layers[surface] <= before.layers[surface]
     and (after.work, after.limit) == (before.work, before.limit)
-    and (after.length, after.lift) == (before.length, before.lift)
+    and lies_as(after, before)
     and after.crack == max(before.crack - depth, 0)
 }
 
@@ -141,8 +165,7 @@ pub fn Cell.anneal(edit self) {
 
 // Raises the cell off the bench, as a punch does from behind, or presses it back down.
 pub fn Cell.bend_to(edit self, lift: Microns) {
-  claim @lift == lift and @layers == old @layers and @length == old @length
-  claim is_worked_from(self, old self)
+  claim is_bent_from(self, old self, lift) and is_worked_from(self, old self)
 
   strain = @bending_work(lift)
   @lift = lift
@@ -156,9 +179,7 @@ pub fn Cell.bending_work(self, lift: Microns) -> Size {
 
 // Lengthens the cell until it's no thicker than `thickness`.
 pub fn Cell.squeeze_to(edit self, thickness: Length) {
-  claim @volume <= @length * thickness and @layers == old @layers and @lift == old @lift
-  claim if old @volume <= old @length * thickness { identical(self, old self) }
-  claim is_worked_from(self, old self)
+  claim is_squeezed_from(self, old self, thickness) and is_worked_from(self, old self)
 
   length = @volume.ceil_div(thickness)
   if length <= @length { return }
@@ -175,7 +196,7 @@ pub fn push(edit high: Cell, edit low: Cell) {
     high.amount(k) + low.amount(k) == (old high).amount(k) + (old low).amount(k)
   }
 
-  claim high.volume <= (old high).volume
+  claim high.volume <= (old high).volume and lies_as(high, old high) and lies_as(low, old low)
   claim if is_thicker(old high, old low) {
     not is_thicker(low, high)
   } else {

@@ -1,6 +1,9 @@
 // The sheet and its shavings. Other modules can only change a Sheet through the five methods at the
 // end, so the rules here hold whatever the tools and the rollers do.
-import ./cell { Cell, Length, Microns, Volume, is_annealed_from, is_cut_from, is_worked_from, push }
+import ./cell {
+  Cell, Length, Microns, Volume, is_annealed_from, is_bent_from, is_cut_from, is_squeezed_from,
+  is_thicker, is_worked_from, lies_as, push,
+}
 import ./metals { Metal, Stack, limit_of }
 
 // Cells start out short, because they stretch along with the sheet. A new billet is square.
@@ -34,13 +37,33 @@ pub type Sheet {
   claim every cell in @cells {
     cell.layers.size <= @stack.size and cell.limit >= limit_of(@stack)
   }
+  // These cover any method that's added later, too.
+  claim every method { follows(self, old self) }
+  claim every method except [anneal] { stays_hard(self, old self) }
 
 // How much each cell of a new billet has of each layer.
-fn layer_volume(stack: Stack) -> Volume { first_length * first_thickness / stack.size }
+fn layer_volume(stack: Stack) -> Volume {
+  // Together the layers are within a micron of the billet's thickness.
+  claim first_length * (first_thickness - 1) < result * stack.size <= first_length * first_thickness
+
+  first_length * first_thickness / stack.size
+}
 
 pub fn Sheet.new(stack: Stack) -> Sheet {
   claim result.stack == stack and result.shavings.all(volume => volume == 0)
   claim every cell in result.cells { cell.work == 0 and cell.crack == 0 }
+
+  // It's flat, and every cell has an equal share of every layer.
+  claim every cell in result.cells {
+    cell.layers == List.filled(stack.size, layer_volume(stack))
+      and cell.length == first_length
+      and cell.lift == 0
+  }
+
+  // Along its two long edges, it's just as brittle as its most brittle metal.
+  claim every at, cell in result.cells {
+    if at % row_count == 0 or at % row_count == row_count - 1 { cell.limit == limit_of(stack) }
+  }
 
   (volume, limit) = (layer_volume(stack), limit_of(stack))
   var billet = List<Cell>()
@@ -92,13 +115,19 @@ pub fn Sheet.account(self, metal: Metal) -> Account {
 // ## Changing it
 
 // The rules that every change keeps. A cell never gains a layer, and it only gets a new or a deeper
-// crack if it has had more work since its last heating than one of the stack's metals can take.
+// crack if it has had more work since its last heating than its limit, which never changes.
 pub spec fn follows(after: Sheet, before: Sheet) -> Bool {
   after.stack == before.stack and every at in 0..cell_count {
     after.cells[at].layers.size <= before.cells[at].layers.size
+      and after.cells[at].limit == before.cells[at].limit
       and (after.cells[at].crack <= before.cells[at].crack
-        or after.cells[at].work > limit_of(after.stack))
+        or after.cells[at].work > after.cells[at].limit >= limit_of(after.stack))
   }
+}
+
+// No cell has been softened.
+pub spec fn stays_hard(after: Sheet, before: Sheet) -> Bool {
+  every at in 0..cell_count { after.cells[at].work >= before.cells[at].work }
 }
 
 // A change of shape alone, which makes no shavings, and leaves every cell with the layers it had.
@@ -115,27 +144,28 @@ pub spec fn differs_only_at(after: Sheet, before: Sheet, at: Index) -> Bool {
 }
 
 pub fn Sheet.cut(edit self, at: Index, volume: Size) {
-  claim follows(self, old self) and differs_only_at(self, old self, at)
-  claim is_cut_from(@cells[at], (old @cells)[at], volume)
+  claim is_cut_from(@cells[at], (old @cells)[at], volume) and differs_only_at(self, old self, at)
 
   @cells[at].cut(volume, edit @shavings)
 }
 
 pub fn Sheet.anneal(edit self, at: Index) {
-  claim follows(self, old self) and differs_only_at(self, old self, at)
-  claim is_annealed_from(@cells[at], (old @cells)[at]) and @shavings == old @shavings
+  claim is_annealed_from(@cells[at], (old @cells)[at]) and differs_only_at(self, old self, at)
+  claim @shavings == old @shavings
 
   @cells[at].anneal()
 }
 
 pub fn Sheet.bend(edit self, at: Index, lift: Microns) {
-  claim follows(self, old self) and is_reshaped_from(self, old self)
+  claim is_bent_from(@cells[at], (old @cells)[at], lift) and differs_only_at(self, old self, at)
+  claim is_reshaped_from(self, old self)
 
   @cells[at].bend_to(lift)
 }
 
 pub fn Sheet.squeeze(edit self, at: Index, thickness: Length) {
-  claim follows(self, old self) and is_reshaped_from(self, old self)
+  claim is_squeezed_from(@cells[at], (old @cells)[at], thickness)
+  claim is_reshaped_from(self, old self) and differs_only_at(self, old self, at)
 
   @cells[at].squeeze_to(thickness)
 }
@@ -143,7 +173,20 @@ pub fn Sheet.squeeze(edit self, at: Index, thickness: Length) {
 // Pushes metal from the thicker of two cells into the thinner.
 pub fn Sheet.level(edit self, a: Index, b: Index) {
   require a != b
-  claim follows(self, old self) and is_reshaped_from(self, old self)
+  claim is_reshaped_from(self, old self)
+  claim lies_as(@cells[a], (old @cells)[a]) and lies_as(@cells[b], (old @cells)[b])
+  claim every other in 0..cell_count {
+    other == a or other == b or identical(@cells[other], (old @cells)[other])
+  }
+
+  // Nothing flows uphill, and the two never trade places.
+  claim if @cells[a].volume > (old @cells)[a].volume {
+    is_thicker((old @cells)[b], (old @cells)[a]) and not is_thicker(@cells[a], @cells[b])
+  }
+
+  claim if @cells[b].volume > (old @cells)[b].volume {
+    is_thicker((old @cells)[a], (old @cells)[b]) and not is_thicker(@cells[b], @cells[a])
+  }
 
   @cells.edit_two(a, b, (edit one, edit other) => {
     if one.volume * other.length > other.volume * one.length {
