@@ -137,6 +137,14 @@ pub spec fn is_reshaped_from(after: Sheet, before: Sheet) -> Bool {
     and every at in 0..cell_count { is_worked_from(after.cells[at], before.cells[at]) }
 }
 
+// All that a flame may do, which is to anneal some of the cells.
+pub spec fn is_softened_from(after: Sheet, before: Sheet) -> Bool {
+  after.stack == before.stack and after.shavings == before.shavings and every at in 0..cell_count {
+    identical(after.cells[at], before.cells[at])
+      or is_annealed_from(after.cells[at], before.cells[at])
+  }
+}
+
 pub spec fn differs_only_at(after: Sheet, before: Sheet, at: Index) -> Bool {
   every other in 0..cell_count {
     other == at or identical(after.cells[other], before.cells[other])

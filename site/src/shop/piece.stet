@@ -1,7 +1,10 @@
 // The piece on the bench: the sheet, where it lies, and how its surface looks.
 import ../rules/metals { Stack }
 import ../rules/mill { Pass }
-import ../rules/sheet { Index, Sheet, cell_count, column_count, index_of, row_count }
+import ../rules/sheet {
+  Index, Sheet, cell_count, column_count, differs_only_at, follows, index_of, is_reshaped_from,
+  is_softened_from, row_count, stays_hard,
+}
 import ./layout { Layout, millimeters }
 
 // No tool cuts a cell thinner than this many microns.
@@ -21,14 +24,21 @@ pub type Piece {
   pub readonly finishes: List<Finish> = List.filled(cell_count, Finish {}),
   pub readonly is_warm: Bool = false,
 }
+  claim every method { follows(@sheet, old @sheet) }
+  // The sheet stays hard until it's heated.
+  claim every method except [warm] { stays_hard(@sheet, old @sheet) }
 
 pub fn Piece.new(stack: Stack) -> Piece {
+  claim identical(result.sheet, Sheet(stack))
+
   sheet = Sheet(stack)
   Piece { layout: Layout.of(sheet), thickness: millimeters(sheet.mean_thickness()), sheet }
 }
 
 // This goes through every cell, so it's called once after a frame's changes and not after each.
 pub fn Piece.measure(edit self) {
+  claim identical(@sheet, old @sheet)
+
   @layout = Layout.of(@sheet)
   @thickness = millimeters(@sheet.mean_thickness())
 }
@@ -44,6 +54,11 @@ pub fn Piece.thickness_at(self, at: Index) -> F32 {
 
 // Cuts `depth` millimeters off a cell, which leaves bare metal.
 pub fn Piece.carve(edit self, at: Index, depth: F32) {
+  spec before = (old @sheet).cells[at]
+
+  claim differs_only_at(@sheet, old @sheet, at) and @sheet.cells[at].work == before.work
+  claim @sheet.cells[at].thickness() >= min(before.thickness(), thinnest)
+
   (volume, length) = (@sheet.cells[at].volume, @sheet.cells[at].length)
   taken = min((depth * 1000 * F32(length)).to_int_clamped(0, volume), volume - thinnest * length)
   if taken <= 0 { return }
@@ -55,12 +70,17 @@ pub fn Piece.carve(edit self, at: Index, depth: F32) {
 
 // Raises a cell from behind, unless it's already that far off the bench.
 pub fn Piece.raise(edit self, at: Index, height: F32) {
+  claim is_reshaped_from(@sheet, old @sheet) and differs_only_at(@sheet, old @sheet, at)
+  claim @sheet.cells[at].lift >= (old @sheet).cells[at].lift
+
   lift = (height * 1000).to_int_clamped(0, 10_000)
   if lift > @sheet.cells[at].lift { @sheet.bend(at, lift) }
 }
 
 // Takes a pass on by one column, which comes out dull, and with some of its tarnish flaked off.
 pub fn Piece.roll(edit self, edit pass: Pass) {
+  claim is_reshaped_from(@sheet, old @sheet)
+
   column = pass.leaving
   pass.step(edit @sheet)
   if not (0 <= column < column_count) { return }
@@ -70,10 +90,20 @@ pub fn Piece.roll(edit self, edit pass: Pass) {
   }
 }
 
-pub fn Piece.polish(edit self, at: Index) { @finishes[at] = Finish { polish: 1 } }
+pub fn Piece.polish(edit self, at: Index) {
+  claim identical(@sheet, old @sheet)
+
+  @finishes[at] = Finish { polish: 1 }
+}
 
 // Heats a cell, unless it's already that hot.
 pub fn Piece.warm(edit self, at: Index, heat: F32) {
+  claim is_softened_from(@sheet, old @sheet) and differs_only_at(@sheet, old @sheet, at)
+  claim if heat >= annealing_heat { @sheet.cells[at].work == 0 }
+  claim if heat < annealing_heat and (old @finishes)[at].heat < annealing_heat {
+    identical(@sheet, old @sheet)
+  }
+
   edit finish = @finishes[at]
   finish.heat = heat.clamp(finish.heat, 1)
   finish.tarnish = max(finish.tarnish, finish.heat)
@@ -83,6 +113,8 @@ pub fn Piece.warm(edit self, at: Index, heat: F32) {
 }
 
 pub fn Piece.cool(edit self, seconds: F32) {
+  claim identical(@sheet, old @sheet)
+
   if not @is_warm { return }
   for edit finish in @finishes { finish.heat = max(finish.heat - seconds * 0.4, 0) }
   @is_warm = @finishes.any(finish => finish.heat > 0)
