@@ -130,6 +130,11 @@ pub spec fn stays_hard(after: Sheet, before: Sheet) -> Bool {
   every at in 0..cell_count { after.cells[at].work >= before.cells[at].work }
 }
 
+// Any number of changes, with no heating among them.
+pub spec fn is_cold_worked_from(after: Sheet, before: Sheet) -> Bool {
+  follows(after, before) and stays_hard(after, before)
+}
+
 // A change of shape alone, which makes no shavings, and leaves every cell with the layers it had.
 pub spec fn is_reshaped_from(after: Sheet, before: Sheet) -> Bool {
   after.stack == before.stack

@@ -1,7 +1,9 @@
 // The jobs that take the whole sheet. Each one sweeps along it from left to right.
 import shading { mix, noise, saturate, sin, smoothstep, vec2 }
 import ../rules/mill { Pass, bite }
-import ../rules/sheet { cell_count, column_count }
+import ../rules/sheet {
+  cell_count, column_count, is_cold_worked_from, is_reshaped_from, is_softened_from,
+}
 import ./piece { Piece }
 
 pub table Chore | seconds: F32 {
@@ -24,6 +26,13 @@ pub type Job {
   pub readonly x: F32,
   plan: Plan,
 }
+  claim match @plan {
+    :roll(_) => @chore is :roll
+    :heat => @chore is :heat
+    :hammer(_) => @chore is :hammer
+    :grind(_) => @chore is :grind
+    :polish => @chore is :polish
+  }
 
 // `seed` decides where the hammer falls.
 pub fn Job.new(chore: Chore, piece: Piece, seed: F32 = 0) -> Job {
@@ -41,6 +50,14 @@ pub fn Job.new(chore: Chore, piece: Piece, seed: F32 = 0) -> Job {
 pub fn Job.is_done(self) -> Bool { @progress >= 1 }
 
 pub fn Job.step(edit self, edit piece: Piece, seconds: F32) {
+  // Only heating softens the metal, and only grinding makes shavings.
+  claim match old @chore {
+    :roll | :hammer => is_reshaped_from(piece.sheet, (old piece).sheet)
+    :heat => is_softened_from(piece.sheet, (old piece).sheet)
+    :grind => is_cold_worked_from(piece.sheet, (old piece).sheet)
+    :polish => identical(piece.sheet, (old piece).sheet)
+  }
+
   from = @x
   @progress = saturate(@progress + seconds / @chore.seconds)
   @x = mix(piece.layout.left - run_up, piece.layout.right + run_up, @progress)

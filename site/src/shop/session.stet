@@ -1,11 +1,12 @@
 // A visit to the workshop: what a person asks for, and the steps that they can take back.
 import extra/undo { History }
 import ../rules/metals { Stack }
+import ../rules/sheet { Sheet, is_cold_worked_from }
 import ./jeweler { Jeweler }
 import ./jobs { Chore }
 import ./piece { Piece }
 import ./recipes { Recipe }
-import ./workshop { Hand, Workshop }
+import ./workshop { Hand, Workshop, has_flame }
 
 // Each step is a copy of the whole piece, which is several megabytes.
 const most_steps = 12
@@ -35,6 +36,9 @@ pub fn Session.opening(seed: Int) -> Session {
 pub fn Session.can_undo(self) -> Bool { @history.can_undo() }
 
 pub fn Session.obey(edit self, order: Order) {
+  claim if order is :bond(stack) { identical(@shop.piece.sheet, Sheet(stack)) }
+  claim if order is :begin(_) | :take_over { identical(@shop.piece.sheet, (old @shop).piece.sheet) }
+
   @dismiss_jeweler()
   match order {
     :begin(chore) => {
@@ -58,6 +62,13 @@ pub fn Session.obey(edit self, order: Order) {
 }
 
 pub fn Session.step(edit self, persons_hand: Hand?, seconds: F32) {
+  // Once a person has taken over, their sheet stays on the bench, and stays hard until they heat
+  // it.
+  claim if old @jeweler is none { @jeweler is none }
+  claim if old @jeweler is none and not has_flame(old @shop, persons_hand) {
+    is_cold_worked_from(@shop.piece.sheet, (old @shop).piece.sheet)
+  }
+
   if persons_hand is some(hand) and hand.is_pressed {
     @dismiss_jeweler()
     if hand.tool != :section { @remember() }

@@ -1,7 +1,7 @@
 // The hand tools. Depths are shares of the sheet's thickness, so a tool shows as many layers in a
 // thin sheet as it does in a new billet.
 import shading { Vec2, cos, mix, noise, saturate, smoothstep, sqrt }
-import ../rules/sheet { Index, cell_count }
+import ../rules/sheet { Index, cell_count, is_cold_worked_from, is_reshaped_from, is_softened_from }
 import ./piece { Piece }
 
 pub type Tool = drill | gouge | punch | star | wheel | torch | section
@@ -36,6 +36,7 @@ pub type Stroke {
   traveled: F32 = 0,
   reached: List<F32> = List.filled(cell_count, 0),
 }
+  claim every method { @tool == old @tool }
 
 pub fn Stroke.new(tool: Tool, radius: F32, place: Vec2) -> Stroke {
   Stroke { tool, radius, start: place, place }
@@ -51,6 +52,14 @@ pub fn Stroke.can_end(self) -> Bool {
 
 // Works the piece for a moment, in which the hand moves to `target`.
 pub fn Stroke.step(edit self, edit piece: Piece, target: Vec2, seconds: F32) {
+  // Only the torch softens the metal, and only a tool that cuts makes shavings.
+  claim match @tool {
+    :drill | :gouge | :wheel => is_cold_worked_from(piece.sheet, (old piece).sheet)
+    :punch | :star => is_reshaped_from(piece.sheet, (old piece).sheet)
+    :torch => is_softened_from(piece.sheet, (old piece).sheet)
+    :section => identical(piece, old piece)
+  }
+
   from = @place
   @follow(target)
   @age += seconds

@@ -1,6 +1,7 @@
 // All that happens on the bench, from one moment to the next.
 import shading { Vec2, random, vec2 }
 import ../rules/metals { Stack }
+import ../rules/sheet { is_cold_worked_from }
 import ./jobs { Chore, Job }
 import ./layout { half_width }
 import ./litter { Litter, Source }
@@ -28,6 +29,7 @@ pub type Workshop {
   was_pressed: Bool = false,
   seed: Int,
 }
+  claim every pub method except [put_on_bench, step] { identical(@piece.sheet, (old @piece).sheet) }
 
 pub fn Workshop.new(stack: Stack, seed: Int = 0) -> Workshop {
   piece = Piece(stack)
@@ -48,7 +50,23 @@ pub fn Workshop.put_on_bench(edit self, take piece: Piece) {
   @version += 1
 }
 
+// Whether a flame is at work, or is next in line.
+pub spec fn has_flame(shop: Workshop, hand: Hand?) -> Bool {
+  (hand?.tool == :torch and hand?.is_pressed == true)
+    or shop.stroke?.tool == :torch
+    or shop.job?.chore == :heat
+    or (shop.job is none and shop.waiting.first() == :heat)
+}
+
 pub fn Workshop.step(edit self, hand: Hand?, seconds: F32) {
+  // However tools and jobs overlap, the sheet stays hard until it's heated.
+  claim has_flame(old self, hand) or is_cold_worked_from(@piece.sheet, (old @piece).sheet)
+
+  // Time alone does nothing to it.
+  claim if old @is_idle() and hand?.is_pressed != true {
+    identical(@piece.sheet, (old @piece).sheet)
+  }
+
   @time += seconds
   if @piece.is_warm {
     @piece.cool(seconds)
