@@ -71,7 +71,7 @@ pub fn Session.step(edit self, persons_hand: Hand?, seconds: F32) {
 
   if persons_hand is some(hand) and hand.is_pressed {
     @dismiss_jeweler()
-    if hand.tool != :section { @remember() }
+    if @shop.as_used(hand).tool != :section { @remember() }
   }
 
   if @jeweler?.is_done() == true { @start_next_recipe() }
@@ -97,5 +97,5 @@ fn Session.dismiss_jeweler(edit self) {
 
 // Whatever overlaps is one step, so that Undo never brings back a sheet that's half rolled.
 fn Session.remember(edit self) {
-  if @shop.is_idle() { @history.record(@shop.piece) }
+  if not @shop.is_changing_piece() { @history.record(@shop.piece) }
 }

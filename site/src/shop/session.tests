@@ -24,6 +24,77 @@ test "undo takes back one stroke at a time, with its shavings" {
   expect session.shop.piece.sheet.shavings.sum() == 0 and not session.can_undo()
 }
 
+test "undo takes back the last twelve steps, and no more" {
+  var session = Session([:copper, :silver]), sheets = List<Sheet>()
+  for step in 0..14 {
+    sheets.push(session.shop.piece.sheet)
+    press(edit session, :drill, F32(step) * 4 - 26)
+  }
+
+  for step in reverse 2..14 {
+    expect session.can_undo() and session.shop.piece.sheet != sheets[step]
+    session.obey(:undo)
+    expect session.shop.piece.sheet == sheets[step]
+  }
+
+  expect not session.can_undo()
+  session.obey(:undo)
+  expect session.shop.piece.sheet == sheets[2]
+}
+
+fn wait_until_idle(edit session: Session) {
+  while not session.shop.is_idle() { session.step(none, 1) }
+}
+
+type Action = use(Tool) | run(Chore) | bond(Preset) | take_over | undo
+type Actions = List<Action> where it.size <= 10
+
+test "undo agrees with a plain list of the earlier pieces" (actions: Actions) {
+  set_time_limit(2m)
+  var session = Session([:copper, :silver]), earlier = List<Piece>()
+  for action in actions {
+    before = copy session.shop.piece
+    match action {
+      :use(tool) => press(edit session, tool, 0)
+      :run(chore) => session.obey(:begin(chore))
+      :bond(preset) => session.obey(:bond(preset.design.stack()))
+      :take_over => session.obey(:take_over)
+      :undo => session.obey(:undo)
+    }
+
+    match action {
+      :undo => expect session.shop.piece == (earlier.pop() else before)
+      :use(:section) | :take_over => {}
+      else => earlier.push(before)
+    }
+
+    wait_until_idle(edit session)
+    expect session.can_undo() == not earlier.is_empty()
+  }
+}
+
+test "a job that's begun while the section is being dragged is a step of its own" {
+  var session = Session([:copper, :silver])
+  press(edit session, :drill, 0)
+  drilled = copy session.shop.piece
+  hand = Hand { tool: :section, radius: 4, place: vec2(0, 0), is_pressed: true }
+  session.step(hand, 0.1)
+  session.obey(:begin(:grind))
+  for _ in 0..3 { session.step(hand, 1) }
+  session.step(none, 0.1)
+  session.obey(:undo)
+  expect session.shop.piece == drilled
+}
+
+test "picking another tool while the section is being dragged makes no step" {
+  var session = Session([:copper, :silver])
+  for tool in [Tool.section, :drill, :drill] {
+    session.step(Hand { tool, radius: 4, place: vec2(0, 0), is_pressed: true }, 0.1)
+  }
+
+  expect not session.can_undo() and session.shop.piece.sheet.shavings.sum() == 0
+}
+
 test "undo never brings back a sheet that's half rolled" {
   var session = Session([:copper, :silver])
   session.obey(:begin(:roll))

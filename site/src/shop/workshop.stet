@@ -43,6 +43,11 @@ pub fn Workshop.begin(edit self, chore: Chore) {
 
 pub fn Workshop.is_idle(self) -> Bool { @stroke is none and @job is none and @waiting.is_empty() }
 
+// Drawing a section keeps the hand busy, but does nothing to the piece.
+pub fn Workshop.is_changing_piece(self) -> Bool {
+  @job is not none or not @waiting.is_empty() or (@stroke?.tool else :section) != :section
+}
+
 // Whatever was being done to the last piece stops.
 pub fn Workshop.put_on_bench(edit self, take piece: Piece) {
   (@stroke, @job, @waiting, @litter) = (none, none, [], Litter(piece))
