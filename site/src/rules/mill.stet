@@ -2,7 +2,9 @@
 // bite, its high cells push metal into their lower neighbors, and as it leaves, it's stretched to
 // fit the gap.
 import ./cell { Cell, Length }
-import ./sheet { Sheet, column_count, follows, index_of, is_reshaped_from, row_count }
+import ./sheet {
+  Index, Sheet, cell_count, column_count, follows, index_of, is_reshaped_from, row_count,
+}
 
 // The rollers close no further than this many microns.
 pub const narrowest_gap = 1400
@@ -19,6 +21,8 @@ pub type Pass { pub readonly gap: Length, pub readonly leaving: Int = -bite }
 // A pass takes a fifth off the sheet's thickness. It takes less off one that's deeply carved, or
 // its ridges would crack even if they had just been heated.
 pub fn Pass.new(sheet: Sheet) -> Pass {
+  claim result.gap >= narrowest_gap and result.leaving == -bite
+
   var thickest = 0
   for cell in sheet.cells { thickest = max(thickest, cell.thickness()) }
   Pass { gap: max(max(sheet.mean_thickness() * 4 / 5, thickest * 3 / 4), narrowest_gap) }
@@ -33,8 +37,35 @@ pub fn Pass.likely_work(self, cell: Cell) -> Int {
 
 pub fn Pass.is_done(self) -> Bool { @leaving >= column_count }
 
+spec fn are_neighbors(a: Index, b: Index) -> Bool {
+  (a / row_count - b / row_count).abs() + (a % row_count - b % row_count).abs() == 1
+}
+
+spec fn differs_only_in_columns(after: Sheet, before: Sheet, first: Int, last: Int) -> Bool {
+  every at in 0..cell_count {
+    first * row_count <= at < (last + 1) * row_count or identical(after.cells[at], before.cells[at])
+  }
+}
+
+// Whether none of a column's cells is thicker than the gap.
+spec fn fits(sheet: Sheet, column: Int, gap: Length) -> Bool {
+  every at in 0..cell_count {
+    if column * row_count <= at < (column + 1) * row_count {
+      sheet.cells[at].volume <= sheet.cells[at].length * gap
+    }
+  }
+}
+
 pub fn Pass.step(edit self, edit sheet: Sheet) {
   claim follows(sheet, old sheet) and is_reshaped_from(sheet, old sheet)
+  claim @leaving == old @leaving + 1 and @gap == old @gap
+
+  // Metal only moves between neighbors, and only while they're in the bite.
+  claim before Sheet.level(_, a, b) { are_neighbors(a, b) }
+  claim differs_only_in_columns(sheet, old sheet, old @leaving, old @leaving + bite)
+
+  // Nothing comes out thicker than the gap.
+  claim fits(sheet, old @leaving, @gap)
 
   entering = @leaving + bite
   if entering < column_count { flatten(edit sheet, entering) }
@@ -52,12 +83,14 @@ pub fn Pass.step(edit self, edit sheet: Sheet) {
 // Presses down whatever a punch has raised.
 fn flatten(edit sheet: Sheet, column: Int) {
   claim is_reshaped_from(sheet, old sheet)
+  claim differs_only_in_columns(sheet, old sheet, column, column)
 
   for row in 0..row_count { sheet.bend(index_of(column, row), 0) }
 }
 
 fn level_across(edit sheet: Sheet, column: Int, is_downward: Bool) {
   claim is_reshaped_from(sheet, old sheet)
+  claim differs_only_in_columns(sheet, old sheet, column, column)
 
   for k in 1..row_count {
     row = if is_downward { k } else { row_count - k }
@@ -67,6 +100,7 @@ fn level_across(edit sheet: Sheet, column: Int, is_downward: Bool) {
 
 fn level_along(edit sheet: Sheet, column: Int) {
   claim is_reshaped_from(sheet, old sheet)
+  claim differs_only_in_columns(sheet, old sheet, column, column + 1)
 
   for row in 0..row_count {
     sheet.level(index_of(column, row), index_of(column + 1, row))
@@ -77,9 +111,17 @@ fn level_along(edit sheet: Sheet, column: Int) {
 // that's thicker than the rest stretches more, and that's what makes straight grain wander.
 fn stretch(edit sheet: Sheet, column: Int, gap: Length) {
   claim is_reshaped_from(sheet, old sheet)
+  claim differs_only_in_columns(sheet, old sheet, column, column)
+  claim fits(sheet, column, gap)
 
   thicknesses = List.filled_by(row_count, row => sheet.cells[index_of(column, row)].thickness())
   for row, thickness in thicknesses {
+    invariant every at in 0..cell_count {
+      if column * row_count <= at < column * row_count + row {
+        sheet.cells[at].volume <= sheet.cells[at].length * gap
+      }
+    }
+
     dragged_to = thickness * gap / max(mean_near(thicknesses, row), gap)
     sheet.squeeze(index_of(column, row), dragged_to.clamp(gap / 4 + 1, gap))
   }
