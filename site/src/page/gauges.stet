@@ -1,8 +1,8 @@
 // The sheet's size and hardness, and the ledger of where each metal is.
-import fields
 import extra/data_table
 import ../rules/metals { Metal }
-import ../rules/sheet { Account, cubic_millimeter }
+import ../rules/sheet { Account }
+import ../shop/ledger { entry_of }
 import ../shop/readout { Readout }
 
 pub view Gauges(readout: Readout) {
@@ -18,16 +18,6 @@ pub view Gauges(readout: Readout) {
   </div>
 }
 
-// The volumes are in cubic millimeters.
-pub data Entry { metal: Metal, stack: Int, sheet: Int, shavings: Int }
-pub Entry is fields.Fields
-
-// Rounding all three figures separately would make a row seem not to add up.
-fn entry_of(metal: Metal, account: Account) -> Entry {
-  (stack, sheet) = (account.at_start / cubic_millimeter, account.in_sheet / cubic_millimeter)
-  Entry { metal, stack, sheet, shavings: stack - sheet }
-}
-
 pub view Ledger(accounts: List<(Metal, Account)>) {
   live columns = [
     data_table.column("metal", "mm³", sortable: false, width: 88),
@@ -36,9 +26,9 @@ pub view Ledger(accounts: List<(Metal, Account)>) {
     data_table.column("stack", "Total", sortable: false, width: 52, numeric: true),
   ]
   live entries = accounts.map(((metal, account)) => entry_of(metal, account))
-  live ledger = data_table.table(@entries, entry => entry.metal.name, @columns, is_paged: false)
+  live table = data_table.table(@entries, entry => entry.metal.name, @columns, is_paged: false)
 
-  <data_table.Table table={@ledger} label="Where each metal is" cards={false} class="ledger">
+  <data_table.Table table={@table} label="Where each metal is" cards={false} class="ledger">
     view cell(entry, field) {
       match field {
         "metal" => { <Swatch metal={entry.metal}/> {entry.metal.label} }

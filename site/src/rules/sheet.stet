@@ -86,6 +86,10 @@ pub fn Sheet.mean_thickness(self) -> Int {
 
 pub data Account { at_start: Int, in_sheet: Int, in_shavings: Int }
 
+pub spec fn Account.is_balanced(self) -> Bool {
+  @in_sheet >= 0 and @in_shavings >= 0 and @in_sheet + @in_shavings == @at_start
+}
+
 // This has no need to look through the cells, since it's proved to match what they hold.
 pub fn Sheet.account(self, metal: Metal) -> Account {
   spec layers = range_list(0, @stack.size).filter(k => @stack[k] == metal)
@@ -93,7 +97,7 @@ pub fn Sheet.account(self, metal: Metal) -> Account {
   claim result.at_start == layers.size * cell_count * layer_volume(@stack)
   claim result.in_sheet == layers.sum(k => @cells.sum(cell => cell.amount(k)))
   claim result.in_shavings == layers.sum(k => @shavings[k])
-  claim result.in_sheet + result.in_shavings == result.at_start
+  claim result.is_balanced()
 
   var at_start = 0, in_shavings = 0
   for layer in 0..@stack.size {

@@ -25,6 +25,19 @@ pub data Readout {
 }
 
 pub fn Readout.of(piece: Piece) -> Readout {
+  spec cells = piece.sheet.cells
+
+  // No crack goes unreported, and nor does overworked metal.
+  claim result.cracked == (cells.count(cell => cell.crack > 0) * 100).ceil_div(cell_count)
+  claim (result.cracked == 0) == cells.all(cell => cell.crack == 0)
+  claim (result.temper is :overworked) == cells.any(cell => cell.work > cell.limit)
+  claim (result.temper is :soft) == cells.all(cell => cell.work == 0)
+
+  // The ledger has an account for each of the stack's metals, and for no other.
+  claim result.accounts.map(((metal, _)) => metal)
+    == Metal.all.filter(metal => piece.sheet.stack.has(metal))
+  claim every (metal, account) in result.accounts { account == piece.sheet.account(metal) }
+
   next_pass = Pass(piece.sheet)
   var hardness = 0, temper = Temper.soft, cracked = 0
   for cell in piece.sheet.cells {
