@@ -14,6 +14,14 @@ test "a cut takes layers from the top down, and keeps their shavings apart" {
   expect cell.thickness() == 275 and cell.skin == whole * 3 / 4
 }
 
+test "the skin is the share of the showing layer that's left, however many cuts it took" {
+  var cell = cut_by(5000), shavings = List<Size>.filled(4, 0)
+  cell.cut(2500, edit shavings)
+  expect cell.skin == whole / 4
+  cell.cut(5000, edit shavings)
+  expect cell.layers.size == 3 and cell.skin == whole * 3 / 4
+}
+
 expect cut_by(10_000).layers == [10_000, 10_000, 10_000]
 expect cut_by(999_999).layers == [1]
 
@@ -21,7 +29,9 @@ test "a push lifts the floor of a hollow, and doesn't cover it" {
   var high = fresh(), low = cut_by(20_000)
   push(edit high, edit low)
   expect high.layers == [5000, 5000, 10_000, 10_000] and low.layers == [15_000, 15_000]
-  expect high.work > 0 and low.work > 0
+
+  // A third of what each now holds has flowed.
+  expect high.work == flow_work / 3 and low.work == flow_work / 3
 }
 
 test "a long cell isn't higher just because it holds more" {

@@ -39,6 +39,52 @@ test "a pass takes most of the depth out of a pit, and leaves the same layers sh
   expect length_of_row(sheet, 54) < length_of_row(sheet, 0)
 }
 
+fn volume_of(sheet: Sheet, column: Int, row: Int) -> Int {
+  sheet.cells[index_of(column, row)].volume
+}
+
+test "metal flows along the sheet into a groove that's cut right across it" {
+  var sheet = Sheet(stack)
+  for column in 110..114 {
+    for row in 0..row_count { sheet.cut(index_of(column, row), 3000 * 250) }
+  }
+
+  roll(edit sheet)
+  for row in 0..row_count {
+    expect volume_of(sheet, 112, row) > 5000 * 250
+    expect volume_of(sheet, 109, row) < 7000 * 250 and volume_of(sheet, 114, row) < 7000 * 250
+    expect volume_of(sheet, 10, row) == 7000 * 250
+  }
+}
+
+// A billet with a groove down the whole of its middle, which is 2 mm wide and 3 mm deep.
+fn grooved() -> Sheet {
+  var sheet = Sheet(stack)
+  for column in 0..column_count {
+    for row in 54..58 { sheet.cut(index_of(column, row), 3000 * 250) }
+  }
+
+  sheet
+}
+
+test "metal flows into a lengthwise groove from both sides alike" {
+  var sheet = grooved()
+  roll(edit sheet)
+  expect volume_of(sheet, 100, 55) > 5000 * 250
+  for row in 48..54 {
+    (near, far) = (volume_of(sheet, 100, row), volume_of(sheet, 100, row_count - 1 - row))
+    expect near < 7000 * 250 and (near - far).abs() < 10 * 250
+  }
+}
+
+test "a cell that's thinner than the gap is still drawn out with its neighbors" {
+  var sheet = Sheet(stack)
+  for column in 0..column_count { sheet.cut(index_of(column, 56), 6900 * 250) }
+  roll(edit sheet)
+  cell = sheet.cells[index_of(100, 56)]
+  expect cell.volume < 5600 * 250 and cell.length > 290
+}
+
 test "a pass presses a punched bump flat" {
   var sheet = Sheet(stack)
   for at in [0, 5000, column_count * row_count - 1] { sheet.bend(at, 900) }
