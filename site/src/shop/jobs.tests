@@ -23,6 +23,15 @@ test "heating softens every cell, and polishing takes off all the tarnish" {
   expect piece.finishes.all(finish => finish.tarnish == 0 and finish.polish == 1)
 }
 
+test "the flames soften what they've passed, and not what's ahead of them" {
+  var piece = Piece([:copper, :silver])
+  for at in 0..cell_count { piece.raise(at, 1) }
+  var job = Job(:heat, piece)
+  job.step(edit piece, 0.9)
+  expect job.x.abs() < 0.01
+  for at, cell in piece.sheet.cells { expect (cell.work == 0) == (piece.layout.xs[at] < 3) }
+}
+
 test "grinding levels a bump, and leaves a hole" {
   var piece = Piece([:copper, :silver])
   (bump, hole) = (index_of(0, 5), index_of(223, 5))

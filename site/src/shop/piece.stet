@@ -24,9 +24,16 @@ pub type Piece {
   pub readonly finishes: List<Finish> = List.filled(cell_count, Finish {}),
   pub readonly is_warm: Bool = false,
 }
+  claim @finishes.size == cell_count
   claim every method { follows(@sheet, old @sheet) }
   // The sheet stays hard until it's heated.
   claim every method except [warm] { stays_hard(@sheet, old @sheet) }
+  // Work never makes it red hot, or the faintest flame would then soften it.
+  claim every method except [warm, cool] {
+    every at in 0..cell_count {
+      if @finishes[at].heat >= annealing_heat { (old @finishes)[at].heat >= annealing_heat }
+    }
+  }
 
 pub fn Piece.new(stack: Stack) -> Piece {
   claim identical(result.sheet, Sheet(stack))

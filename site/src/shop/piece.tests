@@ -10,12 +10,28 @@ test "a cell is only softened once it's red hot, and is left tarnished when it c
   var piece = Piece([:copper, :silver])
   piece.raise(7, 3)
   piece.warm(7, 0.5)
+  piece.warm(7, 0.69)
   expect piece.sheet.cells[7].work > 0
-  piece.warm(7, 1)
+  piece.warm(7, 0.7)
   expect piece.sheet.cells[7].work == 0
 
+  piece.warm(7, 1)
   piece.cool(1)
   expect piece.is_warm
   piece.cool(2)
   expect not piece.is_warm and piece.finishes[7] == Finish { tarnish: 1 }
+}
+
+test "a cut bares the metal, and a flame or the rollers spoil a polish" {
+  var piece = Piece([:copper, :silver])
+  for at in 0..3 { piece.polish(at) }
+  piece.warm(1, 1)
+  piece.warm(3, 1)
+  piece.cool(3)
+  for at in [0, 3] { piece.carve(at, 1) }
+  expect piece.finishes[..4] == [Finish {}, Finish { tarnish: 1 }, Finish { polish: 1 }, Finish {}]
+
+  var pass = Pass(piece.sheet)
+  while not pass.is_done() { piece.roll(edit pass) }
+  expect piece.finishes[1..3] == [Finish { tarnish: 0.4 }, Finish {}]
 }

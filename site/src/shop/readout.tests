@@ -28,6 +28,28 @@ test "the rollers stop when the sheet is as thin as they go" {
   expect passes == 8 and Readout.of(piece).thickness.to_fixed(1) == "1.4"
 }
 
+test "the gauge shows how near the hardest cell is to its limit" {
+  var piece = Piece([:copper, :silver])
+  expect Readout.of(piece).hardness == 0
+
+  // This is 214,285 of the 720,000 that copper takes at an edge, and the middle takes more.
+  for at in [0, 56] { piece.raise(at, 10) }
+  expect Readout.of(piece).hardness == 29
+}
+
+test "the warning allows for pressing a bump flat" {
+  var piece = Piece([:copper, :silver])
+  piece.carve(0, 5.5)
+  piece.raise(0, 4)
+  expect Readout.of(piece).temper == :at_risk and Readout.of(piece).cracked == 0
+
+  var heated = copy piece
+  run(edit heated, :heat)
+  run(edit heated, :roll)
+  run(edit piece, :roll)
+  expect Readout.of(heated).cracked == 0 and Readout.of(piece).cracked == 1
+}
+
 type Carving = grooves | ridges | both
 
 test "someone who heats when they're told to can roll a carved sheet of the most brittle metal" {

@@ -63,6 +63,30 @@ test "a torch only softens the metal that's under it" {
   expect piece.sheet.cells[cell_at(15, 0)].work == 0 and piece.sheet.cells[cell_at(-15, 0)].work > 0
 }
 
+fn hardened_billet() -> Piece {
+  var piece = billet()
+  for at in 0..cell_count { piece.raise(at, 1) }
+  piece
+}
+
+// The flame reaches 16 mm, and is red hot for the first 7.6 of them.
+test "a torch softens a disc under it, and only warms what's around that" {
+  var piece = hardened_billet()
+  press(edit piece, :torch, middle, middle, 120)
+  for at, cell in piece.sheet.cells {
+    (distance, heat) = (piece.layout.place_of(at).length(), piece.finishes[at].heat)
+    if distance < 7.4 { expect cell.work == 0 }
+    if distance > 7.8 { expect cell.work > 0 }
+    if (distance - 16).abs() > 0.1 { expect (heat > 0) == (distance < 16) }
+  }
+}
+
+test "a torch that's swept quickly over the sheet softens nothing" {
+  var piece = hardened_billet()
+  press(edit piece, :torch, vec2(-30, 0), vec2(30, 0), 12)
+  expect piece.is_warm and piece.sheet.cells.all(cell => cell.work > 0)
+}
+
 test "a tool that misses the sheet does nothing" {
   var piece = billet()
   press(edit piece, each(Tool.all), vec2(90, 0), vec2(90, 80), 10)

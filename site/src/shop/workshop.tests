@@ -40,3 +40,17 @@ test "a quick second tap isn't lost while the first is still drilling" {
   for _ in 0..30 { shop.step(none, 0.02) }
   expect shop.piece.top_at(index_of(192, 56)) < 4.5
 }
+
+test "a heated sheet cools by itself, and then hardens in the rollers as it did before" {
+  var shop = Workshop([:copper, :silver])
+  shop.begin(:roll)
+  shop.step(none, 3)
+  after_one_pass = shop.piece.sheet.cells[0].work
+  for chore in [Chore.heat, :roll] {
+    shop.begin(chore)
+    for _ in 0..5 { shop.step(none, 1) }
+    expect not shop.piece.is_warm
+  }
+
+  expect after_one_pass > 200_000 and (shop.piece.sheet.cells[0].work - after_one_pass).abs() < 5000
+}
