@@ -54,3 +54,20 @@ test "a heated sheet cools by itself, and then hardens in the rollers as it did 
 
   expect after_one_pass > 200_000 and (shop.piece.sheet.cells[0].work - after_one_pass).abs() < 5000
 }
+
+fn draw_section(edit shop: Workshop, from: Vec2, to: Vec2) {
+  for place in [from, to] {
+    shop.step(Hand { tool: :section, radius: 4, place, is_pressed: true }, 0.02)
+  }
+
+  shop.step(none, 0.02)
+}
+
+// A billet reaches 27.875 mm to either side, and 27.75 to the front and the back.
+test "the section runs the way that it was dragged, and a tap takes it along the whole sheet" {
+  var shop = Workshop([:copper, :silver])
+  draw_section(edit shop, vec2(27.875, -27.75), vec2(0, 13.875))
+  expect shop.line == Line { from: vec2(1, -1), to: vec2(0, 0.5) }
+  draw_section(edit shop, vec2(5, -13.875), vec2(6, -13))
+  expect shop.line == Line { from: vec2(-1.04, -0.5), to: vec2(1.04, -0.5) }
+}
