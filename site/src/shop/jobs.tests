@@ -42,6 +42,31 @@ test "grinding levels a bump, and leaves a hole" {
   expect piece.sheet.cells[bump].layers.size == 1 and piece.top_at(hole) == 4
 }
 
+test "grinding takes the same small share off a flat sheet, however thin it is" {
+  var piece = Piece([:copper, :silver])
+  for _ in 0..each(0, 3) { run(edit piece, :roll) }
+  before = piece.thickness
+  run(edit piece, :grind)
+  expect (piece.thickness / before - 0.985).abs() < 0.001
+}
+
+test "grinding reaches into a wide, shallow dent, but doesn't chase a deep one" {
+  (depth, level): (F32, F32) = each((0.2, 6.695), (3, 6.615))
+  var piece = Piece([:copper, :silver])
+  for at in 0..cell_count / 10 { piece.carve(at, depth) }
+  run(edit piece, :grind)
+  expect (piece.top_at(cell_count - 1) - level).abs() < 0.002
+}
+
+test "the hammer falls differently for a different seed" {
+  var one = Piece([:copper, :silver]), other = Piece([:copper, :silver])
+  var first = Job(:hammer, one, seed: 1), second = Job(:hammer, other, seed: 50)
+  first.step(edit one, 2)
+  second.step(edit other, 2)
+  gaps = List.filled_by(cell_count, at => (one.top_at(at) - other.top_at(at)).abs())
+  expect gaps.count(gap => gap > 0.5) > cell_count / 2
+}
+
 test "hammering and then grinding brings several layers to the surface" {
   var piece = Piece(List.filled(20, :copper))
   run(edit piece, :hammer)

@@ -1,4 +1,5 @@
 import shading { vec2 }
+import ../rules/mill { Pass }
 import ../rules/sheet { index_of }
 
 fn billet() -> Piece {
@@ -61,6 +62,48 @@ test "a torch only softens the metal that's under it" {
   press(edit piece, :punch, vec2(15, 0), vec2(15, 0), 10)
   press(edit piece, :torch, vec2(15, 0), vec2(15, 0), 30)
   expect piece.sheet.cells[cell_at(15, 0)].work == 0 and piece.sheet.cells[cell_at(-15, 0)].work > 0
+}
+
+// It's been rolled down to about half of its thickness.
+fn thin_sheet() -> Piece {
+  var piece = billet()
+  for _ in 0..3 {
+    var pass = Pass(piece.sheet)
+    while not pass.is_done() { piece.roll(edit pass) }
+  }
+
+  piece.measure()
+  piece
+}
+
+// How far the surface ends up below and above where it was, as shares of the thickness.
+fn relief(take piece: Piece, tool: Tool, radius: F32, to: Vec2) -> (F32, F32) {
+  var stroke = Stroke(tool, radius, -to)
+  stroke.step(edit piece, to, 1)
+  tops = List.filled_by(cell_count, at => piece.top_at(at) / piece.thickness)
+  (1 - (tops.min() else 0), (tops.max() else 0) - 1)
+}
+
+test "a drill and a punch go the same share of the way through a billet and a thin sheet" {
+  (piece, radius) = (each(billet(), thin_sheet()), F32(each(4, 12)))
+  expect 0.58 < relief(piece, :drill, radius, middle).0 < 0.601
+  expect 0.43 < relief(piece, :punch, radius, middle).1 < 0.451
+}
+
+test "a wider gouge goes deeper, but never deeper than a drill" {
+  piece = each(billet(), thin_sheet())
+  expect 0.27 < relief(piece, :gouge, 2, vec2(25, 0)).0 < 0.371
+  expect 0.45 < relief(piece, :gouge, 12, vec2(25, 0)).0 < 0.601
+}
+
+test "the wheel sinks slowly into flat metal, and touches nothing beyond its rim" {
+  var piece = billet()
+  press(edit piece, :wheel, middle, middle, 30)
+  expect 5.9 < piece.top_at(cell_at(0, 0)) < 6.2
+  press(edit piece, :wheel, middle, middle, 120)
+  for at, cell in piece.sheet.cells {
+    expect (cell.thickness() < 7000) == (piece.layout.place_of(at).length() < 10)
+  }
 }
 
 fn hardened_billet() -> Piece {
