@@ -25,3 +25,18 @@ test "curls come to rest on the bench, clear of the sheet" {
     expect curl.place.max_abs_component() > 27.75
   }
 }
+
+test "a piece that's put back on the bench throws no curls for its old shavings" {
+  (piece, _) = cut_piece()
+  var litter = Litter(piece)
+  litter.throw(piece, Source { place: vec2(0, 0) })
+  expect litter.curls.is_empty()
+}
+
+// This takes 4,500 cubic millimeters, which is over a thousand curls.
+test "only the last 700 curls stay" {
+  var (piece, litter) = cut_piece()
+  for at in 96..12_096 { piece.carve(at, 3) }
+  litter.throw(piece, Source { place: vec2(50, 0) })
+  expect litter.curls.size == 700 and litter.curls.all(curl => curl.place.x == 50)
+}

@@ -29,6 +29,9 @@ pub type Workshop {
   was_pressed: Bool = false,
   seed: Int,
 }
+  claim every pub method {
+    @version > old @version or (@version == old @version and identical(@piece, old @piece))
+  }
   claim every pub method except [put_on_bench, step] { identical(@piece.sheet, (old @piece).sheet) }
 
 pub fn Workshop.new(stack: Stack, seed: Int = 0) -> Workshop {

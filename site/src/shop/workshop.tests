@@ -23,6 +23,33 @@ test "jobs wait their turn" {
   expect shop.job is none and shop.piece.finishes[0].polish == 1
 }
 
+test "five jobs can wait, and are done in the order that they were asked for" {
+  var shop = Workshop([:copper, :silver]), done = List<Chore>()
+  for chore in Chore.all[..] + [Chore.roll] { shop.begin(chore) }
+  while not shop.is_idle() {
+    shop.step(none, 0.1)
+    done.push(shop.job?.chore else panic("no job is that quick"))
+    shop.step(none, 10)
+  }
+
+  expect done == [:roll, :heat, :hammer, :grind, :polish]
+}
+
+test "a new stack stops the drill that was finishing a hole in the old one" {
+  var shop = Workshop([:copper, :silver])
+  shop.step(drill_at(0, true), 0.02)
+  shop.put_on_bench(Piece([:gold, :brass]))
+  shop.step(none, 1)
+  expect shop.piece.sheet.shavings == [0, 0]
+}
+
+test "the sheet is measured again when a tool is lifted" {
+  var shop = Workshop([:copper, :silver])
+  shop.step(drill_at(0, true), 1)
+  shop.step(none, 0.02)
+  expect 6.9 < shop.piece.thickness < 6.99
+}
+
 test "a new stack stops the jobs that were meant for the old one" {
   var shop = Workshop([:copper, :silver])
   for _ in 0..2 { shop.begin(:grind) }
