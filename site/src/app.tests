@@ -247,3 +247,30 @@ test "a punched star stands out, grinds open, and darkens its shakudō when it's
 fn darkest_in_star(tab: BrowserTab) -> TestColor {
   colors_down(tab, 0.0, -12.0, -9.0, 10).min_by(color => color.r) else panic("there are ten")
 }
+
+test "the keys pick each tool, run each job and undo it" {
+  set_time_limit(10m)
+  tab = open_billet()
+  for k, tool in ["Drill", "Gouge", "Punch", "Star", "Wheel", "Torch", "Section"] {
+    tab.press("{k + 1}")
+    wait(100ms)
+    expect tab.texts(css(".caption strong")) == [tool]
+  }
+
+  tab.press("m")
+  wait(2s)
+  expect tab.is_visible("Hardening") and tab.texts(css(".gauges dd")) == ["56 mm", "7.0 mm", "0%"]
+
+  // Polishing leaves the metal as hard as it was.
+  tab.press("p")
+  wait(2500ms)
+  expect tab.is_visible("Hardening") and tab.texts(css(".ledger td"))[6] == "0"
+  for _ in 0..2 { tab.press("control+z") }
+  wait(100ms)
+  expect tab.is_visible("Soft")
+
+  tab.press("g")
+  tab.press("r")
+  wait(5s)
+  expect tab.texts(css(".gauges dd")) == ["70 mm", "5.5 mm", "0%"]
+}
