@@ -1,6 +1,6 @@
 import shading { vec2 }
 import ./jobs { Chore, Job }
-import ./tools { Stroke }
+import ./tools { Stroke, Tool }
 
 fn run(edit piece: Piece, chore: Chore) {
   var job = Job(chore, piece)
@@ -73,4 +73,31 @@ test "someone who heats when they're told to can roll a carved sheet of the most
     run(edit piece, :roll)
     expect Readout.of(piece).cracked == 0
   }
+}
+
+test "the gauge warns of a thin bump that will crack in the rollers, though it's just been heated" {
+  var piece = Piece([:shibuichi, :silver])
+  for tool in [Tool.punch, :drill, :drill, :drill] {
+    var stroke = Stroke(tool, 6, vec2(0, 26))
+    stroke.step(edit piece, stroke.place, 1)
+  }
+
+  run(edit piece, :heat)
+  before = Readout.of(piece)
+  run(edit piece, :roll)
+  expect before.cracked == 0 and Readout.of(piece).cracked > 0
+  expect before.temper is not :soft | :hardening | :at_risk
+}
+
+// The far half is carved away, so the rollers close further, and the near half stretches by a
+// third.
+test "the gauge warns of a thin cell that its thick neighbors will stretch past its limit" {
+  var piece = Piece([:shibuichi, :silver])
+  for at in cell_count / 2..cell_count { piece.carve(at, 3) }
+  piece.carve(0, 0.5)
+  piece.raise(0, 5.4)
+  before = Readout.of(piece)
+  run(edit piece, :roll)
+  expect before.cracked == 0 and Readout.of(piece).cracked > 0
+  expect before.temper == :at_risk
 }
