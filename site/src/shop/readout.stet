@@ -33,6 +33,16 @@ pub fn Readout.of(piece: Piece) -> Readout {
   claim (result.temper is :overworked) == cells.any(cell => cell.work > cell.limit)
   claim (result.temper is :soft) == cells.all(cell => cell.work == 0)
 
+  // It only calls a sheet safe if every cell has room for another pass, and only says to heat one
+  // if that would make room.
+  claim if result.temper is :soft | :hardening {
+    cells.all(cell => cell.work + Pass(piece.sheet).likely_work(cell) <= cell.limit)
+  }
+
+  claim if result.temper is :at_risk {
+    cells.all(cell => Pass(piece.sheet).likely_work(cell) <= cell.limit)
+  }
+
   // The ledger has an account for each of the stack's metals, and for no other.
   claim result.accounts.map(((metal, _)) => metal)
     == Metal.all.filter(metal => piece.sheet.stack.has(metal))

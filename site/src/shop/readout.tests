@@ -101,3 +101,46 @@ test "the gauge warns of a thin cell that its thick neighbors will stretch past 
   expect before.cracked == 0 and Readout.of(piece).cracked > 0
   expect before.temper == :at_risk
 }
+
+type Radius = Int where 2 <= it <= 12
+type Offset = Int where -30 <= it <= 30
+type Repeats = Int where 1 <= it <= 4
+
+data Mark {
+  tool: Tool,
+  radius: Radius,
+  from: (Offset, Offset),
+  to: (Offset, Offset),
+  times: Repeats,
+}
+
+type Marks = List<Mark> where it.size <= 12
+
+fn make(edit piece: Piece, mark: Mark) {
+  for _ in 0..mark.times {
+    var stroke = Stroke(mark.tool, F32(mark.radius), vec2(F32(mark.from.0), F32(mark.from.1)))
+    stroke.step(edit piece, vec2(F32(mark.to.0), F32(mark.to.1)), 1)
+  }
+
+  piece.measure()
+}
+
+// The gauge's warnings rest on this. Wide grooves make the rollers close further.
+test "a pass works no cell more than the gauge allows for" (marks: Marks, is_grooved: Bool) {
+  set_time_limit(4m)
+  var piece = Piece(List.filled(4, :gold))
+  if is_grooved {
+    for y in [-20, 5] {
+      make(edit piece, Mark { tool: :gouge, radius: 12, from: (-30, y), to: (30, y), times: 2 })
+    }
+  }
+
+  for mark in marks { make(edit piece, mark) }
+  for _ in 0..2 {
+    (before, pass) = (copy piece.sheet.cells, Pass(piece.sheet))
+    run(edit piece, :roll)
+    for at, cell in piece.sheet.cells {
+      expect cell.work - before[at].work <= pass.likely_work(before[at])
+    }
+  }
+}
