@@ -38,7 +38,7 @@ hgroup p { margin-top: 0.4rem; font-size: 0.85rem; }
 .gauges dd { margin: 0; font-size: 1.15rem; font-variant-numeric: tabular-nums; }
 
 .hardness { --tone: #6fc3a8; display: flex; flex-wrap: wrap; justify-content: space-between; gap: 0.3rem; }
-.hardness[data-temper=at_risk] { --tone: #f0b849; }
+.hardness:is([data-temper=at_risk], [data-temper=fragile]) { --tone: #f0b849; }
 .hardness[data-temper=overworked] { --tone: #ff7a6b; }
 .hardness strong { font-size: 0.75rem; color: var(--tone); }
 .hardness progress { width: 100%; }

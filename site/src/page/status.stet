@@ -16,6 +16,7 @@ pub fn publish(session: Session) {
   @can_undo = session.can_undo()
   @caption = session.jeweler.map(it => Caption { title: it.recipe.title, remark: it.remark })
   if @version_read != session.shop.version {
-    (@readout, @version_read) = (Readout.of(session.shop.piece), session.shop.version)
+    @readout = Readout.of(session.shop.piece, rolling: session.shop.job?.pass())
+    @version_read = session.shop.version
   }
 }

@@ -15,8 +15,9 @@ pub const bite = 20
 // How many rows away a cell still feels the pull of one that's stretching.
 const reach = 16
 
-// `leaving` is the next column to come out, which is negative until the bite has filled.
-pub type Pass { pub readonly gap: Length, pub readonly leaving: Int = -bite }
+// `leaving` is the next column to come out, which is negative until the bite has filled, and
+// `thickest` is the thickness of the thickest cell that goes in.
+pub type Pass { pub readonly gap: Length, pub readonly leaving: Int = -bite, thickest: Int }
 
 // A pass takes a fifth off the sheet's thickness. It takes less off one that's deeply carved, or
 // its ridges would crack even if they had just been heated.
@@ -25,13 +26,16 @@ pub fn Pass.new(sheet: Sheet) -> Pass {
 
   var thickest = 0
   for cell in sheet.cells { thickest = max(thickest, cell.thickness()) }
-  Pass { gap: max(max(sheet.mean_thickness() * 4 / 5, thickest * 3 / 4), narrowest_gap) }
+  Pass { gap: max(max(sheet.mean_thickness() * 4 / 5, thickest * 3 / 4), narrowest_gap), thickest }
 }
 
+// Roughly the pass that would come after this one.
+pub fn Pass.next(self) -> Pass { Pass { gap: max(@gap * 4 / 5, narrowest_gap), thickest: @gap } }
+
 // A cautious guess at the work that this pass will add to a cell: pressing it flat, stretching it,
-// and pushing metal through it.
+// and pushing metal through it. A thin cell may be dragged out as far as the thickest is.
 pub fn Pass.likely_work(self, cell: Cell) -> Int {
-  stretched_from = max(cell.thickness(), @gap * 5 / 4)
+  stretched_from = max(@thickest, @gap * 5 / 4)
   cell.bending_work(0) + (stretched_from - @gap) * 2_000_000 / (stretched_from + @gap) + 40_000
 }
 

@@ -9,6 +9,7 @@ pub table Temper | advice: Str {
   soft           | "Soft"
   hardening      | "Hardening"
   at_risk        | "Heat it before rolling"
+  fragile        | "May crack, even if heated"
   overworked     | "Worked past its limit"
 }
 
@@ -24,35 +25,43 @@ pub data Readout {
   accounts: List<(Metal, Account)>,
 }
 
-pub fn Readout.of(piece: Piece) -> Readout {
+// `rolling` is the pass that's under way, since a half-rolled sheet would look like a carved one.
+pub fn Readout.of(piece: Piece, rolling: Pass? = none) -> Readout {
   spec cells = piece.sheet.cells
+  spec coming = next_pass(piece, rolling)
 
   // No crack goes unreported, and nor does overworked metal.
   claim result.cracked == (cells.count(cell => cell.crack > 0) * 100).ceil_div(cell_count)
   claim (result.cracked == 0) == cells.all(cell => cell.crack == 0)
   claim (result.temper is :overworked) == cells.any(cell => cell.work > cell.limit)
-  claim (result.temper is :soft) == cells.all(cell => cell.work == 0)
+  claim (result.temper is :soft)
+    == cells.all(cell => cell.work == 0 and coming.likely_work(cell) <= cell.limit)
 
   // It only calls a sheet safe if every cell has room for another pass, and only says to heat one
   // if that would make room.
   claim if result.temper is :soft | :hardening {
-    cells.all(cell => cell.work + Pass(piece.sheet).likely_work(cell) <= cell.limit)
+    cells.all(cell => cell.work + coming.likely_work(cell) <= cell.limit)
   }
 
+  claim if result.temper is :at_risk { cells.all(cell => coming.likely_work(cell) <= cell.limit) }
+
+  // Nor does it warn for nothing.
   claim if result.temper is :at_risk {
-    cells.all(cell => Pass(piece.sheet).likely_work(cell) <= cell.limit)
+    cells.any(cell => cell.work + coming.likely_work(cell) > cell.limit)
   }
+
+  claim if result.temper is :fragile { cells.any(cell => coming.likely_work(cell) > cell.limit) }
 
   // The ledger has an account for each of the stack's metals, and for no other.
   claim result.accounts.map(((metal, _)) => metal)
     == Metal.all.filter(metal => piece.sheet.stack.has(metal))
   claim every (metal, account) in result.accounts { account == piece.sheet.account(metal) }
 
-  next_pass = Pass(piece.sheet)
+  pass = next_pass(piece, rolling)
   var hardness = 0, temper = Temper.soft, cracked = 0
   for cell in piece.sheet.cells {
     hardness = max(hardness, cell.work * 100 / max(cell.limit, 1))
-    own = temper_of(cell, next_pass)
+    own = temper_of(cell, pass)
     if Int(own) > Int(temper) { temper = own }
     if cell.crack > 0 { cracked += 1 }
   }
@@ -69,8 +78,15 @@ pub fn Readout.of(piece: Piece) -> Readout {
   }
 }
 
-fn temper_of(cell: Cell, next_pass: Pass) -> Temper {
-  if cell.work == 0 { return :soft }
+fn next_pass(piece: Piece, rolling: Pass?) -> Pass {
+  if rolling is some(pass) { pass.next() } else { Pass(piece.sheet) }
+}
+
+// Pressing a thin bump flat can be too much for it, however soft it is.
+fn temper_of(cell: Cell, pass: Pass) -> Temper {
   if cell.work > cell.limit { return :overworked }
-  if cell.work + next_pass.likely_work(cell) > cell.limit { :at_risk } else { :hardening }
+  added = pass.likely_work(cell)
+  if added > cell.limit { return :fragile }
+  if cell.work + added > cell.limit { return :at_risk }
+  if cell.work == 0 { :soft } else { :hardening }
 }

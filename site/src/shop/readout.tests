@@ -86,7 +86,7 @@ test "the gauge warns of a thin bump that will crack in the rollers, though it's
   before = Readout.of(piece)
   run(edit piece, :roll)
   expect before.cracked == 0 and Readout.of(piece).cracked > 0
-  expect before.temper is not :soft | :hardening | :at_risk
+  expect before.temper == :fragile
 }
 
 // The far half is carved away, so the rollers close further, and the near half stretches by a
@@ -100,6 +100,17 @@ test "the gauge warns of a thin cell that its thick neighbors will stretch past 
   run(edit piece, :roll)
   expect before.cracked == 0 and Readout.of(piece).cracked > 0
   expect before.temper == :at_risk
+}
+
+test "the gauge gives no warning during a pass that it takes back afterward" {
+  var piece = Piece([:shibuichi, :silver])
+  var job = Job(:roll, piece)
+  while not job.is_done() {
+    job.step(edit piece, 0.4)
+    expect Readout.of(piece, rolling: job.pass()).temper == :hardening
+  }
+
+  expect Readout.of(piece).temper == :hardening
 }
 
 type Radius = Int where 2 <= it <= 12
