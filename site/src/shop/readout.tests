@@ -155,3 +155,18 @@ test "a pass works no cell more than the gauge allows for" (marks: Marks, is_gro
     }
   }
 }
+
+test "a sheet that's thin on the whole can be rolled while any of it stands proud of the rollers" {
+  var piece = Piece([:copper, :silver])
+  for at in 0..cell_count {
+    piece.carve(at, if at < 1000 { 5 } else { 6 })
+  }
+
+  piece.measure()
+  expect piece.thickness < 1.1 and Readout.of(piece).can_roll
+
+  for at in 0..1000 { piece.carve(at, 1) }
+  expect not Readout.of(piece).can_roll
+  piece.raise(0, 0.5)
+  expect Readout.of(piece).can_roll
+}

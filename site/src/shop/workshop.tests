@@ -98,3 +98,18 @@ test "the section runs the way that it was dragged, and a tap takes it along the
   draw_section(edit shop, vec2(5, -13.875), vec2(6, -13))
   expect shop.line == Line { from: vec2(-1.04, -0.5), to: vec2(1.04, -0.5) }
 }
+
+fn run(edit shop: Workshop, chores: [Chore]) {
+  for chore in chores { shop.begin(chore) }
+  while not shop.is_idle() { shop.step(none, 10) }
+}
+
+test "a roll that's ordered when the sheet is as thin as it goes doesn't spoil its polish" {
+  var shop = Workshop([:copper, :silver])
+  for _ in 0..8 { run(edit shop, [:heat, :roll]) }
+  run(edit shop, [:polish])
+  finished = copy shop.piece
+  run(edit shop, [:roll])
+  expect shop.piece.finishes[0].polish == 1
+  expect shop.piece == finished
+}
