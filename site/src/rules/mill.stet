@@ -15,6 +15,9 @@ pub const bite = 20
 // How many rows away a cell still feels the pull of one that's stretching.
 const reach = 16
 
+// Whether there's anything left for the rollers to press on.
+pub fn can_roll(sheet: Sheet) -> Bool { sheet.cells.any(cell => cell.top() > narrowest_gap) }
+
 // `leaving` is the next column to come out, which is negative until the bite has filled, and
 // `thickest` is the thickness of the thickest cell that goes in.
 pub type Pass { pub readonly gap: Length, pub readonly leaving: Int = -bite, thickest: Int }
@@ -30,7 +33,9 @@ pub fn Pass.new(sheet: Sheet) -> Pass {
 }
 
 // Roughly the pass that would come after this one.
-pub fn Pass.next(self) -> Pass { Pass { gap: max(@gap * 4 / 5, narrowest_gap), thickest: @gap } }
+pub fn Pass.next(self) -> Pass {
+  Pass { gap: max(@gap * 4 / 5, narrowest_gap), thickest: @gap }
+}
 
 // A cautious guess at the work that this pass will add to a cell: pressing it flat, stretching it,
 // and pushing metal through it. A thin cell may be dragged out as far as the thickest is.

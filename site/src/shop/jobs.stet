@@ -49,7 +49,9 @@ pub fn Job.new(chore: Chore, piece: Piece, seed: F32 = 0) -> Job {
 
 pub fn Job.is_done(self) -> Bool { @progress >= 1 }
 
-pub fn Job.pass(self) -> Pass? { if @plan is :roll(pass) { pass } else { none } }
+pub fn Job.pass(self) -> Pass? {
+  if @plan is :roll(pass) { pass } else { none }
+}
 
 pub fn Job.step(edit self, edit piece: Piece, seconds: F32) {
   // Only heating softens the metal, and only grinding makes shavings.

@@ -1,7 +1,7 @@
 // The figures that the page shows about a piece.
 import ../rules/cell { Cell }
 import ../rules/metals { Metal }
-import ../rules/mill { Pass, narrowest_gap }
+import ../rules/mill { Pass, can_roll, narrowest_gap }
 import ../rules/sheet { Account, cell_count }
 import ./piece { Piece }
 
@@ -51,6 +51,8 @@ pub fn Readout.of(piece: Piece, rolling: Pass? = none) -> Readout {
   }
 
   claim if result.temper is :fragile { cells.any(cell => coming.likely_work(cell) > cell.limit) }
+
+  claim result.can_roll == can_roll(piece.sheet)
 
   // The ledger has an account for each of the stack's metals, and for no other.
   claim result.accounts.map(((metal, _)) => metal)

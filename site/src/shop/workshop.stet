@@ -1,6 +1,7 @@
 // All that happens on the bench, from one moment to the next.
 import shading { Vec2, random, vec2 }
 import ../rules/metals { Stack }
+import ../rules/mill { can_roll }
 import ../rules/sheet { is_cold_worked_from }
 import ./jobs { Chore, Job }
 import ./layout { half_width }
@@ -69,6 +70,9 @@ pub spec fn has_flame(shop: Workshop, hand: Hand?) -> Bool {
 pub fn Workshop.step(edit self, hand: Hand?, seconds: F32) {
   // However tools and jobs overlap, the sheet stays hard until it's heated.
   claim has_flame(old self, hand) or is_cold_worked_from(@piece.sheet, (old @piece).sheet)
+
+  // However a roll was ordered, it only starts on a sheet that the rollers would touch.
+  claim before Job.new(chore, piece, _) { chore is not :roll or can_roll(piece.sheet) }
 
   // Time alone does nothing to it.
   claim if old @is_idle() and hand?.is_pressed != true {
