@@ -1,7 +1,7 @@
 // The figures that the page shows about a piece.
 import ../rules/cell { Cell }
 import ../rules/metals { Metal }
-import ../rules/mill { Pass, can_roll, narrowest_gap }
+import ../rules/mill { Pass, can_roll }
 import ../rules/sheet { Account, cell_count }
 import ./piece { Piece }
 
@@ -72,7 +72,7 @@ pub fn Readout.of(piece: Piece, rolling: Pass? = none) -> Readout {
   Readout {
     length: F64(piece.layout.right - piece.layout.left),
     thickness: F64(piece.thickness),
-    can_roll: piece.thickness * 1000 > F32(narrowest_gap),
+    can_roll: can_roll(piece.sheet),
     hardness,
     temper,
     cracked: (cracked * 100).ceil_div(cell_count),

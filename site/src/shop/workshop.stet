@@ -98,7 +98,9 @@ pub fn Workshop.as_used(self, hand: Hand) -> Hand {
 
 fn Workshop.run_job(edit self, seconds: F32) {
   if @job is none and not @waiting.is_empty() {
-    @job = Job(@waiting.remove(0), @piece, seed: random(@seed + @version) * 200)
+    chore = @waiting.remove(0)
+    if chore is :roll and not can_roll(@piece.sheet) { return }
+    @job = Job(chore, @piece, seed: random(@seed + @version) * 200)
   }
 
   if edit @job is some(job) {
