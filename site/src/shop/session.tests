@@ -171,3 +171,41 @@ test "careless work loses no metal, and uncovers layers only from the top" {
 
   expect session.shop.piece.thickness < 1.5
 }
+
+test "presses that miss the sheet don't push a person's work out of Undo's reach" {
+  var session = Session([:copper, :silver])
+  press(edit session, :drill, 0)
+  own = copy session.shop.piece
+  session.obey(:bond([:gold, :brass]))
+  for _ in 0..12 { press(edit session, :drill, 50) }
+  session.obey(:undo)
+  expect session.shop.piece.sheet.stack == own.sheet.stack
+  expect session.shop.piece == own
+}
+
+test "a piece that's put away in the middle of a job comes back with all that was done to it" {
+  var session = Session([:copper, :silver])
+  session.obey(:begin(:roll))
+  session.obey(:begin(:polish))
+  press(edit session, :drill, 20)
+  var left_alone = copy session
+  wait_until_idle(edit left_alone)
+
+  session.obey(each(Order.watch, :bond([:gold, :brass])))
+  session.step(none, 0.1)
+  session.obey(:undo)
+  wait_until_idle(edit session)
+  expect session.shop.piece.sheet.shavings == left_alone.shop.piece.sheet.shavings
+  expect session.shop.piece == left_alone.shop.piece
+}
+
+test "a hole that's drilled during one of the jeweler's jobs can be taken back by itself" {
+  var session = Session([:copper, :silver])
+  session.obey(:watch)
+  while session.shop.job is none { session.step(none, 0.1) }
+  stack = copy session.shop.piece.sheet.stack
+  press(edit session, :drill, 0)
+  wait_until_idle(edit session)
+  session.obey(:undo)
+  expect session.shop.piece.sheet.stack == stack and session.shop.piece.sheet.shavings.sum() == 0
+}
