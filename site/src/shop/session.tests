@@ -46,7 +46,12 @@ fn wait_until_idle(edit session: Session) {
   while not session.shop.is_idle() { session.step(none, 1) }
 }
 
-type Action = use(Tool) | run(Chore) | bond(Preset) | take_over | undo
+fn cooled(take piece: Piece) -> Piece {
+  piece.cool(10)
+  piece
+}
+
+type Action = use(Tool) | miss(Tool) | run(Chore) | bond(Preset) | take_over | undo
 type Actions = List<Action> where it.size <= 10
 
 test "undo agrees with a plain list of the earlier pieces" (actions: Actions) {
@@ -56,19 +61,20 @@ test "undo agrees with a plain list of the earlier pieces" (actions: Actions) {
     before = copy session.shop.piece
     match action {
       :use(tool) => press(edit session, tool, 0)
+      :miss(tool) => press(edit session, tool, 500)
       :run(chore) => session.obey(:begin(chore))
       :bond(preset) => session.obey(:bond(preset.design.stack()))
       :take_over => session.obey(:take_over)
       :undo => session.obey(:undo)
     }
 
+    wait_until_idle(edit session)
     match action {
       :undo => expect session.shop.piece == (earlier.pop() else before)
-      :use(:section) | :take_over => {}
-      else => earlier.push(before)
+      :bond(_) => earlier.push(before)
+      else => if cooled(session.shop.piece) != cooled(before) { earlier.push(before) }
     }
 
-    wait_until_idle(edit session)
     expect session.can_undo() == not earlier.is_empty()
   }
 }
@@ -208,4 +214,49 @@ test "a hole that's drilled during one of the jeweler's jobs can be taken back b
   wait_until_idle(edit session)
   session.obey(:undo)
   expect session.shop.piece.sheet.stack == stack and session.shop.piece.sheet.shavings.sum() == 0
+}
+
+type Frames = Int where 1 <= it <= 30
+
+// A hammer that's still waiting would fall differently.
+type NextChore = Chore where it != :hammer
+
+test "whatever's under way, Undo brings back the piece that was put away" (
+  first: Chore,
+  next: NextChore,
+  tool: Tool,
+  frames: Frames,
+  is_watched: Bool,
+) {
+  set_time_limit(4m)
+  var session = Session([:copper, :silver])
+  for chore in [first, next] { session.obey(:begin(chore)) }
+  for _ in 0..frames { session.step(none, 0.1) }
+  press(edit session, tool, 10)
+  var left_alone = copy session
+
+  session.obey(if is_watched { :watch } else { :bond([:gold, :brass]) })
+  session.step(none, 0.1)
+  session.obey(:undo)
+  wait_until_idle(edit session)
+  wait_until_idle(edit left_alone)
+  expect session.shop.piece.sheet.shavings == left_alone.shop.piece.sheet.shavings
+  expect session.shop.piece == left_alone.shop.piece
+}
+
+test "whenever a person cuts in on the jeweler, Undo takes back that cut alone" (frames: Frames) {
+  set_time_limit(4m)
+  var session = Session([:copper, :silver])
+  session.obey(:watch)
+  for _ in 0..frames { session.step(none, 0.5) }
+  var left_alone = copy session
+  left_alone.obey(:take_over)
+
+  press(edit session, :drill, 0)
+  wait_until_idle(edit session)
+  session.obey(:undo)
+  wait_until_idle(edit session)
+  wait_until_idle(edit left_alone)
+  expect session.shop.piece.sheet.shavings == left_alone.shop.piece.sheet.shavings
+  expect session.shop.piece == left_alone.shop.piece
 }
