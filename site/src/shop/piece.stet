@@ -50,6 +50,13 @@ pub fn Piece.measure(edit self) {
   @thickness = millimeters(@sheet.mean_thickness())
 }
 
+// Whether the two would be the same once they had cooled.
+pub fn Piece.is_like(self, other: Piece) -> Bool {
+  @sheet == other.sheet and @finishes.map(cooled) == other.finishes.map(cooled)
+}
+
+fn cooled(finish: Finish) -> Finish { Finish { ..finish, heat: 0 } }
+
 // The height of a cell's surface above the bench, and its thickness, in millimeters.
 pub fn Piece.top_at(self, at: Index) -> F32 {
   millimeters(@sheet.cells[at].lift) + @thickness_at(at)

@@ -3,7 +3,7 @@ import extra/undo { History }
 import ../rules/metals { Stack }
 import ../rules/sheet { Sheet, is_cold_worked_from }
 import ./jeweler { Jeweler }
-import ./jobs { Chore }
+import ./jobs { Chore, Job }
 import ./piece { Piece }
 import ./recipes { Recipe }
 import ./workshop { Hand, Workshop, has_flame }
@@ -13,12 +13,18 @@ const most_steps = 12
 
 pub type Order = begin(Chore) | bond(Stack) | undo | watch | take_over
 
-// Either the `jeweler` is at work or the person is, and `hand` is theirs.
+// A piece, with the jobs that were still to be done to it. They go on when it's brought back, so
+// Undo never leaves a sheet half rolled.
+data Snapshot { piece: Piece, job: Job?, waiting: List<Chore> }
+
+// Either the `jeweler` is at work or the person is, and `hand` is theirs. `step_start` is how
+// things stood before the person's tools and jobs that are still going.
 pub type Session {
   pub readonly shop: Workshop,
   pub readonly jeweler: Jeweler? = none,
   pub readonly hand: Hand? = none,
-  history: History<Piece> = History.new(most_steps),
+  history: History<Snapshot> = History.new(most_steps),
+  step_start: Snapshot? = none,
   seed: Int = 0,
   pieces_made: Int = 0,
 }
@@ -33,7 +39,7 @@ pub fn Session.opening(seed: Int) -> Session {
   session
 }
 
-pub fn Session.can_undo(self) -> Bool { @history.can_undo() }
+pub fn Session.can_undo(self) -> Bool { @step_start is not none or @history.can_undo() }
 
 pub fn Session.obey(edit self, order: Order) {
   claim if order is :bond(stack) { identical(@shop.piece.sheet, Sheet(stack)) }
@@ -42,19 +48,18 @@ pub fn Session.obey(edit self, order: Order) {
   @dismiss_jeweler()
   match order {
     :begin(chore) => {
-      @remember()
+      @begin_step()
       @shop.begin(chore)
     }
     :bond(stack) => {
-      @remember()
+      @put_away()
       @shop.put_on_bench(Piece(stack))
     }
-    :undo => {
-      var piece = copy @shop.piece
-      if @history.undo(edit piece) { @shop.put_on_bench(piece) }
+    :undo => if @take_back_step() is some(earlier) {
+      @shop.put_on_bench(earlier.piece, job: earlier.job, waiting: earlier.waiting)
     }
     :watch => {
-      @remember()
+      @put_away()
       @start_next_recipe()
     }
     :take_over => {}
@@ -71,7 +76,7 @@ pub fn Session.step(edit self, persons_hand: Hand?, seconds: F32) {
 
   if persons_hand is some(hand) and hand.is_pressed {
     @dismiss_jeweler()
-    if @shop.as_used(hand).tool != :section { @remember() }
+    if @shop.as_used(hand).tool != :section { @begin_step() }
   }
 
   if @jeweler?.is_done() == true { @start_next_recipe() }
@@ -82,6 +87,7 @@ pub fn Session.step(edit self, persons_hand: Hand?, seconds: F32) {
   }
 
   @shop.step(@hand, seconds)
+  if not @shop.is_changing_piece() { @end_step() }
 }
 
 fn Session.start_next_recipe(edit self) {
@@ -95,7 +101,30 @@ fn Session.dismiss_jeweler(edit self) {
   if @jeweler.take() is not none { @shop.lift_tool() }
 }
 
-// Whatever overlaps is one step, so that Undo never brings back a sheet that's half rolled.
-fn Session.remember(edit self) {
-  if not @shop.is_changing_piece() { @history.record(@shop.piece) }
+fn Session.snapshot(self) -> Snapshot {
+  Snapshot { piece: @shop.piece, job: @shop.job, waiting: @shop.waiting }
+}
+
+// Tools and jobs that overlap are one step.
+fn Session.begin_step(edit self) {
+  if @step_start is none { @step_start = @snapshot() }
+}
+
+// Work that has come to nothing, such as a press that missed, mustn't push out an older step.
+fn Session.end_step(edit self) {
+  start = @step_start.take() else return
+  if @shop.is_changing_piece() or not @shop.piece.is_like(start.piece) { @history.record(start) }
+}
+
+// Swapping the piece for another is always a step of its own.
+fn Session.put_away(edit self) {
+  @shop.lift_tool()
+  @end_step()
+  @history.record(@snapshot())
+}
+
+fn Session.take_back_step(edit self) -> Snapshot? {
+  if @step_start is not none { return @step_start.take() }
+  var snapshot = @snapshot()
+  if @history.undo(edit snapshot) { snapshot } else { none }
 }

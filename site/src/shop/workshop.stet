@@ -24,7 +24,7 @@ pub type Workshop {
   pub readonly line: Line = Line.lengthwise(vec2(0, 0)),
   pub readonly stroke: Stroke? = none,
   pub readonly job: Job? = none,
-  waiting: List<Chore> = [],
+  pub readonly waiting: List<Chore> = [],
   pub readonly time: F32 = 0,
   pub readonly version: Int = 0,
   was_pressed: Bool = false,
@@ -52,9 +52,14 @@ pub fn Workshop.is_changing_piece(self) -> Bool {
   @job is not none or not @waiting.is_empty() or (@stroke?.tool else :section) != :section
 }
 
-// Whatever was being done to the last piece stops.
-pub fn Workshop.put_on_bench(edit self, take piece: Piece) {
-  (@stroke, @job, @waiting, @litter) = (none, none, [], Litter(piece))
+// Whatever was being done to the last piece stops. This one may come with jobs of its own.
+pub fn Workshop.put_on_bench(
+  edit self,
+  take piece: Piece,
+  take job: Job? = none,
+  take waiting: List<Chore> = [],
+) {
+  (@stroke, @job, @waiting, @litter) = (none, job, waiting, Litter(piece))
   @piece = piece
   @version += 1
 }
