@@ -1,16 +1,13 @@
 // What the person is doing, for the frame loop to act on.
-import shading { Vec2, vec2 }
+import shading { vec2 }
 import ../shop/session { Order }
 import ../shop/tools { Tool }
-
-// `uv` runs from (0, 0) to (1, 1) across the canvas.
-pub data Pointer { id: Int, uv: Vec2, is_pressed: Bool }
+import ./trail { Pointer, Trail }
 
 pub var tool = Tool.drill
 pub var radius = 6
 
-var pointer: Pointer? = none
-var press: Pointer? = none
+var pointer = Trail()
 var orders: List<Order> = []
 
 pub fn pick(chosen: Tool) {
@@ -26,21 +23,19 @@ pub fn take_orders() -> List<Order> { replace(edit @orders, []) }
 
 // Only the main button works a tool, and only the first finger that's down.
 pub fn pointer_down(event: PointerEvent) {
-  if event.button != 0 or is_held() { return }
-  @pointer = pointer_of(event, is_pressed: true)
-  @press = @pointer
+  if event.button == 0 and not @pointer.is_held() { @pointer.add(pointer_of(event, is_pressed: true)) }
 }
 
 pub fn pointer_move(event: PointerEvent) {
-  if is_followed(event) { @pointer = pointer_of(event, is_held()) }
+  if is_followed(event) { @pointer.add(pointer_of(event, @pointer.is_held())) }
 }
 
 pub fn pointer_up(event: PointerEvent) {
-  if is_followed(event) { @pointer = pointer_of(event, is_pressed: false) }
+  if is_followed(event) { @pointer.add(pointer_of(event, is_pressed: false)) }
 }
 
 pub fn pointer_leave(event: PointerEvent) {
-  if is_followed(event) { @pointer = none }
+  if is_followed(event) { @pointer.add(none) }
 }
 
 fn pointer_of(event: PointerEvent, is_pressed: Bool) -> Pointer {
@@ -48,11 +43,6 @@ fn pointer_of(event: PointerEvent, is_pressed: Bool) -> Pointer {
   Pointer { id: event.id, uv, is_pressed }
 }
 
-fn is_held() -> Bool { @pointer?.is_pressed == true }
+fn is_followed(event: PointerEvent) -> Bool { not @pointer.is_held() or @pointer.now?.id == event.id }
 
-fn is_followed(event: PointerEvent) -> Bool { not is_held() or @pointer?.id == event.id }
-
-// A press is reported once where it fell, even if it was over before the frame.
-pub fn take_pointer() -> Pointer? {
-  if @press is none { @pointer } else { @press.take() }
-}
+pub fn take_pointer() -> Pointer? { @pointer.next_frame() }
