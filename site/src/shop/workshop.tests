@@ -59,13 +59,14 @@ test "a new stack stops the jobs that were meant for the old one" {
   expect shop.piece.sheet.shavings == [0, 0, 0] and shop.litter.curls.is_empty()
 }
 
-test "a quick second tap isn't lost while the first is still drilling" {
+test "a quick second tap isn't lost while the first is still drilling, and nor is the first" {
   var shop = Workshop([:copper, :silver])
   shop.step(drill_at(0, true), 0.02)
   shop.step(none, 0.02)
   shop.step(drill_at(20, true), 0.02)
   for _ in 0..30 { shop.step(none, 0.02) }
   expect shop.piece.top_at(index_of(192, 56)) < 4.5
+  expect shop.piece.top_at(index_of(112, 56)) < 4.5
 }
 
 test "a heated sheet cools by itself, and then hardens in the rollers as it did before" {
