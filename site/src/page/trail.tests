@@ -43,3 +43,34 @@ test "a quick drag goes as far as where it was let go" {
   trail.add(pointer_at(80, false))
   expect presses_in(next_frames(edit trail, 5)) == [(20, 80)]
 }
+
+type Event = down(u8) | move(u8) | up | leave | frame
+
+test "wherever the frames fall, they find each press from where it began to where it ended" (
+  events: List<Event>,
+) {
+  var trail = Trail(), made = List<(Int, Int)>(), frames = List<Int?>()
+  var x = 0, is_down = false
+  for event in events {
+    match event {
+      :down(place) => if not is_down {
+        (x, is_down) = (Int(place), true)
+        made.push((x, x))
+      }
+      :move(place) => x = place
+      :up | :leave => is_down = false
+      :frame => {
+        frames.push(pressed_at(edit trail))
+        continue
+      }
+    }
+
+    if is_down { made[made.size - 1].1 = x }
+    trail.add(if event is :leave { none } else { pointer_at(x, is_down) })
+  }
+
+  // They also catch up, and leave the tool as the hand is now.
+  frames.extend(next_frames(edit trail, 2 * events.size + 1))
+  expect presses_in(frames) == made
+  expect frames[frames.size - 1] == if is_down { x } else { none }
+}

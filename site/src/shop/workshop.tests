@@ -114,3 +114,26 @@ test "a roll that's ordered when the sheet is as thin as it goes doesn't spoil i
   expect shop.piece.finishes[0].polish == 1
   expect shop.piece == finished
 }
+
+type Frames = Int where 1 <= it <= 25
+
+// The taps are too far apart for one to reach the other's mark.
+fn after_taps(tool: Tool, frames_between: Int) -> Piece {
+  var shop = Workshop([:copper, :silver])
+  shop.step(Hand { tool, radius: 4, place: vec2(-15, 0), is_pressed: true }, 0.02)
+  for _ in 0..frames_between { shop.step(none, 0.02) }
+  shop.step(Hand { tool: :gouge, radius: 4, place: vec2(15, 0), is_pressed: true }, 0.02)
+  while not shop.is_idle() { shop.step(none, 0.02) }
+  shop.piece
+}
+
+test "a tap does the same to the sheet however soon the next one comes" (
+  tool: Tool,
+  frames: Frames,
+) {
+  set_time_limit(2m)
+  (hurried, unhurried) = (after_taps(tool, frames).sheet, after_taps(tool, 50).sheet)
+  expect hurried.cells.map(cell => cell.top()).sum()
+    == unhurried.cells.map(cell => cell.top()).sum()
+  expect hurried == unhurried
+}
