@@ -119,8 +119,9 @@ fn Workshop.run_job(edit self, seconds: F32) {
 fn Workshop.use_hand(edit self, hand: Hand?, seconds: F32) {
   pressing = if hand?.is_pressed == true { hand } else { none }
 
-  // A tap's stroke outlasts it, but gives way to the next press.
+  // A tap's stroke outlasts it, so it's finished at once if the next press comes.
   if pressing is some(it) and (@stroke is none or not @was_pressed) {
+    @finish_tap()
     @stroke = Stroke(it.tool, it.radius, it.place)
   }
 
@@ -131,6 +132,16 @@ fn Workshop.use_hand(edit self, hand: Hand?, seconds: F32) {
     if stroke.tool is :section { @line = line_of(stroke, @piece) }
     @version += 1
     if pressing is none and stroke.can_end() { @lift_tool() }
+  }
+}
+
+// This takes short steps, as frames would, since the wheel slows as it sinks.
+fn Workshop.finish_tap(edit self) {
+  claim (old @stroke)?.tool == :torch or is_cold_worked_from(@piece.sheet, (old @piece).sheet)
+
+  if edit @stroke is some(stroke) {
+    while not stroke.can_end() { stroke.step(edit @piece, stroke.place, 0.02) }
+    @litter.throw(@piece, Source { place: stroke.place })
   }
 }
 
