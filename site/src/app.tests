@@ -274,3 +274,30 @@ test "the keys pick each tool, run each job and undo it" {
   wait(5s)
   expect tab.texts(css(".gauges dd")) == ["70 mm", "5.5 mm", "0%"]
 }
+
+fn tab_to_bench(tab: BrowserTab) {
+  for _ in 0..20 {
+    if not tab.is_focused(bench) { tab.press("tab") }
+  }
+
+  expect tab.is_focused(bench)
+}
+
+// The tool starts in the middle of the picture, and each press of an arrow moves it 1.2 mm.
+test "someone with only a keyboard can drill a hole where they choose" {
+  set_time_limit(10m)
+  tab = open_billet()
+  tab_to_bench(tab)
+  for key in ["right", "up"] {
+    for _ in 0..10 { tab.press(key) }
+  }
+
+  tab.key_down("space")
+  wait(1s)
+  tab.key_up("space")
+  tab.press("tab")
+  wait(2s)
+  redraw(tab)
+  expect bands(colors_down(tab, 12.0, -17.5, -12.5, 20))[..4] == [:silver, :dark, :copper, :silver]
+  expect look_at(tab, 0.0, 0.0) == :silver
+}
