@@ -1,6 +1,6 @@
 import test_tabs { BrowserTab, TestColor, css, open_tab, wait }
 import ./viewer {
-  bands, bench, color_at, colors_down, hold, look_at, look_of, open_billet, open_page, point,
+  Look, bands, bench, color_at, colors_down, hold, look_at, look_of, open_billet, open_page, point,
   redraw, section_bands,
 }
 
@@ -300,4 +300,41 @@ test "someone with only a keyboard can drill a hole where they choose" {
   redraw(tab)
   expect bands(colors_down(tab, 12.0, -17.5, -12.5, 20))[..4] == [:silver, :dark, :copper, :silver]
   expect look_at(tab, 0.0, 0.0) == :silver
+}
+
+// All that the panel says, and the layers at one place in the cross-section.
+fn outcome(tab: BrowserTab) -> (List<Text>, Text?, List<Look>) {
+  wait(1s)
+  redraw(tab)
+  (
+    tab.texts(css(".ledger td")),
+    tab.attribute(css(".hardness"), "data-temper"),
+    section_bands(tab, 0.5),
+  )
+}
+
+// The billet has a hole in its middle, for the section to move away from. The torch comes after
+// a punch, so that it has something to soften.
+test "every hand tool can be dragged by the keyboard, and is lifted when the focus leaves" {
+  set_time_limit(10m)
+  tab = open_billet()
+  hold(tab, 0.0, 0.0, 1s)
+  var before = outcome(tab)
+  for key in ["3", "6", "4", "1", "2", "5", "7"] {
+    tab.press(key)
+    tab.focus(bench)
+    for _ in 0..if key == "7" { 12 } else { 1 } { tab.press("down") }
+    tab.key_down("space")
+    for _ in 0..3 { tab.press("left") }
+    wait(500ms)
+    tab.focus("New stack")
+    after = outcome(tab)
+    expect after != before
+    wait(300ms)
+    expect tab.texts(css(".ledger td")) == after.0
+    tab.focus(bench)
+    tab.key_up("space")
+    tab.focus("New stack")
+    before = after
+  }
 }
