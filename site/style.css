@@ -8,7 +8,10 @@ main { display: grid; grid-template: "bench panel" minmax(0, 1fr) "section panel
 
 .bench { grid-area: bench; position: relative; min-height: 0; }
 .bench canvas { position: absolute; inset: 0; width: 100%; height: 100%; touch-action: none; cursor: crosshair; }
-.caption { position: absolute; inset: 0.4rem 0.5rem auto; width: fit-content; margin: 0 auto; padding: 0.2rem 1rem; border-radius: 1rem; text-align: center; font-size: 0.9rem; background: #0b1214d9; pointer-events: none; }
+.bench canvas:focus-visible { outline-offset: -2px; }
+.bench canvas:not(:focus-visible) ~ .keys { display: none; }
+.caption, .keys { position: absolute; inset: 0.4rem 0.5rem auto; width: fit-content; margin: 0 auto; padding: 0.2rem 1rem; border-radius: 1rem; text-align: center; font-size: 0.9rem; background: #0b1214d9; pointer-events: none; }
+.keys { inset: auto 0.5rem 0.4rem; }
 .caption strong { margin-right: 0.4em; font: 500 1.15rem Georgia, "Times New Roman", serif; color: var(--primary-text); }
 .notice { position: absolute; inset: 45% 0 auto; text-align: center; }
 

@@ -42,15 +42,21 @@ view Bench() {
 
   <div class="bench">
     <canvas
-      role="img"
+      role="application"
+      tabindex="0"
       aria-label="A sheet of layered metal on a bench. Press or drag on it to use the chosen tool."
+      aria-describedby="bench-keys"
       on.mount={play.use_bench(element)}
       on.pointerdown={controls.pointer_down(event)}
       on.pointermove={controls.pointer_move(event)}
       on.pointerup={controls.pointer_up(event)}
       on.pointercancel={controls.pointer_leave(event)}
       on.pointerleave={controls.pointer_leave(event)}
+      on.keydown={controls.key_down(event, play.bench_size())}
+      on.keyup={controls.key_up(event)}
+      on.blur={controls.lose_focus()}
     ></canvas>
+    <p id="bench-keys" class="keys">"The arrows move the tool. Hold Space to press it."</p>
     <p class="caption"><strong>{@caption.title}</strong>" {@caption.remark}"</p>
     if play.has_gpu == false { <p class="notice">"This page needs WebGPU."</p> }
   </div>

@@ -314,19 +314,19 @@ fn outcome(tab: BrowserTab) -> (List<Text>, Text?, List<Look>) {
 }
 
 // The billet has a hole in its middle, for the section to move away from. The torch comes after
-// a punch, so that it has something to soften.
+// the star, so that it has something to soften, and the punch then raises the star's notches.
 test "every hand tool can be dragged by the keyboard, and is lifted when the focus leaves" {
   set_time_limit(10m)
   tab = open_billet()
   hold(tab, 0.0, 0.0, 1s)
   var before = outcome(tab)
-  for key in ["3", "6", "4", "1", "2", "5", "7"] {
+  for key in ["4", "6", "3", "1", "2", "5", "7"] {
     tab.press(key)
     tab.focus(bench)
     for _ in 0..if key == "7" { 12 } else { 1 } { tab.press("down") }
     tab.key_down("space")
-    for _ in 0..3 { tab.press("left") }
     wait(500ms)
+    for _ in 0..3 { tab.press("left") }
     tab.focus("New stack")
     after = outcome(tab)
     expect after != before

@@ -21,6 +21,9 @@ const ferrule: F32 = 13.5
 const grip: F32 = 16
 const tool_length: F32 = 34
 
+// The section touches nothing, but someone at the keyboard has to see where it will start.
+const section_ring: F32 = 1.5
+
 const steel = rgb(0.45, 0.5, 0.58)
 const wood = rgb(0.36, 0.15, 0.05)
 const rubber = rgb(0.03, 0.04, 0.05)
@@ -28,9 +31,8 @@ const grit = rgb(0.25, 0.1, 0.08)
 const brass = rgb(0.6, 0.42, 0.12)
 
 pub fn draw(edit pass: RenderPass, hand: Hand, piece: Piece, lens: Lens, time: F32) {
-  if hand.tool is :section { return }
   tip = lifted(hand.place, piece.thickness)
-  reach = reach_of(hand.tool, hand.radius)
+  reach = if hand.tool is :section { section_ring } else { reach_of(hand.tool, hand.radius) }
   pass.draw_quads(
     gpu.Buffer.of([hand]),
     :premultiplied,
@@ -38,7 +40,7 @@ pub fn draw(edit pass: RenderPass, hand: Hand, piece: Piece, lens: Lens, time: F
     (pixel, held) => {
       offset = pixel.position_2d() - tip
       ring = outline(held, offset, reach, lens)
-      if held.tool is :punch | :star { ring } else { over(tool(held, offset, lens, time), ring) }
+      if held.tool is :punch | :star | :section { ring } else { over(tool(held, offset, lens, time), ring) }
     },
   )
 }

@@ -1,8 +1,14 @@
 // What the person is doing, for the frame loop to act on.
-import shading { vec2 }
+import shading { Vec2, saturate, vec2 }
 import ../shop/session { Order }
 import ../shop/tools { Tool }
 import ./trail { Pointer, Trail }
+
+// The keyboard is one more pointer, with an id that the browser gives to none.
+const keyboard_id = -2
+
+// How far an arrow key moves the tool, as a share of the canvas's height.
+const key_step: F32 = 1.0 / 64.0
 
 pub var tool = Tool.drill
 pub var radius = 6
@@ -27,15 +33,45 @@ pub fn pointer_down(event: PointerEvent) {
 }
 
 pub fn pointer_move(event: PointerEvent) {
-  if is_followed(event) { @pointer.add(pointer_of(event, @pointer.is_held())) }
+  if is_followed(event.id) { @pointer.add(pointer_of(event, @pointer.is_held())) }
 }
 
 pub fn pointer_up(event: PointerEvent) {
-  if is_followed(event) { @pointer.add(pointer_of(event, is_pressed: false)) }
+  if is_followed(event.id) { @pointer.add(pointer_of(event, is_pressed: false)) }
 }
 
 pub fn pointer_leave(event: PointerEvent) {
-  if is_followed(event) { @pointer.add(none) }
+  if is_followed(event.id) { @pointer.add(none) }
+}
+
+// The arrows move the tool, and Space presses it for as long as it's held.
+pub fn key_down(event: KeyEvent, canvas_size: Vec2) {
+  if event.ctrl or event.alt or event.meta or not is_followed(keyboard_id) { return }
+  toward = match event.key {
+    "ArrowLeft" => vec2(-1, 0)
+    "ArrowRight" => vec2(1, 0)
+    "ArrowUp" => vec2(0, -1)
+    "ArrowDown" => vec2(0, 1)
+    " " => vec2(0, 0)
+    else => return
+  }
+
+  event.prevent_default()
+  order(:take_over)
+  step = vec2(canvas_size.y / max(canvas_size.x, 1), 1) * key_step
+  uv = ((@pointer.now?.uv else vec2(0.5, 0.5)) + toward * step).map(saturate)
+  @pointer.add(Pointer { id: keyboard_id, uv, is_pressed: event.key == " " or @pointer.is_held() })
+}
+
+pub fn key_up(event: KeyEvent) {
+  if event.key == " " and @pointer.now is some(now) and now.id == keyboard_id {
+    @pointer.add(Pointer { ..now, is_pressed: false })
+  }
+}
+
+// A key that's let go after this is never reported.
+pub fn lose_focus() {
+  if @pointer.now?.id == keyboard_id { @pointer.add(none) }
 }
 
 fn pointer_of(event: PointerEvent, is_pressed: Bool) -> Pointer {
@@ -43,6 +79,6 @@ fn pointer_of(event: PointerEvent, is_pressed: Bool) -> Pointer {
   Pointer { id: event.id, uv, is_pressed }
 }
 
-fn is_followed(event: PointerEvent) -> Bool { not @pointer.is_held() or @pointer.now?.id == event.id }
+fn is_followed(id: Int) -> Bool { not @pointer.is_held() or @pointer.now?.id == id }
 
 pub fn take_pointer() -> Pointer? { @pointer.next_frame() }

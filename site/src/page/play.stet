@@ -2,7 +2,7 @@
 import browser
 import gpu
 import graphics
-import shading { vec2 }
+import shading { Vec2, vec2 }
 import ../draw/lens { Lens }
 import ../draw/scene { Scene }
 import ../shop/session { Session }
@@ -22,6 +22,12 @@ var section: HTMLCanvasElement? = none
 pub fn use_bench(canvas: HTMLCanvasElement) { @bench = canvas }
 
 pub fn use_section(canvas: HTMLCanvasElement) { @section = canvas }
+
+// In pixels.
+pub fn bench_size() -> Vec2 {
+  canvas = @bench else panic("the bench has been mounted")
+  vec2(F32(canvas.width), F32(canvas.height))
+}
 
 // A browser may take its GPU away, as after a long sleep, and then have none for a while.
 task find_gpu {
@@ -48,11 +54,7 @@ task play {
     seconds = F32(((now - last_frame) / 1000.0).clamp(shortest_step, longest_step))
     last_frame = now
     for canvas in [bench_canvas, section_canvas] { graphics.resize_to_display(canvas) }
-    lens.follow(
-      session.shop.piece,
-      vec2(F32(bench_canvas.width), F32(bench_canvas.height)),
-      seconds,
-    )
+    lens.follow(session.shop.piece, bench_size(), seconds)
     for order in controls.take_orders() { session.obey(order) }
     session.step(persons_hand(session.shop, lens), seconds)
     status.publish(session)
