@@ -338,3 +338,19 @@ test "every hand tool can be dragged by the keyboard, and is lifted when the foc
     before = after
   }
 }
+
+test "the browser asks before a reload throws away a person's work, but not the jeweler's" {
+  set_time_limit(10m)
+  tab = open_page()
+  tab.click("Take over")
+  wait(100ms)
+  tab.reload()
+  wait(200ms)
+  expect tab.browser_messages() == []
+
+  hold(tab, 0.0, 0.0, 200ms)
+  tab.click("Watch the jeweler")
+  wait(100ms)
+  tab.reload()
+  expect tab.browser_messages() == ["Leave site?"]
+}
