@@ -1,5 +1,6 @@
 import browser
 import icons { Icon }
+import router
 import widgets/shortcuts
 import widgets/toasts
 import widgets/tooltips
@@ -18,6 +19,12 @@ task explain_cracks {
     "It cracked! Heat the sheet between passes. Grinding can take a crack out.",
     kind: :warning,
   )
+}
+
+task ask_before_losing_work {
+  run while status.has_own_work
+
+  await router.ask_before_leaving("Your piece isn't saved. Leave anyway?")
 }
 
 view Page() {

@@ -6,6 +6,7 @@ pub data Caption { title: Text, remark: Text }
 
 pub var readout: Readout? = none
 pub var can_undo = false
+pub var has_own_work = false
 
 // This is none unless the jeweler is at work.
 pub var caption: Caption? = none
@@ -14,6 +15,7 @@ var version_read = -1
 
 pub fn publish(session: Session) {
   @can_undo = session.can_undo()
+  @has_own_work = session.has_own_work()
   @caption = session.jeweler.map(it => Caption { title: it.recipe.title, remark: it.remark })
   if @version_read != session.shop.version {
     @readout = Readout.of(session.shop.piece, rolling: session.shop.job?.pass())

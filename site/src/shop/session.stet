@@ -25,6 +25,7 @@ pub type Session {
   pub readonly hand: Hand? = none,
   history: History<Snapshot> = History.new(most_steps),
   step_start: Snapshot? = none,
+  has_worked: Bool = false,
   seed: Int = 0,
   pieces_made: Int = 0,
 }
@@ -40,6 +41,9 @@ pub fn Session.opening(seed: Int) -> Session {
 }
 
 pub fn Session.can_undo(self) -> Bool { @step_start is not none or @history.can_undo() }
+
+// Whether the person has made anything. Undo may not go back to before it.
+pub fn Session.has_own_work(self) -> Bool { @has_worked or @step_start is not none }
 
 pub fn Session.obey(edit self, order: Order) {
   claim if order is :bond(stack) { identical(@shop.piece.sheet, Sheet(stack)) }
@@ -113,7 +117,10 @@ fn Session.begin_step(edit self) {
 // Work that has come to nothing, such as a press that missed, mustn't push out an older step.
 fn Session.end_step(edit self) {
   start = @step_start.take() else return
-  if @shop.is_changing_piece() or not @shop.piece.is_like(start.piece) { @history.record(start) }
+  if @shop.is_changing_piece() or not @shop.piece.is_like(start.piece) {
+    @history.record(start)
+    @has_worked = true
+  }
 }
 
 // Swapping the piece for another is always a step of its own.

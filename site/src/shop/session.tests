@@ -260,3 +260,17 @@ test "whenever a person cuts in on the jeweler, Undo takes back that cut alone" 
   expect session.shop.piece.sheet.shavings == left_alone.shop.piece.sheet.shavings
   expect session.shop.piece == left_alone.shop.piece
 }
+
+test "a person has work to lose once they've changed a piece, even if Undo has run out" {
+  var session = Session([:copper, :silver])
+  session.obey(:watch)
+  for _ in 0..30 { session.step(none, 0.2) }
+  session.obey(:bond([:gold, :brass]))
+  press(edit session, :drill, 50)
+  press(edit session, :section, 0)
+  expect not session.has_own_work()
+
+  for step in 0..13 { press(edit session, :drill, F32(step) * 4 - 26) }
+  while session.can_undo() { session.obey(:undo) }
+  expect session.has_own_work()
+}
