@@ -40,7 +40,11 @@ pub fn draw(edit pass: RenderPass, hand: Hand, piece: Piece, lens: Lens, time: F
     (pixel, held) => {
       offset = pixel.position_2d() - tip
       ring = outline(held, offset, reach, lens)
-      if held.tool is :punch | :star | :section { ring } else { over(tool(held, offset, lens, time), ring) }
+      if held.tool is :punch | :star | :section {
+        ring
+      } else {
+        over(tool(held, offset, lens, time), ring)
+      }
     },
   )
 }

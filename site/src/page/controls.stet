@@ -29,7 +29,9 @@ pub fn take_orders() -> List<Order> { replace(edit @orders, []) }
 
 // Only the main button works a tool, and only the first finger that's down.
 pub fn pointer_down(event: PointerEvent) {
-  if event.button == 0 and not @pointer.is_held() { @pointer.add(pointer_of(event, is_pressed: true)) }
+  if event.button == 0 and not @pointer.is_held() {
+    @pointer.add(pointer_of(event, is_pressed: true))
+  }
 }
 
 pub fn pointer_move(event: PointerEvent) {

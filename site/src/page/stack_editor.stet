@@ -10,7 +10,7 @@ const longest_pattern = 8
 
 data Row { key id: Int, metal: Metal }
 
-// These outlast the dialog, so it opens on the last stack that was chosen.
+// These outlast the dialog, so it opens as it was left.
 var rows = rows_of(Preset.classic.design)
 var layers: LayerCount = Preset.classic.design.layers
 

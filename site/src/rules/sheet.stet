@@ -129,6 +129,14 @@ pub spec fn follows(after: Sheet, before: Sheet) -> Bool {
   }
 }
 
+// Any number of changes at all. It's the same stack, and no cell has gained a layer.
+pub spec fn is_made_from(after: Sheet, before: Sheet) -> Bool {
+  after.stack == before.stack and every at in 0..cell_count {
+    after.cells[at].layers.size <= before.cells[at].layers.size
+      and after.cells[at].limit == before.cells[at].limit
+  }
+}
+
 // No cell has been softened.
 pub spec fn stays_hard(after: Sheet, before: Sheet) -> Bool {
   every at in 0..cell_count { after.cells[at].work >= before.cells[at].work }

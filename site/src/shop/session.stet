@@ -1,7 +1,7 @@
 // A visit to the workshop: what a person asks for, and the steps that they can take back.
 import extra/undo { History }
 import ../rules/metals { Stack }
-import ../rules/sheet { Sheet, is_cold_worked_from }
+import ../rules/sheet { Sheet, is_cold_worked_from, is_made_from }
 import ./jeweler { Jeweler }
 import ./jobs { Chore, Job }
 import ./piece { Piece }
@@ -73,7 +73,10 @@ pub fn Session.obey(edit self, order: Order) {
 pub fn Session.step(edit self, persons_hand: Hand?, seconds: F32) {
   // Once a person has taken over, their sheet stays on the bench, and stays hard until they heat
   // it.
-  claim if old @jeweler is none { @jeweler is none }
+  claim if old @jeweler is none {
+    @jeweler is none and is_made_from(@shop.piece.sheet, (old @shop).piece.sheet)
+  }
+
   claim if old @jeweler is none and not has_flame(old @shop, persons_hand) {
     is_cold_worked_from(@shop.piece.sheet, (old @shop).piece.sheet)
   }

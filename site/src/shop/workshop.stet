@@ -2,7 +2,7 @@
 import shading { Vec2, random, vec2 }
 import ../rules/metals { Stack }
 import ../rules/mill { can_roll }
-import ../rules/sheet { is_cold_worked_from }
+import ../rules/sheet { is_cold_worked_from, is_made_from }
 import ./jobs { Chore, Job }
 import ./layout { half_width }
 import ./litter { Litter, Source }
@@ -73,7 +73,8 @@ pub spec fn has_flame(shop: Workshop, hand: Hand?) -> Bool {
 }
 
 pub fn Workshop.step(edit self, hand: Hand?, seconds: F32) {
-  // However tools and jobs overlap, the sheet stays hard until it's heated.
+  // However tools and jobs overlap, it's still the same sheet, and stays hard until it's heated.
+  claim is_made_from(@piece.sheet, (old @piece).sheet)
   claim has_flame(old self, hand) or is_cold_worked_from(@piece.sheet, (old @piece).sheet)
 
   // However a roll was ordered, it only starts on a sheet that the rollers would touch.
@@ -137,6 +138,7 @@ fn Workshop.use_hand(edit self, hand: Hand?, seconds: F32) {
 
 // This takes short steps, as frames would, since the wheel slows as it sinks.
 fn Workshop.finish_tap(edit self) {
+  claim is_made_from(@piece.sheet, (old @piece).sheet)
   claim (old @stroke)?.tool == :torch or is_cold_worked_from(@piece.sheet, (old @piece).sheet)
 
   if edit @stroke is some(stroke) {
