@@ -35,6 +35,44 @@ test "five jobs can wait, and are done in the order that they were asked for" {
   expect done == [:roll, :heat, :hammer, :grind, :polish]
 }
 
+type Count = Int where 1 <= it <= 15
+type Burst = List<Chore> where 1 <= it.size <= 3
+
+// A burst's chores are ordered in turn, until there have been `count` of them.
+type Event = order(burst: Burst, count: Count) | finish(count: Count) | begin_next
+type Events = List<Event> where it.size <= 6
+
+// Runs the first of the jobs that were accepted, which has to be this one.
+fn finish(edit shop: Workshop, chore: Chore) {
+  is_skipped = shop.job is none and chore is :roll and not can_roll(shop.piece.sheet)
+  shop.step(none, 0.01)
+  expect shop.job?.chore == if is_skipped { none } else { chore }
+  if not is_skipped { shop.step(none, 10) }
+}
+
+test "whenever jobs are ordered, they're done in order, and none with an earlier one missing" (
+  events: Events,
+) {
+  set_time_limit(4m)
+  var shop = Workshop([:copper, :silver]), accepted = List<Chore>(), has_refused = false
+  for event in events {
+    match event {
+      :order(burst, count) => for k in 0..count {
+        has_refused = accepted.size == 13 or (has_refused and not accepted.is_empty())
+        shop.begin(burst[k % burst.size])
+        if not has_refused { accepted.push(burst[k % burst.size]) }
+      }
+      :finish(count) => for _ in 0..min(count, accepted.size) {
+        finish(edit shop, accepted.remove(0))
+      }
+      :begin_next => if can_roll(shop.piece.sheet) { shop.step(none, 0.01) }
+    }
+  }
+
+  for chore in accepted { finish(edit shop, chore) }
+  expect shop.is_idle()
+}
+
 test "a new stack stops the drill that was finishing a hole in the old one" {
   var shop = Workshop([:copper, :silver])
   shop.step(drill_at(0, true), 0.02)
