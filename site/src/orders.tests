@@ -18,3 +18,30 @@ test "ten jobs that are ordered in a hurry are all done" {
   wait(18s)
   expect gauges(tab) == ["268 mm", "1.5 mm", "0%"]
 }
+
+fn refusals(tab: BrowserTab) -> List<Text> {
+  tab.texts(css(".toast"))
+    .filter_map(text => text.cut_text(" was refused").1.map(_ => text.cut(' ').0))
+}
+
+test "a thirteenth job can't wait, and nor can any other until the rest are done" {
+  set_time_limit(10m)
+  tab = open_billet()
+  for chore in ["Roll"] + List.filled(12, "Polish") + ["Heat"] {
+    expect refusals(tab) == []
+    tab.click(chore)
+    wait(100ms)
+  }
+
+  expect refusals(tab) == ["Heat"]
+  wait(5s)
+  tab.click("Roll")
+  wait(100ms)
+  expect refusals(tab).last() == "Roll"
+
+  wait(22s)
+  expect gauges(tab)[0] == "70 mm" and tab.is_visible("Hardening")
+  tab.click("Roll")
+  wait(3s)
+  expect gauges(tab)[0] == "87 mm" and refusals(tab) == []
+}

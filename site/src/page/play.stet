@@ -3,12 +3,14 @@ import browser
 import gpu
 import graphics
 import shading { Vec2, vec2 }
+import widgets/toasts
 import ../draw/lens { Lens }
 import ../draw/scene { Scene }
-import ../shop/session { Session }
+import ../shop/session { Order, Session }
 import ../shop/workshop { Hand, Workshop }
 import ./controls
 import ./status
+import ./toolbar { face_of_chore }
 
 // A browser with a coarse clock may give two frames the same time, and a hidden tab gets none.
 const shortest_step = 0.001
@@ -55,7 +57,7 @@ task play {
     last_frame = now
     for canvas in [bench_canvas, section_canvas] { graphics.resize_to_display(canvas) }
     lens.follow(session.shop.piece, bench_size(), seconds)
-    for order in controls.take_orders() { session.obey(order) }
+    for order in controls.take_orders() { obey(edit session, order) }
     session.step(persons_hand(session.shop, lens), seconds)
     status.publish(session)
 
@@ -66,6 +68,15 @@ task play {
       it.draw_bench(bench_canvas, session.shop, session.hand, lens)
       it.draw_section(section_canvas)
     }
+  }
+}
+
+// The notice isn't a warning, since a run of those would pile up over the buttons.
+fn obey(edit session: Session, order: Order) {
+  if not session.obey(order) and order is :begin(chore) {
+    toasts.show(
+      "{face_of_chore(chore).label} was refused. Let the jobs in hand finish first, or undo them."
+    )
   }
 }
 

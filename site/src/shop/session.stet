@@ -5,6 +5,7 @@ import ../rules/sheet { Sheet, is_cold_worked_from, is_made_from }
 import ./jeweler { Jeweler }
 import ./jobs { Chore, Job }
 import ./piece { Piece }
+import ./queue { Queue }
 import ./recipes { Recipe }
 import ./workshop { Hand, Workshop, has_flame }
 
@@ -15,7 +16,7 @@ pub type Order = begin(Chore) | bond(Stack) | undo | watch | take_over
 
 // A piece, with the jobs that were still to be done to it. They go on when it's brought back, so
 // Undo never leaves a sheet half rolled.
-data Snapshot { piece: Piece, job: Job?, waiting: List<Chore> }
+data Snapshot { piece: Piece, job: Job?, queue: Queue }
 
 // Either the `jeweler` is at work or the person is, and `hand` is theirs. `step_start` is how
 // things stood before the person's tools and jobs that are still going.
@@ -45,7 +46,13 @@ pub fn Session.can_undo(self) -> Bool { @step_start is not none or @history.can_
 // Whether the person has made anything. Undo may not go back to before it.
 pub fn Session.has_own_work(self) -> Bool { @has_worked or @step_start is not none }
 
-pub fn Session.obey(edit self, order: Order) {
+// Returns false if it's a job, and is refused.
+pub fn Session.obey(edit self, order: Order) -> ignorable Bool {
+  // A job goes to the back of the queue, unless the caller is told that it didn't.
+  claim if order is :begin(chore) {
+    @shop.queue.chores == (old @shop).queue.chores + if result { [chore] } else { [] }
+  }
+
   claim if order is :bond(stack) { identical(@shop.piece.sheet, Sheet(stack)) }
   claim if order is :begin(_) | :take_over { identical(@shop.piece.sheet, (old @shop).piece.sheet) }
 
@@ -53,14 +60,14 @@ pub fn Session.obey(edit self, order: Order) {
   match order {
     :begin(chore) => {
       @begin_step()
-      @shop.begin(chore)
+      return @shop.begin(chore)
     }
     :bond(stack) => {
       @put_away()
       @shop.put_on_bench(Piece(stack))
     }
     :undo => if @take_back_step() is some(earlier) {
-      @shop.put_on_bench(earlier.piece, job: earlier.job, waiting: earlier.waiting)
+      @shop.put_on_bench(earlier.piece, job: earlier.job, queue: earlier.queue)
     }
     :watch => {
       @put_away()
@@ -68,6 +75,8 @@ pub fn Session.obey(edit self, order: Order) {
     }
     :take_over => {}
   }
+
+  true
 }
 
 pub fn Session.step(edit self, persons_hand: Hand?, seconds: F32) {
@@ -109,7 +118,7 @@ fn Session.dismiss_jeweler(edit self) {
 }
 
 fn Session.snapshot(self) -> Snapshot {
-  Snapshot { piece: @shop.piece, job: @shop.job, waiting: @shop.waiting }
+  Snapshot { piece: @shop.piece, job: @shop.job, queue: @shop.queue }
 }
 
 // Tools and jobs that overlap are one step.

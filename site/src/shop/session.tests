@@ -274,3 +274,28 @@ test "a person has work to lose once they've changed a piece, even if Undo has r
   while session.can_undo() { session.obey(:undo) }
   expect session.has_own_work()
 }
+
+// Returns with room in the queue, and with jobs still to be done.
+fn be_refused(edit session: Session) {
+  for _ in 0..13 { expect session.obey(:begin(:polish)) }
+  expect not session.obey(:begin(:heat))
+  for _ in 0..5 { session.step(none, 1) }
+  expect not session.obey(:begin(:roll))
+}
+
+test "jobs are accepted again once those before a refusal are taken back or put away" {
+  var session = Session([:copper, :silver])
+  be_refused(edit session)
+  session.obey(each(Order.undo, :watch, :bond([:gold, :brass])))
+  expect session.obey(:begin(:roll))
+}
+
+test "a piece that was put away after a refusal still refuses jobs when it comes back" {
+  var session = Session([:copper, :silver])
+  be_refused(edit session)
+  session.obey(:bond([:gold, :brass]))
+  session.obey(:undo)
+  expect not session.obey(:begin(:roll))
+  wait_until_idle(edit session)
+  expect session.obey(:begin(:roll))
+}

@@ -7,29 +7,28 @@ import ./jobs { Chore, Job }
 import ./layout { half_width }
 import ./litter { Litter, Source }
 import ./piece { Piece }
+import ./queue { Queue }
 import ./section { Line }
 import ./tools { Stroke, Tool }
-
-// A key that's held down mustn't order minutes of work.
-const most_waiting = 5
 
 // The tool that someone is holding, and where.
 pub data Hand { tool: Tool, radius: F32, place: Vec2, is_pressed: Bool }
 
-// `version` goes up whenever the piece changes, so that a still one needn't be sent to the GPU
-// again.
+// `job` is the first in the `queue`, once that has started. `version` goes up whenever the piece
+// changes, so that a still one needn't be sent to the GPU again.
 pub type Workshop {
   pub readonly piece: Piece,
   pub readonly litter: Litter,
   pub readonly line: Line = Line.lengthwise(vec2(0, 0)),
   pub readonly stroke: Stroke? = none,
   pub readonly job: Job? = none,
-  pub readonly waiting: List<Chore> = [],
+  pub readonly queue: Queue = Queue(),
   pub readonly time: F32 = 0,
   pub readonly version: Int = 0,
   was_pressed: Bool = false,
   seed: Int,
 }
+  claim if @job is some(job) { @queue.chores.first() == job.chore }
   claim every pub method {
     @version > old @version or (@version == old @version and identical(@piece, old @piece))
   }
@@ -40,16 +39,15 @@ pub fn Workshop.new(stack: Stack, seed: Int = 0) -> Workshop {
   Workshop { litter: Litter(piece), piece, seed }
 }
 
-// Jobs are done one at a time, in the order that they were asked for.
-pub fn Workshop.begin(edit self, chore: Chore) {
-  if @waiting.size < most_waiting { @waiting.push(chore) }
-}
+// Jobs are done one at a time, in the order that they were asked for. Returns false if this one is
+// refused.
+pub fn Workshop.begin(edit self, chore: Chore) -> ignorable Bool { @queue.add(chore) }
 
-pub fn Workshop.is_idle(self) -> Bool { @stroke is none and @job is none and @waiting.is_empty() }
+pub fn Workshop.is_idle(self) -> Bool { @stroke is none and @queue.is_empty() }
 
 // Drawing a section keeps the hand busy, but does nothing to the piece.
 pub fn Workshop.is_changing_piece(self) -> Bool {
-  @job is not none or not @waiting.is_empty() or (@stroke?.tool else :section) != :section
+  not @queue.is_empty() or (@stroke?.tool else :section) != :section
 }
 
 // Whatever was being done to the last piece stops. This one may come with jobs of its own.
@@ -57,9 +55,11 @@ pub fn Workshop.put_on_bench(
   edit self,
   take piece: Piece,
   take job: Job? = none,
-  take waiting: List<Chore> = [],
+  take queue: Queue = Queue(),
 ) {
-  (@stroke, @job, @waiting, @litter) = (none, job, waiting, Litter(piece))
+  require if job is some(it) { queue.chores.first() == it.chore } else { true }
+
+  (@stroke, @job, @queue, @litter) = (none, job, queue, Litter(piece))
   @piece = piece
   @version += 1
 }
@@ -68,8 +68,7 @@ pub fn Workshop.put_on_bench(
 pub spec fn has_flame(shop: Workshop, hand: Hand?) -> Bool {
   (hand?.tool == :torch and hand?.is_pressed == true)
     or shop.stroke?.tool == :torch
-    or shop.job?.chore == :heat
-    or (shop.job is none and shop.waiting.first() == :heat)
+    or shop.queue.chores.first() == :heat
 }
 
 pub fn Workshop.step(edit self, hand: Hand?, seconds: F32) {
@@ -79,6 +78,12 @@ pub fn Workshop.step(edit self, hand: Hand?, seconds: F32) {
 
   // However a roll was ordered, it only starts on a sheet that the rollers would touch.
   claim before Job.new(chore, piece, _) { chore is not :roll or can_roll(piece.sheet) }
+
+  // A job only leaves the queue from its front, once it's done or has nothing to press on.
+  claim identical(@queue, old @queue) or @queue.chores == (old @queue).chores[1..]
+  claim before Queue.finish_first(_) {
+    last Job.is_done returned true or last can_roll returned false
+  }
 
   // Time alone does nothing to it.
   claim if old @is_idle() and hand?.is_pressed != true {
@@ -103,9 +108,8 @@ pub fn Workshop.as_used(self, hand: Hand) -> Hand {
 }
 
 fn Workshop.run_job(edit self, seconds: F32) {
-  if @job is none and not @waiting.is_empty() {
-    chore = @waiting.remove(0)
-    if chore is :roll and not can_roll(@piece.sheet) { return }
+  if @job is none and @queue.chores.first() is some(chore) {
+    if chore is :roll and not can_roll(@piece.sheet) { return @queue.finish_first() }
     @job = Job(chore, @piece, seed: random(@seed + @version) * 200)
   }
 
@@ -113,7 +117,10 @@ fn Workshop.run_job(edit self, seconds: F32) {
     job.step(edit @piece, seconds)
     @litter.throw(@piece, Source { place: vec2(job.x, 0), spread: half_width, scatter: 2.3 })
     @version += 1
-    if job.is_done() { @job = none }
+    if job.is_done() {
+      @job = none
+      @queue.finish_first()
+    }
   }
 }
 

@@ -23,16 +23,18 @@ test "jobs wait their turn" {
   expect shop.job is none and shop.piece.finishes[0].polish == 1
 }
 
-test "five jobs can wait, and are done in the order that they were asked for" {
+test "twelve jobs can wait behind the first, and are done in the order that they were asked for" {
   var shop = Workshop([:copper, :silver]), done = List<Chore>()
-  for chore in Chore.all[..] + [Chore.roll] { shop.begin(chore) }
+  chores = List.filled_by(13, k => Chore.all[k % 5])
+  for chore in chores { expect shop.begin(chore) }
+  expect not shop.begin(:roll)
   while not shop.is_idle() {
     shop.step(none, 0.1)
     done.push(shop.job?.chore else panic("no job is that quick"))
     shop.step(none, 10)
   }
 
-  expect done == [:roll, :heat, :hammer, :grind, :polish]
+  expect done == chores
 }
 
 type Count = Int where 1 <= it <= 15
@@ -59,7 +61,7 @@ test "whenever jobs are ordered, they're done in order, and none with an earlier
     match event {
       :order(burst, count) => for k in 0..count {
         has_refused = accepted.size == 13 or (has_refused and not accepted.is_empty())
-        shop.begin(burst[k % burst.size])
+        expect shop.begin(burst[k % burst.size]) == not has_refused
         if not has_refused { accepted.push(burst[k % burst.size]) }
       }
       :finish(count) => for _ in 0..min(count, accepted.size) {
