@@ -9,9 +9,14 @@ main { display: grid; grid-template: "bench panel" minmax(0, 1fr) "section panel
 .bench { grid-area: bench; position: relative; min-height: 0; }
 .bench canvas { position: absolute; inset: 0; width: 100%; height: 100%; touch-action: none; cursor: crosshair; }
 .bench canvas:focus-visible { outline-offset: -2px; }
-.bench canvas:not(:focus-visible) ~ .keys { display: none; }
-.caption, .keys { position: absolute; inset: 0.4rem 0.5rem auto; width: fit-content; margin: 0 auto; padding: 0.2rem 1rem; border-radius: 1rem; text-align: center; font-size: 0.9rem; background: #0b1214d9; pointer-events: none; }
-.keys { inset: auto 0.5rem 0.4rem; }
+.bench canvas:not(:focus-visible) ~ .keys, .keys:has(+ .waiting) { display: none; }
+.caption, .keys, .waiting { position: absolute; inset: 0.4rem 0.5rem auto; width: fit-content; margin: 0 auto; padding: 0.2rem 1rem; border-radius: 1rem; text-align: center; font-size: 0.9rem; background: #0b1214d9; pointer-events: none; }
+.keys, .waiting { inset: auto 0.5rem 0.4rem; }
+.waiting { display: flex; align-items: center; gap: 0.6rem; font-size: 0.8rem; }
+.waiting strong { color: var(--primary-text); }
+.waiting ol { display: flex; flex-wrap: wrap; column-gap: 0.3em; margin: 0; padding: 0; list-style: none; }
+.waiting li { margin: 0; }
+.waiting li:not(:last-child)::after { content: "›" / ""; margin-left: 0.3em; color: var(--muted-foreground); }
 .caption strong { margin-right: 0.4em; font: 500 1.15rem Georgia, "Times New Roman", serif; color: var(--primary-text); }
 .notice { position: absolute; inset: 45% 0 auto; text-align: center; }
 
@@ -48,6 +53,9 @@ hgroup p { margin-top: 0.4rem; font-size: 0.85rem; }
 .hardness progress::-webkit-progress-value { background: var(--tone); }
 .hardness progress::-moz-progress-bar { background: var(--tone); }
 
+/* The notices keep to the panel, clear of the jobs' buttons. */
+.toasts { max-width: 18rem; }
+
 .ledger :is(th, td) { padding: 0.35rem 0.3rem; font-size: 0.8rem; white-space: nowrap; }
 .swatch { display: inline-block; flex: none; width: 0.8em; height: 0.8em; margin-right: 0.45em; border-radius: 50%; box-shadow: 0 0 0 1px #fff5; }
 
@@ -65,6 +73,7 @@ hgroup p { margin-top: 0.4rem; font-size: 0.85rem; }
   main { grid-template: "bench" min(52dvh, 105vw) "section" 5.5rem "toolbar" auto "panel" auto / minmax(0, 1fr); height: auto; }
   aside { border-left: none; }
   .caption { font-size: 0.8rem; }
+  .waiting { padding-inline: 0.6rem; font-size: 0.7rem; }
   .toolbar { column-gap: 0.5rem; }
   .toolbar button { width: 3.1rem; }
 }

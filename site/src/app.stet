@@ -10,7 +10,7 @@ import ./page/keys
 import ./page/play
 import ./page/stack_editor { StackEditor }
 import ./page/status { Caption }
-import ./page/toolbar { Toolbar, face_of_tool }
+import ./page/toolbar { Toolbar, face_of_chore, face_of_tool }
 
 task explain_cracks {
   run while (status.readout?.cracked else 0) > 0
@@ -64,8 +64,18 @@ view Bench() {
       on.blur={controls.lose_focus()}
     ></canvas>
     <p id="bench-keys" class="keys">"The arrows move the tool. Hold Space to press it."</p>
+    if not status.waiting.is_empty() { <WaitingJobs/> }
     <p class="caption"><strong>{@caption.title}</strong>" {@caption.remark}"</p>
     if play.has_gpu == false { <p class="notice">"This page needs WebGPU."</p> }
+  </div>
+}
+
+view WaitingJobs() {
+  <div class="waiting">
+    <strong id="waiting-title">"Waiting"</strong>
+    <ol aria-labelledby="waiting-title">
+      for k, chore in status.waiting key k { <li>{face_of_chore(chore).label}</li> }
+    </ol>
   </div>
 }
 

@@ -6,7 +6,10 @@ with test_tabs
 
 fn gauges(tab: BrowserTab) -> List<Text> { tab.texts(css(".gauges dd")) }
 
-test "ten jobs that are ordered in a hurry are all done" {
+fn waiting(tab: BrowserTab) -> List<Text> { tab.texts(css(".waiting li")) }
+
+// After five seconds, the first Roll and Heat are done, and the second Roll is under way.
+test "ten jobs that are ordered in a hurry are shown while they wait, and are all done" {
   set_time_limit(10m)
   tab = open_billet()
   for key in "rhrrhrrhrr".chars {
@@ -15,8 +18,9 @@ test "ten jobs that are ordered in a hurry are all done" {
   }
 
   expect tab.count(css(".toast")) == 0
+  expect waiting(tab) == ["Roll", "Heat", "Roll", "Roll", "Heat", "Roll", "Roll"]
   wait(18s)
-  expect gauges(tab) == ["268 mm", "1.5 mm", "0%"]
+  expect gauges(tab) == ["268 mm", "1.5 mm", "0%"] and tab.count(css(".waiting")) == 0
 }
 
 fn refusals(tab: BrowserTab) -> List<Text> {
@@ -33,7 +37,7 @@ test "a thirteenth job can't wait, and nor can any other until the rest are done
     wait(100ms)
   }
 
-  expect refusals(tab) == ["Heat"]
+  expect refusals(tab) == ["Heat"] and waiting(tab) == List.filled(12, "Polish")
   wait(5s)
   tab.click("Roll")
   wait(100ms)

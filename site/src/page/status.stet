@@ -1,10 +1,12 @@
 // What the frame loop has to tell the rest of the page.
+import ../shop/jobs { Chore }
 import ../shop/readout { Readout }
 import ../shop/session { Session }
 
 pub data Caption { title: Text, remark: Text }
 
 pub var readout: Readout? = none
+pub var waiting: List<Chore> = []
 pub var can_undo = false
 pub var has_own_work = false
 
@@ -14,6 +16,7 @@ pub var caption: Caption? = none
 var version_read = -1
 
 pub fn publish(session: Session) {
+  @waiting = session.shop.queue.waiting()
   @can_undo = session.can_undo()
   @has_own_work = session.has_own_work()
   @caption = session.jeweler.map(it => Caption { title: it.recipe.title, remark: it.remark })

@@ -14,6 +14,8 @@ pub fn Queue.new() -> Queue { Queue {} }
 
 pub fn Queue.is_empty(self) -> Bool { @chores.is_empty() }
 
+pub fn Queue.waiting(self) -> List<Chore> { @chores[min(1, @chores.size)..] }
+
 // Returns whether the job was accepted.
 pub fn Queue.add(edit self, chore: Chore) -> Bool {
   claim result == (not old @is_closed and (old @chores).size < 13)
