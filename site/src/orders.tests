@@ -49,3 +49,38 @@ test "a thirteenth job can't wait, and nor can any other until the rest are done
   wait(3s)
   expect gauges(tab)[0] == "87 mm" and refusals(tab) == []
 }
+
+// A keyboard repeats a key for as long as it's down.
+fn hold_key(tab: BrowserTab, key: Str, time: Duration) {
+  tab.key_down(key)
+  for _ in 0..time.ms() / 100 {
+    wait(100ms)
+    tab.key_repeat(key)
+  }
+
+  tab.key_up(key)
+}
+
+test "a held R makes one pass" {
+  set_time_limit(10m)
+  tab = open_billet()
+  hold_key(tab, "r", 2s)
+  wait(5s)
+  expect gauges(tab) == ["70 mm", "5.6 mm", "0%"]
+}
+
+test "a held Ctrl+Z takes back one step" {
+  set_time_limit(10m)
+  tab = open_billet()
+  for chore in ["Roll", "Heat", "Roll"] {
+    tab.click(chore)
+    wait(2500ms)
+  }
+
+  expect gauges(tab)[0] == "87 mm"
+  tab.key_down("control")
+  hold_key(tab, "z", 2s)
+  tab.key_up("control")
+  wait(100ms)
+  expect gauges(tab)[0] == "70 mm" and tab.is_visible("Soft")
+}
