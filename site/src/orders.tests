@@ -1,5 +1,7 @@
 // Tests of what the page does with the jobs that a person orders.
 import test_tabs { BrowserTab, css, wait }
+import ./page/toolbar { face_of_chore }
+import ./shop/jobs { Chore }
 import ./viewer { open_billet }
 
 with test_tabs
@@ -83,4 +85,21 @@ test "a held Ctrl+Z takes back one step" {
   tab.key_up("control")
   wait(100ms)
   expect gauges(tab)[0] == "70 mm" and tab.is_visible("Soft")
+}
+
+test "however long its key or its button is held, each job is ordered once, and undone once" {
+  set_time_limit(10m)
+  tab = open_billet()
+  is_by_button = each(false, true)
+  faces = Chore.all.map(face_of_chore)
+  tab.press("r")
+  for k, face in faces {
+    if is_by_button { tab.focus(face.label) }
+    hold_key(tab, if is_by_button { "enter" } else { face.keys }, 300ms)
+    expect waiting(tab) == faces[..k + 1].map(it => it.label)
+  }
+
+  tab.focus("Undo")
+  hold_key(tab, "enter", 300ms)
+  expect gauges(tab)[0] == "56 mm" and waiting(tab) == []
 }
