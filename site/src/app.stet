@@ -32,7 +32,10 @@ view Page() {
 
   <main
     class="dark"
-    on.keydown={if @listener.press(event, keys.commands()) is some(id) { keys.run(id) }}
+    on.keydown={
+      // The listener hears a held key's repeats too, to keep them from the browser.
+      if @listener.press(event, keys.commands()) is some(id) and not event.repeat { keys.run(id) }
+    }
   >
     <Bench/>
     <CrossSection/>
