@@ -59,12 +59,13 @@ pub fn color_at(tab: BrowserTab, x: F64, y: F64) -> TestColor {
   tab.color_at(bench, left, top)
 }
 
-pub type Look = mat | silver | copper | dark | other
+pub type Look = mat | silver | copper | dark | crack | other
 
 // This goes mostly by hue, since the wall of a hole is in shade.
 pub fn look_of(color: TestColor) -> Look {
   TestColor { r, g, b, .. } = color
   if r < 60 and g > r + 3 and b > r + 3 { return :mat }
+  if r > 170 and r > 2 * g and b > g + 20 { return :crack }
   if min(r, min(g, b)) > 95 and (r - b).abs() < 20 { return :silver }
   if r > 80 and 5 * r > 7 * g and 5 * g > 6 * b and 4 * b > r { return :copper }
   if max(r, max(g, b)) < 110 and r >= g and b >= g { return :dark }
