@@ -48,3 +48,35 @@ test "a small crack shows in the eye where it lies, and nowhere else, until it's
   redraw(tab)
   expect cracked(tab) == "0%" and cracks_near(tab, 0.0, 27.5, 4.0, 12) == []
 }
+
+fn bond_only(tab: BrowserTab, kept: Str) {
+  tab.click("New stack")
+  for metal in ["Silver", "Shakudō", "Copper"] {
+    if metal != kept { tab.click("Remove {metal}") }
+  }
+
+  tab.click("Bond the stack")
+}
+
+// The smallest punch cracks the floor of the smallest hole, which is so steep that its own front
+// wall may hide the place.
+test "the smallest crack shows wherever it is, on dark metal as on light" {
+  set_time_limit(10m)
+  tab = open_billet()
+  bond_only(tab, each("Silver", "Shakudō"))
+  tab.type("Size", "2")
+  places = [(-26.0, -26.0), (1.0, 0.0), (13.5, 8.0), (26.0, 20.0)]
+  for (x, y) in places {
+    for _ in 0..4 { hold(tab, x, y, 700ms) }
+  }
+
+  run(tab, ["Polish"])
+  redraw(tab)
+  expect cracked(tab) == "0%" and places.all(((x, y)) => cracks_near(tab, x, y, 3.0, 8) == [])
+
+  tab.click("Punch")
+  for (x, y) in places { hold(tab, x, y, 200ms) }
+  redraw(tab)
+  expect cracked(tab) == "1%"
+  for (x, y) in places { expect cracks_near(tab, x, y + 1.5, 1.5, 8).size > 0 }
+}
