@@ -1,14 +1,9 @@
 // What work and heat do to the look of the metal. A `cell` is a column and a row, with fractions,
 // so these marks stretch along with the sheet.
-import graphics { Fragment }
-import shading {
-  Rgb, Vec2, Vec3, abs, floor, fract, mix, noise, random, rgb, saturate, smoothstep, sqrt, vec2,
-  vec3,
-}
-import ../rules/sheet { row_count }
+import shading { Rgb, Vec2, Vec3, noise, rgb, smoothstep, vec2, vec3 }
 
-// How many columns there are to each crack.
-const crack_spacing: F32 = 11
+// Cracked metal is marked in a color that no metal has, hot or cold.
+pub const dye = rgb(1, 0.02, 0.2)
 
 // How the surface leans, on top of its shape. A handmade sheet is never quite true, and until it's
 // polished it has fine scratches along its length.
@@ -32,16 +27,4 @@ pub fn tarnished(color: Rgb, blotch: F32, tarnish: F32) -> Rgb {
 pub fn glow(heat: F32) -> Rgb {
   square = heat * heat
   rgb(1.15 * square, 0.2 * square * square * heat, 0.005 * square)
-}
-
-// How much of a pixel is in a crack, where the cells are cracked to `depth` millimeters. Cracks run
-// across the sheet, since it was stretched along its length, and a deeper one gapes wider.
-pub fn crack_cover(pixel: Fragment, cell: Vec2, depth: F32) -> F32 {
-  jags = 3 * noise(cell * vec2(0.06, 0.16)) + 1.1 * noise(cell * vec2(0.15, 0.8))
-  along = (cell.x + jags) / crack_spacing
-  number = floor(along).to_int_clamped(0, 99) + if cell.y < F32(row_count / 2) { 100 } else { 0 }
-  columns_away = abs(fract(along) - mix(0.2, 0.8, random(number))) * crack_spacing
-  half_width = sqrt(max(depth, 0)) * mix(0.1, 0.6, random(number + 1000))
-  column_step = pixel.width_of(_ => cell.x)
-  saturate((half_width - columns_away) / column_step + 0.5) * saturate(3 * half_width / column_step)
 }

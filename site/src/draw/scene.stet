@@ -5,6 +5,7 @@ import shading { exp, mix }
 import ../shop/section { Section }
 import ../shop/workshop { Hand, Workshop }
 import ./bench
+import ./cracks { Cracks }
 import ./curls
 import ./cursor
 import ./lens { Lens }
@@ -13,12 +14,20 @@ import ./marker
 import ./slice { Slice }
 import ./surface { Surface }
 
-pub type Scene { surface: Surface, edge: Slice, section: Slice, section_height: F32, version: Int }
+pub type Scene {
+  surface: Surface,
+  cracks: Cracks,
+  edge: Slice,
+  section: Slice,
+  section_height: F32,
+  version: Int,
+}
 
 pub fn Scene.of(shop: Workshop) -> Scene {
   section = Slice.of(Section.along(shop.piece, shop.line))
   Scene {
     surface: Surface.of(shop.piece),
+    cracks: Cracks.of(shop.piece),
     edge: Slice.of(Section.of_front_edge(shop.piece)),
     section_height: max(section.tallest, 1),
     section,
@@ -42,6 +51,7 @@ pub fn Scene.draw_bench(self, canvas: HTMLCanvasElement, shop: Workshop, hand: H
     @edge.draw_as_edge(edit pass, @surface, lens)
     curls.draw(edit pass, shop.litter.curls.filter(curl => curl.height > 0), @surface, lens)
     marker.draw(edit pass, shop.line, shop.piece, lens, is_in_use: hand?.tool == :section)
+    @cracks.draw(edit pass, lens)
     if shop.job is some(job) { machines.draw(edit pass, job, shop.piece, lens, shop.time) }
     if hand is some(held) {
       cursor.draw(edit pass, shop.as_used(held), shop.piece, lens, shop.time)

@@ -6,7 +6,7 @@ import ../rules/cell { whole }
 import ../rules/sheet { cell_count, column_count, row_count }
 import ../shop/layout { millimeters, row_spacing, row_y }
 import ../shop/piece { Piece }
-import ./finish { blotches, crack_cover, glow, tarnished, unevenness }
+import ./finish { blotches, dye, glow, tarnished, unevenness }
 import ./lens { Lens, lifted }
 import ./light { exposed, reflection, room }
 
@@ -85,7 +85,7 @@ fn Surface.corner(self, column: Int, row: Int) -> Corner {
 }
 
 fn Surface.shade(self, pixel: Fragment, corner: Corner, lens: Lens, time: F32) -> Rgb {
-  Spot { heat, tarnish, polish, crack, .. } = corner.spot
+  Spot { heat, tarnish, polish, .. } = corner.spot
   (grain, blotch) = (@grain_at(corner.cell), blotches(corner.cell))
   metal = layer_color(@tints, grain, pixel.width_of(_ => grain), polish)
   color = tarnished(metal, blotch, tarnish) * mix(1, 0.04, smoothstep(0, 0.65, heat))
@@ -95,7 +95,8 @@ fn Surface.shade(self, pixel: Fragment, corner: Corner, lens: Lens, time: F32) -
   shine = light * light * light * 0.035 * polish
   lit = (color * light + shine) * (1 - 0.35 * smoothstep(0, 3, corner.hollow))
   hot = glow(heat * mix(0.8, 1.1, blotch)) * mix(0.4, 1.25, metal.g.sqrt())
-  (lit + hot) * (1 - 0.97 * crack_cover(pixel, corner.cell, crack))
+  (column, row) = nearest_to(corner.cell)
+  (lit + hot).mix(dye * 0.3, if @at(column, row).crack > 0 { 0.25 } else { 0 })
 }
 
 // The sheet's ends are curved, so they're faded out over their last pixel.
@@ -103,15 +104,17 @@ fn end_cover(pixel: Fragment, column: F32) -> F32 {
   saturate(min(column, F32(column_count - 1) - column) / pixel.width_of(_ => column))
 }
 
+fn nearest_to(cell: Vec2) -> (Int, Int) {
+  (round(cell.x).to_int_clamped(0, column_count), round(cell.y).to_int_clamped(0, row_count))
+}
+
 // A quadratic B-spline of the nine nearest cells, which leaves no corners in the contours.
 fn Surface.grain_at(self, cell: Vec2) -> F32 {
-  nearest = cell.map(round)
-  (column, row) =
-    (nearest.x.to_int_clamped(0, column_count), nearest.y.to_int_clamped(0, row_count))
+  (column, row) = nearest_to(cell)
   var sum: F32 = 0
   for right in -1..=1 {
     for down in -1..=1 {
-      weight = spline(cell.x - nearest.x, right) * spline(cell.y - nearest.y, down)
+      weight = spline(cell.x - F32(column), right) * spline(cell.y - F32(row), down)
       sum += @at(column + right, row + down).grain * weight
     }
   }

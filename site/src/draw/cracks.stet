@@ -1,0 +1,87 @@
+// The cracks on the sheet. Each is a dark line with pink lips, as if it had been dyed, so that it
+// shows on any metal. They're drawn over the sheet, and never under a few pixels wide.
+import gpu
+import graphics { RenderPass }
+import shading { Quad, Rgb, Vec2, black, mix, noise, saturate, sqrt, vec2 }
+import ../rules/sheet { index_of, row_count }
+import ../shop/fissures { fissures_of }
+import ../shop/layout { millimeters, row_spacing, row_y }
+import ../shop/piece { Piece }
+import ../shop/tools { nearest_between }
+import ./finish { dye }
+import ./lens { Lens, lifted }
+
+// Fissures in neighboring rows are joined if they're no more columns apart than this.
+const widest_jag = 2
+
+// No bump is tall enough to hide more rows than this.
+const most_hidden_rows = 17
+
+// The part of a crack that's in one row. It's open by `gape` millimeters to either side.
+data Segment { from: Vec2, to: Vec2, gape: F32 }
+
+pub type Cracks { segments: gpu.Buffer<Segment>? }
+
+pub fn Cracks.of(piece: Piece) -> Cracks {
+  segments = segments_of(piece)
+  Cracks { segments: if segments.is_empty() { none } else { gpu.Buffer.of(segments) } }
+}
+
+fn segments_of(piece: Piece) -> List<Segment> {
+  rows = fissures_of(piece.sheet)
+  var segments = List<Segment>()
+  for row, columns in rows {
+    for column in columns {
+      from = seen_at(piece, column, row)
+      next = rows.get(row + 1)?.first_where(other => (other - column).abs() <= widest_jag)
+      to = if next is some(other) { seen_at(piece, other, row + 1) } else { from }
+      depth = millimeters(piece.sheet.cells[index_of(column, row)].crack)
+      unevenness = mix(0.05, 0.3, noise(vec2(F32(column), F32(row)) * 0.15))
+      segments.push(Segment { from, to, gape: sqrt(depth) * unevenness })
+    }
+  }
+
+  segments
+}
+
+// Where a cell is drawn. If a bump or the wall of a hole hides it, this is the rim of that.
+fn seen_at(piece: Piece, column: Int, row: Int) -> Vec2 {
+  at = index_of(column, row)
+  var seen = lifted(piece.layout.place_of(at), piece.top_at(at))
+  for nearer in row + 1..min(row + 1 + most_hidden_rows, row_count) {
+    seen.y = min(seen.y, lifted(vec2(0, row_y(nearer)), piece.top_at(index_of(column, nearer))).y)
+  }
+
+  seen
+}
+
+pub fn Cracks.draw(self, edit pass: RenderPass, lens: Lens) {
+  segments = @segments else return
+  unit = max(lens.pixel, lens.camera.size.y / 500)
+  draw_lines(edit pass, segments, dye, 1.9 * unit, lens)
+  draw_lines(edit pass, segments, black, 0.4 * unit, lens)
+}
+
+// Each line reaches `margin` past its segment's gape.
+fn draw_lines(
+  edit pass: RenderPass,
+  segments: gpu.Buffer<Segment>,
+  color: Rgb,
+  margin: F32,
+  lens: Lens,
+) {
+  pass.draw_quads(
+    segments,
+    :alpha,
+    it => Quad.rectangle(
+      it.from.mix(it.to, 0.5),
+      (it.to - it.from).map(x => x.abs()) + 2 * (it.gape + margin + lens.pixel),
+      0,
+    ),
+    (pixel, it) => {
+      place = pixel.position_2d()
+      away = (place - nearest_between(it.from, it.to, place)).length()
+      color.with_alpha(saturate((it.gape + margin - away) / lens.pixel + 0.5))
+    },
+  )
+}
