@@ -1,6 +1,6 @@
 // Tests that look for cracks in the picture, where they're pink, as no metal is.
 import test_tabs { BrowserTab, css, wait }
-import ./viewer { hold, look_at, open_billet, redraw }
+import ./viewer { Look, hold, look_at, look_of, open_billet, point, redraw, section, section_bands }
 
 with test_tabs
 
@@ -79,4 +79,70 @@ test "the smallest crack shows wherever it is, on dark metal as on light" {
   redraw(tab)
   expect cracked(tab) == "1%"
   for (x, y) in places { expect cracks_near(tab, x, y + 1.5, 1.5, 8).size > 0 }
+}
+
+fn draw_section(tab: BrowserTab, from: (F64, F64), to: (F64, F64)) {
+  tab.click("Section")
+  point(tab, from.0, from.1)
+  tab.pointer_down()
+  point(tab, to.0, to.1)
+  wait(200ms)
+  tab.pointer_up()
+  wait(1s)
+  redraw(tab)
+}
+
+// One column of the cross-section's pixels, from top to bottom.
+fn looks_down(tab: BrowserTab, x: Int) -> List<Look> {
+  rows = tab.bounding_box(section).height.to_int_clamped(0, 200)
+  List.filled_by(rows, row => look_of(tab.color_at(section, F64(x), F64(row))))
+}
+
+// How far down a column's last mark is, as a share of the metal's thickness there.
+fn marked_share(tab: BrowserTab, x: Int) -> F64 {
+  metal = looks_down(tab, x).filter(look => look != :mat)
+  F64(metal.find_last_where(look => look == :crack).map(row => row + 1) else 0) / F64(metal.size)
+}
+
+// The pixels at which the cross-section's metal begins and ends.
+fn metal_span(tab: BrowserTab) -> (Int, Int) {
+  box = tab.bounding_box(section)
+  looks = List.filled_by(
+    box.width.to_int_clamped(0, 2000),
+    x => look_of(tab.color_at(section, F64(x), box.height * 0.8)),
+  )
+  (
+    looks.find_where(look => look != :mat) else panic("there's no metal"),
+    looks.find_last_where(look => look != :mat) else panic("there's no metal"),
+  )
+}
+
+// The edges are worked 250,000 past their limit, which is 0.62 mm, and each millimeter further in
+// takes 0.045 off that. A pixel is 0.04 mm high.
+test "a section shows how deep four cold passes have cracked the edges, and a sound middle" {
+  set_time_limit(10m)
+  tab = open_billet()
+  run(tab, ["Roll", "Roll", "Roll", "Roll"])
+  expect tab.texts(css(".gauges dd"))[1..] == ["2.8 mm", "52%"]
+
+  draw_section(tab, (0.0, -26.0), (0.0, 26.0))
+  (back, front) = metal_span(tab)
+  for (y, depth) in [(27.5, 0.62), (21.0, 0.32), (16.0, 0.1), (13.0, 0.0), (0.0, 0.0)] {
+    inset = (F64(front - back) * (27.75 - y) / 55.5).to_int_clamped()
+    for x in [back + inset, front - inset] {
+      expect if depth == 0 {
+        marked_share(tab, x) == 0
+      } else {
+        (marked_share(tab, x) * 2.8 - depth).abs() < 0.06
+      }
+    }
+  }
+
+  // Between the marks, the top two layers can still be told apart.
+  among_marks = List.filled_by(8, k => looks_down(tab, back + 4 + k).filter(look => look != :mat))
+  expect among_marks.any(looks => looks[2] == :silver)
+  expect among_marks.any(looks => looks[7] == :dark)
+
+  draw_section(tab, (-50.0, 0.0), (50.0, 0.0))
+  for tenth in 1..10 { expect not section_bands(tab, F64(tenth) / 10).has(:crack) }
 }
