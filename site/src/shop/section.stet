@@ -17,12 +17,16 @@ pub fn Line.lengthwise(through: Vec2) -> Line {
 
 // Each sample has `stride` of the `heights`, which are its underside and then the top of each of
 // the stack's layers, in millimeters. A layer that's gone is 0.0 thick, and so is all that's off
-// the sheet.
-pub type Section { pub readonly heights: List<F32>, pub readonly stride: Int }
+// the sheet. `cracks[k]` is the depth of the deepest crack between sample k and the next.
+pub type Section {
+  pub readonly heights: List<F32>,
+  pub readonly stride: Int,
+  pub readonly cracks: List<F32>,
+}
 
 fn Section.blank(piece: Piece, count: Int) -> Section {
   stride = piece.sheet.stack.size + 1
-  Section { heights: List.filled(count * stride, 0), stride }
+  Section { heights: List.filled(count * stride, 0), stride, cracks: List.filled(count - 1, 0) }
 }
 
 pub fn Section.along(piece: Piece, line: Line) -> Section {

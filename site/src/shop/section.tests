@@ -75,3 +75,73 @@ test "the front edge shows the nearest row, column by column" {
   expect sample_at(edge, 10) == ["0.00", "2.00", "2.00"]
   expect sample_at(edge, 20) == ["0.00", "3.50", "7.00"]
 }
+
+// Lone cells are cracked to various depths all over it, some of them on its edges.
+fn speckled(is_rolled: Bool) -> Piece {
+  var piece = Piece([:copper, :silver])
+  var pass = Pass(piece.sheet)
+  while is_rolled and not pass.is_done() { piece.roll(edit pass) }
+  for at in 0..cell_count by 13 {
+    piece.carve(at, 7)
+    piece.raise(at, 2.5 + F32(at % 7))
+  }
+
+  piece.measure()
+  piece
+}
+
+// The deepest crack in the cells that a box touches. Its corners are relative places.
+fn deepest_in(piece: Piece, a: Vec2, b: Vec2) -> F32 {
+  (least, most) =
+    ((a.min(b) + 1) * vec2(111.5, 55.5) + 0.5, (a.max(b) + 1) * vec2(111.5, 55.5) + 0.5)
+  var deepest = 0
+  for column in least.x.to_int_clamped(0, 223)..=most.x.to_int_clamped(0, 223) {
+    for row in least.y.to_int_clamped(0, 111)..=most.y.to_int_clamped(0, 111) {
+      deepest = max(deepest, piece.sheet.cells[index_of(column, row)].crack)
+    }
+  }
+
+  millimeters(deepest)
+}
+
+// A line that's dragged across the whole mat has its samples several cells apart.
+type Reach = Int where 1 <= it <= 6
+
+test "a section along any line has every crack that the line crosses, and no other" (
+  from: (Percent, Percent),
+  to: (Percent, Percent),
+  reach: Reach,
+  is_rolled: Bool,
+) {
+  set_time_limit(4m)
+  piece = speckled(is_rolled)
+  (start, end) = (vec2(F32(from.0), F32(from.1)) / 100, vec2(F32(to.0), F32(to.1)) / 100)
+  line = Line { from: end.mix(start, F32(reach)), to: start.mix(end, F32(reach)) }
+  section = Section.along(piece, line)
+  has_metal = section.heights.chunks(3).map(heights => heights[2] > 0)
+  is_drawn = List.filled_by(399, k => has_metal[k] and has_metal[k + 1])
+  for k, depth in section.cracks {
+    // Metal is only drawn between two samples that are on the sheet, so a crack at its very edge
+    // has to be in the next stretch.
+    beside = List.filled_by(3, n => k + n - 1).filter(other => is_drawn.get(other) == true)
+    shown = if is_drawn[k] {
+      depth
+    } else {
+      beside.map(other => section.cracks[other]).max() else continue
+    }
+
+    for part in 0..=20 {
+      place = line.from.mix(line.to, (F32(k) + F32(part) / 20) / 399)
+      if place.max_abs_component() < 1 { expect shown >= deepest_in(piece, place, place) }
+    }
+
+    spill: F32 = if beside.size == 3 { 0 } else { 1 }
+    (a, b) = (
+      line.from.mix(line.to, (F32(k) - spill) / 399),
+      line.from.mix(line.to, (F32(k + 1) + spill) / 399),
+    )
+    if is_drawn[k] {
+      expect depth <= deepest_in(piece, a.min(b) - 0.0002, a.max(b) + 0.0002)
+    }
+  }
+}
