@@ -79,6 +79,10 @@ test "the smallest crack shows wherever it is, on dark metal as on light" {
   redraw(tab)
   expect cracked(tab) == "1%"
   for (x, y) in places { expect cracks_near(tab, x, y + 1.5, 1.5, 8).size > 0 }
+
+  // The section runs through the second, which is cracked right through. The cells beside the
+  // punch's tip have been raised 2.9 mm, so their underside is 56 pixels from the top.
+  expect looks_down(tab, 407).find_last_where(look => look == :crack) == 56
 }
 
 fn draw_section(tab: BrowserTab, from: (F64, F64), to: (F64, F64)) {
@@ -117,7 +121,7 @@ fn metal_span(tab: BrowserTab) -> (Int, Int) {
   )
 }
 
-// The edges are worked 250,000 past their limit, which is 0.62 mm, and each millimeter further in
+// The edges are worked 255,000 past their limit, which is 0.64 mm, and each millimeter further in
 // takes 0.045 off that. A pixel is 0.04 mm high.
 test "a section shows how deep four cold passes have cracked the edges, and a sound middle" {
   set_time_limit(10m)
@@ -127,7 +131,7 @@ test "a section shows how deep four cold passes have cracked the edges, and a so
 
   draw_section(tab, (0.0, -26.0), (0.0, 26.0))
   (back, front) = metal_span(tab)
-  for (y, depth) in [(27.5, 0.62), (21.0, 0.32), (16.0, 0.1), (13.0, 0.0), (0.0, 0.0)] {
+  for (y, depth) in [(27.5, 0.63), (21.0, 0.34), (16.0, 0.11), (13.0, 0.0), (0.0, 0.0)] {
     inset = (F64(front - back) * (27.75 - y) / 55.5).to_int_clamped()
     for x in [back + inset, front - inset] {
       expect if depth == 0 {

@@ -1,21 +1,22 @@
 // The layers as they're seen from the side: in the sheet's front edge, and in the cross-section.
 import gpu
 import graphics { Fragment, RenderPass }
-import shading { Rgb, Rgba, Vec2, floor, mix, saturate, smoothstep, transparent, vec2 }
+import shading { Rgb, Rgba, Vec2, floor, fract, mix, saturate, smoothstep, transparent, vec2 }
 import ../rules/sheet { column_count, row_count }
 import ../shop/layout { half_width }
 import ../shop/section { Section }
 import ./bench { mat }
-import ./finish { glow }
+import ./finish { dye, glow }
 import ./lens { Lens, lifted }
 import ./surface { Surface, layer_color }
 
 // A Section, on the GPU.
-pub type Slice { heights: gpu.Buffer<F32>, stride: Int, count: Int, pub readonly tallest: F32 }
+pub type Slice { heights: gpu.Buffer<F32>, cracks: gpu.Buffer<F32>, stride: Int, count: Int, pub readonly tallest: F32 }
 
 pub fn Slice.of(section: Section) -> Slice {
   Slice {
     heights: gpu.Buffer.of(section.heights),
+    cracks: gpu.Buffer.of(section.cracks),
     stride: section.stride,
     count: section.heights.size / section.stride,
     tallest: section.heights.max() else 0,
@@ -48,8 +49,29 @@ pub fn Slice.draw_as_section(self, edit pass: RenderPass, surface: Surface, full
     color = @color(pixel, surface, point, 0.4)
     sheen = mix(0.95, 0.7, smoothstep(0, 0.7, (pixel.uv.x - 0.35 + 0.05 * pixel.uv.y).abs()))
     ground = if point.y < 0 { mat * 1.6 } else { mat * 0.45 }
-    ground.mix(color.rgb() * sheen, color.a)
+    ground.mix((color.rgb() * sheen).mix(dye, @crack_cover(pixel, point)), color.a)
   })
+}
+
+// Cracked metal is hatched, so that its layers show between the lines, and is underlined where the
+// crack ends. The underline is drawn however shallow or narrow the crack is.
+fn Slice.crack_cover(self, pixel: Fragment, point: Vec2) -> F32 {
+  // A unit is a hundredth of the picture's height, or a pixel if that's more. It's `high`
+  // millimeters, and `wide` samples.
+  unit = max(0.01 / pixel.width_of(it => it.uv.y), 1)
+  (high, wide) = (unit * pixel.width_of(_ => point.y), unit * pixel.width_of(_ => point.x))
+
+  var depth: F32 = 0
+  for side in -1..=1 {
+    stretch = (point.x + 0.7 * wide * F32(side)).to_int_clamped(0, @count - 2)
+    depth = max(depth, @cracks.items()[stretch])
+  }
+
+  if depth == 0 { return 0 }
+  end = max(@height(point.x, @stride - 1) - max(depth, 2 * high), @height(point.x, 0))
+  above_end = (point.y - end) / high
+  is_lined = above_end < 2 or fract((pixel.x + pixel.y) / unit / 7) < 0.25
+  saturate(above_end * unit + 0.5) * if is_lined { 1 } else { 0.06 }
 }
 
 // `point` is a sample's number, with a fraction, and a height above the bench. The color is clear

@@ -1,7 +1,7 @@
 // What the sheet would look like if it were sawn through.
 import shading { Vec2, floor, vec2 }
 import ../rules/sheet { Index, column_count, index_of, row_count }
-import ./layout { millimeters }
+import ./layout { millimeters, row_spacing }
 import ./piece { Piece }
 
 const sample_count = 400
@@ -43,10 +43,11 @@ pub fn Section.along(piece: Piece, line: Line) -> Section {
     section.add(sample, piece, index_of(column + 1, row + 1), right * down)
   }
 
+  section.add_cracks(piece, piece.layout.absolute(line.from), piece.layout.absolute(line.to))
   section
 }
 
-// This has a sample for each column.
+// This has a sample for each column, and no cracks, since those show on the surface just above it.
 pub fn Section.of_front_edge(piece: Piece) -> Section {
   var section = Section.blank(piece, column_count)
   for column in 0..column_count {
@@ -63,4 +64,47 @@ fn Section.add(edit self, sample: Int, piece: Piece, at: Index, weight: F32) {
     @heights[sample * @stride + k] += height * weight
     height += millimeters(cell.amount(k)) / F32(cell.length)
   }
+}
+
+// This goes by the cells and not by the samples, which may be too far apart to find a small crack.
+fn Section.add_cracks(edit self, piece: Piece, from: Vec2, to: Vec2) {
+  count = @cracks.size
+  for at, cell in piece.sheet.cells {
+    if cell.crack == 0 { continue }
+    middle = piece.layout.place_of(at)
+    along = shares_near(from.x, to.x, middle.x, millimeters(cell.length) / 2)
+    across = shares_near(from.y, to.y, middle.y, row_spacing / 2)
+    (enters, leaves) = (max(along.0, across.0), min(along.1, across.1))
+    if enters > leaves { continue }
+    first = (enters * F32(count)).to_int_clamped(0, count - 1)
+    last = (leaves * F32(count)).to_int_clamped(0, count - 1)
+    for stretch in first..=last { @add_crack(stretch, millimeters(cell.crack)) }
+  }
+}
+
+// Metal is only drawn between two samples that are on the sheet, so a crack at its very edge goes
+// in the next stretch.
+fn Section.add_crack(edit self, stretch: Int, depth: F32) {
+  spill = if @heights[stretch * @stride + 1] > 0 and @heights[(stretch + 1) * @stride + 1] > 0 {
+    0
+  } else {
+    1
+  }
+
+  for k in max(stretch - spill, 0)..=min(stretch + spill, @cracks.size - 1) {
+    @cracks[k] = max(@cracks[k], depth)
+  }
+}
+
+// The first and last shares of the way from `from` to `to` that are within `reach` of `middle`. If
+// there are none, the first is the greater. A micron's slack keeps a line from slipping between
+// cells.
+fn shares_near(from: F32, to: F32, middle: F32, reach: F32) -> (F32, F32) {
+  (low, high) = (middle - reach - 0.001 - from, middle + reach + 0.001 - from)
+  if from == to {
+    return if low <= 0 <= high { (0, 1) } else { (1, 0) }
+  }
+
+  (a, b) = (low / (to - from), high / (to - from))
+  (max(min(a, b), 0), min(max(a, b), 1))
 }
