@@ -3,35 +3,40 @@ import ./jobs { Chore }
 
 pub const most_waiting = 12
 
-// The first of the `chores` is under way, or starts with the next frame, and the rest wait behind
+// A job that's asked for later has a higher `number`.
+pub data Request { chore: Chore, number: Int }
+
+// The first of the `requests` is under way, or starts with the next frame, and the rest wait behind
 // it. It `is_closed` from a refusal until it's empty, since a later job may rely on the refused
 // one, as a Roll does on a Heat.
-pub type Queue { pub readonly chores: List<Chore> = [], pub readonly is_closed: Bool = false }
-  claim @chores.size <= 1 + most_waiting
-  claim not (@is_closed and @chores.is_empty())
+pub type Queue { pub readonly requests: List<Request> = [], pub readonly is_closed: Bool = false }
+  claim @requests.size <= 1 + most_waiting
+  claim not (@is_closed and @requests.is_empty())
 
 pub fn Queue.new() -> Queue { Queue {} }
 
-pub fn Queue.is_empty(self) -> Bool { @chores.is_empty() }
+pub fn Queue.is_empty(self) -> Bool { @requests.is_empty() }
 
-pub fn Queue.waiting(self) -> List<Chore> { @chores[min(1, @chores.size)..] }
+pub fn Queue.waiting(self) -> List<Chore> {
+  @requests[min(1, @requests.size)..].map(request => request.chore)
+}
 
 // Returns whether the job was accepted.
-pub fn Queue.add(edit self, chore: Chore) -> Bool {
-  claim result == (not old @is_closed and (old @chores).size < 13)
-  claim @chores == if result { old @chores + [chore] } else { old @chores }
+pub fn Queue.add(edit self, request: Request) -> Bool {
+  claim result == (not old @is_closed and (old @requests).size < 13)
+  claim @requests == if result { old @requests + [request] } else { old @requests }
   claim @is_closed == not result
 
-  if @chores.size > most_waiting { @is_closed = true }
-  if not @is_closed { @chores.push(chore) }
+  if @requests.size > most_waiting { @is_closed = true }
+  if not @is_closed { @requests.push(request) }
   not @is_closed
 }
 
 pub fn Queue.finish_first(edit self) {
   require not @is_empty()
-  claim @chores == (old @chores)[1..]
+  claim @requests == (old @requests)[1..]
   claim @is_closed == (old @is_closed and not @is_empty())
 
-  _ = @chores.remove(0)
-  if @chores.is_empty() { @is_closed = false }
+  _ = @requests.remove(0)
+  if @requests.is_empty() { @is_closed = false }
 }

@@ -5,7 +5,7 @@ import ../rules/sheet { Sheet, is_cold_worked_from, is_made_from }
 import ./jeweler { Jeweler }
 import ./jobs { Chore, Job }
 import ./piece { Piece }
-import ./queue { Queue }
+import ./queue { Queue, Request }
 import ./recipes { Recipe }
 import ./workshop { Hand, Workshop, has_flame }
 
@@ -50,7 +50,9 @@ pub fn Session.has_own_work(self) -> Bool { @has_worked or @step_start is not no
 pub fn Session.obey(edit self, order: Order) -> ignorable Bool {
   // A job goes to the back of the queue, unless the caller is told that it didn't.
   claim if order is :begin(chore) {
-    @shop.queue.chores == (old @shop).queue.chores + if result { [chore] } else { [] }
+    @shop.queue.requests
+      == (old @shop).queue.requests
+        + if result { [Request { chore, number: @shop.asked }] } else { [] }
   }
 
   claim if order is :bond(stack) { identical(@shop.piece.sheet, Sheet(stack)) }

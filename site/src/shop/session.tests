@@ -218,12 +218,9 @@ test "a hole that's drilled during one of the jeweler's jobs can be taken back b
 
 type Frames = Int where 1 <= it <= 30
 
-// A hammer that's still waiting would fall differently.
-type NextChore = Chore where it != :hammer
-
 test "whatever's under way, Undo brings back the piece that was put away" (
   first: Chore,
-  next: NextChore,
+  next: Chore,
   tool: Tool,
   frames: Frames,
   is_watched: Bool,

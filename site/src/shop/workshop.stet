@@ -7,7 +7,7 @@ import ./jobs { Chore, Job }
 import ./layout { half_width }
 import ./litter { Litter, Source }
 import ./piece { Piece }
-import ./queue { Queue }
+import ./queue { Queue, Request }
 import ./section { Line }
 import ./tools { Stroke, Tool }
 
@@ -15,7 +15,8 @@ import ./tools { Stroke, Tool }
 pub data Hand { tool: Tool, radius: F32, place: Vec2, is_pressed: Bool }
 
 // `job` is the first in the `queue`, once that has started. `version` goes up whenever the piece
-// changes, so that a still one needn't be sent to the GPU again.
+// changes, so that a still one needn't be sent to the GPU again. `asked` is how many jobs have been
+// asked for.
 pub type Workshop {
   pub readonly piece: Piece,
   pub readonly litter: Litter,
@@ -25,10 +26,11 @@ pub type Workshop {
   pub readonly queue: Queue = Queue(),
   pub readonly time: F32 = 0,
   pub readonly version: Int = 0,
+  pub readonly asked: Int = 0,
   was_pressed: Bool = false,
   seed: Int,
 }
-  claim if @job is some(job) { @queue.chores.first() == job.chore }
+  claim if @job is some(job) { @queue.requests.first()?.chore == job.chore }
   claim every pub method {
     @version > old @version or (@version == old @version and identical(@piece, old @piece))
   }
@@ -41,7 +43,10 @@ pub fn Workshop.new(stack: Stack, seed: Int = 0) -> Workshop {
 
 // Jobs are done one at a time, in the order that they were asked for. Returns false if this one is
 // refused.
-pub fn Workshop.begin(edit self, chore: Chore) -> ignorable Bool { @queue.add(chore) }
+pub fn Workshop.begin(edit self, chore: Chore) -> ignorable Bool {
+  @asked += 1
+  @queue.add(Request { chore, number: @asked })
+}
 
 pub fn Workshop.is_idle(self) -> Bool { @stroke is none and @queue.is_empty() }
 
@@ -57,7 +62,7 @@ pub fn Workshop.put_on_bench(
   take job: Job? = none,
   take queue: Queue = Queue(),
 ) {
-  require if job is some(it) { queue.chores.first() == it.chore } else { true }
+  require if job is some(it) { queue.requests.first()?.chore == it.chore } else { true }
 
   (@stroke, @job, @queue, @litter) = (none, job, queue, Litter(piece))
   @piece = piece
@@ -68,7 +73,7 @@ pub fn Workshop.put_on_bench(
 pub spec fn has_flame(shop: Workshop, hand: Hand?) -> Bool {
   (hand?.tool == :torch and hand?.is_pressed == true)
     or shop.stroke?.tool == :torch
-    or shop.queue.chores.first() == :heat
+    or shop.queue.requests.first()?.chore == :heat
 }
 
 pub fn Workshop.step(edit self, hand: Hand?, seconds: F32) {
@@ -80,7 +85,7 @@ pub fn Workshop.step(edit self, hand: Hand?, seconds: F32) {
   claim before Job.new(chore, piece, _) { chore is not :roll or can_roll(piece.sheet) }
 
   // A job only leaves the queue from its front, once it's done or has nothing to press on.
-  claim identical(@queue, old @queue) or @queue.chores == (old @queue).chores[1..]
+  claim identical(@queue, old @queue) or @queue.requests == (old @queue).requests[1..]
   claim before Queue.finish_first(_) {
     last Job.is_done returned true or last can_roll returned false
   }
@@ -108,9 +113,12 @@ pub fn Workshop.as_used(self, hand: Hand) -> Hand {
 }
 
 fn Workshop.run_job(edit self, seconds: F32) {
-  if @job is none and @queue.chores.first() is some(chore) {
+  if @job is none and @queue.requests.first() is some(request) {
+    Request { chore, number } = request
     if chore is :roll and not can_roll(@piece.sheet) { return @queue.finish_first() }
-    @job = Job(chore, @piece, seed: random(@seed + @version) * 200)
+
+    // The hammer falls the same way however long it has waited, even through an Undo.
+    @job = Job(chore, @piece, seed: random(@seed + number) * 200)
   }
 
   if edit @job is some(job) {

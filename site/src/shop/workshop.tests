@@ -177,3 +177,12 @@ test "a tap does the same to the sheet however soon the next one comes" (
     == unhurried.cells.map(cell => cell.top()).sum()
   expect hurried == unhurried
 }
+
+test "a second hammering falls differently from the first" {
+  var shop = Workshop([:copper, :silver])
+  run(edit shop, [:hammer])
+  first = copy shop.piece
+  shop.put_on_bench(Piece([:copper, :silver]))
+  run(edit shop, [:hammer])
+  expect shop.piece.sheet != first.sheet
+}
