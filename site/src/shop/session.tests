@@ -296,3 +296,14 @@ test "a piece that was put away after a refusal still refuses jobs when it comes
   wait_until_idle(edit session)
   expect session.obey(:begin(:roll))
 }
+
+test "a press on the mat during one of the jeweler's jobs is no step" {
+  var session = Session([:copper, :silver])
+  session.obey(:watch)
+  while session.shop.job is none { session.step(none, 0.1) }
+  press(edit session, :drill, 500)
+  wait_until_idle(edit session)
+  expect not session.has_own_work()
+  session.obey(:undo)
+  expect session.shop.piece.sheet.stack == [:copper, :silver]
+}
