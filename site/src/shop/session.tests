@@ -307,3 +307,32 @@ test "a press on the mat during one of the jeweler's jobs is no step" {
   session.obey(:undo)
   expect session.shop.piece.sheet.stack == [:copper, :silver]
 }
+
+// A second Polish changes nothing, but every other job does.
+test "during a job that Undo brought back, work is a step just if it changes something itself" (
+  action: Action,
+  frames: Frames,
+) {
+  set_time_limit(4m)
+  var session = Session([:copper, :silver])
+  session.obey(:begin(:polish))
+  session.obey(:bond([:gold, :brass]))
+  session.obey(:undo)
+  for _ in 0..frames { session.step(none, 0.05) }
+  match action {
+    :use(tool) => press(edit session, tool, -26)
+    :miss(tool) => press(edit session, tool, 500)
+    :run(chore) => session.obey(:begin(chore))
+    else => {}
+  }
+
+  wait_until_idle(edit session)
+  var steps = 0
+  while session.can_undo() {
+    session.obey(:undo)
+    steps += 1
+  }
+
+  is_step = action is :use(_) | :run(_) and action is not :use(:section) | :run(:polish)
+  expect steps == if is_step { 2 } else { 1 }
+}
