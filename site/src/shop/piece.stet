@@ -16,16 +16,22 @@ const annealing_heat: F32 = 0.7
 // Each of these runs from 0.0 to 1.0. Heat leaves tarnish, which cutting or polishing takes off.
 pub data Finish { heat: F32 = 0, tarnish: F32 = 0, polish: F32 = 0 }
 
-// `thickness` is the mean, in millimeters, as of the last `measure`.
+// `thickness` is the mean, in millimeters, as of the last `measure`. `changes` goes up whenever
+// work does something that will outlast the glow.
 pub type Piece {
   pub readonly sheet: Sheet,
   pub readonly layout: Layout,
   pub readonly thickness: F32,
   pub readonly finishes: List<Finish> = List.filled(cell_count, Finish {}),
   pub readonly is_warm: Bool = false,
+  pub readonly changes: Int = 0,
 }
   claim @finishes.size == cell_count
   claim every method { follows(@sheet, old @sheet) }
+  // No change to the sheet goes uncounted, or Undo would have no step for it.
+  claim every method {
+    @changes > old @changes or (@changes == old @changes and identical(@sheet, old @sheet))
+  }
   // The sheet stays hard until it's heated.
   claim every method except [warm] { stays_hard(@sheet, old @sheet) }
   // Work never makes it red hot, or the faintest flame would then soften it.
@@ -77,6 +83,7 @@ pub fn Piece.carve(edit self, at: Index, depth: F32) {
   taken = min((depth * 1000 * F32(length)).to_int_clamped(0, volume), volume - thinnest * length)
   if taken <= 0 { return }
   @sheet.cut(at, taken)
+  @changes += 1
   kept = max(1 - depth * 40, 0)
   @finishes[at].tarnish *= kept
   @finishes[at].polish *= kept
@@ -88,7 +95,9 @@ pub fn Piece.raise(edit self, at: Index, height: F32) {
   claim @sheet.cells[at].lift >= (old @sheet).cells[at].lift
 
   lift = (height * 1000).to_int_clamped(0, 10_000)
-  if lift > @sheet.cells[at].lift { @sheet.bend(at, lift) }
+  if lift <= @sheet.cells[at].lift { return }
+  @sheet.bend(at, lift)
+  @changes += 1
 }
 
 // Takes a pass on by one column, which comes out dull, and with some of its tarnish flaked off.
@@ -97,6 +106,7 @@ pub fn Piece.roll(edit self, edit pass: Pass) {
 
   column = pass.leaving
   pass.step(edit @sheet)
+  @changes += 1
   if not (0 <= column < column_count) { return }
   for row in 0..row_count {
     edit finish = @finishes[index_of(column, row)]
@@ -107,6 +117,7 @@ pub fn Piece.roll(edit self, edit pass: Pass) {
 pub fn Piece.polish(edit self, at: Index) {
   claim identical(@sheet, old @sheet)
 
+  if cooled(@finishes[at]) != Finish { polish: 1 } { @changes += 1 }
   @finishes[at] = Finish { polish: 1 }
 }
 
@@ -118,11 +129,14 @@ pub fn Piece.warm(edit self, at: Index, heat: F32) {
     identical(@sheet, old @sheet)
   }
 
+  was = cooled(@finishes[at])
   edit finish = @finishes[at]
   finish.heat = heat.clamp(finish.heat, 1)
   finish.tarnish = max(finish.tarnish, finish.heat)
   finish.polish = min(finish.polish, 1 - finish.heat)
-  if finish.heat >= annealing_heat { @sheet.anneal(at) }
+  is_softened = finish.heat >= annealing_heat and @sheet.cells[at].work > 0
+  if is_softened or cooled(finish) != was { @changes += 1 }
+  if is_softened { @sheet.anneal(at) }
   @is_warm = true
 }
 

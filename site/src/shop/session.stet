@@ -18,14 +18,17 @@ pub type Order = begin(Chore) | bond(Stack) | undo | watch | take_over
 // Undo never leaves a sheet half rolled.
 data Snapshot { piece: Piece, job: Job?, queue: Queue }
 
-// Either the `jeweler` is at work or the person is, and `hand` is theirs. `step_start` is how
-// things stood before the person's tools and jobs that are still going.
+// The person's tools and jobs that are still going. `start` is how things stood before them, and
+// they have the numbers after `asked`. Any earlier job is left over from another step.
+data OpenStep { start: Snapshot, asked: Int }
+
+// Either the `jeweler` is at work or the person is, and `hand` is theirs.
 pub type Session {
   pub readonly shop: Workshop,
   pub readonly jeweler: Jeweler? = none,
   pub readonly hand: Hand? = none,
   history: History<Snapshot> = History.new(most_steps),
-  step_start: Snapshot? = none,
+  open_step: OpenStep? = none,
   has_worked: Bool = false,
   seed: Int = 0,
   pieces_made: Int = 0,
@@ -41,10 +44,10 @@ pub fn Session.opening(seed: Int) -> Session {
   session
 }
 
-pub fn Session.can_undo(self) -> Bool { @step_start is not none or @history.can_undo() }
+pub fn Session.can_undo(self) -> Bool { @is_mid_step() or @history.can_undo() }
 
 // Whether the person has made anything. Undo may not go back to before it.
-pub fn Session.has_own_work(self) -> Bool { @has_worked or @step_start is not none }
+pub fn Session.has_own_work(self) -> Bool { @has_worked or @is_mid_step() }
 
 // Returns false if it's a job, and is refused.
 pub fn Session.obey(edit self, order: Order) -> ignorable Bool {
@@ -125,12 +128,19 @@ fn Session.snapshot(self) -> Snapshot {
 
 // Tools and jobs that overlap are one step.
 fn Session.begin_step(edit self) {
-  if @step_start is none { @step_start = @snapshot() }
+  if @open_step is none {
+    @open_step = OpenStep { start: @snapshot(), asked: @shop.asked }
+  }
+}
+
+fn Session.is_mid_step(self) -> Bool {
+  @open_step is some(open) and @shop.has_work_after(open.asked)
 }
 
 // Work that has come to nothing, such as a press that missed, mustn't push out an older step.
 fn Session.end_step(edit self) {
-  start = @step_start.take() else return
+  OpenStep { start, asked } = @open_step.take() else return
+  if not @shop.has_work_after(asked) { return }
   if @shop.is_changing_piece() or not @shop.piece.is_like(start.piece) {
     @history.record(start)
     @has_worked = true
@@ -145,7 +155,7 @@ fn Session.put_away(edit self) {
 }
 
 fn Session.take_back_step(edit self) -> Snapshot? {
-  if @step_start is not none { return @step_start.take() }
+  if @open_step.take() is some(open) and @shop.has_work_after(open.asked) { return open.start }
   var snapshot = @snapshot()
   if @history.undo(edit snapshot) { snapshot } else { none }
 }

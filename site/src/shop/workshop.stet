@@ -14,9 +14,11 @@ import ./tools { Stroke, Tool }
 // The tool that someone is holding, and where.
 pub data Hand { tool: Tool, radius: F32, place: Vec2, is_pressed: Bool }
 
-// `job` is the first in the `queue`, once that has started. `version` goes up whenever the piece
-// changes, so that a still one needn't be sent to the GPU again. `asked` is how many jobs have been
-// asked for.
+// - `job` is the first in the `queue`, once that has started.
+// - `version` goes up whenever the piece changes, so that a still one needn't be sent to the GPU
+//   again.
+// - Jobs and presses are numbered in turn. `asked` is the latest number, and `last_to_change` is
+//   the highest of those that have changed the piece.
 pub type Workshop {
   pub readonly piece: Piece,
   pub readonly litter: Litter,
@@ -27,6 +29,7 @@ pub type Workshop {
   pub readonly time: F32 = 0,
   pub readonly version: Int = 0,
   pub readonly asked: Int = 0,
+  last_to_change: Int = 0,
   was_pressed: Bool = false,
   seed: Int,
 }
@@ -53,6 +56,12 @@ pub fn Workshop.is_idle(self) -> Bool { @stroke is none and @queue.is_empty() }
 // Drawing a section keeps the hand busy, but does nothing to the piece.
 pub fn Workshop.is_changing_piece(self) -> Bool {
   not @queue.is_empty() or (@stroke?.tool else :section) != :section
+}
+
+// Whether a job or a press that came after this number has changed the piece, or is a job that
+// still may.
+pub fn Workshop.has_work_after(self, number: Int) -> Bool {
+  @last_to_change > number or @queue.requests.any(request => request.number > number)
 }
 
 // Whatever was being done to the last piece stops. This one may come with jobs of its own.
@@ -101,7 +110,9 @@ pub fn Workshop.step(edit self, hand: Hand?, seconds: F32) {
     @version += 1
   }
 
+  at_start = @piece.changes
   @use_hand(hand, seconds)
+  if @piece.changes > at_start { @last_to_change = @asked }
   @run_job(seconds)
   @litter.step(@piece, seconds)
 }
@@ -113,8 +124,8 @@ pub fn Workshop.as_used(self, hand: Hand) -> Hand {
 }
 
 fn Workshop.run_job(edit self, seconds: F32) {
-  if @job is none and @queue.requests.first() is some(request) {
-    Request { chore, number } = request
+  Request { chore, number } = @queue.requests.first() else return
+  if @job is none {
     if chore is :roll and not can_roll(@piece.sheet) { return @queue.finish_first() }
 
     // The hammer falls the same way however long it has waited, even through an Undo.
@@ -122,7 +133,9 @@ fn Workshop.run_job(edit self, seconds: F32) {
   }
 
   if edit @job is some(job) {
+    at_start = @piece.changes
     job.step(edit @piece, seconds)
+    if @piece.changes > at_start { @last_to_change = max(@last_to_change, number) }
     @litter.throw(@piece, Source { place: vec2(job.x, 0), spread: half_width, scatter: 2.3 })
     @version += 1
     if job.is_done() {
@@ -138,6 +151,7 @@ fn Workshop.use_hand(edit self, hand: Hand?, seconds: F32) {
   // A tap's stroke outlasts it, so it's finished at once if the next press comes.
   if pressing is some(it) and (@stroke is none or not @was_pressed) {
     @finish_tap()
+    @asked += 1
     @stroke = Stroke(it.tool, it.radius, it.place)
   }
 
