@@ -1,33 +1,35 @@
-// A visit to the workshop: what a person asks for, and the steps that they can take back.
+// A visit to the workshop: what a person asks for, and the steps that they can take back and bring
+// back.
 import extra/undo { History }
 import ../rules/metals { Stack }
 import ../rules/sheet { Sheet, is_cold_worked_from, is_made_from }
 import ./jeweler { Jeweler }
-import ./jobs { Chore, Job }
+import ./jobs { Chore }
 import ./piece { Piece }
-import ./queue { Queue, Request }
+import ./queue { Request }
 import ./recipes { Recipe }
-import ./workshop { Hand, Workshop, has_flame }
+import ./workshop { Hand, Snapshot, Workshop, has_flame }
 
 // Each step is a copy of the whole piece, which is several megabytes.
 const most_steps = 12
 
-pub type Order = begin(Chore) | bond(Stack) | undo | watch | take_over
+pub type Order = begin(Chore) | bond(Stack) | undo | redo | watch | take_over
 
-// A piece, with the jobs that were still to be done to it. They go on when it's brought back, so
-// Undo never leaves a sheet half rolled.
-data Snapshot { piece: Piece, job: Job?, queue: Queue }
+// What Undo or Redo brings back. It `is_mid_step` if Undo took it while the person's work was
+// going.
+data Stage { bench: Snapshot, jeweler: Jeweler? = none, is_mid_step: Bool = false }
 
 // The person's tools and jobs that are still going. `start` is how things stood before them, and
-// they have the numbers after `asked`. Any earlier job is left over from another step.
-data OpenStep { start: Snapshot, asked: Int }
+// they have the numbers after `asked`, since any earlier job is left over from another step. One
+// that Redo has `resumed` is already in the history.
+type OpenStep = begun(start: Snapshot, asked: Int) | resumed
 
 // Either the `jeweler` is at work or the person is, and `hand` is theirs.
 pub type Session {
   pub readonly shop: Workshop,
   pub readonly jeweler: Jeweler? = none,
   pub readonly hand: Hand? = none,
-  history: History<Snapshot> = History.new(most_steps),
+  history: History<Stage> = History.new(most_steps),
   open_step: OpenStep? = none,
   has_worked: Bool = false,
   seed: Int = 0,
@@ -46,6 +48,10 @@ pub fn Session.opening(seed: Int) -> Session {
 
 pub fn Session.can_undo(self) -> Bool { @is_mid_step() or @history.can_undo() }
 
+// Redo would throw away a step that's under way, so it has to wait and see if that comes to
+// nothing.
+pub fn Session.can_redo(self) -> Bool { @history.can_redo() and not @is_mid_step() }
+
 // Whether the person has made anything. Undo may not go back to before it.
 pub fn Session.has_own_work(self) -> Bool { @has_worked or @is_mid_step() }
 
@@ -61,9 +67,9 @@ pub fn Session.obey(edit self, order: Order) -> ignorable Bool {
   claim if order is :bond(stack) { identical(@shop.piece.sheet, Sheet(stack)) }
   claim if order is :begin(_) | :take_over { identical(@shop.piece.sheet, (old @shop).piece.sheet) }
 
-  @dismiss_jeweler()
   match order {
     :begin(chore) => {
+      @dismiss_jeweler()
       @begin_step()
       return @shop.begin(chore)
     }
@@ -71,14 +77,21 @@ pub fn Session.obey(edit self, order: Order) -> ignorable Bool {
       @put_away()
       @shop.put_on_bench(Piece(stack))
     }
-    :undo => if @take_back_step() is some(earlier) {
-      @shop.put_on_bench(earlier.piece, job: earlier.job, queue: earlier.queue)
+    :undo => if @can_undo() {
+      var stage = @leave_stage()
+      @history.undo(edit stage)
+      @enter(stage)
+    }
+    :redo => if @can_redo() {
+      var stage = @leave_stage()
+      @history.redo(edit stage)
+      @enter(stage)
     }
     :watch => {
       @put_away()
       @start_next_recipe()
     }
-    :take_over => {}
+    :take_over => @dismiss_jeweler()
   }
 
   true
@@ -97,7 +110,7 @@ pub fn Session.step(edit self, persons_hand: Hand?, seconds: F32) {
 
   if persons_hand is some(hand) and hand.is_pressed {
     @dismiss_jeweler()
-    if @shop.as_used(hand).tool != :section { @begin_step() }
+    if @shop.press is none and hand.tool != :section { @begin_step() }
   }
 
   if @jeweler?.is_done() == true { @start_next_recipe() }
@@ -119,43 +132,59 @@ fn Session.start_next_recipe(edit self) {
 
 // The jeweler's tool is lifted, or the person's hand would drag it across the sheet.
 fn Session.dismiss_jeweler(edit self) {
-  if @jeweler.take() is not none { @shop.lift_tool() }
-}
-
-fn Session.snapshot(self) -> Snapshot {
-  Snapshot { piece: @shop.piece, job: @shop.job, queue: @shop.queue }
+  if @jeweler.take() is not none { @shop.change_hands() }
 }
 
 // Tools and jobs that overlap are one step.
 fn Session.begin_step(edit self) {
-  if @open_step is none {
-    @open_step = OpenStep { start: @snapshot(), asked: @shop.asked }
-  }
+  if @open_step is none { @open_step = :begun(@shop.snapshot(), @shop.asked) }
 }
 
+// A press that has changed nothing so far doesn't count.
 fn Session.is_mid_step(self) -> Bool {
-  @open_step is some(open) and @shop.has_work_after(open.asked)
+  match @open_step {
+    some(:begun(_, asked)) => @shop.has_work_after(asked)
+    some(:resumed) => true
+    none => false
+  }
 }
 
-// Work that has come to nothing, such as a press that missed, mustn't push out an older step.
+// Work that has come to nothing, such as a press that missed, mustn't push out an older step or end
+// what could be redone.
 fn Session.end_step(edit self) {
-  OpenStep { start, asked } = @open_step.take() else return
+  some(:begun(start, asked)) = @open_step.take() else return
   if not @shop.has_work_after(asked) { return }
-  if @shop.is_changing_piece() or not @shop.piece.is_like(start.piece) {
-    @history.record(start)
-    @has_worked = true
-  }
+  if @shop.is_changing_piece() or not @shop.piece.is_like(start.piece) { @record(start) }
+}
+
+fn Session.record(edit self, take start: Snapshot) {
+  @history.record(Stage { bench: start })
+  @has_worked = true
 }
 
 // Swapping the piece for another is always a step of its own.
 fn Session.put_away(edit self) {
+  @dismiss_jeweler()
   @shop.lift_tool()
   @end_step()
-  @history.record(@snapshot())
+  @history.record(Stage { bench: @shop.snapshot() })
 }
 
-fn Session.take_back_step(edit self) -> Snapshot? {
-  if @open_step.take() is some(open) and @shop.has_work_after(open.asked) { return open.start }
-  var snapshot = @snapshot()
-  if @history.undo(edit snapshot) { snapshot } else { none }
+// Stops all that's going on, and returns it as it was.
+fn Session.leave_stage(edit self) -> Stage {
+  is_mid_step = @is_mid_step()
+  if @open_step.take() is some(:begun(start, _)) {
+    if is_mid_step { @record(start) } else { @shop.lift_tool() }
+  }
+
+  stage = Stage { bench: @shop.snapshot(), jeweler: @jeweler, is_mid_step }
+  @dismiss_jeweler()
+  stage
+}
+
+fn Session.enter(edit self, take stage: Stage) {
+  Stage { bench, jeweler, is_mid_step } = take stage
+  @shop.restore(bench, is_held: jeweler is not none)
+  @jeweler = jeweler
+  if is_mid_step { @open_step = :resumed }
 }

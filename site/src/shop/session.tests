@@ -1,6 +1,6 @@
 import random
 import shading { vec2 }
-import ../rules/sheet { Sheet }
+import ../rules/sheet { Sheet, cell_count }
 import ./design { Preset }
 import ./tools { Tool }
 
@@ -51,12 +51,12 @@ fn cooled(take piece: Piece) -> Piece {
   piece
 }
 
-type Action = use(Tool) | miss(Tool) | run(Chore) | bond(Preset) | take_over | undo
+type Action = use(Tool) | miss(Tool) | run(Chore) | bond(Preset) | take_over | undo | redo
 type Actions = List<Action> where it.size <= 10
 
-test "undo agrees with a plain list of the earlier pieces" (actions: Actions) {
+test "Undo and Redo agree with plain lists of the earlier and later pieces" (actions: Actions) {
   set_time_limit(2m)
-  var session = Session([:copper, :silver]), earlier = List<Piece>()
+  var session = Session([:copper, :silver]), earlier = List<Piece>(), later = List<Piece>()
   for action in actions {
     before = copy session.shop.piece
     match action {
@@ -66,16 +66,27 @@ test "undo agrees with a plain list of the earlier pieces" (actions: Actions) {
       :bond(preset) => session.obey(:bond(preset.design.stack()))
       :take_over => session.obey(:take_over)
       :undo => session.obey(:undo)
+      :redo => session.obey(:redo)
     }
 
     wait_until_idle(edit session)
     match action {
-      :undo => expect session.shop.piece == (earlier.pop() else before)
-      :bond(_) => earlier.push(before)
-      else => if cooled(session.shop.piece) != cooled(before) { earlier.push(before) }
+      :undo => {
+        if not earlier.is_empty() { later.push(before) }
+        expect session.shop.piece == (earlier.pop() else before)
+      }
+      :redo => {
+        if not later.is_empty() { earlier.push(before) }
+        expect session.shop.piece == (later.pop() else before)
+      }
+      else => if action is :bond(_) or cooled(session.shop.piece) != cooled(before) {
+        earlier.push(before)
+        later.clear()
+      }
     }
 
     expect session.can_undo() == not earlier.is_empty()
+    expect session.can_redo() == not later.is_empty()
   }
 }
 
@@ -327,6 +338,7 @@ test "during a job that Undo brought back, work is a step just if it changes som
   }
 
   wait_until_idle(edit session)
+  can_redo = session.can_redo()
   var steps = 0
   while session.can_undo() {
     session.obey(:undo)
@@ -334,5 +346,149 @@ test "during a job that Undo brought back, work is a step just if it changes som
   }
 
   is_step = action is :use(_) | :run(_) and action is not :use(:section) | :run(:polish)
-  expect steps == if is_step { 2 } else { 1 }
+  expect steps == (if is_step { 2 } else { 1 }) and can_redo == not is_step
+}
+
+test "Redo brings back what Undo took, step by step, and then has nothing more" {
+  var session = Session([:copper, :silver]), pieces = List<Piece>()
+  for step in 0..14 {
+    press(edit session, :drill, F32(step) * 4 - 26)
+    pieces.push(session.shop.piece)
+  }
+
+  curls = copy session.shop.litter.curls
+  expect not session.can_redo() and not curls.is_empty()
+  while session.can_undo() { session.obey(:undo) }
+  for piece in pieces[2..] {
+    expect session.can_redo()
+    session.obey(:redo)
+    expect session.shop.piece == piece
+  }
+
+  session.obey(:redo)
+  expect not session.can_redo() and session.shop.piece == pieces[13]
+  expect session.shop.litter.curls == curls
+}
+
+test "a press that's still down on the mat doesn't stand in the way of Redo" {
+  var session = Session([:copper, :silver])
+  press(edit session, :drill, 0)
+  drilled = copy session.shop.piece
+  session.obey(:undo)
+  session.step(Hand { tool: :drill, radius: 4, place: vec2(50, 0), is_pressed: true }, 0.1)
+  session.obey(:redo)
+  expect session.shop.piece == drilled
+}
+
+test "Redo never drops a job that has been accepted" {
+  var session = Session([:copper, :silver])
+  press(edit session, :drill, 0)
+  session.obey(:undo)
+  session.obey(:begin(:roll))
+  session.obey(:redo)
+  wait_until_idle(edit session)
+  expect session.shop.piece.thickness < 5.7 and not session.can_redo()
+}
+
+test "jobs that Redo brings back still refuse any more, and are still one step with later ones" {
+  var session = Session([:copper, :silver])
+  be_refused(edit session)
+  session.obey(:undo)
+  session.obey(:redo)
+  expect not session.obey(:begin(:roll))
+  press(edit session, :drill, 0)
+  wait_until_idle(edit session)
+  session.obey(:undo)
+  expect session.shop.piece == Piece([:copper, :silver]) and not session.can_undo()
+}
+
+test "a groove that Redo brings back doesn't follow another press" {
+  var session = Session([:copper, :silver])
+  for x in [-20, -10] {
+    session.step(Hand { tool: :gouge, radius: 4, place: vec2(F32(x), 0), is_pressed: true }, 0.1)
+  }
+
+  grooved = copy session.shop.piece.sheet
+  session.obey(:undo)
+  session.step(none, 0.1)
+  on_mat = Hand { tool: :gouge, radius: 4, place: vec2(50, 0), is_pressed: true }
+  session.step(on_mat, 0.1)
+  session.obey(:redo)
+  session.step(on_mat, 0.1)
+  expect session.shop.piece.sheet.cells[cell_count / 2..] == grooved.cells[cell_count / 2..]
+}
+
+type Few = Int where 1 <= it <= 4
+type Event = order(Chore) | hold(Tool, frames: Few) | rest(frames: Few) | bond | watch
+type Events = List<Event> where it.size <= 5
+
+// Returns the hand, if the last event left it pressing.
+fn play(edit session: Session, events: [Event]) -> Hand? {
+  var hand: Hand? = none
+  for k, event in events {
+    if event is not :order(_) { hand = none }
+    session.step(hand, 0.05)
+    match event {
+      :order(chore) => session.obey(:begin(chore))
+      :hold(tool, frames) => for frame in 0..frames {
+        place = vec2(F32(3 * frame), F32(9 * k - 20))
+        hand = Hand { tool, radius: 4, place, is_pressed: true }
+        session.step(hand, 0.05)
+      }
+      :rest(frames) => for _ in 0..frames * frames { session.step(none, 0.2) }
+      :bond => session.obey(:bond([:gold, :brass]))
+      :watch => session.obey(:watch)
+    }
+  }
+
+  hand
+}
+
+test "whatever's under way, Undo and then Redo leave the piece as if neither had been pressed" (
+  before: Events,
+  undos: Few,
+  pause: Few,
+  after: Events,
+) {
+  set_time_limit(6m)
+  var session = Session([:copper, :silver])
+  hand = play(edit session, before)
+  var left_alone = copy session
+  for order in List.filled(undos, Order.undo) + List.filled(undos, Order.redo) {
+    // What Undo brings back has time to go on, and the hand stays as it was.
+    for _ in 1..if session.can_redo() { pause } else { 1 } { session.step(hand, 0.3) }
+    session.obey(order)
+  }
+
+  carry_on(edit session, hand, after)
+  carry_on(edit left_alone, hand, after)
+  expect session.shop.piece.sheet.shavings == left_alone.shop.piece.sheet.shavings
+  expect session.shop.piece == left_alone.shop.piece
+  expect session.shop.litter == left_alone.shop.litter and not session.can_redo()
+}
+
+fn carry_on(edit session: Session, hand: Hand?, events: [Event]) {
+  for _ in 0..3 { session.step(hand, 0.1) }
+  _ = play(edit session, events)
+  session.obey(:take_over)
+  wait_until_idle(edit session)
+}
+
+test "Undo and Redo at any moment of the jeweler's work leave it to go on just as it would have" (
+  frames: Frames,
+) {
+  set_time_limit(4m)
+  var session = Session([:copper, :silver])
+  for _ in 0..2 { session.obey(:watch) }
+  for _ in 0..frames { session.step(none, 0.1) }
+  var left_alone = copy session
+  session.obey(:undo)
+  session.step(none, 0.1)
+  session.obey(:redo)
+  for _ in 0..10 {
+    session.step(none, 0.1)
+    left_alone.step(none, 0.1)
+  }
+
+  expect session.jeweler == left_alone.jeweler and session.shop.piece == left_alone.shop.piece
 }

@@ -32,14 +32,15 @@ pub type Stroke {
   pub readonly radius: F32,
   pub readonly start: Vec2,
   pub readonly place: Vec2,
+  pub readonly number: Int,
   age: F32 = 0,
   traveled: F32 = 0,
   reached: List<F32> = List.filled(cell_count, 0),
 }
   claim every method { @tool == old @tool }
 
-pub fn Stroke.new(tool: Tool, radius: F32, place: Vec2) -> Stroke {
-  Stroke { tool, radius, start: place, place }
+pub fn Stroke.new(tool: Tool, radius: F32, place: Vec2, number: Int = 0) -> Stroke {
+  Stroke { tool, radius, start: place, place, number }
 }
 
 pub fn Stroke.can_end(self) -> Bool {

@@ -14,11 +14,22 @@ import ./tools { Stroke, Tool }
 // The tool that someone is holding, and where.
 pub data Hand { tool: Tool, radius: F32, place: Vec2, is_pressed: Bool }
 
+// A piece and its shavings, with the work that was still to be done to it. That goes on when it's
+// restored, so Undo and Redo never leave a sheet half rolled or a hole half drilled.
+pub type Snapshot {
+  pub readonly piece: Piece,
+  litter: Litter,
+  stroke: Stroke? = none,
+  job: Job? = none,
+  queue: Queue = Queue(),
+}
+  claim if @job is some(job) { @queue.requests.first()?.chore == job.chore }
+
 // - `job` is the first in the `queue`, once that has started.
 // - `version` goes up whenever the piece changes, so that a still one needn't be sent to the GPU
 //   again.
-// - Jobs and presses are numbered in turn. `asked` is the latest number, and `last_to_change` is
-//   the highest of those that have changed the piece.
+// - Jobs and presses are numbered in turn. `asked` is the latest number, `press` is that of the
+//   press that's down, and `last_to_change` is the highest of those that have changed the piece.
 pub type Workshop {
   pub readonly piece: Piece,
   pub readonly litter: Litter,
@@ -29,15 +40,17 @@ pub type Workshop {
   pub readonly time: F32 = 0,
   pub readonly version: Int = 0,
   pub readonly asked: Int = 0,
+  pub readonly press: Int? = none,
   last_to_change: Int = 0,
-  was_pressed: Bool = false,
   seed: Int,
 }
   claim if @job is some(job) { @queue.requests.first()?.chore == job.chore }
   claim every pub method {
     @version > old @version or (@version == old @version and identical(@piece, old @piece))
   }
-  claim every pub method except [put_on_bench, step] { identical(@piece.sheet, (old @piece).sheet) }
+  claim every pub method except [put_on_bench, restore, step] {
+    identical(@piece.sheet, (old @piece).sheet)
+  }
 
 pub fn Workshop.new(stack: Stack, seed: Int = 0) -> Workshop {
   piece = Piece(stack)
@@ -64,17 +77,22 @@ pub fn Workshop.has_work_after(self, number: Int) -> Bool {
   @last_to_change > number or @queue.requests.any(request => request.number > number)
 }
 
-// Whatever was being done to the last piece stops. This one may come with jobs of its own.
-pub fn Workshop.put_on_bench(
-  edit self,
-  take piece: Piece,
-  take job: Job? = none,
-  take queue: Queue = Queue(),
-) {
-  require if job is some(it) { queue.requests.first()?.chore == it.chore } else { true }
+// Whatever was being done to the last piece stops.
+pub fn Workshop.put_on_bench(edit self, take piece: Piece) {
+  @restore(Snapshot { litter: Litter(piece), piece })
+}
 
-  (@stroke, @job, @queue, @litter) = (none, job, queue, Litter(piece))
-  @piece = piece
+// Drawing a section is no part of the piece's work.
+pub fn Workshop.snapshot(self) -> Snapshot {
+  stroke = if @stroke?.tool == :section { none } else { @stroke }
+  Snapshot { piece: @piece, litter: @litter, stroke, job: @job, queue: @queue }
+}
+
+// `is_held` says that a hand which had left the bench is back on the snapshot's tool.
+pub fn Workshop.restore(edit self, take snapshot: Snapshot, is_held: Bool = false) {
+  Snapshot { piece, litter, stroke, job, queue } = take snapshot
+  if is_held { @press = stroke?.number }
+  (@piece, @litter, @stroke, @job, @queue) = (piece, litter, stroke, job, queue)
   @version += 1
 }
 
@@ -148,20 +166,22 @@ fn Workshop.run_job(edit self, seconds: F32) {
 fn Workshop.use_hand(edit self, hand: Hand?, seconds: F32) {
   pressing = if hand?.is_pressed == true { hand } else { none }
 
-  // A tap's stroke outlasts it, so it's finished at once if the next press comes.
-  if pressing is some(it) and (@stroke is none or not @was_pressed) {
+  // A tap's stroke outlasts it, so it's finished at once if the next press comes. A press makes
+  // only one stroke, so one that's held through an Undo doesn't make its mark all over again.
+  if pressing is some(it) and @press is none {
     @finish_tap()
     @asked += 1
-    @stroke = Stroke(it.tool, it.radius, it.place)
+    (@press, @stroke) = (@asked, Stroke(it.tool, it.radius, it.place, number: @asked))
   }
 
-  @was_pressed = pressing is not none
+  if pressing is none { @press = none }
   if edit @stroke is some(stroke) {
-    stroke.step(edit @piece, pressing?.place else stroke.place, seconds)
+    target = if @press == stroke.number { pressing?.place } else { none }
+    stroke.step(edit @piece, target else stroke.place, seconds)
     @litter.throw(@piece, Source { place: stroke.place })
     if stroke.tool is :section { @line = line_of(stroke, @piece) }
     @version += 1
-    if pressing is none and stroke.can_end() { @lift_tool() }
+    if target is none and stroke.can_end() { @lift_tool() }
   }
 }
 
@@ -176,8 +196,14 @@ fn Workshop.finish_tap(edit self) {
   }
 }
 
+// The next hand makes a stroke of its own, even if the last was still pressing.
+pub fn Workshop.change_hands(edit self) {
+  @lift_tool()
+  @press = none
+}
+
 pub fn Workshop.lift_tool(edit self) {
-  @stroke = none
+  if @stroke.take() is none { return }
   @piece.measure()
   @version += 1
 }
