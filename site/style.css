@@ -38,8 +38,9 @@ aside > :not(dialog) { flex: none; margin: 0; }
 h1 { font: 500 1.6rem/1.2 Georgia, "Times New Roman", serif; color: var(--primary-text); }
 hgroup p { margin-top: 0.4rem; font-size: 0.85rem; }
 
-.buttons { display: grid; grid-template-columns: 3fr 2fr; gap: 0.4rem; }
-.buttons > :last-child { grid-column: span 2; }
+.buttons { display: grid; grid-template-columns: 3fr 2fr 2fr; gap: 0.4rem; }
+.buttons > button { padding-inline: 0.4rem; }
+.buttons > :last-child { grid-column: span 3; }
 
 .gauges { display: grid; grid-template-columns: repeat(3, 1fr); gap: 0; }
 .gauges dt, .hardness span { font-size: 0.75rem; color: var(--muted-foreground); }

@@ -117,6 +117,9 @@ view Buttons() {
     <button disabled={not status.can_undo} on.click={controls.order(:undo)}>
       <Icon name={icons.undo_2}/>"Undo"
     </button>
+    <button disabled={not status.can_redo} on.click={controls.order(:redo)}>
+      <Icon name={icons.redo_2}/>"Redo"
+    </button>
     if status.caption is none {
       <button on.click={controls.order(:watch)}>
         <Icon name={icons.play}/>"Watch the jeweler"

@@ -2,7 +2,7 @@
 import test_tabs { BrowserTab, css, wait }
 import ./page/toolbar { face_of_chore }
 import ./shop/jobs { Chore }
-import ./viewer { open_billet }
+import ./viewer { hold, open_billet, point }
 
 with test_tabs
 
@@ -71,7 +71,7 @@ test "a held R makes one pass" {
   expect gauges(tab) == ["70 mm", "5.6 mm", "0%"]
 }
 
-test "a held Ctrl+Z takes back one step" {
+test "a held Ctrl+Z takes back one step, which can be redone until there's a new one" {
   set_time_limit(10m)
   tab = open_billet()
   for chore in ["Roll", "Heat", "Roll"] {
@@ -85,9 +85,60 @@ test "a held Ctrl+Z takes back one step" {
   tab.key_up("control")
   wait(100ms)
   expect gauges(tab)[0] == "70 mm" and tab.is_visible("Soft")
+
+  tab.click("Section")
+  point(tab, -10.0, -20.0)
+  tab.pointer_down()
+  point(tab, 10.0, 20.0)
+  tab.pointer_up()
+  tab.click("Drill")
+  hold(tab, 55.0, 0.0, 100ms)
+  tab.click("Redo")
+  wait(100ms)
+  expect gauges(tab)[0] == "87 mm" and tab.is_visible("Hardening") and tab.is_disabled("Redo")
+
+  tab.press("control+z")
+  wait(100ms)
+  expect tab.is_enabled("Redo")
+  hold(tab, 0.0, 0.0, 100ms)
+  expect tab.is_disabled("Redo")
 }
 
-test "however long its key or its button is held, each job is ordered once, and undone once" {
+test "a held Ctrl+Shift+Z brings back one step" {
+  set_time_limit(10m)
+  tab = open_billet()
+  for _ in 0..2 {
+    tab.click("Roll")
+    wait(2500ms)
+  }
+
+  for _ in 0..2 { tab.click("Undo") }
+  for key in ["control", "shift"] { tab.key_down(key) }
+  hold_key(tab, "z", 500ms)
+  expect gauges(tab)[0] == "70 mm" and tab.is_enabled("Redo")
+}
+
+// A Grind that's left alone takes 329 cubic millimeters of silver.
+test "Redo finishes a job that Undo took back halfway" {
+  set_time_limit(10m)
+  tab = open_billet()
+  expect tab.is_disabled("Redo")
+  tab.click("Grind")
+  wait(1s)
+  expect shavings(tab) != ["0", "0", "0"]
+  tab.click("Undo")
+  wait(2s)
+  expect gauges(tab)[1] == "7.0 mm" and shavings(tab) == ["0", "0", "0"]
+  tab.click("Redo")
+  wait(1200ms)
+  expect gauges(tab)[1] == "6.9 mm" and shavings(tab) == ["0", "329", "0"]
+}
+
+fn shavings(tab: BrowserTab) -> List<Text> {
+  tab.texts(css(".ledger td")).chunks(4).map(row => row[2])
+}
+
+test "however long its key or its button is held, each job is ordered once" {
   set_time_limit(10m)
   tab = open_billet()
   is_by_button = each(false, true)

@@ -8,6 +8,7 @@ pub data Caption { title: Text, remark: Text }
 pub var readout: Readout? = none
 pub var waiting: List<Chore> = []
 pub var can_undo = false
+pub var can_redo = false
 pub var has_own_work = false
 
 // This is none unless the jeweler is at work.
@@ -18,6 +19,7 @@ var version_read = -1
 pub fn publish(session: Session) {
   @waiting = session.shop.queue.waiting()
   @can_undo = session.can_undo()
+  @can_redo = session.can_redo()
   @has_own_work = session.has_own_work()
   @caption = session.jeweler.map(it => Caption { title: it.recipe.title, remark: it.remark })
   if @version_read != session.shop.version {
