@@ -11,7 +11,13 @@ import ./lens { Lens, lifted }
 import ./surface { Surface, layer_color }
 
 // A Section, on the GPU.
-pub type Slice { heights: gpu.Buffer<F32>, cracks: gpu.Buffer<F32>, stride: Int, count: Int, pub readonly tallest: F32 }
+pub type Slice {
+  heights: gpu.Buffer<F32>,
+  cracks: gpu.Buffer<F32>,
+  stride: Int,
+  count: Int,
+  pub readonly tallest: F32,
+}
 
 pub fn Slice.of(section: Section) -> Slice {
   Slice {

@@ -10,7 +10,10 @@ pub type Shortcut = pick(Tool) | begin(Chore) | undo | redo
 pub fn commands() -> List<Command<Shortcut>> {
   Tool.all.map(tool => command(:pick(tool), face_of_tool(tool)))
     + Chore.all.map(chore => command(:begin(chore), face_of_chore(chore)))
-    + [Command { id: Shortcut.undo, label: "Undo", keys: "mod+z" }, Command { id: Shortcut.redo, label: "Redo", keys: "mod+shift+z" }]
+    + [
+      Command { id: Shortcut.undo, label: "Undo", keys: "mod+z" },
+      Command { id: Shortcut.redo, label: "Redo", keys: "mod+shift+z" },
+    ]
 }
 
 fn command(id: Shortcut, face: Face) -> Command<Shortcut> {

@@ -35,6 +35,8 @@ pub type Session {
   seed: Int = 0,
   pieces_made: Int = 0,
 }
+  claim @history.max_steps == most_steps
+  claim if @open_step is some(:resumed) { @history.can_undo() }
 
 pub fn Session.new(stack: Stack) -> Session { Session { shop: Workshop(stack) } }
 
@@ -85,6 +87,7 @@ pub fn Session.obey(edit self, order: Order) -> ignorable Bool {
     :redo => if @can_redo() {
       var stage = @leave_stage()
       @history.redo(edit stage)
+      if stage.is_mid_step { @open_step = :resumed }
       @enter(stage)
     }
     :watch => {
@@ -95,6 +98,19 @@ pub fn Session.obey(edit self, order: Order) -> ignorable Bool {
   }
 
   true
+}
+
+// Nothing calls this. It states that Undo and then Redo leave the piece, its shavings, its jobs and
+// the jeweler just as they were.
+pub fn redo_reverses_undo(before: Session) -> ProofOnly<Bool> {
+  require before.can_undo()
+  claim result
+
+  var after = copy before
+  after.obey(:undo)
+  prove after.can_redo()
+  after.obey(:redo)
+  proof_only(after.shop.snapshot().is_of(before.shop) and identical(after.jeweler, before.jeweler))
 }
 
 pub fn Session.step(edit self, persons_hand: Hand?, seconds: F32) {
@@ -172,6 +188,11 @@ fn Session.put_away(edit self) {
 
 // Stops all that's going on, and returns it as it was.
 fn Session.leave_stage(edit self) -> Stage {
+  claim if old @can_undo() { @history.can_undo() }
+  claim if not old @is_mid_step() { identical(@history, old @history) }
+  claim @open_step is none and identical(result.jeweler, old @jeweler)
+  claim result.bench.is_of(old @shop)
+
   is_mid_step = @is_mid_step()
   if @open_step.take() is some(:begun(start, _)) {
     if is_mid_step { @record(start) } else { @shop.lift_tool() }
@@ -183,8 +204,7 @@ fn Session.leave_stage(edit self) -> Stage {
 }
 
 fn Session.enter(edit self, take stage: Stage) {
-  Stage { bench, jeweler, is_mid_step } = take stage
+  Stage { bench, jeweler, .. } = take stage
   @shop.restore(bench, is_held: jeweler is not none)
   @jeweler = jeweler
-  if is_mid_step { @open_step = :resumed }
 }

@@ -213,3 +213,11 @@ fn line_of(stroke: Stroke, piece: Piece) -> Line {
   (from, to) = (piece.layout.relative(stroke.start), piece.layout.relative(stroke.place))
   if (stroke.place - stroke.start).length() < 3 { Line.lengthwise(from) } else { Line { from, to } }
 }
+
+pub spec fn Snapshot.is_of(self, shop: Workshop) -> Bool {
+  identical(@piece.sheet, shop.piece.sheet)
+    and identical(@piece.finishes, shop.piece.finishes)
+    and identical(@litter, shop.litter)
+    and identical(@job, shop.job)
+    and identical(@queue, shop.queue)
+}
