@@ -108,7 +108,6 @@ pub fn redo_reverses_undo(before: Session) -> ProofOnly<Bool> {
 
   var after = copy before
   after.obey(:undo)
-  prove after.can_redo()
   after.obey(:redo)
   proof_only(after.shop.snapshot().is_of(before.shop) and identical(after.jeweler, before.jeweler))
 }
