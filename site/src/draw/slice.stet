@@ -76,7 +76,7 @@ fn Slice.crack_cover(self, pixel: Fragment, point: Vec2) -> F32 {
   if depth == 0 { return 0 }
   end = max(@height(point.x, @stride - 1) - max(depth, 2 * high), @height(point.x, 0))
   above_end = (point.y - end) / high
-  is_lined = above_end < 2 or fract((pixel.x + pixel.y) / unit / 7) < 0.25
+  is_lined = above_end < 2 or fract((pixel.x + pixel.y) / unit / 10) < 0.2
   saturate(above_end * unit + 0.5) * if is_lined { 1 } else { 0.06 }
 }
 
