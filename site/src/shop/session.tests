@@ -492,3 +492,24 @@ test "Undo and Redo at any moment of the jeweler's work leave it to go on just a
 
   expect session.jeweler == left_alone.jeweler and session.shop.piece == left_alone.shop.piece
 }
+
+test "taking back a hole doesn't end a refusal while the jobs that were accepted go on" {
+  var session = Session([:copper, :silver])
+  for _ in 0..13 { session.obey(:begin(:polish)) }
+  session.obey(:bond([:gold, :brass]))
+  session.obey(:undo)
+  expect not session.obey(:begin(:heat))
+  press(edit session, :drill, 0)
+  session.obey(:undo)
+  for _ in 0..5 { session.step(none, 1) }
+  expect not session.shop.is_idle() and not session.obey(:begin(:roll))
+}
+
+test "a job that the jeweler left doesn't keep up a refusal once a person's are taken back" {
+  var session = Session([:copper, :silver])
+  session.obey(:watch)
+  while session.shop.job is none { session.step(none, 0.1) }
+  for k in 0..13 { expect session.obey(:begin(:polish)) == (k < 12) }
+  session.obey(:undo)
+  expect session.shop.job is not none and session.obey(:begin(:roll))
+}
