@@ -32,6 +32,13 @@ pub fn Queue.add(edit self, request: Request) -> Bool {
   not @is_closed
 }
 
+// Refuses any more, if jobs are waiting. A lone job may be one that the jeweler left.
+pub fn Queue.close_behind_waiting(edit self) {
+  claim @requests == old @requests and @is_closed == (old @is_closed or @requests.size > 1)
+
+  if @requests.size > 1 { @is_closed = true }
+}
+
 pub fn Queue.finish_first(edit self) {
   require not @is_empty()
   claim @requests == (old @requests)[1..]

@@ -73,7 +73,11 @@ pub fn Session.obey(edit self, order: Order) -> ignorable Bool {
     :begin(chore) => {
       @dismiss_jeweler()
       @begin_step()
-      return @shop.begin(chore)
+      if @shop.begin(chore) { return true }
+
+      // Undoing this step mustn't end the refusal, if that brings back jobs from before it.
+      if edit @open_step is some(:begun(start, _)) { start.note_refusal() }
+      return false
     }
     :bond(stack) => {
       @put_away()

@@ -25,6 +25,16 @@ pub type Snapshot {
 }
   claim if @job is some(job) { @queue.requests.first()?.chore == job.chore }
 
+pub spec fn Snapshot.is_of(self, shop: Workshop) -> Bool {
+  identical(@piece.sheet, shop.piece.sheet)
+    and identical(@piece.finishes, shop.piece.finishes)
+    and identical(@litter, shop.litter)
+    and identical(@job, shop.job)
+    and identical(@queue, shop.queue)
+}
+
+pub fn Snapshot.note_refusal(edit self) { @queue.close_behind_waiting() }
+
 // - `job` is the first in the `queue`, once that has started.
 // - `version` goes up whenever the piece changes, so that a still one needn't be sent to the GPU
 //   again.
@@ -212,12 +222,4 @@ pub fn Workshop.lift_tool(edit self) {
 fn line_of(stroke: Stroke, piece: Piece) -> Line {
   (from, to) = (piece.layout.relative(stroke.start), piece.layout.relative(stroke.place))
   if (stroke.place - stroke.start).length() < 3 { Line.lengthwise(from) } else { Line { from, to } }
-}
-
-pub spec fn Snapshot.is_of(self, shop: Workshop) -> Bool {
-  identical(@piece.sheet, shop.piece.sheet)
-    and identical(@piece.finishes, shop.piece.finishes)
-    and identical(@litter, shop.litter)
-    and identical(@job, shop.job)
-    and identical(@queue, shop.queue)
 }
