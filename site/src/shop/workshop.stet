@@ -123,8 +123,9 @@ pub fn Workshop.step(edit self, hand: Hand?, seconds: F32) {
 
   // A job only leaves the queue from its front, once it's done or has nothing to press on.
   claim identical(@queue, old @queue) or @queue.requests == (old @queue).requests[1..]
-  claim before Queue.finish_first(_) {
-    last Job.is_done returned true or last can_roll returned false
+  claim before Queue.finish_first(queue) {
+    last Job.is_done returned true
+      or (last can_roll returned false and queue.requests.first()?.chore == :roll)
   }
 
   // Time alone does nothing to it.
