@@ -6,8 +6,9 @@ import ./sheet {
   Index, Sheet, cell_count, column_count, follows, index_of, is_reshaped_from, row_count,
 }
 
-// The rollers close no further than this many microns.
-pub const narrowest_gap = 1400
+// The rollers close no further than their stop, which is in microns.
+pub type Stop = Int where 1000 <= it <= 6000
+pub const usual_stop: Stop = 1400
 
 // How many columns are between the rollers at once.
 pub const bite = 20
@@ -16,25 +17,31 @@ pub const bite = 20
 const reach = 16
 
 // Whether there's anything left for the rollers to press on.
-pub fn can_roll(sheet: Sheet) -> Bool { sheet.cells.any(cell => cell.top() > narrowest_gap) }
+pub fn can_roll(sheet: Sheet, stop: Stop) -> Bool { sheet.cells.any(cell => cell.top() > stop) }
 
 // `leaving` is the next column to come out, which is negative until the bite has filled, and
 // `thickest` is the thickness of the thickest cell that goes in.
-pub type Pass { pub readonly gap: Length, pub readonly leaving: Int = -bite, thickest: Int }
+pub type Pass {
+  pub readonly gap: Length,
+  pub readonly stop: Stop,
+  pub readonly leaving: Int = -bite,
+  thickest: Int,
+}
+  claim @gap >= @stop
 
 // A pass takes a fifth off the sheet's thickness. It takes less off one that's deeply carved, or
 // its ridges would crack even if they had just been heated.
-pub fn Pass.new(sheet: Sheet) -> Pass {
-  claim result.gap >= narrowest_gap and result.leaving == -bite
+pub fn Pass.new(sheet: Sheet, stop: Stop = usual_stop) -> Pass {
+  claim result.stop == stop and result.leaving == -bite
 
   var thickest = 0
   for cell in sheet.cells { thickest = max(thickest, cell.thickness()) }
-  Pass { gap: max(max(sheet.mean_thickness() * 4 / 5, thickest * 3 / 4), narrowest_gap), thickest }
+  Pass { gap: max(max(sheet.mean_thickness() * 4 / 5, thickest * 3 / 4), stop), stop, thickest }
 }
 
 // Roughly the pass that would come after this one.
-pub fn Pass.next(self) -> Pass {
-  Pass { gap: max(@gap * 4 / 5, narrowest_gap), thickest: @gap }
+pub fn Pass.next(self, stop: Stop) -> Pass {
+  Pass { gap: max(@gap * 4 / 5, stop), stop, thickest: @gap }
 }
 
 // A cautious guess at the work that this pass will add to a cell: pressing it flat, stretching it,
@@ -67,7 +74,7 @@ spec fn fits(sheet: Sheet, column: Int, gap: Length) -> Bool {
 
 pub fn Pass.step(edit self, edit sheet: Sheet) {
   claim follows(sheet, old sheet) and is_reshaped_from(sheet, old sheet)
-  claim @leaving == old @leaving + 1 and @gap == old @gap
+  claim @leaving == old @leaving + 1 and @gap == old @gap and @stop == old @stop
 
   // Metal only moves between neighbors, and only while they're in the bite.
   claim before Sheet.level(_, a, b) { are_neighbors(a, b) }
@@ -85,7 +92,7 @@ pub fn Pass.step(edit self, edit sheet: Sheet) {
     if column < last { level_along(edit sheet, column) }
   }
 
-  if 0 <= @leaving < column_count { stretch(edit sheet, @leaving, @gap) }
+  if 0 <= @leaving < column_count { stretch(edit sheet, @leaving, @gap, @stop) }
   @leaving += 1
 }
 
@@ -118,7 +125,7 @@ fn level_along(edit sheet: Sheet, column: Int) {
 
 // A cell stretches at least as much as its neighborhood does, since they're all one piece. One
 // that's thicker than the rest stretches more, and that's what makes straight grain wander.
-fn stretch(edit sheet: Sheet, column: Int, gap: Length) {
+fn stretch(edit sheet: Sheet, column: Int, gap: Length, stop: Stop) {
   claim is_reshaped_from(sheet, old sheet)
   claim differs_only_in_columns(sheet, old sheet, column, column)
   claim fits(sheet, column, gap)
@@ -131,7 +138,11 @@ fn stretch(edit sheet: Sheet, column: Int, gap: Length) {
       }
     }
 
-    dragged_to = thickness * gap / max(mean_near(thicknesses, row), gap)
+    // Rounding draws a cell out by a hair, even if nothing presses on it or pulls it. That's a
+    // micron at the usual stop, but a thicker sheet would creep past its stop, a pass at a time.
+    around = mean_near(thicknesses, row)
+    if stop != usual_stop and around <= gap and thickness < gap { continue }
+    dragged_to = thickness * gap / max(around, gap)
     sheet.squeeze(index_of(column, row), dragged_to.clamp(gap / 4 + 1, gap))
   }
 }

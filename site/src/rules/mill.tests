@@ -2,8 +2,8 @@ import ./metals { Metal }
 
 const stack: List<Metal> = [:copper, :silver, :copper, :silver, :copper, :silver, :copper, :gold]
 
-fn roll(edit sheet: Sheet) {
-  var pass = Pass(sheet)
+fn roll(edit sheet: Sheet, stop: Stop = usual_stop) {
+  var pass = Pass(sheet, stop)
   while not pass.is_done() { pass.step(edit sheet) }
 }
 
@@ -105,8 +105,21 @@ test "copper takes three passes, and cracks on the fourth unless it's heated fir
   expect cold.cells.any(cell => cell.crack > 0)
 }
 
-test "the sheet stops getting thinner at the narrowest gap" {
+test "the sheet stops getting thinner at the usual stop" {
   var sheet = Sheet([:gold, :silver])
   for _ in 0..10 { roll(edit sheet) }
-  expect narrowest_gap - 5 <= sheet.mean_thickness() <= narrowest_gap
+  expect 1395 <= sheet.mean_thickness() <= 1400
+}
+
+// Cells stretch in whole steps, and one of those is up to a 290th of the thickness.
+test "a sheet ends at its stop, however often bumps are rolled out of it" (stop: Stop) {
+  set_time_limit(2m)
+  var sheet = Sheet([:gold, :silver])
+  for _ in 0..14 {
+    sheet.bend(5000, 900)
+    roll(edit sheet, stop)
+  }
+
+  expect not can_roll(sheet, stop)
+  expect sheet.cells.all(cell => stop - stop / 290 - 5 <= cell.thickness() <= stop)
 }

@@ -1,6 +1,6 @@
 // The jobs that take the whole sheet. Each one sweeps along it from left to right.
 import shading { mix, noise, saturate, sin, smoothstep, vec2 }
-import ../rules/mill { Pass, bite }
+import ../rules/mill { Pass, Stop, bite, usual_stop }
 import ../rules/sheet {
   cell_count, column_count, is_cold_worked_from, is_reshaped_from, is_softened_from,
 }
@@ -34,10 +34,10 @@ pub type Job {
     :polish => @chore is :polish
   }
 
-// `seed` decides where the hammer falls.
-pub fn Job.new(chore: Chore, piece: Piece, seed: F32 = 0) -> Job {
+// `seed` decides where the hammer falls, and `stop` how far the rollers may close.
+pub fn Job.new(chore: Chore, piece: Piece, seed: F32 = 0, stop: Stop = usual_stop) -> Job {
   plan: Plan = match chore {
-    :roll => :roll(Pass(piece.sheet))
+    :roll => :roll(Pass(piece.sheet, stop))
     :heat => :heat
     :hammer => :hammer(seed)
     :grind => :grind(grinding_level(piece))

@@ -1,10 +1,11 @@
 // The jobs that have been accepted, and aren't done yet.
+import ../rules/mill { Stop }
 import ./jobs { Chore }
 
 pub const most_waiting = 12
 
-// A job that's asked for later has a higher `number`.
-pub data Request { chore: Chore, number: Int }
+// A job that's asked for later has a higher `number`. A roll keeps the `stop` that was set then.
+pub data Request { chore: Chore, number: Int, stop: Stop }
 
 // The first of the `requests` is under way, or starts with the next frame, and the rest wait behind
 // it. It `is_closed` from a refusal until it's empty, since a later job may rely on the refused

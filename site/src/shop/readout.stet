@@ -1,7 +1,7 @@
 // The figures that the page shows about a piece.
 import ../rules/cell { Cell }
 import ../rules/metals { Metal }
-import ../rules/mill { Pass, can_roll }
+import ../rules/mill { Pass, Stop, can_roll, usual_stop }
 import ../rules/sheet { Account, cell_count }
 import ./piece { Piece }
 
@@ -26,9 +26,9 @@ pub data Readout {
 }
 
 // `rolling` is the pass that's under way, since a half-rolled sheet would look like a carved one.
-pub fn Readout.of(piece: Piece, rolling: Pass? = none) -> Readout {
+pub fn Readout.of(piece: Piece, rolling: Pass? = none, stop: Stop = usual_stop) -> Readout {
   spec cells = piece.sheet.cells
-  spec coming = next_pass(piece, rolling)
+  spec coming = next_pass(piece, rolling, stop)
 
   // No crack goes unreported, and nor does overworked metal.
   claim result.cracked == (cells.count(cell => cell.crack > 0) * 100).ceil_div(cell_count)
@@ -52,14 +52,14 @@ pub fn Readout.of(piece: Piece, rolling: Pass? = none) -> Readout {
 
   claim if result.temper is :fragile { cells.any(cell => coming.likely_work(cell) > cell.limit) }
 
-  claim result.can_roll == can_roll(piece.sheet)
+  claim result.can_roll == cells.any(cell => cell.top() > stop)
 
   // The ledger has an account for each of the stack's metals, and for no other.
   claim result.accounts.map(((metal, _)) => metal)
     == Metal.all.filter(metal => piece.sheet.stack.has(metal))
   claim every (metal, account) in result.accounts { account == piece.sheet.account(metal) }
 
-  pass = next_pass(piece, rolling)
+  pass = next_pass(piece, rolling, stop)
   var hardness = 0, temper = Temper.soft, cracked = 0
   for cell in piece.sheet.cells {
     hardness = max(hardness, cell.work * 100 / max(cell.limit, 1))
@@ -72,7 +72,7 @@ pub fn Readout.of(piece: Piece, rolling: Pass? = none) -> Readout {
   Readout {
     length: F64(piece.layout.right - piece.layout.left),
     thickness: F64(piece.thickness),
-    can_roll: can_roll(piece.sheet),
+    can_roll: can_roll(piece.sheet, stop),
     hardness,
     temper,
     cracked: (cracked * 100).ceil_div(cell_count),
@@ -80,8 +80,8 @@ pub fn Readout.of(piece: Piece, rolling: Pass? = none) -> Readout {
   }
 }
 
-fn next_pass(piece: Piece, rolling: Pass?) -> Pass {
-  if rolling is some(pass) { pass.next() } else { Pass(piece.sheet) }
+fn next_pass(piece: Piece, rolling: Pass?, stop: Stop) -> Pass {
+  if rolling is some(pass) { pass.next(stop) } else { Pass(piece.sheet, stop) }
 }
 
 // Pressing a thin bump flat can be too much for it, however soft it is.

@@ -2,6 +2,7 @@
 // back.
 import extra/undo { History }
 import ../rules/metals { Stack }
+import ../rules/mill { Stop, usual_stop }
 import ../rules/sheet { Sheet, is_cold_worked_from, is_made_from }
 import ./jeweler { Jeweler }
 import ./jobs { Chore }
@@ -13,7 +14,7 @@ import ./workshop { Hand, Snapshot, Workshop, has_flame }
 // Each step is a copy of the whole piece, which is several megabytes.
 const most_steps = 12
 
-pub type Order = begin(Chore) | bond(Stack) | undo | redo | watch | take_over
+pub type Order = begin(Chore) | set_stop(Stop) | bond(Stack) | undo | redo | watch | take_over
 
 // What Undo or Redo brings back. It `is_mid_step` if Undo took it while the person's work was
 // going.
@@ -24,11 +25,13 @@ data Stage { bench: Snapshot, jeweler: Jeweler? = none, is_mid_step: Bool = fals
 // that Redo has `resumed` is already in the history.
 type OpenStep = begun(start: Snapshot, asked: Int) | resumed
 
-// Either the `jeweler` is at work or the person is, and `hand` is theirs.
+// Either the `jeweler` is at work or the person is, and `hand` is theirs. The `stop` is for the
+// rolls that the person orders from now on.
 pub type Session {
   pub readonly shop: Workshop,
   pub readonly jeweler: Jeweler? = none,
   pub readonly hand: Hand? = none,
+  pub readonly stop: Stop = usual_stop,
   history: History<Stage> = History.new(most_steps),
   open_step: OpenStep? = none,
   has_worked: Bool = false,
@@ -36,6 +39,7 @@ pub type Session {
   pieces_made: Int = 0,
 }
   claim @history.max_steps == most_steps
+  claim every pub method except [obey] { @stop == old @stop }
   claim if @open_step is some(:resumed) { @history.can_undo() }
 
 pub fn Session.new(stack: Stack) -> Session { Session { shop: Workshop(stack) } }
@@ -63,8 +67,12 @@ pub fn Session.obey(edit self, order: Order) -> ignorable Bool {
   claim if order is :begin(chore) {
     @shop.queue.requests
       == (old @shop).queue.requests
-        + if result { [Request { chore, number: @shop.asked }] } else { [] }
+        + if result { [Request { chore, number: @shop.asked, stop: @stop }] } else { [] }
   }
+
+  // Neither Undo nor a new stack changes the stop, and setting it changes no job.
+  claim @stop == if order is :set_stop(stop) { stop } else { old @stop }
+  claim if order is :set_stop(_) { identical(@shop, old @shop) }
 
   claim if order is :bond(stack) { identical(@shop.piece.sheet, Sheet(stack)) }
   claim if order is :begin(_) | :take_over { identical(@shop.piece.sheet, (old @shop).piece.sheet) }
@@ -73,12 +81,13 @@ pub fn Session.obey(edit self, order: Order) -> ignorable Bool {
     :begin(chore) => {
       @dismiss_jeweler()
       @begin_step()
-      if @shop.begin(chore) { return true }
+      if @shop.begin(chore, @stop) { return true }
 
       // Undoing this step mustn't end the refusal, if that brings back jobs from before it.
       if edit @open_step is some(:begun(start, _)) { start.note_refusal() }
       return false
     }
+    :set_stop(stop) => @stop = stop
     :bond(stack) => {
       @put_away()
       @shop.put_on_bench(Piece(stack))

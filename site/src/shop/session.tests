@@ -513,3 +513,39 @@ test "a job that the jeweler left doesn't keep up a refusal once a person's are 
   session.obey(:undo)
   expect session.shop.job is not none and session.obey(:begin(:roll))
 }
+
+fn order_rolls_to_five(edit session: Session) {
+  session.obey(:set_stop(5000))
+  for chore in [Chore.roll, :heat, :roll, :roll] { session.obey(:begin(chore)) }
+  session.step(none, 0.5)
+  session.obey(:set_stop(1400))
+}
+
+// A third pass would have spoiled the polish.
+test "a Roll keeps its stop while it waits and through Undo and Redo, or is skipped" {
+  var session = Session([:copper, :silver])
+  order_rolls_to_five(edit session)
+  for order in each<List<Order>>([], [:undo, :redo], [:bond([:gold, :brass]), :undo]) {
+    session.obey(order)
+    session.step(none, 0.1)
+  }
+
+  session.obey(:begin(:polish))
+  session.obey(:set_stop(5000))
+  session.obey(:begin(:roll))
+  session.obey(:set_stop(1400))
+  wait_until_idle(edit session)
+  expect session.shop.piece.sheet.cells.all(cell => cell.thickness() == 5000)
+  expect session.shop.piece.finishes[0].polish == 1
+
+  while session.can_undo() { session.obey(:undo) }
+  expect session.shop.piece == Piece([:copper, :silver]) and session.stop == 1400
+}
+
+test "the jeweler ignores a person's stop, and isn't sent away by it" {
+  var session = Session([:copper, :silver])
+  session.obey(:watch)
+  session.obey(:set_stop(6000))
+  while session.jeweler?.is_admiring() == false { session.step(none, 0.2) }
+  expect session.jeweler is not none and session.shop.piece.thickness < 3.7 and session.stop == 6000
+}

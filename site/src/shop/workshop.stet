@@ -1,7 +1,7 @@
 // All that happens on the bench, from one moment to the next.
 import shading { Vec2, random, vec2 }
 import ../rules/metals { Stack }
-import ../rules/mill { can_roll }
+import ../rules/mill { Pass, Stop, can_roll, usual_stop }
 import ../rules/sheet { is_cold_worked_from, is_made_from }
 import ./jobs { Chore, Job }
 import ./layout { half_width }
@@ -23,7 +23,14 @@ pub type Snapshot {
   job: Job? = none,
   queue: Queue = Queue(),
 }
-  claim if @job is some(job) { @queue.requests.first()?.chore == job.chore }
+  claim if @job is some(job) { is_as_ordered(job, @queue) }
+
+// The job under way is the first that was asked for, and its rollers are no closer than its stop.
+spec fn is_as_ordered(job: Job, queue: Queue) -> Bool {
+  request = queue.requests.first() else return false
+  job.chore == request.chore
+    and if job.pass() is some(pass) { pass.stop == request.stop and pass.gap >= request.stop }
+}
 
 pub spec fn Snapshot.is_of(self, shop: Workshop) -> Bool {
   identical(@piece.sheet, shop.piece.sheet)
@@ -54,7 +61,7 @@ pub type Workshop {
   last_to_change: Int = 0,
   seed: Int,
 }
-  claim if @job is some(job) { @queue.requests.first()?.chore == job.chore }
+  claim if @job is some(job) { is_as_ordered(job, @queue) }
   claim every pub method {
     @version > old @version or (@version == old @version and identical(@piece, old @piece))
   }
@@ -69,9 +76,9 @@ pub fn Workshop.new(stack: Stack, seed: Int = 0) -> Workshop {
 
 // Jobs are done one at a time, in the order that they were asked for. Returns false if this one is
 // refused.
-pub fn Workshop.begin(edit self, chore: Chore) -> ignorable Bool {
+pub fn Workshop.begin(edit self, chore: Chore, stop: Stop = usual_stop) -> ignorable Bool {
   @asked += 1
-  @queue.add(Request { chore, number: @asked })
+  @queue.add(Request { chore, number: @asked, stop })
 }
 
 pub fn Workshop.is_idle(self) -> Bool { @stroke is none and @queue.is_empty() }
@@ -119,13 +126,17 @@ pub fn Workshop.step(edit self, hand: Hand?, seconds: F32) {
   claim has_flame(old self, hand) or is_cold_worked_from(@piece.sheet, (old @piece).sheet)
 
   // However a roll was ordered, it only starts on a sheet that the rollers would touch.
-  claim before Job.new(chore, piece, _) { chore is not :roll or can_roll(piece.sheet) }
+  claim before Job.new(chore, piece, _, stop) { chore is not :roll or can_roll(piece.sheet, stop) }
+
+  // The rollers never close past the stop that their roll was ordered with.
+  claim before Pass.step(pass, _) { pass.gap >= (old @queue).requests[0].stop }
 
   // A job only leaves the queue from its front, once it's done or has nothing to press on.
   claim identical(@queue, old @queue) or @queue.requests == (old @queue).requests[1..]
   claim before Queue.finish_first(queue) {
     last Job.is_done returned true
-      or (last can_roll returned false and queue.requests.first()?.chore == :roll)
+      or (last can_roll(stop: queue.requests[0].stop) returned false
+        and queue.requests.first()?.chore == :roll)
   }
 
   // Time alone does nothing to it.
@@ -153,12 +164,12 @@ pub fn Workshop.as_used(self, hand: Hand) -> Hand {
 }
 
 fn Workshop.run_job(edit self, seconds: F32) {
-  Request { chore, number } = @queue.requests.first() else return
+  Request { chore, number, stop } = @queue.requests.first() else return
   if @job is none {
-    if chore is :roll and not can_roll(@piece.sheet) { return @queue.finish_first() }
+    if chore is :roll and not can_roll(@piece.sheet, stop) { return @queue.finish_first() }
 
     // The hammer falls the same way however long it has waited, even through an Undo.
-    @job = Job(chore, @piece, seed: random(@seed + number) * 200)
+    @job = Job(chore, @piece, seed: random(@seed + number) * 200, stop: stop)
   }
 
   if edit @job is some(job) {

@@ -46,7 +46,7 @@ type Events = List<Event> where it.size <= 6
 
 // Runs the first of the jobs that were accepted, which has to be this one.
 fn finish(edit shop: Workshop, chore: Chore) {
-  is_skipped = shop.job is none and chore is :roll and not can_roll(shop.piece.sheet)
+  is_skipped = shop.job is none and chore is :roll and not can_roll(shop.piece.sheet, 1400)
   shop.step(none, 0.01)
   expect shop.job?.chore == if is_skipped { none } else { chore }
   if not is_skipped { shop.step(none, 10) }
@@ -67,7 +67,7 @@ test "whenever jobs are ordered, they're done in order, and none with an earlier
       :finish(count) => for _ in 0..min(count, accepted.size) {
         finish(edit shop, accepted.remove(0))
       }
-      :begin_next => if can_roll(shop.piece.sheet) { shop.step(none, 0.01) }
+      :begin_next => if can_roll(shop.piece.sheet, 1400) { shop.step(none, 0.01) }
     }
   }
 
