@@ -31,7 +31,9 @@ main { display: grid; grid-template: "bench panel" minmax(0, 1fr) "section panel
 .toolbar button svg { width: 1.25rem; height: 1.25rem; }
 .toolbar button[aria-pressed=true] { background: var(--primary); color: var(--primary-foreground); }
 .toolbar .chores svg { color: var(--primary-text); }
-.toolbar .size { width: 5.5rem; gap: 0; font-size: 0.75rem; text-align: center; }
+.toolbar :is(.size, .stop) { width: 5.5rem; gap: 0; font-size: 0.75rem; text-align: center; }
+.toolbar .stop { align-self: center; width: 7rem; white-space: nowrap; }
+.toolbar .stop b { font-weight: inherit; font-variant-numeric: tabular-nums; color: var(--primary-text); }
 
 aside { grid-area: panel; display: flex; flex-direction: column; gap: 1.25rem; padding: 1.1rem; overflow-y: auto; border-left: 1px solid var(--border); }
 aside > :not(dialog) { flex: none; margin: 0; }

@@ -1,5 +1,5 @@
 // Tests of what the page does with the jobs that a person orders.
-import test_tabs { BrowserTab, css, wait }
+import test_tabs { BrowserTab, css, role, wait }
 import ./page/toolbar { face_of_chore }
 import ./shop/jobs { Chore }
 import ./viewer { hold, open_billet, point }
@@ -153,4 +153,45 @@ test "however long its key or its button is held, each job is ordered once" {
   tab.focus("Undo")
   hold_key(tab, "enter", 300ms)
   expect gauges(tab)[0] == "56 mm" and waiting(tab) == []
+}
+
+test "Rolls keep the stop that they were ordered with, which Undo and a new stack leave alone" {
+  set_time_limit(10m)
+  tab = open_billet()
+  expect tab.value("Stop at") == "1.4"
+  tab.type("Stop at", "5")
+  for key in "rhrr".chars { tab.press("{key}") }
+  tab.type("Stop at", "1.4")
+  wait(7s)
+  expect gauges(tab) == ["78 mm", "5.0 mm", "0%"] and waiting(tab) == [] and tab.is_enabled("Roll")
+
+  tab.click("Undo")
+  wait(100ms)
+  expect gauges(tab) == ["56 mm", "7.0 mm", "0%"] and tab.value("Stop at") == "1.4"
+
+  tab.type("Stop at", "6")
+  tab.click("New stack")
+  tab.click("Bond the stack")
+  tab.click("Roll")
+  wait(3s)
+  expect gauges(tab) == ["65 mm", "6.0 mm", "0%"] and tab.texts(css(".stop b")) == ["6.0 mm"]
+}
+
+test "Roll is disabled at the stop, and says why, until the arrow keys lower it" {
+  set_time_limit(10m)
+  tab = open_billet()
+  tab.type("Stop at", "5.7")
+  tab.press("r")
+  wait(3s)
+  tab.hover("Roll")
+  wait(500ms)
+  expect tab.is_disabled("Roll")
+  expect tab.has_text(role(:tooltip), "No part of the sheet stands over the stop, at 5.7 mm.")
+
+  tab.press_in("Stop at", "left")
+  wait(100ms)
+  expect tab.is_enabled("Roll") and tab.texts(css(".stop b")) == ["5.6 mm"]
+  tab.press("r")
+  wait(3s)
+  expect gauges(tab)[1] == "5.6 mm" and tab.is_disabled("Roll")
 }

@@ -1,5 +1,6 @@
 // What the person is doing, for the frame loop to act on.
 import shading { Vec2, saturate, vec2 }
+import ../rules/mill { Stop, usual_stop }
 import ../shop/session { Order }
 import ../shop/tools { Tool }
 import ./trail { Pointer, Trail }
@@ -12,6 +13,7 @@ const key_step: F32 = 1.0 / 64.0
 
 pub var tool = Tool.drill
 pub var radius = 6
+pub var stop: Stop = usual_stop
 
 var pointer = Trail()
 var orders: List<Order> = []
@@ -22,6 +24,12 @@ pub fn pick(chosen: Tool) {
 }
 
 pub fn resize(millimeters: Int) { @radius = millimeters }
+
+// It's passed on in turn with the jobs, so that each roll gets the stop that was set before it.
+pub fn set_stop(millimeters: F64) {
+  @stop = (millimeters * 10).round().to_int_clamped() * 100
+  order(:set_stop(@stop))
+}
 
 pub fn order(wanted: Order) { @orders.push(wanted) }
 

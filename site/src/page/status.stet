@@ -14,7 +14,8 @@ pub var has_own_work = false
 // This is none unless the jeweler is at work.
 pub var caption: Caption? = none
 
-var version_read = -1
+// The workshop's version and the stop, as they were for the readout.
+var last_read = (-1, 0)
 
 pub fn publish(session: Session) {
   @waiting = session.shop.queue.waiting()
@@ -22,8 +23,8 @@ pub fn publish(session: Session) {
   @can_redo = session.can_redo()
   @has_own_work = session.has_own_work()
   @caption = session.jeweler.map(it => Caption { title: it.recipe.title, remark: it.remark })
-  if @version_read != session.shop.version {
-    @readout = Readout.of(session.shop.piece, rolling: session.shop.job?.pass())
-    @version_read = session.shop.version
+  if @last_read != (session.shop.version, session.stop) {
+    @readout = Readout.of(session.shop.piece, rolling: session.shop.job?.pass(), stop: session.stop)
+    @last_read = (session.shop.version, session.stop)
   }
 }

@@ -51,10 +51,13 @@ pub view Toolbar(can_roll: Bool) {
       />
     </label>
     <div role="group" aria-label="The whole sheet" class="chores">
+      <StopSlider/>
       for chore in Chore.all {
+        is_stopped = chore is :roll and not can_roll
+        face = face_of_chore(chore)
         <Button
-          face={face_of_chore(chore)}
-          disabled={chore is :roll and not can_roll}
+          face={if is_stopped { Face { ..face, tip: @why_stopped } } else { face }}
+          disabled={is_stopped}
           on.click={controls.order(:begin(chore))}
         >
           <ChoreIcon chore={chore}/>
@@ -62,6 +65,26 @@ pub view Toolbar(can_roll: Bool) {
       }
     </div>
   </div>
+}
+
+live stop = F64(controls.stop) / 1000
+live stop_text = "{@stop.to_fixed(1)} mm"
+live why_stopped = "No part of the sheet stands over the stop, at {@stop_text}."
+
+view StopSlider() {
+  <label class="stop">
+    <span>"Stop at " <b>{@stop_text}</b></span>
+    <input
+      type="range"
+      aria-label="Stop at"
+      aria-valuetext={@stop_text}
+      min="1"
+      max="6"
+      step="0.1"
+      value={@stop}
+      on.input={controls.set_stop(value)}
+    />
+  </label>
 }
 
 view Button(face: Face, children: view(), ...button) {
