@@ -1,12 +1,25 @@
 // One cell of the sheet: a narrow pillar of metal that remembers its layers.
 //
 // Everything is a whole number, so nothing is lost to rounding. Lengths and heights are in microns.
-// All cells are equally wide, so a volume is just a length times a height.
+// An area is given as the length of a strip that's as wide as a new cell, so a volume is just an
+// area times a height.
 import ./metals { Work, most_work }
 
 pub type Microns = Int where 0 <= it <= 1_000_000
 pub type Length = Int where 1 <= it <= 1_000_000
+pub type Area = Length
 pub type Volume = Int where 1 <= it <= 1_000_000_000
+
+pub const first_width = 500
+
+// The way that the rollers run over the sheet: along its rows, or along its columns.
+pub type Axis = rows | columns
+
+// How much work a cell takes without cracking, while each axis runs from left to right.
+pub data Limits { rows: Work, columns: Work }
+
+// The ways that a cell has been rolled.
+pub data Rolled { rows: Bool = false, columns: Bool = false }
 
 // Shares are counted in parts of this.
 pub const whole = 16_384
@@ -19,93 +32,145 @@ const work_per_micron = 400
 // ever taken off the end, so they can't change order, and the last is the one that shows.
 // - `skin` is the share of that last layer that hasn't been cut away.
 // - `lift` is how far a punch has raised the underside off the bench.
-// - `work` is all the work since the last heating, and `crack` is a depth from the surface.
+// - `length` is along the cell's row, and `width` along its column, however the sheet lies.
+// - `work` is all the work since the last heating, and `rolled` is the ways that it has been rolled
+//   since then. `worked_along` is how the sheet lay for the latest of that work.
+// - `crack` is a depth from the surface.
 pub type Cell {
   pub readonly layers: List<Volume>,
   pub readonly volume: Volume,
+  pub readonly area: Area,
   pub readonly length: Length,
-  pub readonly limit: Work,
+  pub readonly width: Length = first_width,
+  pub readonly limits: Limits,
   pub readonly skin: Share = whole,
   pub readonly lift: Microns = 0,
   pub readonly work: Work = 0,
+  pub readonly rolled: Rolled = Rolled {},
+  pub readonly worked_along: Axis = :rows,
   pub readonly crack: Microns = 0,
 }
   claim @layers.size >= 1 and @volume == @layers.sum()
+  // Its sides make up its area, to within a micron of each.
+  claim @length * @width <= @area * first_width < (@length + 1) * (@width + 1)
+  // Soft metal has no memory of the rollers.
+  claim @work > 0 or @rolled == Rolled {}
 
-pub fn Cell.new(layer_count: Int, layer_volume: Volume, length: Length, limit: Work) -> Cell {
+pub fn Cell.new(layer_count: Int, layer_volume: Volume, length: Length, limits: Limits) -> Cell {
   require layer_count >= 1
   claim result.layers == List.filled(layer_count, layer_volume)
-  claim result.limit == limit and result.work == 0 and result.crack == 0
-  claim result.length == length and result.lift == 0
+  claim result.limits == limits and result.work == 0 and result.crack == 0
+  claim result.length == length and result.width == first_width and result.lift == 0
 
   Cell {
     layers: List.filled(layer_count, layer_volume),
     volume: layer_count * layer_volume,
+    area: length,
     length,
-    limit,
+    limits,
   }
 }
 
 // How much of one of the stack's layers is here.
 pub fn Cell.amount(self, layer: Int) -> Int { @layers.get(layer) else 0 }
 
-pub fn Cell.thickness(self) -> Int { @volume / @length }
+pub fn Cell.thickness(self) -> Int { @volume / @area }
 
 // The height of the surface above the bench.
 pub fn Cell.top(self) -> Int { @lift + @thickness() }
 
-pub spec fn is_thicker(a: Cell, b: Cell) -> Bool { a.volume * b.length > b.volume * a.length }
-
-// What working a cell may do to it. It keeps the same layers and gets no softer. A crack only
-// begins or deepens if the work since the last heating is past the limit, and any more work that
-// ends past the limit leaves one.
-pub spec fn is_worked_from(after: Cell, before: Cell) -> Bool {
-  after.layers.size == before.layers.size
-    and after.limit == before.limit
-    and after.work >= before.work
-    and after.length >= before.length
-    and after.skin == before.skin
-    and (after.crack == before.crack or after.crack > before.crack and after.work > after.limit)
-    and (after.crack > 0 or after.work == before.work or after.work <= after.limit)
+pub fn Cell.size_along(self, axis: Axis) -> Length {
+  if axis is :rows { @length } else { @width }
 }
 
-// Bending moves no metal in or out, and all of it counts as work.
-pub spec fn is_bent_from(after: Cell, before: Cell, lift: Microns) -> Bool {
+pub fn Cell.limit_along(self, axis: Axis) -> Work {
+  if axis is :rows { @limits.rows } else { @limits.columns }
+}
+
+// The limit that its latest work was held to. Turning the sheet doesn't change this.
+pub fn Cell.limit(self) -> Work { @limit_along(@worked_along) }
+
+// How many times as much the rollers harden it as they would if it had just been heated. Metal
+// resents a change of direction.
+pub fn Cell.resentment(self, axis: Axis) -> Int {
+  was_rolled_across = if axis is :rows { @rolled.columns } else { @rolled.rows }
+  if was_rolled_across { 2 } else { 1 }
+}
+
+fn Rolled.and_along(self, axis: Axis) -> Rolled {
+  Rolled { rows: @rows or axis is :rows, columns: @columns or axis is :columns }
+}
+
+pub spec fn is_thicker(a: Cell, b: Cell) -> Bool { a.volume * b.area > b.volume * a.area }
+
+// What working a cell may do to it, while `axis` runs from left to right. It keeps the same layers,
+// gets no softer, and only grows that way. A crack only begins or deepens if the work since the
+// last heating is past the limit, and any more work that ends past the limit leaves one.
+pub spec fn is_worked_from(after: Cell, before: Cell, axis: Axis) -> Bool {
+  limit = before.limit_along(axis)
+  after.layers.size == before.layers.size
+    and after.limits == before.limits
+    and after.work >= before.work
+    and after.worked_along == (if after.work > before.work { axis } else { before.worked_along })
+    and (after.rolled == before.rolled or after.rolled == before.rolled.and_along(axis))
+    and after.area >= before.area
+    and after.length >= before.length
+    and after.width >= before.width
+    and (if axis is :rows { after.width == before.width } else { after.length == before.length })
+    and after.skin == before.skin
+    and (after.crack == before.crack or after.crack > before.crack and after.work > limit)
+    and (after.crack > 0 or after.work == before.work or after.work <= limit)
+}
+
+// A cell that the rollers harden at all remembers which way they ran.
+pub spec fn is_rolled_from(after: Cell, before: Cell, axis: Axis) -> Bool {
+  is_worked_from(after, before, axis)
+    and (after.work == before.work or after.rolled == before.rolled.and_along(axis))
+}
+
+// Bending moves no metal in or out, and all of it counts as work, `times` over.
+pub spec fn is_bent_from(after: Cell, before: Cell, lift: Microns, times: Int) -> Bool {
   after.lift == lift
-    and (after.layers, after.length) == (before.layers, before.length)
-    and after.work == min(before.work + before.bending_work(lift), most_work)
+    and (after.layers, after.area) == (before.layers, before.area)
+    and (after.length, after.width) == (before.length, before.width)
+    and after.work == min(before.work + times * before.bending_work(lift), most_work)
 }
 
 // A cell that already fits is left alone. Any other is drawn out just far enough, and gets harder.
-pub spec fn is_squeezed_from(after: Cell, before: Cell, thickness: Length) -> Bool {
-  if before.volume <= before.length * thickness { return identical(after, before) }
-  (after.length - 1) * thickness < after.volume <= after.length * thickness
+pub spec fn is_squeezed_from(after: Cell, before: Cell, thickness: Length, axis: Axis) -> Bool {
+  if before.volume <= before.area * thickness { return identical(after, before) }
+  strain = before.resentment(axis) * before.stretching_work(after.area)
+  (after.area - 1) * thickness < after.volume <= after.area * thickness
     and (after.layers, after.lift) == (before.layers, before.lift)
     and after.work >= min(before.work + 1, most_work)
+    and after.work == min(before.work + strain, most_work)
 }
 
 // The cell covers as much of the bench as it did, and is as far off it.
 pub spec fn lies_as(after: Cell, before: Cell) -> Bool {
-  (after.length, after.lift) == (before.length, before.lift)
+  (after.area, after.length, after.width, after.lift)
+    == (before.area, before.length, before.width, before.lift)
 }
 
 // What cutting `volume` off a cell does to it. Every layer under the new surface is as it was, the
 // metal is just as hard, and a crack only loses the depth that was cut away.
 pub spec fn is_cut_from(after: Cell, before: Cell, volume: Size) -> Bool {
   surface = after.layers.size - 1
-  depth = (before.volume - after.volume).ceil_div(before.length)
+  depth = (before.volume - after.volume).ceil_div(before.area)
   after.volume == max(before.volume - volume, 1)
     and surface < before.layers.size
     and (every k in 0..surface { after.layers[k] == before.layers[k] })
     and after.layers[surface] <= before.layers[surface]
-    and (after.work, after.limit) == (before.work, before.limit)
+    and (after.work, after.limits) == (before.work, before.limits)
+    and (after.rolled, after.worked_along) == (before.rolled, before.worked_along)
     and lies_as(after, before)
     and after.crack == max(before.crack - depth, 0)
 }
 
-// Heating makes the metal soft again, and that's all. It doesn't close a crack.
+// Heating makes the metal soft again, with no memory of the rollers, and that's all. It doesn't
+// close a crack.
 pub spec fn is_annealed_from(after: Cell, before: Cell) -> Bool {
-  identical(after, Cell { ..before, work: 0 })
+  identical(after, Cell { ..before, work: 0, rolled: Rolled {} })
 }
 
 // Cuts `volume` off the top, and adds it to each layer's shavings. It always leaves a speck of the
@@ -120,7 +185,7 @@ pub fn Cell.cut(edit self, volume: Size, edit shavings: List<Size>) {
 
   var left = min(volume, @volume - 1)
   @volume -= left
-  @crack = max(@crack - left.ceil_div(@length), 0)
+  @crack = max(@crack - left.ceil_div(@area), 0)
   while left >= @layers[@layers.size - 1] {
     invariant left >= 0 and @layers.sum() == @volume + left
 
@@ -143,16 +208,35 @@ pub fn Cell.cut(edit self, volume: Size, edit shavings: List<Size>) {
 }
 
 // This is the only way in which work is added, or a crack is made.
-fn Cell.harden(edit self, strain: Size) {
+fn Cell.harden(edit self, strain: Size, axis: Axis) {
   claim @work == min(old @work + strain, most_work)
   claim (@crack > old @crack)
-    == (@work > old @work and @work > @limit and old @crack < deepest_crack)
-  claim identical(self, Cell { ..old self, work: @work, crack: @crack }) and @crack >= old @crack
+    == (@work > old @work and @work > @limit_along(axis) and old @crack < deepest_crack)
+  claim @worked_along == if @work > old @work { axis } else { old @worked_along }
+  claim identical(self, Cell {
+    ..old self,
+    work: @work,
+    worked_along: @worked_along,
+    crack: @crack,
+  })
+
+  claim @crack >= old @crack
 
   work = min(@work + strain, most_work)
-  excess = work - max(@work, @limit)
+  if work == @work { return }
+  excess = work - max(@work, @limit_along(axis))
   if excess > 0 and @crack < deepest_crack { @crack += excess.ceil_div(work_per_micron) }
-  @work = work
+  (@work, @worked_along) = (work, axis)
+}
+
+// All of a pass's work goes through here, whether it's pressing, pushing or stretching.
+fn Cell.harden_in_rollers(edit self, strain: Size, axis: Axis) {
+  claim @work == min(old @work + (old self).resentment(axis) * strain, most_work)
+  claim is_rolled_from(self, old self, axis)
+
+  if strain == 0 { return }
+  @harden(@resentment(axis) * strain, axis)
+  @rolled = @rolled.and_along(axis)
 }
 
 const deepest_crack = 3000
@@ -160,16 +244,27 @@ const deepest_crack = 3000
 pub fn Cell.anneal(edit self) {
   claim is_annealed_from(self, old self)
 
-  @work = 0
+  (@work, @rolled) = (0, Rolled {})
 }
 
-// Raises the cell off the bench, as a punch does from behind, or presses it back down.
-pub fn Cell.bend_to(edit self, lift: Microns) {
-  claim is_bent_from(self, old self, lift) and is_worked_from(self, old self)
+// Raises the cell off the bench, as a punch does from behind.
+pub fn Cell.bend_to(edit self, lift: Microns, axis: Axis) {
+  claim is_bent_from(self, old self, lift, 1) and is_worked_from(self, old self, axis)
+  claim @rolled == old @rolled
 
   strain = @bending_work(lift)
   @lift = lift
-  @harden(strain)
+  @harden(strain, axis)
+}
+
+// Presses it back down, as the rollers do.
+pub fn Cell.flatten(edit self, axis: Axis) {
+  claim is_bent_from(self, old self, 0, (old self).resentment(axis))
+  claim is_rolled_from(self, old self, axis)
+
+  strain = @bending_work(0)
+  @lift = 0
+  @harden_in_rollers(strain, axis)
 }
 
 // Bending a cell by its own thickness works it as much as stretching it by 15%.
@@ -177,21 +272,28 @@ pub fn Cell.bending_work(self, lift: Microns) -> Size {
   (lift - @lift).abs() * 150_000 / max(@thickness(), 1)
 }
 
-// Lengthens the cell until it's no thicker than `thickness`.
-pub fn Cell.squeeze_to(edit self, thickness: Length) {
-  claim is_squeezed_from(self, old self, thickness) and is_worked_from(self, old self)
+// Draws the cell out along an axis, until it's no thicker than `thickness`.
+pub fn Cell.squeeze_to(edit self, thickness: Length, axis: Axis) {
+  claim is_squeezed_from(self, old self, thickness, axis) and is_rolled_from(self, old self, axis)
 
-  length = @volume.ceil_div(thickness)
-  if length <= @length { return }
-  strain = (length - @length) * 2_000_000 / (length + @length)
-  @length = length
-  @harden(strain)
+  area = @volume.ceil_div(thickness)
+  if area <= @area { return }
+  strain = @stretching_work(area)
+  @area = area
+  match axis {
+    :rows => @length = area * first_width / @width
+    :columns => @width = area * first_width / @length
+  }
+
+  @harden_in_rollers(strain, axis)
 }
+
+fn Cell.stretching_work(self, area: Area) -> Int { (area - @area) * 2_000_000 / (area + @area) }
 
 // Pushes metal out of `high` and into `low`, if that's thinner, but never so much that they trade
 // places. Only the layers that both cells have can flow, each into its own kind. So the floor of a
 // hollow is lifted from beneath, and the layers that a tool has laid bare stay on top.
-pub fn push(edit high: Cell, edit low: Cell) {
+pub fn push(edit high: Cell, edit low: Cell, axis: Axis) {
   claim every k: Int {
     high.amount(k) + low.amount(k) == (old high).amount(k) + (old low).amount(k)
   }
@@ -203,9 +305,9 @@ pub fn push(edit high: Cell, edit low: Cell) {
     identical(high, old high) and identical(low, old low)
   }
 
-  claim is_worked_from(high, old high) and is_worked_from(low, old low)
+  claim is_rolled_from(high, old high, axis) and is_rolled_from(low, old low, axis)
 
-  excess = (high.volume * low.length - low.volume * high.length) / (high.length + low.length)
+  excess = (high.volume * low.area - low.volume * high.area) / (high.area + low.area)
   if excess <= 0 { return }
   share = min(excess * whole / min(high.volume, low.volume), whole / 2)
   if share == 0 { return }
@@ -220,8 +322,8 @@ pub fn push(edit high: Cell, edit low: Cell) {
 
   high.volume -= moved
   low.volume += moved
-  high.harden(moved * flow_work / high.volume)
-  low.harden(moved * flow_work / low.volume)
+  high.harden_in_rollers(moved * flow_work / high.volume, axis)
+  low.harden_in_rollers(moved * flow_work / low.volume, axis)
 }
 
 // Metal that only passes through a cell works it far less than stretching does.

@@ -67,7 +67,7 @@ spec fn differs_only_in_columns(after: Sheet, before: Sheet, first: Int, last: I
 spec fn fits(sheet: Sheet, column: Int, gap: Length) -> Bool {
   every at in 0..cell_count {
     if column * row_count <= at < (column + 1) * row_count {
-      sheet.cells[at].volume <= sheet.cells[at].length * gap
+      sheet.cells[at].volume <= sheet.cells[at].area * gap
     }
   }
 }
@@ -101,7 +101,7 @@ fn flatten(edit sheet: Sheet, column: Int) {
   claim is_reshaped_from(sheet, old sheet)
   claim differs_only_in_columns(sheet, old sheet, column, column)
 
-  for row in 0..row_count { sheet.bend(index_of(column, row), 0) }
+  for row in 0..row_count { sheet.flatten(index_of(column, row)) }
 }
 
 fn level_across(edit sheet: Sheet, column: Int, is_downward: Bool) {
@@ -134,7 +134,7 @@ fn stretch(edit sheet: Sheet, column: Int, gap: Length, stop: Stop) {
   for row, thickness in thicknesses {
     invariant every at in 0..cell_count {
       if column * row_count <= at < column * row_count + row {
-        sheet.cells[at].volume <= sheet.cells[at].length * gap
+        sheet.cells[at].volume <= sheet.cells[at].area * gap
       }
     }
 

@@ -1,25 +1,25 @@
-// The sheet and its shavings. Other modules can only change a Sheet through the five methods at the
-// end, so the rules here hold whatever the tools and the rollers do.
+// The sheet and its shavings. Other modules can only change a Sheet through the seven methods at
+// the end, so the rules here hold whatever the tools and the rollers do.
 import ./cell {
-  Cell, Length, Microns, Volume, is_annealed_from, is_bent_from, is_cut_from, is_squeezed_from,
-  is_thicker, is_worked_from, lies_as, push,
+  Cell, Length, Limits, Microns, Volume, first_width, is_annealed_from, is_rolled_from,
+  is_bent_from, is_cut_from, is_squeezed_from, is_thicker, is_worked_from, lies_as, push,
 }
+import ./lie { Lie, turned }
 import ./metals { Metal, Stack, limit_of }
 
 // Cells start out short, because they stretch along with the sheet. A new billet is square.
 pub const column_count = 224
 pub const row_count = 112
 pub const cell_count = column_count * row_count
-pub const cell_width = 500
 pub const first_length = 250
 pub const first_thickness = 7000
 
 // The volume of a cubic millimeter, in the cells' units.
-pub const cubic_millimeter = 1_000_000_000 / cell_width
+pub const cubic_millimeter = 1_000_000_000 / first_width
 
 pub type Index = Int where 0 <= it < cell_count
 
-// Cells are kept column by column, in the order that they meet the rollers.
+// Cells are kept column by column, however the sheet lies.
 pub fn index_of(column: Int, row: Int) -> Index { column * row_count + row }
 
 // `shavings[k]` is all that has been cut from the stack's layer k.
@@ -27,6 +27,7 @@ pub type Sheet {
   pub readonly stack: Stack,
   pub readonly cells: List<Cell>,
   pub readonly shavings: List<Size>,
+  pub readonly lie: Lie = :unturned,
 }
   claim @cells.size == cell_count and @shavings.size == @stack.size
   // Every layer is accounted for, so no metal is made, lost or moved into another layer.
@@ -35,11 +36,22 @@ pub type Sheet {
   }
   // No cell has a layer that the stack doesn't, or cracks sooner than the stack's metals would.
   claim every cell in @cells {
-    cell.layers.size <= @stack.size and cell.limit >= limit_of(@stack)
+    cell.layers.size <= @stack.size
+      and min(cell.limits.rows, cell.limits.columns) >= limit_of(@stack)
+  }
+  // Along the back and the front, however it lies, it's just as brittle as its most brittle metal.
+  claim every at, cell in @cells {
+    (if is_at_an_end(at % row_count, row_count) { cell.limits.rows == limit_of(@stack) })
+      and (if is_at_an_end(at / row_count, column_count) {
+        cell.limits.columns == limit_of(@stack)
+      })
   }
   // These cover any method that's added later, too.
   claim every method { follows(self, old self) }
   claim every method except [anneal] { stays_hard(self, old self) }
+  claim every method except [turn] { @lie == old @lie }
+
+spec fn is_at_an_end(k: Int, count: Int) -> Bool { k == 0 or k == count - 1 }
 
 // How much each cell of a new billet has of each layer.
 fn layer_volume(stack: Stack) -> Volume {
@@ -56,30 +68,32 @@ pub fn Sheet.new(stack: Stack) -> Sheet {
   // It's flat, and every cell has an equal share of every layer.
   claim every cell in result.cells {
     cell.layers == List.filled(stack.size, layer_volume(stack))
-      and cell.length == first_length
+      and (cell.length, cell.width) == (first_length, first_width)
       and cell.lift == 0
-  }
-
-  // Along its two long edges, it's just as brittle as its most brittle metal.
-  claim every at, cell in result.cells {
-    if at % row_count == 0 or at % row_count == row_count - 1 { cell.limit == limit_of(stack) }
   }
 
   (volume, limit) = (layer_volume(stack), limit_of(stack))
   var billet = List<Cell>()
   for at in 0..cell_count {
-    billet.push(Cell(stack.size, volume, first_length, limit + support(at % row_count)))
+    limits = Limits {
+      rows: limit + support(at % row_count, row_count, first_width),
+      columns: limit + support(at / row_count, column_count, first_length),
+    }
+
+    billet.push(Cell(stack.size, volume, first_length, limits))
   }
 
   Sheet { stack, cells: billet, shavings: List.filled(stack.size, 0) }
 }
 
 // Metal that's held on both sides takes more work, so cracks start at the edges and spread inward.
-fn support(row: Int) -> Size { min(row, row_count - 1 - row) * 9000 }
+fn support(lane: Int, count: Int, spacing: Int) -> Size {
+  min(lane, count - 1 - lane) * spacing * 18
+}
 
 // In microns. A cell counts for as much as it covers.
 pub fn Sheet.mean_thickness(self) -> Int {
-  @cells.sum(cell => cell.volume) / @cells.sum(cell => cell.length)
+  @cells.sum(cell => cell.volume) / @cells.sum(cell => cell.area)
 }
 
 // ## Where each metal is
@@ -119,13 +133,15 @@ pub fn Sheet.account(self, metal: Metal) -> Account {
 // ## Changing it
 
 // The rules that every change keeps. A cell never gains a layer, and it only gets a new or a deeper
-// crack if it has had more work since its last heating than its limit, which never changes.
+// crack if it has had more work since its last heating than its limit as the sheet lay.
 pub spec fn follows(after: Sheet, before: Sheet) -> Bool {
   after.stack == before.stack and every at in 0..cell_count {
     after.cells[at].layers.size <= before.cells[at].layers.size
-      and after.cells[at].limit == before.cells[at].limit
+      and after.cells[at].limits == before.cells[at].limits
       and (after.cells[at].crack <= before.cells[at].crack
-        or after.cells[at].work > after.cells[at].limit >= limit_of(after.stack))
+        or after.cells[at].work
+          > after.cells[at].limit_along(before.lie.axis)
+          >= limit_of(after.stack))
   }
 }
 
@@ -133,7 +149,7 @@ pub spec fn follows(after: Sheet, before: Sheet) -> Bool {
 pub spec fn is_made_from(after: Sheet, before: Sheet) -> Bool {
   after.stack == before.stack and every at in 0..cell_count {
     after.cells[at].layers.size <= before.cells[at].layers.size
-      and after.cells[at].limit == before.cells[at].limit
+      and after.cells[at].limits == before.cells[at].limits
   }
 }
 
@@ -142,24 +158,32 @@ pub spec fn stays_hard(after: Sheet, before: Sheet) -> Bool {
   every at in 0..cell_count { after.cells[at].work >= before.cells[at].work }
 }
 
-// Any number of changes, with no heating among them.
+// Any number of changes, with no heating or turning among them.
 pub spec fn is_cold_worked_from(after: Sheet, before: Sheet) -> Bool {
-  follows(after, before) and stays_hard(after, before)
+  follows(after, before) and stays_hard(after, before) and after.lie == before.lie
 }
 
 // A change of shape alone, which makes no shavings, and leaves every cell with the layers it had.
 pub spec fn is_reshaped_from(after: Sheet, before: Sheet) -> Bool {
   after.stack == before.stack
-    and after.shavings == before.shavings
-    and every at in 0..cell_count { is_worked_from(after.cells[at], before.cells[at]) }
+    and (after.shavings, after.lie) == (before.shavings, before.lie)
+    and every at in 0..cell_count {
+      is_worked_from(after.cells[at], before.cells[at], before.lie.axis)
+    }
 }
 
 // All that a flame may do, which is to anneal some of the cells.
 pub spec fn is_softened_from(after: Sheet, before: Sheet) -> Bool {
-  after.stack == before.stack and after.shavings == before.shavings and every at in 0..cell_count {
-    identical(after.cells[at], before.cells[at])
-      or is_annealed_from(after.cells[at], before.cells[at])
-  }
+  (after.stack, after.shavings, after.lie) == (before.stack, before.shavings, before.lie)
+    and every at in 0..cell_count {
+      identical(after.cells[at], before.cells[at])
+        or is_annealed_from(after.cells[at], before.cells[at])
+    }
+}
+
+// It lies a quarter turn further round, and nothing else about it has changed.
+pub spec fn is_turned_from(after: Sheet, before: Sheet) -> Bool {
+  identical(after, Sheet { ..before, lie: turned(before.lie) })
 }
 
 pub spec fn differs_only_at(after: Sheet, before: Sheet, at: Index) -> Bool {
@@ -182,17 +206,26 @@ pub fn Sheet.anneal(edit self, at: Index) {
 }
 
 pub fn Sheet.bend(edit self, at: Index, lift: Microns) {
-  claim is_bent_from(@cells[at], (old @cells)[at], lift) and differs_only_at(self, old self, at)
-  claim is_reshaped_from(self, old self)
+  claim is_bent_from(@cells[at], (old @cells)[at], lift, 1) and differs_only_at(self, old self, at)
+  claim is_reshaped_from(self, old self) and @cells[at].rolled == (old @cells)[at].rolled
 
-  @cells[at].bend_to(lift)
+  @cells[at].bend_to(lift, @lie.axis)
+}
+
+pub fn Sheet.flatten(edit self, at: Index) {
+  claim is_bent_from(@cells[at], (old @cells)[at], 0, (old @cells)[at].resentment(@lie.axis))
+  claim is_rolled_from(@cells[at], (old @cells)[at], @lie.axis)
+  claim is_reshaped_from(self, old self) and differs_only_at(self, old self, at)
+
+  @cells[at].flatten(@lie.axis)
 }
 
 pub fn Sheet.squeeze(edit self, at: Index, thickness: Length) {
-  claim is_squeezed_from(@cells[at], (old @cells)[at], thickness)
+  claim is_squeezed_from(@cells[at], (old @cells)[at], thickness, @lie.axis)
+  claim is_rolled_from(@cells[at], (old @cells)[at], @lie.axis)
   claim is_reshaped_from(self, old self) and differs_only_at(self, old self, at)
 
-  @cells[at].squeeze_to(thickness)
+  @cells[at].squeeze_to(thickness, @lie.axis)
 }
 
 // Pushes metal from the thicker of two cells into the thinner.
@@ -213,11 +246,24 @@ pub fn Sheet.level(edit self, a: Index, b: Index) {
     is_thicker((old @cells)[a], (old @cells)[b]) and not is_thicker(@cells[b], @cells[a])
   }
 
+  axis = @lie.axis
   @cells.edit_two(a, b, (edit one, edit other) => {
-    if one.volume * other.length > other.volume * one.length {
-      push(edit one, edit other)
+    if one.volume * other.area > other.volume * one.area {
+      push(edit one, edit other, axis)
     } else {
-      push(edit other, edit one)
+      push(edit other, edit one, axis)
     }
   })
+}
+
+pub fn Sheet.turn(edit self) {
+  claim is_turned_from(self, old self)
+
+  @lie = turned(@lie)
+}
+
+pub proof fn four_turns_change_nothing(first: Sheet, a: Sheet, b: Sheet, c: Sheet, last: Sheet) {
+  require is_turned_from(a, first) and is_turned_from(b, a)
+  require is_turned_from(c, b) and is_turned_from(last, c)
+  claim identical(last, first)
 }

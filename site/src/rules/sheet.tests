@@ -30,3 +30,19 @@ test "the edges crack before the middle does" {
   expect sheet.cells[0].crack > 0 and sheet.cells[row_count - 1].crack > 0
   expect sheet.cells[row_count / 2].crack == 0
 }
+
+test "once it's turned, it's the other two edges that crack first" {
+  var sheet = Sheet(sandwich)
+  sheet.turn()
+  for column in 0..column_count { sheet.squeeze(index_of(column, 0), 3000) }
+  expect sheet.cells[0].crack > 0 and sheet.cells[index_of(column_count - 1, 0)].crack > 0
+  expect sheet.cells[index_of(column_count / 2, 0)].crack == 0
+}
+
+test "the back left corner goes round clockwise" {
+  var sheet = Sheet(sandwich)
+  for (rank, lane) in [(111, 0), (223, 111), (0, 223), (0, 0)] {
+    sheet.turn()
+    expect sheet.lie.cell_at(rank, lane) == 0
+  }
+}

@@ -2,9 +2,10 @@
 // along its length and y down the screen. Rows stay straight, but each one stretches in its own
 // way, so a column wanders.
 import shading { Vec2, floor, mix, vec2 }
-import ../rules/sheet { Index, Sheet, cell_count, cell_width, column_count, index_of, row_count }
+import ../rules/cell { first_width }
+import ../rules/sheet { Index, Sheet, cell_count, column_count, index_of, row_count }
 
-pub const row_spacing: F32 = millimeters(cell_width)
+pub const row_spacing: F32 = millimeters(first_width)
 pub const half_width: F32 = row_y(row_count - 1)
 
 pub fn millimeters(microns: Int) -> F32 { F32(microns) / 1000 }

@@ -69,7 +69,7 @@ pub fn Piece.top_at(self, at: Index) -> F32 {
 }
 
 pub fn Piece.thickness_at(self, at: Index) -> F32 {
-  F32(@sheet.cells[at].volume) / F32(@sheet.cells[at].length) / 1000
+  F32(@sheet.cells[at].volume) / F32(@sheet.cells[at].area) / 1000
 }
 
 // Cuts `depth` millimeters off a cell, which leaves bare metal.
@@ -79,8 +79,8 @@ pub fn Piece.carve(edit self, at: Index, depth: F32) {
   claim differs_only_at(@sheet, old @sheet, at) and @sheet.cells[at].work == before.work
   claim @sheet.cells[at].thickness() >= min(before.thickness(), thinnest)
 
-  (volume, length) = (@sheet.cells[at].volume, @sheet.cells[at].length)
-  taken = min((depth * 1000 * F32(length)).to_int_clamped(0, volume), volume - thinnest * length)
+  (volume, area) = (@sheet.cells[at].volume, @sheet.cells[at].area)
+  taken = min((depth * 1000 * F32(area)).to_int_clamped(0, volume), volume - thinnest * area)
   if taken <= 0 { return }
   @sheet.cut(at, taken)
   @changes += 1

@@ -33,24 +33,24 @@ pub fn Readout.of(piece: Piece, rolling: Pass? = none, stop: Stop = usual_stop) 
   // No crack goes unreported, and nor does overworked metal.
   claim result.cracked == (cells.count(cell => cell.crack > 0) * 100).ceil_div(cell_count)
   claim (result.cracked == 0) == cells.all(cell => cell.crack == 0)
-  claim (result.temper is :overworked) == cells.any(cell => cell.work > cell.limit)
+  claim (result.temper is :overworked) == cells.any(cell => cell.work > cell.limit())
   claim (result.temper is :soft)
-    == cells.all(cell => cell.work == 0 and coming.likely_work(cell) <= cell.limit)
+    == cells.all(cell => cell.work == 0 and coming.likely_work(cell) <= cell.limit())
 
   // It only calls a sheet safe if every cell has room for another pass, and only says to heat one
   // if that would make room.
   claim if result.temper is :soft | :hardening {
-    cells.all(cell => cell.work + coming.likely_work(cell) <= cell.limit)
+    cells.all(cell => cell.work + coming.likely_work(cell) <= cell.limit())
   }
 
-  claim if result.temper is :at_risk { cells.all(cell => coming.likely_work(cell) <= cell.limit) }
+  claim if result.temper is :at_risk { cells.all(cell => coming.likely_work(cell) <= cell.limit()) }
 
   // Nor does it warn for nothing.
   claim if result.temper is :at_risk {
-    cells.any(cell => cell.work + coming.likely_work(cell) > cell.limit)
+    cells.any(cell => cell.work + coming.likely_work(cell) > cell.limit())
   }
 
-  claim if result.temper is :fragile { cells.any(cell => coming.likely_work(cell) > cell.limit) }
+  claim if result.temper is :fragile { cells.any(cell => coming.likely_work(cell) > cell.limit()) }
 
   claim result.can_roll == cells.any(cell => cell.top() > stop)
 
@@ -62,7 +62,7 @@ pub fn Readout.of(piece: Piece, rolling: Pass? = none, stop: Stop = usual_stop) 
   pass = next_pass(piece, rolling, stop)
   var hardness = 0, temper = Temper.soft, cracked = 0
   for cell in piece.sheet.cells {
-    hardness = max(hardness, cell.work * 100 / max(cell.limit, 1))
+    hardness = max(hardness, cell.work * 100 / max(cell.limit(), 1))
     own = temper_of(cell, pass)
     if Int(own) > Int(temper) { temper = own }
     if cell.crack > 0 { cracked += 1 }
@@ -86,9 +86,9 @@ fn next_pass(piece: Piece, rolling: Pass?, stop: Stop) -> Pass {
 
 // Pressing a thin bump flat can be too much for it, however soft it is.
 fn temper_of(cell: Cell, pass: Pass) -> Temper {
-  if cell.work > cell.limit { return :overworked }
+  if cell.work > cell.limit() { return :overworked }
   added = pass.likely_work(cell)
-  if added > cell.limit { return :fragile }
-  if cell.work + added > cell.limit { return :at_risk }
+  if added > cell.limit() { return :fragile }
+  if cell.work + added > cell.limit() { return :at_risk }
   if cell.work == 0 { :soft } else { :hardening }
 }

@@ -62,7 +62,7 @@ fn Section.add(edit self, sample: Int, piece: Piece, at: Index, weight: F32) {
   var height = millimeters(cell.lift)
   for k in 0..@stride {
     @heights[sample * @stride + k] += height * weight
-    height += millimeters(cell.amount(k)) / F32(cell.length)
+    height += millimeters(cell.amount(k)) / F32(cell.area)
   }
 }
 
