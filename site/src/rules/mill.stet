@@ -1,30 +1,29 @@
-// The rolling mill. A pass takes the sheet a column at a time. While a column is in the rollers'
+// The rolling mill. A pass takes the sheet a rank at a time. While a rank is in the rollers'
 // bite, its high cells push metal into their lower neighbors, and as it leaves, it's stretched to
 // fit the gap.
 import ./cell { Cell, Length }
-import ./sheet {
-  Index, Sheet, cell_count, column_count, follows, index_of, is_reshaped_from, row_count,
-}
+import ./sheet { Index, Sheet, cell_count, follows, is_reshaped_from, row_count }
 
 // The rollers close no further than their stop, which is in microns.
 pub type Stop = Int where 1000 <= it <= 6000
 pub const usual_stop: Stop = 1400
 
-// How many columns are between the rollers at once.
+// How many ranks are between the rollers at once.
 pub const bite = 20
 
-// How many rows away a cell still feels the pull of one that's stretching.
-const reach = 16
+// A cell feels the pull of one that's stretching from up to a seventh of the sheet's width away.
+const reaches_across = 7
 
 // Whether there's anything left for the rollers to press on.
 pub fn can_roll(sheet: Sheet, stop: Stop) -> Bool { sheet.cells.any(cell => cell.top() > stop) }
 
-// `leaving` is the next column to come out, which is negative until the bite has filled, and
-// `thickest` is the thickness of the thickest cell that goes in.
+// `leaving` is the next of the sheet's `ranks` to come out, which is negative until the bite has
+// filled, and `thickest` is the thickness of the thickest cell that goes in.
 pub type Pass {
   pub readonly gap: Length,
   pub readonly stop: Stop,
   pub readonly leaving: Int = -bite,
+  ranks: Int,
   thickest: Int,
 }
   claim @gap >= @stop
@@ -36,39 +35,43 @@ pub fn Pass.new(sheet: Sheet, stop: Stop = usual_stop) -> Pass {
 
   var thickest = 0
   for cell in sheet.cells { thickest = max(thickest, cell.thickness()) }
-  Pass { gap: max(max(sheet.mean_thickness() * 4 / 5, thickest * 3 / 4), stop), stop, thickest }
+  Pass {
+    gap: max(max(sheet.mean_thickness() * 4 / 5, thickest * 3 / 4), stop),
+    stop,
+    ranks: sheet.lie.rank_count(),
+    thickest,
+  }
 }
 
 // Roughly the pass that would come after this one.
 pub fn Pass.next(self, stop: Stop) -> Pass {
-  Pass { gap: max(@gap * 4 / 5, stop), stop, thickest: @gap }
+  Pass { gap: max(@gap * 4 / 5, stop), stop, ranks: @ranks, thickest: @gap }
 }
 
-// A cautious guess at the work that this pass will add to a cell: pressing it flat, stretching it,
-// and pushing metal through it. A thin cell may be dragged out as far as the thickest is.
+// A cautious guess at the work that this pass will add to a cell that resents nothing: pressing it
+// flat, stretching it, and pushing metal through it. A thin cell may be dragged out as far as the
+// thickest is.
 pub fn Pass.likely_work(self, cell: Cell) -> Int {
   stretched_from = max(@thickest, @gap * 5 / 4)
   cell.bending_work(0) + (stretched_from - @gap) * 2_000_000 / (stretched_from + @gap) + 40_000
 }
 
-pub fn Pass.is_done(self) -> Bool { @leaving >= column_count }
+pub fn Pass.is_done(self) -> Bool { @leaving >= @ranks }
 
 spec fn are_neighbors(a: Index, b: Index) -> Bool {
   (a / row_count - b / row_count).abs() + (a % row_count - b % row_count).abs() == 1
 }
 
-spec fn differs_only_in_columns(after: Sheet, before: Sheet, first: Int, last: Int) -> Bool {
+spec fn differs_only_in_ranks(after: Sheet, before: Sheet, first: Int, last: Int) -> Bool {
   every at in 0..cell_count {
-    first * row_count <= at < (last + 1) * row_count or identical(after.cells[at], before.cells[at])
+    first <= before.lie.rank_of(at) <= last or identical(after.cells[at], before.cells[at])
   }
 }
 
-// Whether none of a column's cells is thicker than the gap.
-spec fn fits(sheet: Sheet, column: Int, gap: Length) -> Bool {
+// Whether none of a rank's cells is thicker than the gap.
+spec fn fits(sheet: Sheet, rank: Int, gap: Length) -> Bool {
   every at in 0..cell_count {
-    if column * row_count <= at < (column + 1) * row_count {
-      sheet.cells[at].volume <= sheet.cells[at].area * gap
-    }
+    if sheet.lie.rank_of(at) == rank { sheet.cells[at].volume <= sheet.cells[at].area * gap }
   }
 }
 
@@ -78,80 +81,86 @@ pub fn Pass.step(edit self, edit sheet: Sheet) {
 
   // Metal only moves between neighbors, and only while they're in the bite.
   claim before Sheet.level(_, a, b) { are_neighbors(a, b) }
-  claim differs_only_in_columns(sheet, old sheet, old @leaving, old @leaving + bite)
+  claim differs_only_in_ranks(sheet, old sheet, old @leaving, old @leaving + bite)
 
   // Nothing comes out thicker than the gap.
   claim fits(sheet, old @leaving, @gap)
 
-  entering = @leaving + bite
-  if entering < column_count { flatten(edit sheet, entering) }
-  last = min(entering, column_count - 1)
-  for column in max(@leaving, 0)..=last {
+  (entering, ranks) = (@leaving + bite, sheet.lie.rank_count())
+  if entering < ranks { flatten(edit sheet, entering) }
+  last = min(entering, ranks - 1)
+  for rank in max(@leaving, 0)..=last {
     // Sweeping in one direction alone would drive the metal toward one edge.
-    level_across(edit sheet, column, is_downward: (column + @leaving) % 2 == 0)
-    if column < last { level_along(edit sheet, column) }
+    level_across(edit sheet, rank, is_downward: (rank + @leaving) % 2 == 0)
+    if rank < last { level_along(edit sheet, rank) }
   }
 
-  if 0 <= @leaving < column_count { stretch(edit sheet, @leaving, @gap, @stop) }
+  if 0 <= @leaving < ranks { stretch(edit sheet, @leaving, @gap, @stop) }
   @leaving += 1
 }
 
 // Presses down whatever a punch has raised.
-fn flatten(edit sheet: Sheet, column: Int) {
+fn flatten(edit sheet: Sheet, rank: Int) {
   claim is_reshaped_from(sheet, old sheet)
-  claim differs_only_in_columns(sheet, old sheet, column, column)
+  claim differs_only_in_ranks(sheet, old sheet, rank, rank)
 
-  for row in 0..row_count { sheet.flatten(index_of(column, row)) }
+  lie = sheet.lie
+  for lane in 0..lie.lane_count() { sheet.flatten(lie.cell_at(rank, lane)) }
 }
 
-fn level_across(edit sheet: Sheet, column: Int, is_downward: Bool) {
+fn level_across(edit sheet: Sheet, rank: Int, is_downward: Bool) {
   claim is_reshaped_from(sheet, old sheet)
-  claim differs_only_in_columns(sheet, old sheet, column, column)
+  claim differs_only_in_ranks(sheet, old sheet, rank, rank)
 
-  for k in 1..row_count {
-    row = if is_downward { k } else { row_count - k }
-    sheet.level(index_of(column, row - 1), index_of(column, row))
+  (lie, lanes) = (sheet.lie, sheet.lie.lane_count())
+  for k in 1..lanes {
+    lane = if is_downward { k } else { lanes - k }
+    sheet.level(lie.cell_at(rank, lane - 1), lie.cell_at(rank, lane))
   }
 }
 
-fn level_along(edit sheet: Sheet, column: Int) {
+fn level_along(edit sheet: Sheet, rank: Int) {
   claim is_reshaped_from(sheet, old sheet)
-  claim differs_only_in_columns(sheet, old sheet, column, column + 1)
+  claim differs_only_in_ranks(sheet, old sheet, rank, rank + 1)
 
-  for row in 0..row_count {
-    sheet.level(index_of(column, row), index_of(column + 1, row))
+  lie = sheet.lie
+  for lane in 0..lie.lane_count() {
+    sheet.level(lie.cell_at(rank, lane), lie.cell_at(rank + 1, lane))
   }
 }
 
 // A cell stretches at least as much as its neighborhood does, since they're all one piece. One
 // that's thicker than the rest stretches more, and that's what makes straight grain wander.
-fn stretch(edit sheet: Sheet, column: Int, gap: Length, stop: Stop) {
+fn stretch(edit sheet: Sheet, rank: Int, gap: Length, stop: Stop) {
   claim is_reshaped_from(sheet, old sheet)
-  claim differs_only_in_columns(sheet, old sheet, column, column)
-  claim fits(sheet, column, gap)
+  claim differs_only_in_ranks(sheet, old sheet, rank, rank)
+  claim fits(sheet, rank, gap)
 
-  thicknesses = List.filled_by(row_count, row => sheet.cells[index_of(column, row)].thickness())
-  for row, thickness in thicknesses {
+  lie = sheet.lie
+  thicknesses =
+    List.filled_by(lie.lane_count(), lane => sheet.cells[lie.cell_at(rank, lane)].thickness())
+  for lane, thickness in thicknesses {
     invariant every at in 0..cell_count {
-      if column * row_count <= at < column * row_count + row {
+      if lie.rank_of(at) == rank and lie.lane_of(at) < lane {
         sheet.cells[at].volume <= sheet.cells[at].area * gap
       }
     }
 
     // Rounding draws a cell out by a hair, even if nothing presses on it or pulls it. That's a
     // micron at the usual stop, but a thicker sheet would creep past its stop, a pass at a time.
-    around = mean_near(thicknesses, row)
+    around = mean_near(thicknesses, lane)
     if stop != usual_stop and around <= gap and thickness < gap { continue }
     dragged_to = thickness * gap / max(around, gap)
-    sheet.squeeze(index_of(column, row), dragged_to.clamp(gap / 4 + 1, gap))
+    sheet.squeeze(lie.cell_at(rank, lane), dragged_to.clamp(gap / 4 + 1, gap))
   }
 }
 
-// Nearer rows count for more.
-fn mean_near(values: [Int], row: Int) -> Int {
+// Nearer lanes count for more.
+fn mean_near(values: [Int], lane: Int) -> Int {
+  reach = values.size / reaches_across
   var sum = 0, weights = 0
-  for other in max(row - reach, 0)..min(row + reach + 1, values.size) {
-    weight = reach + 1 - (other - row).abs()
+  for other in max(lane - reach, 0)..min(lane + reach + 1, values.size) {
+    weight = reach + 1 - (other - lane).abs()
     sum += values[other] * weight
     weights += weight
   }

@@ -1,10 +1,17 @@
+import ./lie { Lie }
 import ./metals { Metal }
+import ./sheet { column_count, index_of }
 
 const stack: List<Metal> = [:copper, :silver, :copper, :silver, :copper, :silver, :copper, :gold]
 
 fn roll(edit sheet: Sheet, stop: Stop = usual_stop) {
   var pass = Pass(sheet, stop)
   while not pass.is_done() { pass.step(edit sheet) }
+}
+
+fn lying(take sheet: Sheet, lie: Lie) -> Sheet {
+  while sheet.lie != lie { sheet.turn() }
+  sheet
 }
 
 fn length_of_row(sheet: Sheet, row: Int) -> Int {
@@ -85,8 +92,8 @@ test "a cell that's thinner than the gap is still drawn out with its neighbors" 
   expect cell.volume < 5600 * 250 and cell.length > 290
 }
 
-test "a pass presses a punched bump flat" {
-  var sheet = Sheet(stack)
+test "a pass presses a punched bump flat, however the sheet lies" {
+  var sheet = lying(Sheet(stack), each(Lie.all))
   for at in [0, 5000, column_count * row_count - 1] { sheet.bend(at, 900) }
   roll(edit sheet)
   expect sheet.cells.all(cell => cell.lift == 0)
@@ -112,14 +119,55 @@ test "the sheet stops getting thinner at the usual stop" {
 }
 
 // Cells stretch in whole steps, and one of those is up to a 290th of the thickness.
-test "a sheet ends at its stop, however often bumps are rolled out of it" (stop: Stop) {
+test "a sheet ends at its stop, however often bumps are rolled out of it" (stop: Stop, lie: Lie) {
   set_time_limit(2m)
-  var sheet = Sheet([:gold, :silver])
-  for _ in 0..14 {
+  var sheet = lying(Sheet([:gold, :silver]), lie)
+  for at in 0..cell_count { sheet.squeeze(at, stop * 7 / 6) }
+  for _ in 0..3 {
     sheet.bend(5000, 900)
     roll(edit sheet, stop)
   }
 
   expect not can_roll(sheet, stop)
   expect sheet.cells.all(cell => stop - stop / 290 - 5 <= cell.thickness() <= stop)
+}
+
+test "a turned billet is drawn out along its columns, and not along its rows" {
+  var sheet = lying(Sheet(stack), each(Lie.quarter, :three_quarters))
+  roll(edit sheet)
+  expect sheet.cells.all(cell => (cell.length, cell.width, cell.thickness()) == (250, 626, 5591))
+}
+
+test "a pass takes most of the depth out of a pit, however the sheet lies" {
+  var sheet = lying(pitted(), each(Lie.all))
+  showing = sheet.cells.map(cell => cell.layers.size)
+  roll(edit sheet)
+  expect sheet.cells.all(cell => cell.top() <= 5600)
+  floor = sheet.cells.filter(cell => cell.layers.size < stack.size)
+  expect floor.size == 128 and floor.sum(cell => cell.top()) / 128 > 5600 - 3000 / 4
+  expect sheet.cells.map(cell => cell.layers.size) == showing
+}
+
+test "the rollers start from the left, however the sheet lies" {
+  (lie, first, last) = each(
+    (Lie.quarter, index_of(100, 111), index_of(100, 0)),
+    (Lie.half, index_of(223, 50), index_of(0, 50)),
+    (Lie.three_quarters, index_of(100, 0), index_of(100, 111)),
+  )
+  var sheet = lying(Sheet(stack), lie)
+  var pass = Pass(sheet)
+  while pass.leaving < 50 { pass.step(edit sheet) }
+  expect sheet.cells[first].thickness() == 5591 and sheet.cells[last].thickness() == 7000
+}
+
+// A pass works a flat sheet by 224,000 or so. It's turned between the two.
+test "a pass across hardens the metal twice as much, except just where it has been heated" {
+  var sheet = Sheet(stack)
+  roll(edit sheet)
+  for at in 0..cell_count / 2 { sheet.anneal(at) }
+  sheet.turn()
+  roll(edit sheet)
+  for at, cell in sheet.cells {
+    expect cell.work == if at < cell_count / 2 { 224_113 } else { 223_801 + 2 * 224_113 }
+  }
 }

@@ -100,16 +100,16 @@ pub fn Piece.raise(edit self, at: Index, height: F32) {
   @changes += 1
 }
 
-// Takes a pass on by one column, which comes out dull, and with some of its tarnish flaked off.
+// Takes a pass on by one rank, which comes out dull, and with some of its tarnish flaked off.
 pub fn Piece.roll(edit self, edit pass: Pass) {
   claim is_reshaped_from(@sheet, old @sheet)
 
-  column = pass.leaving
+  (rank, lie) = (pass.leaving, @sheet.lie)
   pass.step(edit @sheet)
   @changes += 1
-  if not (0 <= column < column_count) { return }
-  for row in 0..row_count {
-    edit finish = @finishes[index_of(column, row)]
+  if not (0 <= rank < lie.rank_count()) { return }
+  for lane in 0..lie.lane_count() {
+    edit finish = @finishes[lie.cell_at(rank, lane)]
     (finish.tarnish, finish.polish) = (finish.tarnish * 0.4, 0)
   }
 }
