@@ -31,7 +31,9 @@ pub fn Lens.follow(edit self, piece: Piece, canvas: Vec2, seconds: F32) {
   @camera = Camera2d { top_left: vec2(0, -2) - size / 2, size }
 }
 
-fn span_of(piece: Piece) -> F32 { 2.1 * max(-piece.layout.left, piece.layout.right) + 8 }
+fn span_of(piece: Piece) -> F32 {
+  2.1 * max(-piece.layout.bounds().left, piece.layout.bounds().right) + 8
+}
 
 // The place on the sheet's surface that's drawn at `uv`, which runs from (0, 0) to (1, 1).
 pub fn Lens.place_at(self, uv: Vec2, piece: Piece) -> Vec2 {

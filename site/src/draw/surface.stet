@@ -23,7 +23,7 @@ pub fn Surface.of(piece: Piece) -> Surface {
   spots = List.filled_by(cell_count, at => {
     (cell, finish) = (piece.sheet.cells[at], piece.finishes[at])
     Spot {
-      x: piece.layout.xs[at],
+      x: piece.layout.own_place_of(at).x,
       top: piece.top_at(at),
       grain: F32(cell.layers.size - 1) + F32(cell.skin) / F32(whole),
       heat: finish.heat,

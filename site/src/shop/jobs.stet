@@ -1,9 +1,8 @@
 // The jobs that take the whole sheet. Each one sweeps along it from left to right.
 import shading { mix, noise, saturate, sin, smoothstep, vec2 }
 import ../rules/mill { Pass, Stop, bite, usual_stop }
-import ../rules/sheet {
-  cell_count, column_count, is_cold_worked_from, is_reshaped_from, is_softened_from,
-}
+import ../rules/sheet { cell_count, is_cold_worked_from, is_reshaped_from, is_softened_from }
+import ./layout { Bounds, Layout }
 import ./piece { Piece }
 
 pub table Chore | seconds: F32 {
@@ -17,7 +16,7 @@ pub table Chore | seconds: F32 {
 // A sweep starts and ends this many millimeters clear of the sheet.
 const run_up: F32 = 10
 
-type Plan = roll(Pass) | heat | hammer(seed: F32) | grind(level: F32) | polish
+type Plan = roll(Pass, start: Layout) | heat | hammer(seed: F32) | grind(level: F32) | polish
 
 // `progress` runs from 0.0 to 1.0, and `x` is where the machine has got to.
 pub type Job {
@@ -27,7 +26,7 @@ pub type Job {
   plan: Plan,
 }
   claim match @plan {
-    :roll(_) => @chore is :roll
+    :roll(_, _) => @chore is :roll
     :heat => @chore is :heat
     :hammer(_) => @chore is :hammer
     :grind(_) => @chore is :grind
@@ -37,20 +36,20 @@ pub type Job {
 // `seed` decides where the hammer falls, and `stop` how far the rollers may close.
 pub fn Job.new(chore: Chore, piece: Piece, seed: F32 = 0, stop: Stop = usual_stop) -> Job {
   plan: Plan = match chore {
-    :roll => :roll(Pass(piece.sheet, stop))
+    :roll => :roll(Pass(piece.sheet, stop), piece.layout)
     :heat => :heat
     :hammer => :hammer(seed)
     :grind => :grind(grinding_level(piece))
     :polish => :polish
   }
 
-  Job { chore, plan, x: piece.layout.left - run_up }
+  Job { chore, plan, x: piece.layout.bounds().left - run_up }
 }
 
 pub fn Job.is_done(self) -> Bool { @progress >= 1 }
 
 pub fn Job.pass(self) -> Pass? {
-  if @plan is :roll(pass) { pass } else { none }
+  if @plan is :roll(pass, _) { pass } else { none }
 }
 
 pub fn Job.step(edit self, edit piece: Piece, seconds: F32) {
@@ -64,9 +63,10 @@ pub fn Job.step(edit self, edit piece: Piece, seconds: F32) {
 
   from = @x
   @progress = saturate(@progress + seconds / @chore.seconds)
-  @x = mix(piece.layout.left - run_up, piece.layout.right + run_up, @progress)
+  Bounds { left, right, .. } = piece.layout.bounds()
+  @x = mix(left - run_up, right + run_up, @progress)
   match edit @plan {
-    :roll(pass) => @x = roll(edit piece, edit pass, @progress)
+    :roll(pass, start) => @x = roll(edit piece, edit pass, start, @progress)
     :heat => heat(edit piece, from, @x)
     :hammer(seed) => hammer(edit piece, from, @x, seed)
     :grind(level) => grind(edit piece, from, @x, level)
@@ -77,16 +77,16 @@ pub fn Job.step(edit self, edit piece: Piece, seconds: F32) {
 }
 
 // Returns where the rollers are, which is over the middle of their bite.
-fn roll(edit piece: Piece, edit pass: Pass, progress: F32) -> F32 {
-  due = mix(F32(-bite), F32(column_count), progress)
+fn roll(edit piece: Piece, edit pass: Pass, start: Layout, progress: F32) -> F32 {
+  due = mix(F32(-bite), F32(piece.sheet.lie.rank_count()), progress)
   while F32(pass.leaving) < due { piece.roll(edit pass) }
-  piece.measure()
-  piece.layout.x_of_column(due + F32(bite) / 2)
+  piece.measure_since(start)
+  piece.layout.x_of_rank(due + F32(bite) / 2)
 }
 
 fn heat(edit piece: Piece, from: F32, to: F32) {
   for at in piece.layout.cells_between(from, to + run_up) {
-    piece.warm(at, 1 - (piece.layout.xs[at] - to) / run_up)
+    piece.warm(at, 1 - (piece.layout.place_of(at).x - to) / run_up)
   }
 }
 
@@ -98,7 +98,7 @@ fn hammer(edit piece: Piece, from: F32, to: F32, seed: F32) {
     warp = vec2(noise(place * 1.7 + 17), noise(place * 1.7 + 43))
     ridge = sin(7 * noise(place + warp * 0.7) + place.y * 5) / 2 + 0.5
     height = mix(0.2, 0.55, noise(place * 2.6 - warp)) * ridge * piece.thickness
-    piece.raise(at, height * smoothstep(to + run_up, to, piece.layout.xs[at]))
+    piece.raise(at, height * smoothstep(to + run_up, to, piece.layout.place_of(at).x))
   }
 }
 

@@ -10,7 +10,7 @@ test "rolling makes the whole sheet a fifth thinner and a quarter longer" {
   var piece = Piece([:copper, :silver])
   run(edit piece, :roll)
   expect piece.sheet.cells.all(cell => 5590 <= cell.thickness() <= 5600)
-  expect 69.5 < piece.layout.right - piece.layout.left < 70
+  expect 69.5 < piece.layout.size().x < 70
 }
 
 test "heating softens every cell, and polishing takes off all the tarnish" {
@@ -29,7 +29,7 @@ test "the flames soften what they've passed, and not what's ahead of them" {
   var job = Job(:heat, piece)
   job.step(edit piece, 0.9)
   expect job.x.abs() < 0.01
-  for at, cell in piece.sheet.cells { expect (cell.work == 0) == (piece.layout.xs[at] < 3) }
+  for at, cell in piece.sheet.cells { expect (cell.work == 0) == (piece.layout.place_of(at).x < 3) }
 }
 
 test "grinding levels a bump, and leaves a hole" {

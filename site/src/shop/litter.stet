@@ -2,7 +2,7 @@
 // count of the shavings. But one is thrown for each few cubic millimeters that a layer loses.
 import shading { Vec2, direction, exp, mix, random, vec2 }
 import ../rules/sheet { cubic_millimeter }
-import ./layout { half_width }
+import ./layout { Bounds }
 import ./piece { Piece }
 
 const curl_volume = 4 * cubic_millimeter
@@ -60,9 +60,9 @@ fn Litter.new_curl(edit self, source: Source, layer: Int, height: F32) -> Curl {
 
 // A curl skitters on until it's off the sheet, so that none is left lying on the pattern.
 pub fn Litter.step(edit self, piece: Piece, seconds: F32) {
+  Bounds { left, right, back, front } = piece.layout.bounds()
   for edit curl in @curls {
-    is_over_sheet =
-      curl.place.y.abs() < half_width and piece.layout.left < curl.place.x < piece.layout.right
+    is_over_sheet = left < curl.place.x < right and back < curl.place.y < front
     ground = if is_over_sheet and curl.height > 0 { piece.thickness } else { 0 }
     curl.rise -= gravity * seconds
     curl.height += curl.rise * seconds

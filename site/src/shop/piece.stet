@@ -3,7 +3,7 @@ import ../rules/metals { Stack }
 import ../rules/mill { Pass }
 import ../rules/sheet {
   Index, Sheet, cell_count, column_count, differs_only_at, follows, index_of, is_reshaped_from,
-  is_softened_from, row_count, stays_hard,
+  is_softened_from, is_turned_from, stays_hard,
 }
 import ./layout { Layout, millimeters }
 
@@ -26,7 +26,7 @@ pub type Piece {
   pub readonly is_warm: Bool = false,
   pub readonly changes: Int = 0,
 }
-  claim @finishes.size == cell_count
+  claim @finishes.size == cell_count and @layout.lie == @sheet.lie
   claim every method { follows(@sheet, old @sheet) }
   // No change to the sheet goes uncounted, or Undo would have no step for it.
   claim every method {
@@ -52,8 +52,27 @@ pub fn Piece.new(stack: Stack) -> Piece {
 pub fn Piece.measure(edit self) {
   claim identical(@sheet, old @sheet)
 
-  @layout = Layout.of(@sheet)
+  @layout.draw_out(@sheet)
   @thickness = millimeters(@sheet.mean_thickness())
+}
+
+// A pass is laid out from where it started, so that it ends the same wherever the frames fall.
+pub fn Piece.measure_since(edit self, start: Layout) {
+  require start.lie == @sheet.lie
+  claim identical(@sheet, old @sheet)
+
+  @layout = start
+  @measure()
+}
+
+pub fn Piece.turn(edit self) {
+  claim is_turned_from(@sheet, old @sheet)
+  claim @layout.is_turned_from(old @layout)
+  claim identical(self, Piece { ..old self, sheet: @sheet, layout: @layout, changes: @changes })
+
+  @sheet.turn()
+  @layout.turn()
+  @changes += 1
 }
 
 // Whether the two would be the same once they had cooled.

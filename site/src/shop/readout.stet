@@ -70,7 +70,7 @@ pub fn Readout.of(piece: Piece, rolling: Pass? = none, stop: Stop = usual_stop) 
 
   metals = Metal.all.filter(metal => piece.sheet.stack.has(metal))
   Readout {
-    length: F64(piece.layout.right - piece.layout.left),
+    length: F64(piece.layout.size().x),
     thickness: F64(piece.thickness),
     can_roll: can_roll(piece.sheet, stop),
     hardness,

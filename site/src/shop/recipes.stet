@@ -3,8 +3,10 @@ import random
 import shading { Vec2, mix, noise, sin, vec2 }
 import ./design { Preset }
 import ./jobs { Chore }
-import ./layout { half_width }
 import ./tools { Tool }
+
+// A new billet reaches this many millimeters from its middle.
+const half_width: F32 = 27.75
 
 // A mark's path is relative to the sheet, as a Line's ends are.
 pub type Step =

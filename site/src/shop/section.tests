@@ -52,12 +52,12 @@ test "a section along any line shows what's under that line" (
   set_time_limit(2m)
   piece = half_rolled()
   (from, to) = (vec2(F32(from_x), F32(from_y)) / 100, vec2(F32(to_x), F32(to_y)) / 100)
-  section = Section.along(piece, Line { from, to })
+  (section, bounds) = (Section.along(piece, Line { from, to }), piece.layout.bounds())
   for sample, heights in section.heights.chunks(5) {
     relative = from + (to - from) * F32(sample) / 399
     if relative.max_abs_component() > 1.001 { expect heights.all(height => height == 0) }
     if relative.max_abs_component() > 0.999 { continue }
-    x = piece.layout.left + (piece.layout.right - piece.layout.left) * (relative.x + 1) / 2
+    x = bounds.left + (bounds.right - bounds.left) * (relative.x + 1) / 2
     expect (heights[0] - ramp(x, relative.y * 27.75)).abs() < 0.002
 
     // The rolled half is five ninths of the length, so the step between them is at about 0.11.

@@ -4,7 +4,7 @@ import ../rules/metals { Stack }
 import ../rules/mill { Pass, Stop, can_roll, usual_stop }
 import ../rules/sheet { is_cold_worked_from, is_made_from }
 import ./jobs { Chore, Job }
-import ./layout { half_width }
+import ./layout { Bounds }
 import ./litter { Litter, Source }
 import ./piece { Piece }
 import ./queue { Queue, Request }
@@ -176,7 +176,9 @@ fn Workshop.run_job(edit self, seconds: F32) {
     at_start = @piece.changes
     job.step(edit @piece, seconds)
     if @piece.changes > at_start { @last_to_change = max(@last_to_change, number) }
-    @litter.throw(@piece, Source { place: vec2(job.x, 0), spread: half_width, scatter: 2.3 })
+    Bounds { back, front, .. } = @piece.layout.bounds()
+    place = vec2(job.x, (back + front) / 2)
+    @litter.throw(@piece, Source { place, spread: (front - back) / 2, scatter: 2.3 })
     @version += 1
     if job.is_done() {
       @job = none

@@ -1,0 +1,84 @@
+import shading { Vec2, vec2 }
+import ../rules/sheet { index_of }
+import ./jobs { Job }
+import ./piece { Piece }
+import ./tools { Stroke }
+
+fn gouge(edit piece: Piece, radius: F32, from: Vec2, to: Vec2) {
+  var stroke = Stroke(:gouge, radius, from)
+  stroke.step(edit piece, to, 1)
+  piece.measure()
+}
+
+// The least area of any corner between neighbors. It's negative if the sheet is folded there.
+fn flattest_corner(places: [Vec2]) -> F32 {
+  var least: F32 = 1000
+  for column in 0..column_count - 1 {
+    for row in 0..row_count - 1 {
+      quad = [(0, 0), (1, 0), (1, 1), (0, 1)].map(((x, y)) => places[index_of(column + x, row + y)])
+      for k in 0..4 {
+        least = min(least, (quad[(k + 1) % 4] - quad[k]).cross(quad[(k + 3) % 4] - quad[k]))
+      }
+    }
+  }
+
+  least
+}
+
+fn places_of(piece: Piece) -> List<Vec2> {
+  List.filled_by(cell_count, at => piece.layout.place_of(at))
+}
+
+// Rolls it, and checks that no cell has moved toward the back or the front, or folded over.
+fn roll_flat(edit piece: Piece, seconds: F32) {
+  before = places_of(piece)
+  var job = Job(:roll, piece)
+  while not job.is_done() {
+    job.step(edit piece, seconds)
+    places = places_of(piece)
+    expect flattest_corner(places) > 0.01
+    expect places.map(place => place.y) == before.map(place => place.y)
+  }
+}
+
+// Its lanes slide a long way, along both axes.
+pub fn cross_grooved(seconds: F32 = 10) -> Piece {
+  var piece = Piece([:gold, :silver])
+  for _ in 0..4 {
+    for y in [-15, 10] { gouge(edit piece, 6, vec2(-80, F32(y)), vec2(80, F32(y))) }
+    roll_flat(edit piece, seconds)
+    piece.turn()
+  }
+
+  piece
+}
+
+test "lanes that would fold the sheet are held back, wherever the frames fall" {
+  piece = cross_grooved()
+  (xs, ys) = (free_places(piece.sheet, :rows), free_places(piece.sheet, :columns))
+  expect flattest_corner(List.filled_by(cell_count, at => vec2(xs[at], ys[at]))) < 0
+  expect cross_grooved(seconds: 0.15).layout == piece.layout
+}
+
+type Radius = Int where 2 <= it <= 12
+type Offset = Int where -50 <= it <= 50
+type Turns = Int where 0 <= it <= 3
+
+data Groove { radius: Radius, from: (Offset, Offset), to: (Offset, Offset) }
+data Round { grooves: List<Groove>, turns: Turns } where grooves.size <= 6
+type Rounds = List<Round> where it.size <= 6
+
+test "however it's carved and turned, the rollers stretch it one way, with no folds" (
+  rounds: Rounds,
+) {
+  set_time_limit(4m)
+  var piece = Piece([:gold, :silver])
+  for round in rounds {
+    for Groove { radius, from, to } in round.grooves {
+      gouge(edit piece, F32(radius), vec2(F32(from.0), F32(from.1)), vec2(F32(to.0), F32(to.1)))
+    }
+
+    for _ in 0..round.turns { piece.turn() }
+    roll_flat(edit piece, 1.2)
+  }
+}
