@@ -28,7 +28,7 @@ pub fn Scene.of(shop: Workshop) -> Scene {
   Scene {
     surface: Surface.of(shop.piece),
     cracks: Cracks.of(shop.piece),
-    edge: Slice.of(Section.of_front_edge(shop.piece)),
+    edge: Slice.of(Section.of_front_edge(shop.piece, shop.piece.sheet.lie)),
     section_height: max(section.tallest, 1),
     section,
     version: shop.version,

@@ -1,18 +1,31 @@
 // What the sheet would look like if it were sawn through.
-import shading { Vec2, floor, vec2 }
-import ../rules/sheet { Index, column_count, index_of, row_count }
-import ./layout { millimeters, row_spacing }
+import shading { Vec2, floor, mix, vec2 }
+import ../rules/lie { Lie }
+import ../rules/sheet { Index, cell_count, column_count, index_of, row_count }
+import ./layout { millimeters }
 import ./piece { Piece }
 
 const sample_count = 400
 
-// Its ends are relative to the sheet, as `Layout.relative` gives them, so it stretches as that
-// does.
+// This many millimeters keep a line from slipping between cells.
+const slack: F32 = 0.001
+
+// The way to each of a cell's neighbors, going round it.
+const ring = [(1, 0), (1, 1), (0, 1), (-1, 1), (-1, 0), (-1, -1), (0, -1), (1, -1)]
+
+// Its ends are relative to the sheet, as `Layout.relative` gives them, so it stretches and turns
+// as that does.
 pub data Line { from: Vec2, to: Vec2 }
 
-// The line from one end of the sheet to the other, through a relative place.
-pub fn Line.lengthwise(through: Vec2) -> Line {
-  Line { from: vec2(-1.04, through.y), to: vec2(1.04, through.y) }
+// The line from the left of the sheet to its right, through a relative place.
+pub fn Line.lengthwise(through: Vec2, lie: Lie = :unturned) -> Line {
+  (x, y, end) = (through.x, through.y, F32(1.04))
+  match lie {
+    :unturned => Line { from: vec2(-end, y), to: vec2(end, y) }
+    :quarter => Line { from: vec2(x, end), to: vec2(x, -end) }
+    :half => Line { from: vec2(end, y), to: vec2(-end, y) }
+    :three_quarters => Line { from: vec2(x, -end), to: vec2(x, end) }
+  }
 }
 
 // Each sample has `stride` of the `heights`, which are its underside and then the top of each of
@@ -47,11 +60,12 @@ pub fn Section.along(piece: Piece, line: Line) -> Section {
   section
 }
 
-// This has a sample for each column, and no cracks, since those show on the surface just above it.
-pub fn Section.of_front_edge(piece: Piece) -> Section {
-  var section = Section.blank(piece, column_count)
-  for column in 0..column_count {
-    section.add(column, piece, index_of(column, row_count - 1), 1)
+// The edge that's at the front when the sheet lies this way. It has a sample for each rank, and no
+// cracks, since those show on the surface just above it.
+pub fn Section.of_front_edge(piece: Piece, lie: Lie) -> Section {
+  var section = Section.blank(piece, lie.rank_count())
+  for rank in 0..lie.rank_count() {
+    section.add(rank, piece, lie.cell_at(rank, lie.lane_count() - 1), 1)
   }
 
   section
@@ -68,13 +82,15 @@ fn Section.add(edit self, sample: Int, piece: Piece, at: Index, weight: F32) {
 
 // This goes by the cells and not by the samples, which may be too far apart to find a small crack.
 fn Section.add_cracks(edit self, piece: Piece, from: Vec2, to: Vec2) {
-  count = @cracks.size
+  if piece.sheet.cells.all(cell => cell.crack == 0) { return }
+  (count, length) = (@cracks.size, (to - from).length())
+  toward = (to - from).normalize() else vec2(1, 0)
+  aheads = List.filled_by(cell_count, at => toward.dot(piece.layout.place_of(at) - from))
+  asides = List.filled_by(cell_count, at => toward.cross(piece.layout.place_of(at) - from))
   for at, cell in piece.sheet.cells {
     if cell.crack == 0 { continue }
-    middle = piece.layout.place_of(at)
-    along = shares_near(from.x, to.x, middle.x, millimeters(cell.length) / 2)
-    across = shares_near(from.y, to.y, middle.y, row_spacing / 2)
-    (enters, leaves) = (max(along.0, across.0), min(along.1, across.1))
+    (near, far) = crossing_of(at, aheads, asides) else continue
+    (enters, leaves) = shares_between(near - slack, far + slack, length)
     if enters > leaves { continue }
     first = (enters * F32(count)).to_int_clamped(0, count - 1)
     last = (leaves * F32(count)).to_int_clamped(0, count - 1)
@@ -96,15 +112,36 @@ fn Section.add_crack(edit self, stretch: Int, depth: F32) {
   }
 }
 
-// The first and last shares of the way from `from` to `to` that are within `reach` of `middle`. If
-// there are none, the first is the greater. A micron's slack keeps a line from slipping between
-// cells.
-fn shares_near(from: F32, to: F32, middle: F32, reach: F32) -> (F32, F32) {
-  (low, high) = (middle - reach - 0.001 - from, middle + reach + 0.001 - from)
-  if from == to {
-    return if low <= 0 <= high { (0, 1) } else { (1, 0) }
+// How far along a line it first and last touches a cell, if it does. `aheads` has how far along it
+// the middle of each cell is, and `asides` has how far that is to one side.
+fn crossing_of(at: Index, aheads: [F32], asides: [F32]) -> (F32, F32)? {
+  var found: (F32, F32)? = none, previous = ring[ring.size - 1]
+  var previous_aside = on_outline(asides, at, previous)
+  for way in ring {
+    aside = on_outline(asides, at, way)
+    if aside.abs() <= slack or aside * previous_aside < 0 {
+      back = if aside.abs() <= slack { 0 } else { aside / (aside - previous_aside) }
+      ahead = mix(on_outline(aheads, at, way), on_outline(aheads, at, previous), back)
+      (near, far) = found else (ahead, ahead)
+      found = (min(near, ahead), max(far, ahead))
+    }
+
+    (previous, previous_aside) = (way, aside)
   }
 
-  (a, b) = (low / (to - from), high / (to - from))
-  (max(min(a, b), 0), min(max(a, b), 1))
+  found
+}
+
+// A cell reaches halfway to each of its neighbors, so there are no gaps however they have slid.
+fn on_outline(values: [F32], at: Index, way: (Int, Int)) -> F32 {
+  along = if 0 <= at + way.0 * row_count < cell_count { way.0 * row_count } else { 0 }
+  across = if 0 <= at % row_count + way.1 < row_count { way.1 } else { 0 }
+  (values[at] + values[at + along] + values[at + across] + values[at + along + across]) / 4
+}
+
+// The first and last shares of a line's length that are between two distances along it. If there
+// are none, the first is the greater.
+fn shares_between(near: F32, far: F32, length: F32) -> (F32, F32) {
+  if length > 0 { return (max(near / length, 0), min(far / length, 1)) }
+  if near <= 0 <= far { (0, 1) } else { (1, 0) }
 }

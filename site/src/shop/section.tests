@@ -1,5 +1,6 @@
+import shading { direction }
 import ../rules/mill { Pass }
-import ../rules/sheet { cell_count }
+import ./spread { cross_grooved }
 
 fn sample_at(section: Section, sample: Int) -> List<Text> {
   section.heights[sample * section.stride..][..section.stride].map(
@@ -71,9 +72,17 @@ test "the front edge shows the nearest row, column by column" {
   var piece = Piece([:copper, :silver])
   piece.carve(index_of(10, row_count - 1), 5)
   piece.carve(index_of(20, 0), 5)
-  edge = Section.of_front_edge(piece)
+  edge = Section.of_front_edge(piece, :unturned)
   expect sample_at(edge, 10) == ["0.00", "2.00", "2.00"]
   expect sample_at(edge, 20) == ["0.00", "3.50", "7.00"]
+}
+
+test "after a turn, the front edge shows what was on the right" {
+  var piece = Piece([:copper, :silver])
+  piece.carve(index_of(column_count - 1, row_count - 11), 5)
+  edge = Section.of_front_edge(piece, :quarter)
+  expect edge.heights.size == 3 * 112 and sample_at(edge, 10) == ["0.00", "2.00", "2.00"]
+  expect sample_at(edge, 101) == ["0.00", "3.50", "7.00"]
 }
 
 // Lone cells are cracked to various depths all over it, some of them on its edges.
@@ -143,5 +152,55 @@ test "a section along any line has every crack that the line crosses, and no oth
     if is_drawn[k] {
       expect depth <= deepest_in(piece, a.min(b) - 0.0002, a.max(b) + 0.0002)
     }
+  }
+}
+
+// It's been rolled both ways, and has a few lone cracks.
+fn wavy() -> Piece {
+  var piece = cross_grooved()
+  for at in 0..cell_count { piece.warm(at, 1) }
+  for at in 0..cell_count {
+    piece.carve(at, millimeters(piece.sheet.cells[at].crack) + 0.01)
+  }
+
+  piece
+}
+
+fn crack(edit piece: Piece, at: Index) {
+  piece.carve(at, 7)
+  piece.raise(at, 9)
+}
+
+test "on a sheet that's been rolled both ways, a line through a cracked cell shows it at any angle" {
+  var piece = wavy()
+  at = index_of(each(0, 40, 60, 150), each(0, 30, 75, 111))
+  crack(edit piece, at)
+  for angle in 0..12 {
+    (place, way) = (piece.layout.place_of(at), direction(F32(angle) * 0.27) * 9)
+    line = Line { from: piece.layout.relative(place - way), to: piece.layout.relative(place + way) }
+    expect Section.along(piece, line).cracks[198..=200].max()
+      == millimeters(piece.sheet.cells[at].crack)
+  }
+}
+
+test "a line through a wholly cracked sheet has no sound gaps, however its lanes have slid" {
+  var piece = wavy()
+  for at in 0..cell_count { crack(edit piece, at) }
+  for k in -7..=7 {
+    section = Section.along(piece, Line { from: vec2(-1, F32(k) / 7), to: vec2(1, F32(-k) / 7) })
+    on_sheet = List.filled_by(399, n => n).filter(n => section.heights[3 * n + 1] > 0)
+    expect on_sheet.size > 200 and on_sheet.all(n => section.cracks[n] > 0)
+  }
+}
+
+test "a turn changes nothing in the section" {
+  var piece = wavy()
+  for at in 0..cell_count by 13 { crack(edit piece, at) }
+  line = Line { from: vec2(-1.1, -0.7), to: vec2(0.9, 0.4) }
+  before = Section.along(piece, line)
+  expect before.cracks.any(depth => depth > 0) and before.cracks.any(depth => depth == 0)
+  for _ in 0..3 {
+    piece.turn()
+    expect Section.along(piece, line) == before
   }
 }

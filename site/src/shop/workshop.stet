@@ -235,5 +235,5 @@ pub fn Workshop.lift_tool(edit self) {
 // A tap takes the section along the whole length of the sheet.
 fn line_of(stroke: Stroke, piece: Piece) -> Line {
   (from, to) = (piece.layout.relative(stroke.start), piece.layout.relative(stroke.place))
-  if (stroke.place - stroke.start).length() < 3 { Line.lengthwise(from) } else { Line { from, to } }
+  if (stroke.place - stroke.start).length() < 3 { Line.lengthwise(from, piece.sheet.lie) } else { Line { from, to } }
 }
