@@ -1,5 +1,5 @@
 // The figures that the page shows about a piece.
-import ../rules/cell { Cell }
+import ../rules/cell { Axis, Cell }
 import ../rules/metals { Metal }
 import ../rules/mill { Pass, Stop, can_roll, usual_stop }
 import ../rules/sheet { Account, cell_count }
@@ -13,10 +13,12 @@ pub table Temper | advice: Str {
   overworked     | "Worked past its limit"
 }
 
+// `length` is from left to right, and `width` from back to front, as the sheet now lies.
 // `hardness` is the work of the cell that's nearest to its limit, as a percentage of that limit.
 // `cracked` is the percentage of cells that have a crack, rounded up so that none goes unreported.
 pub data Readout {
   length: F64,
+  width: F64,
   thickness: F64,
   can_roll: Bool,
   hardness: Int,
@@ -28,6 +30,7 @@ pub data Readout {
 // `rolling` is the pass that's under way, since a half-rolled sheet would look like a carved one.
 pub fn Readout.of(piece: Piece, rolling: Pass? = none, stop: Stop = usual_stop) -> Readout {
   spec cells = piece.sheet.cells
+  spec axis = piece.sheet.lie.axis
   spec coming = next_pass(piece, rolling, stop)
 
   // No crack goes unreported, and nor does overworked metal.
@@ -35,22 +38,20 @@ pub fn Readout.of(piece: Piece, rolling: Pass? = none, stop: Stop = usual_stop) 
   claim (result.cracked == 0) == cells.all(cell => cell.crack == 0)
   claim (result.temper is :overworked) == cells.any(cell => cell.work > cell.limit())
   claim (result.temper is :soft)
-    == cells.all(cell => cell.work == 0 and coming.likely_work(cell) <= cell.limit())
+    == cells.all(cell => cell.work == 0 and coming.likely_work(cell) <= cell.limit_along(axis))
 
-  // It only calls a sheet safe if every cell has room for another pass, and only says to heat one
-  // if that would make room.
-  claim if result.temper is :soft | :hardening {
-    cells.all(cell => cell.work + coming.likely_work(cell) <= cell.limit())
+  // It only calls a sheet safe if every cell has room for another pass as the sheet now lies, and
+  // only says to heat one if that would make room.
+  claim if result.temper is :soft | :hardening { cells.all(cell => has_room(cell, coming, axis)) }
+  claim if result.temper is :at_risk {
+    cells.all(cell => coming.likely_work(cell) <= cell.limit_along(axis))
   }
-
-  claim if result.temper is :at_risk { cells.all(cell => coming.likely_work(cell) <= cell.limit()) }
 
   // Nor does it warn for nothing.
-  claim if result.temper is :at_risk {
-    cells.any(cell => cell.work + coming.likely_work(cell) > cell.limit())
+  claim if result.temper is :at_risk { cells.any(cell => not has_room(cell, coming, axis)) }
+  claim if result.temper is :fragile {
+    cells.any(cell => coming.likely_work(cell) > cell.limit_along(axis))
   }
-
-  claim if result.temper is :fragile { cells.any(cell => coming.likely_work(cell) > cell.limit()) }
 
   claim result.can_roll == cells.any(cell => cell.top() > stop)
 
@@ -63,7 +64,7 @@ pub fn Readout.of(piece: Piece, rolling: Pass? = none, stop: Stop = usual_stop) 
   var hardness = 0, temper = Temper.soft, cracked = 0
   for cell in piece.sheet.cells {
     hardness = max(hardness, cell.work * 100 / max(cell.limit(), 1))
-    own = temper_of(cell, pass)
+    own = temper_of(cell, pass, piece.sheet.lie.axis)
     if Int(own) > Int(temper) { temper = own }
     if cell.crack > 0 { cracked += 1 }
   }
@@ -71,6 +72,7 @@ pub fn Readout.of(piece: Piece, rolling: Pass? = none, stop: Stop = usual_stop) 
   metals = Metal.all.filter(metal => piece.sheet.stack.has(metal))
   Readout {
     length: F64(piece.layout.size().x),
+    width: F64(piece.layout.size().y),
     thickness: F64(piece.thickness),
     can_roll: can_roll(piece.sheet, stop),
     hardness,
@@ -84,11 +86,15 @@ fn next_pass(piece: Piece, rolling: Pass?, stop: Stop) -> Pass {
   if rolling is some(pass) { pass.next(stop) } else { Pass(piece.sheet, stop) }
 }
 
+spec fn has_room(cell: Cell, pass: Pass, axis: Axis) -> Bool {
+  cell.work + cell.resentment(axis) * pass.likely_work(cell) <= cell.limit_along(axis)
+}
+
 // Pressing a thin bump flat can be too much for it, however soft it is.
-fn temper_of(cell: Cell, pass: Pass) -> Temper {
+fn temper_of(cell: Cell, pass: Pass, axis: Axis) -> Temper {
   if cell.work > cell.limit() { return :overworked }
-  added = pass.likely_work(cell)
-  if added > cell.limit() { return :fragile }
-  if cell.work + added > cell.limit() { return :at_risk }
+  (added, limit) = (pass.likely_work(cell), cell.limit_along(axis))
+  if added > limit { return :fragile }
+  if cell.work + cell.resentment(axis) * added > limit { return :at_risk }
   if cell.work == 0 { :soft } else { :hardening }
 }

@@ -9,6 +9,7 @@ fn run(edit piece: Piece, chore: Chore) {
 
 test "there's always a warning before a plain sheet cracks in the rollers" {
   var piece = Piece([each(Metal.all), :gold])
+  if each(false, true) { piece.turn() }
   while Readout.of(piece).temper is :soft | :hardening {
     run(edit piece, :roll)
     expect Readout.of(piece).cracked == 0
@@ -137,7 +138,12 @@ fn make(edit piece: Piece, mark: Mark) {
 }
 
 // The gauge's warnings rest on this. Wide grooves make the rollers close further.
-test "a pass works no cell more than the gauge allows for" (marks: Marks, is_grooved: Bool) {
+test "a pass works no cell more than the gauge allows for" (
+  marks: Marks,
+  is_grooved: Bool,
+  is_turned: (Bool, Bool),
+  stop: Stop,
+) {
   set_time_limit(4m)
   var piece = Piece(List.filled(4, :gold))
   if is_grooved {
@@ -147,11 +153,14 @@ test "a pass works no cell more than the gauge allows for" (marks: Marks, is_gro
   }
 
   for mark in marks { make(edit piece, mark) }
-  for _ in 0..2 {
-    (before, pass) = (copy piece.sheet.cells, Pass(piece.sheet))
-    run(edit piece, :roll)
+  for turns in [is_turned.0, is_turned.1] {
+    if turns { piece.turn() }
+    (before, pass) = (copy piece.sheet.cells, Pass(piece.sheet, stop))
+    var job = Job(:roll, piece, stop: stop)
+    job.step(edit piece, 10)
     for at, cell in piece.sheet.cells {
-      expect cell.work - before[at].work <= pass.likely_work(before[at])
+      times = before[at].resentment(piece.sheet.lie.axis)
+      expect cell.work - before[at].work <= times * pass.likely_work(before[at])
     }
   }
 }
@@ -169,4 +178,45 @@ test "a sheet that's thin on the whole can be rolled while any of it stands prou
   expect not Readout.of(piece).can_roll
   piece.raise(0, 0.5)
   expect Readout.of(piece).can_roll
+}
+
+test "a turn brings the gauge's warning, and another turn or a heating ends it" {
+  var piece = Piece([:shakudo, :silver])
+  run(edit piece, :roll)
+  piece.turn()
+  expect Readout.of(piece).temper == :at_risk
+  var heated = copy piece
+  run(edit heated, :heat)
+  piece.turn()
+  expect Readout.of(piece).temper == :hardening and Readout.of(heated).temper == :soft
+}
+
+// The cell is halfway down the left edge. It takes 1,215,000 there, and 720,000 at the back.
+test "a turn that brings hard metal to the back warns of it, but doesn't make it any harder" {
+  var piece = Piece([:copper, :silver])
+  piece.carve(56, 5.5)
+  piece.raise(56, 8)
+  before = Readout.of(piece)
+  piece.turn()
+  after = Readout.of(piece)
+  expect piece.sheet.cells[56].work == 800_000 and after.cracked == 0
+  expect after.hardness == before.hardness and after.hardness == 65
+  expect after.temper == :fragile
+}
+
+type Turnings = List<Bool> where it.size <= 8
+
+test "someone who heats when they're told to never cracks a sheet, however they turn it" (
+  metal: Metal,
+  turnings: Turnings,
+) {
+  set_time_limit(4m)
+  var piece = Piece(List.filled(4, metal))
+  make(edit piece, Mark { tool: :gouge, radius: 8, from: (-30, -30), to: (30, 10), times: 1 })
+  for is_turned in turnings {
+    if is_turned { piece.turn() }
+    if Readout.of(piece).temper is :at_risk { run(edit piece, :heat) }
+    run(edit piece, :roll)
+    expect Readout.of(piece).cracked == 0
+  }
 }
