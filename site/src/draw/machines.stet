@@ -19,8 +19,8 @@ const felt = rgb(0.95, 0.85, 0.62)
 const steel = rgb(0.42, 0.5, 0.62)
 
 pub fn draw(edit pass: RenderPass, job: Job, piece: Piece, lens: Lens, time: F32) {
-  // The hammer is behind the sheet.
-  if job.chore is :hammer { return }
+  // The hammer is behind the sheet, and a turn needs no machine.
+  if job.chore is :hammer | :turn { return }
 
   center =
     lifted(vec2(job.x, 0), piece.thickness + if job.chore is :heat { 0 } else { drum_radius })

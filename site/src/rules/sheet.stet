@@ -158,9 +158,14 @@ pub spec fn stays_hard(after: Sheet, before: Sheet) -> Bool {
   every at in 0..cell_count { after.cells[at].work >= before.cells[at].work }
 }
 
+// Any number of changes with no heating among them, of which the last may be a turn.
+pub spec fn is_unheated_from(after: Sheet, before: Sheet) -> Bool {
+  follows(after, before) and stays_hard(after, before)
+}
+
 // Any number of changes, with no heating or turning among them.
 pub spec fn is_cold_worked_from(after: Sheet, before: Sheet) -> Bool {
-  follows(after, before) and stays_hard(after, before) and after.lie == before.lie
+  is_unheated_from(after, before) and after.lie == before.lie
 }
 
 // A change of shape alone, which makes no shavings, and leaves every cell with the layers it had.

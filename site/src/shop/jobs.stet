@@ -1,4 +1,4 @@
-// The jobs that take the whole sheet. Each one sweeps along it from left to right.
+// The jobs that take the whole sheet. Each but Turn sweeps along it from left to right.
 import shading { mix, noise, saturate, sin, smoothstep, vec2 }
 import ../rules/mill { Pass, Stop, bite, usual_stop }
 import ../rules/sheet { cell_count, is_cold_worked_from, is_reshaped_from, is_softened_from }
@@ -11,12 +11,15 @@ pub table Chore | seconds: F32 {
   hammer        | 1.6
   grind         | 2
   polish        | 2
+  turn          | 1.6
 }
 
 // A sweep starts and ends this many millimeters clear of the sheet.
 const run_up: F32 = 10
 
-type Plan = roll(Pass, start: Layout) | heat | hammer(seed: F32) | grind(level: F32) | polish
+const quarter_turn: F32 = 1.5707964
+
+type Plan = roll(Pass, start: Layout) | heat | hammer(seed: F32) | grind(level: F32) | polish | turn
 
 // `progress` runs from 0.0 to 1.0, and `x` is where the machine has got to.
 pub type Job {
@@ -31,6 +34,7 @@ pub type Job {
     :hammer(_) => @chore is :hammer
     :grind(_) => @chore is :grind
     :polish => @chore is :polish
+    :turn => @chore is :turn
   }
 
 // `seed` decides where the hammer falls, and `stop` how far the rollers may close.
@@ -41,6 +45,7 @@ pub fn Job.new(chore: Chore, piece: Piece, seed: F32 = 0, stop: Stop = usual_sto
     :hammer => :hammer(seed)
     :grind => :grind(grinding_level(piece))
     :polish => :polish
+    :turn => :turn
   }
 
   Job { chore, plan, x: piece.layout.bounds().left - run_up }
@@ -52,6 +57,12 @@ pub fn Job.pass(self) -> Pass? {
   if @plan is :roll(pass, _) { pass } else { none }
 }
 
+// How far the sheet has swung round from the way that it lies, in radians. It only lies another way
+// once the turn is done.
+pub fn Job.swing(self) -> F32 {
+  if @chore is :turn { quarter_turn * smoothstep(0, 1, @progress) } else { 0 }
+}
+
 pub fn Job.step(edit self, edit piece: Piece, seconds: F32) {
   // Only heating softens the metal, and only grinding makes shavings.
   claim match old @chore {
@@ -59,6 +70,7 @@ pub fn Job.step(edit self, edit piece: Piece, seconds: F32) {
     :heat => is_softened_from(piece.sheet, (old piece).sheet)
     :grind => is_cold_worked_from(piece.sheet, (old piece).sheet)
     :polish => identical(piece.sheet, (old piece).sheet)
+    :turn => if @is_done() { piece.is_turned_from(old piece) } else { identical(piece, old piece) }
   }
 
   from = @x
@@ -71,9 +83,10 @@ pub fn Job.step(edit self, edit piece: Piece, seconds: F32) {
     :hammer(seed) => hammer(edit piece, from, @x, seed)
     :grind(level) => grind(edit piece, from, @x, level)
     :polish => polish(edit piece, from, @x)
+    :turn => if @is_done() { piece.turn() }
   }
 
-  if @is_done() { piece.measure() }
+  if @is_done() and @chore is not :turn { piece.measure() }
 }
 
 // Returns where the rollers are, which is over the middle of their bite.

@@ -65,10 +65,15 @@ pub fn Piece.measure_since(edit self, start: Layout) {
   @measure()
 }
 
+// It lies a quarter turn further round, and every cell, place and finish is as it was.
+pub spec fn Piece.is_turned_from(self, before: Piece) -> Bool {
+  is_turned_from(@sheet, before.sheet)
+    and @layout.is_turned_from(before.layout)
+    and identical(self, Piece { ..before, sheet: @sheet, layout: @layout, changes: @changes })
+}
+
 pub fn Piece.turn(edit self) {
-  claim is_turned_from(@sheet, old @sheet)
-  claim @layout.is_turned_from(old @layout)
-  claim identical(self, Piece { ..old self, sheet: @sheet, layout: @layout, changes: @changes })
+  claim @is_turned_from(old self)
 
   @sheet.turn()
   @layout.turn()

@@ -3,7 +3,7 @@
 import extra/undo { History }
 import ../rules/metals { Stack }
 import ../rules/mill { Stop, usual_stop }
-import ../rules/sheet { Sheet, is_cold_worked_from, is_made_from }
+import ../rules/sheet { Sheet, is_made_from, is_unheated_from }
 import ./jeweler { Jeweler }
 import ./jobs { Chore }
 import ./piece { Piece }
@@ -133,7 +133,7 @@ pub fn Session.step(edit self, persons_hand: Hand?, seconds: F32) {
   }
 
   claim if old @jeweler is none and not has_flame(old @shop, persons_hand) {
-    is_cold_worked_from(@shop.piece.sheet, (old @shop).piece.sheet)
+    is_unheated_from(@shop.piece.sheet, (old @shop).piece.sheet)
   }
 
   if persons_hand is some(hand) and hand.is_pressed {

@@ -2,7 +2,7 @@
 import shading { Vec2, random, vec2 }
 import ../rules/metals { Stack }
 import ../rules/mill { Pass, Stop, can_roll, usual_stop }
-import ../rules/sheet { is_cold_worked_from, is_made_from }
+import ../rules/sheet { is_cold_worked_from, is_made_from, is_unheated_from }
 import ./jobs { Chore, Job }
 import ./layout { Bounds }
 import ./litter { Litter, Source }
@@ -24,6 +24,7 @@ pub type Snapshot {
   queue: Queue = Queue(),
 }
   claim if @job is some(job) { is_as_ordered(job, @queue) }
+  claim if @job?.chore == :turn { @stroke is none }
 
 // The job under way is the first that was asked for, and its rollers are no closer than its stop.
 spec fn is_as_ordered(job: Job, queue: Queue) -> Bool {
@@ -62,6 +63,7 @@ pub type Workshop {
   seed: Int,
 }
   claim if @job is some(job) { is_as_ordered(job, @queue) }
+  claim if @job?.chore == :turn { @stroke is none }
   claim every pub method {
     @version > old @version or (@version == old @version and identical(@piece, old @piece))
   }
@@ -82,6 +84,8 @@ pub fn Workshop.begin(edit self, chore: Chore, stop: Stop = usual_stop) -> ignor
 }
 
 pub fn Workshop.is_idle(self) -> Bool { @stroke is none and @queue.is_empty() }
+
+pub fn Workshop.swing(self) -> F32 { @job?.swing() else 0 }
 
 // Drawing a section keeps the hand busy, but does nothing to the piece.
 pub fn Workshop.is_changing_piece(self) -> Bool {
@@ -123,7 +127,15 @@ pub spec fn has_flame(shop: Workshop, hand: Hand?) -> Bool {
 pub fn Workshop.step(edit self, hand: Hand?, seconds: F32) {
   // However tools and jobs overlap, it's still the same sheet, and stays hard until it's heated.
   claim is_made_from(@piece.sheet, (old @piece).sheet)
-  claim has_flame(old self, hand) or is_cold_worked_from(@piece.sheet, (old @piece).sheet)
+  claim has_flame(old self, hand) or is_unheated_from(@piece.sheet, (old @piece).sheet)
+
+  // Nothing marks a sheet that's turning, whatever the hand does, and nothing else turns it.
+  claim if (old @job)?.chore == :turn {
+    identical(@piece.sheet.cells, (old @piece).sheet.cells)
+      and @piece.sheet.shavings == (old @piece).sheet.shavings
+  }
+
+  claim @piece.sheet.lie == (old @piece).sheet.lie or (old @queue).requests.first()?.chore == :turn
 
   // However a roll was ordered, it only starts on a sheet that the rollers would touch.
   claim before Job.new(chore, piece, _, stop) { chore is not :roll or can_roll(piece.sheet, stop) }
@@ -190,12 +202,22 @@ fn Workshop.run_job(edit self, seconds: F32) {
 fn Workshop.use_hand(edit self, hand: Hand?, seconds: F32) {
   pressing = if hand?.is_pressed == true { hand } else { none }
 
+  // A turn ends a stroke as if it had been let go, and a press during one makes none.
+  is_turning = @queue.requests.first()?.chore == :turn
+  if is_turning {
+    @finish_tap()
+    @lift_tool()
+  }
+
   // A tap's stroke outlasts it, so it's finished at once if the next press comes. A press makes
   // only one stroke, so one that's held through an Undo doesn't make its mark all over again.
   if pressing is some(it) and @press is none {
     @finish_tap()
     @asked += 1
-    (@press, @stroke) = (@asked, Stroke(it.tool, it.radius, it.place, number: @asked))
+    @press = @asked
+    if not is_turning {
+      @stroke = Stroke(it.tool, it.radius, it.place, number: @asked)
+    }
   }
 
   if pressing is none { @press = none }
@@ -235,5 +257,9 @@ pub fn Workshop.lift_tool(edit self) {
 // A tap takes the section along the whole length of the sheet.
 fn line_of(stroke: Stroke, piece: Piece) -> Line {
   (from, to) = (piece.layout.relative(stroke.start), piece.layout.relative(stroke.place))
-  if (stroke.place - stroke.start).length() < 3 { Line.lengthwise(from, piece.sheet.lie) } else { Line { from, to } }
+  if (stroke.place - stroke.start).length() < 3 {
+    Line.lengthwise(from, piece.sheet.lie)
+  } else {
+    Line { from, to }
+  }
 }

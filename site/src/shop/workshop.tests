@@ -25,7 +25,7 @@ test "jobs wait their turn" {
 
 test "twelve jobs can wait behind the first, and are done in the order that they were asked for" {
   var shop = Workshop([:copper, :silver]), done = List<Chore>()
-  chores = List.filled_by(13, k => Chore.all[k % 5])
+  chores = List.filled_by(13, k => Chore.all[k % 6])
   for chore in chores { expect shop.begin(chore) }
   expect not shop.begin(:roll)
   while not shop.is_idle() {
