@@ -44,7 +44,7 @@ hgroup p { margin-top: 0.4rem; font-size: 0.85rem; }
 .buttons > button { padding-inline: 0.4rem; }
 .buttons > :last-child { grid-column: span 3; }
 
-.gauges { display: grid; grid-template-columns: repeat(3, 1fr); gap: 0; }
+.gauges { display: grid; grid-template-columns: repeat(4, auto); justify-content: space-between; gap: 0; }
 .gauges dt, .hardness span { font-size: 0.75rem; color: var(--muted-foreground); }
 .gauges dd { margin: 0; font-size: 1.15rem; font-variant-numeric: tabular-nums; }
 
@@ -79,4 +79,11 @@ hgroup p { margin-top: 0.4rem; font-size: 0.85rem; }
   .waiting { padding-inline: 0.6rem; font-size: 0.7rem; }
   .toolbar { column-gap: 0.5rem; }
   .toolbar button { width: 3.1rem; }
+}
+
+/* Where there's no room for the stop in the jobs' row, it goes just above them, long enough for a finger. */
+@media (max-width: 28.5rem) {
+  .toolbar .chores { display: contents; }
+  .toolbar .chores button { flex: 1 0 2.6rem; }
+  .toolbar .stop { width: calc(100% - 6.5rem); }
 }

@@ -84,11 +84,13 @@ test "the front edge shows the stack, and the cross-section follows the line tha
 test "the panel gives the sheet's size, and says where each metal is" {
   set_time_limit(10m)
   tab = open_billet()
-  expect tab.texts(css(".gauges dd")) == ["56 mm", "7.0 mm", "0%"] and tab.is_visible("Soft")
+  expect tab.texts(css(".gauges dd")) == ["56 mm", "56 mm", "7.0 mm", "0%"]
+    and tab.is_visible("Soft")
   tab.click("Grind")
   tab.click("Roll")
   wait(5s)
-  expect tab.texts(css(".gauges dd")) == ["70 mm", "5.5 mm", "0%"] and tab.is_visible("Hardening")
+  expect tab.texts(css(".gauges dd")) == ["70 mm", "56 mm", "5.5 mm", "0%"]
+    and tab.is_visible("Hardening")
   expect tab.texts(css(".ledger td")) == [
     "Copper", "7,317", "0", "7,317",
     "Silver", "6,988", "329", "7,317",
@@ -97,7 +99,7 @@ test "the panel gives the sheet's size, and says where each metal is" {
 
   tab.click("Undo")
   wait(100ms)
-  expect tab.texts(css(".gauges dd")) == ["56 mm", "7.0 mm", "0%"]
+  expect tab.texts(css(".gauges dd")) == ["56 mm", "56 mm", "7.0 mm", "0%"]
 }
 
 // Shakudō takes two passes. After four the sheet is so long that it's drawn smaller than a billet
@@ -259,7 +261,8 @@ test "the keys pick each tool, run each job and undo it" {
 
   tab.press("m")
   wait(2s)
-  expect tab.is_visible("Hardening") and tab.texts(css(".gauges dd")) == ["56 mm", "7.0 mm", "0%"]
+  expect tab.is_visible("Hardening")
+    and tab.texts(css(".gauges dd")) == ["56 mm", "56 mm", "7.0 mm", "0%"]
 
   // Polishing leaves the metal as hard as it was.
   tab.press("p")
@@ -272,7 +275,7 @@ test "the keys pick each tool, run each job and undo it" {
   tab.press("g")
   tab.press("r")
   wait(5s)
-  expect tab.texts(css(".gauges dd")) == ["70 mm", "5.5 mm", "0%"]
+  expect tab.texts(css(".gauges dd")) == ["70 mm", "56 mm", "5.5 mm", "0%"]
 }
 
 fn tab_to_bench(tab: BrowserTab) {

@@ -4,7 +4,7 @@ import ./viewer { Look, hold, look_at, look_of, open_billet, point, redraw, sect
 
 with test_tabs
 
-fn cracked(tab: BrowserTab) -> Text { tab.texts(css(".gauges dd"))[2] }
+fn cracked(tab: BrowserTab) -> Text { tab.texts(css(".gauges dd"))[3] }
 
 // The places that show a crack, on a grid that reaches `reach` millimeters from (x, y).
 fn cracks_near(tab: BrowserTab, x: F64, y: F64, reach: F64, steps: Int) -> List<(F64, F64)> {
@@ -127,9 +127,9 @@ test "a section shows how deep four cold passes have cracked the edges, and a so
   set_time_limit(10m)
   tab = open_billet()
   run(tab, ["Roll", "Roll", "Roll", "Roll"])
-  expect tab.texts(css(".gauges dd"))[1..] == ["2.8 mm", "52%"]
+  expect tab.texts(css(".gauges dd"))[2..] == ["2.8 mm", "52%"]
 
-  draw_section(tab, (0.0, -26.0), (0.0, 26.0))
+  draw_section(tab, (0.0, -30.0), (0.0, 30.0))
   (back, front) = metal_span(tab)
   for (y, depth) in [(27.5, 0.63), (21.0, 0.34), (16.0, 0.11), (13.0, 0.0), (0.0, 0.0)] {
     inset = (F64(front - back) * (27.75 - y) / 55.5).to_int_clamped()

@@ -22,7 +22,7 @@ test "ten jobs that are ordered in a hurry are shown while they wait, and are al
   expect tab.count(css(".toast")) == 0
   expect waiting(tab) == ["Roll", "Heat", "Roll", "Roll", "Heat", "Roll", "Roll"]
   wait(18s)
-  expect gauges(tab) == ["268 mm", "1.5 mm", "0%"] and tab.count(css(".waiting")) == 0
+  expect gauges(tab) == ["268 mm", "56 mm", "1.5 mm", "0%"] and tab.count(css(".waiting")) == 0
 }
 
 fn refusals(tab: BrowserTab) -> List<Text> {
@@ -68,7 +68,7 @@ test "a held R makes one pass" {
   tab = open_billet()
   hold_key(tab, "r", 2s)
   wait(5s)
-  expect gauges(tab) == ["70 mm", "5.6 mm", "0%"]
+  expect gauges(tab) == ["70 mm", "56 mm", "5.6 mm", "0%"]
 }
 
 test "a held Ctrl+Z takes back one step, which can be redone until there's a new one" {
@@ -128,10 +128,10 @@ test "Redo finishes a job that Undo took back halfway" {
   expect shavings(tab) != ["0", "0", "0"]
   tab.click("Undo")
   wait(2s)
-  expect gauges(tab)[1] == "7.0 mm" and shavings(tab) == ["0", "0", "0"]
+  expect gauges(tab)[2] == "7.0 mm" and shavings(tab) == ["0", "0", "0"]
   tab.click("Redo")
   wait(1200ms)
-  expect gauges(tab)[1] == "6.9 mm" and shavings(tab) == ["0", "329", "0"]
+  expect gauges(tab)[2] == "6.9 mm" and shavings(tab) == ["0", "329", "0"]
 }
 
 fn shavings(tab: BrowserTab) -> List<Text> {
@@ -163,18 +163,21 @@ test "Rolls keep the stop that they were ordered with, which Undo and a new stac
   for key in "rhrr".chars { tab.press("{key}") }
   tab.type("Stop at", "1.4")
   wait(7s)
-  expect gauges(tab) == ["78 mm", "5.0 mm", "0%"] and waiting(tab) == [] and tab.is_enabled("Roll")
+  expect gauges(tab) == ["78 mm", "56 mm", "5.0 mm", "0%"]
+    and waiting(tab) == []
+    and tab.is_enabled("Roll")
 
   tab.click("Undo")
   wait(100ms)
-  expect gauges(tab) == ["56 mm", "7.0 mm", "0%"] and tab.value("Stop at") == "1.4"
+  expect gauges(tab) == ["56 mm", "56 mm", "7.0 mm", "0%"] and tab.value("Stop at") == "1.4"
 
   tab.type("Stop at", "6")
   tab.click("New stack")
   tab.click("Bond the stack")
   tab.click("Roll")
   wait(3s)
-  expect gauges(tab) == ["65 mm", "6.0 mm", "0%"] and tab.texts(css(".stop b")) == ["6.0 mm"]
+  expect gauges(tab) == ["65 mm", "56 mm", "6.0 mm", "0%"]
+    and tab.texts(css(".stop b")) == ["6.0 mm"]
 }
 
 test "Roll is disabled at the stop, and says why, until the arrow keys lower it" {
@@ -193,5 +196,5 @@ test "Roll is disabled at the stop, and says why, until the arrow keys lower it"
   expect tab.is_enabled("Roll") and tab.texts(css(".stop b")) == ["5.6 mm"]
   tab.press("r")
   wait(3s)
-  expect gauges(tab)[1] == "5.6 mm" and tab.is_disabled("Roll")
+  expect gauges(tab)[2] == "5.6 mm" and tab.is_disabled("Roll")
 }

@@ -59,6 +59,24 @@ pub fn color_at(tab: BrowserTab, x: F64, y: F64) -> TestColor {
   tab.color_at(bench, left, top)
 }
 
+// The box that the sheet fills, in the bench's pixels, as (left, top, right, bottom). It's found by
+// looking, since the view draws back from a wide sheet.
+pub fn sheet_box(tab: BrowserTab) -> (F64, F64, F64, F64) {
+  box = tab.bounding_box(bench)
+  (x, y) = (box.width / 2.0, box.height / 2.0)
+  (x - reach(tab, x, y + 20.0, -1.0, 0.0), y - reach(tab, x + 12.0, y, 0.0, -1.0), x + reach(tab, x, y + 20.0, 1.0, 0.0), y + reach(tab, x + 12.0, y, 0.0, 1.0))
+}
+
+// How many pixels of metal there are from one on it to the mat, which has to be in view.
+fn reach(tab: BrowserTab, x: F64, y: F64, right: F64, down: F64) -> F64 {
+  var pixels = 0.0
+  loop {
+    color = tab.color_at(bench, x + right * pixels, y + down * pixels)
+    if look_of(color) == :mat or max(color.r, color.g) < 16 { return pixels }
+    pixels += 1.0
+  }
+}
+
 pub type Look = mat | silver | copper | dark | crack | other
 
 // This goes mostly by hue, since the wall of a hole is in shade.

@@ -2,7 +2,6 @@
 import graphics { RenderPass }
 import shading { Rgb, Vec2, abs, fract, mix, noise, rgb, smoothstep, vec2 }
 import ../rules/sheet { column_count, row_count }
-import ../shop/layout { half_width, row_spacing }
 import ./lens { Lens }
 import ./surface { Surface }
 
@@ -24,9 +23,25 @@ fn ruled(place: Vec2, spacing: F32, pixel: F32) -> F32 {
   smoothstep(pixel * 1.2, 0, min(apart.x, apart.y))
 }
 
+// Any of the edges may be wavy, so this guesses at the nearest row and column, and goes by their
+// ends.
 fn distance_to_sheet(surface: Surface, place: Vec2) -> F32 {
-  row = ((place.y + half_width) / row_spacing).to_int_clamped(0, row_count - 1)
-  past_ends = max(surface.at(0, row).x - place.x, place.x - surface.at(column_count - 1, row).x)
-  outside = vec2(past_ends, abs(place.y) - half_width) + 2
-  outside.max(Vec2.zero()).length() - 2
+  own = place.rotate(surface.heading * vec2(1, -1))
+  column = column_near(surface, own, row_near(surface, own, column_count / 2))
+  row = row_near(surface, own, column)
+  past_row = max(surface.at(0, row).x - own.x, own.x - surface.at(column_count - 1, row).x)
+  past_column = max(surface.at(column, 0).y - own.y, own.y - surface.at(column, row_count - 1).y)
+  (vec2(past_row, past_column) + 2).max(Vec2.zero()).length() - 2
+}
+
+fn row_near(surface: Surface, own: Vec2, column: Int) -> Int {
+  index_near(own.y, surface.at(column, 0).y, surface.at(column, row_count - 1).y, row_count)
+}
+
+fn column_near(surface: Surface, own: Vec2, row: Int) -> Int {
+  index_near(own.x, surface.at(0, row).x, surface.at(column_count - 1, row).x, column_count)
+}
+
+fn index_near(place: F32, first: F32, last: F32, count: Int) -> Int {
+  ((place - first) / (last - first) * F32(count - 1)).to_int_clamped(0, column_count)
 }

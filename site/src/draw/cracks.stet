@@ -2,10 +2,10 @@
 // shows on any metal. They're drawn over the sheet, and never under a few pixels wide.
 import gpu
 import graphics { RenderPass }
-import shading { Quad, Rgb, Vec2, black, mix, noise, saturate, sqrt, vec2 }
-import ../rules/sheet { index_of, row_count }
+import shading { Quad, Rgb, Vec2, black, direction, mix, noise, saturate, sqrt, vec2 }
+import ../rules/sheet { Index, index_of }
 import ../shop/fissures { fissures_of }
-import ../shop/layout { millimeters, row_spacing, row_y }
+import ../shop/layout { millimeters }
 import ../shop/piece { Piece }
 import ../shop/tools { nearest_between }
 import ./finish { dye }
@@ -14,27 +14,27 @@ import ./lens { Lens, lifted }
 // Fissures in neighboring rows are joined if they're no more columns apart than this.
 const widest_jag = 2
 
-// No bump is tall enough to hide more rows than this.
-const most_hidden_rows = 17
+// No bump is tall enough to hide metal that's more millimeters behind it than this.
+const most_hidden: F32 = 8.5
 
 // The part of a crack that's in one row. It's open by `gape` millimeters to either side.
 data Segment { from: Vec2, to: Vec2, gape: F32 }
 
 pub type Cracks { segments: gpu.Buffer<Segment>? }
 
-pub fn Cracks.of(piece: Piece) -> Cracks {
-  segments = segments_of(piece)
+pub fn Cracks.of(piece: Piece, swing: F32) -> Cracks {
+  segments = segments_of(piece, swing)
   Cracks { segments: if segments.is_empty() { none } else { gpu.Buffer.of(segments) } }
 }
 
-fn segments_of(piece: Piece) -> List<Segment> {
+fn segments_of(piece: Piece, swing: F32 = 0) -> List<Segment> {
   rows = fissures_of(piece.sheet)
   var segments = List<Segment>()
   for row, columns in rows {
     for column in columns {
-      from = seen_at(piece, column, row)
+      from = seen_at(piece, index_of(column, row), swing)
       next = rows.get(row + 1)?.first_where(other => (other - column).abs() <= widest_jag)
-      to = if next is some(other) { seen_at(piece, other, row + 1) } else { from }
+      to = if next is some(other) { seen_at(piece, index_of(other, row + 1), swing) } else { from }
       depth = millimeters(piece.sheet.cells[index_of(column, row)].crack)
       unevenness = mix(0.05, 0.3, noise(vec2(F32(column), F32(row)) * 0.15))
       segments.push(Segment { from, to, gape: sqrt(depth) * unevenness })
@@ -45,14 +45,16 @@ fn segments_of(piece: Piece) -> List<Segment> {
 }
 
 // Where a cell is drawn. If a bump or the wall of a hole hides it, this is the rim of that.
-fn seen_at(piece: Piece, column: Int, row: Int) -> Vec2 {
-  at = index_of(column, row)
-  var seen = lifted(piece.layout.place_of(at), piece.top_at(at))
-  for nearer in row + 1..min(row + 1 + most_hidden_rows, row_count) {
-    seen.y = min(seen.y, lifted(vec2(0, row_y(nearer)), piece.top_at(index_of(column, nearer))).y)
+fn seen_at(piece: Piece, at: Index, swing: F32) -> Vec2 {
+  (lie, place) = (piece.sheet.lie, piece.layout.place_of(at))
+  var rim = lifted(place, piece.top_at(at)).y
+  for lane in lie.lane_of(at) + 1..lie.lane_count() {
+    nearer = lie.cell_at(lie.rank_of(at), lane)
+    if piece.layout.place_of(nearer).y - place.y > most_hidden { break }
+    rim = min(rim, lifted(piece.layout.place_of(nearer), piece.top_at(nearer)).y)
   }
 
-  seen
+  place.rotate(direction(swing)) + vec2(0, rim - place.y)
 }
 
 pub fn Cracks.draw(self, edit pass: RenderPass, lens: Lens) {

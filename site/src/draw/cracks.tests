@@ -1,4 +1,4 @@
-import ../rules/sheet { Index }
+import ../rules/sheet { row_count }
 
 // A cell that's been cut this thin cracks when it's bent, and its top is then 5.3 mm high.
 fn crack(edit piece: Piece, at: Index) {

@@ -1,16 +1,16 @@
 // What work and heat do to the look of the metal. A `cell` is a column and a row, with fractions,
 // so these marks stretch along with the sheet.
-import shading { Rgb, Vec2, Vec3, noise, rgb, smoothstep, vec2, vec3 }
+import shading { Rgb, Vec2, noise, rgb, smoothstep, vec2 }
 
 // Cracked metal is marked in a color that no metal has, hot or cold.
 pub const dye = rgb(1, 0.02, 0.2)
 
 // How the surface leans, on top of its shape. A handmade sheet is never quite true, and until it's
-// polished it has fine scratches along its length.
-pub fn unevenness(place: Vec2, polish: F32) -> Vec3 {
-  scratches = noise(place * vec2(0.15, 5)) + noise(place * vec2(0.5, 11)) - 1
-  ripple = vec2(noise(place * 0.06), noise(place * 0.06 + 40)) - 0.5
-  vec3(ripple.x * 0.13, ripple.y * 0.13 + scratches * 0.14 * (1 - polish), 0)
+// polished it has fine scratches along its rows.
+pub fn unevenness(own_place: Vec2, polish: F32) -> Vec2 {
+  scratches = noise(own_place * vec2(0.15, 5)) + noise(own_place * vec2(0.5, 11)) - 1
+  ripple = vec2(noise(own_place * 0.06), noise(own_place * 0.06 + 40)) - 0.5
+  vec2(ripple.x * 0.13, ripple.y * 0.13 + scratches * 0.14 * (1 - polish))
 }
 
 pub fn blotches(cell: Vec2) -> F32 {

@@ -1,6 +1,7 @@
 // How the bench appears on the canvas. It's seen from above and a little in front, so higher things
 // are drawn further up, and the sheet shows its front edge.
-import shading { Camera2d, Vec2, exp, mix, vec2 }
+import shading { Camera2d, Vec2, cos, exp, sin, vec2 }
+import ../shop/layout { Bounds }
 import ../shop/piece { Piece }
 
 pub const tilt: F32 = 0.5
@@ -11,29 +12,38 @@ const least_height: F32 = 76
 // Where a point that's `height` above the bench is drawn.
 pub fn lifted(place: Vec2, height: F32) -> Vec2 { vec2(place.x, place.y - height * tilt) }
 
-// `span` is how much of the bench has to be in view from side to side, and `pixel` is the size of
-// one of the canvas's pixels. Both are in millimeters.
-pub type Lens { pub readonly camera: Camera2d, pub readonly pixel: F32, span: F32 }
+// `span` is how much of the bench has to be in view each way, and `pixel` is the size of one of the
+// canvas's pixels. Both are in millimeters.
+pub type Lens { pub readonly camera: Camera2d, pub readonly pixel: F32, span: Vec2 }
 
-pub fn Lens.new(piece: Piece) -> Lens {
-  Lens {
-    camera: Camera2d { top_left: vec2(0, 0), size: vec2(1, 1) },
-    pixel: 1,
-    span: span_of(piece),
-  }
+// `canvas` is a size in pixels.
+pub fn Lens.new(piece: Piece, canvas: Vec2) -> Lens {
+  Lens.showing(span_for(extent_of(piece, 0)), canvas)
 }
 
-// Draws back smoothly as the sheet grows. `canvas` is a size in pixels.
-pub fn Lens.follow(edit self, piece: Piece, canvas: Vec2, seconds: F32) {
-  @span = mix(span_of(piece), @span, exp(-5 * seconds))
-  @pixel = max(@span / canvas.x, least_height / canvas.y)
-  size = canvas * @pixel
-  @camera = Camera2d { top_left: vec2(0, -2) - size / 2, size }
+fn Lens.showing(span: Vec2, canvas: Vec2) -> Lens {
+  pixel = max(span.x / canvas.x, span.y / canvas.y)
+  size = canvas * pixel
+  Lens { camera: Camera2d { top_left: vec2(0, -2) - size / 2, size }, pixel, span }
 }
 
-fn span_of(piece: Piece) -> F32 {
-  2.1 * max(-piece.layout.bounds().left, piece.layout.bounds().right) + 8
+// Draws back smoothly as the sheet grows or swings round, but never lags so far that it cuts any
+// off.
+pub fn Lens.follow(edit self, piece: Piece, swing: F32, canvas: Vec2, seconds: F32) {
+  extent = extent_of(piece, swing)
+  eased = span_for(extent).mix(@span, exp(-5 * seconds))
+  self = Lens.showing(eased.max(extent + vec2(2, 8)), canvas)
 }
+
+// The size of a box that's centered on the bench, and holds the sheet.
+fn extent_of(piece: Piece, swing: F32) -> Vec2 {
+  Bounds { left, right, back, front } = piece.layout.bounds()
+  size = vec2(max(-left, right), max(-back, front)) * 2
+  size * cos(swing) + vec2(size.y, size.x) * sin(swing)
+}
+
+// There's room above and below the sheet for the caption and the waiting jobs.
+fn span_for(extent: Vec2) -> Vec2 { vec2(1.05 * extent.x + 8, max(1.3 * extent.y, least_height)) }
 
 // The place on the sheet's surface that's drawn at `uv`, which runs from (0, 0) to (1, 1).
 pub fn Lens.place_at(self, uv: Vec2, piece: Piece) -> Vec2 {

@@ -6,13 +6,12 @@ import shading {
   sqrt, transparent, vec2, vec3,
 }
 import ../shop/jobs { Chore, Job }
-import ../shop/layout { half_width }
+import ../shop/layout { Bounds }
 import ../shop/piece { Piece }
 import ./lens { Lens, lifted, tilt }
 import ./light { exposed, reflection, room }
 
 const drum_radius: F32 = 5.5
-const half_length: F32 = half_width + 3
 
 const grit = rgb(0.17, 0.07, 0.06)
 const felt = rgb(0.95, 0.85, 0.62)
@@ -22,8 +21,12 @@ pub fn draw(edit pass: RenderPass, job: Job, piece: Piece, lens: Lens, time: F32
   // The hammer is behind the sheet, and a turn needs no machine.
   if job.chore is :hammer | :turn { return }
 
-  center =
-    lifted(vec2(job.x, 0), piece.thickness + if job.chore is :heat { 0 } else { drum_radius })
+  Bounds { back, front, .. } = piece.layout.bounds()
+  half_length = (front - back) / 2 + 3
+  center = lifted(
+    vec2(job.x, (back + front) / 2),
+    piece.thickness + if job.chore is :heat { 0 } else { drum_radius },
+  )
   presence = smoothstep(0, 0.06, job.progress) * smoothstep(1, 0.94, job.progress)
   pass.draw_quads(
     gpu.Buffer.of([job.chore]),
@@ -32,9 +35,9 @@ pub fn draw(edit pass: RenderPass, job: Job, piece: Piece, lens: Lens, time: F32
     (pixel, chore) => {
       offset = pixel.position_2d() - center
       color = if chore is :heat {
-        burner(offset, lens, time)
+        burner(offset, half_length, lens, time)
       } else {
-        drum(chore, offset, lens, time)
+        drum(chore, offset, half_length, lens, time)
       }
 
       color * presence
@@ -43,7 +46,7 @@ pub fn draw(edit pass: RenderPass, job: Job, piece: Piece, lens: Lens, time: F32
 }
 
 // The colors from here on are premultiplied.
-fn drum(chore: Chore, offset: Vec2, lens: Lens, time: F32) -> Rgba {
+fn drum(chore: Chore, offset: Vec2, half_length: F32, lens: Lens, time: F32) -> Rgba {
   across = offset.x / drum_radius
   normal = vec3(across, 0, sqrt(max(1 - across * across, 0)))
 
@@ -56,10 +59,11 @@ fn drum(chore: Chore, offset: Vec2, lens: Lens, time: F32) -> Rgba {
   color = side.mix(end, smoothstep(-lens.pixel, lens.pixel, along - half_length))
 
   inside = min(drum_radius - abs(offset.x), half_length + bulge - abs(offset.y))
-  drum_shadow(offset - vec2(2.5, 3)).mix(color.opaque(), saturate(inside / lens.pixel + 0.5))
+  drum_shadow(offset - vec2(2.5, 3), half_length)
+    .mix(color.opaque(), saturate(inside / lens.pixel + 0.5))
 }
 
-fn drum_shadow(offset: Vec2) -> Rgba {
+fn drum_shadow(offset: Vec2, half_length: F32) -> Rgba {
   fade_at_ends = smoothstep(half_length + 4, half_length - 2, abs(offset.y))
   black.with_alpha(0.6 * smoothstep(9, 3, abs(offset.x)) * fade_at_ends)
 }
@@ -78,7 +82,7 @@ fn coat(chore: Chore, normal: Vec3, along: F32, time: F32) -> Rgb {
 }
 
 // A pipe with a jet every few millimeters, whose flames trail back over the sheet.
-fn burner(offset: Vec2, lens: Lens, time: F32) -> Rgba {
+fn burner(offset: Vec2, half_length: F32, lens: Lens, time: F32) -> Rgba {
   if abs(offset.y) > half_length { return transparent }
   back = 9 - offset.x
   flicker = noise(vec2(offset.y * 0.4, back * 0.12 - time * 14))

@@ -2,7 +2,7 @@
 // as the cross-section does.
 import gpu
 import graphics { RenderPass }
-import shading { Quad, abs, fract, rgb, smoothstep, step }
+import shading { Quad, abs, direction, fract, rgb, smoothstep, step }
 import ../shop/piece { Piece }
 import ../shop/section { Line }
 import ../shop/tools { nearest_between }
@@ -11,9 +11,16 @@ import ./lens { Lens, lifted }
 const chalk = rgb(0.25, 0.85, 1)
 
 // Unless it's in use, only its ends are drawn, so that it doesn't spoil the pattern.
-pub fn draw(edit pass: RenderPass, line: Line, piece: Piece, lens: Lens, is_in_use: Bool) {
-  from = lifted(piece.layout.absolute(line.from), piece.thickness)
-  to = lifted(piece.layout.absolute(line.to), piece.thickness)
+pub fn draw(
+  edit pass: RenderPass,
+  line: Line,
+  piece: Piece,
+  swing: F32,
+  lens: Lens,
+  is_in_use: Bool,
+) {
+  from = lifted(piece.layout.absolute(line.from).rotate(direction(swing)), piece.thickness)
+  to = lifted(piece.layout.absolute(line.to).rotate(direction(swing)), piece.thickness)
   unit = lens.camera.size.y / 500
   pass.draw_quads(
     gpu.Buffer.of([0]),

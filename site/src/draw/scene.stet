@@ -1,7 +1,8 @@
 // Draws the workshop, and keeps what the GPU needs from one frame to the next.
 import browser
-import graphics { Frame }
+import graphics { Frame, RenderPass }
 import shading { exp, mix }
+import ../rules/lie { turned }
 import ../shop/section { Section }
 import ../shop/workshop { Hand, Workshop }
 import ./bench
@@ -18,6 +19,7 @@ pub type Scene {
   surface: Surface,
   cracks: Cracks,
   edge: Slice,
+  coming_edge: Slice?,
   section: Slice,
   section_height: F32,
   version: Int,
@@ -25,10 +27,16 @@ pub type Scene {
 
 pub fn Scene.of(shop: Workshop) -> Scene {
   section = Slice.of(Section.along(shop.piece, shop.line))
+  (lie, swing) = (shop.piece.sheet.lie, shop.swing())
   Scene {
-    surface: Surface.of(shop.piece),
-    cracks: Cracks.of(shop.piece),
-    edge: Slice.of(Section.of_front_edge(shop.piece, shop.piece.sheet.lie)),
+    surface: Surface.of(shop.piece, swing),
+    cracks: Cracks.of(shop.piece, swing),
+    edge: Slice.of(Section.of_front_edge(shop.piece, lie)),
+    coming_edge: if swing > 0 {
+      Slice.of(Section.of_front_edge(shop.piece, turned(lie)))
+    } else {
+      none
+    },
     section_height: max(section.tallest, 1),
     section,
     version: shop.version,
@@ -47,16 +55,34 @@ pub fn Scene.draw_bench(self, canvas: HTMLCanvasElement, shop: Workshop, hand: H
     pass.camera = lens.camera
     bench.draw(edit pass, @surface, lens)
     curls.draw(edit pass, shop.litter.curls.filter(curl => curl.height == 0), @surface, lens)
-    @surface.draw(edit pass, lens, shop.time)
-    @edge.draw_as_edge(edit pass, @surface, lens)
+    @draw_sheet(edit pass, lens, shop.time)
     curls.draw(edit pass, shop.litter.curls.filter(curl => curl.height > 0), @surface, lens)
-    marker.draw(edit pass, shop.line, shop.piece, lens, is_in_use: hand?.tool == :section)
+    marker.draw(
+      edit pass,
+      shop.line,
+      shop.piece,
+      shop.swing(),
+      lens,
+      is_in_use: hand?.tool == :section,
+    )
     @cracks.draw(edit pass, lens)
     if shop.job is some(job) { machines.draw(edit pass, job, shop.piece, lens, shop.time) }
     if hand is some(held) {
       cursor.draw(edit pass, shop.as_used(held), shop.piece, lens, shop.time)
     }
   })
+}
+
+// Two edges show during a turn. Parts of a wavy one may face away then, so the surface covers them.
+fn Scene.draw_sheet(self, edit pass: RenderPass, lens: Lens, time: F32) {
+  if @coming_edge is some(coming) {
+    coming.draw_as_edge(edit pass, @surface, turned(@surface.lie), lens)
+    @edge.draw_as_edge(edit pass, @surface, @surface.lie, lens)
+    @surface.draw(edit pass, lens, time)
+  } else {
+    @surface.draw(edit pass, lens, time)
+    @edge.draw_as_edge(edit pass, @surface, @surface.lie, lens)
+  }
 }
 
 pub fn Scene.draw_section(self, canvas: HTMLCanvasElement) {

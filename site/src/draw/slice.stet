@@ -2,8 +2,7 @@
 import gpu
 import graphics { Fragment, RenderPass }
 import shading { Rgb, Rgba, Vec2, floor, fract, mix, saturate, smoothstep, transparent, vec2 }
-import ../rules/sheet { column_count, row_count }
-import ../shop/layout { half_width }
+import ../rules/lie { Lie }
 import ../shop/section { Section }
 import ./bench { mat }
 import ./finish { dye, glow }
@@ -29,16 +28,18 @@ pub fn Slice.of(section: Section) -> Slice {
   }
 }
 
-pub fn Slice.draw_as_edge(self, edit pass: RenderPass, surface: Surface, lens: Lens) {
+// It's the edge that's at the front when the sheet lies this way.
+pub fn Slice.draw_as_edge(self, edit pass: RenderPass, surface: Surface, lie: Lie, lens: Lens) {
   pass.draw(
     :triangle_strip,
-    2 * column_count,
+    2 * @count,
     1,
     :alpha,
     (vertex, _) => {
-      spot = surface.at(vertex / 2, row_count - 1)
+      (column, row) = lie.column_and_row(vertex / 2, lie.lane_count() - 1)
+      spot = surface.at(column, row)
       point = vec2(F32(vertex / 2), if vertex % 2 == 0 { spot.top + 0.3 } else { -0.3 })
-      (lens.camera.project(lifted(vec2(spot.x, half_width), point.y)), (point, spot))
+      (lens.camera.project(lifted(surface.place_of(spot), point.y)), (point, spot))
     },
     (pixel, (point, spot), _) => {
       color = @color(pixel, surface, point, spot.polish)

@@ -1,29 +1,51 @@
 // The top of the sheet. It's a mesh with a corner at each cell, colored by the layer that shows.
 import gpu
 import graphics { Fragment, RenderPass }
-import shading { Rgb, Vec2, Vec3, mix, round, saturate, smoothstep, srgb, vec2, vec3 }
+import shading { Rgb, Vec2, Vec3, direction, mix, round, saturate, smoothstep, srgb, vec2 }
 import ../rules/cell { whole }
+import ../rules/lie { Lie }
 import ../rules/sheet { cell_count, column_count, row_count }
-import ../shop/layout { millimeters, row_spacing, row_y }
+import ../shop/layout { heading_of, millimeters }
 import ../shop/piece { Piece }
 import ./finish { blotches, dye, glow, tarnished, unevenness }
 import ./lens { Lens, lifted }
 import ./light { exposed, reflection, room }
 
-// What the GPU knows of a cell. `grain` is how many layers are left, with a fraction, so it changes
-// smoothly from cell to cell, and the pattern's lines are its contours.
-pub data Spot { x: F32, top: F32, grain: F32, heat: F32, tarnish: F32, polish: F32, crack: F32 }
+// What the GPU knows of a cell. `x` and `y` are its own place, as Layout gives it. `grain` is how
+// many layers are left, with a fraction, so it changes smoothly from cell to cell, and the
+// pattern's lines are its contours.
+pub data Spot {
+  x: F32,
+  y: F32,
+  top: F32,
+  grain: F32,
+  heat: F32,
+  tarnish: F32,
+  polish: F32,
+  crack: F32,
+}
+
 pub Spot is vector
+
+pub fn Spot.own_place(self) -> Vec2 { vec2(@x, @y) }
 
 pub data Tint { bare: Rgb, patina: Rgb }
 
-pub type Surface { spots: gpu.Buffer<Spot>, pub readonly tints: gpu.Buffer<Tint> }
+// `heading` is where the sheet's rows point, which may be partway round from the way that it lies.
+pub type Surface {
+  spots: gpu.Buffer<Spot>,
+  pub readonly tints: gpu.Buffer<Tint>,
+  pub readonly lie: Lie,
+  pub readonly heading: Vec2,
+}
 
-pub fn Surface.of(piece: Piece) -> Surface {
+pub fn Surface.of(piece: Piece, swing: F32) -> Surface {
   spots = List.filled_by(cell_count, at => {
     (cell, finish) = (piece.sheet.cells[at], piece.finishes[at])
+    Vec2 { x, y } = piece.layout.own_place_of(at)
     Spot {
-      x: piece.layout.own_place_of(at).x,
+      x,
+      y,
       top: piece.top_at(at),
       grain: F32(cell.layers.size - 1) + F32(cell.skin) / F32(whole),
       heat: finish.heat,
@@ -35,7 +57,13 @@ pub fn Surface.of(piece: Piece) -> Surface {
 
   tints =
     piece.sheet.stack.map(metal => Tint { bare: srgb(metal.bare), patina: srgb(metal.patina) })
-  Surface { spots: gpu.Buffer.of(spots), tints: gpu.Buffer.of(tints) }
+  lie = piece.sheet.lie
+  Surface {
+    spots: gpu.Buffer.of(spots),
+    tints: gpu.Buffer.of(tints),
+    lie,
+    heading: heading_of(lie).rotate(direction(swing)),
+  }
 }
 
 // Past an edge, this gives the nearest cell.
@@ -43,43 +71,52 @@ pub fn Surface.at(self, column: Int, row: Int) -> Spot {
   @spots.items()[column.clamp(0, column_count - 1) * row_count + row.clamp(0, row_count - 1)]
 }
 
-// `cell` is a column and a row. `hollow` is how far the surface is below its surroundings.
-data Corner { spot: Spot, cell: Vec2, place: Vec2, normal: Vec3, hollow: F32 }
+pub fn Surface.place_of(self, spot: Spot) -> Vec2 { spot.own_place().rotate(@heading) }
 
-// Each row is a strip, and they're drawn from back to front.
+// `cell` is a column and a row, and `on_bench` is a rank and a lane. `lean` points downhill, in the
+// sheet's own directions, and `hollow` is how far the surface is below its surroundings.
+data Corner { spot: Spot, cell: Vec2, on_bench: Vec2, lean: Vec2, hollow: F32 }
+
+// Each lane is a strip, and they're drawn from back to front. Within one, the left comes first, and
+// that's what swings to the back in a turn.
 pub fn Surface.draw(self, edit pass: RenderPass, lens: Lens, time: F32) {
+  last_rank = F32(@lie.rank_count() - 1)
   pass.draw(
     :triangle_strip,
-    2 * column_count,
-    row_count - 1,
+    2 * @lie.rank_count(),
+    @lie.lane_count() - 1,
     :alpha,
     (vertex, strip) => {
       corner = @corner(vertex / 2, strip + vertex % 2)
-      (lens.camera.project(lifted(corner.place, corner.spot.top)), corner)
+      (lens.camera.project(lifted(@place_of(corner.spot), corner.spot.top)), corner)
     },
     (pixel, corner, _) => {
-      exposed(@shade(pixel, corner, lens, time)).with_alpha(end_cover(pixel, corner.cell.x))
+      exposed(@shade(pixel, corner, lens, time))
+        .with_alpha(rim_cover(pixel, corner.on_bench, last_rank))
     },
   )
 }
 
-fn Surface.corner(self, column: Int, row: Int) -> Corner {
+fn Surface.corner(self, rank: Int, lane: Int) -> Corner {
+  (column, row) = @lie.column_and_row(rank, lane)
   (spot, along) = (@at(column, row), @at(column + 1, row) - @at(column - 1, row))
   across = @at(column, row + 1) - @at(column, row - 1)
 
-  // A column may run at a slant, so a step across the rows is partly a step along them.
-  slope_x = along.top / along.x
-  slope_y = (across.top - slope_x * across.x) / (2 * row_spacing)
-  reach = (6 / along.x).to_int_clamped(1, 12)
-  around = @at(column - reach, row)
-    + @at(column + reach, row)
-    + @at(column, row - 6)
-    + @at(column, row + 6)
+  // Rows and columns may run at a slant, so a step along either is partly a step along the other.
+  lean = vec2(
+    across.top * along.y - along.top * across.y,
+    along.top * across.x - across.top * along.x,
+  ) / along.own_place().cross(across.own_place())
+  (columns, rows) = ((6 / along.x).to_int_clamped(1, 12), (6 / across.y).to_int_clamped(1, 6))
+  around = @at(column - columns, row)
+    + @at(column + columns, row)
+    + @at(column, row - rows)
+    + @at(column, row + rows)
   Corner {
     spot,
     cell: vec2(F32(column), F32(row)),
-    place: vec2(spot.x, row_y(row)),
-    normal: vec3(-slope_x, -slope_y, 2),
+    on_bench: vec2(F32(rank), F32(lane)),
+    lean,
     hollow: around.top / 4 - spot.top,
   }
 }
@@ -90,8 +127,9 @@ fn Surface.shade(self, pixel: Fragment, corner: Corner, lens: Lens, time: F32) -
   metal = layer_color(@tints, grain, pixel.width_of(_ => grain), polish)
   color = tarnished(metal, blotch, tarnish) * mix(1, 0.04, smoothstep(0, 0.65, heat))
 
-  normal = (corner.normal + unevenness(corner.place, polish)).normalize_or_zero()
-  light = room(reflection(normal, corner.place / lens.camera.size.x, time), polish)
+  lean = corner.lean + unevenness(corner.spot.own_place(), polish)
+  normal = Vec3.of(lean.rotate(@heading), 2).normalize_or_zero()
+  light = room(reflection(normal, @place_of(corner.spot) / lens.camera.size.x, time), polish)
   shine = light * light * light * 0.035 * polish
   lit = (color * light + shine) * (1 - 0.35 * smoothstep(0, 3, corner.hollow))
   hot = glow(heat * mix(0.8, 1.1, blotch)) * mix(0.4, 1.25, metal.g.sqrt())
@@ -99,9 +137,11 @@ fn Surface.shade(self, pixel: Fragment, corner: Corner, lens: Lens, time: F32) -
   (lit + hot).mix(dye * 0.3, if @at(column, row).crack > 0 { 0.25 } else { 0 })
 }
 
-// The sheet's ends are curved, so they're faded out over their last pixel.
-fn end_cover(pixel: Fragment, column: F32) -> F32 {
-  saturate(min(column, F32(column_count - 1) - column) / pixel.width_of(_ => column))
+// The sheet's sides and back may be curved, so they're faded out over their last pixel. Its front
+// meets the edge.
+fn rim_cover(pixel: Fragment, on_bench: Vec2, last_rank: F32) -> F32 {
+  sides = min(on_bench.x, last_rank - on_bench.x) / pixel.width_of(_ => on_bench.x)
+  saturate(min(sides, on_bench.y / pixel.width_of(_ => on_bench.y)))
 }
 
 fn nearest_to(cell: Vec2) -> (Int, Int) {

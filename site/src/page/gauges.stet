@@ -8,6 +8,7 @@ import ../shop/readout { Readout }
 pub view Gauges(readout: Readout) {
   <dl class="gauges">
     <div><dt>"Length"</dt><dd>"{readout.length.to_fixed(0)} mm"</dd></div>
+    <div><dt>"Width"</dt><dd>"{readout.width.to_fixed(0)} mm"</dd></div>
     <div><dt>"Thickness"</dt><dd>"{readout.thickness.to_fixed(1)} mm"</dd></div>
     <div><dt>"Cracked"</dt><dd class.danger={readout.cracked > 0}>"{readout.cracked}%"</dd></div>
   </dl>

@@ -49,16 +49,16 @@ task play {
   run while @bench is some(bench_canvas) and @section is some(section_canvas)
 
   var session = Session.opening(Random.below(1_000_000))
-  var lens = Lens(session.shop.piece), scene: Scene? = none, scene_gpu = 0
+  var lens = Lens(session.shop.piece, bench_size()), scene: Scene? = none, scene_gpu = 0
   var last_frame = await Window.next_frame()
   loop {
     now = await Window.next_frame()
     seconds = F32(((now - last_frame) / 1000.0).clamp(shortest_step, longest_step))
     last_frame = now
     for canvas in [bench_canvas, section_canvas] { graphics.resize_to_display(canvas) }
-    lens.follow(session.shop.piece, bench_size(), seconds)
     for order in controls.take_orders() { obey(edit session, order) }
     session.step(persons_hand(session.shop, lens), seconds)
+    lens.follow(session.shop.piece, session.shop.swing(), bench_size(), seconds)
     status.publish(session)
 
     if @has_gpu != true { continue }

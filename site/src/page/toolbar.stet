@@ -25,7 +25,7 @@ pub table face_of_chore(chore: Chore) -> Face {
   :hammer => Face { label: "Hammer", keys: "m", tip: "Dent it all over from behind, to grind off." }
   :grind  => Face { label: "Grind", keys: "g", tip: "Grind it flat." }
   :polish => Face { label: "Polish", keys: "p", tip: "Polish it, and bring out each metal's color." }
-  :turn => Face { label: "Turn", keys: "t", tip: "Turn it a quarter turn, to roll it across." }
+  :turn   => Face { label: "Turn", keys: "t", tip: "Turn it a quarter turn, to roll it across." }
 }
 
 pub view Toolbar(can_roll: Bool) {

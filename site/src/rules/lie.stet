@@ -33,15 +33,20 @@ pub fn Lie.cell_at(self, rank: Int, lane: Int) -> Index {
   require 0 <= rank < @rank_count() and 0 <= lane < @lane_count()
   claim @rank_of(result) == rank and @lane_of(result) == lane
 
+  (column, row) = @column_and_row(rank, lane)
+  index_of(column, row)
+}
+
+pub fn Lie.column_and_row(self, rank: Int, lane: Int) -> (Int, Int) {
   match self {
-    :unturned => index_of(rank, lane)
-    :quarter => index_of(lane, row_count - 1 - rank)
-    :half => index_of(column_count - 1 - rank, row_count - 1 - lane)
-    :three_quarters => index_of(column_count - 1 - lane, rank)
+    :unturned => (rank, lane)
+    :quarter => (lane, row_count - 1 - rank)
+    :half => (column_count - 1 - rank, row_count - 1 - lane)
+    :three_quarters => (column_count - 1 - lane, rank)
   }
 }
 
-pub spec fn Lie.rank_of(self, at: Int) -> Int {
+pub fn Lie.rank_of(self, at: Index) -> Int {
   match self {
     :unturned => at / row_count
     :quarter => row_count - 1 - at % row_count
@@ -50,8 +55,7 @@ pub spec fn Lie.rank_of(self, at: Int) -> Int {
   }
 }
 
-// A cell's lane is the rank that it had a quarter turn ago.
-pub spec fn Lie.lane_of(self, at: Int) -> Int {
+pub fn Lie.lane_of(self, at: Index) -> Int {
   match self {
     :unturned => at % row_count
     :quarter => at / row_count

@@ -8,11 +8,6 @@ import ../rules/lie { Lie, turned }
 import ../rules/sheet { Index, Sheet, cell_count, column_count, index_of, row_count }
 import ./spread { Spread }
 
-pub const row_spacing: F32 = 0.5
-pub const half_width: F32 = row_y(row_count - 1)
-
-pub fn row_y(row: Int) -> F32 { (F32(row) - F32(row_count - 1) / 2) * row_spacing }
-
 pub fn millimeters(microns: Int) -> F32 { F32(microns) / 1000 }
 
 // Where the sheet's rows point. Rotating by one of these is exact.
