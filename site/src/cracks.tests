@@ -150,3 +150,20 @@ test "a section shows how deep four cold passes have cracked the edges, and a so
   draw_section(tab, (-50.0, 0.0), (50.0, 0.0))
   for tenth in 1..10 { expect not section_bands(tab, F64(tenth) / 10).has(:crack) }
 }
+
+// The sheet ends 70 mm square, and is drawn at about 0.84 of a billet's scale.
+test "a cold pass across cracks the back and the front, and a turn takes those to the sides" {
+  set_time_limit(10m)
+  tab = open_billet()
+  run(tab, ["Roll", "Turn", "Roll"])
+  redraw(tab)
+  (before, found) = (cracked(tab), cracks_near(tab, 0.0, 0.0, 32.0, 32))
+  expect before != "0%" and found.all(((_, y)) => y.abs() > 25)
+  expect found.count(((_, y)) => y < 0) > 5 and found.count(((_, y)) => y > 0) > 5
+
+  run(tab, ["Turn"])
+  redraw(tab)
+  turned = cracks_near(tab, 0.0, 0.0, 32.0, 32)
+  expect cracked(tab) == before and turned.all(((x, _)) => x.abs() > 25)
+  expect turned.count(((x, _)) => x < 0) > 5 and turned.count(((x, _)) => x > 0) > 5
+}

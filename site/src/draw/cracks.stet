@@ -3,21 +3,22 @@
 import gpu
 import graphics { RenderPass }
 import shading { Quad, Rgb, Vec2, black, direction, mix, noise, saturate, sqrt, vec2 }
-import ../rules/sheet { Index, index_of }
-import ../shop/fissures { fissures_of }
+import ../rules/cell { Axis }
+import ../rules/sheet { Index }
+import ../shop/fissures { Fissures, fissures_of, lie_along }
 import ../shop/layout { millimeters }
 import ../shop/piece { Piece }
 import ../shop/tools { nearest_between }
 import ./finish { dye }
 import ./lens { Lens, lifted }
 
-// Fissures in neighboring rows are joined if they're no more columns apart than this.
+// Fissures in neighboring lanes are joined if they're no more ranks apart than this.
 const widest_jag = 2
 
 // No bump is tall enough to hide metal that's more millimeters behind it than this.
 const most_hidden: F32 = 8.5
 
-// The part of a crack that's in one row. It's open by `gape` millimeters to either side.
+// The part of a crack that's in one lane. It's open by `gape` millimeters to either side.
 data Segment { from: Vec2, to: Vec2, gape: F32 }
 
 pub type Cracks { segments: gpu.Buffer<Segment>? }
@@ -28,15 +29,26 @@ pub fn Cracks.of(piece: Piece, swing: F32) -> Cracks {
 }
 
 fn segments_of(piece: Piece, swing: F32 = 0) -> List<Segment> {
-  rows = fissures_of(piece.sheet)
+  Fissures { rows, columns } = fissures_of(piece.sheet)
+  segments_along(piece, :rows, rows, swing) + segments_along(piece, :columns, columns, swing)
+}
+
+fn segments_along(piece: Piece, axis: Axis, lanes: [List<Int>], swing: F32) -> List<Segment> {
+  lie = lie_along(axis)
   var segments = List<Segment>()
-  for row, columns in rows {
-    for column in columns {
-      from = seen_at(piece, index_of(column, row), swing)
-      next = rows.get(row + 1)?.first_where(other => (other - column).abs() <= widest_jag)
-      to = if next is some(other) { seen_at(piece, index_of(other, row + 1), swing) } else { from }
-      depth = millimeters(piece.sheet.cells[index_of(column, row)].crack)
-      unevenness = mix(0.05, 0.3, noise(vec2(F32(column), F32(row)) * 0.15))
+  for lane, ranks in lanes {
+    for rank in ranks {
+      at = lie.cell_at(rank, lane)
+      from = seen_at(piece, at, swing)
+      next = lanes.get(lane + 1)?.first_where(other => (other - rank).abs() <= widest_jag)
+      to = if next is some(other) {
+        seen_at(piece, lie.cell_at(other, lane + 1), swing)
+      } else {
+        from
+      }
+
+      depth = millimeters(piece.sheet.cells[at].crack)
+      unevenness = mix(0.05, 0.3, noise(vec2(F32(rank), F32(lane)) * 0.15))
       segments.push(Segment { from, to, gape: sqrt(depth) * unevenness })
     }
   }

@@ -35,7 +35,7 @@ const work_per_micron = 400
 // - `length` is along the cell's row, and `width` along its column, however the sheet lies.
 // - `work` is all the work since the last heating, and `rolled` is the ways that it has been rolled
 //   since then. `worked_along` is how the sheet lay for the latest of that work.
-// - `crack` is a depth from the surface.
+// - `crack` is a depth from the surface, and `cracked_along` is how the sheet lay when it began.
 pub type Cell {
   pub readonly layers: List<Volume>,
   pub readonly volume: Volume,
@@ -49,6 +49,7 @@ pub type Cell {
   pub readonly rolled: Rolled = Rolled {},
   pub readonly worked_along: Axis = :rows,
   pub readonly crack: Microns = 0,
+  pub readonly cracked_along: Axis = :rows,
 }
   claim @layers.size >= 1 and @volume == @layers.sum()
   // Its sides make up its area, to within a micron of each.
@@ -218,6 +219,7 @@ fn Cell.harden(edit self, strain: Size, axis: Axis) {
     work: @work,
     worked_along: @worked_along,
     crack: @crack,
+    cracked_along: @cracked_along,
   })
 
   claim @crack >= old @crack
@@ -225,6 +227,7 @@ fn Cell.harden(edit self, strain: Size, axis: Axis) {
   work = min(@work + strain, most_work)
   if work == @work { return }
   excess = work - max(@work, @limit_along(axis))
+  if excess > 0 and @crack == 0 { @cracked_along = axis }
   if excess > 0 and @crack < deepest_crack { @crack += excess.ceil_div(work_per_micron) }
   (@work, @worked_along) = (work, axis)
 }
