@@ -14,3 +14,22 @@ test "every recipe ends polished and uncracked, with most of the sheet patterned
     and shop.piece.finishes.all(finish => finish.polish == 1)
   expect cells.count(cell => cell.layers.size < layers) > cell_count / 2
 }
+
+test "the round eyes are on a nearly square sheet, and have been stretched alike both ways" {
+  set_time_limit(2m)
+  var shop = Workshop([:copper, :silver]), turns = 0
+  var jeweler = Jeweler.start(:round_eyes, each(1, 2, 3), edit shop)
+  while not jeweler.is_done() {
+    lie = shop.piece.sheet.lie
+    shop.step(jeweler.step(edit shop, 0.1), 0.1)
+    if shop.piece.sheet.lie != lie { turns += 1 }
+  }
+
+  size = shop.piece.layout.size()
+  expect turns == 3 and 80 < size.x and 0.9 < size.x / size.y < 1.1
+
+  // A cell is 313 by 500 microns when it's drilled.
+  eyes = shop.piece.sheet.cells.filter(cell => cell.layers.size < shop.piece.sheet.stack.size)
+  ratios = eyes.map(cell => F32(cell.length * 500) / F32(cell.width * 313))
+  expect 0.9 < ratios.sum() / F32(ratios.size) < 1.1
+}

@@ -22,6 +22,7 @@ pub table Recipe | title: Str      | preset: Preset {
   stream         | "Flowing grain" | :frost
   lattice        | "Lattice"       | :midnight
   stars          | "Stars"         | :sunrise
+  round_eyes | "Round eyes" | :midnight
 }
 
 pub fn Recipe.steps(self, seed: Int) -> List<Step> {
@@ -33,6 +34,7 @@ pub fn Recipe.steps(self, seed: Int) -> List<Step> {
     :lattice => lattice(edit dice)
     :stream => stream(edit dice)
     :stars => stars(edit dice)
+    :round_eyes => round_eyes(edit dice)
   }
 }
 
@@ -116,6 +118,28 @@ fn stars(edit dice: Dice) -> List<Step> {
   }
 
   steps.extend([:say("Grinding off the bumps opens them up."), :rest(1), :run(:grind)])
+  steps + finishing()
+}
+
+// The first pass after drilling mostly fills the holes, and stretches them little. So it takes two
+// passes that way to match one the other way.
+fn round_eyes(edit dice: Dice) -> List<Step> {
+  var steps: List<Step> = [:say("This sheet is rolled to a width first."), :run(:roll)]
+  steps.push(:say("Its holes will stay round, since it's going to be rolled both ways."))
+  for (place, radius) in scatter(edit dice, vec2(35, half_width), 9, 3.5, 0.92, 24) {
+    steps.push(:mark(:drill, radius, [place]))
+  }
+
+  for _ in 0..3 {
+    steps.extend([
+      :say("Metal resents a change of direction, so it's heated before it's turned."),
+      :run(:heat),
+      :run(:turn),
+      :say("Rolling across draws the eyes out the other way."),
+      :run(:roll),
+    ])
+  }
+
   steps + finishing()
 }
 

@@ -142,16 +142,17 @@ test "a person's piece can be had back after watching the jeweler" {
   expect session.jeweler is none and session.shop.piece == own
 }
 
-test "the jeweler works through all six patterns, and then starts again" {
+test "the jeweler works through all seven patterns, and then starts again" {
   set_time_limit(2m)
   var session = Session.opening(1), titles = List<Text>()
-  while titles.size < 7 {
+  while titles.size < 8 {
     title = session.jeweler?.recipe.title else panic("nobody has taken over")
     if titles.last() != title { titles.push(title) }
     session.step(none, 0.2)
   }
 
-  expect titles == ["Burl", "Eyes", "Ladder", "Flowing grain", "Lattice", "Stars", "Burl"]
+  expect titles
+    == ["Burl", "Eyes", "Ladder", "Flowing grain", "Lattice", "Stars", "Round eyes", "Burl"]
 }
 
 fn volumes(sheet: Sheet) -> List<Int> {
