@@ -12,8 +12,11 @@ import ../shop/tools { nearest_between }
 import ./finish { dye }
 import ./lens { Lens, lifted }
 
-// Fissures in neighboring lanes are joined if they're no more ranks apart than this.
-const widest_jag = 2
+// Fissures in neighboring lanes are joined if they're no more ranks apart than this. A row is
+// twice as wide as a column.
+fn widest_jag(axis: Axis) -> Int {
+  if axis is :rows { 2 } else { 1 }
+}
 
 // No bump is tall enough to hide metal that's more millimeters behind it than this.
 const most_hidden: F32 = 8.5
@@ -40,7 +43,7 @@ fn segments_along(piece: Piece, axis: Axis, lanes: [List<Int>], swing: F32) -> L
     for rank in ranks {
       at = lie.cell_at(rank, lane)
       from = seen_at(piece, at, swing)
-      next = lanes.get(lane + 1)?.first_where(other => (other - rank).abs() <= widest_jag)
+      next = lanes.get(lane + 1)?.first_where(other => (other - rank).abs() <= widest_jag(axis))
       to = if next is some(other) {
         seen_at(piece, lie.cell_at(other, lane + 1), swing)
       } else {
