@@ -64,7 +64,12 @@ pub fn color_at(tab: BrowserTab, x: F64, y: F64) -> TestColor {
 pub fn sheet_box(tab: BrowserTab) -> (F64, F64, F64, F64) {
   box = tab.bounding_box(bench)
   (x, y) = (box.width / 2.0, box.height / 2.0)
-  (x - reach(tab, x, y + 20.0, -1.0, 0.0), y - reach(tab, x + 12.0, y, 0.0, -1.0), x + reach(tab, x, y + 20.0, 1.0, 0.0), y + reach(tab, x + 12.0, y, 0.0, 1.0))
+  (
+    x - reach(tab, x, y + 20.0, -1.0, 0.0),
+    y - reach(tab, x + 12.0, y, 0.0, -1.0),
+    x + reach(tab, x, y + 20.0, 1.0, 0.0),
+    y + reach(tab, x + 12.0, y, 0.0, 1.0),
+  )
 }
 
 // How many pixels of metal there are from one on it to the mat, which has to be in view.

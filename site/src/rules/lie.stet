@@ -31,7 +31,9 @@ pub fn Lie.lane_count(self) -> Int {
 
 pub fn Lie.cell_at(self, rank: Int, lane: Int) -> Index {
   require 0 <= rank < @rank_count() and 0 <= lane < @lane_count()
-  claim @rank_of(result) == rank and @lane_of(result) == lane
+  claim every at: Index {
+    (at == result) == (@rank_of(at) == rank and @lane_of(at) == lane)
+  }
 
   (column, row) = @column_and_row(rank, lane)
   index_of(column, row)

@@ -148,10 +148,11 @@ fn stretch(edit sheet: Sheet, rank: Int, gap: Length, stop: Stop) {
 
     // Rounding draws a cell out by a hair, even if nothing presses on it or pulls it. That's a
     // micron at the usual stop, but a thicker sheet would creep past its stop, a pass at a time.
-    around = mean_near(thicknesses, lane)
-    if stop != usual_stop and around <= gap and thickness < gap { continue }
+    (at, around) = (lie.cell_at(rank, lane), mean_near(thicknesses, lane))
+    is_clear = around <= gap and sheet.cells[at].volume <= sheet.cells[at].area * gap
+    if is_clear and stop != usual_stop { continue }
     dragged_to = thickness * gap / max(around, gap)
-    sheet.squeeze(lie.cell_at(rank, lane), dragged_to.clamp(gap / 4 + 1, gap))
+    sheet.squeeze(at, dragged_to.clamp(gap / 4 + 1, gap))
   }
 }
 

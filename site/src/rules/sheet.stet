@@ -41,17 +41,16 @@ pub type Sheet {
   }
   // Along the back and the front, however it lies, it's just as brittle as its most brittle metal.
   claim every at, cell in @cells {
-    (if is_at_an_end(at % row_count, row_count) { cell.limits.rows == limit_of(@stack) })
-      and (if is_at_an_end(at / row_count, column_count) {
-        cell.limits.columns == limit_of(@stack)
-      })
+    every lie: Lie {
+      if lie.lane_of(at) == 0 or lie.lane_of(at) == lie.lane_count() - 1 {
+        cell.limit_along(lie.axis) == limit_of(@stack)
+      }
+    }
   }
   // These cover any method that's added later, too.
   claim every method { follows(self, old self) }
   claim every method except [anneal] { stays_hard(self, old self) }
   claim every method except [turn] { @lie == old @lie }
-
-spec fn is_at_an_end(k: Int, count: Int) -> Bool { k == 0 or k == count - 1 }
 
 // How much each cell of a new billet has of each layer.
 fn layer_volume(stack: Stack) -> Volume {

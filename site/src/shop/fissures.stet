@@ -11,7 +11,9 @@ const spacing = 11
 
 // One way for the sheet to lie with an axis from left to right. Going by this one, however it does
 // lie, is what makes the lines turn with the metal.
-pub fn lie_along(axis: Axis) -> Lie { if axis is :rows { :unturned } else { :three_quarters } }
+pub fn lie_along(axis: Axis) -> Lie {
+  if axis is :rows { :unturned } else { :three_quarters }
+}
 
 spec fn is_cracked(sheet: Sheet, axis: Axis, rank: Int, lane: Int) -> Bool {
   0 <= rank < lie_along(axis).rank_count() and has_crack(sheet, axis, rank, lane)
@@ -32,7 +34,8 @@ pub data Fissures { rows: List<List<Int>>, columns: List<List<Int>> }
 
 pub fn fissures_of(sheet: Sheet) -> Fissures {
   // There's one to see just when the panel reports one.
-  claim (result.rows.all(ranks => ranks.is_empty()) and result.columns.all(ranks => ranks.is_empty()))
+  claim (result.rows.all(ranks => ranks.is_empty())
+      and result.columns.all(ranks => ranks.is_empty()))
     == sheet.cells.all(cell => cell.crack == 0)
 
   Fissures { rows: fissures_along(sheet, :rows), columns: fissures_along(sheet, :columns) }

@@ -61,7 +61,7 @@ pub fn Piece.measure_since(edit self, start: Layout) {
   require start.lie == @sheet.lie
   claim identical(@sheet, old @sheet)
 
-  @layout = start
+  @layout = copy start
   @measure()
 }
 

@@ -22,7 +22,7 @@ pub table Recipe | title: Str      | preset: Preset {
   stream         | "Flowing grain" | :frost
   lattice        | "Lattice"       | :midnight
   stars          | "Stars"         | :sunrise
-  round_eyes | "Round eyes" | :midnight
+  round_eyes     | "Round eyes"    | :midnight
 }
 
 pub fn Recipe.steps(self, seed: Int) -> List<Step> {

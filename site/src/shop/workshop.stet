@@ -176,6 +176,8 @@ pub fn Workshop.as_used(self, hand: Hand) -> Hand {
 }
 
 fn Workshop.run_job(edit self, seconds: F32) {
+  proved require if @queue.requests.first()?.chore == :turn { @stroke is none }
+
   Request { chore, number, stop } = @queue.requests.first() else return
   if @job is none {
     if chore is :roll and not can_roll(@piece.sheet, stop) { return @queue.finish_first() }
@@ -200,6 +202,13 @@ fn Workshop.run_job(edit self, seconds: F32) {
 }
 
 fn Workshop.use_hand(edit self, hand: Hand?, seconds: F32) {
+  claim is_made_from(@piece.sheet, (old @piece).sheet)
+    and @piece.sheet.lie == (old @piece).sheet.lie
+  claim has_flame(old self, hand) or is_cold_worked_from(@piece.sheet, (old @piece).sheet)
+  claim if @queue.requests.first()?.chore == :turn {
+    @stroke is none and (old @stroke is not none or identical(@piece.sheet, (old @piece).sheet))
+  }
+
   pressing = if hand?.is_pressed == true { hand } else { none }
 
   // A turn ends a stroke as if it had been let go, and a press during one makes none.
