@@ -15,11 +15,8 @@ pub const first_width = 500
 // The way that the rollers run over the sheet: along its rows, or along its columns.
 pub type Axis = rows | columns
 
-// How much work a cell takes without cracking, while each axis runs from left to right.
-pub data Limits { rows: Work, columns: Work }
-
 // The ways that a cell has been rolled.
-pub data Rolled { rows: Bool = false, columns: Bool = false }
+pub type Rolled = neither | rows | columns | both
 
 // Shares are counted in parts of this.
 pub const whole = 16_384
@@ -33,6 +30,8 @@ const work_per_micron = 400
 // - `skin` is the share of that last layer that hasn't been cut away.
 // - `lift` is how far a punch has raised the underside off the bench.
 // - `length` is along the cell's row, and `width` along its column, however the sheet lies.
+// - The limits are how much work it takes without cracking, while that axis runs from left to
+//   right.
 // - `work` is all the work since the last heating, and `rolled` is the ways that it has been rolled
 //   since then. `worked_along` is how the sheet lay for the latest of that work.
 // - `crack` is a depth from the surface, and `cracked_along` is how the sheet lay when it began.
@@ -42,11 +41,12 @@ pub type Cell {
   pub readonly area: Area,
   pub readonly length: Length,
   pub readonly width: Length = first_width,
-  pub readonly limits: Limits,
+  pub readonly rows_limit: Work,
+  pub readonly columns_limit: Work,
   pub readonly skin: Share = whole,
   pub readonly lift: Microns = 0,
   pub readonly work: Work = 0,
-  pub readonly rolled: Rolled = Rolled {},
+  pub readonly rolled: Rolled = :neither,
   pub readonly worked_along: Axis = :rows,
   pub readonly crack: Microns = 0,
   pub readonly cracked_along: Axis = :rows,
@@ -55,12 +55,17 @@ pub type Cell {
   // Its sides make up its area, to within a micron of each.
   claim @length * @width <= @area * first_width < (@length + 1) * (@width + 1)
   // Soft metal has no memory of the rollers.
-  claim @work > 0 or @rolled == Rolled {}
+  claim @work > 0 or @rolled == :neither
 
-pub fn Cell.new(layer_count: Int, layer_volume: Volume, length: Length, limits: Limits) -> Cell {
+pub fn Cell.new(
+  layer_count: Int,
+  layer_volume: Volume,
+  length: Length,
+  limits: (Work, Work),
+) -> Cell {
   require layer_count >= 1
   claim result.layers == List.filled(layer_count, layer_volume)
-  claim result.limits == limits and result.work == 0 and result.crack == 0
+  claim result.limits() == limits and result.work == 0 and result.crack == 0
   claim result.length == length and result.width == first_width and result.lift == 0
 
   Cell {
@@ -68,7 +73,8 @@ pub fn Cell.new(layer_count: Int, layer_volume: Volume, length: Length, limits: 
     volume: layer_count * layer_volume,
     area: length,
     length,
-    limits,
+    rows_limit: limits.0,
+    columns_limit: limits.1,
   }
 }
 
@@ -84,8 +90,10 @@ pub fn Cell.size_along(self, axis: Axis) -> Length {
   if axis is :rows { @length } else { @width }
 }
 
+pub spec fn Cell.limits(self) -> (Work, Work) { (@rows_limit, @columns_limit) }
+
 pub fn Cell.limit_along(self, axis: Axis) -> Work {
-  if axis is :rows { @limits.rows } else { @limits.columns }
+  if axis is :rows { @rows_limit } else { @columns_limit }
 }
 
 // The limit that its latest work was held to. Turning the sheet doesn't change this.
@@ -94,12 +102,14 @@ pub fn Cell.limit(self) -> Work { @limit_along(@worked_along) }
 // How many times as much the rollers harden it as they would if it had just been heated. Metal
 // resents a change of direction.
 pub fn Cell.resentment(self, axis: Axis) -> Int {
-  was_rolled_across = if axis is :rows { @rolled.columns } else { @rolled.rows }
-  if was_rolled_across { 2 } else { 1 }
+  if @rolled.and_along(axis) is :both { 2 } else { 1 }
 }
 
 fn Rolled.and_along(self, axis: Axis) -> Rolled {
-  Rolled { rows: @rows or axis is :rows, columns: @columns or axis is :columns }
+  match axis {
+    :rows => if self is :neither | :rows { :rows } else { :both }
+    :columns => if self is :neither | :columns { :columns } else { :both }
+  }
 }
 
 pub spec fn is_thicker(a: Cell, b: Cell) -> Bool { a.volume * b.area > b.volume * a.area }
@@ -110,7 +120,7 @@ pub spec fn is_thicker(a: Cell, b: Cell) -> Bool { a.volume * b.area > b.volume 
 pub spec fn is_worked_from(after: Cell, before: Cell, axis: Axis) -> Bool {
   limit = before.limit_along(axis)
   after.layers.size == before.layers.size
-    and after.limits == before.limits
+    and after.limits() == before.limits()
     and after.work >= before.work
     and after.worked_along == (if after.work > before.work { axis } else { before.worked_along })
     and (after.rolled == before.rolled or after.rolled == before.rolled.and_along(axis))
@@ -162,7 +172,7 @@ pub spec fn is_cut_from(after: Cell, before: Cell, volume: Size) -> Bool {
     and surface < before.layers.size
     and (every k in 0..surface { after.layers[k] == before.layers[k] })
     and after.layers[surface] <= before.layers[surface]
-    and (after.work, after.limits) == (before.work, before.limits)
+    and (after.work, after.limits()) == (before.work, before.limits())
     and (after.rolled, after.worked_along) == (before.rolled, before.worked_along)
     and lies_as(after, before)
     and after.crack == max(before.crack - depth, 0)
@@ -171,7 +181,7 @@ pub spec fn is_cut_from(after: Cell, before: Cell, volume: Size) -> Bool {
 // Heating makes the metal soft again, with no memory of the rollers, and that's all. It doesn't
 // close a crack.
 pub spec fn is_annealed_from(after: Cell, before: Cell) -> Bool {
-  identical(after, Cell { ..before, work: 0, rolled: Rolled {} })
+  identical(after, Cell { ..before, work: 0, rolled: :neither })
 }
 
 // Cuts `volume` off the top, and adds it to each layer's shavings. It always leaves a speck of the
@@ -247,7 +257,7 @@ const deepest_crack = 3000
 pub fn Cell.anneal(edit self) {
   claim is_annealed_from(self, old self)
 
-  (@work, @rolled) = (0, Rolled {})
+  (@work, @rolled) = (0, :neither)
 }
 
 // Raises the cell off the bench, as a punch does from behind.

@@ -1,4 +1,4 @@
-const limits = Limits { rows: 500_000, columns: 900_000 }
+const limits: (Work, Work) = (500_000, 900_000)
 
 // Four layers, each 100 microns thick.
 fn fresh() -> Cell { Cell(4, 10_000, 100, limits) }

@@ -1,8 +1,8 @@
 // The sheet and its shavings. Other modules can only change a Sheet through the seven methods at
 // the end, so the rules here hold whatever the tools and the rollers do.
 import ./cell {
-  Cell, Length, Limits, Microns, Volume, first_width, is_annealed_from, is_rolled_from,
-  is_bent_from, is_cut_from, is_squeezed_from, is_thicker, is_worked_from, lies_as, push,
+  Cell, Length, Microns, Volume, first_width, is_annealed_from, is_rolled_from, is_bent_from,
+  is_cut_from, is_squeezed_from, is_thicker, is_worked_from, lies_as, push,
 }
 import ./lie { Lie, turned }
 import ./metals { Metal, Stack, limit_of }
@@ -36,8 +36,7 @@ pub type Sheet {
   }
   // No cell has a layer that the stack doesn't, or cracks sooner than the stack's metals would.
   claim every cell in @cells {
-    cell.layers.size <= @stack.size
-      and min(cell.limits.rows, cell.limits.columns) >= limit_of(@stack)
+    cell.layers.size <= @stack.size and min(cell.rows_limit, cell.columns_limit) >= limit_of(@stack)
   }
   // Along the back and the front, however it lies, it's just as brittle as its most brittle metal.
   claim every at, cell in @cells {
@@ -74,12 +73,9 @@ pub fn Sheet.new(stack: Stack) -> Sheet {
   (volume, limit) = (layer_volume(stack), limit_of(stack))
   var billet = List<Cell>()
   for at in 0..cell_count {
-    limits = Limits {
-      rows: limit + support(at % row_count, row_count, first_width),
-      columns: limit + support(at / row_count, column_count, first_length),
-    }
-
-    billet.push(Cell(stack.size, volume, first_length, limits))
+    rows_limit = limit + support(at % row_count, row_count, first_width)
+    columns_limit = limit + support(at / row_count, column_count, first_length)
+    billet.push(Cell(stack.size, volume, first_length, (rows_limit, columns_limit)))
   }
 
   Sheet { stack, cells: billet, shavings: List.filled(stack.size, 0) }
@@ -136,7 +132,7 @@ pub fn Sheet.account(self, metal: Metal) -> Account {
 pub spec fn follows(after: Sheet, before: Sheet) -> Bool {
   after.stack == before.stack and every at in 0..cell_count {
     after.cells[at].layers.size <= before.cells[at].layers.size
-      and after.cells[at].limits == before.cells[at].limits
+      and after.cells[at].limits() == before.cells[at].limits()
       and (after.cells[at].crack <= before.cells[at].crack
         or after.cells[at].work
           > after.cells[at].limit_along(before.lie.axis)
@@ -148,7 +144,7 @@ pub spec fn follows(after: Sheet, before: Sheet) -> Bool {
 pub spec fn is_made_from(after: Sheet, before: Sheet) -> Bool {
   after.stack == before.stack and every at in 0..cell_count {
     after.cells[at].layers.size <= before.cells[at].layers.size
-      and after.cells[at].limits == before.cells[at].limits
+      and after.cells[at].limits() == before.cells[at].limits()
   }
 }
 

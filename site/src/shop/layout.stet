@@ -56,6 +56,15 @@ fn Layout.least(self) -> Vec2 { vec2(@xs.least, @ys.least) }
 
 fn Layout.most(self) -> Vec2 { vec2(@xs.most, @ys.most) }
 
+// How far each cell is from a place, in one direction.
+pub fn Layout.distances(self, from: Vec2, toward: Vec2) -> List<F32> {
+  (start, way) = (@own(from), @own(toward))
+  List.filled_by(
+    cell_count,
+    at => (@xs.places[at] - start.x) * way.x + (@ys.places[at] - start.y) * way.y,
+  )
+}
+
 // How far the middles of the cells reach on the bench.
 pub data Bounds { left: F32, right: F32, back: F32, front: F32 }
 

@@ -85,9 +85,12 @@ fn Section.add_cracks(edit self, piece: Piece, from: Vec2, to: Vec2) {
   if piece.sheet.cells.all(cell => cell.crack == 0) { return }
   (count, length) = (@cracks.size, (to - from).length())
   toward = (to - from).normalize() else vec2(1, 0)
-  aheads = List.filled_by(cell_count, at => toward.dot(piece.layout.place_of(at) - from))
-  asides = List.filled_by(cell_count, at => toward.cross(piece.layout.place_of(at) - from))
-  for at, cell in piece.sheet.cells {
+  aheads = piece.layout.distances(from, toward)
+  asides = piece.layout.distances(from, toward.perpendicular())
+  reach = farthest_step(asides) + slack
+  for at, aside in asides {
+    if aside.abs() > reach { continue }
+    cell = piece.sheet.cells[at]
     if cell.crack == 0 { continue }
     (near, far) = crossing_of(at, aheads, asides) else continue
     (enters, leaves) = shares_between(near - slack, far + slack, length)
@@ -110,6 +113,20 @@ fn Section.add_crack(edit self, stretch: Int, depth: F32) {
   for k in max(stretch - spill, 0)..=min(stretch + spill, @cracks.size - 1) {
     @cracks[k] = max(@cracks[k], depth)
   }
+}
+
+// The most that these values change from a cell to its neighbor, which its outline never goes
+// beyond.
+fn farthest_step(values: [F32]) -> F32 {
+  var most: F32 = 0
+  for at in 1..cell_count {
+    if at % row_count > 0 { most = max(most, (values[at] - values[at - 1]).abs()) }
+    if at >= row_count {
+      most = max(most, (values[at] - values[at - row_count]).abs())
+    }
+  }
+
+  most
 }
 
 // How far along a line it first and last touches a cell, if it does. `aheads` has how far along it

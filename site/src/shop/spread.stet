@@ -2,7 +2,7 @@
 // so slides past the next, which makes the grain wander. But lanes that slid far enough along both
 // axes would fold the sheet over, so they're held back short of that.
 import ../rules/cell { Axis }
-import ../rules/sheet { Sheet, cell_count, column_count, row_count }
+import ../rules/sheet { Index, Sheet, cell_count, column_count, row_count }
 import ./layout { millimeters }
 
 // Sliding may flatten the corner between a cell's neighbors until it has lost this share of its
@@ -18,42 +18,49 @@ table grid_of(axis: Axis) -> Grid {
 }
 
 // `places` has the middle of each cell, in millimeters, and `least` and `most` are their bounds.
-// `free` is where they'd be if no lane had ever been held back.
+// `free` is where they'd be if no lane had ever been held back. It `is_even` until it's first
+// drawn out, and while the other axis is, nothing can fold.
 pub type Spread {
   pub readonly places: List<F32>,
   pub readonly least: F32,
   pub readonly most: F32,
   free: List<F32>,
   axis: Axis,
+  is_even: Bool = false,
 }
 
 pub fn Spread.of(sheet: Sheet, axis: Axis) -> Spread {
   free = free_places(sheet, axis)
-  Spread.from(free, free, axis)
+  Spread { ..Spread.from(free, free, axis), is_even: true }
 }
 
 fn Spread.from(take places: List<F32>, take free: List<F32>, axis: Axis) -> Spread {
-  Spread { least: places.min() else 0, most: places.max() else 0, places, free, axis }
+  Grid { ranks, lanes, along, across } = grid_of(axis)
+  firsts = List.filled_by(lanes, lane => places[lane * across])
+  lasts = List.filled_by(lanes, lane => places[(ranks - 1) * along + lane * across])
+  Spread { least: firsts.min() else 0, most: lasts.max() else 0, places, free, axis }
 }
 
 // Each lane is centered on its cells' mean place, which keeps neighboring lanes closest to in step.
 fn free_places(sheet: Sheet, axis: Axis) -> List<F32> {
-  Grid { ranks, lanes, along, across } = grid_of(axis)
-  var places = List<F32>.filled(cell_count, 0)
-  for lane in 0..lanes {
-    var end = 0, sum = 0
-    for rank in 0..ranks {
-      size = sheet.cells[rank * along + lane * across].size_along(axis)
-      places[rank * along + lane * across] = millimeters(end + size / 2)
-      sum += end + size / 2
-      end += size
-    }
-
-    mean = millimeters(sum / ranks)
-    for rank in 0..ranks { places[rank * along + lane * across] -= mean }
+  Grid { ranks, lanes, .. } = grid_of(axis)
+  var places = List<F32>.filled(cell_count, 0), ends = List.filled(lanes, 0)
+  var sums = List.filled(lanes, 0)
+  for at, cell in sheet.cells {
+    (lane, size) = (lane_of(at, axis), cell.size_along(axis))
+    middle = ends[lane] + size / 2
+    places[at] = millimeters(middle)
+    sums[lane] += middle
+    ends[lane] += size
   }
 
+  means = sums.map(sum => millimeters(sum / ranks))
+  for at in 0..cell_count { places[at] -= means[lane_of(at, axis)] }
   places
+}
+
+fn lane_of(at: Index, axis: Axis) -> Int {
+  if axis is :rows { at % row_count } else { at / row_count }
 }
 
 // Follows the sheet's stretching along this axis, while the `other` stays as it is.
@@ -64,7 +71,7 @@ pub fn Spread.draw_out(edit self, sheet: Sheet, other: Spread) {
 
   // Moving each rank as a whole can't fold the sheet, so it's only the sliding that's cut down.
   grid = grid_of(@axis)
-  if allowed_share(places, places, other.places, grid) < 1 {
+  if not other.is_even and allowed_share(places, places, other.places, grid) < 1 {
     in_step = @moved_in_step(places)
     share = allowed_share(in_step, places, other.places, grid)
     for at, from in in_step { places[at] = from + (places[at] - from) * share }
