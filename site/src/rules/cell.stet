@@ -102,6 +102,9 @@ pub fn Cell.limit(self) -> Work { @limit_along(@worked_along) }
 // How many times as much the rollers harden it as they would if it had just been heated. Metal
 // resents a change of direction.
 pub fn Cell.resentment(self, axis: Axis) -> Int {
+  claim result
+    == if (@rolled, axis) is (:both, _) | (:rows, :columns) | (:columns, :rows) { 2 } else { 1 }
+
   if @rolled.and_along(axis) is :both { 2 } else { 1 }
 }
 

@@ -83,6 +83,9 @@ pub fn Pass.step(edit self, edit sheet: Sheet) {
   claim before Sheet.level(_, a, b) { are_neighbors(a, b) }
   claim differs_only_in_ranks(sheet, old sheet, old @leaving, old @leaving + bite)
 
+  // All of its work counts as rolling, and none as a punch's.
+  claim Sheet.bend never called
+
   // Nothing comes out thicker than the gap.
   claim fits(sheet, old @leaving, @gap)
 

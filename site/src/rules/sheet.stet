@@ -232,6 +232,8 @@ pub fn Sheet.squeeze(edit self, at: Index, thickness: Length) {
 pub fn Sheet.level(edit self, a: Index, b: Index) {
   require a != b
   claim is_reshaped_from(self, old self)
+  claim is_rolled_from(@cells[a], (old @cells)[a], @lie.axis)
+  claim is_rolled_from(@cells[b], (old @cells)[b], @lie.axis)
   claim lies_as(@cells[a], (old @cells)[a]) and lies_as(@cells[b], (old @cells)[b])
   claim every other in 0..cell_count {
     other == a or other == b or identical(@cells[other], (old @cells)[other])
