@@ -229,6 +229,8 @@ fn Workshop.use_hand(edit self, hand: Hand?, seconds: F32) {
     }
   }
 
+  prove has_flame(old self, hand)
+    or (@stroke?.tool != :torch and is_cold_worked_from(@piece.sheet, (old @piece).sheet))
   if pressing is none { @press = none }
   if edit @stroke is some(stroke) {
     target = if @press == stroke.number { pressing?.place } else { none }
