@@ -187,6 +187,15 @@ pub spec fn is_annealed_from(after: Cell, before: Cell) -> Bool {
   identical(after, Cell { ..before, work: 0, rolled: :neither })
 }
 
+// All of its metal is where it was, and is just as worked and as cracked.
+pub spec fn differs_only_in_limits(after: Cell, before: Cell) -> Bool {
+  identical(after, Cell {
+    ..before,
+    rows_limit: after.rows_limit,
+    columns_limit: after.columns_limit,
+  })
+}
+
 // Cuts `volume` off the top, and adds it to each layer's shavings. It always leaves a speck of the
 // bottom layer, so the sheet never has a hole.
 pub fn Cell.cut(edit self, volume: Size, edit shavings: List<Size>) {
@@ -261,6 +270,13 @@ pub fn Cell.anneal(edit self) {
   claim is_annealed_from(self, old self)
 
   (@work, @rolled) = (0, :neither)
+}
+
+// This is no work, so it makes no crack, even if the cell is left past its new limit.
+pub fn Cell.set_limits(edit self, limits: (Work, Work)) {
+  claim @limits() == limits and differs_only_in_limits(self, old self)
+
+  (@rows_limit, @columns_limit) = limits
 }
 
 // Raises the cell off the bench, as a punch does from behind.

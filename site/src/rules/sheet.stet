@@ -1,11 +1,12 @@
-// The sheet and its shavings. Other modules can only change a Sheet through the seven methods at
+// The sheet and its shavings. Other modules can only change a Sheet through the eight methods at
 // the end, so the rules here hold whatever the tools and the rollers do.
 import ./cell {
-  Cell, Length, Microns, Volume, first_width, is_annealed_from, is_rolled_from, is_bent_from,
-  is_cut_from, is_squeezed_from, is_thicker, is_worked_from, lies_as, push,
+  Cell, Length, Microns, Volume, differs_only_in_limits, first_width, is_annealed_from,
+  is_rolled_from, is_bent_from, is_cut_from, is_squeezed_from, is_thicker, is_worked_from, lies_as,
+  push,
 }
 import ./lie { Lie, turned }
-import ./metals { Metal, Stack, limit_of }
+import ./metals { Metal, Stack, Work, limit_of }
 
 // Cells start out short, because they stretch along with the sheet. A new billet is square.
 pub const column_count = 224
@@ -47,7 +48,7 @@ pub type Sheet {
     }
   }
   // These cover any method that's added later, too.
-  claim every method { follows(self, old self) }
+  claim every method except [change_metals] { follows(self, old self) }
   claim every method except [anneal] { stays_hard(self, old self) }
   claim every method except [turn] { @lie == old @lie }
 
@@ -70,15 +71,22 @@ pub fn Sheet.new(stack: Stack) -> Sheet {
       and cell.lift == 0
   }
 
+  claim every at, cell in result.cells { cell.limits() == limits_at(at, limit_of(stack)) }
+
   (volume, limit) = (layer_volume(stack), limit_of(stack))
   var billet = List<Cell>()
   for at in 0..cell_count {
-    rows_limit = limit + support(at % row_count, row_count, first_width)
-    columns_limit = limit + support(at / row_count, column_count, first_length)
-    billet.push(Cell(stack.size, volume, first_length, (rows_limit, columns_limit)))
+    billet.push(Cell(stack.size, volume, first_length, limits_at(at, limit)))
   }
 
   Sheet { stack, cells: billet, shavings: List.filled(stack.size, 0) }
+}
+
+// A cell's limits along its row and its column, in a stack whose own is `limit`.
+fn limits_at(at: Index, limit: Work) -> (Work, Work) {
+  rows_limit = limit + support(at % row_count, row_count, first_width)
+  columns_limit = limit + support(at / row_count, column_count, first_length)
+  (rows_limit, columns_limit)
 }
 
 // Metal that's held on both sides takes more work, so cracks start at the edges and spread inward.
@@ -127,7 +135,7 @@ pub fn Sheet.account(self, metal: Metal) -> Account {
 
 // ## Changing it
 
-// The rules that every change keeps. A cell never gains a layer, and it only gets a new or a deeper
+// The rules that all work keeps. A cell never gains a layer, and it only gets a new or a deeper
 // crack if it has had more work since its last heating than its limit as the sheet lay.
 pub spec fn follows(after: Sheet, before: Sheet) -> Bool {
   after.stack == before.stack and every at in 0..cell_count {
@@ -140,7 +148,7 @@ pub spec fn follows(after: Sheet, before: Sheet) -> Bool {
   }
 }
 
-// Any number of changes at all. It's the same stack, and no cell has gained a layer.
+// Any amount of work at all. It's the same stack, and no cell has gained a layer.
 pub spec fn is_made_from(after: Sheet, before: Sheet) -> Bool {
   after.stack == before.stack and every at in 0..cell_count {
     after.cells[at].layers.size <= before.cells[at].layers.size
@@ -184,6 +192,12 @@ pub spec fn is_softened_from(after: Sheet, before: Sheet) -> Bool {
 // It lies a quarter turn further round, and nothing else about it has changed.
 pub spec fn is_turned_from(after: Sheet, before: Sheet) -> Bool {
   identical(after, Sheet { ..before, lie: turned(before.lie) })
+}
+
+// It may be of other metals, but every layer is where it was, in the sheet and in the shavings.
+pub spec fn has_pattern_of(after: Sheet, before: Sheet) -> Bool {
+  (after.stack.size, after.shavings, after.lie) == (before.stack.size, before.shavings, before.lie)
+    and every at in 0..cell_count { differs_only_in_limits(after.cells[at], before.cells[at]) }
 }
 
 pub spec fn differs_only_at(after: Sheet, before: Sheet, at: Index) -> Bool {
@@ -262,6 +276,19 @@ pub fn Sheet.turn(edit self) {
   claim is_turned_from(self, old self)
 
   @lie = turned(@lie)
+}
+
+// Makes each layer of the metal that `stack` has in its place.
+pub fn Sheet.change_metals(edit self, stack: Stack) {
+  require stack.size == @stack.size
+  claim @stack == stack and has_pattern_of(self, old self)
+
+  // It's as brittle as if it had been of those metals from the start.
+  claim every at, cell in @cells { cell.limits() == Sheet(stack).cells[at].limits() }
+
+  limit = limit_of(stack)
+  for at in 0..cell_count { @cells[at].set_limits(limits_at(at, limit)) }
+  @stack = stack
 }
 
 pub proof fn four_turns_change_nothing(first: Sheet, a: Sheet, b: Sheet, c: Sheet, last: Sheet) {

@@ -46,3 +46,41 @@ test "the back left corner goes round clockwise" {
     expect sheet.lie.cell_at(rank, lane) == 0
   }
 }
+
+test "a billet in other metals is just like a new billet of those" (a: Metal, b: Metal) {
+  var sheet = Sheet(sandwich)
+  sheet.change_metals([a, b, b, a])
+  expect sheet == Sheet([a, b, b, a])
+}
+
+test "a layer's shavings change their metal along with it" {
+  var sheet = Sheet(sandwich)
+  sheet.cut(index_of(5, 9), 500_000)
+  sheet.change_metals([:gold, :gold, :silver, :brass])
+  expect sheet.account(:brass).in_shavings == 437_500
+  expect sheet.account(:silver).in_shavings == 62_500
+  expect sheet.account(:gold).in_shavings == 0 and sheet.account(:copper).at_start == 0
+}
+
+// Stretching it to 3.7 mm is 618,000 of work. Copper takes 720,000, and shibuichi 520,000.
+test "metals that are more brittle crack nothing until there's more work" {
+  var sheet = Sheet(sandwich)
+  sheet.squeeze(0, 3700)
+  var unchanged = copy sheet
+  sheet.change_metals([:copper, :silver, :shibuichi, :gold])
+  expect sheet.cells[0].work == unchanged.cells[0].work and sheet.cells[0].crack == 0
+
+  sheet.squeeze(0, 3600)
+  unchanged.squeeze(0, 3600)
+  expect sheet.cells[0].crack > 0 and unchanged.cells[0].crack == 0
+}
+
+test "metals that are tougher close no crack, and changing back gives the same sheet" {
+  var sheet = Sheet(sandwich)
+  sheet.squeeze(0, 3000)
+  cracked = copy sheet
+  sheet.change_metals(List.filled(4, :gold))
+  expect sheet.cells[0].crack == cracked.cells[0].crack > 0
+  sheet.change_metals(sandwich)
+  expect sheet == cracked
+}

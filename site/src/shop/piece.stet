@@ -2,8 +2,8 @@
 import ../rules/metals { Stack }
 import ../rules/mill { Pass }
 import ../rules/sheet {
-  Index, Sheet, cell_count, column_count, differs_only_at, follows, index_of, is_reshaped_from,
-  is_softened_from, is_turned_from, stays_hard,
+  Index, Sheet, cell_count, column_count, differs_only_at, follows, has_pattern_of, index_of,
+  is_reshaped_from, is_softened_from, is_turned_from, stays_hard,
 }
 import ./layout { Layout, millimeters }
 
@@ -27,7 +27,7 @@ pub type Piece {
   pub readonly changes: Int = 0,
 }
   claim @finishes.size == cell_count and @layout.lie == @sheet.lie
-  claim every method { follows(@sheet, old @sheet) }
+  claim every method except [change_metals] { follows(@sheet, old @sheet) }
   // No change to the sheet goes uncounted, or Undo would have no step for it.
   claim every method {
     @changes > old @changes or (@changes == old @changes and identical(@sheet, old @sheet))
@@ -77,6 +77,20 @@ pub fn Piece.turn(edit self) {
 
   @sheet.turn()
   @layout.turn()
+  @changes += 1
+}
+
+// Only its metals may differ. Every layer, place and finish is as it was.
+pub spec fn Piece.has_pattern_of(self, before: Piece) -> Bool {
+  has_pattern_of(@sheet, before.sheet)
+    and identical(self, Piece { ..before, sheet: @sheet, changes: @changes })
+}
+
+pub fn Piece.change_metals(edit self, stack: Stack) {
+  require stack.size == @sheet.stack.size
+  claim @sheet.stack == stack and @has_pattern_of(old self)
+
+  @sheet.change_metals(stack)
   @changes += 1
 }
 

@@ -4,6 +4,7 @@ import extra/undo { History }
 import ../rules/metals { Stack }
 import ../rules/mill { Stop, usual_stop }
 import ../rules/sheet { Sheet, is_made_from, is_unheated_from }
+import ./design { Design, Pattern }
 import ./jeweler { Jeweler }
 import ./jobs { Chore }
 import ./piece { Piece }
@@ -14,7 +15,15 @@ import ./workshop { Hand, Snapshot, Workshop, has_flame }
 // Each step is a copy of the whole piece, which is several megabytes.
 const most_steps = 12
 
-pub type Order = begin(Chore) | set_stop(Stop) | bond(Stack) | undo | redo | watch | take_over
+pub type Order =
+  | begin(Chore)
+  | set_stop(Stop)
+  | bond(Stack)
+  | change_metals(Pattern)
+  | undo
+  | redo
+  | watch
+  | take_over
 
 // What Undo or Redo brings back. It `is_mid_step` if Undo took it while the person's work was
 // going.
@@ -92,6 +101,7 @@ pub fn Session.obey(edit self, order: Order) -> ignorable Bool {
       @put_away()
       @shop.put_on_bench(Piece(stack))
     }
+    :change_metals(pattern) => @change_metals(pattern)
     :undo => if @can_undo() {
       var stage = @leave_stage()
       @history.undo(edit stage)
@@ -188,6 +198,16 @@ fn Session.end_step(edit self) {
 fn Session.record(edit self, take start: Snapshot) {
   @history.record(Stage { bench: start })
   @has_worked = true
+}
+
+// It's a step of its own, so Undo goes back to this moment even if jobs are under way.
+fn Session.change_metals(edit self, pattern: Pattern) {
+  @dismiss_jeweler()
+  stack = Design { pattern, layers: @shop.piece.sheet.stack.size }.stack()
+  if stack == @shop.piece.sheet.stack { return }
+  @end_step()
+  @record(@shop.snapshot())
+  @shop.change_metals(stack)
 }
 
 // Swapping the piece for another is always a step of its own.

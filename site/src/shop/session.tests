@@ -51,7 +51,16 @@ fn cooled(take piece: Piece) -> Piece {
   piece
 }
 
-type Action = use(Tool) | miss(Tool) | run(Chore) | bond(Preset) | take_over | undo | redo
+type Action =
+  | use(Tool)
+  | miss(Tool)
+  | run(Chore)
+  | bond(Preset)
+  | change_metals(Preset)
+  | take_over
+  | undo
+  | redo
+
 type Actions = List<Action> where it.size <= 10
 
 test "Undo and Redo agree with plain lists of the earlier and later pieces" (actions: Actions) {
@@ -64,6 +73,7 @@ test "Undo and Redo agree with plain lists of the earlier and later pieces" (act
       :miss(tool) => press(edit session, tool, 500)
       :run(chore) => session.obey(:begin(chore))
       :bond(preset) => session.obey(:bond(preset.design.stack()))
+      :change_metals(preset) => session.obey(:change_metals(preset.design.pattern))
       :take_over => session.obey(:take_over)
       :undo => session.obey(:undo)
       :redo => session.obey(:redo)
@@ -420,7 +430,15 @@ test "a groove that Redo brings back doesn't follow another press" {
 }
 
 type Few = Int where 1 <= it <= 4
-type Event = order(Chore) | hold(Tool, frames: Few) | rest(frames: Few) | bond | watch
+
+type Event =
+  | order(Chore)
+  | hold(Tool, frames: Few)
+  | rest(frames: Few)
+  | bond
+  | change_metals(Preset)
+  | watch
+
 type Events = List<Event> where it.size <= 5
 
 // Returns the hand, if the last event left it pressing.
@@ -438,6 +456,7 @@ fn play(edit session: Session, events: [Event]) -> Hand? {
       }
       :rest(frames) => for _ in 0..frames * frames { session.step(none, 0.2) }
       :bond => session.obey(:bond([:gold, :brass]))
+      :change_metals(preset) => session.obey(:change_metals(preset.design.pattern))
       :watch => session.obey(:watch)
     }
   }

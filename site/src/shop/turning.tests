@@ -1,48 +1,12 @@
 // Tests of Turn, through a whole session. Each starts from a billet of Classic with 15 layers.
 import shading { Vec2, vec2 }
 import ../rules/sheet { cell_count, cubic_millimeter }
-import ./design { Design }
 import ./jobs { Chore }
 import ./piece { Piece }
 import ./readout { Readout }
-import ./section { Section }
-import ./session { Order, Session }
+import ./session { Order }
 import ./tools { Tool }
-import ./workshop { Hand }
-
-fn classic() -> Session {
-  Session(Design { pattern: [:silver, :shakudo, :copper], layers: 15 }.stack())
-}
-
-fn wait(edit session: Session, seconds: F32, hand: Hand? = none) {
-  for _ in 0..(seconds * 10).round().to_int_clamped() { session.step(hand, 0.1) }
-}
-
-// Each job is a step of its own, and the sheet has cooled by the end.
-fn run(edit session: Session, chores: [Chore]) {
-  for chore in chores {
-    session.obey(:begin(chore))
-    while not session.shop.is_idle() { session.step(none, 0.7) }
-  }
-
-  session.step(none, 3)
-}
-
-fn pressing(tool: Tool, x: F32, y: F32) -> Hand {
-  Hand { tool, radius: 6, place: vec2(x, y), is_pressed: true }
-}
-
-fn use(edit session: Session, tool: Tool, x: F32, y: F32) {
-  wait(edit session, 1, hand: pressing(tool, x, y))
-  wait(edit session, 0.1)
-}
-
-fn readout(session: Session) -> Readout { Readout.of(session.shop.piece, stop: session.stop) }
-
-fn gauges(session: Session) -> Text {
-  Readout { length, width, thickness, cracked, .. } = readout(session)
-  "{length.to_fixed(0)} by {width.to_fixed(0)} by {thickness.to_fixed(1)}, {cracked}%"
-}
+import ./worker { classic, gauges, panel, pressing, run, section, use, wait }
 
 // The middle and the size of the patch that has lost its top layer.
 fn eye(piece: Piece) -> (Vec2, Vec2) {
@@ -74,12 +38,10 @@ test "rolling, turning and rolling across makes a square sheet, with all of its 
   ] {
     run(edit session, [chore])
     expect gauges(session) == expected
-    expect readout(session).accounts.map(((_, it)) => it.in_sheet / cubic_millimeter)
+    expect panel(session).accounts.map(((_, it)) => it.in_sheet / cubic_millimeter)
       == [7317, 7317, 7317]
   }
 }
-
-fn section(session: Session) -> Section { Section.along(session.shop.piece, session.shop.line) }
 
 test "a hole and its section go round with the sheet, and four turns give the same piece" {
   var session = classic()
@@ -93,7 +55,7 @@ test "a hole and its section go round with the sheet, and four turns give the sa
   expect (eye(session.shop.piece).0 - vec2(15, -15)).length() < 0.01
   expect (session.shop.piece.layout.absolute(session.shop.line.from) - vec2(20, -25)).length()
     < 0.01
-  expect section(session) == layers and readout(session).accounts == Readout.of(drilled).accounts
+  expect section(session) == layers and panel(session).accounts == Readout.of(drilled).accounts
   for order in [Order.undo, :redo] {
     session.obey(order)
     expect section(session) == layers
@@ -131,7 +93,7 @@ test "a sheet is rolled to a width, turned, and rolled to a square" {
   var session = classic()
   session.obey(:set_stop(3100))
   for _ in 0..4 { run(edit session, [:heat, :roll]) }
-  expect gauges(session) == "126 by 56 by 3.1, 0%" and not readout(session).can_roll
+  expect gauges(session) == "126 by 56 by 3.1, 0%" and not panel(session).can_roll
   run(edit session, [:turn])
   session.obey(:set_stop(1400))
   for _ in 0..4 { run(edit session, [:heat, :roll]) }
@@ -149,19 +111,19 @@ fn cracks(piece: Piece) -> List<Vec2> {
 test "rolling across without heating cracks the back and the front, and those turn too" {
   var session = classic()
   run(edit session, [:roll, :turn])
-  expect readout(session).temper.advice == "Heat it before rolling"
+  expect panel(session).temper.advice == "Heat it before rolling"
   run(edit session, [:turn])
-  expect readout(session).temper.advice == "Hardening"
+  expect panel(session).temper.advice == "Hardening"
 
   run(edit session, [:turn, :roll])
-  (places, cracked) = (cracks(session.shop.piece), readout(session).cracked)
+  (places, cracked) = (cracks(session.shop.piece), panel(session).cracked)
   expect places.all(place => place.y.abs() > 35 - 4)
   expect places.count(place => place.y > 34.8) == 112
     and places.count(place => place.y < -34.8) == 112
 
   run(edit session, [:turn])
   expect cracks(session.shop.piece).all(place => place.x.abs() > 35 - 4)
-  expect readout(session).cracked == cracked and readout(session).temper == :overworked
+  expect panel(session).cracked == cracked and panel(session).temper == :overworked
 }
 
 test "a turn is undone and redone halfway round" {

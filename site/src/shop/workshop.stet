@@ -67,7 +67,7 @@ pub type Workshop {
   claim every pub method {
     @version > old @version or (@version == old @version and identical(@piece, old @piece))
   }
-  claim every pub method except [put_on_bench, restore, step] {
+  claim every pub method except [change_metals, put_on_bench, restore, step] {
     identical(@piece.sheet, (old @piece).sheet)
   }
 
@@ -101,6 +101,18 @@ pub fn Workshop.has_work_after(self, number: Int) -> Bool {
 // Whatever was being done to the last piece stops.
 pub fn Workshop.put_on_bench(edit self, take piece: Piece) {
   @restore(Snapshot { litter: Litter(piece), piece })
+}
+
+// Jobs go on, and so does a tap. A press that's still down is let go, or it would go on marking the
+// piece that Undo brings back.
+pub fn Workshop.change_metals(edit self, stack: Stack) {
+  require stack.size == @piece.sheet.stack.size
+
+  @piece.change_metals(stack)
+  @version += 1
+  if @press is none { return }
+  @asked += 1
+  @press = @asked
 }
 
 // Drawing a section is no part of the piece's work.
