@@ -9,8 +9,12 @@ pub data Request { chore: Chore, number: Int, stop: Stop }
 
 // The first of the `requests` is under way, or starts with the next frame, and the rest wait behind
 // it. It `is_closed` from a refusal until it's empty, since a later job may rely on the refused
-// one, as a Roll does on a Heat.
-pub type Queue { pub readonly requests: List<Request> = [], pub readonly is_closed: Bool = false }
+// one, as a Roll does on a Heat. `batch` is the number of the job that last found it empty.
+pub type Queue {
+  pub readonly requests: List<Request> = [],
+  pub readonly is_closed: Bool = false,
+  pub readonly batch: Int = 0,
+}
   claim @requests.size <= 1 + most_waiting
   claim not (@is_closed and @requests.is_empty())
 
@@ -28,6 +32,7 @@ pub fn Queue.add(edit self, request: Request) -> Bool {
   claim @requests == if result { old @requests + [request] } else { old @requests }
   claim @is_closed == not result
 
+  if @requests.is_empty() { @batch = request.number }
   if @requests.size > most_waiting { @is_closed = true }
   if not @is_closed { @requests.push(request) }
   not @is_closed

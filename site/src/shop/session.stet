@@ -90,11 +90,7 @@ pub fn Session.obey(edit self, order: Order) -> ignorable Bool {
     :begin(chore) => {
       @dismiss_jeweler()
       @begin_step()
-      if @shop.begin(chore, @stop) { return true }
-
-      // Undoing this step mustn't end the refusal, if that brings back jobs from before it.
-      if edit @open_step is some(:begun(start, _)) { start.note_refusal() }
-      return false
+      return @shop.begin(chore, @stop)
     }
     :set_stop(stop) => @stop = stop
     :bond(stack) => {

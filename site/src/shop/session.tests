@@ -569,3 +569,38 @@ test "the jeweler ignores a person's stop, and isn't sent away by it" {
   while session.jeweler?.is_admiring() == false { session.step(none, 0.2) }
   expect session.jeweler is not none and session.shop.piece.thickness < 3.7 and session.stop == 6000
 }
+
+// Leaves thirteen jobs in hand, and a copy of them on each side of a change of metals.
+fn change_metals_amid_jobs() -> Session {
+  var session = Session([:copper, :silver])
+  for _ in 0..13 { session.obey(:begin(:polish)) }
+  session.obey(:change_metals([:gold]))
+  session.obey(:change_metals([:brass]))
+  session
+}
+
+test "a refusal stands when a change of metals is undone or redone, until the jobs are done" {
+  var session = change_metals_amid_jobs()
+  (before, after) = each<(List<Order>, List<Order>)>(
+    ([], [:undo]),
+    ([], [:undo, :undo]),
+    ([:undo], [:redo]),
+    ([], [:change_metals([:silver])]),
+  )
+  for order in before { session.obey(order) }
+  expect not session.obey(:begin(:heat))
+  for order in after { session.obey(order) }
+  for _ in 0..5 { session.step(none, 1) }
+  expect not session.obey(:begin(:roll))
+  wait_until_idle(edit session)
+  expect session.obey(:begin(:roll))
+}
+
+test "a refusal on another piece doesn't hold up the jobs of one that comes back" {
+  var session = change_metals_amid_jobs()
+  session.obey(:bond([:gold, :brass]))
+  be_refused(edit session)
+  for _ in 0..2 { session.obey(:undo) }
+  for _ in 0..5 { session.step(none, 1) }
+  expect not session.shop.is_idle() and session.obey(:begin(:roll))
+}

@@ -16,12 +16,14 @@ pub data Hand { tool: Tool, radius: F32, place: Vec2, is_pressed: Bool }
 
 // A piece and its shavings, with the work that was still to be done to it. That goes on when it's
 // restored, so Undo and Redo never leave a sheet half rolled or a hole half drilled.
+// `refusals_known` is how many jobs had been refused when it was taken.
 pub type Snapshot {
   pub readonly piece: Piece,
   litter: Litter,
   stroke: Stroke? = none,
   job: Job? = none,
   queue: Queue = Queue(),
+  refusals_known: Size = 0,
 }
   claim if @job is some(job) { is_as_ordered(job, @queue) }
   claim if @job?.chore == :turn { @stroke is none }
@@ -41,13 +43,12 @@ pub spec fn Snapshot.is_of(self, shop: Workshop) -> Bool {
     and identical(@queue, shop.queue)
 }
 
-pub fn Snapshot.note_refusal(edit self) { @queue.close_behind_waiting() }
-
 // - `job` is the first in the `queue`, once that has started.
 // - `version` goes up whenever the piece changes, so that a still one needn't be sent to the GPU
 //   again.
 // - Jobs and presses are numbered in turn. `asked` is the latest number, `press` is that of the
 //   press that's down, and `last_to_change` is the highest of those that have changed the piece.
+// - `refusals` has the queue's batch for each job that has been refused.
 pub type Workshop {
   pub readonly piece: Piece,
   pub readonly litter: Litter,
@@ -60,6 +61,7 @@ pub type Workshop {
   pub readonly asked: Int = 0,
   pub readonly press: Int? = none,
   last_to_change: Int = 0,
+  refusals: List<Int> = [],
   seed: Int,
 }
   claim if @job is some(job) { is_as_ordered(job, @queue) }
@@ -80,7 +82,9 @@ pub fn Workshop.new(stack: Stack, seed: Int = 0) -> Workshop {
 // refused.
 pub fn Workshop.begin(edit self, chore: Chore, stop: Stop = usual_stop) -> ignorable Bool {
   @asked += 1
-  @queue.add(Request { chore, number: @asked, stop })
+  if @queue.add(Request { chore, number: @asked, stop }) { return true }
+  @refusals.push(@queue.batch)
+  false
 }
 
 pub fn Workshop.is_idle(self) -> Bool { @stroke is none and @queue.is_empty() }
@@ -118,15 +122,25 @@ pub fn Workshop.change_metals(edit self, stack: Stack) {
 // Drawing a section is no part of the piece's work.
 pub fn Workshop.snapshot(self) -> Snapshot {
   stroke = if @stroke?.tool == :section { none } else { @stroke }
-  Snapshot { piece: @piece, litter: @litter, stroke, job: @job, queue: @queue }
+  Snapshot {
+    piece: @piece,
+    litter: @litter,
+    stroke,
+    job: @job,
+    queue: @queue,
+    refusals_known: @refusals.size,
+  }
 }
 
 // `is_held` says that a hand which had left the bench is back on the snapshot's tool.
 pub fn Workshop.restore(edit self, take snapshot: Snapshot, is_held: Bool = false) {
-  Snapshot { piece, litter, stroke, job, queue } = take snapshot
+  Snapshot { piece, litter, stroke, job, queue, refusals_known } = take snapshot
   if is_held { @press = stroke?.number }
   (@piece, @litter, @stroke, @job, @queue) = (piece, litter, stroke, job, queue)
   @version += 1
+
+  // Bringing back jobs from before a refusal mustn't end it.
+  if @refusals[refusals_known..].has(@queue.batch) { @queue.close_behind_waiting() }
 }
 
 // Whether a flame is at work, or is next in line.
