@@ -66,6 +66,8 @@ hgroup p { margin-top: 0.4rem; font-size: 0.85rem; }
 .editor .row { --gap: 0.3rem; }
 .editor .pattern { display: grid; grid-template-columns: 1fr 30%; gap: 1rem; min-height: 11rem; }
 .editor .pattern small { display: block; margin-bottom: 0.4rem; line-height: 1.3; }
+.editor #keep-hint { font-size: 0.85rem; }
+.editor footer .row { --gap: 0.5rem; justify-content: end; }
 .editor .metal { flex: 1; }
 .editor button .swatch { margin: 0; }
 .preview { display: flex; flex-direction: column-reverse; overflow: hidden; border: 1px solid var(--border); border-radius: 4px; }
@@ -79,6 +81,7 @@ hgroup p { margin-top: 0.4rem; font-size: 0.85rem; }
   .waiting { padding-inline: 0.6rem; font-size: 0.7rem; }
   .toolbar { column-gap: 0.5rem; }
   .toolbar button { width: 3.1rem; }
+  .editor footer button { padding-inline: 0.45rem; }
 }
 
 /* Where there's no room for the stop in the jobs' row, it goes just above them, long enough for a finger. */

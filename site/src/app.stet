@@ -134,6 +134,10 @@ view Buttons() {
         controls.order(:bond(value))
         @is_choosing = false
       }
+      on.keep={
+        controls.order(:change_metals(value))
+        @is_choosing = false
+      }
       on.close={@is_choosing = false}
     />
   }

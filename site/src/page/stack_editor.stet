@@ -1,10 +1,11 @@
-// The dialog in which a person chooses a new stack.
+// The dialog in which a person chooses a new stack, or other metals for the piece on the bench.
 import icons { Icon }
 import extra/sortable { Sortable }
 import widgets/dialog
 import ../rules/metals { Metal, Stack, most_layers }
 import ../shop/design { Design, LayerCount, Pattern, Preset }
 import ./gauges { Swatch }
+import ./status
 
 const longest_pattern = 8
 
@@ -14,8 +15,8 @@ data Row { key id: Int, metal: Metal }
 var rows = rows_of(Preset.classic.design)
 var layers: LayerCount = Preset.classic.design.layers
 
-live stack: Stack? = Pattern.of(@rows.map(row => row.metal))
-  .map(pattern => Design { pattern, layers: @layers }.stack())
+live listed: Pattern? = Pattern.of(@rows.map(row => row.metal))
+live stack: Stack? = @listed.map(pattern => Design { pattern, layers: @layers }.stack())
 
 fn rows_of(design: Design) -> List<Row> {
   List.filled_by(design.pattern.size, id => Row { id, metal: design.pattern[id] })
@@ -25,7 +26,7 @@ fn add(metal: Metal) {
   @rows.push(Row { id: (@rows.map(row => row.id).max() else 0) + 1, metal })
 }
 
-pub view StackEditor(on.choose: Stack, on.close) {
+pub view StackEditor(on.choose: Stack, on.keep: Pattern, on.close) {
   <dialog.Dialog aria-labelledby="editor-title" class="editor" on.close={on.close()}>
     <h2 id="editor-title">"Choose a stack"</h2>
     <div class="row" role="group" aria-label="Ready-made stacks">
@@ -49,15 +50,29 @@ pub view StackEditor(on.choose: Stack, on.close) {
       "{@layers} layers"
       <input type="range" aria-label="Layers" min="2" max={most_layers} value={edit @layers}/>
     </label>
+    if status.readout is some(readout) {
+      <p id="keep-hint" class="muted">
+        "Your piece has {readout.layers} layers. Keep my pattern puts these metals into them."
+      </p>
+    }
     <footer>
       <button on.click={on.close()}>"Cancel"</button>
-      <button
-        class="primary"
-        disabled={@stack is none}
-        on.click={if @stack is some(chosen) { on.choose(chosen) }}
-      >
-        "Bond the stack"
-      </button>
+      <div class="row">
+        <button
+          aria-describedby="keep-hint"
+          disabled={@listed is none}
+          on.click={if @listed is some(pattern) { on.keep(pattern) }}
+        >
+          "Keep my pattern"
+        </button>
+        <button
+          class="primary"
+          disabled={@stack is none}
+          on.click={if @stack is some(chosen) { on.choose(chosen) }}
+        >
+          "Bond the stack"
+        </button>
+      </div>
     </footer>
   </dialog.Dialog>
 }

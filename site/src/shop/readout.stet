@@ -14,12 +14,14 @@ pub table Temper | advice: Str {
 }
 
 // `length` is from left to right, and `width` from back to front, as the sheet now lies.
+// `layers` is how many the piece began with.
 // `hardness` is the work of the cell that's nearest to its limit, as a percentage of that limit.
 // `cracked` is the percentage of cells that have a crack, rounded up so that none goes unreported.
 pub data Readout {
   length: F64,
   width: F64,
   thickness: F64,
+  layers: Int,
   can_roll: Bool,
   hardness: Int,
   temper: Temper,
@@ -74,6 +76,7 @@ pub fn Readout.of(piece: Piece, rolling: Pass? = none, stop: Stop = usual_stop) 
     length: F64(piece.layout.size().x),
     width: F64(piece.layout.size().y),
     thickness: F64(piece.thickness),
+    layers: piece.sheet.stack.size,
     can_roll: can_roll(piece.sheet, stop),
     hardness,
     temper,
