@@ -3,7 +3,7 @@
 import extra/undo { History }
 import ../rules/metals { Stack }
 import ../rules/mill { Stop, usual_stop }
-import ../rules/sheet { Sheet, is_made_from, is_unheated_from }
+import ../rules/sheet { Sheet, has_pattern_of, is_made_from, is_unheated_from }
 import ./design { Design, Pattern }
 import ./jeweler { Jeweler }
 import ./jobs { Chore }
@@ -86,6 +86,23 @@ pub fn Session.obey(edit self, order: Order) -> ignorable Bool {
   claim if order is :bond(stack) { identical(@shop.piece.sheet, Sheet(stack)) }
   claim if order is :begin(_) | :take_over { identical(@shop.piece.sheet, (old @shop).piece.sheet) }
 
+  // Other metals repeat from the top down, move nothing, and stop nobody's work but the jeweler's.
+  claim if order is :change_metals(pattern) {
+    repeats(pattern, @shop.piece.sheet.stack)
+      and is_same_work(@shop, old @shop)
+      and @jeweler is none
+  }
+
+  // Lifting the jeweler's tool measures the piece again, as Take over does.
+  claim if order is :change_metals(_) and (old @jeweler is none or (old @shop).stroke is none) {
+    @shop.piece.has_pattern_of((old @shop).piece)
+  }
+
+  // The metals that it already has make no step.
+  claim if order is :change_metals(pattern) and repeats(pattern, (old @shop).piece.sheet.stack) {
+    identical(@history, old @history) and identical(@open_step, old @open_step)
+  }
+
   match order {
     :begin(chore) => {
       @dismiss_jeweler()
@@ -117,6 +134,33 @@ pub fn Session.obey(edit self, order: Order) -> ignorable Bool {
   }
 
   true
+}
+
+spec fn repeats(pattern: Pattern, stack: Stack) -> Bool {
+  every depth in 0..stack.size {
+    stack[stack.size - 1 - depth] == pattern[depth % pattern.size]
+  }
+}
+
+// Whatever its metals, it's the same sheet, finish, curls, section and jobs.
+spec fn is_same_work(after: Workshop, before: Workshop) -> Bool {
+  has_pattern_of(after.piece.sheet, before.piece.sheet)
+    and identical(after.piece.finishes, before.piece.finishes)
+    and identical((after.litter, after.line), (before.litter, before.line))
+    and identical((after.job, after.queue), (before.job, before.queue))
+}
+
+// Nothing calls this. It states that one Undo takes back a change of metals, and nothing else.
+pub fn undo_reverses_change_of_metals(before: Session, pattern: Pattern) -> ProofOnly<Bool> {
+  claim result
+
+  var after = copy before
+  after.obey(:change_metals(pattern))
+  if after.shop.piece.sheet.stack != before.shop.piece.sheet.stack { after.obey(:undo) }
+  proof_only(
+    after.shop.snapshot().is_of(before.shop)
+      and (before.jeweler is not none or identical(after.shop.piece, before.shop.piece))
+  )
 }
 
 // Nothing calls this. It states that Undo and then Redo leave the piece, its shavings, its jobs and
