@@ -75,6 +75,28 @@ spec fn fits(sheet: Sheet, rank: Int, gap: Length) -> Bool {
   }
 }
 
+// A cell only gives up metal that it has over the stop. Unless it's drawn out, it ends no lower than
+// the stop or than it was. One that's under the stop only changes if it's filled or drawn out.
+spec fn is_spared(after: Cell, before: Cell, stop: Stop) -> Bool {
+  after.volume >= min(before.volume, before.area * stop)
+    and (after.area > before.area or after.top() >= min(before.top(), stop))
+    and (before.top() >= stop
+      or after.volume > before.volume
+      or after.area > before.area
+      or identical(after, before))
+}
+
+spec fn keeps_to_stop(after: Sheet, before: Sheet, stop: Stop) -> Bool {
+  every at in 0..cell_count { is_spared(after.cells[at], before.cells[at], stop) }
+}
+
+spec fn has_thicker_in(sheet: Sheet, rank: Int, stop: Stop) -> Bool {
+  any lane in 0..sheet.lie.lane_count() {
+    cell = sheet.cells[sheet.lie.cell_at(rank, lane)]
+    cell.volume > cell.area * stop
+  }
+}
+
 pub fn Pass.step(edit self, edit sheet: Sheet) {
   claim follows(sheet, old sheet) and is_reshaped_from(sheet, old sheet)
   claim @leaving == old @leaving + 1 and @gap == old @gap and @stop == old @stop
@@ -88,6 +110,9 @@ pub fn Pass.step(edit self, edit sheet: Sheet) {
 
   // Nothing comes out thicker than the gap.
   claim fits(sheet, old @leaving, @gap)
+
+  // Metal under the stop is spared, and a rank is only drawn out if some of it is thicker.
+  claim keeps_to_stop(sheet, old sheet, @stop)
 
   (entering, ranks) = (@leaving + bite, sheet.lie.rank_count())
   if entering < ranks { flatten(edit sheet, entering) }
@@ -138,6 +163,7 @@ fn stretch(edit sheet: Sheet, rank: Int, gap: Length, stop: Stop) {
   claim is_reshaped_from(sheet, old sheet)
   claim differs_only_in_ranks(sheet, old sheet, rank, rank)
   claim fits(sheet, rank, gap)
+  claim has_thicker_in(old sheet, rank, stop) or identical(sheet, old sheet)
 
   lie = sheet.lie
   thicknesses =

@@ -1,11 +1,13 @@
 // Tests of what the rollers do at their stop, through a whole session. Each starts from a billet of
 // Classic with 15 layers.
-import ../rules/mill { Stop }
-import ../rules/sheet { cell_count }
+import shading { vec2 }
+import ../rules/mill { Stop, can_roll, usual_stop }
 import ./jobs { Chore }
 import ./piece { Piece }
 import ./session { Session }
-import ./worker { classic, gauges, panel, run, use }
+import ./tools { Tool }
+import ./worker { classic, gauges, panel, run, use, wait }
+import ./workshop { Hand }
 
 fn roll_to(edit session: Session, stop: Stop) {
   session.obey(:set_stop(stop))
@@ -71,5 +73,82 @@ test "a plain billet takes eight passes to the usual stop, and cracks on the thi
   for cracked in [0, 0, 8, 52] {
     run(edit cold, [:roll])
     expect panel(cold).cracked == cracked
+  }
+}
+
+type Passes = Int where 0 <= it <= 7
+type Radius = Int where 2 <= it <= 12
+type Offset = Int where -28 <= it <= 28
+
+data Mark { tool: Tool, radius: Radius, from: (Offset, Offset), to: (Offset, Offset) }
+
+type Marks = List<Mark> where it.size <= 6
+
+// The stop is set to a percentage of the sheet's thickness, so that it falls among the marks.
+type Percent = Int where 60 <= it <= 140
+
+fn make(edit session: Session, mark: Mark) {
+  for (x, y) in [mark.from, mark.to] {
+    place = vec2(F32(x), F32(y))
+    hand = Hand { tool: mark.tool, radius: F32(mark.radius), place, is_pressed: true }
+    wait(edit session, 0.5, hand: hand)
+  }
+
+  wait(edit session, 0.5)
+}
+
+// Cells are drawn out in whole steps, and one of those is at most this many microns.
+const rounding = 24
+
+test "whatever's been done to it, only metal that's thicker than the stop changes any under it" (
+  passes: Passes,
+  marks: Marks,
+  chores: (Chore, Chore),
+  percent: Percent,
+  is_usual: Bool,
+) {
+  set_time_limit(4m)
+  var session = classic()
+  for _ in 0..passes { run(edit session, [:roll, :heat]) }
+  for tool in [Tool.drill, :punch] {
+    make(edit session, Mark { tool, radius: 8, from: (-20, 0), to: (5 * Int(tool), 10) })
+  }
+
+  for mark in marks { make(edit session, mark) }
+  run(edit session, [chores.0, chores.1, :polish])
+  before = copy session.shop.piece
+  stop = if is_usual {
+    usual_stop
+  } else {
+    (before.sheet.mean_thickness() * percent / 100).clamp(1000, 6000)
+  }
+
+  roll_to(edit session, stop)
+
+  (after, lie) = (session.shop.piece, before.sheet.lie)
+  has_thick = before.sheet.cells.any(cell => cell.volume > cell.area * stop)
+  if not has_thick { expect_only_pressed(after, before, stop) }
+  if before.sheet.cells.all(cell => cell.thickness() <= stop * 5 / 4) {
+    expect not can_roll(after.sheet, stop)
+  }
+
+  // A rank that draws a hollow out has thicker metal in it, which is itself drawn out to the gap.
+  var has_pull = List.filled(lie.rank_count(), false)
+  for at, cell in after.sheet.cells {
+    if cell.area > before.sheet.cells[at].area and cell.thickness() >= stop - rounding {
+      has_pull[lie.rank_of(at)] = true
+    }
+  }
+
+  for at, cell in after.sheet.cells {
+    was = before.sheet.cells[at]
+    (is_drawn_out, is_filled) = (cell.area > was.area, cell.volume > was.volume)
+    expect cell.volume >= min(was.volume, was.area * stop)
+    expect if is_drawn_out { has_pull[lie.rank_of(at)] } else { cell.top() >= min(was.top(), stop) }
+    if was.top() < stop and not is_drawn_out and not is_filled {
+      expect cell == was and after.finishes[at] == before.finishes[at]
+    } else if was.top() != stop {
+      expect after.finishes[at].polish == 0
+    }
   }
 }
