@@ -86,6 +86,8 @@ pub fn Cell.thickness(self) -> Int { @volume / @area }
 // The height of the surface above the bench.
 pub fn Cell.top(self) -> Int { @lift + @thickness() }
 
+pub fn Cell.is_thicker_than(self, microns: Length) -> Bool { @volume > @area * microns }
+
 pub fn Cell.size_along(self, axis: Axis) -> Length {
   if axis is :rows { @length } else { @width }
 }
@@ -148,6 +150,13 @@ pub spec fn is_bent_from(after: Cell, before: Cell, lift: Microns, times: Int) -
     and (after.layers, after.area) == (before.layers, before.area)
     and (after.length, after.width) == (before.length, before.width)
     and after.work == min(before.work + times * before.bending_work(lift), most_work)
+}
+
+// A cell that's no higher than the stop is left alone. Any other is bent down to it, or is flat.
+pub spec fn is_pressed_from(after: Cell, before: Cell, stop: Length, axis: Axis) -> Bool {
+  if before.top() <= stop { return identical(after, before) }
+  after.top() == max(stop, before.thickness())
+    and is_bent_from(after, before, after.lift, before.resentment(axis))
 }
 
 // A cell that already fits is left alone. Any other is drawn out just far enough, and gets harder.
@@ -289,13 +298,14 @@ pub fn Cell.bend_to(edit self, lift: Microns, axis: Axis) {
   @harden(strain, axis)
 }
 
-// Presses it back down, as the rollers do.
-pub fn Cell.flatten(edit self, axis: Axis) {
-  claim is_bent_from(self, old self, 0, (old self).resentment(axis))
-  claim is_rolled_from(self, old self, axis)
+// Presses it back down, as the rollers do, until it's no higher than `stop` or lies on the bench.
+pub fn Cell.press_to(edit self, stop: Length, axis: Axis) {
+  claim is_pressed_from(self, old self, stop, axis) and is_rolled_from(self, old self, axis)
 
-  strain = @bending_work(0)
-  @lift = 0
+  if @top() <= stop { return }
+  lift = max(stop - @thickness(), 0)
+  strain = @bending_work(lift)
+  @lift = lift
   @harden_in_rollers(strain, axis)
 }
 
@@ -323,9 +333,10 @@ pub fn Cell.squeeze_to(edit self, thickness: Length, axis: Axis) {
 fn Cell.stretching_work(self, area: Area) -> Int { (area - @area) * 2_000_000 / (area + @area) }
 
 // Pushes metal out of `high` and into `low`, if that's thinner, but never so much that they trade
-// places. Only the layers that both cells have can flow, each into its own kind. So the floor of a
-// hollow is lifted from beneath, and the layers that a tool has laid bare stay on top.
-pub fn push(edit high: Cell, edit low: Cell, axis: Axis) {
+// places, or that `high` ends thinner than `stop`. Only the layers that both cells have can flow,
+// each into its own kind. So the floor of a hollow is lifted from beneath, and the layers that a
+// tool has laid bare stay on top.
+pub fn push(edit high: Cell, edit low: Cell, stop: Length, axis: Axis) {
   claim every k: Int {
     high.amount(k) + low.amount(k) == (old high).amount(k) + (old low).amount(k)
   }
@@ -337,9 +348,16 @@ pub fn push(edit high: Cell, edit low: Cell, axis: Axis) {
     identical(high, old high) and identical(low, old low)
   }
 
+  claim high.volume >= min((old high).volume, high.area * stop)
+  claim high.volume + low.volume == (old high).volume + (old low).volume
+  claim if high.volume == (old high).volume {
+    identical(high, old high) and identical(low, old low)
+  }
+
   claim is_rolled_from(high, old high, axis) and is_rolled_from(low, old low, axis)
 
-  excess = (high.volume * low.area - low.volume * high.area) / (high.area + low.area)
+  to_level = (high.volume * low.area - low.volume * high.area) / (high.area + low.area)
+  excess = min(to_level, high.volume - high.area * stop)
   if excess <= 0 { return }
   share = min(excess * whole / min(high.volume, low.volume), whole / 2)
   if share == 0 { return }

@@ -29,7 +29,7 @@ expect cut_by(999_999).layers == [1]
 
 test "a push lifts the floor of a hollow, and doesn't cover it" {
   var high = fresh(), low = cut_by(20_000)
-  push(edit high, edit low, :rows)
+  push(edit high, edit low, 100, :rows)
   expect high.layers == [5000, 5000, 10_000, 10_000] and low.layers == [15_000, 15_000]
 
   // A third of what each now holds has flowed.
@@ -38,7 +38,7 @@ test "a push lifts the floor of a hollow, and doesn't cover it" {
 
 test "a long cell isn't higher just because it holds more" {
   var long = Cell(4, 20_000, 200, limits), short = fresh()
-  push(edit long, edit short, :rows)
+  push(edit long, edit short, 100, :rows)
   expect short == fresh()
 }
 
@@ -105,7 +105,7 @@ test "a punch neither resents a rolling nor is resented, but pressing its bump f
   expect cell.work == 15_000 + 222_222
   cell.bend_to(64, :columns)
   expect cell.work == 237_222 + 11_250
-  cell.flatten(:columns)
+  cell.press_to(100, :columns)
   expect cell.work == 248_472 + 2 * 30_000
 }
 
@@ -113,6 +113,24 @@ test "a push across the last rolling hardens both cells twice as much" {
   var high = fresh(), low = cut_by(20_000)
   high.squeeze_to(320, :rows)
   low.squeeze_to(160, :rows)
-  push(edit high, edit low, :columns)
+  push(edit high, edit low, 100, :columns)
   expect high.work == 222_222 + flow_work / 3 * 2 and low.work == high.work
+}
+
+test "a push takes only what a cell has over the stop" {
+  var high = fresh(), low = cut_by(20_000)
+  push(edit high, edit low, 400, :rows)
+  expect high == fresh() and low == cut_by(20_000)
+  push(edit high, edit low, 350, :rows)
+  expect (high.thickness(), low.thickness()) == (350, 250)
+}
+
+test "pressing a bump to the stop is only as much work as it's bent" {
+  var cell = fresh()
+  cell.bend_to(400, :rows)
+  cell.anneal()
+  cell.press_to(800, :rows)
+  expect (cell.top(), cell.work) == (800, 0)
+  cell.press_to(700, :rows)
+  expect (cell.top(), cell.work) == (700, 37_500)
 }

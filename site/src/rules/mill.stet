@@ -1,6 +1,6 @@
-// The rolling mill. A pass takes the sheet a rank at a time. While a rank is in the rollers'
-// bite, its high cells push metal into their lower neighbors, and as it leaves, it's stretched to
-// fit the gap.
+// The rolling mill. A pass takes the sheet a rank at a time. As a rank enters the rollers' bite,
+// its bumps are pressed down to the stop. While it's there, cells that are thicker than the stop
+// push metal into their lower neighbors, and as it leaves, it's stretched to fit the gap.
 import ./cell { Cell, Length }
 import ./sheet { Index, Sheet, cell_count, follows, is_reshaped_from, row_count }
 
@@ -18,15 +18,17 @@ const reaches_across = 7
 pub fn can_roll(sheet: Sheet, stop: Stop) -> Bool { sheet.cells.any(cell => cell.top() > stop) }
 
 // `leaving` is the next of the sheet's `ranks` to come out, which is negative until the bite has
-// filled, and `thickest` is the thickness of the thickest cell that goes in.
+// filled, and `thickest` is the thickness of the thickest cell that goes in. A cell has been
+// `touched` once it has stood over the stop in the bite, or has been filled or drawn out.
 pub type Pass {
   pub readonly gap: Length,
   pub readonly stop: Stop,
   pub readonly leaving: Int = -bite,
   ranks: Int,
   thickest: Int,
+  pub readonly touched: List<Bool> = List.filled(cell_count, false),
 }
-  claim @gap >= @stop
+  claim @gap >= @stop and @touched.size == cell_count
 
 // A pass takes a fifth off the sheet's thickness. It takes less off one that's deeply carved, or
 // its ridges would crack even if they had just been heated.
@@ -75,8 +77,8 @@ spec fn fits(sheet: Sheet, rank: Int, gap: Length) -> Bool {
   }
 }
 
-// A cell only gives up metal that it has over the stop. Unless it's drawn out, it ends no lower than
-// the stop or than it was. One that's under the stop only changes if it's filled or drawn out.
+// A cell only gives up metal that it has over the stop. Unless it's drawn out, it ends no lower
+// than the stop or than it was. One that's under the stop only changes if it's filled or drawn out.
 spec fn is_spared(after: Cell, before: Cell, stop: Stop) -> Bool {
   after.volume >= min(before.volume, before.area * stop)
     and (after.area > before.area or after.top() >= min(before.top(), stop))
@@ -102,7 +104,7 @@ pub fn Pass.step(edit self, edit sheet: Sheet) {
   claim @leaving == old @leaving + 1 and @gap == old @gap and @stop == old @stop
 
   // Metal only moves between neighbors, and only while they're in the bite.
-  claim before Sheet.level(_, a, b) { are_neighbors(a, b) }
+  claim before Sheet.level(_, a, b, _) { are_neighbors(a, b) }
   claim differs_only_in_ranks(sheet, old sheet, old @leaving, old @leaving + bite)
 
   // All of its work counts as rolling, and none as a punch's.
@@ -115,57 +117,79 @@ pub fn Pass.step(edit self, edit sheet: Sheet) {
   claim keeps_to_stop(sheet, old sheet, @stop)
 
   (entering, ranks) = (@leaving + bite, sheet.lie.rank_count())
-  if entering < ranks { flatten(edit sheet, entering) }
+  if entering < ranks { @press(edit sheet, entering) }
   last = min(entering, ranks - 1)
   for rank in max(@leaving, 0)..=last {
     // Sweeping in one direction alone would drive the metal toward one edge.
-    level_across(edit sheet, rank, is_downward: (rank + @leaving) % 2 == 0)
-    if rank < last { level_along(edit sheet, rank) }
+    @level_across(edit sheet, rank, is_downward: (rank + @leaving) % 2 == 0)
+    if rank < last { @level_along(edit sheet, rank) }
   }
 
-  if 0 <= @leaving < ranks { stretch(edit sheet, @leaving, @gap, @stop) }
+  if 0 <= @leaving < ranks {
+    @stretch(edit sheet, @leaving)
+
+    // A thin bump rises again as it's filled.
+    @press(edit sheet, @leaving)
+  }
+
   @leaving += 1
 }
 
-// Presses down whatever a punch has raised.
-fn flatten(edit sheet: Sheet, rank: Int) {
-  claim is_reshaped_from(sheet, old sheet)
+// Presses down whatever a punch has raised over the stop.
+fn Pass.press(edit self, edit sheet: Sheet, rank: Int) {
+  claim is_reshaped_from(sheet, old sheet) and keeps_to_stop(sheet, old sheet, @stop)
   claim differs_only_in_ranks(sheet, old sheet, rank, rank)
 
   lie = sheet.lie
-  for lane in 0..lie.lane_count() { sheet.flatten(lie.cell_at(rank, lane)) }
+  for lane in 0..lie.lane_count() {
+    at = lie.cell_at(rank, lane)
+    if sheet.cells[at].top() > @stop { @touched[at] = true }
+    sheet.press(at, @stop)
+  }
 }
 
-fn level_across(edit sheet: Sheet, rank: Int, is_downward: Bool) {
-  claim is_reshaped_from(sheet, old sheet)
+fn Pass.level_across(edit self, edit sheet: Sheet, rank: Int, is_downward: Bool) {
+  claim is_reshaped_from(sheet, old sheet) and keeps_to_stop(sheet, old sheet, @stop)
   claim differs_only_in_ranks(sheet, old sheet, rank, rank)
 
   (lie, lanes) = (sheet.lie, sheet.lie.lane_count())
   for k in 1..lanes {
+    invariant keeps_to_stop(sheet, old sheet, @stop)
+
     lane = if is_downward { k } else { lanes - k }
-    sheet.level(lie.cell_at(rank, lane - 1), lie.cell_at(rank, lane))
+    @level(edit sheet, lie.cell_at(rank, lane - 1), lie.cell_at(rank, lane))
   }
 }
 
-fn level_along(edit sheet: Sheet, rank: Int) {
-  claim is_reshaped_from(sheet, old sheet)
+fn Pass.level_along(edit self, edit sheet: Sheet, rank: Int) {
+  claim is_reshaped_from(sheet, old sheet) and keeps_to_stop(sheet, old sheet, @stop)
   claim differs_only_in_ranks(sheet, old sheet, rank, rank + 1)
 
   lie = sheet.lie
   for lane in 0..lie.lane_count() {
-    sheet.level(lie.cell_at(rank, lane), lie.cell_at(rank + 1, lane))
+    invariant keeps_to_stop(sheet, old sheet, @stop)
+
+    @level(edit sheet, lie.cell_at(rank, lane), lie.cell_at(rank + 1, lane))
   }
+}
+
+fn Pass.level(edit self, edit sheet: Sheet, a: Index, b: Index) {
+  claim keeps_to_stop(sheet, old sheet, @stop)
+
+  volume = sheet.cells[a].volume
+  sheet.level(a, b, @stop)
+  if sheet.cells[a].volume != volume { (@touched[a], @touched[b]) = (true, true) }
 }
 
 // A cell stretches at least as much as its neighborhood does, since they're all one piece. One
 // that's thicker than the rest stretches more, and that's what makes straight grain wander.
-fn stretch(edit sheet: Sheet, rank: Int, gap: Length, stop: Stop) {
-  claim is_reshaped_from(sheet, old sheet)
+fn Pass.stretch(edit self, edit sheet: Sheet, rank: Int) {
+  claim is_reshaped_from(sheet, old sheet) and keeps_to_stop(sheet, old sheet, @stop)
   claim differs_only_in_ranks(sheet, old sheet, rank, rank)
-  claim fits(sheet, rank, gap)
-  claim has_thicker_in(old sheet, rank, stop) or identical(sheet, old sheet)
+  claim fits(sheet, rank, @gap)
+  claim has_thicker_in(old sheet, rank, @stop) or identical(sheet, old sheet)
 
-  lie = sheet.lie
+  (lie, gap) = (sheet.lie, @gap)
   thicknesses =
     List.filled_by(lie.lane_count(), lane => sheet.cells[lie.cell_at(rank, lane)].thickness())
   for lane, thickness in thicknesses {
@@ -178,18 +202,26 @@ fn stretch(edit sheet: Sheet, rank: Int, gap: Length, stop: Stop) {
     // Rounding draws a cell out by a hair, even if nothing presses on it or pulls it. That's a
     // micron at the usual stop, but a thicker sheet would creep past its stop, a pass at a time.
     (at, around) = (lie.cell_at(rank, lane), mean_near(thicknesses, lane))
-    is_clear = around <= gap and sheet.cells[at].volume <= sheet.cells[at].area * gap
-    if is_clear and stop != usual_stop { continue }
-    dragged_to = thickness * gap / max(around, gap)
-    sheet.squeeze(at, dragged_to.clamp(gap / 4 + 1, gap))
+    is_clear = around <= gap and not sheet.cells[at].is_thicker_than(gap)
+    if is_clear and (@stop != usual_stop or thickness <= @stop) { continue }
+    dragged_to = (thickness * gap / max(around, gap)).clamp(gap / 4 + 1, gap)
+    if sheet.cells[at].is_thicker_than(dragged_to) { @touched[at] = true }
+    sheet.squeeze(at, dragged_to)
   }
 }
 
 // Nearer lanes count for more.
 fn mean_near(values: [Int], lane: Int) -> Int {
+  require 0 <= lane < values.size
+  spec most = values.max() else 0
+
+  claim result <= most
+
   reach = values.size / reaches_across
   var sum = 0, weights = 0
   for other in max(lane - reach, 0)..min(lane + reach + 1, values.size) {
+    invariant weights >= 0 and sum <= weights * most
+
     weight = reach + 1 - (other - lane).abs()
     sum += values[other] * weight
     weights += weight

@@ -99,6 +99,16 @@ test "a pass presses a punched bump flat, however the sheet lies" {
   expect sheet.cells.all(cell => cell.lift == 0)
 }
 
+test "a thin bump that's filled in the bite still comes out no higher than the stop" {
+  var sheet = pitted()
+  for at, cell in copy sheet.cells {
+    if cell.layers.size < stack.size { sheet.bend(at, 2500) }
+  }
+
+  roll(edit sheet, 6000)
+  expect sheet.cells[index_of(100, 54)].thickness() > 4500 and not can_roll(sheet, 6000)
+}
+
 test "copper takes three passes, and cracks on the fourth unless it's heated first" {
   var cold = Sheet(stack)
   for _ in 0..3 { roll(edit cold) }

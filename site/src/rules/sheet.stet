@@ -2,8 +2,8 @@
 // the end, so the rules here hold whatever the tools and the rollers do.
 import ./cell {
   Cell, Length, Microns, Volume, differs_only_in_limits, first_width, is_annealed_from,
-  is_rolled_from, is_bent_from, is_cut_from, is_squeezed_from, is_thicker, is_worked_from, lies_as,
-  push,
+  is_rolled_from, is_bent_from, is_cut_from, is_pressed_from, is_squeezed_from, is_thicker,
+  is_worked_from, lies_as, push,
 }
 import ./lie { Lie, turned }
 import ./metals { Metal, Stack, Work, limit_of }
@@ -226,12 +226,12 @@ pub fn Sheet.bend(edit self, at: Index, lift: Microns) {
   @cells[at].bend_to(lift, @lie.axis)
 }
 
-pub fn Sheet.flatten(edit self, at: Index) {
-  claim is_bent_from(@cells[at], (old @cells)[at], 0, (old @cells)[at].resentment(@lie.axis))
+pub fn Sheet.press(edit self, at: Index, stop: Length) {
+  claim is_pressed_from(@cells[at], (old @cells)[at], stop, @lie.axis)
   claim is_rolled_from(@cells[at], (old @cells)[at], @lie.axis)
   claim is_reshaped_from(self, old self) and differs_only_at(self, old self, at)
 
-  @cells[at].flatten(@lie.axis)
+  @cells[at].press_to(stop, @lie.axis)
 }
 
 pub fn Sheet.squeeze(edit self, at: Index, thickness: Length) {
@@ -242,8 +242,8 @@ pub fn Sheet.squeeze(edit self, at: Index, thickness: Length) {
   @cells[at].squeeze_to(thickness, @lie.axis)
 }
 
-// Pushes metal from the thicker of two cells into the thinner.
-pub fn Sheet.level(edit self, a: Index, b: Index) {
+// Pushes metal from the thicker of two cells into the thinner, but only what it has over `stop`.
+pub fn Sheet.level(edit self, a: Index, b: Index, stop: Length) {
   require a != b
   claim is_reshaped_from(self, old self)
   claim is_rolled_from(@cells[a], (old @cells)[a], @lie.axis)
@@ -262,12 +262,21 @@ pub fn Sheet.level(edit self, a: Index, b: Index) {
     is_thicker((old @cells)[a], (old @cells)[b]) and not is_thicker(@cells[b], @cells[a])
   }
 
+  // Neither gives up any metal that's under the stop, and both are left alone if none flows.
+  claim every at in [a, b] {
+    @cells[at].volume >= min((old @cells)[at].volume, @cells[at].area * stop)
+  }
+
+  claim every at in [a, b] {
+    @cells[at].volume != (old @cells)[at].volume or identical(@cells[at], (old @cells)[at])
+  }
+
   axis = @lie.axis
   @cells.edit_two(a, b, (edit one, edit other) => {
     if one.volume * other.area > other.volume * one.area {
-      push(edit one, edit other, axis)
+      push(edit one, edit other, stop, axis)
     } else {
-      push(edit other, edit one, axis)
+      push(edit other, edit one, stop, axis)
     }
   })
 }

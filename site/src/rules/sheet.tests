@@ -19,8 +19,8 @@ test "leveling works whichever cell is named first" {
   var one_way = Sheet(sandwich)
   one_way.cut(1, 500_000)
   var other_way = copy one_way
-  one_way.level(0, 1)
-  other_way.level(1, 0)
+  one_way.level(0, 1, 1400)
+  other_way.level(1, 0, 1400)
   expect one_way.cells[1].thickness() > 5900 and one_way == other_way
 }
 

@@ -138,7 +138,8 @@ pub fn Piece.raise(edit self, at: Index, height: F32) {
   @changes += 1
 }
 
-// Takes a pass on by one rank, which comes out dull, and with some of its tarnish flaked off.
+// Takes a pass on by one rank. What the rollers have touched comes out dull, and with some of its
+// tarnish flaked off.
 pub fn Piece.roll(edit self, edit pass: Pass) {
   claim is_reshaped_from(@sheet, old @sheet)
 
@@ -147,7 +148,9 @@ pub fn Piece.roll(edit self, edit pass: Pass) {
   @changes += 1
   if not (0 <= rank < lie.rank_count()) { return }
   for lane in 0..lie.lane_count() {
-    edit finish = @finishes[lie.cell_at(rank, lane)]
+    at = lie.cell_at(rank, lane)
+    if not pass.touched[at] { continue }
+    edit finish = @finishes[at]
     (finish.tarnish, finish.polish) = (finish.tarnish * 0.4, 0)
   }
 }

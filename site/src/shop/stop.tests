@@ -1,7 +1,7 @@
 // Tests of what the rollers do at their stop, through a whole session. Each starts from a billet of
 // Classic with 15 layers.
 import shading { vec2 }
-import ../rules/mill { Stop, can_roll, usual_stop }
+import ../rules/mill { Pass, Stop, can_roll, usual_stop }
 import ./jobs { Chore }
 import ./piece { Piece }
 import ./session { Session }
@@ -123,6 +123,7 @@ test "whatever's been done to it, only metal that's thicker than the stop change
     (before.sheet.mean_thickness() * percent / 100).clamp(1000, 6000)
   }
 
+  foreseen = Pass(before.sheet, stop)
   roll_to(edit session, stop)
 
   (after, lie) = (session.shop.piece, before.sheet.lie)
@@ -143,6 +144,7 @@ test "whatever's been done to it, only metal that's thicker than the stop change
   for at, cell in after.sheet.cells {
     was = before.sheet.cells[at]
     (is_drawn_out, is_filled) = (cell.area > was.area, cell.volume > was.volume)
+    expect cell.work - was.work <= was.resentment(lie.axis) * foreseen.likely_work(was)
     expect cell.volume >= min(was.volume, was.area * stop)
     expect if is_drawn_out { has_pull[lie.rank_of(at)] } else { cell.top() >= min(was.top(), stop) }
     if was.top() < stop and not is_drawn_out and not is_filled {
