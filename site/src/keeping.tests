@@ -141,19 +141,49 @@ test "it takes over the jeweler's burl, which keeps its outline" {
   expect [now.0 - outline.0, now.1 - outline.1, now.2 - outline.2, now.3 - outline.3].all(
     pixels => pixels.abs() <= 1.0
   )
-  expect ledger(tab).chunks(4).map(row => "{row[0]} {row[3]}")
-    == ["Copper 6,859", "Silver 7,545", "Shakudō 7,545"]
+  expect totals(tab) == ["Copper 6,859", "Silver 7,545", "Shakudō 7,545"]
 }
 
-test "the dialog follows the jeweler on to the next piece" {
+fn totals(tab: BrowserTab) -> List<Text> { ledger(tab).chunks(4).map(row => "{row[0]} {row[3]}") }
+
+// A finished piece stays on the bench for eight seconds.
+fn choose_slowly(tab: BrowserTab) {
+  tab.set_frame_rate(10)
+  for label in ["New stack", "Classic"] { tab.click(label) }
+  wait(30s)
+  expect tab.has_text(css("dialog"), "Your piece has 32 layers.")
+}
+
+test "the burl is still there to keep, however long its metals take to choose" {
   set_time_limit(10m)
   tab = open_page()
-  for label in ["New stack", "Midnight"] { tab.click(label) }
-  wait(9s)
-  expect tab.has_text(css("dialog"), "Your piece has 24 layers.")
+  (size, in_cedar) = (gauges(tab), ledger(tab))
+  choose_slowly(tab)
   tab.click("Keep my pattern")
-  wait(100ms)
-  expect ledger(tab).chunks(4).map(row => "{row[0]} {row[3]}") == ["Gold 10,975", "Shakudō 10,975"]
+  wait(200ms)
+  expect gauges(tab) == size and totals(tab) == ["Copper 6,859", "Silver 7,545", "Shakudō 7,545"]
+  tab.click("Undo")
+  wait(200ms)
+  expect gauges(tab) == size and ledger(tab) == in_cedar
+}
+
+test "the jeweler carries on once the dialog is canceled" {
+  set_time_limit(10m)
+  tab = open_page()
+  choose_slowly(tab)
+  if each(false, true) { tab.press("escape") } else { tab.click("Cancel") }
+  wait(1s)
+  expect tab.has_text(css(".caption"), "Burl Finished.")
+  wait(8s)
+  expect tab.has_text(css(".caption"), "Eyes")
+}
+
+test "a person's own jobs go on behind the dialog" {
+  set_time_limit(10m)
+  tab = open_billet()
+  for label in ["Roll", "Roll", "New stack"] { tab.click(label) }
+  wait(5s)
+  expect gauges(tab)[0] == "87 mm" and tab.count(css("dialog")) == 1
 }
 
 test "on a phone it's beside Bond the stack, and the keyboard reaches it" {
