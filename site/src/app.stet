@@ -110,8 +110,13 @@ view Panel() {
 view Buttons() {
   var is_choosing = false
 
+  fn set_choosing(is_open: Bool) {
+    @is_choosing = is_open
+    controls.order(:set_choosing(is_open))
+  }
+
   <div class="row buttons">
-    <button class="primary" on.click={@is_choosing = true}>
+    <button class="primary" on.click={set_choosing(true)}>
       <Icon name={icons.layers}/>"New stack"
     </button>
     <button disabled={not status.can_undo} on.click={controls.order(:undo)}>
@@ -132,13 +137,13 @@ view Buttons() {
     <StackEditor
       on.choose={
         controls.order(:bond(value))
-        @is_choosing = false
+        set_choosing(false)
       }
       on.keep={
         controls.order(:change_metals(value))
-        @is_choosing = false
+        set_choosing(false)
       }
-      on.close={@is_choosing = false}
+      on.close={set_choosing(false)}
     />
   }
 }

@@ -18,6 +18,7 @@ const most_steps = 12
 pub type Order =
   | begin(Chore)
   | set_stop(Stop)
+  | set_choosing(Bool)
   | bond(Stack)
   | change_metals(Pattern)
   | undo
@@ -35,12 +36,13 @@ data Stage { bench: Snapshot, jeweler: Jeweler? = none, is_mid_step: Bool = fals
 type OpenStep = begun(start: Snapshot, asked: Int) | resumed
 
 // Either the `jeweler` is at work or the person is, and `hand` is theirs. The `stop` is for the
-// rolls that the person orders from now on.
+// rolls that the person orders from now on. `is_choosing` is true while the dialog of metals is open.
 pub type Session {
   pub readonly shop: Workshop,
   pub readonly jeweler: Jeweler? = none,
   pub readonly hand: Hand? = none,
   pub readonly stop: Stop = usual_stop,
+  is_choosing: Bool = false,
   history: History<Stage> = History.new(most_steps),
   open_step: OpenStep? = none,
   has_worked: Bool = false,
@@ -83,6 +85,10 @@ pub fn Session.obey(edit self, order: Order) -> ignorable Bool {
   claim @stop == if order is :set_stop(stop) { stop } else { old @stop }
   claim if order is :set_stop(_) { identical(@shop, old @shop) }
 
+  // Opening or closing the dialog does nothing else, and nothing else counts as either.
+  claim @is_choosing == if order is :set_choosing(is_open) { is_open } else { old @is_choosing }
+  claim if order is :set_choosing(_) { identical((@shop, @jeweler), (old @shop, old @jeweler)) }
+
   claim if order is :bond(stack) { identical(@shop.piece.sheet, Sheet(stack)) }
   claim if order is :begin(_) | :take_over { identical(@shop.piece.sheet, (old @shop).piece.sheet) }
 
@@ -110,6 +116,7 @@ pub fn Session.obey(edit self, order: Order) -> ignorable Bool {
       return @shop.begin(chore, @stop)
     }
     :set_stop(stop) => @stop = stop
+    :set_choosing(is_open) => @is_choosing = is_open
     :bond(stack) => {
       @put_away()
       @shop.put_on_bench(Piece(stack))
@@ -185,6 +192,10 @@ pub fn Session.step(edit self, persons_hand: Hand?, seconds: F32) {
   claim if old @jeweler is none and not has_flame(old @shop, persons_hand) {
     is_unheated_from(@shop.piece.sheet, (old @shop).piece.sheet)
   }
+
+  // While the dialog is open, the piece stays on the bench, and the jeweler orders no job.
+  claim @is_choosing == old @is_choosing
+  claim if @is_choosing { Workshop.restore never called and Workshop.begin never called }
 
   if persons_hand is some(hand) and hand.is_pressed {
     @dismiss_jeweler()
