@@ -32,6 +32,9 @@ pub fn Jeweler.is_admiring(self) -> Bool { @steps.size <= 1 }
 
 pub fn Jeweler.is_done(self) -> Bool { @steps.is_empty() }
 
+// Whether they have begun a mark, and not yet moved on from it.
+pub fn Jeweler.is_marking(self) -> Bool { @steps.first() is some(:mark(_, _, _)) and @elapsed > 0 }
+
 // Returns what the jeweler's hand is doing, if it's holding a tool.
 pub fn Jeweler.step(edit self, edit shop: Workshop, seconds: F32) -> Hand? {
   match try @steps.first() {

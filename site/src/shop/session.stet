@@ -202,9 +202,9 @@ pub fn Session.step(edit self, persons_hand: Hand?, seconds: F32) {
     if @shop.press is none and hand.tool != :section { @begin_step() }
   }
 
-  if @jeweler?.is_done() == true { @start_next_recipe() }
+  if @jeweler?.is_done() == true and not @is_choosing { @start_next_recipe() }
   @hand = if edit @jeweler is some(jeweler) {
-    jeweler.step(edit @shop, seconds)
+    if @is_choosing and not jeweler.is_marking() { none } else { jeweler.step(edit @shop, seconds) }
   } else {
     persons_hand
   }
