@@ -18,8 +18,20 @@ pub fn open_page() -> BrowserTab {
 }
 
 // The billet has fifteen layers, which from the top are silver, shakudō and copper in turn.
-pub fn open_billet() -> BrowserTab {
-  tab = open_page()
+pub fn open_billet() -> BrowserTab { with_billet(open_page()) }
+
+// With no GPU the bench still works, and a test that only reads the panel is much quicker.
+pub fn open_undrawn_billet(width: Int, height: Int, has_touch: Bool = false) -> BrowserTab {
+  tab = open_blank_tab()
+  if has_touch { tab.add_touch_screen() }
+  tab.resize(width, height)
+  tab.set_frame_rate(10)
+  tab.visit("/")
+  wait(200ms)
+  with_billet(tab)
+}
+
+fn with_billet(tab: BrowserTab) -> BrowserTab {
   tab.click("New stack")
   tab.type("Layers", "15")
   tab.click("Bond the stack")
