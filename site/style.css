@@ -56,8 +56,15 @@ hgroup p { margin-top: 0.4rem; font-size: 0.85rem; }
 .hardness progress::-webkit-progress-value { background: var(--tone); }
 .hardness progress::-moz-progress-bar { background: var(--tone); }
 
-/* The notices keep to the panel, clear of the jobs' buttons. */
-.toasts { max-width: 18rem; }
+/* The notices keep clear of every control. They lie at the top of the bench, and if they pile up past the section, the oldest are cut off. */
+.toasts { --toasts-inset: 0 20rem auto 0.5rem; --room: calc(100dvh - 9rem); width: auto; max-width: 34rem; margin-inline: auto; flex-direction: column-reverse; overflow: hidden; font-size: 0.85rem; }
+.toasts:popover-open { display: flex; max-height: var(--room) !important; }
+.toast { flex: none; }
+
+/* A tall panel has room for them under its buttons. */
+@media (width > 50rem) and (height >= 45rem) {
+  .toasts { --toasts-inset: auto 1rem 1rem auto; --room: calc(100dvh - 17rem); max-width: 18rem; flex-direction: column; }
+}
 
 .ledger :is(th, td) { padding: 0.35rem 0.3rem; font-size: 0.8rem; white-space: nowrap; }
 .swatch { display: inline-block; flex: none; width: 0.8em; height: 0.8em; margin-right: 0.45em; border-radius: 50%; box-shadow: 0 0 0 1px #fff5; }
@@ -77,6 +84,8 @@ hgroup p { margin-top: 0.4rem; font-size: 0.85rem; }
 @media (max-width: 50rem) {
   main { grid-template: "bench" min(52dvh, 105vw) "section" 5.5rem "toolbar" auto "panel" auto / minmax(0, 1fr); height: auto; }
   aside { border-left: none; }
+  /* A phone widens the page to hold a toolbar that doesn't fit, so this goes by the screen. */
+  .toasts { --toasts-inset: 0 max(0.5rem, 100% - 100vw + 0.5rem) auto 0.5rem; --room: calc(min(52dvh, 105vw) + 5.5rem); }
   .caption { font-size: 0.8rem; }
   .waiting { padding-inline: 0.6rem; font-size: 0.7rem; }
   .toolbar { column-gap: 0.5rem; }

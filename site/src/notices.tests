@@ -54,9 +54,9 @@ fn spoiled_windows(tab: BrowserTab) -> List<(Int, Int)> {
       expect tab.bounding_box(bench).y == 0.0
       notices = tab.bounding_boxes(notice)
       controls = tab.bounding_boxes(css("button:not(.toast *), input"))
-      BoundingBox { x, y, .. } = notices[notices.size - 1]
-      is_on_screen = 0.0 <= x <= F64(width) - notices[notices.size - 1].width
-        and 0.0 <= y <= F64(height) - notices[notices.size - 1].height
+      newest = notices[0]
+      is_on_screen = 0.0 <= newest.x <= F64(width) - newest.width
+        and 0.0 <= newest.y <= F64(height) - newest.height
       if not is_on_screen or notices.any(box => controls.any(control => overlaps(box, control))) {
         spoiled.push((width, height))
       }
