@@ -1,15 +1,10 @@
 // Tests of where the notices lie.
 import test_tabs { BoundingBox, BrowserTab, css, wait }
-import ./viewer { bench, open_undrawn_billet }
+import ./viewer { bench, open_undrawn_billet, scroll_to_top }
 
 with test_tabs
 
 const notice = css(".toast")
-
-fn scroll_to_top(tab: BrowserTab) {
-  tab.scroll_by(css("h1"), 0.0, -2000.0)
-  expect tab.bounding_box(bench).y == 0.0
-}
 
 fn crack(tab: BrowserTab) {
   for _ in 0..3 { tab.press("r") }

@@ -40,6 +40,11 @@ fn with_billet(tab: BrowserTab) -> BrowserTab {
   tab
 }
 
+pub fn scroll_to_top(tab: BrowserTab) {
+  tab.scroll_by(css("h1"), 0.0, -2000.0)
+  expect tab.bounding_box(bench).y == 0.0
+}
+
 pub fn redraw(tab: BrowserTab) {
   tab.set_gpu_drawing(true)
   wait(100ms)
