@@ -66,6 +66,10 @@ hgroup p { margin-top: 0.4rem; font-size: 0.85rem; }
   .toasts { --toasts-inset: auto 1rem 1rem auto; --room: calc(100dvh - 17rem); max-width: 18rem; flex-direction: column; }
 }
 
+/* A hand slips a little between two clicks, and a finger slips more. */
+.shield { position: fixed; z-index: 2; width: 2rem; aspect-ratio: 1; translate: -50% -50%; touch-action: manipulation; }
+.shield.wide { width: 5rem; }
+
 .ledger :is(th, td) { padding: 0.35rem 0.3rem; font-size: 0.8rem; white-space: nowrap; }
 .swatch { display: inline-block; flex: none; width: 0.8em; height: 0.8em; margin-right: 0.45em; border-radius: 50%; box-shadow: 0 0 0 1px #fff5; }
 

@@ -8,6 +8,7 @@ import ./page/controls
 import ./page/gauges { Gauges, Ledger }
 import ./page/keys
 import ./page/play
+import ./page/shield { Shield }
 import ./page/stack_editor { StackEditor }
 import ./page/status { Caption }
 import ./page/toolbar { Toolbar, face_of_chore, face_of_tool }
@@ -42,7 +43,8 @@ view Page() {
     <Toolbar can_roll={status.readout?.can_roll == true}/>
     <Panel/>
     <tooltips.Tooltips/>
-    <toasts.ToastList/>
+    <toasts.ToastList on.pointerup={shield.raise(event)}/>
+    <Shield/>
   </main>
 }
 

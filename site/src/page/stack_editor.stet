@@ -5,6 +5,7 @@ import widgets/dialog
 import ../rules/metals { Metal, Stack, most_layers }
 import ../shop/design { Design, LayerCount, Pattern, Preset }
 import ./gauges { Swatch }
+import ./shield
 import ./status
 
 const longest_pattern = 8
@@ -27,7 +28,7 @@ fn add(metal: Metal) {
 }
 
 pub view StackEditor(on.choose: Stack, on.keep: Pattern, on.close) {
-  <dialog.Dialog aria-labelledby="editor-title" class="editor" on.close={on.close()}>
+  <dialog.Dialog aria-labelledby="editor-title" class="editor" on.close={on.close()} on.pointerup={shield.raise(event)}>
     <h2 id="editor-title">"Choose a stack"</h2>
     <div class="row" role="group" aria-label="Ready-made stacks">
       for preset in Preset.all {
