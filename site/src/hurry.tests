@@ -1,0 +1,75 @@
+// Tests of presses that come faster than the frames do. A test's page gets frames after each of its
+// steps, so only double clicks can outrun them.
+import test_tabs { BrowserTab, css, wait }
+import ./viewer { bench, open_undrawn_billet, point }
+
+with test_tabs
+
+fn shavings(tab: BrowserTab) -> List<Text> {
+  tab.texts(css(".ledger td")).chunks(4).map(row => row[2])
+}
+
+// Taps a place twice. With no pause, the second tap comes before any frame has seen the first.
+fn tap_twice(tab: BrowserTab, x: F64, y: F64, pause: Duration) {
+  point(tab, x, y)
+  if pause == 0s { return tab.double_click(bench) }
+  for _ in 0..2 {
+    tab.pointer_down()
+    tab.pointer_up()
+    wait(pause)
+  }
+}
+
+// The places are too far apart for one mark to reach another, and clear of the words about WebGPU.
+fn tap_ten(tab: BrowserTab, pause: Duration) {
+  for k in 0..10 {
+    tap_twice(tab, F64(k % 4) * 13.0 - 19.5, [-20.0, 8.0, 21.0][k / 4], pause)
+  }
+}
+
+fn bond_again(tab: BrowserTab) {
+  for label in ["New stack", "Bond the stack"] { tab.click(label) }
+  wait(2s)
+}
+
+// A bump only shows in the ledger once it's ground off.
+fn ground_off(tab: BrowserTab) -> List<Text> {
+  tab.press("g")
+  wait(2500ms)
+  shavings(tab)
+}
+
+test "ten quick punches make ten bumps of their size, whatever is picked straight after them" {
+  set_time_limit(10m)
+  tab = open_undrawn_billet(1100, 640)
+  tab.press("3")
+  tap_ten(tab, 0s)
+  if each(false, true) { tab.type("Size", "12") } else { tab.press("1") }
+  wait(2s)
+  expect shavings(tab) == ["0", "0", "0"]
+  hurried = ground_off(tab)
+
+  bond_again(tab)
+  tab.press("3")
+  tab.type("Size", "6")
+  tap_ten(tab, 300ms)
+  wait(1s)
+  expect hurried == ground_off(tab) and hurried[0] != "0"
+}
+
+test "Undo takes back ten quick holes, and Redo gives each as deep as slow taps make it" {
+  set_time_limit(10m)
+  tab = open_undrawn_billet(1100, 640)
+  tap_ten(tab, 0s)
+  tab.press("control+z")
+  wait(2s)
+  expect shavings(tab) == ["0", "0", "0"] and tab.is_enabled("Redo")
+  tab.click("Redo")
+  wait(1s)
+  hurried = shavings(tab)
+
+  bond_again(tab)
+  tap_ten(tab, 500ms)
+  wait(1s)
+  expect hurried == shavings(tab) and hurried[0] != "0"
+}
