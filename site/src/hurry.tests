@@ -73,3 +73,41 @@ test "Undo takes back ten quick holes, and Redo gives each as deep as slow taps 
   wait(1s)
   expect hurried == shavings(tab) and hurried[0] != "0"
 }
+
+type Next = pick | resize | roll | turn | undo_and_redo | watch_and_undo | bond_and_undo | keep
+
+fn ask_for(tab: BrowserTab, next: Next) {
+  match next {
+    :pick => tab.press("5")
+    :resize => tab.type("Size", "2")
+    :roll => tab.press("r")
+    :turn => tab.press("t")
+    :undo_and_redo => tab.press("control+z")
+    :watch_and_undo => tab.click("Watch the jeweler")
+    :bond_and_undo => for label in ["New stack", "Bond the stack"] { tab.click(label) }
+    :keep => for label in ["New stack", "Keep my pattern"] { tab.click(label) }
+  }
+}
+
+// What the page shows once a tap has been followed by something, and once it's then been ground.
+// The tap is on the left, where the rollers come first.
+fn outcome(tab: BrowserTab, key: Str, pause: Duration, next: Next) -> (Text, List<Text>) {
+  bond_again(tab)
+  tab.press(key)
+  tab.type("Size", "6")
+  tap_twice(tab, -24.0, 10.0, pause)
+  ask_for(tab, next)
+  wait(if next is :roll | :turn { 2500ms } else { 500ms })
+  if next is :undo_and_redo { tab.press("control+shift+z") }
+  if next is :watch_and_undo | :bond_and_undo { tab.press("control+z") }
+  wait(500ms)
+  (tab.screen(), ground_off(tab))
+}
+
+test "whatever is asked for straight after a tap, it comes out as if there had been a pause" {
+  set_time_limit(10m)
+  tab = open_undrawn_billet(1100, 640)
+  key = each("1", "3")
+  differs = Next.all.filter(next => outcome(tab, key, 0s, next) != outcome(tab, key, 500ms, next))
+  expect differs == []
+}
