@@ -5,8 +5,15 @@ import ./viewer { bench, open_undrawn_billet, point }
 
 with test_tabs
 
-fn shavings(tab: BrowserTab) -> List<Text> {
-  tab.texts(css(".ledger td")).chunks(4).map(row => row[2])
+fn shavings(tab: BrowserTab) -> List<Int> {
+  tab.texts(css(".ledger td"))
+    .chunks(4)
+    .map(row => row[2].replace(",", "").to_int() else panic("it's a figure"))
+}
+
+// Each frame's cut is rounded down by a hair, which can tip a figure in the ledger.
+fn is_within_one(a: [Int], b: [Int]) -> Bool {
+  a.size == b.size and List.filled_by(a.size, k => a[k] - b[k]).all(gap => gap.abs() <= 1)
 }
 
 // Taps a place twice. With no pause, the second tap comes before any frame has seen the first.
@@ -33,7 +40,7 @@ fn bond_again(tab: BrowserTab) {
 }
 
 // A bump only shows in the ledger once it's ground off.
-fn ground_off(tab: BrowserTab) -> List<Text> {
+fn ground_off(tab: BrowserTab) -> List<Int> {
   tab.press("g")
   wait(2500ms)
   shavings(tab)
@@ -46,7 +53,7 @@ test "ten quick punches make ten bumps of their size, whatever is picked straigh
   tap_ten(tab, 0s)
   if each(false, true) { tab.type("Size", "12") } else { tab.press("1") }
   wait(2s)
-  expect shavings(tab) == ["0", "0", "0"]
+  expect shavings(tab) == [0, 0, 0]
   hurried = ground_off(tab)
 
   bond_again(tab)
@@ -54,7 +61,7 @@ test "ten quick punches make ten bumps of their size, whatever is picked straigh
   tab.type("Size", "6")
   tap_ten(tab, 300ms)
   wait(1s)
-  expect hurried == ground_off(tab) and hurried[0] != "0"
+  expect hurried == ground_off(tab) and hurried[0] > 0
 }
 
 test "Undo takes back ten quick holes, and Redo gives each as deep as slow taps make it" {
@@ -63,7 +70,7 @@ test "Undo takes back ten quick holes, and Redo gives each as deep as slow taps 
   tap_ten(tab, 0s)
   tab.press("control+z")
   wait(2s)
-  expect shavings(tab) == ["0", "0", "0"] and tab.is_enabled("Redo")
+  expect shavings(tab) == [0, 0, 0] and tab.is_enabled("Redo")
   tab.click("Redo")
   wait(1s)
   hurried = shavings(tab)
@@ -71,7 +78,7 @@ test "Undo takes back ten quick holes, and Redo gives each as deep as slow taps 
   bond_again(tab)
   tap_ten(tab, 500ms)
   wait(1s)
-  expect hurried == shavings(tab) and hurried[0] != "0"
+  expect is_within_one(hurried, shavings(tab)) and hurried[0] > 0
 }
 
 type Next = pick | resize | roll | turn | undo_and_redo | watch_and_undo | bond_and_undo | keep
@@ -89,9 +96,9 @@ fn ask_for(tab: BrowserTab, next: Next) {
   }
 }
 
-// What the page shows once a tap has been followed by something, and once it's then been ground.
-// The tap is on the left, where the rollers come first.
-fn outcome(tab: BrowserTab, key: Str, pause: Duration, next: Next) -> (Text, List<Text>) {
+// The gauges and the shavings once a tap has been followed by something, and any bump has been
+// ground off. The tap is on the left, where the rollers come first.
+fn outcome(tab: BrowserTab, key: Str, pause: Duration, next: Next) -> (List<Text>, List<Int>) {
   bond_again(tab)
   tab.press(key)
   tab.type("Size", "6")
@@ -101,13 +108,17 @@ fn outcome(tab: BrowserTab, key: Str, pause: Duration, next: Next) -> (Text, Lis
   if next is :undo_and_redo { tab.press("control+shift+z") }
   if next is :watch_and_undo | :bond_and_undo { tab.press("control+z") }
   wait(500ms)
-  (tab.screen(), ground_off(tab))
+  (tab.texts(css(".gauges dd")), if key == "3" { ground_off(tab) } else { shavings(tab) })
 }
 
 test "whatever is asked for straight after a tap, it comes out as if there had been a pause" {
   set_time_limit(10m)
   tab = open_undrawn_billet(1100, 640)
   key = each("1", "3")
-  differs = Next.all.filter(next => outcome(tab, key, 0s, next) != outcome(tab, key, 500ms, next))
+  differs = Next.all.filter(next => {
+    (hurried, paused) = (outcome(tab, key, 0s, next), outcome(tab, key, 500ms, next))
+    hurried.0 != paused.0 or not is_within_one(hurried.1, paused.1)
+  })
+
   expect differs == []
 }

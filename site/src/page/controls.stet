@@ -3,7 +3,7 @@ import shading { Vec2, saturate, vec2 }
 import ../rules/mill { Stop, usual_stop }
 import ../shop/session { Order }
 import ../shop/tools { Tool }
-import ./trail { Pointer, Trail }
+import ./trail { Event, Pointer, Trail }
 
 // The keyboard is one more pointer, with an id that the browser gives to none.
 const keyboard_id = -2
@@ -15,8 +15,7 @@ pub var tool = Tool.drill
 pub var radius = 6
 pub var stop: Stop = usual_stop
 
-var pointer = Trail()
-var orders: List<Order> = []
+var trail = Trail()
 
 pub fn pick(chosen: Tool) {
   @tool = chosen
@@ -31,27 +30,30 @@ pub fn set_stop(millimeters: F64) {
   order(:set_stop(@stop))
 }
 
-pub fn order(wanted: Order) { @orders.push(wanted) }
+pub fn order(wanted: Order) { @trail.order(wanted) }
 
-pub fn take_orders() -> List<Order> { replace(edit @orders, []) }
+pub fn take_events() -> List<Event> { @trail.take_unseen() }
+
+// The tool that's shown in the hand changes as soon as another is picked.
+pub fn pointer_now() -> Pointer? {
+  @trail.now.map(now => holding(now.id, now.uv, now.is_pressed))
+}
 
 // Only the main button works a tool, and only the first finger that's down.
 pub fn pointer_down(event: PointerEvent) {
-  if event.button == 0 and not @pointer.is_held() {
-    @pointer.add(pointer_of(event, is_pressed: true))
-  }
+  if event.button == 0 and not @trail.is_held() { @trail.add(pointer_of(event, is_pressed: true)) }
 }
 
 pub fn pointer_move(event: PointerEvent) {
-  if is_followed(event.id) { @pointer.add(pointer_of(event, @pointer.is_held())) }
+  if is_followed(event.id) { @trail.add(pointer_of(event, @trail.is_held())) }
 }
 
 pub fn pointer_up(event: PointerEvent) {
-  if is_followed(event.id) { @pointer.add(pointer_of(event, is_pressed: false)) }
+  if is_followed(event.id) { @trail.add(pointer_of(event, is_pressed: false)) }
 }
 
 pub fn pointer_leave(event: PointerEvent) {
-  if is_followed(event.id) { @pointer.add(none) }
+  if is_followed(event.id) { @trail.add(none) }
 }
 
 // The arrows move the tool, and Space presses it for as long as it's held.
@@ -69,26 +71,28 @@ pub fn key_down(event: KeyEvent, canvas_size: Vec2) {
   event.prevent_default()
   order(:take_over)
   step = vec2(canvas_size.y / max(canvas_size.x, 1), 1) * key_step
-  uv = ((@pointer.now?.uv else vec2(0.5, 0.5)) + toward * step).map(saturate)
-  @pointer.add(Pointer { id: keyboard_id, uv, is_pressed: event.key == " " or @pointer.is_held() })
+  uv = ((@trail.now?.uv else vec2(0.5, 0.5)) + toward * step).map(saturate)
+  @trail.add(holding(keyboard_id, uv, is_pressed: event.key == " " or @trail.is_held()))
 }
 
 pub fn key_up(event: KeyEvent) {
-  if event.key == " " and @pointer.now is some(now) and now.id == keyboard_id {
-    @pointer.add(Pointer { ..now, is_pressed: false })
+  if event.key == " " and @trail.now is some(now) and now.id == keyboard_id {
+    @trail.add(Pointer { ..now, is_pressed: false })
   }
 }
 
 // A key that's let go after this is never reported.
 pub fn lose_focus() {
-  if @pointer.now?.id == keyboard_id { @pointer.add(none) }
+  if @trail.now?.id == keyboard_id { @trail.add(none) }
 }
 
 fn pointer_of(event: PointerEvent, is_pressed: Bool) -> Pointer {
   uv = vec2(F32(event.x / max(event.width, 1.0)), F32(event.y / max(event.height, 1.0)))
-  Pointer { id: event.id, uv, is_pressed }
+  holding(event.id, uv, is_pressed)
 }
 
-fn is_followed(id: Int) -> Bool { not @pointer.is_held() or @pointer.now?.id == id }
+fn holding(id: Int, uv: Vec2, is_pressed: Bool) -> Pointer {
+  Pointer { id, uv, is_pressed, tool: @tool, radius: @radius }
+}
 
-pub fn take_pointer() -> Pointer? { @pointer.next_frame() }
+fn is_followed(id: Int) -> Bool { not @trail.is_held() or @trail.now?.id == id }

@@ -6,15 +6,17 @@ import shading { Vec2, vec2 }
 import widgets/toasts
 import ../draw/lens { Lens }
 import ../draw/scene { Scene }
-import ../shop/session { Order, Session }
+import ../shop/inputs { Input, catch_up, shortest_step }
+import ../shop/jobs { Chore }
+import ../shop/session { Session }
 import ../shop/workshop { Hand, Workshop }
 import ./controls
 import ./status
 import ./toolbar { face_of_chore }
+import ./trail { Event, Pointer }
 
-// A browser with a coarse clock may give two frames the same time, and a hidden tab gets none.
-const shortest_step = 0.001
-const longest_step = 0.1
+// A hidden tab gets no frames.
+const longest_step: F32 = 0.1
 
 pub var has_gpu: Bool? = none
 var gpus_found = 0
@@ -53,11 +55,12 @@ task play {
   var last_frame = await Window.next_frame()
   loop {
     now = await Window.next_frame()
-    seconds = F32(((now - last_frame) / 1000.0).clamp(shortest_step, longest_step))
+    seconds = F32((now - last_frame) / 1000.0).clamp(shortest_step, longest_step)
     last_frame = now
     for canvas in [bench_canvas, section_canvas] { graphics.resize_to_display(canvas) }
-    for order in controls.take_orders() { obey(edit session, order) }
-    session.step(persons_hand(session.shop, lens), seconds)
+    inputs = controls.take_events().map(event => input_of(event, session.shop, lens))
+    for chore in catch_up(edit session, inputs) { report_refused(chore) }
+    session.step(hand_of(controls.pointer_now(), session.shop, lens), seconds)
     lens.follow(session.shop.piece, session.shop.swing(), bench_size(), seconds)
     status.publish(session)
 
@@ -71,21 +74,21 @@ task play {
   }
 }
 
-// The notice isn't a warning, since a run of those would pile up over the buttons.
-fn obey(edit session: Session, order: Order) {
-  if not session.obey(order) and order is :begin(chore) {
-    toasts.show(
-      "{face_of_chore(chore).label} was refused. Let the jobs in hand finish first, or undo them."
-    )
+// The notice isn't a warning, since a run of those would pile up over the sheet.
+fn report_refused(chore: Chore) {
+  toasts.show(
+    "{face_of_chore(chore).label} was refused. Let the jobs in hand finish first, or undo them."
+  )
+}
+
+fn input_of(event: Event, shop: Workshop, lens: Lens) -> Input {
+  match event {
+    :pointer(pointer) => :hand(hand_of(pointer, shop, lens))
+    :order(order) => :order(order)
   }
 }
 
-fn persons_hand(shop: Workshop, lens: Lens) -> Hand? {
-  pointer = try controls.take_pointer()
-  Hand {
-    tool: controls.tool,
-    radius: F32(controls.radius),
-    place: lens.place_at(pointer.uv, shop.piece),
-    is_pressed: pointer.is_pressed,
-  }
+fn hand_of(pointer: Pointer?, shop: Workshop, lens: Lens) -> Hand? {
+  Pointer { uv, is_pressed, tool, radius, .. } = try pointer
+  Hand { tool, radius: F32(radius), place: lens.place_at(uv, shop.piece), is_pressed }
 }

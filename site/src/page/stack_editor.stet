@@ -28,7 +28,12 @@ fn add(metal: Metal) {
 }
 
 pub view StackEditor(on.choose: Stack, on.keep: Pattern, on.close) {
-  <dialog.Dialog aria-labelledby="editor-title" class="editor" on.close={on.close()} on.pointerup={shield.raise(event)}>
+  <dialog.Dialog
+    aria-labelledby="editor-title"
+    class="editor"
+    on.close={on.close()}
+    on.pointerup={shield.raise(event)}
+  >
     <h2 id="editor-title">"Choose a stack"</h2>
     <div class="row" role="group" aria-label="Ready-made stacks">
       for preset in Preset.all {

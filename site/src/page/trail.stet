@@ -1,27 +1,32 @@
-// Carries the pointer from its events, which come at any time, to the frames that act on it.
+// Carries the pointer and the orders from their events, which come at any time, to the next frame.
 import shading { Vec2 }
+import ../shop/session { Order }
+import ../shop/tools { Tool }
 
-// `uv` runs from (0, 0) to (1, 1) across the canvas.
-pub data Pointer { id: Int, uv: Vec2, is_pressed: Bool }
+// `uv` runs from (0, 0) to (1, 1) across the canvas. It has the tool that was picked at the time.
+pub data Pointer { id: Int, uv: Vec2, is_pressed: Bool, tool: Tool, radius: Int }
 
-// `now` is none while the pointer is off the canvas. `unseen` has the starts and ends of presses
-// that no frame has acted on yet.
-pub type Trail { pub readonly now: Pointer? = none, unseen: List<Pointer?> = [] }
+pub type Event = pointer(Pointer?) | order(Order)
+
+// `now` is none while the pointer is off the canvas. `unseen` has the starts and ends of presses,
+// and the orders, that no frame has acted on yet. They share one list so as to stay in turn.
+pub type Trail { pub readonly now: Pointer? = none, unseen: List<Event> = [] }
 
 pub fn Trail.new() -> Trail { Trail {} }
 
 pub fn Trail.is_held(self) -> Bool { @now?.is_pressed == true }
 
 pub fn Trail.add(edit self, next: Pointer?) {
-  if (next?.is_pressed == true) != @is_held() {
-    if @is_held() { @unseen.push(@now) }
-    @unseen.push(next)
-  }
-
+  if (next?.is_pressed == true) != @is_held() { @push(:pointer(next)) }
   @now = next
 }
 
-// A press gets a frame where it fell, one where it was let go and one after, however quick it was.
-pub fn Trail.next_frame(edit self) -> Pointer? {
-  if @unseen.is_empty() { @now } else { @unseen.remove(0) }
+pub fn Trail.order(edit self, wanted: Order) { @push(:order(wanted)) }
+
+// A drag first gets as far as it has gone.
+fn Trail.push(edit self, take event: Event) {
+  if @is_held() { @unseen.push(:pointer(@now)) }
+  @unseen.push(event)
 }
+
+pub fn Trail.take_unseen(edit self) -> List<Event> { replace(edit @unseen, []) }

@@ -36,7 +36,8 @@ data Stage { bench: Snapshot, jeweler: Jeweler? = none, is_mid_step: Bool = fals
 type OpenStep = begun(start: Snapshot, asked: Int) | resumed
 
 // Either the `jeweler` is at work or the person is, and `hand` is theirs. The `stop` is for the
-// rolls that the person orders from now on. `is_choosing` is true while the dialog of metals is open.
+// rolls that the person orders from now on. `is_choosing` is true while the dialog of metals is
+// open.
 pub type Session {
   pub readonly shop: Workshop,
   pub readonly jeweler: Jeweler? = none,
@@ -195,7 +196,9 @@ pub fn Session.step(edit self, persons_hand: Hand?, seconds: F32) {
 
   // While the dialog is open, the piece stays on the bench, and the jeweler orders no job.
   claim @is_choosing == old @is_choosing
-  claim if @is_choosing { Workshop.restore never called and Workshop.begin never called }
+  claim if @is_choosing {
+    Workshop.restore never called and Workshop.begin never called
+  }
 
   if persons_hand is some(hand) and hand.is_pressed {
     @dismiss_jeweler()
@@ -211,6 +214,11 @@ pub fn Session.step(edit self, persons_hand: Hand?, seconds: F32) {
 
   @shop.step(@hand, seconds)
   if not @shop.is_changing_piece() { @end_step() }
+}
+
+// The jeweler's marks are left to take their time.
+pub fn Session.finish_tap(edit self) {
+  if @jeweler is none { @shop.finish_tap() }
 }
 
 fn Session.start_next_recipe(edit self) {

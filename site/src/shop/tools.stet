@@ -43,12 +43,20 @@ pub fn Stroke.new(tool: Tool, radius: F32, place: Vec2, number: Int = 0) -> Stro
   Stroke { tool, radius, start: place, place, number }
 }
 
-pub fn Stroke.can_end(self) -> Bool {
+// How long a tap of this tool lasts.
+fn Stroke.least_age(self) -> F32 {
   match @tool {
-    :drill | :wheel | :torch => @age >= shortest_press
-    :punch | :star => @age >= punch_seconds
-    :gouge | :section => true
+    :drill | :wheel | :torch => shortest_press
+    :punch | :star => punch_seconds
+    :gouge | :section => 0
   }
+}
+
+pub fn Stroke.can_end(self) -> Bool { @age >= @least_age() }
+
+// A stroke that's been let go only makes up the time of a tap, wherever the frames fall.
+pub fn Stroke.run_on(edit self, edit piece: Piece, seconds: F32) {
+  @step(edit piece, @place, (@least_age() - @age).clamp(0, seconds))
 }
 
 // Works the piece for a moment, in which the hand moves to `target`.

@@ -69,7 +69,7 @@ pub type Workshop {
   claim every pub method {
     @version > old @version or (@version == old @version and identical(@piece, old @piece))
   }
-  claim every pub method except [change_metals, put_on_bench, restore, step] {
+  claim every pub method except [change_metals, finish_tap, put_on_bench, restore, step] {
     identical(@piece.sheet, (old @piece).sheet)
   }
 
@@ -260,7 +260,12 @@ fn Workshop.use_hand(edit self, hand: Hand?, seconds: F32) {
   if pressing is none { @press = none }
   if edit @stroke is some(stroke) {
     target = if @press == stroke.number { pressing?.place } else { none }
-    stroke.step(edit @piece, target else stroke.place, seconds)
+    if target is some(place) {
+      stroke.step(edit @piece, place, seconds)
+    } else {
+      stroke.run_on(edit @piece, seconds)
+    }
+
     @litter.throw(@piece, Source { place: stroke.place })
     if stroke.tool is :section { @line = line_of(stroke, @piece) }
     @version += 1
@@ -268,14 +273,19 @@ fn Workshop.use_hand(edit self, hand: Hand?, seconds: F32) {
   }
 }
 
-// This takes short steps, as frames would, since the wheel slows as it sinks.
-fn Workshop.finish_tap(edit self) {
+// Has the stroke that's under way do all that a tap would, at once. This takes short steps, as
+// frames would, since the wheel slows as it sinks.
+pub fn Workshop.finish_tap(edit self) {
+  claim @stroke?.can_end() != false
   claim is_made_from(@piece.sheet, (old @piece).sheet)
   claim (old @stroke)?.tool == :torch or is_cold_worked_from(@piece.sheet, (old @piece).sheet)
 
   if edit @stroke is some(stroke) {
-    while not stroke.can_end() { stroke.step(edit @piece, stroke.place, 0.02) }
+    at_start = @piece.changes
+    while not stroke.can_end() { stroke.run_on(edit @piece, 0.02) }
+    if @piece.changes > at_start { @last_to_change = max(@last_to_change, stroke.number) }
     @litter.throw(@piece, Source { place: stroke.place })
+    @version += 1
   }
 }
 
