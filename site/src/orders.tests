@@ -2,7 +2,7 @@
 import test_tabs { BrowserTab, css, role, wait }
 import ./page/toolbar { face_of_chore }
 import ./shop/jobs { Chore }
-import ./viewer { hold, open_billet, point }
+import ./viewer { hold, open_billet, open_undrawn_billet, point }
 
 with test_tabs
 
@@ -197,4 +197,24 @@ test "Roll is disabled at the stop, and says why, until the arrow keys lower it"
   tab.press("r")
   wait(3s)
   expect gauges(tab)[2] == "5.6 mm" and tab.is_disabled("Roll")
+}
+
+test "with the stop just under a bump's tip, a Roll leaves the sheet its size, and is then disabled" {
+  set_time_limit(10m)
+  tab = open_undrawn_billet(1100, 640)
+  for key in "rhrh".chars { tab.press("{key}") }
+  wait(9s)
+  hold(tab, -12.0, 12.0, 1s)
+  tab.click("Punch")
+  hold(tab, 12.0, 12.0, 1s)
+  tab.type("Stop at", "6")
+  size = gauges(tab)
+  tab.click("Roll")
+  wait(3s)
+  expect size[0] == "87 mm" and gauges(tab) == size and tab.is_disabled("Roll")
+
+  // The bump is still there, since it stands over a stop that's far above the rest.
+  tab.type("Stop at", "5.9")
+  wait(200ms)
+  expect tab.is_enabled("Roll")
 }
