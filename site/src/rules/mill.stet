@@ -113,7 +113,7 @@ pub fn Pass.step(edit self, edit sheet: Sheet) {
   // Nothing comes out thicker than the gap.
   claim fits(sheet, old @leaving, @gap)
 
-  // Metal under the stop is spared, and a rank is only drawn out if some of it is thicker.
+  // Metal under the stop is spared.
   claim keeps_to_stop(sheet, old sheet, @stop)
 
   (entering, ranks) = (@leaving + bite, sheet.lie.rank_count())
@@ -187,6 +187,8 @@ fn Pass.stretch(edit self, edit sheet: Sheet, rank: Int) {
   claim is_reshaped_from(sheet, old sheet) and keeps_to_stop(sheet, old sheet, @stop)
   claim differs_only_in_ranks(sheet, old sheet, rank, rank)
   claim fits(sheet, rank, @gap)
+
+  // A rank is only drawn out if some of it is thicker than the stop.
   claim has_thicker_in(old sheet, rank, @stop) or identical(sheet, old sheet)
 
   (lie, gap) = (sheet.lie, @gap)
