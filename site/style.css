@@ -61,9 +61,9 @@ hgroup p { margin-top: 0.4rem; font-size: 0.85rem; }
 .toasts:popover-open { display: flex; max-height: var(--room) !important; }
 .toast { flex: none; }
 
-/* A tall panel has room for them under its buttons. */
-@media (width > 50rem) and (height >= 45rem) {
-  .toasts { --toasts-inset: auto 1rem 1rem auto; --room: calc(100dvh - 17rem); max-width: 18rem; flex-direction: column; }
+/* Where the panel has room for them under its buttons, they keep off the sheet too. */
+@media (width > 50rem) and (height >= 34rem) {
+  .toasts { --toasts-inset: auto 1rem 1rem auto; --room: calc(100dvh - 16rem); max-width: 18rem; flex-direction: column; }
 }
 
 /* A hand slips a little between two clicks, and a finger slips more. */

@@ -38,7 +38,7 @@ fn overlaps(a: BoundingBox, b: BoundingBox) -> Bool {
 
 // The sizes are of common screens, and on both sides of each one at which the layout changes.
 const widths = [320, 360, 390, 456, 457, 568, 667, 800, 801, 844, 1024, 1366, 2560]
-const heights = [280, 320, 375, 480, 568, 640, 719, 720, 844, 1300]
+const heights = [280, 320, 375, 480, 543, 544, 568, 640, 844, 1300]
 
 // The windows in which a notice covers a button or a slider, or the newest isn't all on the screen.
 fn spoiled_windows(tab: BrowserTab) -> List<(Int, Int)> {
