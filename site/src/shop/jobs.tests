@@ -1,14 +1,9 @@
 import ../rules/sheet { index_of }
-
-// The steps are long and uneven, as they would be on a slow machine.
-fn run(edit piece: Piece, chore: Chore) {
-  var job = Job(chore, piece)
-  while not job.is_done() { job.step(edit piece, 0.07 + job.progress) }
-}
+import ./handiwork { do_job }
 
 test "rolling makes the whole sheet a fifth thinner and a quarter longer" {
   var piece = Piece([:copper, :silver])
-  run(edit piece, :roll)
+  do_job(edit piece, :roll)
   expect piece.sheet.cells.all(cell => 5590 <= cell.thickness() <= 5600)
   expect 69.5 < piece.layout.size().x < 70
 }
@@ -16,10 +11,10 @@ test "rolling makes the whole sheet a fifth thinner and a quarter longer" {
 test "heating softens every cell, and polishing takes off all the tarnish" {
   var piece = Piece([:copper, :silver])
   for at in 0..cell_count { piece.raise(at, 1) }
-  run(edit piece, :heat)
+  do_job(edit piece, :heat)
   expect piece.sheet.cells.all(cell => cell.work == 0)
   expect piece.finishes.all(finish => finish.tarnish == 1)
-  run(edit piece, :polish)
+  do_job(edit piece, :polish)
   expect piece.finishes.all(finish => finish.tarnish == 0 and finish.polish == 1)
 }
 
@@ -37,16 +32,16 @@ test "grinding levels a bump, and leaves a hole" {
   (bump, hole) = (index_of(0, 5), index_of(223, 5))
   piece.raise(bump, 4)
   piece.carve(hole, 3)
-  run(edit piece, :grind)
+  do_job(edit piece, :grind)
   expect (piece.top_at(bump) - piece.top_at(900)).abs() < 0.001 and 6.8 < piece.top_at(bump) < 7
   expect piece.sheet.cells[bump].layers.size == 1 and piece.top_at(hole) == 4
 }
 
 test "grinding takes the same small share off a flat sheet, however thin it is" {
   var piece = Piece([:copper, :silver])
-  for _ in 0..each(0, 3) { run(edit piece, :roll) }
+  for _ in 0..each(0, 3) { do_job(edit piece, :roll) }
   before = piece.thickness
-  run(edit piece, :grind)
+  do_job(edit piece, :grind)
   expect (piece.thickness / before - 0.985).abs() < 0.001
 }
 
@@ -54,7 +49,7 @@ test "grinding reaches into a wide, shallow dent, but doesn't chase a deep one" 
   (depth, level): (F32, F32) = each((0.2, 6.695), (3, 6.615))
   var piece = Piece([:copper, :silver])
   for at in 0..cell_count / 10 { piece.carve(at, depth) }
-  run(edit piece, :grind)
+  do_job(edit piece, :grind)
   expect (piece.top_at(cell_count - 1) - level).abs() < 0.002
 }
 
@@ -69,9 +64,9 @@ test "the hammer falls differently for a different seed" {
 
 test "hammering and then grinding brings several layers to the surface" {
   var piece = Piece(List.filled(20, :copper))
-  run(edit piece, :hammer)
+  do_job(edit piece, :hammer)
   expect piece.sheet.shavings.sum() == 0
-  run(edit piece, :grind)
+  do_job(edit piece, :grind)
   for layers in 16..=20 {
     expect piece.sheet.cells.count(cell => cell.layers.size == layers) > cell_count / 20
   }

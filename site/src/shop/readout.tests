@@ -1,28 +1,24 @@
 import shading { vec2 }
+import ./handiwork { Mark, do_job, make }
 import ./jobs { Chore, Job }
 import ./tools { Stroke, Tool }
-
-fn run(edit piece: Piece, chore: Chore) {
-  var job = Job(chore, piece)
-  job.step(edit piece, 10)
-}
 
 test "there's always a warning before a plain sheet cracks in the rollers" {
   var piece = Piece([each(Metal.all), :gold])
   if each(false, true) { piece.turn() }
   while Readout.of(piece).temper is :soft | :hardening {
-    run(edit piece, :roll)
+    do_job(edit piece, :roll)
     expect Readout.of(piece).cracked == 0
   }
 
-  run(edit piece, :roll)
+  do_job(edit piece, :roll)
   expect Readout.of(piece).temper == :overworked and Readout.of(piece).cracked > 0
 }
 
 test "the rollers stop when the sheet is as thin as they go" {
   var piece = Piece([:copper, :silver]), passes = 0
   while Readout.of(piece).can_roll and passes < 20 {
-    run(edit piece, :roll)
+    do_job(edit piece, :roll)
     passes += 1
   }
 
@@ -45,9 +41,9 @@ test "the warning allows for pressing a bump flat" {
   expect Readout.of(piece).temper == :at_risk and Readout.of(piece).cracked == 0
 
   var heated = copy piece
-  run(edit heated, :heat)
-  run(edit heated, :roll)
-  run(edit piece, :roll)
+  do_job(edit heated, :heat)
+  do_job(edit heated, :roll)
+  do_job(edit piece, :roll)
   expect Readout.of(heated).cracked == 0 and Readout.of(piece).cracked == 1
 }
 
@@ -59,19 +55,17 @@ test "someone who heats when they're told to can roll a carved sheet of the most
   carving = each(Carving.all)
   if carving != :ridges {
     for groove in -2..=2 {
-      var stroke = Stroke(:gouge, 8, vec2(-40, F32(groove) * 10))
-      stroke.step(edit piece, vec2(40, F32(groove) * 11), 1)
+      make(edit piece, :gouge, 8, vec2(-40, F32(groove) * 10), vec2(40, F32(groove) * 11))
     }
   }
 
-  piece.measure()
   if carving != :grooves {
-    for chore in [Chore.hammer, :grind] { run(edit piece, chore) }
+    for chore in [Chore.hammer, :grind] { do_job(edit piece, chore) }
   }
 
   for _ in 0..5 {
-    if Readout.of(piece).temper is :at_risk { run(edit piece, :heat) }
-    run(edit piece, :roll)
+    if Readout.of(piece).temper is :at_risk { do_job(edit piece, :heat) }
+    do_job(edit piece, :roll)
     expect Readout.of(piece).cracked == 0
   }
 }
@@ -79,13 +73,12 @@ test "someone who heats when they're told to can roll a carved sheet of the most
 test "the gauge warns of a thin bump that will crack in the rollers, though it's just been heated" {
   var piece = Piece([:shibuichi, :silver])
   for tool in [Tool.punch, :drill, :drill, :drill] {
-    var stroke = Stroke(tool, 6, vec2(0, 26))
-    stroke.step(edit piece, stroke.place, 1)
+    make(edit piece, tool, 6, vec2(0, 26), vec2(0, 26))
   }
 
-  run(edit piece, :heat)
+  do_job(edit piece, :heat)
   before = Readout.of(piece)
-  run(edit piece, :roll)
+  do_job(edit piece, :roll)
   expect before.cracked == 0 and Readout.of(piece).cracked > 0
   expect before.temper == :fragile
 }
@@ -98,7 +91,7 @@ test "the gauge warns of a thin cell that its thick neighbors will stretch past 
   piece.carve(0, 0.5)
   piece.raise(0, 5.4)
   before = Readout.of(piece)
-  run(edit piece, :roll)
+  do_job(edit piece, :roll)
   expect before.cracked == 0 and Readout.of(piece).cracked > 0
   expect before.temper == :at_risk
 }
@@ -114,28 +107,8 @@ test "the gauge gives no warning during a pass that it takes back afterward" {
   expect Readout.of(piece).temper == :hardening
 }
 
-type Radius = Int where 2 <= it <= 12
-type Offset = Int where -30 <= it <= 30
 type Repeats = Int where 1 <= it <= 4
-
-data Mark {
-  tool: Tool,
-  radius: Radius,
-  from: (Offset, Offset),
-  to: (Offset, Offset),
-  times: Repeats,
-}
-
-type Marks = List<Mark> where it.size <= 12
-
-fn make(edit piece: Piece, mark: Mark) {
-  for _ in 0..mark.times {
-    var stroke = Stroke(mark.tool, F32(mark.radius), vec2(F32(mark.from.0), F32(mark.from.1)))
-    stroke.step(edit piece, vec2(F32(mark.to.0), F32(mark.to.1)), 1)
-  }
-
-  piece.measure()
-}
+type Marks = List<(Mark, Repeats)> where it.size <= 12
 
 // The gauge's warnings rest on this. Wide grooves make the rollers close further.
 test "a pass works no cell more than the gauge allows for" (
@@ -147,17 +120,20 @@ test "a pass works no cell more than the gauge allows for" (
   set_time_limit(4m)
   var piece = Piece(List.filled(4, :gold))
   if is_grooved {
-    for y in [-20, 5] {
-      make(edit piece, Mark { tool: :gouge, radius: 12, from: (-30, y), to: (30, y), times: 2 })
+    for y in [-20, -20, 5, 5] {
+      make(edit piece, :gouge, 12, vec2(-30, F32(y)), vec2(30, F32(y)))
     }
   }
 
-  for mark in marks { make(edit piece, mark) }
+  for (mark, times) in marks {
+    (from, to) = mark.ends(30)
+    for _ in 0..times { make(edit piece, mark.tool, F32(mark.radius), from, to) }
+  }
+
   for turns in [is_turned.0, is_turned.1] {
     if turns { piece.turn() }
     (before, pass) = (copy piece.sheet.cells, Pass(piece.sheet, stop))
-    var job = Job(:roll, piece, stop: stop)
-    job.step(edit piece, 10)
+    do_job(edit piece, :roll, stop: stop)
     for at, cell in piece.sheet.cells {
       times = before[at].resentment(piece.sheet.lie.axis)
       expect cell.work - before[at].work <= times * pass.likely_work(before[at])
@@ -182,11 +158,11 @@ test "a sheet that's thin on the whole can be rolled while any of it stands prou
 
 test "a turn brings the gauge's warning, and another turn or a heating ends it" {
   var piece = Piece([:shakudo, :silver])
-  run(edit piece, :roll)
+  do_job(edit piece, :roll)
   piece.turn()
   expect Readout.of(piece).temper == :at_risk
   var heated = copy piece
-  run(edit heated, :heat)
+  do_job(edit heated, :heat)
   piece.turn()
   expect Readout.of(piece).temper == :hardening and Readout.of(heated).temper == :soft
 }
@@ -212,11 +188,11 @@ test "someone who heats when they're told to never cracks a sheet, however they 
 ) {
   set_time_limit(4m)
   var piece = Piece(List.filled(4, metal))
-  make(edit piece, Mark { tool: :gouge, radius: 8, from: (-30, -30), to: (30, 10), times: 1 })
+  make(edit piece, :gouge, 8, vec2(-30, -30), vec2(30, 10))
   for is_turned in turnings {
     if is_turned { piece.turn() }
-    if Readout.of(piece).temper is :at_risk { run(edit piece, :heat) }
-    run(edit piece, :roll)
+    if Readout.of(piece).temper is :at_risk { do_job(edit piece, :heat) }
+    do_job(edit piece, :roll)
     expect Readout.of(piece).cracked == 0
   }
 }

@@ -3,21 +3,14 @@ import shading { vec2 }
 import ../rules/sheet { Sheet, cell_count }
 import ./design { Preset }
 import ./tools { Tool }
-
-fn press(edit session: Session, tool: Tool, x: F32) {
-  for _ in 0..3 {
-    session.step(Hand { tool, radius: 4, place: vec2(x, 0), is_pressed: true }, 0.2)
-  }
-
-  session.step(none, 0.2)
-}
+import ./worker { pressing, use, wait_until_idle }
 
 test "undo takes back one stroke at a time, with its shavings" {
   var session = Session([:copper, :silver])
-  press(edit session, :drill, -10)
+  use(edit session, :drill, -10, 0)
   after_one = copy session.shop.piece.sheet
-  press(edit session, :drill, 10)
-  press(edit session, :section, 0)
+  use(edit session, :drill, 10, 0)
+  use(edit session, :section, 0, 0)
   session.obey(:undo)
   expect session.shop.piece.sheet == after_one and after_one.shavings.sum() > 0
   session.obey(:undo)
@@ -28,7 +21,7 @@ test "undo takes back the last twelve steps, and no more" {
   var session = Session([:copper, :silver]), sheets = List<Sheet>()
   for step in 0..14 {
     sheets.push(session.shop.piece.sheet)
-    press(edit session, :drill, F32(step) * 4 - 26)
+    use(edit session, :drill, F32(step) * 4 - 26, 0)
   }
 
   for step in reverse 2..14 {
@@ -40,10 +33,6 @@ test "undo takes back the last twelve steps, and no more" {
   expect not session.can_undo()
   session.obey(:undo)
   expect session.shop.piece.sheet == sheets[2]
-}
-
-fn wait_until_idle(edit session: Session) {
-  while not session.shop.is_idle() { session.step(none, 1) }
 }
 
 fn cooled(take piece: Piece) -> Piece {
@@ -69,8 +58,8 @@ test "Undo and Redo agree with plain lists of the earlier and later pieces" (act
   for action in actions {
     before = copy session.shop.piece
     match action {
-      :use(tool) => press(edit session, tool, 0)
-      :miss(tool) => press(edit session, tool, 500)
+      :use(tool) => use(edit session, tool, 0, 0)
+      :miss(tool) => use(edit session, tool, 500, 0)
       :run(chore) => session.obey(:begin(chore))
       :bond(preset) => session.obey(:bond(preset.design.stack()))
       :change_metals(preset) => session.obey(:change_metals(preset.design.pattern))
@@ -102,9 +91,9 @@ test "Undo and Redo agree with plain lists of the earlier and later pieces" (act
 
 test "a job that's begun while the section is being dragged is a step of its own" {
   var session = Session([:copper, :silver])
-  press(edit session, :drill, 0)
+  use(edit session, :drill, 0, 0)
   drilled = copy session.shop.piece
-  hand = Hand { tool: :section, radius: 4, place: vec2(0, 0), is_pressed: true }
+  hand = pressing(:section, 0, 0)
   session.step(hand, 0.1)
   session.obey(:begin(:grind))
   for _ in 0..3 { session.step(hand, 1) }
@@ -115,9 +104,7 @@ test "a job that's begun while the section is being dragged is a step of its own
 
 test "picking another tool while the section is being dragged makes no step" {
   var session = Session([:copper, :silver])
-  for tool in [Tool.section, :drill, :drill] {
-    session.step(Hand { tool, radius: 4, place: vec2(0, 0), is_pressed: true }, 0.1)
-  }
+  for tool in [Tool.section, :drill, :drill] { session.step(pressing(tool, 0, 0), 0.1) }
 
   expect not session.can_undo() and session.shop.piece.sheet.shavings.sum() == 0
 }
@@ -126,7 +113,7 @@ test "undo never brings back a sheet that's half rolled" {
   var session = Session([:copper, :silver])
   session.obey(:begin(:roll))
   session.step(none, 0.5)
-  press(edit session, :drill, 0)
+  use(edit session, :drill, 0, 0)
   session.obey(:undo)
   session.step(none, 0.5)
   expect session.shop.piece == Piece([:copper, :silver])
@@ -137,13 +124,13 @@ test "a press takes over from the jeweler, whose tool doesn't follow it" {
   for _ in 0..3 { session.obey(:watch) }
   while session.shop.stroke?.tool != :gouge { session.step(none, 0.05) }
   shavings = session.shop.piece.sheet.shavings.sum()
-  press(edit session, :punch, 20)
+  use(edit session, :punch, 20, 0)
   expect session.jeweler is none and session.shop.piece.sheet.shavings.sum() == shavings
 }
 
 test "a person's piece can be had back after watching the jeweler" {
   var session = Session([:copper, :silver])
-  press(edit session, :drill, 0)
+  use(edit session, :drill, 0, 0)
   own = copy session.shop.piece
   session.obey(:watch)
   for _ in 0..400 { session.step(none, 0.1) }
@@ -202,10 +189,10 @@ test "careless work loses no metal, and uncovers layers only from the top" {
 
 test "presses that miss the sheet don't push a person's work out of Undo's reach" {
   var session = Session([:copper, :silver])
-  press(edit session, :drill, 0)
+  use(edit session, :drill, 0, 0)
   own = copy session.shop.piece
   session.obey(:bond([:gold, :brass]))
-  for _ in 0..12 { press(edit session, :drill, 50) }
+  for _ in 0..12 { use(edit session, :drill, 50, 0) }
   session.obey(:undo)
   expect session.shop.piece.sheet.stack == own.sheet.stack
   expect session.shop.piece == own
@@ -215,7 +202,7 @@ test "a piece that's put away in the middle of a job comes back with all that wa
   var session = Session([:copper, :silver])
   session.obey(:begin(:roll))
   session.obey(:begin(:polish))
-  press(edit session, :drill, 20)
+  use(edit session, :drill, 20, 0)
   var left_alone = copy session
   wait_until_idle(edit left_alone)
 
@@ -232,7 +219,7 @@ test "a hole that's drilled during one of the jeweler's jobs can be taken back b
   session.obey(:watch)
   while session.shop.job is none { session.step(none, 0.1) }
   stack = copy session.shop.piece.sheet.stack
-  press(edit session, :drill, 0)
+  use(edit session, :drill, 0, 0)
   wait_until_idle(edit session)
   session.obey(:undo)
   expect session.shop.piece.sheet.stack == stack and session.shop.piece.sheet.shavings.sum() == 0
@@ -251,7 +238,7 @@ test "whatever's under way, Undo brings back the piece that was put away" (
   var session = Session([:copper, :silver])
   for chore in [first, next] { session.obey(:begin(chore)) }
   for _ in 0..frames { session.step(none, 0.1) }
-  press(edit session, tool, 10)
+  use(edit session, tool, 10, 0, seconds: 0.6)
   var left_alone = copy session
 
   session.obey(if is_watched { :watch } else { :bond([:gold, :brass]) })
@@ -271,7 +258,7 @@ test "whenever a person cuts in on the jeweler, Undo takes back that cut alone" 
   var left_alone = copy session
   left_alone.obey(:take_over)
 
-  press(edit session, :drill, 0)
+  use(edit session, :drill, 0, 0)
   wait_until_idle(edit session)
   session.obey(:undo)
   wait_until_idle(edit session)
@@ -285,11 +272,11 @@ test "a person has work to lose once they've changed a piece, even if Undo has r
   session.obey(:watch)
   for _ in 0..30 { session.step(none, 0.2) }
   session.obey(:bond([:gold, :brass]))
-  press(edit session, :drill, 50)
-  press(edit session, :section, 0)
+  use(edit session, :drill, 50, 0)
+  use(edit session, :section, 0, 0)
   expect not session.has_own_work()
 
-  for step in 0..13 { press(edit session, :drill, F32(step) * 4 - 26) }
+  for step in 0..13 { use(edit session, :drill, F32(step) * 4 - 26, 0) }
   while session.can_undo() { session.obey(:undo) }
   expect session.has_own_work()
 }
@@ -323,7 +310,7 @@ test "a press on the mat during one of the jeweler's jobs is no step" {
   var session = Session([:copper, :silver])
   session.obey(:watch)
   while session.shop.job is none { session.step(none, 0.1) }
-  press(edit session, :drill, 500)
+  use(edit session, :drill, 500, 0)
   wait_until_idle(edit session)
   expect not session.has_own_work()
   session.obey(:undo)
@@ -342,8 +329,8 @@ test "during a job that Undo brought back, work is a step just if it changes som
   session.obey(:undo)
   for _ in 0..frames { session.step(none, 0.05) }
   match action {
-    :use(tool) => press(edit session, tool, -26)
-    :miss(tool) => press(edit session, tool, 500)
+    :use(tool) => use(edit session, tool, -26, 0, seconds: 0.6)
+    :miss(tool) => use(edit session, tool, 500, 0, seconds: 0.6)
     :run(chore) => session.obey(:begin(chore))
     else => {}
   }
@@ -363,7 +350,7 @@ test "during a job that Undo brought back, work is a step just if it changes som
 test "Redo brings back what Undo took, step by step, and then has nothing more" {
   var session = Session([:copper, :silver]), pieces = List<Piece>()
   for step in 0..14 {
-    press(edit session, :drill, F32(step) * 4 - 26)
+    use(edit session, :drill, F32(step) * 4 - 26, 0)
     pieces.push(session.shop.piece)
   }
 
@@ -383,17 +370,17 @@ test "Redo brings back what Undo took, step by step, and then has nothing more" 
 
 test "a press that's still down on the mat doesn't stand in the way of Redo" {
   var session = Session([:copper, :silver])
-  press(edit session, :drill, 0)
+  use(edit session, :drill, 0, 0)
   drilled = copy session.shop.piece
   session.obey(:undo)
-  session.step(Hand { tool: :drill, radius: 4, place: vec2(50, 0), is_pressed: true }, 0.1)
+  session.step(pressing(:drill, 50, 0), 0.1)
   session.obey(:redo)
   expect session.shop.piece == drilled
 }
 
 test "Redo never drops a job that has been accepted" {
   var session = Session([:copper, :silver])
-  press(edit session, :drill, 0)
+  use(edit session, :drill, 0, 0)
   session.obey(:undo)
   session.obey(:begin(:roll))
   session.obey(:redo)
@@ -407,7 +394,7 @@ test "jobs that Redo brings back still refuse any more, and are still one step w
   session.obey(:undo)
   session.obey(:redo)
   expect not session.obey(:begin(:roll))
-  press(edit session, :drill, 0)
+  use(edit session, :drill, 0, 0)
   wait_until_idle(edit session)
   session.obey(:undo)
   expect session.shop.piece == Piece([:copper, :silver]) and not session.can_undo()
@@ -415,14 +402,12 @@ test "jobs that Redo brings back still refuse any more, and are still one step w
 
 test "a groove that Redo brings back doesn't follow another press" {
   var session = Session([:copper, :silver])
-  for x in [-20, -10] {
-    session.step(Hand { tool: :gouge, radius: 4, place: vec2(F32(x), 0), is_pressed: true }, 0.1)
-  }
+  for x in [-20, -10] { session.step(pressing(:gouge, F32(x), 0), 0.1) }
 
   grooved = copy session.shop.piece.sheet
   session.obey(:undo)
   session.step(none, 0.1)
-  on_mat = Hand { tool: :gouge, radius: 4, place: vec2(50, 0), is_pressed: true }
+  on_mat = pressing(:gouge, 50, 0)
   session.step(on_mat, 0.1)
   session.obey(:redo)
   session.step(on_mat, 0.1)
@@ -450,8 +435,7 @@ fn play(edit session: Session, events: [Event]) -> Hand? {
     match event {
       :order(chore) => session.obey(:begin(chore))
       :hold(tool, frames) => for frame in 0..frames {
-        place = vec2(F32(3 * frame), F32(9 * k - 20))
-        hand = Hand { tool, radius: 4, place, is_pressed: true }
+        hand = pressing(tool, F32(3 * frame), F32(9 * k - 20), radius: 4)
         session.step(hand, 0.05)
       }
       :rest(frames) => for _ in 0..frames * frames { session.step(none, 0.2) }
@@ -519,7 +503,7 @@ test "taking back a hole doesn't end a refusal while the jobs that were accepted
   session.obey(:bond([:gold, :brass]))
   session.obey(:undo)
   expect not session.obey(:begin(:heat))
-  press(edit session, :drill, 0)
+  use(edit session, :drill, 0, 0)
   session.obey(:undo)
   for _ in 0..5 { session.step(none, 1) }
   expect not session.shop.is_idle() and not session.obey(:begin(:roll))

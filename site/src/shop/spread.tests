@@ -1,14 +1,8 @@
 import shading { Vec2, vec2 }
 import ../rules/sheet { index_of }
+import ./handiwork { Mark, make }
 import ./jobs { Job }
 import ./piece { Piece }
-import ./tools { Stroke }
-
-fn gouge(edit piece: Piece, radius: F32, from: Vec2, to: Vec2) {
-  var stroke = Stroke(:gouge, radius, from)
-  stroke.step(edit piece, to, 1)
-  piece.measure()
-}
 
 // The least area of any corner between neighbors. It's negative if the sheet is folded there.
 fn flattest_corner(places: [Vec2]) -> F32 {
@@ -45,7 +39,10 @@ fn roll_flat(edit piece: Piece, seconds: F32) {
 pub fn cross_grooved(seconds: F32 = 10) -> Piece {
   var piece = Piece([:gold, :silver])
   for _ in 0..4 {
-    for y in [-15, 10] { gouge(edit piece, 6, vec2(-80, F32(y)), vec2(80, F32(y))) }
+    for y in [-15, 10] {
+      make(edit piece, :gouge, 6, vec2(-80, F32(y)), vec2(80, F32(y)))
+    }
+
     roll_flat(edit piece, seconds)
     piece.turn()
   }
@@ -60,12 +57,10 @@ test "lanes that would fold the sheet are held back, wherever the frames fall" {
   expect cross_grooved(seconds: 0.15).layout == piece.layout
 }
 
-type Radius = Int where 2 <= it <= 12
-type Offset = Int where -50 <= it <= 50
 type Turns = Int where 0 <= it <= 3
 
-data Groove { radius: Radius, from: (Offset, Offset), to: (Offset, Offset) }
-data Round { grooves: List<Groove>, turns: Turns } where grooves.size <= 6
+// Each mark is made with the gouge, which makes the metal slide furthest.
+data Round { grooves: List<Mark>, turns: Turns } where grooves.size <= 6
 type Rounds = List<Round> where it.size <= 6
 
 test "however it's carved and turned, the rollers stretch it one way, with no folds" (
@@ -74,8 +69,9 @@ test "however it's carved and turned, the rollers stretch it one way, with no fo
   set_time_limit(4m)
   var piece = Piece([:gold, :silver])
   for round in rounds {
-    for Groove { radius, from, to } in round.grooves {
-      gouge(edit piece, F32(radius), vec2(F32(from.0), F32(from.1)), vec2(F32(to.0), F32(to.1)))
+    for groove in round.grooves {
+      (from, to) = groove.ends(50)
+      make(edit piece, :gouge, F32(groove.radius), from, to)
     }
 
     for _ in 0..round.turns { piece.turn() }

@@ -2,11 +2,12 @@
 // Classic with 15 layers.
 import shading { vec2 }
 import ../rules/mill { Pass, Stop, can_roll, usual_stop }
+import ./handiwork { Mark }
 import ./jobs { Chore }
 import ./piece { Piece }
 import ./session { Session }
 import ./tools { Tool }
-import ./worker { classic, gauges, panel, run, use, wait }
+import ./worker { classic, drag, gauges, panel, run, use, wait }
 import ./workshop { Hand }
 
 fn roll_to(edit session: Session, stop: Stop) {
@@ -77,25 +78,10 @@ test "a plain billet takes eight passes to the usual stop, and cracks on the thi
 }
 
 type Passes = Int where 0 <= it <= 7
-type Radius = Int where 2 <= it <= 12
-type Offset = Int where -28 <= it <= 28
-
-data Mark { tool: Tool, radius: Radius, from: (Offset, Offset), to: (Offset, Offset) }
-
 type Marks = List<Mark> where it.size <= 6
 
 // The stop is set to a percentage of the sheet's thickness, so that it falls among the marks.
 type Percent = Int where 60 <= it <= 140
-
-fn make(edit session: Session, mark: Mark) {
-  for (x, y) in [mark.from, mark.to] {
-    place = vec2(F32(x), F32(y))
-    hand = Hand { tool: mark.tool, radius: F32(mark.radius), place, is_pressed: true }
-    wait(edit session, 0.5, hand: hand)
-  }
-
-  wait(edit session, 0.5)
-}
 
 // Cells are drawn out in whole steps, and one of those is at most this many microns.
 const rounding = 24
@@ -111,10 +97,14 @@ test "whatever's been done to it, only metal that's thicker than the stop change
   var session = classic()
   for _ in 0..passes { run(edit session, [:roll, :heat]) }
   for tool in [Tool.drill, :punch] {
-    make(edit session, Mark { tool, radius: 8, from: (-20, 0), to: (5 * Int(tool), 10) })
+    drag(edit session, tool, 8, vec2(-20, 0), vec2(F32(5 * Int(tool)), 10))
   }
 
-  for mark in marks { make(edit session, mark) }
+  for mark in marks {
+    (from, to) = mark.ends(28)
+    drag(edit session, mark.tool, F32(mark.radius), from, to)
+  }
+
   run(edit session, [chores.0, chores.1, :polish])
   before = copy session.shop.piece
   stop = if is_usual {

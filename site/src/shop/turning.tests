@@ -6,7 +6,7 @@ import ./piece { Piece }
 import ./readout { Readout }
 import ./session { Order }
 import ./tools { Tool }
-import ./worker { classic, gauges, panel, pressing, run, section, use, wait }
+import ./worker { classic, drag, gauges, panel, pressing, run, section, use, wait }
 
 // The middle and the size of the patch that has lost its top layer.
 fn eye(piece: Piece) -> (Vec2, Vec2) {
@@ -46,8 +46,7 @@ test "rolling, turning and rolling across makes a square sheet, with all of its 
 test "a hole and its section go round with the sheet, and four turns give the same piece" {
   var session = classic()
   use(edit session, :drill, -15, -15)
-  session.step(pressing(:section, -25, -20), 0.1)
-  use(edit session, :section, 5, -5)
+  drag(edit session, :section, 6, vec2(-25, -20), vec2(5, -5))
   (drilled, layers) = (copy session.shop.piece, section(session))
   expect layers.heights.chunks(16).any(heights => 0 < heights[15] < 3)
 

@@ -1,5 +1,5 @@
 // Helpers for tests that work a piece through a whole session.
-import shading { vec2 }
+import shading { Vec2, vec2 }
 import ./design { Design }
 import ./jobs { Chore }
 import ./readout { Readout }
@@ -16,23 +16,36 @@ pub fn wait(edit session: Session, seconds: F32, hand: Hand? = none) {
   for _ in 0..(seconds * 10).round().to_int_clamped() { session.step(hand, 0.1) }
 }
 
+pub fn wait_until_idle(edit session: Session) {
+  while not session.shop.is_idle() { session.step(none, 0.7) }
+}
+
 // Each job is a step of its own, and the sheet has cooled by the end.
 pub fn run(edit session: Session, chores: [Chore]) {
   for chore in chores {
     session.obey(:begin(chore))
-    while not session.shop.is_idle() { session.step(none, 0.7) }
+    wait_until_idle(edit session)
   }
 
   session.step(none, 3)
 }
 
-pub fn pressing(tool: Tool, x: F32, y: F32) -> Hand {
-  Hand { tool, radius: 6, place: vec2(x, y), is_pressed: true }
+pub fn pressing(tool: Tool, x: F32, y: F32, radius: F32 = 6) -> Hand {
+  Hand { tool, radius, place: vec2(x, y), is_pressed: true }
 }
 
-pub fn use(edit session: Session, tool: Tool, x: F32, y: F32) {
-  wait(edit session, 1, hand: pressing(tool, x, y))
+pub fn use(edit session: Session, tool: Tool, x: F32, y: F32, seconds: F32 = 1) {
+  wait(edit session, seconds, hand: pressing(tool, x, y))
   wait(edit session, 0.1)
+}
+
+// The tool is held for half a second at each end.
+pub fn drag(edit session: Session, tool: Tool, radius: F32, from: Vec2, to: Vec2) {
+  for end in [from, to] {
+    wait(edit session, 0.5, hand: pressing(tool, end.x, end.y, radius: radius))
+  }
+
+  wait(edit session, 0.5)
 }
 
 pub fn panel(session: Session) -> Readout { Readout.of(session.shop.piece, stop: session.stop) }

@@ -1,5 +1,7 @@
 import shading { vec2 }
 import ../rules/sheet { index_of }
+import ./session { Session }
+import ./worker { drag, pressing, run }
 
 fn drill_at(x: F32, is_pressed: Bool) -> Hand {
   Hand { tool: :drill, radius: 4, place: vec2(x, 0), is_pressed }
@@ -123,36 +125,23 @@ test "a heated sheet cools by itself, and then hardens in the rollers as it did 
   expect after_one_pass > 200_000 and (shop.piece.sheet.cells[0].work - after_one_pass).abs() < 5000
 }
 
-fn draw_section(edit shop: Workshop, from: Vec2, to: Vec2) {
-  for place in [from, to] {
-    shop.step(Hand { tool: :section, radius: 4, place, is_pressed: true }, 0.02)
-  }
-
-  shop.step(none, 0.02)
-}
-
 // A billet reaches 27.875 mm to either side, and 27.75 to the front and the back.
 test "the section runs the way that it was dragged, and a tap takes it along the whole sheet" {
-  var shop = Workshop([:copper, :silver])
-  draw_section(edit shop, vec2(27.875, -27.75), vec2(0, 13.875))
-  expect shop.line == Line { from: vec2(1, -1), to: vec2(0, 0.5) }
-  draw_section(edit shop, vec2(5, -13.875), vec2(6, -13))
-  expect shop.line == Line { from: vec2(-1.04, -0.5), to: vec2(1.04, -0.5) }
-}
-
-fn run(edit shop: Workshop, chores: [Chore]) {
-  for chore in chores { shop.begin(chore) }
-  while not shop.is_idle() { shop.step(none, 10) }
+  var session = Session([:copper, :silver])
+  drag(edit session, :section, 4, vec2(27.875, -27.75), vec2(0, 13.875))
+  expect session.shop.line == Line { from: vec2(1, -1), to: vec2(0, 0.5) }
+  drag(edit session, :section, 4, vec2(5, -13.875), vec2(6, -13))
+  expect session.shop.line == Line { from: vec2(-1.04, -0.5), to: vec2(1.04, -0.5) }
 }
 
 test "a roll that's ordered when the sheet is as thin as it goes doesn't spoil its polish" {
-  var shop = Workshop([:copper, :silver])
-  for _ in 0..8 { run(edit shop, [:heat, :roll]) }
-  run(edit shop, [:polish])
-  finished = copy shop.piece
-  run(edit shop, [:roll])
-  expect shop.piece.finishes[0].polish == 1
-  expect shop.piece == finished
+  var session = Session([:copper, :silver])
+  for _ in 0..8 { run(edit session, [:heat, :roll]) }
+  run(edit session, [:polish])
+  finished = copy session.shop.piece
+  run(edit session, [:roll])
+  expect session.shop.piece.finishes[0].polish == 1
+  expect session.shop.piece == finished
 }
 
 type Frames = Int where 1 <= it <= 25
@@ -160,9 +149,9 @@ type Frames = Int where 1 <= it <= 25
 // The taps are too far apart for one to reach the other's mark.
 fn after_taps(tool: Tool, frames_between: Int) -> Piece {
   var shop = Workshop([:copper, :silver])
-  shop.step(Hand { tool, radius: 4, place: vec2(-15, 0), is_pressed: true }, 0.02)
+  shop.step(pressing(tool, -15, 0, radius: 4), 0.02)
   for _ in 0..frames_between { shop.step(none, 0.02) }
-  shop.step(Hand { tool: :gouge, radius: 4, place: vec2(15, 0), is_pressed: true }, 0.02)
+  shop.step(pressing(:gouge, 15, 0, radius: 4), 0.02)
   while not shop.is_idle() { shop.step(none, 0.02) }
   shop.piece
 }
@@ -179,10 +168,10 @@ test "a tap does the same to the sheet however soon the next one comes" (
 }
 
 test "a second hammering falls differently from the first" {
-  var shop = Workshop([:copper, :silver])
-  run(edit shop, [:hammer])
-  first = copy shop.piece
-  shop.put_on_bench(Piece([:copper, :silver]))
-  run(edit shop, [:hammer])
-  expect shop.piece.sheet != first.sheet
+  var session = Session([:copper, :silver])
+  run(edit session, [:hammer])
+  first = copy session.shop.piece
+  session.obey(:bond([:copper, :silver]))
+  run(edit session, [:hammer])
+  expect session.shop.piece.sheet != first.sheet
 }
