@@ -1,7 +1,7 @@
 import test_tabs { BrowserTab, TestColor, css, open_tab, wait }
 import ./viewer {
-  Look, bands, bench, color_at, colors_down, hold, look_at, look_of, open_billet, open_page, point,
-  redraw, section_bands,
+  Look, bands, bench, caption, color_at, colors_down, draw_section, gauges, hold, ledger, look_at,
+  look_of, notice, open_billet, open_page, point, redraw, section_bands, shavings,
 }
 
 with test_tabs
@@ -63,11 +63,7 @@ test "the front edge shows the stack, and the cross-section follows the line tha
   set_time_limit(10m)
   tab = open_billet()
   hold(tab, 10.0, 15.0, 1s)
-  tab.click("Section")
-  point(tab, 10.0, -25.0)
-  tab.pointer_down()
-  point(tab, 10.0, 25.0)
-  wait(200ms)
+  draw_section(tab, (10.0, -25.0), (10.0, 25.0))
   redraw(tab)
   expect bands(colors_down(tab, -10.0, 28.0, 31.0, 16)).count(look => look == :copper) >= 3
   expect color_at(tab, 10.0, -25.0).b > 240 and color_at(tab, 10.0, -25.0).r < 160
@@ -84,14 +80,12 @@ test "the front edge shows the stack, and the cross-section follows the line tha
 test "the panel gives the sheet's size, and says where each metal is" {
   set_time_limit(10m)
   tab = open_billet()
-  expect tab.texts(css(".gauges dd")) == ["56 mm", "56 mm", "7.0 mm", "0%"]
-    and tab.is_visible("Soft")
+  expect gauges(tab) == ["56 mm", "56 mm", "7.0 mm", "0%"] and tab.is_visible("Soft")
   tab.click("Grind")
   tab.click("Roll")
   wait(5s)
-  expect tab.texts(css(".gauges dd")) == ["70 mm", "56 mm", "5.5 mm", "0%"]
-    and tab.is_visible("Hardening")
-  expect tab.texts(css(".ledger td")) == [
+  expect gauges(tab) == ["70 mm", "56 mm", "5.5 mm", "0%"] and tab.is_visible("Hardening")
+  expect ledger(tab) == [
     "Copper", "7,317", "0", "7,317",
     "Silver", "6,988", "329", "7,317",
     "Shakudō", "7,317", "0", "7,317",
@@ -99,7 +93,7 @@ test "the panel gives the sheet's size, and says where each metal is" {
 
   tab.click("Undo")
   wait(100ms)
-  expect tab.texts(css(".gauges dd")) == ["56 mm", "56 mm", "7.0 mm", "0%"]
+  expect gauges(tab) == ["56 mm", "56 mm", "7.0 mm", "0%"]
 }
 
 // Shakudō takes two passes. After four the sheet is so long that it's drawn smaller than a billet
@@ -110,13 +104,13 @@ test "rolling on without heating cracks the edges, and leaves the middle whole" 
   for _ in 0..2 { tab.click("Roll") }
   wait(5s)
   redraw(tab)
-  expect tab.is_visible("Heat it before rolling") and tab.count(css(".toast")) == 0
+  expect tab.is_visible("Heat it before rolling") and tab.count(notice) == 0
   expect cracks_along(tab, -20.0) == 0
 
   for _ in 0..2 { tab.click("Roll") }
   wait(5s)
   redraw(tab)
-  expect tab.is_visible("Worked past its limit") and tab.has_text(css(".toast"), "It cracked!")
+  expect tab.is_visible("Worked past its limit") and tab.has_text(notice, "It cracked!")
   expect cracks_along(tab, -20.0) >= 3 and cracks_along(tab, 0.0) == 0
 }
 
@@ -168,29 +162,28 @@ test "a person can make up a stack of their own" {
   wait(100ms)
   redraw(tab)
   expect look_at(tab, 0.0, 0.0) == :copper
-  expect tab.texts(css(".ledger td"))
-    == ["Copper", "14,634", "0", "14,634", "Gold", "7,317", "0", "7,317"]
+  expect ledger(tab) == ["Copper", "14,634", "0", "14,634", "Gold", "7,317", "0", "7,317"]
 }
 
 test "the page opens on a finished piece, and the jeweler goes on until a person takes over" {
   set_time_limit(10m)
   tab = open_page()
   redraw(tab)
-  expect tab.has_text(css(".caption"), "Burl Finished.")
+  expect tab.has_text(caption, "Burl Finished.")
   grain = colors_down(tab, 0.0, -18.0, 18.0, 90)
   expect bands(grain).size > 8 and grain.any(gold => gold.g > 170 and gold.b < 130)
 
   wait(12s)
-  expect tab.has_text(css(".caption"), "Eyes") and tab.texts(css(".ledger td"))[2] != "0"
+  expect tab.has_text(caption, "Eyes") and shavings(tab)[0] != 0
   tab.click("Take over")
   wait(100ms)
-  ledger = tab.texts(css(".ledger td"))
+  taken_over = ledger(tab)
   wait(3s)
-  expect tab.texts(css(".ledger td")) == ledger and tab.has_text(css(".caption"), "Hold to drill")
+  expect ledger(tab) == taken_over and tab.has_text(caption, "Hold to drill")
 
   tab.click("Watch the jeweler")
   wait(200ms)
-  expect tab.has_text(css(".caption"), "Ladder")
+  expect tab.has_text(caption, "Ladder")
 }
 
 test "it fits a phone, where a tap drills a hole" {
@@ -205,7 +198,7 @@ test "it fits a phone, where a tap drills a hole" {
   tab.finger_down(bench, 195.0, 200.0)
   tab.finger_up()
   wait(1s)
-  expect tab.texts(css(".ledger td"))[2] != "0"
+  expect shavings(tab)[0] != 0
 }
 
 test "a second finger doesn't drag the gouge across the sheet" {
@@ -217,10 +210,10 @@ test "a second finger doesn't drag the gouge across the sheet" {
   tab.finger_down(bench, 700.0, 240.0, finger: 2)
   tab.finger_move(bench, 710.0, 240.0, finger: 2)
   wait(200ms)
-  expect tab.texts(css(".ledger td"))[2] == "0"
+  expect shavings(tab)[0] == 0
   tab.finger_move(bench, 500.0, 240.0)
   wait(200ms)
-  expect tab.texts(css(".ledger td"))[2] != "0"
+  expect shavings(tab)[0] != 0
 }
 
 test "a punched star stands out, grinds open, and darkens its shakudō when it's polished" {
@@ -261,13 +254,12 @@ test "the keys pick each tool, run each job and undo it" {
 
   tab.press("m")
   wait(2s)
-  expect tab.is_visible("Hardening")
-    and tab.texts(css(".gauges dd")) == ["56 mm", "56 mm", "7.0 mm", "0%"]
+  expect tab.is_visible("Hardening") and gauges(tab) == ["56 mm", "56 mm", "7.0 mm", "0%"]
 
   // Polishing leaves the metal as hard as it was.
   tab.press("p")
   wait(2500ms)
-  expect tab.is_visible("Hardening") and tab.texts(css(".ledger td"))[6] == "0"
+  expect tab.is_visible("Hardening") and shavings(tab)[1] == 0
   for _ in 0..2 { tab.press("control+z") }
   wait(100ms)
   expect tab.is_visible("Soft")
@@ -275,7 +267,7 @@ test "the keys pick each tool, run each job and undo it" {
   tab.press("g")
   tab.press("r")
   wait(5s)
-  expect tab.texts(css(".gauges dd")) == ["70 mm", "56 mm", "5.5 mm", "0%"]
+  expect gauges(tab) == ["70 mm", "56 mm", "5.5 mm", "0%"]
 }
 
 fn tab_to_bench(tab: BrowserTab) {
@@ -309,11 +301,7 @@ test "someone with only a keyboard can drill a hole where they choose" {
 fn outcome(tab: BrowserTab) -> (List<Text>, Text?, List<Look>) {
   wait(1s)
   redraw(tab)
-  (
-    tab.texts(css(".ledger td")),
-    tab.attribute(css(".hardness"), "data-temper"),
-    section_bands(tab, 0.5),
-  )
+  (ledger(tab), tab.attribute(css(".hardness"), "data-temper"), section_bands(tab, 0.5))
 }
 
 // The billet has a hole in its middle, for the section to move away from. The torch comes after
@@ -334,7 +322,7 @@ test "every hand tool can be dragged by the keyboard, and is lifted when the foc
     after = outcome(tab)
     expect after != before
     wait(300ms)
-    expect tab.texts(css(".ledger td")) == after.0
+    expect ledger(tab) == after.0
     tab.focus(bench)
     tab.key_up("space")
     tab.focus("New stack")

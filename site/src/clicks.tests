@@ -1,12 +1,10 @@
 // Tests of double clicks, whose first click can take away what it hit.
 import test_tabs { BrowserTab, css, wait }
-import ./viewer { bench, open_undrawn_billet, scroll_to_top }
+import ./viewer {
+  bench, dialog, has_shavings, is_choosing, ledger, notice, open_undrawn_billet, scroll_to_top,
+}
 
 with test_tabs
-
-fn ledger(tab: BrowserTab) -> List<Text> { tab.texts(css(".ledger td")) }
-
-fn has_shavings(tab: BrowserTab) -> Bool { ledger(tab).chunks(4).any(row => row[2] != "0") }
 
 fn click_again(tab: BrowserTab) {
   tab.pointer_down()
@@ -23,7 +21,7 @@ test "a double click in the dialog drills nothing, and a press a second later do
     for opener in ["New stack", "Midnight"] { tab.click(opener) }
     tab.double_click(label)
     wait(1s)
-    expect not has_shavings(tab) and tab.count(css("dialog")) == 0
+    expect not has_shavings(tab) and not is_choosing(tab)
     expect (ledger(tab) == in_classic) == (label == "Cancel")
 
     click_again(tab)
@@ -37,7 +35,7 @@ test "a double click in the dialog drills nothing, and a press a second later do
 
 // Clicks or taps a place in the window, whatever is there.
 fn press_at(tab: BrowserTab, x: F64, y: F64, is_finger: Bool) {
-  target = if tab.count(css("dialog")) > 0 { css("dialog") } else { css("html") }
+  target = if is_choosing(tab) { dialog } else { css("html") }
   box = tab.bounding_box(target)
   if is_finger {
     tab.finger_down(target, x - box.x, y - box.y)
@@ -96,7 +94,7 @@ test "a double click outside the dialog only closes it" {
   tab.press_in("New stack", "enter")
   for _ in 0..2 { click_again(tab) }
   wait(1s)
-  expect tab.count(css("dialog")) == 0 and not has_shavings(tab)
+  expect not is_choosing(tab) and not has_shavings(tab)
   click_again(tab)
   wait(1s)
   expect has_shavings(tab)
@@ -114,7 +112,7 @@ test "a double click that dismisses a notice drills nothing" {
   wait(15s)
   tab.double_click("Dismiss")
   wait(1s)
-  expect tab.count(css(".toast")) == 0 and not has_shavings(tab)
+  expect tab.count(notice) == 0 and not has_shavings(tab)
   click_again(tab)
   wait(1s)
   expect has_shavings(tab)

@@ -1,10 +1,11 @@
 // Tests that look for cracks in the picture, where they're pink, as no metal is.
-import test_tabs { BrowserTab, css, wait }
-import ./viewer { Look, hold, look_at, look_of, open_billet, point, redraw, section, section_bands }
+import test_tabs { BrowserTab }
+import ./viewer {
+  cracked, draw_section, gauges, hold, look_at, look_of, open_billet, redraw, run, section,
+  section_bands, section_column,
+}
 
 with test_tabs
-
-fn cracked(tab: BrowserTab) -> Text { tab.texts(css(".gauges dd"))[3] }
 
 // The places that show a crack, on a grid that reaches `reach` millimeters from (x, y).
 fn cracks_near(tab: BrowserTab, x: F64, y: F64, reach: F64, steps: Int) -> List<(F64, F64)> {
@@ -24,13 +25,6 @@ fn make_thin_bump(tab: BrowserTab, x: F64, y: F64) {
   for tool in ["Punch", "Drill", "Drill", "Drill"] {
     tab.click(tool)
     hold(tab, x, y, 800ms)
-  }
-}
-
-fn run(tab: BrowserTab, chores: [Str]) {
-  for chore in chores {
-    tab.click(chore)
-    wait(2500ms)
   }
 }
 
@@ -82,29 +76,12 @@ test "the smallest crack shows wherever it is, on dark metal as on light" {
 
   // The section runs through the second, which is cracked right through. The cells beside the
   // punch's tip have been raised 2.9 mm, so their underside is 56 pixels from the top.
-  expect looks_down(tab, 407).find_last_where(look => look == :crack) == 56
-}
-
-fn draw_section(tab: BrowserTab, from: (F64, F64), to: (F64, F64)) {
-  tab.click("Section")
-  point(tab, from.0, from.1)
-  tab.pointer_down()
-  point(tab, to.0, to.1)
-  wait(200ms)
-  tab.pointer_up()
-  wait(1s)
-  redraw(tab)
-}
-
-// One column of the cross-section's pixels, from top to bottom.
-fn looks_down(tab: BrowserTab, x: Int) -> List<Look> {
-  rows = tab.bounding_box(section).height.to_int_clamped(0, 200)
-  List.filled_by(rows, row => look_of(tab.color_at(section, F64(x), F64(row))))
+  expect section_column(tab, 407.0).map(look_of).find_last_where(look => look == :crack) == 56
 }
 
 // How far down a column's last mark is, as a share of the metal's thickness there.
 fn marked_share(tab: BrowserTab, x: Int) -> F64 {
-  metal = looks_down(tab, x).filter(look => look != :mat)
+  metal = section_column(tab, F64(x)).map(look_of).filter(look => look != :mat)
   F64(metal.find_last_where(look => look == :crack).map(row => row + 1) else 0) / F64(metal.size)
 }
 
@@ -127,9 +104,10 @@ test "a section shows how deep four cold passes have cracked the edges, and a so
   set_time_limit(10m)
   tab = open_billet()
   run(tab, ["Roll", "Roll", "Roll", "Roll"])
-  expect tab.texts(css(".gauges dd"))[2..] == ["2.8 mm", "52%"]
+  expect gauges(tab)[2..] == ["2.8 mm", "52%"]
 
   draw_section(tab, (0.0, -30.0), (0.0, 30.0))
+  redraw(tab)
   (back, front) = metal_span(tab)
   for (y, depth) in [(27.5, 0.63), (21.0, 0.34), (16.0, 0.11), (13.0, 0.0), (0.0, 0.0)] {
     inset = (F64(front - back) * (27.75 - y) / 55.5).to_int_clamped()
@@ -143,11 +121,15 @@ test "a section shows how deep four cold passes have cracked the edges, and a so
   }
 
   // Between the marks, the top two layers can still be told apart.
-  among_marks = List.filled_by(8, k => looks_down(tab, back + 4 + k).filter(look => look != :mat))
+  among_marks = List.filled_by(
+    8,
+    k => section_column(tab, F64(back + 4 + k)).map(look_of).filter(look => look != :mat),
+  )
   expect among_marks.any(looks => looks[2] == :silver)
   expect among_marks.any(looks => looks[7] == :dark)
 
   draw_section(tab, (-50.0, 0.0), (50.0, 0.0))
+  redraw(tab)
   for tenth in 1..10 { expect not section_bands(tab, F64(tenth) / 10).has(:crack) }
 }
 

@@ -1,15 +1,9 @@
 // Tests of presses that come faster than the frames do. A test's page gets frames after each of its
 // steps, so only double clicks can outrun them.
-import test_tabs { BrowserTab, css, wait }
-import ./viewer { bench, open_undrawn_billet, point }
+import test_tabs { BrowserTab, wait }
+import ./viewer { bench, gauges, open_undrawn_billet, point, shavings }
 
 with test_tabs
-
-fn shavings(tab: BrowserTab) -> List<Int> {
-  tab.texts(css(".ledger td"))
-    .chunks(4)
-    .map(row => row[2].replace(",", "").to_int() else panic("it's a figure"))
-}
 
 // Each frame's cut is rounded down by a hair, which can tip a figure in the ledger.
 fn is_within_one(a: [Int], b: [Int]) -> Bool {
@@ -108,7 +102,7 @@ fn outcome(tab: BrowserTab, key: Str, pause: Duration, next: Next) -> (List<Text
   if next is :undo_and_redo { tab.press("control+shift+z") }
   if next is :watch_and_undo | :bond_and_undo { tab.press("control+z") }
   wait(500ms)
-  (tab.texts(css(".gauges dd")), if key == "3" { ground_off(tab) } else { shavings(tab) })
+  (gauges(tab), if key == "3" { ground_off(tab) } else { shavings(tab) })
 }
 
 test "whatever is asked for straight after a tap, it comes out as if there had been a pause" {

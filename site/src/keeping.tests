@@ -1,12 +1,11 @@
 // Tests of Keep my pattern, as the page shows it.
-import test_tabs { BrowserTab, TestColor, css, wait }
-import ./viewer { colors_down, hold, look_of, open_billet, open_page, redraw, section, sheet_box }
+import test_tabs { BrowserTab, TestColor, wait }
+import ./viewer {
+  bands, caption, colors_down, dialog, gauges, hold, is_choosing, ledger, look_of, open_billet,
+  open_page, redraw, section_column, section_width, sheet_box, totals, waiting,
+}
 
 with test_tabs
-
-fn gauges(tab: BrowserTab) -> List<Text> { tab.texts(css(".gauges dd")) }
-
-fn ledger(tab: BrowserTab) -> List<Text> { tab.texts(css(".ledger td")) }
 
 fn keep_in(tab: BrowserTab, preset: Str) {
   for label in ["New stack", preset, "Keep my pattern"] { tab.click(label) }
@@ -22,19 +21,13 @@ fn is_gold(color: TestColor) -> Bool {
   color.r > 80 and 7 * color.g > 5 * color.r and 3 * color.g > 4 * color.b
 }
 
-fn section_colors(tab: BrowserTab, across: F64) -> List<TestColor> {
-  box = tab.bounding_box(section)
-  rows = box.height.to_int_clamped(0, 200)
-  List.filled_by(rows, row => tab.color_at(section, box.width * across, F64(row)))
-}
-
 // The rings, the front edge, the section, and a curl on the mat that starts out copper.
 fn picture(tab: BrowserTab) -> List<List<TestColor>> {
   redraw(tab)
   [
     colors_down(tab, 0.0, -7.0, -2.0, 30),
     colors_down(tab, -10.0, 28.0, 31.0, 16),
-    section_colors(tab, 0.2),
+    section_column(tab, section_width(tab) * 0.2),
     colors_down(tab, 43.3, 1.0, 4.0, 16),
   ]
 }
@@ -55,7 +48,7 @@ test "copper turns to gold wherever it shows, and Undo and Redo go between the t
 
   for label in ["New stack", "Remove Copper", "Add Gold", "Keep my pattern"] { tab.click(label) }
   after = picture(tab)
-  expect tab.count(css("dialog")) == 0 and gauges(tab) == size
+  expect not is_choosing(tab) and gauges(tab) == size
   expect copper_and_gold(after) == List.filled(4, (false, true))
   expect ledger(tab) == in_copper[4..8] + ["Gold"] + in_copper[1..4] + in_copper[8..]
 
@@ -75,13 +68,13 @@ test "the Layers slider is ignored, and the dialog says how many the piece has" 
   set_time_limit(10m)
   tab = open_billet()
   for label in ["New stack", "Midnight"] { tab.click(label) }
-  expect tab.value("Layers") == "26" and tab.has_text(css("dialog"), "Your piece has 15 layers.")
+  expect tab.value("Layers") == "26" and tab.has_text(dialog, "Your piece has 15 layers.")
   tab.click("Keep my pattern")
   redraw(tab)
   expect ledger(tab) == ["Gold", "10,244", "0", "10,244", "Shakudō", "11,707", "0", "11,707"]
 
   var bands = List<Text>()
-  for color in section_colors(tab, 0.5) {
+  for color in section_column(tab, section_width(tab) * 0.5) {
     band = if is_gold(color) { "gold" } else if look_of(color) == :dark { "dark" } else { continue }
     if bands.last() != band { bands.push(band) }
   }
@@ -105,7 +98,7 @@ test "jobs that are under way or waiting go on" {
   for label in ["Roll", "Turn", "Heat", "Roll"] { tab.click(label) }
   wait(500ms)
   keep_in(tab, "Midnight")
-  expect tab.texts(css(".waiting li")) == ["Turn", "Heat", "Roll"]
+  expect waiting(tab) == ["Turn", "Heat", "Roll"]
   wait(8s)
   expect gauges(tab) == ["70 mm", "70 mm", "4.5 mm", "0%"]
   expect ledger(tab).chunks(4).map(row => row[0]) == ["Gold", "Shakudō"]
@@ -130,7 +123,7 @@ test "it takes over the jeweler's burl, which keeps its outline" {
   redraw(tab)
   (size, outline) = (gauges(tab), sheet_box(tab))
   for label in ["New stack", "Classic"] { tab.click(label) }
-  expect tab.has_text(css("dialog"), "Your piece has 32 layers.")
+  expect tab.has_text(dialog, "Your piece has 32 layers.")
   tab.click("Keep my pattern")
   wait(10s)
   redraw(tab)
@@ -144,14 +137,12 @@ test "it takes over the jeweler's burl, which keeps its outline" {
   expect totals(tab) == ["Copper 6,859", "Silver 7,545", "Shakudō 7,545"]
 }
 
-fn totals(tab: BrowserTab) -> List<Text> { ledger(tab).chunks(4).map(row => "{row[0]} {row[3]}") }
-
 // A finished piece stays on the bench for eight seconds.
 fn choose_slowly(tab: BrowserTab) {
   tab.set_frame_rate(10)
   for label in ["New stack", "Classic"] { tab.click(label) }
   wait(30s)
-  expect tab.has_text(css("dialog"), "Your piece has 32 layers.")
+  expect tab.has_text(dialog, "Your piece has 32 layers.")
 }
 
 test "the burl is still there to keep, however long its metals take to choose" {
@@ -173,9 +164,9 @@ test "the jeweler carries on once the dialog is canceled" {
   choose_slowly(tab)
   if each(false, true) { tab.press("escape") } else { tab.click("Cancel") }
   wait(1s)
-  expect tab.has_text(css(".caption"), "Burl Finished.")
+  expect tab.has_text(caption, "Burl Finished.")
   wait(8s)
-  expect tab.has_text(css(".caption"), "Eyes")
+  expect tab.has_text(caption, "Eyes")
 }
 
 test "a person's own jobs go on behind the dialog" {
@@ -183,7 +174,7 @@ test "a person's own jobs go on behind the dialog" {
   tab = open_billet()
   for label in ["Roll", "Roll", "New stack"] { tab.click(label) }
   wait(5s)
-  expect gauges(tab)[0] == "87 mm" and tab.count(css("dialog")) == 1
+  expect gauges(tab)[0] == "87 mm" and is_choosing(tab)
 }
 
 test "on a phone it's beside Bond the stack, and the keyboard reaches it" {
@@ -197,7 +188,7 @@ test "on a phone it's beside Bond the stack, and the keyboard reaches it" {
 
   (keep, bond) = (tab.bounding_box("Keep my pattern"), tab.bounding_box("Bond the stack"))
   expect keep.y == bond.y and keep.y + keep.height <= 760.0
-  expect not tab.overflows_horizontally(css("dialog"))
+  expect not tab.overflows_horizontally(dialog)
   tab.press("enter")
   wait(100ms)
   expect ledger(tab)[0] == "Gold" and tab.is_focused("New stack")

@@ -1,10 +1,8 @@
 // Tests of where the notices lie.
 import test_tabs { BoundingBox, BrowserTab, css, wait }
-import ./viewer { bench, open_undrawn_billet, scroll_to_top }
+import ./viewer { bench, gauges, notice, open_undrawn_billet, scroll_to_top }
 
 with test_tabs
-
-const notice = css(".toast")
 
 fn crack(tab: BrowserTab) {
   for _ in 0..3 { tab.press("r") }
@@ -29,7 +27,7 @@ test "on a phone, Heat and Undo can be tapped while the notice says to heat the 
 
   expect tab.bounding_box(bench).y == 0.0 and tab.has_text(notice, "It cracked!")
   wait(7s)
-  expect tab.texts(css(".gauges dd")) == ["137 mm", "56 mm", "2.8 mm", "8%"]
+  expect gauges(tab) == ["137 mm", "56 mm", "2.8 mm", "8%"]
 }
 
 fn overlaps(a: BoundingBox, b: BoundingBox) -> Bool {

@@ -2,13 +2,11 @@
 import test_tabs { BrowserTab, css, role, wait }
 import ./page/toolbar { face_of_chore }
 import ./shop/jobs { Chore }
-import ./viewer { hold, open_billet, open_undrawn_billet, point }
+import ./viewer {
+  draw_section, gauges, hold, notice, open_billet, open_undrawn_billet, run, shavings, waiting,
+}
 
 with test_tabs
-
-fn gauges(tab: BrowserTab) -> List<Text> { tab.texts(css(".gauges dd")) }
-
-fn waiting(tab: BrowserTab) -> List<Text> { tab.texts(css(".waiting li")) }
 
 // After five seconds, the first Roll and Heat are done, and the second Roll is under way.
 test "ten jobs that are ordered in a hurry are shown while they wait, and are all done" {
@@ -19,15 +17,14 @@ test "ten jobs that are ordered in a hurry are shown while they wait, and are al
     wait(500ms)
   }
 
-  expect tab.count(css(".toast")) == 0
+  expect tab.count(notice) == 0
   expect waiting(tab) == ["Roll", "Heat", "Roll", "Roll", "Heat", "Roll", "Roll"]
   wait(18s)
   expect gauges(tab) == ["268 mm", "56 mm", "1.5 mm", "0%"] and tab.count(css(".waiting")) == 0
 }
 
 fn refusals(tab: BrowserTab) -> List<Text> {
-  tab.texts(css(".toast"))
-    .filter_map(text => text.cut_text(" was refused").1.map(_ => text.cut(' ').0))
+  tab.texts(notice).filter_map(text => text.cut_text(" was refused").1.map(_ => text.cut(' ').0))
 }
 
 test "a thirteenth job can't wait, and nor can any other until the rest are done" {
@@ -74,11 +71,7 @@ test "a held R makes one pass" {
 test "a held Ctrl+Z takes back one step, which can be redone until there's a new one" {
   set_time_limit(10m)
   tab = open_billet()
-  for chore in ["Roll", "Heat", "Roll"] {
-    tab.click(chore)
-    wait(2500ms)
-  }
-
+  run(tab, ["Roll", "Heat", "Roll"])
   expect gauges(tab)[0] == "87 mm"
   tab.key_down("control")
   hold_key(tab, "z", 2s)
@@ -86,11 +79,7 @@ test "a held Ctrl+Z takes back one step, which can be redone until there's a new
   wait(100ms)
   expect gauges(tab)[0] == "70 mm" and tab.is_visible("Soft")
 
-  tab.click("Section")
-  point(tab, -10.0, -20.0)
-  tab.pointer_down()
-  point(tab, 10.0, 20.0)
-  tab.pointer_up()
+  draw_section(tab, (-10.0, -20.0), (10.0, 20.0))
   tab.click("Drill")
   hold(tab, 55.0, 0.0, 100ms)
   tab.click("Redo")
@@ -107,11 +96,7 @@ test "a held Ctrl+Z takes back one step, which can be redone until there's a new
 test "a held Ctrl+Shift+Z brings back one step" {
   set_time_limit(10m)
   tab = open_billet()
-  for _ in 0..2 {
-    tab.click("Roll")
-    wait(2500ms)
-  }
-
+  run(tab, ["Roll", "Roll"])
   for _ in 0..2 { tab.click("Undo") }
   for key in ["control", "shift"] { tab.key_down(key) }
   hold_key(tab, "z", 500ms)
@@ -125,17 +110,13 @@ test "Redo finishes a job that Undo took back halfway" {
   expect tab.is_disabled("Redo")
   tab.click("Grind")
   wait(1s)
-  expect shavings(tab) != ["0", "0", "0"]
+  expect shavings(tab) != [0, 0, 0]
   tab.click("Undo")
   wait(2s)
-  expect gauges(tab)[2] == "7.0 mm" and shavings(tab) == ["0", "0", "0"]
+  expect gauges(tab)[2] == "7.0 mm" and shavings(tab) == [0, 0, 0]
   tab.click("Redo")
   wait(1200ms)
-  expect gauges(tab)[2] == "6.9 mm" and shavings(tab) == ["0", "329", "0"]
-}
-
-fn shavings(tab: BrowserTab) -> List<Text> {
-  tab.texts(css(".ledger td")).chunks(4).map(row => row[2])
+  expect gauges(tab)[2] == "6.9 mm" and shavings(tab) == [0, 329, 0]
 }
 
 test "however long its key or its button is held, each job is ordered once" {

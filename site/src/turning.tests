@@ -1,20 +1,11 @@
 // Tests of how the page shows a sheet that's turning, or has been turned.
 import test_tabs { BrowserTab, css, wait }
 import ./viewer {
-  bands, bench, color_at, colors_down, hold, look_at, look_of, open_billet, point, redraw,
-  section_bands, sheet_box,
+  bands, bench, color_at, colors_down, draw_section, gauges, has_shavings, hold, ledger, look_at,
+  look_of, move_away, open_billet, redraw, run, section_bands, sheet_box,
 }
 
 with test_tabs
-
-fn gauges(tab: BrowserTab) -> List<Text> { tab.texts(css(".gauges dd")) }
-
-fn run(tab: BrowserTab, keys: Str) {
-  for key in keys.chars {
-    tab.press("{key}")
-    wait(2300ms)
-  }
-}
 
 fn has_rings_at(tab: BrowserTab, x: F64, y: F64) -> Bool {
   bands(colors_down(tab, x, y - 7.0, y - 2.0, 20)).starts_with([:silver, :dark, :copper, :silver])
@@ -28,16 +19,9 @@ test "a hole and the section's line go round with the sheet, and stay on it thro
   set_time_limit(10m)
   tab = open_billet()
   hold(tab, -15.0, -15.0, 1s)
-  tab.click("Section")
-  point(tab, -25.0, -15.0)
-  tab.pointer_down()
-  point(tab, 25.0, -15.0)
-  wait(200ms)
-  tab.pointer_up()
-  tab.hover(css("h1"))
-  wait(1s)
+  draw_section(tab, (-25.0, -15.0), (25.0, -15.0))
   redraw(tab)
-  (ledger, layers) = (tab.texts(css(".ledger td")), section_bands(tab, 0.22))
+  (unturned, layers) = (ledger(tab), section_bands(tab, 0.22))
   expect layers.size < 9 and has_rings_at(tab, -15.0, -15.0)
 
   tab.click("Turn")
@@ -45,7 +29,7 @@ test "a hole and the section's line go round with the sheet, and stay on it thro
   redraw(tab)
   expect has_rings_at(tab, 15.0, -15.0) and look_at(tab, -15.0, -17.0) == :silver
   expect is_chalk(tab, 15.0, -25.0) and section_bands(tab, 0.22) == layers
-  expect tab.texts(css(".ledger td")) == ledger
+  expect ledger(tab) == unturned
   expect bands(colors_down(tab, -10.0, 28.0, 31.0, 16)).count(look => look == :copper) >= 3
 
   tab.click("Undo")
@@ -57,7 +41,7 @@ test "a hole and the section's line go round with the sheet, and stay on it thro
 test "a turn can be watched, undone and redone, and the gouge doesn't mark it" {
   set_time_limit(10m)
   tab = open_billet()
-  run(tab, "r")
+  run(tab, ["Roll"])
   tab.press("t")
   wait(700ms)
   redraw(tab)
@@ -76,7 +60,7 @@ test "a turn can be watched, undone and redone, and the gouge doesn't mark it" {
   tab.press("t")
   wait(200ms)
   hold(tab, 0.0, 0.0, 800ms)
-  expect tab.texts(css(".ledger td")).chunks(4).all(row => row[2] == "0")
+  expect not has_shavings(tab)
   expect tab.is_visible("Hardening")
 }
 
@@ -85,7 +69,8 @@ test "a long sheet that's turned is all in view, and is drilled just where it's 
   tab = open_billet()
   tab.set_frame_rate(10)
   if each(false, true) { tab.resize(390, 760) }
-  run(tab, "hrhrhrhrpt")
+  for _ in 0..4 { run(tab, ["Heat", "Roll"]) }
+  run(tab, ["Polish", "Turn"])
   redraw(tab)
   expect gauges(tab) == ["56 mm", "137 mm", "2.8 mm", "0%"]
 
@@ -100,7 +85,7 @@ test "a long sheet that's turned is all in view, and is drilled just where it's 
   tab.pointer_down()
   wait(1s)
   tab.pointer_up()
-  tab.hover(css("h1"))
+  move_away(tab)
   wait(3s)
   redraw(tab)
 

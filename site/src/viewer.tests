@@ -1,9 +1,14 @@
-// Helpers for tests that look at the page. Places are in millimeters from the middle of a new
-// billet's surface, and are worked out here without the page's own camera.
+// Helpers for tests that use the page and look at it. Places are in millimeters from the middle of
+// a new billet's surface, and are worked out here without the page's own camera.
 import test_tabs { BrowserTab, TestColor, css, open_blank_tab, wait }
 
 pub const bench = css(".bench canvas")
 pub const section = css(".section canvas")
+pub const caption = css(".caption")
+pub const notice = css(".toast")
+pub const dialog = css("dialog")
+
+// ## Opening it
 
 // The GPU is drawn in software, so it only draws when a test is about to look.
 pub fn open_page() -> BrowserTab {
@@ -35,20 +40,27 @@ fn with_billet(tab: BrowserTab) -> BrowserTab {
   tab.click("New stack")
   tab.type("Layers", "15")
   tab.click("Bond the stack")
-  tab.hover(css("h1"))
+  move_away(tab)
   wait(2s)
   tab
 }
 
+// ## Working it
+
+// Each job is done before the next is ordered.
+pub fn run(tab: BrowserTab, chores: [Str]) {
+  for chore in chores {
+    tab.click(chore)
+    wait(2500ms)
+  }
+}
+
+// This takes the tool out of the picture.
+pub fn move_away(tab: BrowserTab) { tab.hover(css("h1")) }
+
 pub fn scroll_to_top(tab: BrowserTab) {
   tab.scroll_by(css("h1"), 0.0, -2000.0)
   expect tab.bounding_box(bench).y == 0.0
-}
-
-pub fn redraw(tab: BrowserTab) {
-  tab.set_gpu_drawing(true)
-  wait(100ms)
-  tab.set_gpu_drawing(false)
 }
 
 fn pixel_of(tab: BrowserTab, x: F64, y: F64) -> (F64, F64) {
@@ -67,8 +79,51 @@ pub fn hold(tab: BrowserTab, x: F64, y: F64, time: Duration) {
   tab.pointer_down()
   wait(time)
   tab.pointer_up()
-  tab.hover(css("h1"))
+  move_away(tab)
   wait(2s)
+}
+
+pub fn draw_section(tab: BrowserTab, from: (F64, F64), to: (F64, F64)) {
+  tab.click("Section")
+  point(tab, from.0, from.1)
+  tab.pointer_down()
+  point(tab, to.0, to.1)
+  wait(200ms)
+  tab.pointer_up()
+  move_away(tab)
+  wait(1s)
+}
+
+// ## Reading it
+
+// Length, Width, Thickness and Cracked.
+pub fn gauges(tab: BrowserTab) -> List<Text> { tab.texts(css(".gauges dd")) }
+
+pub fn cracked(tab: BrowserTab) -> Text { gauges(tab)[3] }
+
+pub fn waiting(tab: BrowserTab) -> List<Text> { tab.texts(css(".waiting li")) }
+
+pub fn is_choosing(tab: BrowserTab) -> Bool { tab.count(dialog) > 0 }
+
+// Each metal has four cells: its name, and how much is in the sheet, in the shavings and in all.
+pub fn ledger(tab: BrowserTab) -> List<Text> { tab.texts(css(".ledger td")) }
+
+pub fn totals(tab: BrowserTab) -> List<Text> {
+  ledger(tab).chunks(4).map(row => "{row[0]} {row[3]}")
+}
+
+pub fn shavings(tab: BrowserTab) -> List<Int> {
+  ledger(tab).chunks(4).map(row => row[2].replace(",", "").to_int() else panic("it's a figure"))
+}
+
+pub fn has_shavings(tab: BrowserTab) -> Bool { shavings(tab).any(volume => volume != 0) }
+
+// ## Looking at it
+
+pub fn redraw(tab: BrowserTab) {
+  tab.set_gpu_drawing(true)
+  wait(100ms)
+  tab.set_gpu_drawing(false)
 }
 
 pub fn color_at(tab: BrowserTab, x: F64, y: F64) -> TestColor {
@@ -129,10 +184,15 @@ pub fn colors_down(tab: BrowserTab, x: F64, from: F64, to: F64, count: Int) -> L
   List.filled_by(count, k => color_at(tab, x, from + (to - from) * F64(k) / F64(count - 1)))
 }
 
+pub fn section_width(tab: BrowserTab) -> F64 { tab.bounding_box(section).width }
+
+// One column of the cross-section's pixels, from top to bottom.
+pub fn section_column(tab: BrowserTab, x: F64) -> List<TestColor> {
+  rows = tab.bounding_box(section).height.to_int_clamped(0, 200)
+  List.filled_by(rows, row => tab.color_at(section, x, F64(row)))
+}
+
 // The bands that the cross-section has from top to bottom, at a share of its width.
 pub fn section_bands(tab: BrowserTab, across: F64) -> List<Look> {
-  box = tab.bounding_box(section)
-  rows = box.height.to_int_clamped(0, 200)
-  colors = List.filled_by(rows, row => tab.color_at(section, box.width * across, F64(row)))
-  bands(colors).filter(look => look != :mat)
+  bands(section_column(tab, section_width(tab) * across)).filter(look => look != :mat)
 }
