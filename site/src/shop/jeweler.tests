@@ -1,4 +1,6 @@
 import ../rules/sheet { cell_count }
+import ./session { Session }
+import ./worker { use }
 
 test "every recipe ends polished and uncracked, with most of the sheet patterned" {
   set_time_limit(4m)
@@ -32,4 +34,26 @@ test "the round eyes are on a nearly square sheet, and have been stretched alike
   eyes = shop.piece.sheet.cells.filter(cell => cell.layers.size < shop.piece.sheet.stack.size)
   ratios = eyes.map(cell => F32(cell.length * 500) / F32(cell.width * 313))
   expect 0.9 < ratios.sum() / F32(ratios.size) < 1.1
+}
+
+test "the jeweler works through all seven patterns, and then starts again" {
+  set_time_limit(2m)
+  var session = Session.opening(1), titles = List<Text>()
+  while titles.size < 8 {
+    title = session.jeweler?.recipe.title else panic("nobody has taken over")
+    if titles.last() != title { titles.push(title) }
+    session.step(none, 0.2)
+  }
+
+  expect titles
+    == ["Burl", "Eyes", "Ladder", "Flowing grain", "Lattice", "Stars", "Round eyes", "Burl"]
+}
+
+test "a press takes over from the jeweler, whose tool doesn't follow it" {
+  var session = Session([:copper, :silver])
+  for _ in 0..3 { session.obey(:watch) }
+  while session.shop.stroke?.tool != :gouge { session.step(none, 0.05) }
+  shavings = session.shop.piece.sheet.shavings.sum()
+  use(edit session, :punch, 20, 0)
+  expect session.jeweler is none and session.shop.piece.sheet.shavings.sum() == shavings
 }

@@ -1,5 +1,8 @@
 import ../rules/sheet { index_of }
 import ./handiwork { do_job }
+import ./session { Session }
+import ./worker { run }
+import ./workshop { Workshop }
 
 test "rolling makes the whole sheet a fifth thinner and a quarter longer" {
   var piece = Piece([:copper, :silver])
@@ -70,4 +73,27 @@ test "hammering and then grinding brings several layers to the surface" {
   for layers in 16..=20 {
     expect piece.sheet.cells.count(cell => cell.layers.size == layers) > cell_count / 20
   }
+}
+
+test "a heated sheet cools by itself, and then hardens in the rollers as it did before" {
+  var shop = Workshop([:copper, :silver])
+  shop.begin(:roll)
+  shop.step(none, 3)
+  after_one_pass = shop.piece.sheet.cells[0].work
+  for chore in [Chore.heat, :roll] {
+    shop.begin(chore)
+    for _ in 0..5 { shop.step(none, 1) }
+    expect not shop.piece.is_warm
+  }
+
+  expect after_one_pass > 200_000 and (shop.piece.sheet.cells[0].work - after_one_pass).abs() < 5000
+}
+
+test "a second hammering falls differently from the first" {
+  var session = Session([:copper, :silver])
+  run(edit session, [:hammer])
+  first = copy session.shop.piece
+  session.obey(:bond([:copper, :silver]))
+  run(edit session, [:hammer])
+  expect session.shop.piece.sheet != first.sheet
 }

@@ -1,6 +1,8 @@
 import shading { direction }
 import ../rules/mill { Pass }
+import ./session { Session }
 import ./spread { cross_grooved }
+import ./worker { drag, section }
 
 fn sample_at(section: Section, sample: Int) -> List<Text> {
   section.heights[sample * section.stride..][..section.stride].map(
@@ -203,4 +205,13 @@ test "a turn changes nothing in the section" {
     piece.turn()
     expect Section.along(piece, line) == before
   }
+}
+
+// A billet reaches 27.875 mm to either side, and 27.75 to the front and the back.
+test "the section runs the way that it was dragged, and a tap takes it along the whole sheet" {
+  var session = Session([:copper, :silver])
+  drag(edit session, :section, 4, vec2(27.875, -27.75), vec2(0, 13.875))
+  expect session.shop.line == Line { from: vec2(1, -1), to: vec2(0, 0.5) }
+  drag(edit session, :section, 4, vec2(5, -13.875), vec2(6, -13))
+  expect session.shop.line == Line { from: vec2(-1.04, -0.5), to: vec2(1.04, -0.5) }
 }

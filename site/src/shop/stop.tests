@@ -1,13 +1,12 @@
-// Tests of what the rollers do at their stop, through a whole session. Each starts from a billet of
-// Classic with 15 layers.
+// Tests of the rollers' stop, through a whole session.
 import shading { vec2 }
 import ../rules/mill { Pass, Stop, can_roll, usual_stop }
 import ./handiwork { Mark }
 import ./jobs { Chore }
 import ./piece { Piece }
-import ./session { Session }
+import ./session { Order, Session }
 import ./tools { Tool }
-import ./worker { classic, drag, gauges, panel, run, use, wait }
+import ./worker { classic, drag, gauges, panel, run, use, wait_until_idle }
 import ./workshop { Hand }
 
 fn roll_to(edit session: Session, stop: Stop) {
@@ -143,4 +142,50 @@ test "whatever's been done to it, only metal that's thicker than the stop change
       expect after.finishes[at].polish == 0
     }
   }
+}
+
+fn order_rolls_to_five(edit session: Session) {
+  session.obey(:set_stop(5000))
+  for chore in [Chore.roll, :heat, :roll, :roll] { session.obey(:begin(chore)) }
+  session.step(none, 0.5)
+  session.obey(:set_stop(1400))
+}
+
+// A third pass would have spoiled the polish.
+test "a Roll keeps its stop while it waits and through Undo and Redo, or is skipped" {
+  var session = Session([:copper, :silver])
+  order_rolls_to_five(edit session)
+  for order in each<List<Order>>([], [:undo, :redo], [:bond([:gold, :brass]), :undo]) {
+    session.obey(order)
+    session.step(none, 0.1)
+  }
+
+  session.obey(:begin(:polish))
+  session.obey(:set_stop(5000))
+  session.obey(:begin(:roll))
+  session.obey(:set_stop(1400))
+  wait_until_idle(edit session)
+  expect session.shop.piece.sheet.cells.all(cell => cell.thickness() == 5000)
+  expect session.shop.piece.finishes[0].polish == 1
+
+  while session.can_undo() { session.obey(:undo) }
+  expect session.shop.piece == Piece([:copper, :silver]) and session.stop == 1400
+}
+
+test "the jeweler ignores a person's stop, and isn't sent away by it" {
+  var session = Session([:copper, :silver])
+  session.obey(:watch)
+  session.obey(:set_stop(6000))
+  while session.jeweler?.is_admiring() == false { session.step(none, 0.2) }
+  expect session.jeweler is not none and session.shop.piece.thickness < 3.7 and session.stop == 6000
+}
+
+test "a roll that's ordered when the sheet is as thin as it goes doesn't spoil its polish" {
+  var session = Session([:copper, :silver])
+  for _ in 0..8 { run(edit session, [:heat, :roll]) }
+  run(edit session, [:polish])
+  finished = copy session.shop.piece
+  run(edit session, [:roll])
+  expect session.shop.piece.finishes[0].polish == 1
+  expect session.shop.piece == finished
 }

@@ -1,6 +1,7 @@
 // Helpers for tests that work a piece through a whole session.
 import shading { Vec2, vec2 }
 import ./design { Design }
+import ./inputs { Input, catch_up }
 import ./jobs { Chore }
 import ./readout { Readout }
 import ./section { Section }
@@ -46,6 +47,19 @@ pub fn drag(edit session: Session, tool: Tool, radius: F32, from: Vec2, to: Vec2
   }
 
   wait(edit session, 0.5)
+}
+
+pub fn tap(tool: Tool, x: F32, y: F32) -> List<Input> { [:hand(pressing(tool, x, y)), :hand(none)] }
+
+// Acts on all that came since the last frame, as the page does.
+pub fn frame(edit session: Session, inputs: [Input], seconds: F32) {
+  expect catch_up(edit session, inputs) == []
+  session.step(none, seconds)
+}
+
+// The places are too far apart for one mark to reach another.
+pub fn nth_tap(tool: Tool, k: Int) -> List<Input> {
+  tap(tool, F32(k % 4) * 13 - 19.5, F32(k / 4) * 15 - 15)
 }
 
 pub fn panel(session: Session) -> Readout { Readout.of(session.shop.piece, stop: session.stop) }

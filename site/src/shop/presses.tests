@@ -1,18 +1,12 @@
+// Tests that every press makes its whole mark, in its turn with whatever else was asked for.
+import shading { vec2 }
+import ../rules/sheet { index_of }
+import ./inputs { Input, catch_up }
 import ./piece { Piece }
+import ./session { Session }
 import ./tools { Tool }
-import ./worker { classic, pressing, run, wait }
-
-fn tap(tool: Tool, x: F32, y: F32) -> List<Input> { [:hand(pressing(tool, x, y)), :hand(none)] }
-
-fn frame(edit session: Session, inputs: [Input], seconds: F32) {
-  expect catch_up(edit session, inputs) == []
-  session.step(none, seconds)
-}
-
-// The places are too far apart for one mark to reach another.
-fn nth_tap(tool: Tool, k: Int) -> List<Input> {
-  tap(tool, F32(k % 4) * 13 - 19.5, F32(k / 4) * 15 - 15)
-}
+import ./worker { classic, frame, nth_tap, pressing, run, tap, wait }
+import ./workshop { Hand, Workshop }
 
 // At ten frames a second. It ends 0.3 s after the last.
 fn tap_ten(edit session: Session, tool: Tool) {
@@ -93,11 +87,62 @@ test "a Roll in the same frame as a punch finds the whole bump" {
   expect session.shop.piece.sheet.cells.map(cell => cell.top()).max() == 6000
 }
 
-test "a refusal is reported in the frame that the job was ordered in, behind any number of taps" {
-  var session = classic(), inputs = List<Input>()
-  for k in 0..13 {
-    inputs.extend(nth_tap(:punch, k) + [Input.order(:begin(:polish))])
-  }
+fn drill_at(x: F32, is_pressed: Bool) -> Hand {
+  Hand { tool: :drill, radius: 4, place: vec2(x, 0), is_pressed }
+}
 
-  expect catch_up(edit session, inputs + [Input.order(:begin(:heat))]) == [:heat]
+test "a tap drills a hole where it fell, even if the hand moves on" {
+  var shop = Workshop([:copper, :silver])
+  shop.step(drill_at(0, true), 0.02)
+  for _ in 0..30 { shop.step(drill_at(20, false), 0.02) }
+  expect shop.stroke is none
+  expect shop.piece.top_at(index_of(112, 56)) < 4.5 and shop.piece.top_at(index_of(192, 56)) == 7
+}
+
+test "a quick second tap isn't lost while the first is still drilling, and nor is the first" {
+  var shop = Workshop([:copper, :silver])
+  shop.step(drill_at(0, true), 0.02)
+  shop.step(none, 0.02)
+  shop.step(drill_at(20, true), 0.02)
+  for _ in 0..30 { shop.step(none, 0.02) }
+  expect shop.piece.top_at(index_of(192, 56)) < 4.5
+  expect shop.piece.top_at(index_of(112, 56)) < 4.5
+}
+
+type Frames = Int where 1 <= it <= 25
+
+// The taps are too far apart for one to reach the other's mark.
+fn after_taps(tool: Tool, frames_between: Int) -> Piece {
+  var shop = Workshop([:copper, :silver])
+  shop.step(pressing(tool, -15, 0, radius: 4), 0.02)
+  for _ in 0..frames_between { shop.step(none, 0.02) }
+  shop.step(pressing(:gouge, 15, 0, radius: 4), 0.02)
+  while not shop.is_idle() { shop.step(none, 0.02) }
+  shop.piece
+}
+
+test "a tap does the same to the sheet however soon the next one comes" (
+  tool: Tool,
+  frames: Frames,
+) {
+  set_time_limit(2m)
+  (hurried, unhurried) = (after_taps(tool, frames).sheet, after_taps(tool, 50).sheet)
+  expect hurried.cells.map(cell => cell.top()).sum()
+    == unhurried.cells.map(cell => cell.top()).sum()
+  expect hurried == unhurried
+}
+
+test "a new stack stops the drill that was finishing a hole in the old one" {
+  var shop = Workshop([:copper, :silver])
+  shop.step(drill_at(0, true), 0.02)
+  shop.put_on_bench(Piece([:gold, :brass]))
+  shop.step(none, 1)
+  expect shop.piece.sheet.shavings == [0, 0]
+}
+
+test "the sheet is measured again when a tool is lifted" {
+  var shop = Workshop([:copper, :silver])
+  shop.step(drill_at(0, true), 1)
+  shop.step(none, 0.02)
+  expect 6.9 < shop.piece.thickness < 6.99
 }

@@ -1,5 +1,5 @@
-// Metal that stays thicker than the usual stop has to come out as it did before the rollers spared
-// any that's under it. The figures here were taken from the program as it was then.
+// Pins one piece of each of the jeweler's recipes, cell by cell. A figure here changes if a tool, a
+// job or the layout moves any cell by a micron, so only change one on purpose.
 import ./jeweler { Jeweler }
 import ./piece { Piece }
 import ./recipes { Recipe }
@@ -32,7 +32,7 @@ fn worked(recipe: Recipe, passes: Int) -> Int {
   fingerprint(shop.piece)
 }
 
-test "the jeweler's patterns, and passes that stay over the stop, come out as they always have" {
+test "the jeweler's patterns, and passes that stay over the stop, match their pinned figures" {
   set_time_limit(2m)
   (recipe, passes, expected) = each(
     (Recipe.burl, 3, 316_562_415),
