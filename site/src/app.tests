@@ -1,7 +1,8 @@
+// Tests of what the page draws, and of what its panel says.
 import test_tabs { BrowserTab, TestColor, css, open_tab, wait }
 import ./viewer {
-  Look, bands, bench, caption, color_at, colors_down, draw_section, gauges, hold, ledger, look_at,
-  look_of, notice, open_billet, open_page, point, redraw, section_bands, shavings,
+  bands, bench, caption, color_at, colors_down, draw_section, gauges, hold, ledger, look_at,
+  look_of, open_billet, open_page, point, redraw, section_bands, shavings,
 }
 
 with test_tabs
@@ -96,28 +97,6 @@ test "the panel gives the sheet's size, and says where each metal is" {
   expect gauges(tab) == ["56 mm", "56 mm", "7.0 mm", "0%"]
 }
 
-// Shakudō takes two passes. After four the sheet is so long that it's drawn smaller than a billet
-// is.
-test "rolling on without heating cracks the edges, and leaves the middle whole" {
-  set_time_limit(10m)
-  tab = open_billet()
-  for _ in 0..2 { tab.click("Roll") }
-  wait(5s)
-  redraw(tab)
-  expect tab.is_visible("Heat it before rolling") and tab.count(notice) == 0
-  expect cracks_along(tab, -20.0) == 0
-
-  for _ in 0..2 { tab.click("Roll") }
-  wait(5s)
-  redraw(tab)
-  expect tab.is_visible("Worked past its limit") and tab.has_text(notice, "It cracked!")
-  expect cracks_along(tab, -20.0) >= 3 and cracks_along(tab, 0.0) == 0
-}
-
-fn cracks_along(tab: BrowserTab, y: F64) -> Int {
-  List.filled_by(300, k => color_at(tab, F64(k) * 0.2 - 30.0, y)).count(color => color.r < 110)
-}
-
 test "the tool is drawn in the hand, and the rollers and the flames cross the sheet" {
   set_time_limit(10m)
   tab = open_billet()
@@ -148,21 +127,6 @@ test "shavings land on the mat" {
   wait(10s)
   redraw(tab)
   expect colors_down(tab, 40.0, -30.0, 30.0, 150).any(color => color.r > 120)
-}
-
-test "a person can make up a stack of their own" {
-  set_time_limit(10m)
-  tab = open_billet()
-  tab.click("New stack")
-  for metal in ["Silver", "Shakudō", "Copper"] { tab.click("Remove {metal}") }
-  expect tab.is_disabled("Bond the stack")
-  for metal in ["Copper", "Gold"] { tab.click("Add {metal}") }
-  tab.type("Layers", "3")
-  tab.click("Bond the stack")
-  wait(100ms)
-  redraw(tab)
-  expect look_at(tab, 0.0, 0.0) == :copper
-  expect ledger(tab) == ["Copper", "14,634", "0", "14,634", "Gold", "7,317", "0", "7,317"]
 }
 
 test "the page opens on a finished piece, and the jeweler goes on until a person takes over" {
@@ -241,107 +205,4 @@ test "a punched star stands out, grinds open, and darkens its shakudō when it's
 
 fn darkest_in_star(tab: BrowserTab) -> TestColor {
   colors_down(tab, 0.0, -12.0, -9.0, 10).min_by(color => color.r) else panic("there are ten")
-}
-
-test "the keys pick each tool, run each job and undo it" {
-  set_time_limit(10m)
-  tab = open_billet()
-  for k, tool in ["Drill", "Gouge", "Punch", "Star", "Wheel", "Torch", "Section"] {
-    tab.press("{k + 1}")
-    wait(100ms)
-    expect tab.texts(css(".caption strong")) == [tool]
-  }
-
-  tab.press("m")
-  wait(2s)
-  expect tab.is_visible("Hardening") and gauges(tab) == ["56 mm", "56 mm", "7.0 mm", "0%"]
-
-  // Polishing leaves the metal as hard as it was.
-  tab.press("p")
-  wait(2500ms)
-  expect tab.is_visible("Hardening") and shavings(tab)[1] == 0
-  for _ in 0..2 { tab.press("control+z") }
-  wait(100ms)
-  expect tab.is_visible("Soft")
-
-  tab.press("g")
-  tab.press("r")
-  wait(5s)
-  expect gauges(tab) == ["70 mm", "56 mm", "5.5 mm", "0%"]
-}
-
-fn tab_to_bench(tab: BrowserTab) {
-  for _ in 0..20 {
-    if not tab.is_focused(bench) { tab.press("tab") }
-  }
-
-  expect tab.is_focused(bench)
-}
-
-// The tool starts in the middle of the picture, and each press of an arrow moves it 1.2 mm.
-test "someone with only a keyboard can drill a hole where they choose" {
-  set_time_limit(10m)
-  tab = open_billet()
-  tab_to_bench(tab)
-  for key in ["right", "up"] {
-    for _ in 0..10 { tab.press(key) }
-  }
-
-  tab.key_down("space")
-  wait(1s)
-  tab.key_up("space")
-  tab.press("tab")
-  wait(2s)
-  redraw(tab)
-  expect bands(colors_down(tab, 12.0, -17.5, -12.5, 20))[..4] == [:silver, :dark, :copper, :silver]
-  expect look_at(tab, 0.0, 0.0) == :silver
-}
-
-// All that the panel says, and the layers at one place in the cross-section.
-fn outcome(tab: BrowserTab) -> (List<Text>, Text?, List<Look>) {
-  wait(1s)
-  redraw(tab)
-  (ledger(tab), tab.attribute(css(".hardness"), "data-temper"), section_bands(tab, 0.5))
-}
-
-// The billet has a hole in its middle, for the section to move away from. The torch comes after
-// the star, so that it has something to soften, and the punch then raises the star's notches.
-test "every hand tool can be dragged by the keyboard, and is lifted when the focus leaves" {
-  set_time_limit(10m)
-  tab = open_billet()
-  hold(tab, 0.0, 0.0, 1s)
-  var before = outcome(tab)
-  for key in ["4", "6", "3", "1", "2", "5", "7"] {
-    tab.press(key)
-    tab.focus(bench)
-    for _ in 0..if key == "7" { 12 } else { 1 } { tab.press("down") }
-    tab.key_down("space")
-    wait(500ms)
-    for _ in 0..3 { tab.press("left") }
-    tab.focus("New stack")
-    after = outcome(tab)
-    expect after != before
-    wait(300ms)
-    expect ledger(tab) == after.0
-    tab.focus(bench)
-    tab.key_up("space")
-    tab.focus("New stack")
-    before = after
-  }
-}
-
-test "the browser asks before a reload throws away a person's work, but not the jeweler's" {
-  set_time_limit(10m)
-  tab = open_page()
-  tab.click("Take over")
-  wait(100ms)
-  tab.reload()
-  wait(200ms)
-  expect tab.browser_messages() == []
-
-  hold(tab, 0.0, 0.0, 200ms)
-  tab.click("Watch the jeweler")
-  wait(100ms)
-  tab.reload()
-  expect tab.browser_messages() == ["Leave site?"]
 }

@@ -1,8 +1,8 @@
-// Tests that look for cracks in the picture, where they're pink, as no metal is.
-import test_tabs { BrowserTab }
+// Tests that the picture shows each crack. They're pink there, as no metal is.
+import test_tabs { BrowserTab, wait }
 import ./viewer {
-  cracked, draw_section, gauges, hold, look_at, look_of, open_billet, redraw, run, section,
-  section_bands, section_column,
+  color_at, cracked, draw_section, gauges, hold, look_at, look_of, notice, open_billet, redraw, run,
+  section, section_bands, section_column,
 }
 
 with test_tabs
@@ -148,4 +148,26 @@ test "a cold pass across cracks the back and the front, and a turn takes those t
   turned = cracks_near(tab, 0.0, 0.0, 32.0, 32)
   expect cracked(tab) == before and turned.all(((x, _)) => x.abs() > 25)
   expect turned.count(((x, _)) => x < 0) > 5 and turned.count(((x, _)) => x > 0) > 5
+}
+
+// Shakudō takes two passes. After four the sheet is so long that it's drawn smaller than a billet
+// is.
+test "rolling on without heating cracks the edges, and leaves the middle whole" {
+  set_time_limit(10m)
+  tab = open_billet()
+  for _ in 0..2 { tab.click("Roll") }
+  wait(5s)
+  redraw(tab)
+  expect tab.is_visible("Heat it before rolling") and tab.count(notice) == 0
+  expect cracks_along(tab, -20.0) == 0
+
+  for _ in 0..2 { tab.click("Roll") }
+  wait(5s)
+  redraw(tab)
+  expect tab.is_visible("Worked past its limit") and tab.has_text(notice, "It cracked!")
+  expect cracks_along(tab, -20.0) >= 3 and cracks_along(tab, 0.0) == 0
+}
+
+fn cracks_along(tab: BrowserTab, y: F64) -> Int {
+  List.filled_by(300, k => color_at(tab, F64(k) * 0.2 - 30.0, y)).count(color => color.r < 110)
 }

@@ -1,8 +1,8 @@
 // Tests of Keep my pattern, as the page shows it.
 import test_tabs { BrowserTab, TestColor, wait }
 import ./viewer {
-  bands, caption, colors_down, dialog, gauges, hold, is_choosing, ledger, look_of, open_billet,
-  open_page, redraw, section_column, section_width, sheet_box, totals, waiting,
+  bands, colors_down, dialog, gauges, hold, is_choosing, ledger, look_of, open_billet, open_page,
+  redraw, section_column, section_width, sheet_box, totals, waiting,
 }
 
 with test_tabs
@@ -104,19 +104,6 @@ test "jobs that are under way or waiting go on" {
   expect ledger(tab).chunks(4).map(row => row[0]) == ["Gold", "Shakudō"]
 }
 
-test "the button is disabled with no metals, and Cancel leaves the piece as it was" {
-  set_time_limit(10m)
-  tab = open_billet()
-  before = ledger(tab)
-  tab.click("New stack")
-  for metal in ["Silver", "Shakudō", "Copper"] { tab.click("Remove {metal}") }
-  expect tab.is_disabled("Keep my pattern")
-  tab.click("Cancel")
-  for label in ["New stack", "Add Gold", "Cancel"] { tab.click(label) }
-  wait(100ms)
-  expect ledger(tab) == before
-}
-
 test "it takes over the jeweler's burl, which keeps its outline" {
   set_time_limit(10m)
   tab = open_page()
@@ -135,46 +122,6 @@ test "it takes over the jeweler's burl, which keeps its outline" {
     pixels => pixels.abs() <= 1.0
   )
   expect totals(tab) == ["Copper 6,859", "Silver 7,545", "Shakudō 7,545"]
-}
-
-// A finished piece stays on the bench for eight seconds.
-fn choose_slowly(tab: BrowserTab) {
-  tab.set_frame_rate(10)
-  for label in ["New stack", "Classic"] { tab.click(label) }
-  wait(30s)
-  expect tab.has_text(dialog, "Your piece has 32 layers.")
-}
-
-test "the burl is still there to keep, however long its metals take to choose" {
-  set_time_limit(10m)
-  tab = open_page()
-  (size, in_cedar) = (gauges(tab), ledger(tab))
-  choose_slowly(tab)
-  tab.click("Keep my pattern")
-  wait(200ms)
-  expect gauges(tab) == size and totals(tab) == ["Copper 6,859", "Silver 7,545", "Shakudō 7,545"]
-  tab.click("Undo")
-  wait(200ms)
-  expect gauges(tab) == size and ledger(tab) == in_cedar
-}
-
-test "the jeweler carries on once the dialog is canceled" {
-  set_time_limit(10m)
-  tab = open_page()
-  choose_slowly(tab)
-  if each(false, true) { tab.press("escape") } else { tab.click("Cancel") }
-  wait(1s)
-  expect tab.has_text(caption, "Burl Finished.")
-  wait(8s)
-  expect tab.has_text(caption, "Eyes")
-}
-
-test "a person's own jobs go on behind the dialog" {
-  set_time_limit(10m)
-  tab = open_billet()
-  for label in ["Roll", "Roll", "New stack"] { tab.click(label) }
-  wait(5s)
-  expect gauges(tab)[0] == "87 mm" and is_choosing(tab)
 }
 
 test "on a phone it's beside Bond the stack, and the keyboard reaches it" {

@@ -1,5 +1,5 @@
-// Tests of presses that come faster than the frames do. A test's page gets frames after each of its
-// steps, so only double clicks can outrun them.
+// Tests that every press makes its whole mark, even if presses come faster than the frames do. A
+// test's page gets frames after each of its steps, so only double clicks can outrun them.
 import test_tabs { BrowserTab, wait }
 import ./viewer { bench, gauges, open_undrawn_billet, point, shavings }
 
