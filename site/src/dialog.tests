@@ -1,7 +1,8 @@
 // Tests of choosing a stack in the dialog, and of what goes on behind it.
-import test_tabs { BrowserTab, wait }
+import test_tabs { BrowserTab, css, wait }
 import ./viewer {
-  caption, dialog, gauges, is_choosing, ledger, look_at, open_billet, open_page, redraw, totals,
+  caption, dialog, gauges, is_choosing, ledger, look_at, open_billet, open_page,
+  open_undrawn_billet, redraw, totals,
 }
 
 with test_tabs
@@ -19,6 +20,33 @@ test "a person can make up a stack of their own" {
   redraw(tab)
   expect look_at(tab, 0.0, 0.0) == :copper
   expect ledger(tab) == ["Copper", "14,634", "0", "14,634", "Gold", "7,317", "0", "7,317"]
+}
+
+fn can_add(tab: BrowserTab) -> List<Bool> {
+  ["Copper", "Silver", "Gold", "Brass", "Shakudō", "Shibuichi"].map(
+    it => tab.is_enabled("Add {it}")
+  )
+}
+
+test "eight metals can be listed, and the dialog opens again as it was left" {
+  set_time_limit(10m)
+  tab = open_undrawn_billet(1100, 640)
+  tab.click("New stack")
+  for metal in ["Gold", "Brass", "Shibuichi", "Gold", "Gold"] { tab.click("Add {metal}") }
+  expect can_add(tab) == List.filled(6, false)
+  tab.type("Layers", "32")
+  tab.click("Bond the stack")
+  wait(1s)
+  expect totals(tab) == [
+    "Copper 2,743", "Silver 2,743", "Gold 8,231", "Brass 2,743", "Shakudō 2,743", "Shibuichi 2,743",
+  ]
+
+  tab.click("New stack")
+  expect tab.texts(css("dialog .metal"))
+    == ["Silver", "Shakudō", "Copper", "Gold", "Brass", "Shibuichi", "Gold", "Gold"]
+  expect tab.value("Layers") == "32" and can_add(tab) == List.filled(6, false)
+  tab.click("Remove Brass")
+  expect can_add(tab) == List.filled(6, true)
 }
 
 test "Keep my pattern is disabled with no metals, and Cancel leaves the piece as it was" {

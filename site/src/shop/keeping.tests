@@ -1,24 +1,14 @@
 // Tests of Keep my pattern, through a whole session. Most start from a billet of Classic with 15
 // layers.
-import ../rules/metals { Metal }
 import ./design { Design, Pattern, Preset }
 import ./jobs { Chore }
-import ./ledger { entry_of }
 import ./piece { Piece }
 import ./session { Order, Session }
 import ./tools { Tool }
-import ./worker { classic, gauges, panel, pressing, run, section, use, wait }
+import ./worker { classic, gauges, ledger, panel, pressing, run, section, use, wait }
 
 const gilded = Order.change_metals([:silver, :shakudo, :gold])
 const midnight = Order.change_metals(Preset.midnight.design.pattern)
-
-// Each metal's cubic millimeters in the sheet, in the shavings and in all.
-fn ledger(session: Session) -> List<(Metal, Int, Int, Int)> {
-  panel(session).accounts.map(((metal, account)) => {
-    entry = entry_of(metal, account)
-    (metal, entry.sheet, entry.shavings, entry.stack)
-  })
-}
 
 fn is_arranged_as(a: Session, b: Session) -> Bool {
   (one, other) = (a.shop.piece, b.shop.piece)

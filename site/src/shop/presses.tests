@@ -1,6 +1,7 @@
 // Tests that every press makes its whole mark, in its turn with whatever else was asked for.
 import shading { vec2 }
 import ../rules/sheet { index_of }
+import ./design { Preset }
 import ./inputs { Input, catch_up }
 import ./piece { Piece }
 import ./session { Session }
@@ -73,6 +74,23 @@ test "an Undo in the same frame as a press takes back that press, and nothing el
   frame(edit session, press + [Input.order(:undo)], 0.1)
   wait(edit session, 1)
   expect session.shop.piece == rolled and session.can_redo()
+}
+
+test "Keep my pattern in the same frame as a tap finds the whole hole, and is a step after it" {
+  var session = classic()
+  run(edit session, [:roll])
+  rolled = copy session.shop.piece
+  in_midnight = Input.order(:change_metals(Preset.midnight.design.pattern))
+  frame(edit session, tap(:drill, 0, 0) + [in_midnight], 0.1)
+  wait(edit session, 1)
+  tops = session.shop.piece.sheet.cells.map(cell => cell.top())
+  expect tops.min() is some(3365..=3374) and session.shop.piece.sheet.stack.has(:gold)
+
+  frame(edit session, [:order(:undo)], 0.1)
+  expect session.shop.piece.sheet.cells.map(cell => cell.top()) == tops
+  expect session.shop.piece.sheet.stack == rolled.sheet.stack
+  frame(edit session, [:order(:undo)], 0.1)
+  expect session.shop.piece == rolled and rolled.sheet.shavings.sum() == 0
 }
 
 test "a Roll in the same frame as a punch finds the whole bump" {

@@ -1,9 +1,10 @@
 // Tests that jobs are done in the order that they were asked for, and of when one is refused.
 import ../rules/mill { can_roll }
+import ./design { Preset }
 import ./inputs { Input, catch_up }
 import ./piece { Piece }
 import ./session { Order, Session }
-import ./worker { classic, nth_tap, use, wait_until_idle }
+import ./worker { classic, frame, gauges, nth_tap, panel, use, wait_until_idle }
 import ./workshop { Workshop }
 
 // ## Their order
@@ -181,4 +182,31 @@ test "a refusal on another piece doesn't hold up the jobs of one that comes back
   for _ in 0..2 { session.obey(:undo) }
   for _ in 0..5 { session.step(none, 1) }
   expect not session.shop.is_idle() and session.obey(:begin(:roll))
+}
+
+test "once the jobs that waited are taken back, a refusal doesn't stand behind the one that's left" {
+  var session = classic()
+  frame(edit session, [:order(:begin(:roll))], 0.5)
+  frame(edit session, [:order(:change_metals(Preset.midnight.design.pattern))], 0.1)
+  chores = List.filled(12, Chore.polish) + [Chore.heat]
+  expect catch_up(edit session, chores.map(chore => Input.order(:begin(chore)))) == [:heat]
+  frame(edit session, [:order(:undo), :order(:begin(:roll))], 0.1)
+  expect session.shop.job?.chore == :roll and session.shop.queue.waiting() == [:roll]
+
+  // Nor does it come back with the jobs that were accepted since.
+  var redone = copy session
+  frame(edit redone, [:order(:undo), :order(:redo), :order(:begin(:heat))], 0.1)
+
+  wait_until_idle(edit session)
+  expect gauges(session) == "87 by 56 by 4.5, 0%"
+  expect panel(session).accounts.map(((metal, _)) => metal) == [:gold, :shakudo]
+  expect session.shop.piece.finishes.all(finish => finish.polish == 0)
+}
+
+test "a refusal still stands when Redo brings back the last of the jobs that were before it" {
+  var session = Session([:copper, :silver])
+  be_refused(edit session)
+  while not session.shop.queue.waiting().is_empty() { session.step(none, 1) }
+  for order in [Order.undo, :redo] { session.obey(order) }
+  expect not session.obey(:begin(:roll))
 }

@@ -1,11 +1,12 @@
 // Tests that Redo brings back just what Undo took.
 import ../rules/sheet { cell_count }
 import ./design { Preset }
+import ./inputs { Input }
 import ./jobs { Chore }
 import ./piece { Piece }
 import ./session { Order, Session }
 import ./tools { Tool }
-import ./worker { frame, pressing, use, wait_until_idle }
+import ./worker { classic, frame, gauges, ledger, panel, pressing, run, use, wait_until_idle }
 import ./workshop { Hand }
 
 test "Redo brings back what Undo took, step by step, and then has nothing more" {
@@ -146,4 +147,32 @@ test "Undo and Redo at any moment of the jeweler's work leave it to go on just a
   }
 
   expect session.jeweler == left_alone.jeweler and session.shop.piece == left_alone.shop.piece
+}
+
+test "Redo waits for four Turns that overlap, which come to nothing" {
+  var session = classic()
+  run(edit session, [:roll])
+  frame(edit session, [:order(:undo)], 0.1)
+  frame(edit session, List.filled(4, Input.order(:begin(:turn))), 0.1)
+  while not session.shop.is_idle() {
+    expect not session.can_redo()
+    session.step(none, 0.1)
+  }
+
+  expect session.can_redo()
+  frame(edit session, [:order(:redo)], 0.1)
+  expect gauges(session) == "70 by 56 by 5.6, 0%"
+}
+
+test "a Roll that's skipped doesn't end what could be redone" {
+  var session = classic()
+  session.obey(:set_stop(6000))
+  run(edit session, [:roll, :grind])
+  frame(edit session, [:order(:undo)], 0.1)
+  expect not panel(session).can_roll
+  run(edit session, [:roll])
+  expect gauges(session) == "65 by 56 by 6.0, 0%"
+  frame(edit session, [:order(:redo)], 0.1)
+  expect gauges(session) == "65 by 56 by 5.9, 0%"
+  expect ledger(session).map(row => (row.0, row.2)) == [(:copper, 0), (:silver, 329), (:shakudo, 0)]
 }

@@ -1,12 +1,13 @@
 // Tests of the rollers' stop, through a whole session.
 import shading { vec2 }
 import ../rules/mill { Pass, Stop, can_roll, usual_stop }
+import ../rules/sheet { index_of }
 import ./handiwork { Mark }
 import ./jobs { Chore }
 import ./piece { Piece }
 import ./session { Order, Session }
 import ./tools { Tool }
-import ./worker { classic, drag, gauges, panel, run, use, wait_until_idle }
+import ./worker { classic, drag, gauges, panel, pressing, run, use, wait, wait_until_idle }
 import ./workshop { Hand }
 
 fn roll_to(edit session: Session, stop: Stop) {
@@ -74,6 +75,37 @@ test "a plain billet takes eight passes to the usual stop, and cracks on the thi
     run(edit cold, [:roll])
     expect panel(cold).cracked == cracked
   }
+}
+
+// Returns how many passes it took.
+fn roll_out(edit session: Session, stop: Stop) -> Int {
+  session.obey(:set_stop(stop))
+  var passes = 0
+  while panel(session).can_roll {
+    run(edit session, [:heat, :roll])
+    passes += 1
+  }
+
+  passes
+}
+
+test "a plain billet ends a micron under the stops on either side of the first one" {
+  (stop, passes, size) = each((1500, 7, "260 by 56 by 1.5, 0%"), (1300, 8, "300 by 56 by 1.3, 0%"))
+  var session = classic()
+  expect roll_out(edit session, stop) == passes and gauges(session) == size
+  expect session.shop.piece.sheet.mean_thickness() == stop - 1
+}
+
+test "a wide hole keeps its depth and polish at a high stop, and rolls out whole at the lowest" {
+  var session = classic()
+  wait(edit session, 1, hand: pressing(:drill, 0, 0, radius: 12))
+  run(edit session, [:polish])
+  roll_to(edit session, 6000)
+  expect gauges(session) == "65 by 56 by 5.9, 0%" and not panel(session).can_roll
+  (piece, middle) = (copy session.shop.piece, index_of(112, 56))
+  expect F64(piece.top_at(middle)).to_fixed(1) == "2.8"
+  expect piece.finishes[middle].polish == 1 and piece.finishes[0].polish == 0
+  expect roll_out(edit session, 1000) == 8 and gauges(session) == "390 by 56 by 1.0, 0%"
 }
 
 type Passes = Int where 0 <= it <= 7

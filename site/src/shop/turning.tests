@@ -6,7 +6,7 @@ import ./piece { Piece }
 import ./readout { Readout }
 import ./session { Order }
 import ./tools { Tool }
-import ./worker { classic, drag, gauges, panel, pressing, run, section, use, wait }
+import ./worker { classic, drag, frame, gauges, panel, pressing, run, section, tap, use, wait }
 
 // The middle and the size of the patch that has lost its top layer.
 fn eye(piece: Piece) -> (Vec2, Vec2) {
@@ -71,6 +71,17 @@ test "a tap takes the section from left to right, however the sheet lies" {
   (layout, line) = (session.shop.piece.layout, session.shop.line)
   expect (layout.absolute(line.from) - vec2(-29, -12)).length() < 0.2
   expect (layout.absolute(line.to) - vec2(29, -12)).length() < 0.2
+}
+
+// The line has its dot at `from`, and its ring at `to`.
+test "a section that's tapped on a turned sheet runs from front to back on a new stack" {
+  var session = classic()
+  run(edit session, [:turn])
+  frame(edit session, tap(:section, 0, 12), 0.1)
+  frame(edit session, [:order(:bond(classic().shop.piece.sheet.stack))], 0.1)
+  (layout, line) = (session.shop.piece.layout, session.shop.line)
+  expect (layout.absolute(line.from) - vec2(12, 29)).length() < 0.2
+  expect (layout.absolute(line.to) - vec2(12, -29)).length() < 0.2
 }
 
 test "turning between passes keeps an eye round" {

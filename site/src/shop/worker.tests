@@ -1,8 +1,10 @@
 // Helpers for tests that work a piece through a whole session.
 import shading { Vec2, vec2 }
+import ../rules/metals { Metal }
 import ./design { Design }
 import ./inputs { Input, catch_up }
 import ./jobs { Chore }
+import ./ledger { entry_of }
 import ./readout { Readout }
 import ./section { Section }
 import ./session { Session }
@@ -67,6 +69,14 @@ pub fn panel(session: Session) -> Readout { Readout.of(session.shop.piece, stop:
 pub fn gauges(session: Session) -> Text {
   Readout { length, width, thickness, cracked, .. } = panel(session)
   "{length.to_fixed(0)} by {width.to_fixed(0)} by {thickness.to_fixed(1)}, {cracked}%"
+}
+
+// Each metal's cubic millimeters in the sheet, in the shavings and in all.
+pub fn ledger(session: Session) -> List<(Metal, Int, Int, Int)> {
+  panel(session).accounts.map(((metal, account)) => {
+    entry = entry_of(metal, account)
+    (metal, entry.sheet, entry.shavings, entry.stack)
+  })
 }
 
 pub fn section(session: Session) -> Section { Section.along(session.shop.piece, session.shop.line) }
