@@ -12,21 +12,11 @@ pub type Input = hand(Hand?) | order(Order)
 
 // Returns the jobs that were refused.
 pub fn catch_up(edit session: Session, inputs: [Input]) -> List<Chore> {
-  // Nothing that works, swaps or takes back the piece comes before a person's mark is whole.
-  claim before Session.obey(obeying, order) {
-    order is :set_stop(_) | :set_choosing(_) | :take_over
-      or obeying.jeweler is not none
-      or obeying.shop.stroke?.can_end() != false
-  }
-
   var refused = List<Chore>()
   for input in inputs {
     match input {
       :hand(hand) => session.step(hand, shortest_step)
-      :order(order) => {
-        if order is not :set_stop(_) | :set_choosing(_) | :take_over { session.finish_tap() }
-        if not session.obey(order) and order is :begin(chore) { refused.push(chore) }
-      }
+      :order(order) => if not session.obey(order) and order is :begin(chore) { refused.push(chore) }
     }
   }
 

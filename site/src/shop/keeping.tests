@@ -5,7 +5,7 @@ import ./jobs { Chore }
 import ./piece { Piece }
 import ./session { Order, Session }
 import ./tools { Tool }
-import ./worker { classic, gauges, ledger, panel, pressing, run, section, use, wait }
+import ./worker { classic, finish_tap, gauges, ledger, panel, pressing, run, section, use, wait }
 
 const gilded = Order.change_metals([:silver, :shakudo, :gold])
 const midnight = Order.change_metals(Preset.midnight.design.pattern)
@@ -146,6 +146,7 @@ test "whatever's under way goes on just as it would have, and Undo gives back th
   for _ in 0..frames { session.step(none, 0.3) }
   session.step(pressing(tapped, 5, -10), 0.05)
   var left_alone = copy session
+  finish_tap(edit left_alone)
   session.obey(:change_metals(pattern))
   expect is_arranged_as(session, left_alone)
 

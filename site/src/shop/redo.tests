@@ -6,7 +6,9 @@ import ./jobs { Chore }
 import ./piece { Piece }
 import ./session { Order, Session }
 import ./tools { Tool }
-import ./worker { classic, frame, gauges, ledger, panel, pressing, run, use, wait_until_idle }
+import ./worker {
+  classic, finish_tap, frame, gauges, ledger, panel, pressing, run, use, wait_until_idle,
+}
 import ./workshop { Hand }
 
 test "Redo brings back what Undo took, step by step, and then has nothing more" {
@@ -108,6 +110,7 @@ test "whatever's under way, Undo and then Redo leave the piece as if neither had
   var session = Session([:copper, :silver])
   hand = play(edit session, before)
   var left_alone = copy session
+  finish_tap(edit left_alone)
   for order in List.filled(undos, Order.undo) + List.filled(undos, Order.redo) {
     // What Undo brings back has time to go on, and the hand stays as it was.
     for _ in 1..if session.can_redo() { pause } else { 1 } { session.step(hand, 0.3) }

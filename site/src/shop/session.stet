@@ -73,7 +73,7 @@ pub fn Session.can_redo(self) -> Bool { @history.can_redo() and not @is_mid_step
 // Whether the person has made anything. Undo may not go back to before it.
 pub fn Session.has_own_work(self) -> Bool { @has_worked or @is_mid_step() }
 
-// Returns false if it's a job, and is refused.
+// Finishes a person's tap first. Returns false if the order is a job, and is refused.
 pub fn Session.obey(edit self, order: Order) -> ignorable Bool {
   // A job goes to the back of the queue, unless the caller is told that it didn't.
   claim if order is :begin(chore) {
@@ -91,6 +91,24 @@ pub fn Session.obey(edit self, order: Order) -> ignorable Bool {
   claim if order is :set_choosing(_) { identical((@shop, @jeweler), (old @shop, old @jeweler)) }
 
   claim if order is :bond(stack) { identical(@shop.piece.sheet, Sheet(stack)) }
+
+  // Nothing that works, swaps or takes back the piece comes before a person's mark is whole.
+  claim before Session.carry_out(obeying, given) {
+    given is :set_stop(_) | :set_choosing(_) | :take_over
+      or obeying.jeweler is not none
+      or obeying.shop.stroke?.can_end() != false
+  }
+
+  // The jeweler's marks are left to take their time.
+  if order is not :set_stop(_) | :set_choosing(_) | :take_over and @jeweler is none {
+    @shop.finish_tap()
+  }
+
+  @carry_out(order)
+}
+
+// Any tap has been finished by now, so these claims are about all else that an order does.
+fn Session.carry_out(edit self, order: Order) -> ignorable Bool {
   claim if order is :begin(_) | :take_over { identical(@shop.piece.sheet, (old @shop).piece.sheet) }
 
   // Other metals repeat from the top down, move nothing, and stop nobody's work but the jeweler's.
@@ -159,11 +177,12 @@ spec fn is_same_work(after: Workshop, before: Workshop) -> Bool {
 }
 
 // Nothing calls this. It states that one Undo takes back a change of metals, and nothing else.
+// `before` is the session once the change has finished any tap.
 pub fn undo_reverses_change_of_metals(before: Session, pattern: Pattern) -> ProofOnly<Bool> {
   claim result
 
   var after = copy before
-  after.obey(:change_metals(pattern))
+  after.carry_out(:change_metals(pattern))
   if after.shop.piece.sheet.stack != before.shop.piece.sheet.stack { after.obey(:undo) }
   proof_only(
     after.shop.snapshot().is_of(before.shop)
@@ -172,13 +191,13 @@ pub fn undo_reverses_change_of_metals(before: Session, pattern: Pattern) -> Proo
 }
 
 // Nothing calls this. It states that Undo and then Redo leave the piece, its shavings, its jobs and
-// the jeweler just as they were.
+// the jeweler just as they were. `before` is the session once Undo has finished any tap.
 pub fn redo_reverses_undo(before: Session) -> ProofOnly<Bool> {
   require before.can_undo()
   claim result
 
   var after = copy before
-  after.obey(:undo)
+  after.carry_out(:undo)
   after.obey(:redo)
   proof_only(after.shop.snapshot().is_of(before.shop) and identical(after.jeweler, before.jeweler))
 }
@@ -214,11 +233,6 @@ pub fn Session.step(edit self, persons_hand: Hand?, seconds: F32) {
 
   @shop.step(@hand, seconds)
   if not @shop.is_changing_piece() { @end_step() }
-}
-
-// The jeweler's marks are left to take their time.
-pub fn Session.finish_tap(edit self) {
-  if @jeweler is none { @shop.finish_tap() }
 }
 
 fn Session.start_next_recipe(edit self) {

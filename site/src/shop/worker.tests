@@ -51,6 +51,12 @@ pub fn drag(edit session: Session, tool: Tool, radius: F32, from: Vec2, to: Vec2
   wait(edit session, 0.5)
 }
 
+// An order finishes any tap at once. This gives one that does nothing else.
+pub fn finish_tap(edit session: Session) {
+  expect not session.can_redo()
+  session.obey(:redo)
+}
+
 pub fn tap(tool: Tool, x: F32, y: F32) -> List<Input> { [:hand(pressing(tool, x, y)), :hand(none)] }
 
 // Acts on all that came since the last frame, as the page does.

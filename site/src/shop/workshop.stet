@@ -46,8 +46,10 @@ pub spec fn Snapshot.is_of(self, shop: Workshop) -> Bool {
 // - `job` is the first in the `queue`, once that has started.
 // - `version` goes up whenever the piece changes, so that a still one needn't be sent to the GPU
 //   again.
-// - Jobs and presses are numbered in turn. `asked` is the latest number, `press` is that of the
-//   press that's down, and `last_to_change` is the highest of those that have changed the piece.
+// - Jobs and presses are numbered in turn. `asked` is the latest number, and `last_to_change` is
+//   the highest of those that have changed the piece.
+// - `press` is the number of the press that's down. A stroke has the number of the press that began
+//   it, and only follows the hand while the two match.
 // - `refusals` has the queue's batch for each job that has been refused.
 pub type Workshop {
   pub readonly piece: Piece,
@@ -81,10 +83,16 @@ pub fn Workshop.new(stack: Stack, seed: Int = 0) -> Workshop {
 // Jobs are done one at a time, in the order that they were asked for. Returns false if this one is
 // refused.
 pub fn Workshop.begin(edit self, chore: Chore, stop: Stop = usual_stop) -> ignorable Bool {
-  @asked += 1
-  if @queue.add(Request { chore, number: @asked, stop }) { return true }
+  number = @next_number()
+  if @queue.add(Request { chore, number, stop }) { return true }
   @refusals.push(@queue.batch)
   false
+}
+
+// The hammer's fall depends on its job's number, so taking one more or less changes later patterns.
+fn Workshop.next_number(edit self) -> Int {
+  @asked += 1
+  @asked
 }
 
 pub fn Workshop.is_idle(self) -> Bool { @stroke is none and @queue.is_empty() }
@@ -114,9 +122,7 @@ pub fn Workshop.change_metals(edit self, stack: Stack) {
 
   @piece.change_metals(stack)
   @version += 1
-  if @press is none { return }
-  @asked += 1
-  @press = @asked
+  @let_go_of_press()
 }
 
 // Drawing a section is no part of the piece's work.
@@ -188,9 +194,7 @@ pub fn Workshop.step(edit self, hand: Hand?, seconds: F32) {
     @version += 1
   }
 
-  at_start = @piece.changes
   @use_hand(hand, seconds)
-  if @piece.changes > at_start { @last_to_change = @asked }
   @run_job(seconds)
   @litter.step(@piece, seconds)
 }
@@ -213,19 +217,27 @@ fn Workshop.run_job(edit self, seconds: F32) {
   }
 
   if edit @job is some(job) {
-    at_start = @piece.changes
+    changes_before = @piece.changes
     job.step(edit @piece, seconds)
-    if @piece.changes > at_start { @last_to_change = max(@last_to_change, number) }
     Bounds { back, front, .. } = @piece.layout.bounds()
     place = vec2(job.x, (back + front) / 2)
-    @litter.throw(@piece, Source { place, spread: (front - back) / 2, scatter: 2.3 })
-    @version += 1
-    if job.is_done() {
-      @job = none
-      @queue.finish_first()
-    }
+    @note_work(number, changes_before, Source { place, spread: (front - back) / 2, scatter: 2.3 })
+  }
+
+  if @job?.is_done() == true {
+    @job = none
+    @queue.finish_first()
   }
 }
+
+// Follows up the work that a job or the hand has just done, which counts toward `number`.
+fn Workshop.note_work(edit self, number: Int, changes_before: Int, source: Source) {
+  if @piece.changes > changes_before { @last_to_change = max(@last_to_change, number) }
+  @litter.throw(@piece, source)
+  @version += 1
+}
+
+// ## Presses and taps
 
 fn Workshop.use_hand(edit self, hand: Hand?, seconds: F32) {
   claim is_made_from(@piece.sheet, (old @piece).sheet)
@@ -235,58 +247,78 @@ fn Workshop.use_hand(edit self, hand: Hand?, seconds: F32) {
     @stroke is none and (old @stroke is not none or identical(@piece.sheet, (old @piece).sheet))
   }
 
-  pressing = if hand?.is_pressed == true { hand } else { none }
-
-  // A turn ends a stroke as if it had been let go, and a press during one makes none.
-  is_turning = @queue.requests.first()?.chore == :turn
-  if is_turning {
+  // A turn ends a stroke as if it had been let go.
+  if @is_turning() {
     @finish_tap()
     @lift_tool()
   }
 
-  // A tap's stroke outlasts it, so it's finished at once if the next press comes. A press makes
-  // only one stroke, so one that's held through an Undo doesn't make its mark all over again.
-  if pressing is some(it) and @press is none {
-    @finish_tap()
-    @asked += 1
-    @press = @asked
-    if not is_turning {
-      @stroke = Stroke(it.tool, it.radius, it.place, number: @asked)
-    }
-  }
+  // A press makes only one stroke, so one that's held through an Undo doesn't start all over again.
+  pressing = if hand?.is_pressed == true { hand } else { none }
+  if pressing is some(it) and @press is none { @begin_press(it) }
+  if pressing is none { @press = none }
 
   prove has_flame(old self, hand)
     or (@stroke?.tool != :torch and is_cold_worked_from(@piece.sheet, (old @piece).sheet))
-  if pressing is none { @press = none }
+  @step_stroke(if @press == @stroke?.number { pressing?.place } else { none }, seconds)
+}
+
+fn Workshop.is_turning(self) -> Bool { @queue.requests.first()?.chore == :turn }
+
+// The last tap's stroke may have outlasted it, so that's finished first. A press during a turn
+// makes no stroke.
+fn Workshop.begin_press(edit self, hand: Hand) {
+  @finish_tap()
+  number = @next_number()
+  @press = number
+  if not @is_turning() {
+    @stroke = Stroke(hand.tool, hand.radius, hand.place, number: number)
+  }
+}
+
+// No stroke has the new number, so none follows the press, even one that Undo brings back. If the
+// press were cleared instead, the next frame would take it for a new one, and begin a stroke.
+fn Workshop.let_go_of_press(edit self) {
+  if @press is not none { @press = @next_number() }
+}
+
+// `target` is where the hand is. It's none once the stroke has been let go, which then runs on for
+// what's left of a tap's time.
+fn Workshop.step_stroke(edit self, target: Vec2?, seconds: F32) {
   if edit @stroke is some(stroke) {
-    target = if @press == stroke.number { pressing?.place } else { none }
+    changes_before = @piece.changes
     if target is some(place) {
       stroke.step(edit @piece, place, seconds)
     } else {
       stroke.run_on(edit @piece, seconds)
     }
 
-    @litter.throw(@piece, Source { place: stroke.place })
     if stroke.tool is :section { @line = line_of(stroke, @piece) }
-    @version += 1
-    if target is none and stroke.can_end() { @lift_tool() }
+    @note_stroke(changes_before, stroke.place)
   }
+
+  if target is none and @stroke?.can_end() == true { @lift_tool() }
 }
 
-// Has the stroke that's under way do all that a tap would, at once. This takes short steps, as
-// frames would, since the wheel slows as it sinks.
+// Has the stroke that's under way do all that a tap would, at once.
 pub fn Workshop.finish_tap(edit self) {
   claim @stroke?.can_end() != false
   claim is_made_from(@piece.sheet, (old @piece).sheet)
   claim (old @stroke)?.tool == :torch or is_cold_worked_from(@piece.sheet, (old @piece).sheet)
 
   if edit @stroke is some(stroke) {
-    at_start = @piece.changes
+    changes_before = @piece.changes
+
+    // It takes short steps, as frames would, since the wheel slows as it sinks.
     while not stroke.can_end() { stroke.run_on(edit @piece, 0.02) }
-    if @piece.changes > at_start { @last_to_change = max(@last_to_change, stroke.number) }
-    @litter.throw(@piece, Source { place: stroke.place })
-    @version += 1
+    @note_stroke(changes_before, stroke.place)
   }
+}
+
+// This goes by the latest number, and not the stroke's own. One that Undo has brought back can
+// still cut a little as it ends, and that's part of whatever step has begun since.
+fn Workshop.note_stroke(edit self, changes_before: Int, place: Vec2) {
+  @note_work(@asked, changes_before, Source { place })
 }
 
 // The next hand makes a stroke of its own, even if the last was still pressing.
