@@ -1,4 +1,4 @@
-// The jobs that have been accepted, and aren't done yet.
+// The jobs that have been accepted and aren't done yet, and all that decides when one is refused.
 import ../rules/mill { Stop }
 import ./jobs { Chore }
 
@@ -8,15 +8,19 @@ pub const most_waiting = 12
 pub data Request { chore: Chore, number: Int, stop: Stop }
 
 // The first of the `requests` is under way, or starts with the next frame, and the rest wait behind
-// it. It `is_closed` from a refusal until it's empty, since a later job may rely on the refused
-// one, as a Roll does on a Heat. `batch` is the number of the job that last found it empty.
+// it.
+// - The jobs from one time that it's empty to the next are a `batch`, numbered as its first job is.
+// - `refusals` counts the jobs that were refused behind each batch that had any. Undo leaves it
+//   alone, since it can't take back that a job was left out.
+// - `lapsed` is how many of this batch's refusals no longer stand.
 pub type Queue {
   pub readonly requests: List<Request> = [],
-  pub readonly is_closed: Bool = false,
-  pub readonly batch: Int = 0,
+  batch: Int = 0,
+  refusals: Map<Int, Int> = Map(),
+  lapsed: Int = 0,
 }
   claim @requests.size <= 1 + most_waiting
-  claim not (@is_closed and @requests.is_empty())
+  claim @lapsed <= (@refusals.get(@batch) else 0)
 
 pub fn Queue.new() -> Queue { Queue {} }
 
@@ -26,30 +30,55 @@ pub fn Queue.waiting(self) -> List<Chore> {
   @requests[min(1, @requests.size)..].map(request => request.chore)
 }
 
-// Returns whether the job was accepted.
-pub fn Queue.add(edit self, request: Request) -> Bool {
-  claim result == (not old @is_closed and (old @requests).size < 13)
-  claim @requests == if result { old @requests + [request] } else { old @requests }
-  claim @is_closed == not result
+fn Queue.refused_behind(self, batch: Int) -> Int { @refusals.get(batch) else 0 }
 
-  if @requests.is_empty() { @batch = request.number }
-  if @requests.size > most_waiting { @is_closed = true }
-  if not @is_closed { @requests.push(request) }
-  not @is_closed
+// A refusal stands until the queue is empty, since a later job may rely on the refused one, as a
+// Roll does on a Heat.
+fn Queue.is_closed(self) -> Bool {
+  claim not (result and @is_empty())
+
+  not @is_empty() and @refused_behind(@batch) > @lapsed
 }
 
-// Refuses any more, if jobs are waiting. A lone job may be one that the jeweler left.
-pub fn Queue.close_behind_waiting(edit self) {
-  claim @requests == old @requests and @is_closed == (old @is_closed or @requests.size > 1)
+// Returns whether the job was accepted.
+pub fn Queue.add(edit self, request: Request) -> Bool {
+  claim result == (not old @is_closed() and (old @requests).size < 13)
+  claim @requests == if result { old @requests + [request] } else { old @requests }
+  claim @is_closed() == not result
 
-  if @requests.size > 1 { @is_closed = true }
+  if @is_closed() or @requests.size > most_waiting {
+    @refusals.get_or_insert(@batch, 0) += 1
+    return false
+  }
+
+  if @is_empty() {
+    (@batch, @lapsed) = (request.number, @refused_behind(request.number))
+  }
+
+  @requests.push(request)
+  true
 }
 
 pub fn Queue.finish_first(edit self) {
   require not @is_empty()
   claim @requests == (old @requests)[1..]
-  claim @is_closed == (old @is_closed and not @is_empty())
+  claim @is_closed() == (old @is_closed() and not @is_empty())
 
   _ = @requests.remove(0)
-  if @requests.is_empty() { @is_closed = false }
+}
+
+// Goes back to the jobs of an `earlier` copy, as Undo and Redo do. A refusal that has come since
+// stands if any of them are waiting. It lapses behind a lone job, which the jeweler may have left.
+pub fn Queue.bring_back(edit self, earlier: Queue) {
+  spec has_refused_since =
+    old @refused_behind(earlier.batch) > earlier.refused_behind(earlier.batch)
+
+  require @refused_behind(earlier.batch) >= earlier.refused_behind(earlier.batch)
+  claim @requests == earlier.requests and identical(@refusals, old @refusals)
+  claim @is_closed() == (earlier.is_closed() or (has_refused_since and @requests.size > 1))
+
+  refused = @refused_behind(earlier.batch)
+  is_lapsing = earlier.requests.size == 1 and not earlier.is_closed()
+  (@requests, @batch) = (earlier.requests, earlier.batch)
+  @lapsed = if is_lapsing { refused } else { earlier.lapsed }
 }

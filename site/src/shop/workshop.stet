@@ -16,14 +16,12 @@ pub data Hand { tool: Tool, radius: F32, place: Vec2, is_pressed: Bool }
 
 // A piece and its shavings, with the work that was still to be done to it. That goes on when it's
 // restored, so Undo and Redo never leave a sheet half rolled or a hole half drilled.
-// `refusals_known` is how many jobs had been refused when it was taken.
 pub type Snapshot {
   pub readonly piece: Piece,
   litter: Litter,
   stroke: Stroke? = none,
   job: Job? = none,
   queue: Queue = Queue(),
-  refusals_known: Size = 0,
 }
   claim if @job is some(job) { is_as_ordered(job, @queue) }
   claim if @job?.chore == :turn { @stroke is none }
@@ -50,7 +48,6 @@ pub spec fn Snapshot.is_of(self, shop: Workshop) -> Bool {
 //   the highest of those that have changed the piece.
 // - `press` is the number of the press that's down. A stroke has the number of the press that began
 //   it, and only follows the hand while the two match.
-// - `refusals` has the queue's batch for each job that has been refused.
 pub type Workshop {
   pub readonly piece: Piece,
   pub readonly litter: Litter,
@@ -63,7 +60,6 @@ pub type Workshop {
   pub readonly asked: Int = 0,
   pub readonly press: Int? = none,
   last_to_change: Int = 0,
-  refusals: List<Int> = [],
   seed: Int,
 }
   claim if @job is some(job) { is_as_ordered(job, @queue) }
@@ -84,9 +80,7 @@ pub fn Workshop.new(stack: Stack, seed: Int = 0) -> Workshop {
 // refused.
 pub fn Workshop.begin(edit self, chore: Chore, stop: Stop = usual_stop) -> ignorable Bool {
   number = @next_number()
-  if @queue.add(Request { chore, number, stop }) { return true }
-  @refusals.push(@queue.batch)
-  false
+  @queue.add(Request { chore, number, stop })
 }
 
 // The hammer's fall depends on its job's number, so taking one more or less changes later patterns.
@@ -128,25 +122,16 @@ pub fn Workshop.change_metals(edit self, stack: Stack) {
 // Drawing a section is no part of the piece's work.
 pub fn Workshop.snapshot(self) -> Snapshot {
   stroke = if @stroke?.tool == :section { none } else { @stroke }
-  Snapshot {
-    piece: @piece,
-    litter: @litter,
-    stroke,
-    job: @job,
-    queue: @queue,
-    refusals_known: @refusals.size,
-  }
+  Snapshot { piece: @piece, litter: @litter, stroke, job: @job, queue: @queue }
 }
 
 // `is_held` says that a hand which had left the bench is back on the snapshot's tool.
 pub fn Workshop.restore(edit self, take snapshot: Snapshot, is_held: Bool = false) {
-  Snapshot { piece, litter, stroke, job, queue, refusals_known } = take snapshot
+  Snapshot { piece, litter, stroke, job, queue } = take snapshot
   if is_held { @press = stroke?.number }
-  (@piece, @litter, @stroke, @job, @queue) = (piece, litter, stroke, job, queue)
+  (@piece, @litter, @stroke, @job) = (piece, litter, stroke, job)
+  @queue.bring_back(queue)
   @version += 1
-
-  // Bringing back jobs from before a refusal mustn't end it.
-  if @refusals[refusals_known..].has(@queue.batch) { @queue.close_behind_waiting() }
 }
 
 // Whether a flame is at work, or is next in line.
