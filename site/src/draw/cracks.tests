@@ -1,5 +1,5 @@
 import ../rules/sheet { index_of, row_count }
-import ../shop/jobs { Job }
+import ../shop/handiwork { do_job }
 
 // A cell that's been cut this thin cracks when it's bent, and its top is then 5.3 mm high.
 fn crack(edit piece: Piece, at: Index) {
@@ -38,8 +38,7 @@ test "a crack that's made on a turned sheet is drawn at its cell, and hidden by 
 test "cracks from rolling across run in from the back and the front, and turn with the metal" {
   var piece = Piece([:shakudo, :silver])
   for _ in 0..2 {
-    var job = Job(:roll, piece)
-    job.step(edit piece, 10)
+    do_job(edit piece, :roll)
     piece.turn()
   }
 

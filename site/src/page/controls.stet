@@ -1,7 +1,7 @@
 // What the person is doing, for the frame loop to act on.
 import shading { Vec2, saturate, vec2 }
-import ../rules/mill { Stop, usual_stop }
-import ../shop/session { Order }
+import ../rules/mill { Stop }
+import ../shop/session { Order, first_stop }
 import ../shop/tools { Tool }
 import ./trail { Event, Pointer, Trail }
 
@@ -13,7 +13,7 @@ const key_step: F32 = 1.0 / 64.0
 
 pub var tool = Tool.drill
 pub var radius = 6
-pub var stop: Stop = usual_stop
+pub var stop: Stop = first_stop
 
 var trail = Trail()
 

@@ -24,7 +24,7 @@ pub fn publish(session: Session) {
   @has_own_work = session.has_own_work()
   @caption = session.jeweler.map(it => Caption { title: it.recipe.title, remark: it.remark })
   if @last_read != (session.shop.version, session.stop) {
-    @readout = Readout.of(session.shop.piece, rolling: session.shop.job?.pass(), stop: session.stop)
+    @readout = Readout.of(session.shop.piece, session.stop, rolling: session.shop.job?.pass())
     @last_read = (session.shop.version, session.stop)
   }
 }

@@ -6,7 +6,12 @@ import ./sheet { Index, Sheet, cell_count, follows, is_reshaped_from, row_count 
 
 // The rollers close no further than their stop, which is in microns.
 pub type Stop = Int where 1000 <= it <= 6000
-pub const usual_stop: Stop = 1400
+
+// Cells are drawn out in whole steps, so rounding can draw one out by a hair though nothing presses
+// on it. Over several passes that would take a sheet well under a high stop, so such a cell is left
+// alone. The exception is this stop, at which the jeweler's patterns were designed with the
+// rounding in them. It costs only a micron here, and shop/pinned_patterns.tests depends on it.
+const rounding_stop: Stop = 1400
 
 // How many ranks are between the rollers at once.
 pub const bite = 20
@@ -17,14 +22,13 @@ const reaches_across = 7
 // Whether there's anything left for the rollers to press on.
 pub fn can_roll(sheet: Sheet, stop: Stop) -> Bool { sheet.cells.any(cell => cell.top() > stop) }
 
-// `leaving` is the next of the sheet's `ranks` to come out, which is negative until the bite has
+// `leaving` is the next of the sheet's ranks to come out, which is negative until the bite has
 // filled, and `thickest` is the thickness of the thickest cell that goes in. A cell has been
 // `touched` once it has stood over the stop in the bite, or has been filled or drawn out.
 pub type Pass {
   pub readonly gap: Length,
   pub readonly stop: Stop,
   pub readonly leaving: Int = -bite,
-  ranks: Int,
   thickest: Int,
   pub readonly touched: List<Bool> = List.filled(cell_count, false),
 }
@@ -32,33 +36,26 @@ pub type Pass {
 
 // A pass takes a fifth off the sheet's thickness. It takes less off one that's deeply carved, or
 // its ridges would crack even if they had just been heated.
-pub fn Pass.new(sheet: Sheet, stop: Stop = usual_stop) -> Pass {
+pub fn Pass.new(sheet: Sheet, stop: Stop) -> Pass {
   claim result.stop == stop and result.leaving == -bite
 
   var thickest = 0
   for cell in sheet.cells { thickest = max(thickest, cell.thickness()) }
-  Pass {
-    gap: max(max(sheet.mean_thickness() * 4 / 5, thickest * 3 / 4), stop),
-    stop,
-    ranks: sheet.lie.rank_count(),
-    thickest,
-  }
+  Pass { gap: max(max(sheet.mean_thickness() * 4 / 5, thickest * 3 / 4), stop), stop, thickest }
 }
 
 // Roughly the pass that would come after this one.
 pub fn Pass.next(self, stop: Stop) -> Pass {
-  Pass { gap: max(@gap * 4 / 5, stop), stop, ranks: @ranks, thickest: @gap }
+  Pass { gap: max(@gap * 4 / 5, stop), stop, thickest: @gap }
 }
 
 // A cautious guess at the work that this pass will add to a cell that resents nothing: pressing it
-// flat, stretching it, and pushing metal through it. A thin cell may be dragged out as far as the
-// thickest is.
+// down, stretching it, and pushing metal through it. A bump is only pressed to the stop, but this
+// allows for all of its height. A thin cell may be dragged out as far as the thickest is.
 pub fn Pass.likely_work(self, cell: Cell) -> Int {
   stretched_from = max(@thickest, @gap * 5 / 4)
   cell.bending_work(0) + (stretched_from - @gap) * 2_000_000 / (stretched_from + @gap) + 40_000
 }
-
-pub fn Pass.is_done(self) -> Bool { @leaving >= @ranks }
 
 spec fn are_neighbors(a: Index, b: Index) -> Bool {
   (a / row_count - b / row_count).abs() + (a % row_count - b % row_count).abs() == 1
@@ -201,11 +198,11 @@ fn Pass.stretch(edit self, edit sheet: Sheet, rank: Int) {
       }
     }
 
-    // Rounding draws a cell out by a hair, even if nothing presses on it or pulls it. That's a
-    // micron at the usual stop, but a thicker sheet would creep past its stop, a pass at a time.
+    // A cell is clear if nothing presses on it or pulls it.
     (at, around) = (lie.cell_at(rank, lane), mean_near(thicknesses, lane))
     is_clear = around <= gap and not sheet.cells[at].is_thicker_than(gap)
-    if is_clear and (@stop != usual_stop or thickness <= @stop) { continue }
+    is_rounded = @stop == rounding_stop and thickness > @stop
+    if is_clear and not is_rounded { continue }
     dragged_to = (thickness * gap / max(around, gap)).clamp(gap / 4 + 1, gap)
     if sheet.cells[at].is_thicker_than(dragged_to) { @touched[at] = true }
     sheet.squeeze(at, dragged_to)

@@ -4,9 +4,9 @@ import ./sheet { column_count, index_of }
 
 const stack: List<Metal> = [:copper, :silver, :copper, :silver, :copper, :silver, :copper, :gold]
 
-fn roll(edit sheet: Sheet, stop: Stop = usual_stop) {
+fn roll(edit sheet: Sheet, stop: Stop = 1400) {
   var pass = Pass(sheet, stop)
-  while not pass.is_done() { pass.step(edit sheet) }
+  while pass.leaving < sheet.lie.rank_count() { pass.step(edit sheet) }
 }
 
 fn lying(take sheet: Sheet, lie: Lie) -> Sheet {
@@ -122,7 +122,7 @@ test "copper takes three passes, and cracks on the fourth unless it's heated fir
   expect cold.cells.any(cell => cell.crack > 0)
 }
 
-test "the sheet stops getting thinner at the usual stop" {
+test "the sheet stops getting thinner at a stop of 1.4 mm" {
   var sheet = Sheet([:gold, :silver])
   for _ in 0..10 { roll(edit sheet) }
   expect 1395 <= sheet.mean_thickness() <= 1400
@@ -165,7 +165,7 @@ test "the rollers start from the left, however the sheet lies" {
     (Lie.three_quarters, index_of(100, 0), index_of(100, 111)),
   )
   var sheet = lying(Sheet(stack), lie)
-  var pass = Pass(sheet)
+  var pass = Pass(sheet, 1400)
   while pass.leaving < 50 { pass.step(edit sheet) }
   expect sheet.cells[first].thickness() == 5591 and sheet.cells[last].thickness() == 7000
 }

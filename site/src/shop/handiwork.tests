@@ -3,11 +3,12 @@ import shading { Vec2, vec2 }
 import ../rules/mill { Stop }
 import ./jobs { Chore, Job }
 import ./piece { Piece }
+import ./session { first_stop }
 import ./tools { Stroke, Tool }
 
 // The steps are long and uneven, as they would be on a slow machine.
-pub fn do_job(edit piece: Piece, chore: Chore, stop: Stop = 1400) {
-  var job = Job(chore, piece, stop: stop)
+pub fn do_job(edit piece: Piece, chore: Chore, stop: Stop = first_stop) {
+  var job = Job(chore, piece, stop)
   while not job.is_done() { job.step(edit piece, 0.07 + job.progress) }
 }
 

@@ -1,5 +1,6 @@
 // A jeweler who works through the recipes, with the same tools that a person has.
 import shading { Vec2, floor, vec2 }
+import ../rules/mill { Stop }
 import ./piece { Piece }
 import ./readout { Readout }
 import ./recipes { Recipe, Step }
@@ -9,6 +10,9 @@ import ./workshop { Hand, Workshop }
 // These are in millimeters a second.
 const reaching_speed: F32 = 170
 const cutting_speed: F32 = 65
+
+// The jeweler always rolls with this stop, whatever the slider says.
+const own_stop: Stop = 1400
 
 // How long a finished piece stays on the bench.
 const admiring_seconds: F32 = 8
@@ -47,7 +51,7 @@ pub fn Jeweler.step(edit self, edit shop: Workshop, seconds: F32) -> Hand? {
       @remark = remark
       @move_on()
     }
-    :run(:roll) if @elapsed == 0 and Readout.of(shop.piece).temper is :at_risk => {
+    :run(:roll) if @elapsed == 0 and Readout.of(shop.piece, own_stop).temper is :at_risk => {
       @steps = [
         Step.say("Work has hardened it, so it's heated before it can crack."),
         :run(:heat),
@@ -55,7 +59,7 @@ pub fn Jeweler.step(edit self, edit shop: Workshop, seconds: F32) -> Hand? {
       ] + @steps
     }
     :run(chore) => {
-      if @elapsed == 0 { shop.begin(chore) }
+      if @elapsed == 0 { shop.begin(chore, own_stop) }
       @elapsed += seconds
       if shop.is_idle() { @move_on() }
     }

@@ -1,6 +1,6 @@
 // The jobs that take the whole sheet. Each but Turn sweeps along it from left to right.
 import shading { mix, noise, saturate, sin, smoothstep, vec2 }
-import ../rules/mill { Pass, Stop, bite, usual_stop }
+import ../rules/mill { Pass, Stop, bite }
 import ../rules/sheet { cell_count, is_cold_worked_from, is_reshaped_from, is_softened_from }
 import ./layout { Bounds, Layout }
 import ./piece { Piece }
@@ -37,8 +37,8 @@ pub type Job {
     :turn => @chore is :turn
   }
 
-// `seed` decides where the hammer falls, and `stop` how far the rollers may close.
-pub fn Job.new(chore: Chore, piece: Piece, seed: F32 = 0, stop: Stop = usual_stop) -> Job {
+// `stop` is how far the rollers may close, and `seed` decides where the hammer falls.
+pub fn Job.new(chore: Chore, piece: Piece, stop: Stop, seed: F32 = 0) -> Job {
   plan: Plan = match chore {
     :roll => :roll(Pass(piece.sheet, stop), piece.layout)
     :heat => :heat

@@ -1,6 +1,6 @@
 import ../rules/sheet { index_of }
 import ./handiwork { do_job }
-import ./session { Session }
+import ./session { Session, first_stop }
 import ./worker { run }
 import ./workshop { Workshop }
 
@@ -24,7 +24,7 @@ test "heating softens every cell, and polishing takes off all the tarnish" {
 test "the flames soften what they've passed, and not what's ahead of them" {
   var piece = Piece([:copper, :silver])
   for at in 0..cell_count { piece.raise(at, 1) }
-  var job = Job(:heat, piece)
+  var job = Job(:heat, piece, first_stop)
   job.step(edit piece, 0.9)
   expect job.x.abs() < 0.01
   for at, cell in piece.sheet.cells { expect (cell.work == 0) == (piece.layout.place_of(at).x < 3) }
@@ -58,7 +58,8 @@ test "grinding reaches into a wide, shallow dent, but doesn't chase a deep one" 
 
 test "the hammer falls differently for a different seed" {
   var one = Piece([:copper, :silver]), other = Piece([:copper, :silver])
-  var first = Job(:hammer, one, seed: 1), second = Job(:hammer, other, seed: 50)
+  var first = Job(:hammer, one, first_stop, seed: 1)
+  var second = Job(:hammer, other, first_stop, seed: 50)
   first.step(edit one, 2)
   second.step(edit other, 2)
   gaps = List.filled_by(cell_count, at => (one.top_at(at) - other.top_at(at)).abs())
@@ -77,11 +78,11 @@ test "hammering and then grinding brings several layers to the surface" {
 
 test "a heated sheet cools by itself, and then hardens in the rollers as it did before" {
   var shop = Workshop([:copper, :silver])
-  shop.begin(:roll)
+  shop.begin(:roll, first_stop)
   shop.step(none, 3)
   after_one_pass = shop.piece.sheet.cells[0].work
   for chore in [Chore.heat, :roll] {
-    shop.begin(chore)
+    shop.begin(chore, first_stop)
     for _ in 0..5 { shop.step(none, 1) }
     expect not shop.piece.is_warm
   }

@@ -21,8 +21,8 @@ pub data Curl {
 }
 
 // Where curls come from. They start up to `spread` to either side, and fly up to `scatter` radians
-// from `heading`.
-pub data Source { place: Vec2, spread: F32 = 0, heading: F32 = 0, scatter: F32 = 3.14 }
+// from the right.
+pub data Source { place: Vec2, spread: F32 = 0, scatter: F32 = 3.14 }
 
 // `thrown[k]` is how many curls layer k has given.
 pub type Litter { pub readonly curls: List<Curl> = [], thrown: List<Int>, seed: Int = 0 }
@@ -46,7 +46,7 @@ pub fn Litter.throw(edit self, piece: Piece, source: Source) {
 
 fn Litter.new_curl(edit self, source: Source, layer: Int, height: F32) -> Curl {
   @seed += 5
-  heading = source.heading + source.scatter * (2 * random(@seed) - 1)
+  heading = source.scatter * (2 * random(@seed) - 1)
   Curl {
     place: source.place + vec2(0, source.spread * (2 * random(@seed + 1) - 1)),
     height,

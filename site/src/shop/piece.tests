@@ -1,3 +1,5 @@
+import ./handiwork { do_job }
+
 test "carving stops short of making a hole" {
   var piece = Piece([:copper, :silver])
   piece.carve(7, 2)
@@ -31,7 +33,6 @@ test "a cut bares the metal, and a flame or the rollers spoil a polish" {
   for at in [0, 3] { piece.carve(at, 1) }
   expect piece.finishes[..4] == [Finish {}, Finish { tarnish: 1 }, Finish { polish: 1 }, Finish {}]
 
-  var pass = Pass(piece.sheet)
-  while not pass.is_done() { piece.roll(edit pass) }
+  do_job(edit piece, :roll)
   expect piece.finishes[1..3] == [Finish { tarnish: 0.4 }, Finish {}]
 }

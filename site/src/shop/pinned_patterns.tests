@@ -24,8 +24,8 @@ fn worked(recipe: Recipe, passes: Int) -> Int {
   var shop = Workshop([:copper, :silver])
   var jeweler = Jeweler.start(recipe, 1, edit shop)
   while not jeweler.is_admiring() { shop.step(jeweler.step(edit shop, 0.1), 0.1) }
-  shop.begin(:hammer)
-  for _ in 0..passes { shop.begin(:roll) }
+  shop.begin(:hammer, 1400)
+  for _ in 0..passes { shop.begin(:roll, 1400) }
   while not shop.is_idle() { shop.step(none, 1) }
   expect shop.piece.sheet.cells.all(cell => 1400 < cell.thickness() < 1400 * 5 / 4)
   expect shop.piece.finishes.all(finish => finish.polish == 0)

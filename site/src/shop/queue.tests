@@ -3,7 +3,7 @@ import ../rules/mill { can_roll }
 import ./design { Preset }
 import ./inputs { Input, catch_up }
 import ./piece { Piece }
-import ./session { Order, Session }
+import ./session { Order, Session, first_stop }
 import ./worker { classic, frame, gauges, nth_tap, panel, use, wait_until_idle }
 import ./workshop { Workshop }
 
@@ -11,8 +11,8 @@ import ./workshop { Workshop }
 
 test "jobs wait their turn" {
   var shop = Workshop([:copper, :silver])
-  shop.begin(:heat)
-  shop.begin(:polish)
+  shop.begin(:heat, first_stop)
+  shop.begin(:polish, first_stop)
   shop.step(none, 1)
   expect shop.job?.chore == :heat and shop.piece.finishes[0].polish == 0
   for _ in 0..3 { shop.step(none, 1) }
@@ -22,8 +22,8 @@ test "jobs wait their turn" {
 test "twelve jobs can wait behind the first, and are done in the order that they were asked for" {
   var shop = Workshop([:copper, :silver]), done = List<Chore>()
   chores = List.filled_by(13, k => Chore.all[k % 6])
-  for chore in chores { expect shop.begin(chore) }
-  expect not shop.begin(:roll)
+  for chore in chores { expect shop.begin(chore, first_stop) }
+  expect not shop.begin(:roll, first_stop)
   while not shop.is_idle() {
     shop.step(none, 0.1)
     done.push(shop.job?.chore else panic("no job is that quick"))
@@ -42,7 +42,7 @@ type Events = List<Event> where it.size <= 6
 
 // Runs the first of the jobs that were accepted, which has to be this one.
 fn finish(edit shop: Workshop, chore: Chore) {
-  is_skipped = shop.job is none and chore is :roll and not can_roll(shop.piece.sheet, 1400)
+  is_skipped = shop.job is none and chore is :roll and not can_roll(shop.piece.sheet, first_stop)
   shop.step(none, 0.01)
   expect shop.job?.chore == if is_skipped { none } else { chore }
   if not is_skipped { shop.step(none, 10) }
@@ -57,13 +57,13 @@ test "whenever jobs are ordered, they're done in order, and none with an earlier
     match event {
       :order(burst, count) => for k in 0..count {
         has_refused = accepted.size == 13 or (has_refused and not accepted.is_empty())
-        expect shop.begin(burst[k % burst.size]) == not has_refused
+        expect shop.begin(burst[k % burst.size], first_stop) == not has_refused
         if not has_refused { accepted.push(burst[k % burst.size]) }
       }
       :finish(count) => for _ in 0..min(count, accepted.size) {
         finish(edit shop, accepted.remove(0))
       }
-      :begin_next => if can_roll(shop.piece.sheet, 1400) { shop.step(none, 0.01) }
+      :begin_next => if can_roll(shop.piece.sheet, first_stop) { shop.step(none, 0.01) }
     }
   }
 
@@ -73,7 +73,7 @@ test "whenever jobs are ordered, they're done in order, and none with an earlier
 
 test "a new stack stops the jobs that were meant for the old one" {
   var shop = Workshop([:copper, :silver])
-  for _ in 0..2 { shop.begin(:grind) }
+  for _ in 0..2 { shop.begin(:grind, first_stop) }
   shop.step(none, 1)
   shop.put_on_bench(Piece([:gold, :brass, :gold]))
   shop.step(none, 1)

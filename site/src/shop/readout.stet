@@ -1,7 +1,7 @@
 // The figures that the page shows about a piece.
 import ../rules/cell { Axis, Cell }
 import ../rules/metals { Metal }
-import ../rules/mill { Pass, Stop, can_roll, usual_stop }
+import ../rules/mill { Pass, Stop, can_roll }
 import ../rules/sheet { Account, cell_count }
 import ./piece { Piece }
 
@@ -30,7 +30,7 @@ pub data Readout {
 }
 
 // `rolling` is the pass that's under way, since a half-rolled sheet would look like a carved one.
-pub fn Readout.of(piece: Piece, rolling: Pass? = none, stop: Stop = usual_stop) -> Readout {
+pub fn Readout.of(piece: Piece, stop: Stop, rolling: Pass? = none) -> Readout {
   spec cells = piece.sheet.cells
   spec axis = piece.sheet.lie.axis
   spec coming = next_pass(piece, rolling, stop)

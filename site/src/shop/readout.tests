@@ -1,50 +1,53 @@
 import shading { vec2 }
 import ./handiwork { Mark, do_job, make }
 import ./jobs { Chore, Job }
+import ./session { first_stop }
 import ./tools { Stroke, Tool }
+
+fn readout(piece: Piece) -> Readout { Readout.of(piece, first_stop) }
 
 test "there's always a warning before a plain sheet cracks in the rollers" {
   var piece = Piece([each(Metal.all), :gold])
   if each(false, true) { piece.turn() }
-  while Readout.of(piece).temper is :soft | :hardening {
+  while readout(piece).temper is :soft | :hardening {
     do_job(edit piece, :roll)
-    expect Readout.of(piece).cracked == 0
+    expect readout(piece).cracked == 0
   }
 
   do_job(edit piece, :roll)
-  expect Readout.of(piece).temper == :overworked and Readout.of(piece).cracked > 0
+  expect readout(piece).temper == :overworked and readout(piece).cracked > 0
 }
 
 test "the rollers stop when the sheet is as thin as they go" {
   var piece = Piece([:copper, :silver]), passes = 0
-  while Readout.of(piece).can_roll and passes < 20 {
+  while readout(piece).can_roll and passes < 20 {
     do_job(edit piece, :roll)
     passes += 1
   }
 
-  expect passes == 8 and Readout.of(piece).thickness.to_fixed(1) == "1.4"
+  expect passes == 8 and readout(piece).thickness.to_fixed(1) == "1.4"
 }
 
 test "the gauge shows how near the hardest cell is to its limit" {
   var piece = Piece([:copper, :silver])
-  expect Readout.of(piece).hardness == 0
+  expect readout(piece).hardness == 0
 
   // This is 214,285 of the 720,000 that copper takes at an edge, and the middle takes more.
   for at in [0, 56] { piece.raise(at, 10) }
-  expect Readout.of(piece).hardness == 29
+  expect readout(piece).hardness == 29
 }
 
 test "the warning allows for pressing a bump flat" {
   var piece = Piece([:copper, :silver])
   piece.carve(0, 5.5)
   piece.raise(0, 4)
-  expect Readout.of(piece).temper == :at_risk and Readout.of(piece).cracked == 0
+  expect readout(piece).temper == :at_risk and readout(piece).cracked == 0
 
   var heated = copy piece
   do_job(edit heated, :heat)
   do_job(edit heated, :roll)
   do_job(edit piece, :roll)
-  expect Readout.of(heated).cracked == 0 and Readout.of(piece).cracked == 1
+  expect readout(heated).cracked == 0 and readout(piece).cracked == 1
 }
 
 type Carving = grooves | ridges | both
@@ -64,9 +67,9 @@ test "someone who heats when they're told to can roll a carved sheet of the most
   }
 
   for _ in 0..5 {
-    if Readout.of(piece).temper is :at_risk { do_job(edit piece, :heat) }
+    if readout(piece).temper is :at_risk { do_job(edit piece, :heat) }
     do_job(edit piece, :roll)
-    expect Readout.of(piece).cracked == 0
+    expect readout(piece).cracked == 0
   }
 }
 
@@ -77,9 +80,9 @@ test "the gauge warns of a thin bump that will crack in the rollers, though it's
   }
 
   do_job(edit piece, :heat)
-  before = Readout.of(piece)
+  before = readout(piece)
   do_job(edit piece, :roll)
-  expect before.cracked == 0 and Readout.of(piece).cracked > 0
+  expect before.cracked == 0 and readout(piece).cracked > 0
   expect before.temper == :fragile
 }
 
@@ -90,21 +93,21 @@ test "the gauge warns of a thin cell that its thick neighbors will stretch past 
   for at in cell_count / 2..cell_count { piece.carve(at, 3) }
   piece.carve(0, 0.5)
   piece.raise(0, 5.4)
-  before = Readout.of(piece)
+  before = readout(piece)
   do_job(edit piece, :roll)
-  expect before.cracked == 0 and Readout.of(piece).cracked > 0
+  expect before.cracked == 0 and readout(piece).cracked > 0
   expect before.temper == :at_risk
 }
 
 test "the gauge gives no warning during a pass that it takes back afterward" {
   var piece = Piece([:shibuichi, :silver])
-  var job = Job(:roll, piece)
+  var job = Job(:roll, piece, first_stop)
   while not job.is_done() {
     job.step(edit piece, 0.4)
-    expect Readout.of(piece, rolling: job.pass()).temper == :hardening
+    expect Readout.of(piece, first_stop, rolling: job.pass()).temper == :hardening
   }
 
-  expect Readout.of(piece).temper == :hardening
+  expect readout(piece).temper == :hardening
 }
 
 type Repeats = Int where 1 <= it <= 4
@@ -148,23 +151,23 @@ test "a sheet that's thin on the whole can be rolled while any of it stands prou
   }
 
   piece.measure()
-  expect piece.thickness < 1.1 and Readout.of(piece).can_roll
+  expect piece.thickness < 1.1 and readout(piece).can_roll
 
   for at in 0..1000 { piece.carve(at, 1) }
-  expect not Readout.of(piece).can_roll
+  expect not readout(piece).can_roll
   piece.raise(0, 0.5)
-  expect Readout.of(piece).can_roll
+  expect readout(piece).can_roll
 }
 
 test "a turn brings the gauge's warning, and another turn or a heating ends it" {
   var piece = Piece([:shakudo, :silver])
   do_job(edit piece, :roll)
   piece.turn()
-  expect Readout.of(piece).temper == :at_risk
+  expect readout(piece).temper == :at_risk
   var heated = copy piece
   do_job(edit heated, :heat)
   piece.turn()
-  expect Readout.of(piece).temper == :hardening and Readout.of(heated).temper == :soft
+  expect readout(piece).temper == :hardening and readout(heated).temper == :soft
 }
 
 // The cell is halfway down the left edge. It takes 1,215,000 there, and 720,000 at the back.
@@ -172,9 +175,9 @@ test "a turn that brings hard metal to the back warns of it, but doesn't make it
   var piece = Piece([:copper, :silver])
   piece.carve(56, 5.5)
   piece.raise(56, 8)
-  before = Readout.of(piece)
+  before = readout(piece)
   piece.turn()
-  after = Readout.of(piece)
+  after = readout(piece)
   expect piece.sheet.cells[56].work == 800_000 and after.cracked == 0
   expect after.hardness == before.hardness and after.hardness == 65
   expect after.temper == :fragile
@@ -191,8 +194,8 @@ test "someone who heats when they're told to never cracks a sheet, however they 
   make(edit piece, :gouge, 8, vec2(-30, -30), vec2(30, 10))
   for is_turned in turnings {
     if is_turned { piece.turn() }
-    if Readout.of(piece).temper is :at_risk { do_job(edit piece, :heat) }
+    if readout(piece).temper is :at_risk { do_job(edit piece, :heat) }
     do_job(edit piece, :roll)
-    expect Readout.of(piece).cracked == 0
+    expect readout(piece).cracked == 0
   }
 }

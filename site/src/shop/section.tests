@@ -1,6 +1,7 @@
 import shading { direction }
 import ../rules/mill { Pass }
-import ./session { Session }
+import ./handiwork { do_job }
+import ./session { Session, first_stop }
 import ./spread { cross_grooved }
 import ./worker { drag, section }
 
@@ -32,7 +33,7 @@ fn ramp(x: F32, y: F32) -> F32 { 3 + 0.04 * x + 0.05 * y }
 // on the ramp.
 fn half_rolled() -> Piece {
   var piece = Piece([:copper, :silver, :gold, :brass])
-  var pass = Pass(piece.sheet)
+  var pass = Pass(piece.sheet, first_stop)
   while pass.leaving < column_count / 2 { piece.roll(edit pass) }
   piece.measure()
   for at in 0..cell_count {
@@ -90,8 +91,7 @@ test "after a turn, the front edge shows what was on the right" {
 // Lone cells are cracked to various depths all over it, some of them on its edges.
 fn speckled(is_rolled: Bool) -> Piece {
   var piece = Piece([:copper, :silver])
-  var pass = Pass(piece.sheet)
-  while is_rolled and not pass.is_done() { piece.roll(edit pass) }
+  if is_rolled { do_job(edit piece, :roll) }
   for at in 0..cell_count by 13 {
     piece.carve(at, 7)
     piece.raise(at, 2.5 + F32(at % 7))

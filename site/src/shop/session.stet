@@ -2,7 +2,7 @@
 // back.
 import extra/undo { History }
 import ../rules/metals { Stack }
-import ../rules/mill { Stop, usual_stop }
+import ../rules/mill { Stop }
 import ../rules/sheet { Sheet, has_pattern_of, is_made_from, is_unheated_from }
 import ./design { Design, Pattern }
 import ./jeweler { Jeweler }
@@ -14,6 +14,9 @@ import ./workshop { Hand, Snapshot, Workshop, has_flame }
 
 // Each step is a copy of the whole piece, which is several megabytes.
 const most_steps = 12
+
+// Where the stop's slider starts.
+pub const first_stop: Stop = 1400
 
 pub type Order =
   | begin(Chore)
@@ -42,7 +45,7 @@ pub type Session {
   pub readonly shop: Workshop,
   pub readonly jeweler: Jeweler? = none,
   pub readonly hand: Hand? = none,
-  pub readonly stop: Stop = usual_stop,
+  pub readonly stop: Stop = first_stop,
   is_choosing: Bool = false,
   history: History<Stage> = History.new(most_steps),
   open_step: OpenStep? = none,

@@ -3,6 +3,7 @@ import ../rules/sheet { index_of }
 import ./handiwork { Mark, make }
 import ./jobs { Job }
 import ./piece { Piece }
+import ./session { first_stop }
 
 // The least area of any corner between neighbors. It's negative if the sheet is folded there.
 fn flattest_corner(places: [Vec2]) -> F32 {
@@ -26,7 +27,7 @@ fn places_of(piece: Piece) -> List<Vec2> {
 // Rolls it, and checks that no cell has moved toward the back or the front, or folded over.
 fn roll_flat(edit piece: Piece, seconds: F32) {
   before = places_of(piece)
-  var job = Job(:roll, piece)
+  var job = Job(:roll, piece, first_stop)
   while not job.is_done() {
     job.step(edit piece, seconds)
     places = places_of(piece)

@@ -1,11 +1,11 @@
 // Tests of the rollers' stop, through a whole session.
 import shading { vec2 }
-import ../rules/mill { Pass, Stop, can_roll, usual_stop }
+import ../rules/mill { Pass, Stop, can_roll }
 import ../rules/sheet { index_of }
 import ./handiwork { Mark }
 import ./jobs { Chore }
 import ./piece { Piece }
-import ./session { Order, Session }
+import ./session { Order, Session, first_stop }
 import ./tools { Tool }
 import ./worker { classic, drag, gauges, panel, pressing, run, use, wait, wait_until_idle }
 import ./workshop { Hand }
@@ -63,7 +63,7 @@ test "a hammered sheet loses just the crests that stand over the stop" {
   expect_only_pressed(session.shop.piece, before, 4000)
 }
 
-test "a plain billet takes eight passes to the usual stop, and cracks on the third if it's cold" {
+test "a plain billet takes eight passes to the slider's first stop, and cracks on the third if it's cold" {
   var heated = classic(), cold = classic()
   for length in [70, 87, 109, 137, 171, 214, 268, 279] {
     run(edit heated, [:heat, :roll])
@@ -122,7 +122,7 @@ test "whatever's been done to it, only metal that's thicker than the stop change
   marks: Marks,
   chores: (Chore, Chore),
   percent: Percent,
-  is_usual: Bool,
+  is_first: Bool,
 ) {
   set_time_limit(4m)
   var session = classic()
@@ -138,8 +138,8 @@ test "whatever's been done to it, only metal that's thicker than the stop change
 
   run(edit session, [chores.0, chores.1, :polish])
   before = copy session.shop.piece
-  stop = if is_usual {
-    usual_stop
+  stop = if is_first {
+    first_stop
   } else {
     (before.sheet.mean_thickness() * percent / 100).clamp(1000, 6000)
   }

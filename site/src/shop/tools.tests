@@ -1,6 +1,6 @@
 import shading { vec2 }
-import ../rules/mill { Pass }
 import ../rules/sheet { index_of }
+import ./handiwork { do_job }
 
 fn billet() -> Piece {
   Piece(List.filled_by(10, k => if k % 2 == 0 { :copper } else { :silver }))
@@ -67,12 +67,7 @@ test "a torch only softens the metal that's under it" {
 // It's been rolled down to about half of its thickness.
 fn thin_sheet() -> Piece {
   var piece = billet()
-  for _ in 0..3 {
-    var pass = Pass(piece.sheet)
-    while not pass.is_done() { piece.roll(edit pass) }
-  }
-
-  piece.measure()
+  for _ in 0..3 { do_job(edit piece, :roll) }
   piece
 }
 

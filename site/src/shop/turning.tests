@@ -54,7 +54,8 @@ test "a hole and its section go round with the sheet, and four turns give the sa
   expect (eye(session.shop.piece).0 - vec2(15, -15)).length() < 0.01
   expect (session.shop.piece.layout.absolute(session.shop.line.from) - vec2(20, -25)).length()
     < 0.01
-  expect section(session) == layers and panel(session).accounts == Readout.of(drilled).accounts
+  expect section(session) == layers
+    and panel(session).accounts == Readout.of(drilled, session.stop).accounts
   for order in [Order.undo, :redo] {
     session.obey(order)
     expect section(session) == layers

@@ -70,7 +70,7 @@ pub fn nth_tap(tool: Tool, k: Int) -> List<Input> {
   tap(tool, F32(k % 4) * 13 - 19.5, F32(k / 4) * 15 - 15)
 }
 
-pub fn panel(session: Session) -> Readout { Readout.of(session.shop.piece, stop: session.stop) }
+pub fn panel(session: Session) -> Readout { Readout.of(session.shop.piece, session.stop) }
 
 pub fn gauges(session: Session) -> Text {
   Readout { length, width, thickness, cracked, .. } = panel(session)

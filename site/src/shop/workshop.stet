@@ -1,7 +1,7 @@
 // All that happens on the bench, from one moment to the next.
 import shading { Vec2, random, vec2 }
 import ../rules/metals { Stack }
-import ../rules/mill { Pass, Stop, can_roll, usual_stop }
+import ../rules/mill { Pass, Stop, can_roll }
 import ../rules/sheet { is_cold_worked_from, is_made_from, is_unheated_from }
 import ./jobs { Chore, Job }
 import ./layout { Bounds }
@@ -78,7 +78,7 @@ pub fn Workshop.new(stack: Stack, seed: Int = 0) -> Workshop {
 
 // Jobs are done one at a time, in the order that they were asked for. Returns false if this one is
 // refused.
-pub fn Workshop.begin(edit self, chore: Chore, stop: Stop = usual_stop) -> ignorable Bool {
+pub fn Workshop.begin(edit self, chore: Chore, stop: Stop) -> ignorable Bool {
   number = @next_number()
   @queue.add(Request { chore, number, stop })
 }
@@ -155,7 +155,7 @@ pub fn Workshop.step(edit self, hand: Hand?, seconds: F32) {
   claim @piece.sheet.lie == (old @piece).sheet.lie or (old @queue).requests.first()?.chore == :turn
 
   // However a roll was ordered, it only starts on a sheet that the rollers would touch.
-  claim before Job.new(chore, piece, _, stop) { chore is not :roll or can_roll(piece.sheet, stop) }
+  claim before Job.new(chore, piece, stop, _) { chore is not :roll or can_roll(piece.sheet, stop) }
 
   // The rollers never close past the stop that their roll was ordered with.
   claim before Pass.step(pass, _) { pass.gap >= (old @queue).requests[0].stop }
@@ -198,7 +198,7 @@ fn Workshop.run_job(edit self, seconds: F32) {
     if chore is :roll and not can_roll(@piece.sheet, stop) { return @queue.finish_first() }
 
     // The hammer falls the same way however long it has waited, even through an Undo.
-    @job = Job(chore, @piece, seed: random(@seed + number) * 200, stop: stop)
+    @job = Job(chore, @piece, stop, seed: random(@seed + number) * 200)
   }
 
   if edit @job is some(job) {
