@@ -3,16 +3,16 @@
 import gpu
 import graphics { RenderPass }
 import shading { Quad, Rgb, Vec2, black, direction, mix, noise, saturate, sqrt, vec2 }
-import ../rules/cell { Axis }
+import ../rules/axis { Axis }
 import ../rules/sheet { Index }
-import ../shop/fissures { Fissures, fissures_of, lie_along }
+import ../shop/fissures { Fissures, fissures_of, in_crossing_order }
 import ../shop/layout { millimeters }
 import ../shop/piece { Piece }
 import ../shop/tools { nearest_between }
 import ./finish { dye }
 import ./lens { Lens, lifted }
 
-// Fissures in neighboring lanes are joined if they're no more ranks apart than this. A row is
+// Fissures in neighboring strands are joined if they're no more positions apart than this. A row is
 // twice as wide as a column.
 fn widest_jag(axis: Axis) -> Int {
   if axis is :rows { 2 } else { 1 }
@@ -21,7 +21,7 @@ fn widest_jag(axis: Axis) -> Int {
 // No bump is tall enough to hide metal that's more millimeters behind it than this.
 const most_hidden: F32 = 8.5
 
-// The part of a crack that's in one lane. It's open by `gape` millimeters to either side.
+// The part of a crack that's in one strand. It's open by `gape` millimeters to either side.
 data Segment { from: Vec2, to: Vec2, gape: F32 }
 
 pub type Cracks { segments: gpu.Buffer<Segment>? }
@@ -36,22 +36,22 @@ fn segments_of(piece: Piece, swing: F32 = 0) -> List<Segment> {
   segments_along(piece, :rows, rows, swing) + segments_along(piece, :columns, columns, swing)
 }
 
-fn segments_along(piece: Piece, axis: Axis, lanes: [List<Int>], swing: F32) -> List<Segment> {
-  lie = lie_along(axis)
+fn segments_along(piece: Piece, axis: Axis, strands: [List<Int>], swing: F32) -> List<Segment> {
   var segments = List<Segment>()
-  for lane, ranks in lanes {
-    for rank in ranks {
-      at = lie.cell_at(rank, lane)
+  for crossed in 0..strands.size {
+    (strand, next) = (in_crossing_order(axis, crossed), in_crossing_order(axis, crossed + 1))
+    for position in strands[strand] {
+      at = axis.cell_at(position, strand)
       from = seen_at(piece, at, swing)
-      next = lanes.get(lane + 1)?.first_where(other => (other - rank).abs() <= widest_jag(axis))
-      to = if next is some(other) {
-        seen_at(piece, lie.cell_at(other, lane + 1), swing)
+      joined = strands.get(next)?.first_where(other => (other - position).abs() <= widest_jag(axis))
+      to = if joined is some(other) {
+        seen_at(piece, axis.cell_at(other, next), swing)
       } else {
         from
       }
 
       depth = millimeters(piece.sheet.cells[at].crack)
-      unevenness = mix(0.05, 0.3, noise(vec2(F32(rank), F32(lane)) * 0.15))
+      unevenness = mix(0.05, 0.3, noise(vec2(F32(position), F32(crossed)) * 0.15))
       segments.push(Segment { from, to, gape: sqrt(depth) * unevenness })
     }
   }

@@ -3,6 +3,7 @@
 // Everything is a whole number, so nothing is lost to rounding. Lengths and heights are in microns.
 // An area is given as the length of a strip that's as wide as a new cell, so a volume is just an
 // area times a height.
+import ./axis { Axis }
 import ./metals { Work, most_work }
 
 pub type Microns = Int where 0 <= it <= 1_000_000
@@ -11,9 +12,6 @@ pub type Area = Length
 pub type Volume = Int where 1 <= it <= 1_000_000_000
 
 pub const first_width = 500
-
-// The way that the rollers run over the sheet: along its rows, or along its columns.
-pub type Axis = rows | columns
 
 // The ways that a cell has been rolled.
 pub type Rolled = neither | rows | columns | both

@@ -2,8 +2,8 @@
 //
 // Its columns and rows belong to the metal, and turn with it. Ranks and lanes belong to the bench:
 // ranks are counted from the left, in the order that they meet the rollers, and lanes from the
-// back.
-import ./cell { Axis }
+// back. Code that follows the metal instead goes by strands and positions, from axis.stet.
+import ./axis { Axis }
 import ./sheet { Index, column_count, index_of, row_count }
 
 // Each is a quarter turn clockwise from the one before. `axis` is what runs from left to right.

@@ -1,5 +1,6 @@
 // The sheet and its shavings. Other modules can only change a Sheet through the eight methods at
 // the end, so the rules here hold whatever the tools and the rollers do.
+import ./axis { Axis }
 import ./cell {
   Cell, Length, Microns, Volume, differs_only_in_limits, first_width, is_annealed_from,
   is_rolled_from, is_bent_from, is_cut_from, is_pressed_from, is_squeezed_from, is_thicker,
@@ -84,14 +85,14 @@ pub fn Sheet.new(stack: Stack) -> Sheet {
 
 // A cell's limits along its row and its column, in a stack whose own is `limit`.
 fn limits_at(at: Index, limit: Work) -> (Work, Work) {
-  rows_limit = limit + support(at % row_count, row_count, first_width)
-  columns_limit = limit + support(at / row_count, column_count, first_length)
-  (rows_limit, columns_limit)
+  (limit + support(at, :rows, first_width), limit + support(at, :columns, first_length))
 }
 
 // Metal that's held on both sides takes more work, so cracks start at the edges and spread inward.
-fn support(lane: Int, count: Int, spacing: Int) -> Size {
-  min(lane, count - 1 - lane) * spacing * 18
+// A new billet's strands along this axis are `spacing` microns apart.
+fn support(at: Index, axis: Axis, spacing: Int) -> Size {
+  strand = axis.strand_of(at)
+  min(strand, axis.strand_count - 1 - strand) * spacing * 18
 }
 
 // In microns. A cell counts for as much as it covers.

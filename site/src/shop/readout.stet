@@ -1,5 +1,6 @@
 // The figures that the page shows about a piece.
-import ../rules/cell { Axis, Cell }
+import ../rules/axis { Axis }
+import ../rules/cell { Cell }
 import ../rules/metals { Metal }
 import ../rules/mill { Pass, Stop, can_roll }
 import ../rules/sheet { Account, cell_count }

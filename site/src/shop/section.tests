@@ -185,7 +185,7 @@ test "on a sheet that's been rolled both ways, a line through a cracked cell sho
   }
 }
 
-test "a line through a wholly cracked sheet has no sound gaps, however its lanes have slid" {
+test "a line through a wholly cracked sheet has no sound gaps, however its strands have slid" {
   var piece = wavy()
   for at in 0..cell_count { crack(edit piece, at) }
   for k in -7..=7 {

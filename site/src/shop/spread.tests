@@ -1,5 +1,5 @@
 import shading { Vec2, vec2 }
-import ../rules/sheet { index_of }
+import ../rules/sheet { column_count, index_of, row_count }
 import ./handiwork { Mark, make }
 import ./jobs { Job }
 import ./piece { Piece }
@@ -36,7 +36,7 @@ fn roll_flat(edit piece: Piece, seconds: F32) {
   }
 }
 
-// Its lanes slide a long way, along both axes.
+// Its strands slide a long way, along both axes.
 pub fn cross_grooved(seconds: F32 = 10) -> Piece {
   var piece = Piece([:gold, :silver])
   for _ in 0..4 {
@@ -51,7 +51,7 @@ pub fn cross_grooved(seconds: F32 = 10) -> Piece {
   piece
 }
 
-test "lanes that would fold the sheet are held back, wherever the frames fall" {
+test "strands that would fold the sheet are held back, wherever the frames fall" {
   piece = cross_grooved()
   (xs, ys) = (free_places(piece.sheet, :rows), free_places(piece.sheet, :columns))
   expect flattest_corner(List.filled_by(cell_count, at => vec2(xs[at], ys[at]))) < 0
