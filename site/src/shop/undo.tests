@@ -5,7 +5,7 @@ import ./jobs { Chore }
 import ./piece { Piece }
 import ./session { Order, Session }
 import ./tools { Tool }
-import ./worker { pressing, run, use, wait_until_idle }
+import ./worker { classic, pressing, run, use, wait_until_idle }
 
 // ## What Undo takes back
 
@@ -255,6 +255,21 @@ test "during a job that Undo brought back, work is a step just if it changes som
 
   is_step = action is :use(_) | :run(_) and action is not :use(:section) | :run(:polish)
   expect steps == (if is_step { 2 } else { 1 }) and can_redo == not is_step
+}
+
+// The Roll is skipped, so only the gouge changes the piece.
+test "what a stroke cuts as it ends after an Undo is part of a step that begins in that frame" {
+  var session = classic()
+  session.obey(:set_stop(6000))
+  run(edit session, [:roll])
+  for x in [-20, -10] { session.step(pressing(:gouge, F32(x), 0), 0.1) }
+  session.obey(:change_metals([:gold]))
+  session.obey(:undo)
+  before = copy session.shop.piece
+  run(edit session, [:roll])
+  expect session.shop.piece.sheet.shavings.sum() > before.sheet.shavings.sum()
+  session.obey(:undo)
+  expect session.shop.piece == before
 }
 
 test "a person has work to lose once they've changed a piece, even if Undo has run out" {
